@@ -1,0 +1,176 @@
+// Checks that a polygon is simple, and puts it in a standard form: counterclockwise, near the
+// origin and about one unit across. The rest of the package can then ignore winding and scale.
+
+import math { tau }
+import vectors { Vec2, vec2 }
+
+pub type Point = Vec2<F64>
+
+// Why a polygon was refused. Edge i runs from point i to the next one.
+pub type PolygonError =
+  | too_few_points
+  | not_finite(Size)         // This point has a NaN or an infinity.
+  | too_large                // The distance across the polygon overflows an F64.
+  | empty_edge(Size)         // This edge has no length, so it has no direction to move in.
+  | edges_touch(Size, Size)  // These edges cross, touch or fold back on each other.
+
+pub PolygonError is Shown {
+  fn text(self) -> Text {
+    match self {
+      :too_few_points => "a polygon needs at least three points"
+      :not_finite(point) => "point {point} isn't finite"
+      :too_large => "the polygon is too large for its width to fit in an F64"
+      :empty_edge(edge) => "edge {edge} has no length"
+      :edges_touch(a, b) => "the polygon isn't simple, since edges {a} and {b} cross or touch"
+    }
+  }
+}
+
+// In standard form, parts of an outline that are closer than this count as touching. Rounding
+// could otherwise put one on the wrong side of the other.
+const clearance = 1e-12
+
+// Converts between the caller's coordinates and the standard ones. The scale is a power of two, so
+// it loses no precision.
+pub data Frame { origin: Point, exponent: Int, is_mirrored: Bool } where -1100 <= exponent <= 1100
+
+pub fn Frame.standard_length(self, length: F64) -> F64 { length.ldexp(-@exponent) }
+pub fn Frame.caller_length(self, length: F64) -> F64 { length.ldexp(@exponent) }
+
+pub fn Frame.caller_point(self, point: Point) -> Point {
+  @origin + @mirror(point).map(length => @caller_length(length))
+}
+
+fn Frame.standard_offset(self, offset: Point) -> Point {
+  @mirror(offset).map(length => @standard_length(length))
+}
+
+fn Frame.mirror(self, point: Point) -> Point {
+  if @is_mirrored { vec2(point.x, -point.y) } else { point }
+}
+
+// An edge in standard form. The inside of the polygon is on its left.
+pub data Edge {
+  start: Point,
+  end: Point,
+  direction: Point,  // A unit vector.
+  bearing: F64,      // The sum of the turns from the first edge to this one, in radians.
+}
+
+pub fn Edge.normal(self) -> Point { @direction.perpendicular() }
+
+// How far a point is inside this edge's line.
+pub fn Edge.depth_of(self, point: Point) -> F64 { (point - @start).dot(@normal()) }
+
+// The angle from this edge to another, from -pi to pi. A turn to the left is positive.
+pub fn Edge.angle_to(self, other: Edge) -> F64 {
+  @direction.cross(other.direction).atan2(@direction.dot(other.direction))
+}
+
+fn Edge.is_near(self, point: Point) -> Bool {
+  along = (point - @start).dot(@direction)
+  @depth_of(point).abs() <= clearance
+    and -clearance <= along <= (@end - @start).dot(@direction) + clearance
+}
+
+fn Edge.straddles(self, other: Edge) -> Bool {
+  (other.depth_of(@start) < 0.0) != (other.depth_of(@end) < 0.0)
+}
+
+// A simple polygon. `points` are the caller's own, and edge i starts at point i.
+pub type Polygon {
+  pub readonly points: List<Point>,
+  pub readonly edges: List<Edge>,
+  pub readonly frame: Frame,
+} where points.size >= 3 and edges.size == points.size
+
+// The points may run either way round, and the first may be repeated at the end.
+pub fn Polygon.of(outline: [Point]) -> Polygon fails PolygonError {
+  if outline.find_where(point => not point.is_finite()) is some(at) { fail :not_finite(at) }
+  is_closed = outline.size > 1 and outline[0] == outline[outline.size - 1]
+  points = if is_closed { outline[..outline.size - 1] } else { outline }
+  if points.size < 3 { fail :too_few_points }
+
+  var frame = frame_around(points)
+  var edges = edges_of(points, frame)
+  if find_touching(edges) is some((a, b)) { fail :edges_touch(a, b) }
+
+  // A simple polygon's turns add up to one whole turn, to the left or to the right.
+  last = edges[edges.size - 1]
+  if last.bearing + last.angle_to(edges[0]) < -tau / 2.0 {
+    frame.is_mirrored = true
+    edges = edges_of(points, frame)
+  }
+
+  Polygon { points, edges, frame }
+}
+
+fn frame_around(points: [Point]) -> Frame fails PolygonError {
+  var low = points[0], high = points[0]
+  for point in points { (low, high) = (low.min(point), high.max(point)) }
+  if not (high - low).is_finite() { fail :too_large }
+  (_, exponent) = (high - low).max_abs_component().frexp()
+  Frame { origin: low, exponent, is_mirrored: false }
+}
+
+fn edges_of(points: [Point], frame: Frame) -> List<Edge> fails PolygonError {
+  var edges = List<Edge>()
+  for at, start in points {
+    end = points[(at + 1) % points.size]
+    offset = frame.standard_offset(end - start)
+    if offset.length() <= clearance { fail :empty_edge(at) }
+
+    var edge = Edge {
+      start: frame.standard_offset(start - frame.origin),
+      end: frame.standard_offset(end - frame.origin),
+      direction: offset / offset.length(),
+      bearing: 0.0,
+    }
+
+    if edges.last() is some(previous) { edge.bearing = previous.bearing + previous.angle_to(edge) }
+    edges.push(edge)
+  }
+
+  edges
+}
+
+// The box around an edge, with room for the clearance.
+data Bounds { edge: Size, low: Point, high: Point }
+
+// Sweeps from left to right, and compares only the edges whose boxes overlap.
+fn find_touching(edges: [Edge]) -> (Size, Size)? {
+  var boxes = List.filled_by(edges.size, edge => Bounds {
+    edge,
+    low: edges[edge].start.min(edges[edge].end) - clearance,
+    high: edges[edge].start.max(edges[edge].end),
+  })
+
+  boxes.sort_by(box => box.low.x)
+  for at, box in boxes {
+    for other in boxes[at + 1..] {
+      if other.low.x > box.high.x { break }
+      if other.low.y > box.high.y or box.low.y > other.high.y { continue }
+      (first, second) = (min(box.edge, other.edge), max(box.edge, other.edge))
+      if do_touch(edges, first, second) { return (first, second) }
+    }
+  }
+
+  none
+}
+
+fn do_touch(edges: [Edge], first: Size, second: Size) -> Bool {
+  (a, b) = (edges[first], edges[second])
+  if second == first + 1 { return is_folded(a, b) }
+  if first == 0 and second == edges.size - 1 { return is_folded(b, a) }
+
+  (a.straddles(b) and b.straddles(a))
+    or a.is_near(b.start)
+    or a.is_near(b.end)
+    or b.is_near(a.start)
+    or b.is_near(a.end)
+}
+
+// Neighbors share a point, so only their far ends can touch.
+fn is_folded(before: Edge, after: Edge) -> Bool {
+  before.is_near(after.end) or after.is_near(before.start)
+}
