@@ -1,0 +1,220 @@
+// Shrinks a polygon, and records the tracks that its corners leave.
+//
+// Every edge moves inward at unit speed, so depth serves as time. The shrinking outline is a ring
+// of corners joined by sides, and each side is what's left of an edge. There's one kind of event:
+// three or more sides meet at a point. The ring is cut at each of them, and each stretch between
+// two cuts is closed into a ring of its own. A stretch that has just one corner ends that corner's
+// track. The rings never meet again, so each is shrunk by itself.
+//
+// The cuts depend only on the order of the sides in the ring. So whatever rounding does, the tracks
+// form a tree with one face for each edge, and n edges have at most n - 2 events.
+
+import math { pi, tau }
+import ./polygon { Edge, Point, Polygon }
+
+// A point of the polygon, or a place where an event happened.
+pub data Node { point: Point, depth: F64 }
+
+// The track of one corner, from the node where it began to the node where it ended, which is at
+// least as deep. The corner joined the end of `edge_before` to the start of `edge_after`.
+pub data Arc { from: Size, to: Size, edge_before: Size, edge_after: Size }
+
+// Node i is the polygon's point i, and the events come after those.
+pub data Tracks { nodes: List<Node>, arcs: List<Arc> }
+
+// Rounding has left a ring in a shape that can't shrink any further.
+pub data Unstable {}
+
+// The least distance that's told apart from zero, in a polygon's standard form.
+const rounding = 1e-14
+
+// How close things have to be to coincide, at a given depth. Near the outline it's less than the
+// tolerance, so that an event can't reach across a narrow gap in the polygon, or flatten a facet.
+pub fn tolerance_at(tolerance: F64, depth: F64) -> F64 {
+  max(min(tolerance, depth / 8.0), rounding)
+}
+
+// A corner of a ring. The side that follows it has the same position in the ring.
+data Corner {
+  node: Size,
+  origin: Node,
+  edge_before: Size,
+  edge_after: Size,
+  turn: F64,  // In radians. It's negative at an inward corner.
+  velocity: Point,
+  // A needle joins two sides that have met face to face. It runs along them in no time at all, so
+  // it has no velocity, and it's dealt with before the depth grows.
+  is_needle: Bool,
+  due: F64,  // This corner's next event is no shallower than this.
+}
+
+fn Corner.point_at(self, depth: F64) -> Point {
+  @origin.point + @velocity * (depth - @origin.depth)
+}
+
+type Ring { corners: List<Corner>, depth: F64 }
+
+fn Ring.after(self, at: Size) -> Size {
+  if at + 1 == @corners.size { 0 } else { at + 1 }
+}
+
+fn Ring.before(self, at: Size) -> Size {
+  if at == 0 { @corners.size - 1 } else { at - 1 }
+}
+
+// Three sides are known to meet here. Others may be close enough to join them.
+data Event { node: Node, sides: [Size; 3] }
+
+type Wavefront { edges: [Edge], tolerance: F64 }
+
+// The tolerance and the result are in the polygon's standard form.
+pub fn shrink(polygon: Polygon, tolerance: F64) -> Tracks fails Unstable {
+  wavefront = Wavefront { edges: polygon.edges, tolerance }
+  count = polygon.edges.size
+  var tracks = Tracks {
+    nodes: polygon.edges.map(edge => Node { point: edge.start, depth: 0.0 }),
+    arcs: [],
+  }
+
+  corners = List.filled_by(count, at => {
+    wavefront.new_corner(at, tracks.nodes[at], (at + count - 1) % count, at)
+  })
+
+  var rings: List<Ring> = [Ring { corners, depth: 0.0 }]
+  while rings.pop() is some(popped) {
+    var ring = popped
+    event = wavefront.first_event(edit ring)
+    rings.append(wavefront.cut(ring, event, edit tracks))
+  }
+
+  tracks
+}
+
+fn Wavefront.new_corner(
+  self,
+  node: Size,
+  origin: Node,
+  edge_before: Size,
+  edge_after: Size,
+) -> Corner {
+  (before, after) = (@edges[edge_before], @edges[edge_after])
+
+  // Two directions can't tell a needle from a thin inward spike, but the turning between them can.
+  turning = after.bearing - before.bearing + if edge_after < edge_before { tau } else { 0.0 }
+  angle = before.angle_to(after)
+  turn = angle + tau * ((turning - angle) / tau).round()
+  is_needle = turn >= pi - tolerance_at(@tolerance, origin.depth)
+  velocity = if is_needle { Point.zero() } else { velocity_between(before, after) }
+  Corner { node, origin, edge_before, edge_after, turn, velocity, is_needle, due: origin.depth }
+}
+
+// The velocity that keeps a corner on both edges. Each formula loses its precision where the other
+// is used.
+fn velocity_between(before: Edge, after: Edge) -> Point {
+  cosine = before.direction.dot(after.direction)
+  if cosine > 0.0 { return (before.normal() + after.normal()) / (1.0 + cosine) }
+  (after.direction - before.direction) / before.direction.cross(after.direction)
+}
+
+// Takes the corner that's due first, and works out its event. If that turns out to be later, the
+// corner is put off until then.
+fn Wavefront.first_event(self, edit ring: Ring) -> Event fails Unstable {
+  loop {
+    at = ring.corners.find_min_by(corner => corner.due) else panic("a ring has corners")
+    due = ring.corners[at].due
+    if not due.is_finite() { fail Unstable {} }
+
+    next = @collapse(ring, at)
+    if next is some(event) and event.node.depth <= due { return event }
+    ring.corners[at].due = next?.node.depth else F64.infinity()
+  }
+}
+
+// The event in which a side shrinks to nothing, if it's shrinking.
+fn Wavefront.collapse(self, ring: Ring, side: Size) -> Event? {
+  (first, second) = (side, ring.after(side))
+  (start, end) = (ring.corners[first], ring.corners[second])
+  var depth = ring.depth
+  if not start.is_needle and not end.is_needle {
+    rate = (start.velocity - end.velocity).dot(@edges[start.edge_after].direction)
+    if rate <= 0.0 { return none }
+    depth += max(@side_length(ring, side, depth), 0.0) / rate
+  }
+
+  // A fast corner's position is too sensitive to the depth to be used, so the slower one says where
+  // the event is. A very sharp corner uses up both its sides at depths that can't be told apart,
+  // so their lengths say which goes first.
+  (fast, slow) = if start.turn.abs() > end.turn.abs() { (first, second) } else { (second, first) }
+  if ring.corners[fast].turn <= pi / 2.0 { return ring.collapse_at(side, slow, depth) }
+  before = ring.before(fast)
+  if @side_length(ring, before, depth) < @side_length(ring, fast, depth) {
+    ring.collapse_at(before, before, depth)
+  } else {
+    ring.collapse_at(fast, ring.after(fast), depth)
+  }
+}
+
+fn Ring.collapse_at(self, side: Size, corner: Size, depth: F64) -> Event {
+  Event {
+    node: Node { point: @corners[corner].point_at(depth), depth },
+    sides: [@before(side), side, @after(side)],
+  }
+}
+
+fn Wavefront.side_length(self, ring: Ring, side: Size, depth: F64) -> F64 {
+  (start, end) = (ring.corners[side], ring.corners[ring.after(side)])
+  (end.point_at(depth) - start.point_at(depth)).dot(@edges[start.edge_after].direction)
+}
+
+// Whether a side passes within `reach` of a node, at that node's depth.
+fn Wavefront.is_side_near(self, ring: Ring, side: Size, node: Node, reach: F64) -> Bool {
+  start = ring.corners[side]
+  edge = @edges[start.edge_after]
+  (edge.depth_of(node.point) - node.depth).abs() <= reach
+    and (start.point_at(node.depth) - node.point).dot(edge.direction) <= reach
+    and (node.point - ring.corners[ring.after(side)].point_at(node.depth)).dot(edge.direction)
+      <= reach
+}
+
+// Records an event, and returns the rings that it leaves.
+fn Wavefront.cut(self, ring: Ring, event: Event, edit tracks: Tracks) -> List<Ring> {
+  node = tracks.nodes.size
+  tracks.nodes.push(event.node)
+
+  // Another event may be one tolerance away and one tolerance deeper, so its sides are now within
+  // two. Cutting them here handles it together with this one.
+  reach = 2.0 * tolerance_at(@tolerance, event.node.depth)
+  var sides = List<Size>()
+  for side in 0..ring.corners.size {
+    if event.sides.has(side) or @is_side_near(ring, side, event.node, reach) { sides.push(side) }
+  }
+
+  var rings = List<Ring>()
+  for at, first in sides {
+    last = sides[(at + 1) % sides.size]
+    if last == ring.after(first) {
+      Corner { node: from, edge_before, edge_after, .. } = ring.corners[last]
+      tracks.arcs.push(Arc { from, to: node, edge_before, edge_after })
+    } else {
+      (before, after) = (ring.corners[last].edge_after, ring.corners[first].edge_after)
+      rings.push(@close_stretch(ring, first, last, @new_corner(node, event.node, before, after)))
+    }
+  }
+
+  rings
+}
+
+// Makes a ring of the sides from `first` round to `last`, with a new corner to join those two.
+fn Wavefront.close_stretch(self, ring: Ring, first: Size, last: Size, joint: Corner) -> Ring {
+  var corners: List<Corner> = [joint]
+  if first < last {
+    corners.extend(ring.corners[first + 1..=last])
+  } else {
+    corners.extend(ring.corners[first + 1..])
+    corners.extend(ring.corners[..=last])
+  }
+
+  // The last side now ends at the new corner, so it may collapse sooner.
+  corners[corners.size - 1].due = joint.origin.depth
+  Ring { corners, depth: joint.origin.depth }
+}
