@@ -19,3 +19,25 @@ pub fn turned(points: [Point], angle: F64) -> List<Point> {
 }
 
 pub fn heading(angle: F64) -> Point { vec2(angle.cos(), angle.sin()) }
+
+// Two rooms of 4 by 4, joined by a corridor that's 2 wide.
+pub fn dumbbell() -> List<Point> {
+  lower = outline([(0, 0), (4, 0), (4, 1), (8, 1), (8, 0), (12, 0)])
+  lower + lower.map(point => vec2(12.0, 4.0) - point)
+}
+
+// Four arms that are 2 wide, around the origin.
+pub fn cross() -> List<Point> {
+  arm = outline([(1, -1), (3, -1), (3, 1)])
+  next = arm.map(point => point.perpendicular())
+  arm + next + arm.map(point => -point) + next.map(point => -point)
+}
+
+pub fn star(tips: Size, inner_radius: F64) -> List<Point> {
+  points = regular(2 * tips)
+  List.filled_by(points.size, at => if at % 2 == 0 {
+    points[at]
+  } else {
+    points[at] * inner_radius
+  })
+}

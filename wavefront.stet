@@ -52,6 +52,8 @@ fn Corner.point_at(self, depth: F64) -> Point {
   @origin.point + @velocity * (depth - @origin.depth)
 }
 
+fn Corner.is_inward(self) -> Bool { @turn < 0.0 }
+
 type Ring { corners: List<Corner>, depth: F64 }
 
 fn Ring.after(self, at: Size) -> Size {
@@ -124,10 +126,45 @@ fn Wavefront.first_event(self, edit ring: Ring) -> Event fails Unstable {
     due = ring.corners[at].due
     if not due.is_finite() { fail Unstable {} }
 
-    next = @collapse(ring, at)
+    next = @next_event(ring, at)
     if next is some(event) and event.node.depth <= due { return event }
-    ring.corners[at].due = next?.node.depth else F64.infinity()
+    ring.corners[at].due = depth_of(next)
   }
+}
+
+// The first of these, if nothing else gets in the way: the side after a corner vanishes, or the
+// corner runs into another side.
+fn Wavefront.next_event(self, ring: Ring, at: Size) -> Event? {
+  var first = @collapse(ring, at)
+  if not ring.corners[at].is_inward() { return first }
+  for side in 0..ring.corners.size {
+    if @split(ring, at, side, by: depth_of(first)) is some(event) { first = event }
+  }
+
+  first
+}
+
+fn depth_of(event: Event?) -> F64 { event?.node.depth else F64.infinity() }
+
+// The event in which an inward corner runs into a side, if that happens before the depth `by`.
+fn Wavefront.split(self, ring: Ring, at: Size, side: Size, by: F64) -> Event? {
+  if side == at or side == ring.before(at) { return none }
+  corner = ring.corners[at]
+  edge = @edges[ring.corners[side].edge_after]
+  gap = edge.depth_of(corner.origin.point) - corner.origin.depth
+  rate = 1.0 - corner.velocity.dot(edge.normal())
+  if gap < 0.0 or rate <= 0.0 { return none }
+
+  // The corner may be a little late, if an event has just moved the end of this side past it.
+  arrival = corner.origin.depth + gap / rate
+  if arrival >= by or arrival < ring.depth - tolerance_at(@tolerance, ring.depth) { return none }
+  node = Node {
+    point: corner.origin.point + corner.velocity * (gap / rate),
+    depth: max(arrival, ring.depth),
+  }
+
+  if not @is_side_near(ring, side, node) { return none }
+  Event { node, sides: [ring.before(at), at, side] }
 }
 
 // The event in which a side shrinks to nothing, if it's shrinking.
@@ -166,8 +203,10 @@ fn Wavefront.side_length(self, ring: Ring, side: Size, depth: F64) -> F64 {
   (end.point_at(depth) - start.point_at(depth)).dot(@edges[start.edge_after].direction)
 }
 
-// Whether a side passes within `reach` of a node, at that node's depth.
-fn Wavefront.is_side_near(self, ring: Ring, side: Size, node: Node, reach: F64) -> Bool {
+// Whether a side is close enough to take part in an event. Another event may be one tolerance away
+// and one tolerance deeper, so its sides are now within two.
+fn Wavefront.is_side_near(self, ring: Ring, side: Size, node: Node) -> Bool {
+  reach = 2.0 * tolerance_at(@tolerance, node.depth)
   start = ring.corners[side]
   edge = @edges[start.edge_after]
   (edge.depth_of(node.point) - node.depth).abs() <= reach
@@ -181,12 +220,9 @@ fn Wavefront.cut(self, ring: Ring, event: Event, edit tracks: Tracks) -> List<Ri
   node = tracks.nodes.size
   tracks.nodes.push(event.node)
 
-  // Another event may be one tolerance away and one tolerance deeper, so its sides are now within
-  // two. Cutting them here handles it together with this one.
-  reach = 2.0 * tolerance_at(@tolerance, event.node.depth)
   var sides = List<Size>()
   for side in 0..ring.corners.size {
-    if event.sides.has(side) or @is_side_near(ring, side, event.node, reach) { sides.push(side) }
+    if event.sides.has(side) or @is_side_near(ring, side, event.node) { sides.push(side) }
   }
 
   var rings = List<Ring>()
@@ -214,7 +250,18 @@ fn Wavefront.close_stretch(self, ring: Ring, first: Size, last: Size, joint: Cor
     corners.extend(ring.corners[..=last])
   }
 
-  // The last side now ends at the new corner, so it may collapse sooner.
-  corners[corners.size - 1].due = joint.origin.depth
-  Ring { corners, depth: joint.origin.depth }
+  // Only the two sides at the joint have changed, so only they can bring an event forward.
+  last_side = corners.size - 1
+  corners[last_side].due = joint.origin.depth
+  var closed = Ring { corners, depth: joint.origin.depth }
+  for at in 1..last_side {
+    if not closed.corners[at].is_inward() { continue }
+    for side in [0, last_side] {
+      if @split(closed, at, side, by: closed.corners[at].due) is some(event) {
+        closed.corners[at].due = event.node.depth
+      }
+    }
+  }
+
+  closed
 }

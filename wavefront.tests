@@ -1,4 +1,4 @@
-import ./shapes { outline, rectangle, regular, turned }
+import ./shapes { cross, dumbbell, outline, rectangle, regular, star, turned }
 
 // The events as (x, y, depth), in the caller's coordinates, rounded and sorted.
 fn events_of(points: [Point], tolerance: F64 = 1e-9) -> List<(F64, F64, F64)> {
@@ -33,4 +33,25 @@ test "the tolerance decides whether a short ridge is a peak" {
 test "a point in the middle of a straight wall moves straight in" {
   points = outline([(0, 0), (3, 0), (6, 0), (6, 2), (0, 2)])
   expect events_of(points) == [(1, 1, 1), (3, 1, 1), (5, 1, 1)]
+}
+
+test "an inward corner splits the shape in two" {
+  // The notch's sides have a slope of 3 in 4, so its tip moves down at 5/4.
+  points = outline([(0, 0), (16, 0), (16, 8.25), (8, 2.25), (0, 8.25)])
+  expect events_of(points) == [(2.75, 2.75, 2.75), (8, 1, 1), (13.25, 2.75, 2.75)]
+}
+
+test "walls that meet face to face leave a level ridge" {
+  expect events_of(dumbbell()) == [(2, 2, 2), (3, 2, 1), (9, 2, 1), (10, 2, 2)]
+}
+
+test "inward corners that meet are one event" {
+  expect events_of(cross()) == [(-2, 0, 1), (0, -2, 1), (0, 0, 1), (0, 2, 1), (2, 0, 1)]
+  expect events_of(turned(cross(), each(0.1, 1.0))).size == 5
+  expect events_of(star(each(3, 5, 40), each(0.01, 0.4))).size == 1
+}
+
+test "a wall is straight again once a bay in it has closed" {
+  points = outline([(0, 0), (9, 0), (9, -2), (11, -2), (11, 0), (20, 0), (20, 8), (0, 8)])
+  expect events_of(points) == [(4, 4, 4), (10, -1, 1), (10, 1, 1), (10, 4, 4), (16, 4, 4)]
 }
