@@ -2,7 +2,62 @@
 
 pub module
 
-import ./polygon
+import ./facets { trace_facets }
+import ./polygon { Polygon }
+import ./wavefront
 
 pub type Point = polygon.Point
+pub type Node = wavefront.Node
+pub type Arc = wavefront.Arc
+pub type Facet = facets.Facet
 pub type PolygonError = polygon.PolygonError
+pub type Unstable = wavefront.Unstable
+
+// The tolerance was negative or wasn't finite.
+pub data BadTolerance {}
+
+BadTolerance is Shown {
+  fn text(self) -> Text { "the tolerance has to be a finite distance of zero or more" }
+}
+
+// The tracks that a polygon's corners leave as its edges move inward. Edge i runs from the
+// polygon's point i to the next one.
+pub type Skeleton {
+  pub readonly nodes: List<Node>,  // The polygon's own points, in order, and then the events.
+  pub readonly arcs: List<Arc>,
+  pub readonly facets: List<Facet>,  // Facet i belongs to edge i.
+  pub readonly max_depth: F64,       // The depth of the last event.
+  pub readonly tolerance: F64,
+}
+
+// The points may run either way round, and the first may be repeated at the end. Events that are
+// within `tolerance` of each other become one. The default only makes up for rounding.
+pub fn Skeleton.of(points: [Point], tolerance: F64? = none) -> Skeleton
+    fails PolygonError | BadTolerance | Unstable {
+  shape = Polygon.of(points)
+  distance = tolerance else default_tolerance(shape)
+  if not distance.is_finite() or distance < 0.0 { fail BadTolerance {} }
+
+  tracks = wavefront.shrink(shape, shape.frame.standard_length(distance))
+  events = tracks.nodes[shape.points.size..].map(node => Node {
+    point: shape.frame.caller_point(node.point),
+    depth: shape.frame.caller_length(node.depth),
+  })
+
+  var max_depth = 0.0
+  for event in events { max_depth = max(max_depth, event.depth) }
+  Skeleton {
+    nodes: shape.points.map(point => Node { point, depth: 0.0 }) + events,
+    arcs: tracks.arcs,
+    facets: trace_facets(shape.edges.size, tracks.arcs),
+    max_depth,
+    tolerance: distance,
+  }
+}
+
+// About a billionth of the polygon's size. It's more for a small polygon that's far from the
+// origin, such as a house on a map, since its coordinates were rounded more coarsely.
+fn default_tolerance(shape: Polygon) -> F64 {
+  rounding = shape.frame.origin.max_abs_component() * F64.epsilon()
+  max(shape.frame.caller_length(1e-9), 16.0 * rounding)
+}

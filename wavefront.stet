@@ -25,6 +25,12 @@ pub data Tracks { nodes: List<Node>, arcs: List<Arc> }
 // Rounding has left a ring in a shape that can't shrink any further.
 pub data Unstable {}
 
+pub Unstable is Shown {
+  fn text(self) -> Text {
+    "rounding has spoiled the skeleton, so try another tolerance"
+  }
+}
+
 // The least distance that's told apart from zero, in a polygon's standard form.
 const rounding = 1e-14
 
