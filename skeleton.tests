@@ -1,4 +1,7 @@
+import random
 import vectors { vec2 }
+import ./random_shapes { Kind, is_simple, jittered, random_shape }
+import ./rules { expect_sound }
 import ./shapes { cross, outline, rectangle, turned }
 
 test "a square's facets are four triangles that meet at one peak" {
@@ -33,4 +36,64 @@ test "a tolerance has to be a distance" {
 
 test "a polygon that isn't simple has no skeleton" {
   expect Skeleton.of(outline([(0, 0), (2, 2), (2, 0), (0, 2)])) fails PolygonError.edges_touch(0, 2)
+}
+
+test "the rules hold for a random polygon" (seed: u32) {
+  var rng = random.new(seed)
+  var points = random_shape(each(Kind.all), edit rng)
+  if rng.chance(0.5) { points = turned(points, rng.float()) }
+  if rng.chance(0.5) { points.reverse() }
+  expect_sound(points, Skeleton.of(points), slack: 1e-8)
+}
+
+// This is the hardest input. Some of its events are merged, and others just miss.
+test "the rules hold when the points are off by about the tolerance" (seed: u32) {
+  var rng = random.new(seed)
+  tolerance = [1e-12, 1e-9, 1e-6, 1e-3][rng.below(4)]
+  shape = turned(random_shape(each(Kind.all), edit rng), rng.float())
+  points = jittered(shape, tolerance * F64(10).pow(3.0 * rng.float() - 2.0), edit rng)
+  if is_simple(points) {
+    expect_sound(points, Skeleton.of(points, tolerance), 16.0 * tolerance)
+  }
+}
+
+test "a very fast corner stops in the right place" {
+  points = outline([
+    (0.9999999999434012, -4.3051600240315486e-11),
+    (1.9999999999595643, 5.504157412188119e-11),
+    (1.9999999999814915, 0.9999999999340277),
+    (1.0000000000378677, 1.0000000000397502),
+    (1.0000000000823257, 1.9999999999850864),
+    (5.7926699468839303e-11, 1.9999999999492497),
+    (-5.103424020084219e-11, 0.9999999999668484),
+    (7.333117930530524e-11, -1.0000000000734863),
+    (1.0000000000612679, -0.9999999999355906),
+  ])
+
+  expect_sound(points, Skeleton.of(points, 8e-12), slack: 1e-10)
+}
+
+test "a spike doesn't slip between two sides after a merged event" {
+  points = outline([
+    (29.16, -448.46),
+    (19.67, -46.55),
+    (275.77, -290.13),
+    (404.03, -200.56),
+    (51.01, -5.85),
+    (388.92, 94.17),
+    (373.15, 250.04),
+    (28.77, 41.7),
+    (113.41, 383.16),
+    (-27.23, 448.94),
+    (-20.18, 46.4),
+    (-275.66, 289.16),
+    (-404.64, 200.94),
+    (-50.68, 4.92),
+    (-387.78, -95.8),
+    (-375.9, -248.16),
+    (-30, -39.19),
+    (-112.79, -382.84),
+  ])
+
+  expect_sound(points, Skeleton.of(points, 1.0), slack: 8.0)
 }

@@ -32,7 +32,7 @@ pub Unstable is Shown {
 }
 
 // The least distance that's told apart from zero, in a polygon's standard form.
-const rounding = 1e-14
+const rounding = 1e-13
 
 // How close things have to be to coincide, at a given depth. Near the outline it's less than the
 // tolerance, so that an event can't reach across a narrow gap in the polygon, or flatten a facet.
@@ -41,6 +41,9 @@ pub fn tolerance_at(tolerance: F64, depth: F64) -> F64 {
 }
 
 // A corner of a ring. The side that follows it has the same position in the ring.
+//
+// Its times are relative to the ring's depth. Between walls that are almost parallel, a corner can
+// be so fast that it would jump a long way from one F64 depth to the next.
 data Corner {
   node: Size,
   origin: Node,
@@ -51,12 +54,11 @@ data Corner {
   // A needle joins two sides that have met face to face. It runs along them in no time at all, so
   // it has no velocity, and it's dealt with before the depth grows.
   is_needle: Bool,
-  due: F64,  // This corner's next event is no shallower than this.
+  age: F64 = 0.0,  // How much the depth has grown since `origin`.
+  due: F64 = 0.0,  // This corner's next event has at least this delay.
 }
 
-fn Corner.point_at(self, depth: F64) -> Point {
-  @origin.point + @velocity * (depth - @origin.depth)
-}
+fn Corner.point_after(self, delay: F64) -> Point { @origin.point + @velocity * (@age + delay) }
 
 fn Corner.is_inward(self) -> Bool { @turn < 0.0 }
 
@@ -70,8 +72,18 @@ fn Ring.before(self, at: Size) -> Size {
   if at == 0 { @corners.size - 1 } else { at - 1 }
 }
 
+fn Ring.sides_around(self, side: Size) -> [Size; 3] { [@before(side), side, @after(side)] }
+
+fn Ring.advance(edit self, delay: F64) {
+  @depth += delay
+  for edit corner in @corners {
+    corner.age += delay
+    corner.due -= delay
+  }
+}
+
 // Three sides are known to meet here. Others may be close enough to join them.
-data Event { node: Node, sides: [Size; 3] }
+data Event { point: Point, delay: F64, sides: [Size; 3] }
 
 type Wavefront { edges: [Edge], tolerance: F64 }
 
@@ -92,7 +104,8 @@ pub fn shrink(polygon: Polygon, tolerance: F64) -> Tracks fails Unstable {
   while rings.pop() is some(popped) {
     var ring = popped
     event = wavefront.first_event(edit ring)
-    rings.append(wavefront.cut(ring, event, edit tracks))
+    ring.advance(event.delay)
+    rings.append(wavefront.cut(ring, event.point, event.sides, edit tracks))
   }
 
   tracks
@@ -113,7 +126,7 @@ fn Wavefront.new_corner(
   turn = angle + tau * ((turning - angle) / tau).round()
   is_needle = turn >= pi - tolerance_at(@tolerance, origin.depth)
   velocity = if is_needle { Point.zero() } else { velocity_between(before, after) }
-  Corner { node, origin, edge_before, edge_after, turn, velocity, is_needle, due: origin.depth }
+  Corner { node, origin, edge_before, edge_after, turn, velocity, is_needle }
 }
 
 // The velocity that keeps a corner on both edges. Each formula loses its precision where the other
@@ -133,8 +146,8 @@ fn Wavefront.first_event(self, edit ring: Ring) -> Event fails Unstable {
     if not due.is_finite() { fail Unstable {} }
 
     next = @next_event(ring, at)
-    if next is some(event) and event.node.depth <= due { return event }
-    ring.corners[at].due = depth_of(next)
+    if next is some(event) and event.delay <= due { return event }
+    ring.corners[at].due = delay_of(next)
   }
 }
 
@@ -144,16 +157,16 @@ fn Wavefront.next_event(self, ring: Ring, at: Size) -> Event? {
   var first = @collapse(ring, at)
   if not ring.corners[at].is_inward() { return first }
   for side in 0..ring.corners.size {
-    if @split(ring, at, side, by: depth_of(first)) is some(event) { first = event }
+    if @split(ring, at, side, sooner_than: delay_of(first)) is some(event) { first = event }
   }
 
   first
 }
 
-fn depth_of(event: Event?) -> F64 { event?.node.depth else F64.infinity() }
+fn delay_of(event: Event?) -> F64 { event?.delay else F64.infinity() }
 
-// The event in which an inward corner runs into a side, if that happens before the depth `by`.
-fn Wavefront.split(self, ring: Ring, at: Size, side: Size, by: F64) -> Event? {
+// The event in which an inward corner runs into a side, if it does so soon enough.
+fn Wavefront.split(self, ring: Ring, at: Size, side: Size, sooner_than: F64) -> Event? {
   if side == at or side == ring.before(at) { return none }
   corner = ring.corners[at]
   edge = @edges[ring.corners[side].edge_after]
@@ -162,73 +175,81 @@ fn Wavefront.split(self, ring: Ring, at: Size, side: Size, by: F64) -> Event? {
   if gap < 0.0 or rate <= 0.0 { return none }
 
   // The corner may be a little late, if an event has just moved the end of this side past it.
-  arrival = corner.origin.depth + gap / rate
-  if arrival >= by or arrival < ring.depth - tolerance_at(@tolerance, ring.depth) { return none }
-  node = Node {
-    point: corner.origin.point + corner.velocity * (gap / rate),
-    depth: max(arrival, ring.depth),
-  }
-
-  if not @is_side_near(ring, side, node) { return none }
-  Event { node, sides: [ring.before(at), at, side] }
+  arrival = gap / rate - corner.age
+  if arrival >= sooner_than or arrival < -tolerance_at(@tolerance, ring.depth) { return none }
+  (point, delay) = (corner.point_after(arrival), max(arrival, 0.0))
+  if @overshoot(ring, side, point, delay) > @reach(ring.depth + delay) { return none }
+  Event { point, delay, sides: [ring.before(at), at, side] }
 }
 
 // The event in which a side shrinks to nothing, if it's shrinking.
 fn Wavefront.collapse(self, ring: Ring, side: Size) -> Event? {
-  (first, second) = (side, ring.after(side))
-  (start, end) = (ring.corners[first], ring.corners[second])
-  var depth = ring.depth
-  if not start.is_needle and not end.is_needle {
-    rate = (start.velocity - end.velocity).dot(@edges[start.edge_after].direction)
-    if rate <= 0.0 { return none }
-    depth += max(@side_length(ring, side, depth), 0.0) / rate
-  }
-
-  // A fast corner's position is too sensitive to the depth to be used, so the slower one says where
-  // the event is. A very sharp corner uses up both its sides at depths that can't be told apart,
-  // so their lengths say which goes first.
-  (fast, slow) = if start.turn.abs() > end.turn.abs() { (first, second) } else { (second, first) }
-  if ring.corners[fast].turn <= pi / 2.0 { return ring.collapse_at(side, slow, depth) }
-  before = ring.before(fast)
-  if @side_length(ring, before, depth) < @side_length(ring, fast, depth) {
-    ring.collapse_at(before, before, depth)
-  } else {
-    ring.collapse_at(fast, ring.after(fast), depth)
-  }
-}
-
-fn Ring.collapse_at(self, side: Size, corner: Size, depth: F64) -> Event {
-  Event {
-    node: Node { point: @corners[corner].point_at(depth), depth },
-    sides: [@before(side), side, @after(side)],
-  }
-}
-
-fn Wavefront.side_length(self, ring: Ring, side: Size, depth: F64) -> F64 {
   (start, end) = (ring.corners[side], ring.corners[ring.after(side)])
-  (end.point_at(depth) - start.point_at(depth)).dot(@edges[start.edge_after].direction)
+  if start.is_needle { return @run_needle(ring, side) }
+  if end.is_needle { return @run_needle(ring, ring.after(side)) }
+  rate = (start.velocity - end.velocity).dot(@edges[start.edge_after].direction)
+  if rate <= 0.0 { return none }
+
+  // The tracks may miss each other by about the tolerance. The blunter one is the more certain.
+  delay = max(@side_length(ring, side), 0.0) / rate
+  blunter = if start.turn.abs() < end.turn.abs() { start } else { end }
+  Event { point: blunter.point_after(delay), delay, sides: ring.sides_around(side) }
 }
 
-// Whether a side is close enough to take part in an event. Another event may be one tolerance away
-// and one tolerance deeper, so its sides are now within two.
-fn Wavefront.is_side_near(self, ring: Ring, side: Size, node: Node) -> Bool {
-  reach = 2.0 * tolerance_at(@tolerance, node.depth)
-  start = ring.corners[side]
+// The event in which a needle uses up the shorter of its two sides.
+fn Wavefront.run_needle(self, ring: Ring, at: Size) -> Event {
+  before = ring.before(at)
+  is_before_shorter = @side_length(ring, before) < @side_length(ring, at)
+  (side, far_end) = if is_before_shorter { (before, before) } else { (at, ring.after(at)) }
+  point = ring.corners[far_end].point_after(0.0)
+  Event { point, delay: 0.0, sides: ring.sides_around(side) }
+}
+
+fn Wavefront.side_length(self, ring: Ring, side: Size) -> F64 {
+  (start, end) = (ring.corners[side], ring.corners[ring.after(side)])
+  (end.point_after(0.0) - start.point_after(0.0)).dot(@edges[start.edge_after].direction)
+}
+
+// How close a side has to be to take part in an event. Another event may be one tolerance away and
+// one tolerance deeper, so its sides are now within two.
+fn Wavefront.reach(self, depth: F64) -> F64 { 2.0 * tolerance_at(@tolerance, depth) }
+
+fn Wavefront.is_side_near(self, ring: Ring, side: Size, point: Point) -> Bool {
+  reach = @reach(ring.depth)
+  (start, end) = (ring.corners[side], ring.corners[ring.after(side)])
   edge = @edges[start.edge_after]
-  (edge.depth_of(node.point) - node.depth).abs() <= reach
-    and (start.point_at(node.depth) - node.point).dot(edge.direction) <= reach
-    and (node.point - ring.corners[ring.after(side)].point_at(node.depth)).dot(edge.direction)
-      <= reach
+  (edge.depth_of(point) - ring.depth).abs() <= reach
+    and (start.point_after(0.0) - point).dot(edge.direction) <= reach
+    and (point - end.point_after(0.0)).dot(edge.direction) <= reach
 }
 
-// Records an event, and returns the rings that it leaves.
-fn Wavefront.cut(self, ring: Ring, event: Event, edit tracks: Tracks) -> List<Ring> {
+// How far a point on a side's line will be beyond the side's ends, or a negative number if it's
+// between them.
+//
+// A corner from a merged event may be a little ahead of its edges' lines. Each side then counts as
+// reaching back to the corner's track, or a thin spike could slip between the two.
+fn Wavefront.overshoot(self, ring: Ring, side: Size, point: Point, delay: F64) -> F64 {
+  (start, end) = (ring.corners[side], ring.corners[ring.after(side)])
+  edge = @edges[start.edge_after]
+  max(
+    start.overshoot(edge, point, delay, outward: -edge.direction),
+    end.overshoot(edge, point, delay, outward: edge.direction),
+  )
+}
+
+fn Corner.overshoot(self, edge: Edge, point: Point, delay: F64, outward: Point) -> F64 {
+  lead = edge.depth_of(@origin.point) - @origin.depth
+  min((point - @point_after(delay)).dot(outward), (point - @point_after(delay - lead)).dot(outward))
+}
+
+// Records an event at the ring's depth, and returns the rings that it leaves.
+fn Wavefront.cut(self, ring: Ring, point: Point, known: [Size], edit tracks: Tracks) -> List<Ring> {
   node = tracks.nodes.size
-  tracks.nodes.push(event.node)
+  tracks.nodes.push(Node { point, depth: ring.depth })
 
   var sides = List<Size>()
   for side in 0..ring.corners.size {
-    if event.sides.has(side) or @is_side_near(ring, side, event.node) { sides.push(side) }
+    if known.has(side) or @is_side_near(ring, side, point) { sides.push(side) }
   }
 
   var rings = List<Ring>()
@@ -239,7 +260,9 @@ fn Wavefront.cut(self, ring: Ring, event: Event, edit tracks: Tracks) -> List<Ri
       tracks.arcs.push(Arc { from, to: node, edge_before, edge_after })
     } else {
       (before, after) = (ring.corners[last].edge_after, ring.corners[first].edge_after)
-      rings.push(@close_stretch(ring, first, last, @new_corner(node, event.node, before, after)))
+      rings.push(
+        @close_stretch(ring, first, last, @new_corner(node, tracks.nodes[node], before, after))
+      )
     }
   }
 
@@ -258,13 +281,13 @@ fn Wavefront.close_stretch(self, ring: Ring, first: Size, last: Size, joint: Cor
 
   // Only the two sides at the joint have changed, so only they can bring an event forward.
   last_side = corners.size - 1
-  corners[last_side].due = joint.origin.depth
-  var closed = Ring { corners, depth: joint.origin.depth }
+  corners[last_side].due = 0.0
+  var closed = Ring { corners, depth: ring.depth }
   for at in 1..last_side {
     if not closed.corners[at].is_inward() { continue }
     for side in [0, last_side] {
-      if @split(closed, at, side, by: closed.corners[at].due) is some(event) {
-        closed.corners[at].due = event.node.depth
+      if @split(closed, at, side, sooner_than: closed.corners[at].due) is some(event) {
+        closed.corners[at].due = event.delay
       }
     }
   }

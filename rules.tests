@@ -1,0 +1,82 @@
+// Checks a finished skeleton against the rules in NOTES.md, with none of the package's geometry.
+
+import random
+import vectors { vec2 }
+import ./skeleton { Point, Skeleton }
+
+// Positive if the points run counterclockwise.
+pub fn area(points: [Point]) -> F64 {
+  var total = 0.0
+  for at, point in points {
+    total += (point - points[0]).cross(points[(at + 1) % points.size] - points[0])
+  }
+
+  total / 2.0
+}
+
+pub fn contains(points: [Point], spot: Point) -> Bool {
+  var is_inside = false
+  for at, a in points {
+    b = points[(at + 1) % points.size]
+    if (a.y > spot.y) != (b.y > spot.y)
+        and spot.x < a.x + (spot.y - a.y) / (b.y - a.y) * (b.x - a.x) {
+      is_inside = not is_inside
+    }
+  }
+
+  is_inside
+}
+
+// How far a spot is from the line of one of the polygon's edges, toward the inside.
+pub fn depth_from(points: [Point], edge: Size, spot: Point) -> F64 {
+  (a, b) = (points[edge], points[(edge + 1) % points.size])
+  (b - a).cross(spot - a) / (b - a).length() * area(points).sign()
+}
+
+// The same spots every time, spread over the box around a polygon.
+pub fn spots_over(points: [Point], count: Size) -> List<Point> {
+  var low = points[0], high = points[0], rng = random.new(1)
+  for point in points { (low, high) = (low.min(point), high.max(point)) }
+  List.filled_by(count, _ => low + (high - low) * vec2(rng.float(), rng.float()))
+}
+
+pub fn facet_outlines(found: Skeleton) -> List<List<Point>> {
+  found.facets.map(facet => facet.nodes.map(node => found.nodes[node].point))
+}
+
+fn distance_to_segment(a: Point, b: Point, spot: Point) -> F64 {
+  along = ((spot - a).dot(b - a) / (b - a).length_squared()).clamp(0.0, 1.0)
+  (spot - a.mix(b, along)).length()
+}
+
+// `slack` is how far a node may be from its proper place.
+pub fn expect_sound(points: [Point], found: Skeleton, slack: F64) {
+  // Each edge owns one facet, and every node of it is as far from that edge as it is deep.
+  expect found.facets.size == points.size
+  for edge, facet in found.facets {
+    expect facet.edge == edge and facet.nodes[..2] == [edge, (edge + 1) % points.size]
+    expect facet.nodes.size >= 3 and Set.of(facet.nodes).size == facet.nodes.size
+    for node in facet.nodes {
+      expect depth_from(points, edge, found.nodes[node].point)
+        .is_near(found.nodes[node].depth, slack)
+    }
+  }
+
+  // The arcs are a tree that climbs from the outline.
+  expect found.arcs.size == found.nodes.size - 1
+  expect found.arcs.all(arc => found.nodes[arc.from].depth <= found.nodes[arc.to].depth)
+
+  // The facets cover the polygon. None is inside out, and each spot is in just one.
+  outlines = facet_outlines(found)
+  expect outlines.all(outline => area(outline) * area(points) > 0.0)
+  expect outlines.sum(outline => area(outline)).is_near(area(points), 1e-9 * area(points).abs())
+  for spot in spots_over(points, 100) {
+    if outlines.count(outline => contains(outline, spot)) == Int(contains(points, spot)) {
+      continue
+    }
+
+    expect found.arcs.any(arc => {
+      distance_to_segment(found.nodes[arc.from].point, found.nodes[arc.to].point, spot) <= slack
+    })
+  }
+}
