@@ -66,6 +66,13 @@ pub fn expect_sound(points: [Point], found: Skeleton, slack: F64) {
   expect found.arcs.size == found.nodes.size - 1
   expect found.arcs.all(arc => found.nodes[arc.from].depth <= found.nodes[arc.to].depth)
 
+  // No arc joins two events that coincide, apart from those that are close to the outline.
+  for arc in found.arcs {
+    (from, to) = (found.nodes[arc.from], found.nodes[arc.to])
+    distance = max((to.point - from.point).length(), to.depth - from.depth)
+    if from.depth > 8.0 * found.tolerance { expect distance > 0.999 * found.tolerance }
+  }
+
   // The facets cover the polygon. None is inside out, and each spot is in just one.
   outlines = facet_outlines(found)
   expect outlines.all(outline => area(outline) * area(points) > 0.0)

@@ -3,6 +3,7 @@
 pub module
 
 import ./facets { trace_facets }
+import ./merging { merge_close_events }
 import ./polygon { Polygon }
 import ./wavefront
 
@@ -38,7 +39,8 @@ pub fn Skeleton.of(points: [Point], tolerance: F64? = none) -> Skeleton
   distance = tolerance else default_tolerance(shape)
   if not distance.is_finite() or distance < 0.0 { fail BadTolerance {} }
 
-  tracks = wavefront.shrink(shape, shape.frame.standard_length(distance))
+  standard = shape.frame.standard_length(distance)
+  tracks = merge_close_events(wavefront.shrink(shape, standard), shape.points.size, standard)
   events = tracks.nodes[shape.points.size..].map(node => Node {
     point: shape.frame.caller_point(node.point),
     depth: shape.frame.caller_length(node.depth),
