@@ -1,6 +1,7 @@
-// Joins a skeleton's arcs into facets.
+// Joins a skeleton's arcs into facets, and checks their shape.
 
-import ./wavefront { Arc }
+import ./polygon { Edge }
+import ./wavefront { Arc, Node, tolerance_at }
 
 // The part of the polygon that one edge sweeps over. `nodes` go round it the same way as the
 // polygon does, and the first two are the edge's start and end.
@@ -30,4 +31,39 @@ pub fn trace_facets(edge_count: Size, arcs: [Arc]) -> List<Facet> {
   }
 
   facets
+}
+
+// Whether a facet is flat and doesn't fold over, to within what merging events may cost. This is
+// all in the polygon's standard form.
+pub fn is_sound(facet: Facet, edges: [Edge], nodes: [Node], tolerance: F64) -> Bool {
+  edge = edges[facet.edge]
+  var along = List<F64>(), deepest = 0.0
+  for at in facet.nodes {
+    Node { point, depth } = nodes[at]
+    if not edge.depth_of(point).is_near(depth, allowed_error(tolerance, depth)) { return false }
+    along.push(point.dot(edge.direction))
+    deepest = max(deepest, depth)
+  }
+
+  goes_out_and_back(along, allowed_error(tolerance, deepest))
+}
+
+// The constant is for rounding, which adds up over many events even if the tolerance is zero.
+fn allowed_error(tolerance: F64, depth: F64) -> F64 { 8.0 * tolerance_at(tolerance, depth) + 1e-10 }
+
+// A true facet is monotone: a walk round it goes out along its edge's direction once, and then
+// comes back once.
+fn goes_out_and_back(along: [F64], slack: F64) -> Bool {
+  start = along.find_min_by(x => x) else panic("a facet has nodes")
+  turning_point = along.find_max_by(x => x) else panic("a facet has nodes")
+  var furthest = along[start], sense = 1.0
+  for step in 0..along.size {
+    at = (start + step) % along.size
+    progress = (along[at] - furthest) * sense
+    if progress < -slack { return false }
+    if progress > 0.0 { furthest = along[at] }
+    if at == turning_point { sense = -1.0 }
+  }
+
+  true
 }

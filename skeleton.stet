@@ -2,10 +2,10 @@
 
 pub module
 
-import ./facets { trace_facets }
+import ./facets { is_sound, trace_facets }
 import ./merging { merge_close_events }
 import ./polygon { Polygon }
-import ./wavefront
+import ./wavefront { Tracks }
 
 pub type Point = polygon.Point
 pub type Node = wavefront.Node
@@ -39,8 +39,7 @@ pub fn Skeleton.of(points: [Point], tolerance: F64? = none) -> Skeleton
   distance = tolerance else default_tolerance(shape)
   if not distance.is_finite() or distance < 0.0 { fail BadTolerance {} }
 
-  standard = shape.frame.standard_length(distance)
-  tracks = merge_close_events(wavefront.shrink(shape, standard), shape.points.size, standard)
+  (tracks, traced) = solve(shape, shape.frame.standard_length(distance))
   events = tracks.nodes[shape.points.size..].map(node => Node {
     point: shape.frame.caller_point(node.point),
     depth: shape.frame.caller_length(node.depth),
@@ -51,10 +50,30 @@ pub fn Skeleton.of(points: [Point], tolerance: F64? = none) -> Skeleton
   Skeleton {
     nodes: shape.points.map(point => Node { point, depth: 0.0 }) + events,
     arcs: tracks.arcs,
-    facets: trace_facets(shape.edges.size, tracks.arcs),
+    facets: traced,
     max_depth,
     tolerance: distance,
   }
+}
+
+// Each merged event moves its corners a little. Where hundreds crowd together, as in the middle of
+// a sunburst, that can add up. The polygon is then shrunk again with a finer tolerance, and the
+// events are merged afterward.
+fn solve(shape: Polygon, tolerance: F64) -> (Tracks, List<Facet>) fails Unstable {
+  var finer = min(tolerance, 1.0)  // The polygon is less than one unit across.
+  loop {
+    if attempt(shape, tolerance, finer) is some(solution) { return solution }
+    if finer <= wavefront.rounding { fail Unstable {} }
+    finer /= 4.0
+  }
+}
+
+fn attempt(shape: Polygon, tolerance: F64, finer: F64) -> (Tracks, List<Facet>)? {
+  unmerged = wavefront.shrink(shape, finer) catch Unstable(_) { return none }
+  tracks = merge_close_events(unmerged, shape.points.size, tolerance)
+  traced = trace_facets(shape.edges.size, tracks.arcs)
+  if not traced.all(facet => is_sound(facet, shape.edges, tracks.nodes, tolerance)) { return none }
+  (tracks, traced)
 }
 
 // About a billionth of the polygon's size. It's more for a small polygon that's far from the

@@ -2,7 +2,7 @@ import random
 import vectors { vec2 }
 import ./random_shapes { Kind, is_simple, jittered, random_shape }
 import ./rules { expect_sound }
-import ./shapes { cross, outline, rectangle, turned }
+import ./shapes { cross, outline, rectangle, star, turned }
 
 test "a square's facets are four triangles that meet at one peak" {
   square = Skeleton.of(rectangle(2.0, 2.0))
@@ -96,4 +96,10 @@ test "a spike doesn't slip between two sides after a merged event" {
   ])
 
   expect_sound(points, Skeleton.of(points, 1.0), slack: 8.0)
+}
+
+test "errors don't pile up in the middle of a sunburst" {
+  var rng = random.new(each(0..4))
+  points = jittered(star(200, 0.5), 3e-7, edit rng)
+  expect_sound(points, Skeleton.of(points, 1e-6), slack: 8e-6)
 }

@@ -22,7 +22,7 @@ pub data Arc { from: Size, to: Size, edge_before: Size, edge_after: Size }
 // Node i is the polygon's point i, and the events come after those.
 pub data Tracks { nodes: List<Node>, arcs: List<Arc> }
 
-// Rounding has left a ring in a shape that can't shrink any further.
+// Rounding has kept a sound skeleton from being found.
 pub data Unstable {}
 
 pub Unstable is Shown {
@@ -32,7 +32,7 @@ pub Unstable is Shown {
 }
 
 // The least distance that's told apart from zero, in a polygon's standard form.
-const rounding = 1e-13
+pub const rounding = 1e-13
 
 // How close things have to be to coincide, at a given depth. Near the outline it's less than the
 // tolerance, so that an event can't reach across a narrow gap in the polygon, or flatten a facet.
