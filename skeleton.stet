@@ -3,6 +3,7 @@
 pub module
 
 import ./facets { is_sound, trace_facets }
+import ./insets
 import ./merging { merge_close_events }
 import ./polygon { Polygon }
 import ./wavefront { Tracks }
@@ -11,6 +12,7 @@ pub type Point = polygon.Point
 pub type Node = wavefront.Node
 pub type Arc = wavefront.Arc
 pub type Facet = facets.Facet
+pub type Outline = insets.Outline
 pub type PolygonError = polygon.PolygonError
 pub type Unstable = wavefront.Unstable
 
@@ -21,6 +23,13 @@ BadTolerance is Shown {
   fn text(self) -> Text { "the tolerance has to be a finite distance of zero or more" }
 }
 
+// The depth was negative or wasn't a number.
+pub data BadDepth {}
+
+BadDepth is Shown {
+  fn text(self) -> Text { "an inset's depth has to be zero or more" }
+}
+
 // The tracks that a polygon's corners leave as its edges move inward. Edge i runs from the
 // polygon's point i to the next one.
 pub type Skeleton {
@@ -28,7 +37,7 @@ pub type Skeleton {
   pub readonly arcs: List<Arc>,
   pub readonly facets: List<Facet>,  // Facet i belongs to edge i.
   pub readonly max_depth: F64,       // The depth of the last event.
-  pub readonly tolerance: F64,
+  pub readonly tolerance: F64,       // The one that was used, which is never less than rounding.
 }
 
 // The points may run either way round, and the first may be repeated at the end. Events that are
@@ -52,8 +61,16 @@ pub fn Skeleton.of(points: [Point], tolerance: F64? = none) -> Skeleton
     arcs: tracks.arcs,
     facets: traced,
     max_depth,
-    tolerance: distance,
+    tolerance: max(distance, shape.frame.caller_length(wavefront.rounding)),
   }
+}
+
+// The polygon with every edge moved in by `depth`. There's one outline for each piece that it has
+// split into, and none once it has shrunk away. An event that's within the tolerance of `depth` has
+// already happened, so an inset that's taken at a ridge has no sliver along it.
+pub fn Skeleton.inset(self, depth: F64) -> List<Outline> fails BadDepth {
+  if depth.is_nan() or depth < 0.0 { fail BadDepth {} }
+  insets.outlines_at(@nodes, @arcs, depth, passed: depth + wavefront.limited(@tolerance, depth))
 }
 
 // Each merged event moves its corners a little. Where hundreds crowd together, as in the middle of

@@ -34,11 +34,12 @@ pub Unstable is Shown {
 // The least distance that's told apart from zero, in a polygon's standard form.
 pub const rounding = 1e-13
 
-// How close things have to be to coincide, at a given depth. Near the outline it's less than the
-// tolerance, so that an event can't reach across a narrow gap in the polygon, or flatten a facet.
-pub fn tolerance_at(tolerance: F64, depth: F64) -> F64 {
-  max(min(tolerance, depth / 8.0), rounding)
-}
+// How close things have to be to coincide, at a given depth.
+pub fn tolerance_at(tolerance: F64, depth: F64) -> F64 { max(limited(tolerance, depth), rounding) }
+
+// The tolerance is less near the outline, so that an event can't reach across a narrow gap in the
+// polygon, or flatten a facet.
+pub fn limited(tolerance: F64, depth: F64) -> F64 { min(tolerance, depth / 8.0) }
 
 // A corner of a ring. The side that follows it has the same position in the ring.
 //

@@ -1,0 +1,69 @@
+import random
+import ./random_shapes { Kind, is_simple, random_shape }
+import ./rules { area, contains, depth_from, facet_outlines, spots_over }
+import ./shapes { cross, dumbbell, outline, rectangle, turned }
+import ./skeleton { BadDepth, Skeleton }
+
+test "an inset keeps its corners sharp" {
+  ell = Skeleton.of(outline([(0, 0), (8, 0), (8, 4), (4, 4), (4, 8), (0, 8)]))
+  points = outline([(1, 1), (7, 1), (7, 3), (3, 3), (3, 7), (1, 7)])
+  expect ell.inset(1.0) == [Outline { points, edges: [0, 1, 2, 3, 4, 5] }]
+}
+
+test "an inset of no depth is the polygon" {
+  points = turned(if each(false, true) { cross() } else { cross().reversed() }, 0.3)
+  expect Skeleton.of(points).inset(0.0).map(piece => piece.points) == [points]
+}
+
+test "a shape that has split has an outline for each piece" {
+  // Each room's wall is still two edges where the corridor was.
+  left = outline([(1.5, 1.5), (2.5, 1.5), (2.5, 2), (2.5, 2.5), (1.5, 2.5)])
+  right = outline([(9.5, 2), (9.5, 1.5), (10.5, 1.5), (10.5, 2.5), (9.5, 2.5)])
+  pieces = Skeleton.of(dumbbell()).inset(1.5)
+  expect pieces.map(piece => piece.points) == [left, right]
+  expect pieces[1].edges == [3, 4, 5, 6, 7]
+}
+
+test "an inset that's taken at a ridge has no sliver along it" {
+  rooms = Skeleton.of(turned(dumbbell(), each(0.0, 0.1, 0.7, 2.0)), each(0.0, 1e-9))
+  expect rooms.inset(1.0).map(piece => area(piece.points).round_to(9)) == [4.0, 4.0]
+  expect rooms.inset(1.0).map(piece => piece.points.size) == [5, 5]
+}
+
+test "an inset is empty from the last event on" {
+  square = Skeleton.of(rectangle(2.0, 2.0))
+  expect square.inset(0.999_999).size == 1
+  expect square.inset(each(1.0, 1.000_001, 1e308, F64.infinity())).is_empty()
+}
+
+test "an inset can't be outside the polygon" {
+  expect Skeleton.of(rectangle(2.0, 2.0)).inset(each(-0.1, F64.nan())) fails BadDepth {}
+}
+
+test "an inset is the part of the facets that's deeper than it" (seed: u32) {
+  var rng = random.new(seed)
+  var points = turned(random_shape(each(Kind.all), edit rng), rng.float())
+  if rng.chance(0.5) { points.reverse() }
+  found = Skeleton.of(points)
+
+  // Half the time, the inset is taken exactly at an event.
+  event = found.nodes[points.size + rng.below(found.nodes.size - points.size)]
+  depth = if rng.chance(0.5) { event.depth } else { rng.float() * found.max_depth }
+  pieces = found.inset(depth)
+  for piece in pieces {
+    expect is_simple(piece.points) and area(piece.points) * area(points) > 0.0
+    for at, edge in piece.edges {
+      for end in [at, (at + 1) % piece.points.size] {
+        expect depth_from(points, edge, piece.points[end]).is_near(depth, 1e-8)
+      }
+    }
+  }
+
+  facets = facet_outlines(found)
+  for spot in spots_over(points, 100) {
+    is_deeper = facets.find_where(facet => contains(facet, spot)) is some(edge)
+      and depth_from(points, edge, spot) > depth
+
+    expect pieces.count(piece => contains(piece.points, spot)) == Int(is_deeper)
+  }
+}
