@@ -6,6 +6,7 @@ import ./facets { is_sound, trace_facets }
 import ./insets
 import ./merging { merge_close_events }
 import ./polygon { Polygon }
+import ./roofs
 import ./wavefront { Tracks }
 
 pub type Point = polygon.Point
@@ -13,6 +14,10 @@ pub type Node = wavefront.Node
 pub type Arc = wavefront.Arc
 pub type Facet = facets.Facet
 pub type Outline = insets.Outline
+pub type Pitch = roofs.Pitch
+pub type Roof = roofs.Roof
+pub type RoofFacet = roofs.RoofFacet
+pub type BadPitch = roofs.BadPitch
 pub type PolygonError = polygon.PolygonError
 pub type Unstable = wavefront.Unstable
 
@@ -71,6 +76,11 @@ pub fn Skeleton.of(points: [Point], tolerance: F64? = none) -> Skeleton
 pub fn Skeleton.inset(self, depth: F64) -> List<Outline> fails BadDepth {
   if depth.is_nan() or depth < 0.0 { fail BadDepth {} }
   insets.outlines_at(@nodes, @arcs, depth, passed: depth + wavefront.limited(@tolerance, depth))
+}
+
+// The hipped roof that rises from every edge at the same pitch.
+pub fn Skeleton.roof(self, pitch: Pitch) -> Roof fails BadPitch {
+  roofs.raise(@nodes, @facets, @max_depth, pitch)
 }
 
 // Each merged event moves its corners a little. Where hundreds crowd together, as in the middle of

@@ -1,0 +1,45 @@
+import random
+import vectors { vec3 }
+import ./random_shapes { Kind, random_shape }
+import ./rules { depth_from }
+import ./shapes { rectangle }
+import ./skeleton { Skeleton }
+
+test "a rectangle's roof has two long slopes and two hipped ends" {
+  roof = Skeleton.of(rectangle(10.0, 4.0)).roof(:slope(0.5))
+  expect roof.height == 1.0
+  expect roof.facets.map(facet => facet.corners.size) == [4, 3, 4, 3]
+  expect roof.facets[1] == RoofFacet {
+    edge: 1,
+    corners: [vec3(10.0, 0.0, 0.0), vec3(10.0, 4.0, 0.0), vec3(8.0, 2.0, 1.0)],
+  }
+}
+
+test "a pitch may be an angle" {
+  square = Skeleton.of(rectangle(2.0, 2.0))
+  expect square.roof(:degrees(0.0)).height == 0.0
+  expect square.roof(:degrees(45.0)).height.is_near(1.0, 1e-12)
+  expect square.roof(:degrees(60.0)).height.is_near(F64(3).sqrt(), 1e-12)
+}
+
+test "a pitch that makes no roof is refused" {
+  square = Skeleton.of(rectangle(4.0, 4.0))
+  expect square.roof(:degrees(each(-1.0, 90.0, 200.0, F64.nan()))) fails BadPitch {}
+  expect square.roof(:slope(each(-1.0, 1e308, F64.infinity(), F64.nan()))) fails BadPitch {}
+}
+
+test "every facet rises from its own edge at the pitch" (seed: u32) {
+  var rng = random.new(seed)
+  points = random_shape(each(Kind.all), edit rng)
+  slope = 3.0 * rng.float()
+  roof = Skeleton.of(points).roof(:slope(slope))
+  expect roof.facets.size == points.size
+  expect roof.facets.any(facet => facet.corners.any(corner => corner.z == roof.height))
+  for edge, facet in roof.facets {
+    expect facet.edge == edge and facet.corners[0] == Vec3.of(points[edge], 0.0)
+    for corner in facet.corners {
+      expect corner.z.is_near(slope * depth_from(points, edge, corner.xy()), 1e-7)
+      expect 0.0 <= corner.z <= roof.height
+    }
+  }
+}
