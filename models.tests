@@ -1,0 +1,105 @@
+// A polygon can have several roofs whose facets are flat and cover it. These tests check that the
+// package finds the one that shrinking gives, by working that out in other ways.
+
+import math { tau }
+import random
+import vectors { vec2 }
+import ./random_shapes { scattered, tiled }
+import ./rules { area, contains, depth_from, facet_outlines, spots_over }
+import ./shapes { heading, turned }
+import ./skeleton { Point, Skeleton }
+
+// How deep the skeleton says that a spot is, or none if it's outside.
+fn depth_under(points: [Point], facets: [List<Point>], spot: Point) -> F64? {
+  depth_from(points, try facets.find_where(facet => contains(facet, spot)), spot)
+}
+
+test "in a convex polygon, a spot belongs to the nearest edge" (seed: u32) {
+  var rng = random.new(seed)
+  angles = List.filled_by(rng.between(3, 30), _ => tau * rng.float()).sorted_by(angle => angle)
+  stretch = vec2(1.0, 0.1 + rng.float())
+  points = angles.map(angle => heading(angle) * stretch)
+  facets = facet_outlines(Skeleton.of(points))
+  for spot in spots_over(points, 100) {
+    depth = depth_under(points, facets, spot) else continue
+    for edge in 0..points.size { expect depth <= depth_from(points, edge, spot) + 1e-8 }
+  }
+}
+
+test "between square walls, a spot is as deep as the largest square around it" (seed: u32) {
+  var rng = random.new(seed)
+  walls = tiled(4, rng.between(1, 60), edit rng)
+  angle = if rng.chance(0.5) { rng.float() } else { 0.0 }
+  facets = facet_outlines(Skeleton.of(turned(walls, angle)))
+  for spot in spots_over(walls, 100) {
+    depth = depth_under(turned(walls, angle), facets, spot.rotate(heading(angle))) else continue
+    var nearest = F64.infinity()
+    for at, a in walls {
+      b = walls[(at + 1) % walls.size]
+      on_wall = spot.max(a.min(b)).min(a.max(b))
+      nearest = min(nearest, (spot - on_wall).max_abs_component())
+    }
+
+    expect depth.is_near(nearest, 1e-8)
+  }
+}
+
+// The line of the points p where normal . p == offset + depth.
+data Line { normal: Point, offset: F64 }
+
+fn crossing(a: Line, b: Line, depth: F64) -> Point {
+  (b.normal * (a.offset + depth) - a.normal * (b.offset + depth)).perpendicular()
+    / b.normal.cross(a.normal)
+}
+
+// The depth at which three moving lines pass through one point.
+fn meeting_depth(a: Line, b: Line, c: Line) -> F64 {
+  gap_at_0 = c.normal.dot(crossing(a, b, 0.0)) - c.offset
+  gap_at_1 = c.normal.dot(crossing(a, b, 1.0)) - c.offset - 1.0
+  gap_at_0 / (gap_at_0 - gap_at_1)
+}
+
+// The depths of all the events, the slow and plain way. It needs no two of them to coincide.
+fn plain_depths(ring: [Line], now: F64) -> List<F64> {
+  count = ring.size
+  if count < 3 { return [] }
+
+  // Try every corner against every other side. The corner is between ring[i] and the next line.
+  var first = (F64.infinity(), 0, 0)
+  for i in 0..count {
+    for step in 2..count {
+      (a, b, c) = (ring[i], ring[(i + 1) % count], ring[(i + step) % count])
+      depth = meeting_depth(a, b, c)
+      if not (now + 1e-11 < depth < first.0) { continue }
+
+      along = -c.normal.perpendicular()
+      start = crossing(ring[(i + step - 1) % count], c, depth).dot(along)
+      end = crossing(c, ring[(i + step + 1) % count], depth).dot(along)
+      if start - 1e-9 <= crossing(a, b, depth).dot(along) <= end + 1e-9 { first = (depth, i, step) }
+    }
+  }
+
+  (depth, i, step) = first
+  if not depth.is_finite() { panic("every ring shrinks away") }
+  rotated = ring[i..] + ring[..i]
+  [depth]
+    + plain_depths(rotated[1..=step], depth)
+    + plain_depths(rotated[step..] + [ring[i]], depth)
+}
+
+test "any polygon has the same events as in a plain simulation" (seed: u32) {
+  var rng = random.new(seed)
+  var points = scattered(rng.between(3, 40), edit rng)
+  if area(points) < 0.0 { points.reverse() }
+  lines = List.filled_by(points.size, at => {
+    along = points[(at + 1) % points.size] - points[at]
+    normal = along.perpendicular() / along.length()
+    Line { normal, offset: normal.dot(points[at]) }
+  })
+
+  expected = plain_depths(lines, 0.0).sorted_by(depth => depth)
+  depths =
+    Skeleton.of(points).nodes[points.size..].map(node => node.depth).sorted_by(depth => depth)
+  expect depths.size == expected.size
+  for at, depth in depths { expect depth.is_near(expected[at], 1e-8) }
+}
