@@ -38,18 +38,24 @@ pub fn trace_facets(edge_count: Size, arcs: [Arc]) -> List<Facet> {
 pub fn is_sound(facet: Facet, edges: [Edge], nodes: [Node], tolerance: F64) -> Bool {
   edge = edges[facet.edge]
   var along = List<F64>(), deepest = 0.0
-  for at in facet.nodes {
+  for position, at in facet.nodes {
     Node { point, depth } = nodes[at]
     if not edge.depth_of(point).is_near(depth, allowed_error(tolerance, depth)) { return false }
-    along.push(point.dot(edge.direction))
+
+    // An event that's as good as on the outline can't fold any area over.
+    if position < 2 or depth > total_rounding { along.push(point.dot(edge.direction)) }
     deepest = max(deepest, depth)
   }
 
   goes_out_and_back(along, allowed_error(tolerance, deepest))
 }
 
-// The constant is for rounding, which adds up over many events even if the tolerance is zero.
-fn allowed_error(tolerance: F64, depth: F64) -> F64 { 8.0 * tolerance_at(tolerance, depth) + 1e-10 }
+// Rounding adds up over many events, even if the tolerance is zero.
+const total_rounding = 1e-10
+
+fn allowed_error(tolerance: F64, depth: F64) -> F64 {
+  8.0 * tolerance_at(tolerance, depth) + total_rounding
+}
 
 // A true facet is monotone: a walk round it goes out along its edge's direction once, and then
 // comes back once.

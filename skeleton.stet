@@ -53,7 +53,7 @@ pub fn Skeleton.of(points: [Point], tolerance: F64? = none) -> Skeleton
   distance = tolerance else default_tolerance(shape)
   if not distance.is_finite() or distance < 0.0 { fail BadTolerance {} }
 
-  (tracks, traced) = solve(shape, shape.frame.standard_length(distance))
+  (tracks, traced) = solve(shape, max(shape.frame.standard_length(distance), wavefront.rounding))
   events = tracks.nodes[shape.points.size..].map(node => Node {
     point: shape.frame.caller_point(node.point),
     depth: shape.frame.caller_length(node.depth),
@@ -75,7 +75,8 @@ pub fn Skeleton.of(points: [Point], tolerance: F64? = none) -> Skeleton
 // already happened, so an inset that's taken at a ridge has no sliver along it.
 pub fn Skeleton.inset(self, depth: F64) -> List<Outline> fails BadDepth {
   if depth.is_nan() or depth < 0.0 { fail BadDepth {} }
-  insets.outlines_at(@nodes, @arcs, depth, passed: depth + wavefront.limited(@tolerance, depth))
+  passed = depth + min(@tolerance, wavefront.most_tolerance_at(depth))
+  insets.outlines_at(@nodes, @arcs, depth, passed)
 }
 
 // The hipped roof that rises from every edge at the same pitch.
@@ -90,7 +91,7 @@ fn solve(shape: Polygon, tolerance: F64) -> (Tracks, List<Facet>) fails Unstable
   var finer = min(tolerance, 1.0)  // The polygon is less than one unit across.
   loop {
     if attempt(shape, tolerance, finer) is some(solution) { return solution }
-    if finer <= wavefront.rounding { fail Unstable {} }
+    if finer < F64.epsilon() / 64.0 { fail Unstable {} }
     finer /= 4.0
   }
 }

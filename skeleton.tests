@@ -103,3 +103,58 @@ test "errors don't pile up in the middle of a sunburst" {
   points = jittered(star(200, 0.5), 3e-7, edit rng)
   expect_sound(points, Skeleton.of(points, 1e-6), slack: 8e-6)
 }
+
+test "hairline spikes that meet tip to tip don't pass each other" {
+  points = outline([
+    (0.05, 0),
+    (3.061616997868383e-18, 0.05),
+    (-0.02499999989063723, 0.025000000109362774),
+    (0, 3.469446951953614e-18),
+    (-0.025000000109362767, 0.024999999890637236),
+    (-0.05, 6.123233995736766e-18),
+    (-9.184850993605149e-18, -0.05),
+    (0.024999999890637226, -0.02500000010936277),
+    (0.012499999999999994, -0.012499999999999999),
+    (0.025000000109362763, -0.024999999890637233),
+  ])
+
+  expect_sound(points, Skeleton.of(points, each(0.0, 1e-10)), slack: 1e-9)
+}
+
+test "a hairline spike may graze the tip of another" {
+  points = outline([
+    (-0.9815758817930704, 0.5352652058431684),
+    (-0.28557727387887843, 0.4104212654147924),
+    (-0.2855773077652015, 0.4104212664604542),
+    (-0.4907879615989178, 0.26763261547171807),
+    (-0.6959985961184474, 0.12484395044486035),
+    (-0.49078791988730464, 0.26763256992140494),
+    (-0.1427886517335181, 0.20521059496328475),
+    (-0.41042128407983813, -0.2855772864138293),
+    (-1.0439978167511188, 0.18726589002064725),
+    (-0.8387872354122154, 0.330054549576346),
+    (-0.8387872566514225, 0.3300545785155557),
+    (-0.8387871794273876, 0.33005456392490895),
+    (-0.6959985335450838, 0.1248440139972769),
+  ])
+
+  expect_sound(points, Skeleton.of(points, each(0.0, 1e-9)), slack: 1e-8)
+}
+
+test "the rules hold for a polygon that's squashed almost flat" (seed: u32) {
+  var rng = random.new(seed)
+  squash = vec2(1.0, F64(10).pow(-5.0 * rng.float()))
+  shape = random_shape(each(Kind.all), edit rng)
+  points = turned(shape.map(point => point * squash), rng.float())
+  expect_sound(points, Skeleton.of(points), slack: 1e-8)
+}
+
+test "any numbers give a skeleton or a reason why not" (pairs: [(F64, F64); 5], depth: F64) {
+  points = outline(pairs[..each(3..6)])
+  found = Skeleton.of(points) catch PolygonError(_) { return }
+  expect found.nodes.all(node => node.point.is_finite() and 0.0 <= node.depth <= found.max_depth)
+  pieces = found.inset(depth) catch BadDepth(_) { return }
+  expect pieces.all(
+    piece => piece.points.size >= 3 and piece.points.all(point => point.is_finite())
+  )
+}

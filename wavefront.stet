@@ -31,15 +31,18 @@ pub Unstable is Shown {
   }
 }
 
-// The least distance that's told apart from zero, in a polygon's standard form.
+// How far rounding may move a point, in a polygon's standard form. It's the least tolerance that a
+// caller can have.
 pub const rounding = 1e-13
 
 // How close things have to be to coincide, at a given depth.
-pub fn tolerance_at(tolerance: F64, depth: F64) -> F64 { max(limited(tolerance, depth), rounding) }
+pub fn tolerance_at(tolerance: F64, depth: F64) -> F64 {
+  min(tolerance, max(most_tolerance_at(depth), rounding))
+}
 
 // The tolerance is less near the outline, so that an event can't reach across a narrow gap in the
 // polygon, or flatten a facet.
-pub fn limited(tolerance: F64, depth: F64) -> F64 { min(tolerance, depth / 8.0) }
+pub fn most_tolerance_at(depth: F64) -> F64 { depth / 8.0 }
 
 // A corner of a ring. The side that follows it has the same position in the ring.
 //
@@ -179,7 +182,7 @@ fn Wavefront.split(self, ring: Ring, at: Size, side: Size, sooner_than: F64) -> 
   arrival = gap / rate - corner.age
   if arrival >= sooner_than or arrival < -tolerance_at(@tolerance, ring.depth) { return none }
   (point, delay) = (corner.point_after(arrival), max(arrival, 0.0))
-  if @overshoot(ring, side, point, delay) > @reach(ring.depth + delay) { return none }
+  if not @spans(ring, side, point, delay) { return none }
   Event { point, delay, sides: [ring.before(at), at, side] }
 }
 
@@ -220,27 +223,30 @@ fn Wavefront.is_side_near(self, ring: Ring, side: Size, point: Point) -> Bool {
   (start, end) = (ring.corners[side], ring.corners[ring.after(side)])
   edge = @edges[start.edge_after]
   (edge.depth_of(point) - ring.depth).abs() <= reach
-    and (start.point_after(0.0) - point).dot(edge.direction) <= reach
-    and (point - end.point_after(0.0)).dot(edge.direction) <= reach
+    and @overshoot(start, point, 0.0, outward: -edge.direction) <= reach
+    and @overshoot(end, point, 0.0, outward: edge.direction) <= reach
 }
 
-// How far a point on a side's line will be beyond the side's ends, or a negative number if it's
-// between them.
+// Whether a point on a side's line will be between the side's ends, or near enough.
 //
 // A corner from a merged event may be a little ahead of its edges' lines. Each side then counts as
 // reaching back to the corner's track, or a thin spike could slip between the two.
-fn Wavefront.overshoot(self, ring: Ring, side: Size, point: Point, delay: F64) -> F64 {
-  (start, end) = (ring.corners[side], ring.corners[ring.after(side)])
-  edge = @edges[start.edge_after]
-  max(
-    start.overshoot(edge, point, delay, outward: -edge.direction),
-    end.overshoot(edge, point, delay, outward: edge.direction),
-  )
+fn Wavefront.spans(self, ring: Ring, side: Size, point: Point, delay: F64) -> Bool {
+  reach = @reach(ring.depth + delay)
+  edge = @edges[ring.corners[side].edge_after]
+  [(side, -edge.direction), (ring.after(side), edge.direction)].all(((at, outward)) => {
+    corner = ring.corners[at]
+    lead = max(edge.depth_of(corner.origin.point) - corner.origin.depth, 0.0)
+    @overshoot(corner, point, delay, outward) <= reach
+      or @overshoot(corner, point, delay - lead, outward) <= reach
+  })
 }
 
-fn Corner.overshoot(self, edge: Edge, point: Point, delay: F64, outward: Point) -> F64 {
-  lead = edge.depth_of(@origin.point) - @origin.depth
-  min((point - @point_after(delay)).dot(outward), (point - @point_after(delay - lead)).dot(outward))
+// How far a point is sure to be beyond a corner. Where two lines cross at a very sharp angle,
+// rounding either one moves the crossing a long way, and the corner is given the benefit of that.
+fn Wavefront.overshoot(self, corner: Corner, point: Point, delay: F64, outward: Point) -> F64 {
+  doubt = min(@tolerance, 4.0 * F64.epsilon()) * corner.velocity.dot(outward).abs()
+  (point - corner.point_after(delay)).dot(outward) - doubt
 }
 
 // Records an event at the ring's depth, and returns the rings that it leaves.
