@@ -7,7 +7,19 @@ import ./wavefront { Arc, Node, tolerance_at }
 // polygon does, and the first two are the edge's start and end.
 pub data Facet { edge: Size, nodes: List<Size> }
 
+// Whether facet i belongs to edge i, and begins with the two ends of that edge.
+pub spec fn is_one_per_edge(facets: [Facet]) -> Bool {
+  every edge, facet in facets {
+    facet.edge == edge
+      and facet.nodes.size >= 2
+      and facet.nodes[0] == edge
+      and facet.nodes[1] == if edge + 1 == facets.size { 0 } else { edge + 1 }
+  }
+}
+
 pub fn trace_facets(edge_count: Size, arcs: [Arc]) -> List<Facet> {
+  claim result.size == edge_count and is_one_per_edge(result)
+
   // Going round a facet climbs the tracks of the corners at its edge's end, and descends those at
   // its start. The key is an edge and a node.
   var next_node = Map<(Size, Size), Size>()
@@ -18,19 +30,27 @@ pub fn trace_facets(edge_count: Size, arcs: [Arc]) -> List<Facet> {
 
   var facets = List<Facet>()
   for edge in 0..edge_count {
-    var nodes: List<Size> = [edge]
-    var node = (edge + 1) % edge_count
-    while node != edge {
-      decreases next_node.size
-
-      nodes.push(node)
-      node = next_node.swap_remove((edge, node)) else panic("the arcs surround every facet")
-    }
-
-    facets.push(Facet { edge, nodes })
+    end = if edge + 1 == edge_count { 0 } else { edge + 1 }
+    facets.push(trace_facet(edge, end, edit next_node))
   }
 
   facets
+}
+
+fn trace_facet(edge: Size, end: Size, edit next_node: Map<(Size, Size), Size>) -> Facet {
+  claim result.edge == edge and result.nodes.size >= 2
+  claim result.nodes[0] == edge and result.nodes[1] == end
+
+  var nodes: List<Size> = [edge, end]
+  loop {
+    invariant nodes.size >= 2 and nodes[0] == edge and nodes[1] == end
+    decreases next_node.size
+
+    last = nodes[nodes.size - 1]
+    node = next_node.swap_remove((edge, last)) else panic("the arcs surround every facet")
+    if node == edge { return Facet { edge, nodes } }
+    nodes.push(node)
+  }
 }
 
 // Whether a facet is flat and doesn't fold over, to within what merging events may cost. This is

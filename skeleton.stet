@@ -2,7 +2,7 @@
 
 pub module
 
-import ./facets { is_sound, trace_facets }
+import ./facets { is_one_per_edge, is_sound, trace_facets }
 import ./insets
 import ./merging { merge_close_events }
 import ./polygon { Polygon }
@@ -44,11 +44,25 @@ pub type Skeleton {
   pub readonly max_depth: F64,       // The depth of the last event.
   pub readonly tolerance: F64,       // The one that was used, which is never less than rounding.
 }
+  claim is_one_per_edge(@facets)
+  claim every node in @nodes { not (node.depth > @max_depth) }
+  claim @nodes.any(node => node.depth == @max_depth)
 
 // The points may run either way round, and the first may be repeated at the end. Events that are
 // within `tolerance` of each other become one. The default only makes up for rounding.
 pub fn Skeleton.of(points: [Point], tolerance: F64? = none) -> Skeleton
     fails PolygonError | BadTolerance | Unstable {
+  // There's a facet for each of the caller's edges, and it starts at the caller's own point.
+  claim if succeeds {
+    result.facets.size == points.size - Int(points[0] == points[points.size - 1])
+  }
+
+  claim if succeeds {
+    every at in 0..result.facets.size {
+      identical(result.nodes[at], Node { point: points[at], depth: 0.0 })
+    }
+  }
+
   shape = Polygon.of(points)
   distance = tolerance else default_tolerance(shape)
   if not distance.is_finite() or distance < 0.0 { fail BadTolerance {} }
@@ -59,10 +73,14 @@ pub fn Skeleton.of(points: [Point], tolerance: F64? = none) -> Skeleton
     depth: shape.frame.caller_length(node.depth),
   })
 
+  nodes = shape.points.map(point => Node { point, depth: 0.0 }) + events
   var max_depth = 0.0
-  for event in events { max_depth = max(max_depth, event.depth) }
+  for node in nodes {
+    if node.depth > max_depth { max_depth = node.depth }
+  }
+
   Skeleton {
-    nodes: shape.points.map(point => Node { point, depth: 0.0 }) + events,
+    nodes,
     arcs: tracks.arcs,
     facets: traced,
     max_depth,
@@ -74,13 +92,28 @@ pub fn Skeleton.of(points: [Point], tolerance: F64? = none) -> Skeleton
 // split into, and none once it has shrunk away. An event that's within the tolerance of `depth` has
 // already happened, so an inset that's taken at a ridge has no sliver along it.
 pub fn Skeleton.inset(self, depth: F64) -> List<Outline> fails BadDepth {
+  claim succeeds == (depth >= 0.0)
+  claim if succeeds and depth >= @max_depth { result.is_empty() }
+
   if depth.is_nan() or depth < 0.0 { fail BadDepth {} }
+  if depth >= @max_depth { return [] }
   passed = depth + min(@tolerance, wavefront.most_tolerance_at(depth))
   insets.outlines_at(@nodes, @arcs, depth, passed)
 }
 
 // The hipped roof that rises from every edge at the same pitch.
 pub fn Skeleton.roof(self, pitch: Pitch) -> Roof fails BadPitch {
+  claim if succeeds { result.facets.size == @facets.size }
+  claim if succeeds {
+    every edge, facet in result.facets {
+      facet.edge == edge
+        and facet.corners.size == @facets[edge].nodes.size
+        and every at, node in @facets[edge].nodes {
+          identical(facet.corners[at].xy(), @nodes[node].point)
+        }
+    }
+  }
+
   roofs.raise(@nodes, @facets, @max_depth, pitch)
 }
 
