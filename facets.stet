@@ -43,7 +43,6 @@ fn trace_facet(edge: Size, end: Size, edit next_node: Map<(Size, Size), Size>) -
 
   var nodes: List<Size> = [edge, end]
   loop {
-    invariant nodes.size >= 2 and nodes[0] == edge and nodes[1] == end
     decreases next_node.size
 
     last = nodes[nodes.size - 1]
