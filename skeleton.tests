@@ -2,7 +2,7 @@ import random
 import vectors { vec2 }
 import ./random_shapes { Kind, is_simple, jittered, random_shape }
 import ./rules { expect_sound }
-import ./shapes { cross, outline, rectangle, star, turned }
+import ./shapes { cross, outline, rectangle, regular, star, turned }
 
 test "a square's facets are four triangles that meet at one peak" {
   square = Skeleton.of(rectangle(2.0, 2.0))
@@ -157,4 +157,16 @@ test "any numbers give a skeleton or a reason why not" (pairs: [(F64, F64); 5], 
   expect pieces.all(
     piece => piece.points.size >= 3 and piece.points.all(point => point.is_finite())
   )
+}
+
+test "a tower that was measured to the millimeter has one peak, given a tolerance" (seed: u16) {
+  tower = turned(regular(each(4, 6, 8)), F64(seed)).map(point => point * 5.0)
+  points = tower.map(point => point.map(meters => meters.round_to(3)))
+  expect Skeleton.of(points, tolerance: 0.01).nodes.size == points.size + 1
+}
+
+test "the rules hold for a jagged outline of a thousand points" {
+  var rng = random.new(1)
+  points = regular(1000).map(point => point * (1.0 + 0.3 * rng.float()))
+  expect_sound(points, Skeleton.of(points), slack: 1e-8)
 }
