@@ -119,7 +119,7 @@ pub fn Skeleton.roof(self, pitch: Pitch) -> Roof fails BadPitch {
 
 // Each merged event moves its corners a little. Where hundreds crowd together, as in the middle of
 // a sunburst, that can add up. The polygon is then shrunk again with a finer tolerance, and the
-// events are merged afterward.
+// events are merged afterward. A finer one can also separate the two sides of a hairline slit.
 fn solve(shape: Polygon, tolerance: F64) -> (Tracks, List<Facet>) fails Unstable {
   var finer = min(tolerance, 1.0)  // The polygon is less than one unit across.
   loop {

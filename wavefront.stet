@@ -27,7 +27,7 @@ pub data Unstable {}
 
 pub Unstable is Shown {
   fn text(self) -> Text {
-    "rounding has spoiled the skeleton, so try another tolerance"
+    "the polygon has slits or slivers that are too fine to tell apart from rounding"
   }
 }
 
