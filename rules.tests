@@ -33,10 +33,22 @@ pub fn depth_from(points: [Point], edge: Size, spot: Point) -> F64 {
   (b - a).cross(spot - a) / (b - a).length() * area(points).sign()
 }
 
+fn box_around(points: [Point]) -> (Point, Point) {
+  var low = points[0], high = points[0]
+  for point in points { (low, high) = (low.min(point), high.max(point)) }
+  (low, high)
+}
+
+// The longer side of the box around a polygon.
+pub fn size_of(points: [Point]) -> F64 {
+  (low, high) = box_around(points)
+  (high - low).max_abs_component()
+}
+
 // The same spots every time, spread over the box around a polygon.
 pub fn spots_over(points: [Point], count: Size) -> List<Point> {
-  var low = points[0], high = points[0], rng = random.new(1)
-  for point in points { (low, high) = (low.min(point), high.max(point)) }
+  (low, high) = box_around(points)
+  var rng = random.new(1)
   List.filled_by(count, _ => low + (high - low) * vec2(rng.float(), rng.float()))
 }
 
@@ -49,8 +61,10 @@ fn distance_to_segment(a: Point, b: Point, spot: Point) -> F64 {
   (spot - a.mix(b, along)).length()
 }
 
-// `slack` is how far a node may be from its proper place.
-pub fn expect_sound(points: [Point], found: Skeleton, slack: F64) {
+// Finds the skeleton and checks it. `slack` is how far a node may be from its proper place.
+pub fn expect_sound(points: [Point], tolerance: F64? = none, slack: F64 = 1e-8) {
+  found = Skeleton.of(points, tolerance)
+
   // Each edge owns one facet, and every node of it is as far from that edge as it is deep.
   expect found.facets.size == points.size
   for edge, facet in found.facets {
@@ -66,11 +80,13 @@ pub fn expect_sound(points: [Point], found: Skeleton, slack: F64) {
   expect found.arcs.size == found.nodes.size - 1
   expect found.arcs.all(arc => found.nodes[arc.from].depth <= found.nodes[arc.to].depth)
 
-  // No arc joins two events that coincide, apart from those that are close to the outline.
+  // No arc joins two events that coincide. This goes by the tolerance that was asked for, since the
+  // one that the skeleton reports could be wrong too.
+  asked = max(tolerance else (1e-9 * size_of(points)), 1e-13 * size_of(points))
   for arc in found.arcs {
     (from, to) = (found.nodes[arc.from], found.nodes[arc.to])
     distance = max((to.point - from.point).length(), to.depth - from.depth)
-    if from.depth > 8.0 * found.tolerance { expect distance > 0.999 * found.tolerance }
+    expect distance > 0.999 * min(asked, from.depth / 8.0)
   }
 
   // The facets cover the polygon. None is inside out, and each spot is in just one.

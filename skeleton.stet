@@ -63,6 +63,9 @@ pub fn Skeleton.of(points: [Point], tolerance: F64? = none) -> Skeleton
     }
   }
 
+  // The caller's tolerance is never lowered.
+  claim if succeeds and tolerance is some(asked) { 0.0 <= asked <= result.tolerance }
+
   shape = Polygon.of(points)
   distance = tolerance else default_tolerance(shape)
   if not distance.is_finite() or distance < 0.0 { fail BadTolerance {} }
@@ -84,7 +87,7 @@ pub fn Skeleton.of(points: [Point], tolerance: F64? = none) -> Skeleton
     arcs: tracks.arcs,
     facets: traced,
     max_depth,
-    tolerance: max(distance, shape.frame.caller_length(wavefront.rounding)),
+    tolerance: distance.max_ignoring_nan(shape.frame.caller_length(wavefront.rounding)),
   }
 }
 

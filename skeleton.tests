@@ -29,6 +29,25 @@ test "the default tolerance suits any scale, and a house on a map" {
   expect (house.max_depth / scale).is_near(1.0, 1e-6)
 }
 
+test "a skeleton reports the tolerance that it was given" {
+  (scale, share) = (each(1e-200, 1.0, 3000.0), each(1e-12, 1e-6, 0.01, 50.0))
+  expect Skeleton.of(rectangle(scale, scale), share * scale).tolerance == share * scale
+}
+
+test "the tolerance is a billionth of the size by default, and never less than rounding" {
+  size = each(1e-200, 1.0, 3.0, 3000.0)
+  points = rectangle(size, size / 3.0)
+  expect 1e-9 * size <= Skeleton.of(points).tolerance <= 2e-9 * size
+  expect 1e-13 * size <= Skeleton.of(points, each(0.0, 1e-14 * size)).tolerance <= 2e-13 * size
+}
+
+test "a ridge is a peak if it's within the tolerance, and stays if it's well beyond it" {
+  (scale, tolerance) = (each(0.001, 1.0, 700.0), each(1e-11, 1e-6, 0.01))
+  (ridge, events) = each((0.99, 1), (2.01, 2))
+  points = turned(rectangle((2.0 + ridge * tolerance) * scale, 2.0 * scale), each(0.0, 0.3))
+  expect Skeleton.of(points, tolerance * scale).nodes.size == 4 + events
+}
+
 test "a tolerance has to be a distance" {
   tolerance = each(-1.0, F64.nan(), F64.infinity())
   expect Skeleton.of(rectangle(2.0, 2.0), tolerance) fails BadTolerance {}
@@ -43,7 +62,7 @@ test "the rules hold for a random polygon" (seed: u32) {
   var points = random_shape(each(Kind.all), edit rng)
   if rng.chance(0.5) { points = turned(points, rng.float()) }
   if rng.chance(0.5) { points.reverse() }
-  expect_sound(points, Skeleton.of(points), slack: 1e-8)
+  expect_sound(points)
 }
 
 // This is the hardest input. Some of its events are merged, and others just miss.
@@ -52,9 +71,7 @@ test "the rules hold when the points are off by about the tolerance" (seed: u32)
   tolerance = [1e-12, 1e-9, 1e-6, 1e-3][rng.below(4)]
   shape = turned(random_shape(each(Kind.all), edit rng), rng.float())
   points = jittered(shape, tolerance * F64(10).pow(3.0 * rng.float() - 2.0), edit rng)
-  if is_simple(points) {
-    expect_sound(points, Skeleton.of(points, tolerance), 16.0 * tolerance)
-  }
+  if is_simple(points) { expect_sound(points, tolerance, slack: 16.0 * tolerance) }
 }
 
 test "a very fast corner stops in the right place" {
@@ -70,7 +87,7 @@ test "a very fast corner stops in the right place" {
     (1.0000000000612679, -0.9999999999355906),
   ])
 
-  expect_sound(points, Skeleton.of(points, 8e-12), slack: 1e-10)
+  expect_sound(points, tolerance: 8e-12, slack: 1e-10)
 }
 
 test "a spike doesn't slip between two sides after a merged event" {
@@ -95,13 +112,13 @@ test "a spike doesn't slip between two sides after a merged event" {
     (-112.79, -382.84),
   ])
 
-  expect_sound(points, Skeleton.of(points, 1.0), slack: 8.0)
+  expect_sound(points, tolerance: 1.0, slack: 8.0)
 }
 
 test "errors don't pile up in the middle of a sunburst" {
   var rng = random.new(each(0..4))
   points = jittered(star(200, 0.5), 3e-7, edit rng)
-  expect_sound(points, Skeleton.of(points, 1e-6), slack: 8e-6)
+  expect_sound(points, tolerance: 1e-6, slack: 8e-6)
 }
 
 test "hairline spikes that meet tip to tip don't pass each other" {
@@ -118,7 +135,7 @@ test "hairline spikes that meet tip to tip don't pass each other" {
     (0.025000000109362763, -0.024999999890637233),
   ])
 
-  expect_sound(points, Skeleton.of(points, each(0.0, 1e-10)), slack: 1e-9)
+  expect_sound(points, tolerance: each(0.0, 1e-10), slack: 1e-9)
 }
 
 test "a hairline spike may graze the tip of another" {
@@ -138,7 +155,7 @@ test "a hairline spike may graze the tip of another" {
     (-0.6959985335450838, 0.1248440139972769),
   ])
 
-  expect_sound(points, Skeleton.of(points, each(0.0, 1e-9)), slack: 1e-8)
+  expect_sound(points, tolerance: each(0.0, 1e-9), slack: 1e-8)
 }
 
 test "the rules hold for a polygon that's squashed almost flat" (seed: u32) {
@@ -146,7 +163,7 @@ test "the rules hold for a polygon that's squashed almost flat" (seed: u32) {
   squash = vec2(1.0, F64(10).pow(-5.0 * rng.float()))
   shape = random_shape(each(Kind.all), edit rng)
   points = turned(shape.map(point => point * squash), rng.float())
-  expect_sound(points, Skeleton.of(points), slack: 1e-8)
+  expect_sound(points)
 }
 
 test "any numbers give a skeleton or a reason why not" (pairs: [(F64, F64); 5], depth: F64) {
@@ -168,5 +185,5 @@ test "a tower that was measured to the millimeter has one peak, given a toleranc
 test "the rules hold for a jagged outline of a thousand points" {
   var rng = random.new(1)
   points = regular(1000).map(point => point * (1.0 + 0.3 * rng.float()))
-  expect_sound(points, Skeleton.of(points), slack: 1e-8)
+  expect_sound(points)
 }
