@@ -1,5 +1,5 @@
 import random
-import ./random_shapes { Kind, is_simple, random_shape }
+import ./random_shapes { Kind, is_simple, jittered, random_shape }
 import ./rules { area, contains, depth_from, facet_outlines, spots_over }
 import ./shapes { cross, dumbbell, outline, rectangle, turned }
 import ./skeleton { BadDepth, Skeleton }
@@ -36,6 +36,24 @@ test "an inset is empty from the last event on" {
   expect square.inset(each(1.0, 1.000_001, 1e308, F64.infinity())).is_empty()
 }
 
+test "an event has happened if it's within the caller's tolerance of the inset, and no sooner" {
+  (scale, tolerance) = (each(0.001, 1.0, 700.0), each(1e-11, 1e-6, 0.05))
+  points = turned(dumbbell(), each(0.0, 0.7)).map(point => point * scale)
+  rooms = Skeleton.of(points, tolerance * scale)
+
+  // The corridor closes at a depth of 1, and the rooms at 2.
+  (event, pieces_before, pieces_after) = each((1.0, 1, 2), (2.0, 2, 0))
+  expect rooms.inset((event - 1.01 * tolerance) * scale).size == pieces_before
+  expect rooms.inset((event - 0.99 * tolerance) * scale).size == pieces_after
+}
+
+test "the tolerance doesn't move an inset, apart from the corners that an event has just made" {
+  rooms = Skeleton.of(dumbbell(), tolerance: 0.1)
+  (near, far) = (0.9375, 3.0625)
+  expect rooms.inset(near)[0].points
+    == outline([(near, near), (far, near), (3, 2), (far, far), (near, far)])
+}
+
 test "an inset can't be outside the polygon" {
   expect Skeleton.of(rectangle(2.0, 2.0)).inset(each(-0.1, F64.nan())) fails BadDepth {}
 }
@@ -65,5 +83,30 @@ test "an inset is the part of the facets that's deeper than it" (seed: u32) {
       and depth_from(points, edge, spot) > depth
 
     expect pieces.count(piece => contains(piece.points, spot)) == Int(is_deeper)
+  }
+}
+
+test "an inset has a side for each facet that reaches beyond it and the tolerance" (seed: u32) {
+  var rng = random.new(seed)
+  tolerance = [1e-9, 1e-6, 1e-3][rng.below(3)]
+  shape = turned(random_shape(each(Kind.all), edit rng), rng.float())
+  points = jittered(shape, tolerance * rng.float(), edit rng)
+  if not is_simple(points) { return }
+  found = Skeleton.of(points, tolerance)
+
+  // The inset is within a few tolerances of an event.
+  event = found.nodes[points.size + rng.below(found.nodes.size - points.size)]
+  depth = max(event.depth + (1.0 - 4.0 * rng.float()) * tolerance, 0.0)
+  passed = depth + min(tolerance, depth / 8.0)
+  deeper = found.facets.filter(facet => facet.nodes.any(node => found.nodes[node].depth > passed))
+  pieces = found.inset(depth)
+  expect Set.of(pieces.flat_map(piece => piece.edges)) == Set.of(deeper.map(facet => facet.edge))
+  for piece in pieces {
+    expect piece.points.size >= 3 and piece.edges.size == piece.points.size
+    for at, edge in piece.edges {
+      for end in [at, (at + 1) % piece.points.size] {
+        expect depth_from(points, edge, piece.points[end]).is_near(depth, 17.0 * tolerance)
+      }
+    }
   }
 }
