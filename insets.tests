@@ -47,6 +47,12 @@ test "an event has happened if it's within the caller's tolerance of the inset, 
   expect rooms.inset((event - 0.99 * tolerance) * scale).size == pieces_after
 }
 
+test "a huge tolerance brings an event forward by only an eighth of the inset's depth" {
+  rooms = Skeleton.of(dumbbell(), each(1.0, 1e300))
+  expect [0.888, 0.889, 1.777, 1.778].map(depth => rooms.inset(depth).size) == [1, 2, 2, 0]
+  expect rooms.inset(0.0).map(piece => piece.points) == [dumbbell()]
+}
+
 test "the tolerance doesn't move an inset, apart from the corners that an event has just made" {
   rooms = Skeleton.of(dumbbell(), tolerance: 0.1)
   (near, far) = (0.9375, 3.0625)

@@ -26,3 +26,9 @@ test "an arc that would run downhill is turned round" {
   expect merge_close_events(tracks, 0, tolerance: 1.0).arcs
     == [Arc { from: 0, to: 1, edge_before: 1, edge_after: 0 }]
 }
+
+test "near the outline, events coincide within an eighth of the shallower one's depth" {
+  (distance, events) = each((0.099, 1), (0.101, 2))
+  tracks = chain([(0, 0.8), (distance, 0.89)])
+  expect merge_close_events(tracks, 0, tolerance: 50.0).nodes.size == events
+}

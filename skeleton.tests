@@ -48,6 +48,27 @@ test "a ridge is a peak if it's within the tolerance, and stays if it's well bey
   expect Skeleton.of(points, tolerance * scale).nodes.size == 4 + events
 }
 
+test "a huge tolerance is cut to an eighth of the depth" {
+  (ridge, events) = each((0.124, 1), (0.251, 2))
+  expect Skeleton.of(rectangle(2.0 + ridge, 2.0), each(1.0, 1e300)).nodes.size == 4 + events
+}
+
+test "a huge tolerance doesn't erase the facet of a tiny edge" {
+  points = outline([(0.01, 0), (9, 0), (9, 4), (0, 4), (0, 0.01)])
+  found = Skeleton.of(points, each(1.0, 1e300))
+  [_, _, peak] = found.facets[4].nodes else panic("the facet is a triangle")
+  expect found.nodes[peak].depth.is_near(0.01 / (2.0 - F64(2).sqrt()), 1e-12)
+}
+
+test "a huge tolerance doesn't reach across a narrow gap" {
+  // Two thin arms with a slot between them. Each has its own ridge.
+  arms = outline([(0, 0), (20, 0), (20, 1), (4, 1), (4, 1.01), (20, 1.01), (20, 2.01), (0, 2.01)])
+  found = Skeleton.of(arms, each(2.0, 1e300))
+  tips = found.nodes[8..].filter(node => node.point.x > 10.0).sorted_by(node => node.point.y)
+  expect tips.map(node => node.point.map(x => x.round_to(9)))
+    == outline([(19.5, 0.5), (19.5, 1.51)])
+}
+
 test "a tolerance has to be a distance" {
   tolerance = each(-1.0, F64.nan(), F64.infinity())
   expect Skeleton.of(rectangle(2.0, 2.0), tolerance) fails BadTolerance {}
