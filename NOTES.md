@@ -1,13 +1,14 @@
 # Notes
 
 ## Open questions about the spec
+- **Cover against merging.** The spec wants the facets to cover the polygon "up to rounding", and also wants events within the tolerance to be handled together. Where events crowd about a tolerance apart, moving them together drags a facet over its neighbor, and the package can't have both. It merges them, and accepts an overlap of a few tolerances. That happened to about 1 in 1,500 random polygons whose points were off by about the tolerance, and to over a third of such sunbursts and circles with hundreds of points. Should it leave those events apart instead, or refuse?
 - **Holes.** The spec says "a simple polygon", so there's one outline and no holes. Letters such as O and A, and houses with a courtyard, would need them.
 - **The tolerance** isn't given. It's taken to be a distance that the caller may choose, and is tiny by default.
 - **The pitch** has no unit. The caller says whether it's an angle or a slope.
 
 ## Rules that must always hold
 1. Each edge of my polygon owns exactly one facet.
-2. The facets cover my polygon, with no gap and no overlap, up to rounding.
+2. The facets cover my polygon, with no gap and no overlap, up to rounding. (The first open question is about where rule 4 gets in the way of this.)
 3. Every facet is flat, and rises from its own edge at the pitch that I chose.
 4. Events that coincide within the tolerance are handled together, so my square has one peak.
 5. An inset is my polygon with every edge moved in by that depth, in as many pieces as it has split into.

@@ -61,6 +61,25 @@ fn distance_to_segment(a: Point, b: Point, spot: Point) -> F64 {
   (spot - a.mix(b, along)).length()
 }
 
+// How far one of an outline's sides goes through another, at the most.
+pub fn deepest_crossing(points: [Point]) -> F64 {
+  var deepest = 0.0
+  for i, a in points {
+    for j, c in points[..i] {
+      (b, d) = (points[(i + 1) % points.size], points[j + 1])
+      deepest = max(deepest, min(straddle(a, b, c, d), straddle(c, d, a, b)))
+    }
+  }
+
+  deepest
+}
+
+// How far c and d both are from the line through a and b, if they're on opposite sides of it.
+fn straddle(a: Point, b: Point, c: Point, d: Point) -> F64 {
+  (first, second) = ((b - a).cross(c - a), (b - a).cross(d - a))
+  if first * second < 0.0 { min(first.abs(), second.abs()) / (b - a).length() } else { 0.0 }
+}
+
 // Finds the skeleton and checks it. `slack` is how far a node may be from its proper place.
 pub fn expect_sound(points: [Point], tolerance: F64? = none, slack: F64 = 1e-8) {
   found = Skeleton.of(points, tolerance)
@@ -93,6 +112,7 @@ pub fn expect_sound(points: [Point], tolerance: F64? = none, slack: F64 = 1e-8) 
   outlines = facet_outlines(found)
   expect outlines.all(outline => area(outline) * area(points) > 0.0)
   expect outlines.sum(outline => area(outline)).is_near(area(points), 1e-9 * area(points).abs())
+  expect outlines.all(outline => deepest_crossing(outline) <= slack)
   for spot in spots_over(points, 100) {
     if outlines.count(outline => contains(outline, spot)) == Int(contains(points, spot)) {
       continue

@@ -2,6 +2,7 @@
 
 pub module
 
+import ./cover { do_cover }
 import ./facets { is_one_per_edge, is_sound, trace_facets }
 import ./insets
 import ./merging { merge_close_events }
@@ -120,11 +121,30 @@ pub fn Skeleton.roof(self, pitch: Pitch) -> Roof fails BadPitch {
   roofs.raise(@nodes, @facets, @max_depth, pitch)
 }
 
+// Merging can drag an arc over its neighbor, so that their facets overlap by about the tolerance.
+// A much finer try usually avoids that. In a crowd of events it may not, and the first has to do.
+fn solve(shape: Polygon, tolerance: F64) -> (Tracks, List<Facet>) fails Unstable {
+  claim if succeeds {
+    result.1.size == shape.edges.size and is_one_per_edge(result.1)
+  }
+
+  start = min(tolerance, 1.0)  // The polygon is less than one unit across.
+  (tracks, traced) = first_sound_attempt(shape, tolerance, start)
+  if not do_cover(traced, shape.edges, tracks.nodes, tolerance: 0.0)
+      and attempt(shape, tolerance, start / 1024.0) is some((other_tracks, other_traced))
+      and do_cover(other_traced, shape.edges, other_tracks.nodes, tolerance: 0.0) {
+    return (other_tracks, other_traced)
+  }
+
+  (tracks, traced)
+}
+
 // Each merged event moves its corners a little. Where hundreds crowd together, as in the middle of
 // a sunburst, that can add up. The polygon is then shrunk again with a finer tolerance, and the
 // events are merged afterward. A finer one can also separate the two sides of a hairline slit.
-fn solve(shape: Polygon, tolerance: F64) -> (Tracks, List<Facet>) fails Unstable {
-  var finer = min(tolerance, 1.0)  // The polygon is less than one unit across.
+fn first_sound_attempt(shape: Polygon, tolerance: F64, start: F64) -> (Tracks, List<Facet>)
+    fails Unstable {
+  var finer = start
   loop {
     if attempt(shape, tolerance, finer) is some(solution) { return solution }
     if finer < F64.epsilon() / 64.0 { fail Unstable {} }
@@ -137,6 +157,7 @@ fn attempt(shape: Polygon, tolerance: F64, finer: F64) -> (Tracks, List<Facet>)?
   tracks = merge_close_events(unmerged, shape.points.size, tolerance)
   traced = trace_facets(shape.edges.size, tracks.arcs)
   if not traced.all(facet => is_sound(facet, shape.edges, tracks.nodes, tolerance)) { return none }
+  if not do_cover(traced, shape.edges, tracks.nodes, tolerance) { return none }
   (tracks, traced)
 }
 

@@ -1,7 +1,7 @@
 import random
 import vectors { vec2 }
 import ./random_shapes { Kind, is_simple, jittered, random_shape }
-import ./rules { expect_sound }
+import ./rules { deepest_crossing, expect_sound, facet_outlines }
 import ./shapes { cross, outline, rectangle, regular, star, turned }
 
 test "a square's facets are four triangles that meet at one peak" {
@@ -93,6 +93,35 @@ test "the rules hold when the points are off by about the tolerance" (seed: u32)
   shape = turned(random_shape(each(Kind.all), edit rng), rng.float())
   points = jittered(shape, tolerance * F64(10).pow(3.0 * rng.float() - 2.0), edit rng)
   if is_simple(points) { expect_sound(points, tolerance, slack: 16.0 * tolerance) }
+}
+
+test "the rules hold under a tolerance that's far too large" (seed: u32) {
+  var rng = random.new(seed)
+  tolerance = F64(10).pow(4.0 * rng.float() - 3.0)
+  points = turned(random_shape(each(Kind.all), edit rng), rng.float())
+  expect_sound(points, tolerance, slack: 16.0 * tolerance)
+}
+
+test "a finer try avoids an overlap that merging would make" {
+  points = outline([
+    (0.18878, 0.0662),
+    (0.12751, 0.21497),
+    (-0.00806, 0.04938),
+    (-0.15164, 0.13038),
+    (-0.24999, 0.00292),
+    (-0.0387, -0.03167),
+    (-0.03705, -0.19654),
+    (0.12243, -0.21796),
+    (0.04683, -0.01769),
+  ])
+
+  expect_sound(points, tolerance: 0.001, slack: 0.008)
+  expect facet_outlines(Skeleton.of(points, 0.001)).all(facet => deepest_crossing(facet) == 0.0)
+}
+
+test "a huge tolerance doesn't turn a facet inside out" {
+  var rng = random.new(7985)
+  expect_sound(random_shape(:curved, edit rng), tolerance: 3.0, slack: 1.0)
 }
 
 test "a very fast corner stops in the right place" {
