@@ -9,44 +9,133 @@ pub data Facet { edge: Size, nodes: List<Size> }
 
 // Whether facet i belongs to edge i, and begins with the two ends of that edge.
 pub spec fn is_one_per_edge(facets: [Facet]) -> Bool {
-  every edge, facet in facets {
-    facet.edge == edge
-      and facet.nodes.size >= 2
-      and facet.nodes[0] == edge
-      and facet.nodes[1] == if edge + 1 == facets.size { 0 } else { edge + 1 }
+  every edge, facet in facets { facet.belongs_to(edge, facets.size) }
+}
+
+pub spec fn Facet.belongs_to(self, edge: Int, edge_count: Int) -> Bool {
+  @edge == edge
+    and @nodes.size >= 2
+    and @nodes[0] == edge
+    and @nodes[1] == if edge + 1 == edge_count { 0 } else { edge + 1 }
+}
+
+// Whether a walk round a facet goes straight from one node to another, other than along its edge.
+pub spec fn Facet.steps(self, from: Size, to: Size) -> Bool {
+  any at in 1..@nodes.size { @nodes[at] == from and @node_after(at) == to }
+}
+
+pub spec fn Facet.node_after(self, at: Int) -> Size { @nodes.get(at + 1) else @edge }
+
+// Whether a facet has no sides but its edge and the arcs that border it.
+pub spec fn Facet.follows(self, arcs: [Arc]) -> Bool {
+  every at in 1..@nodes.size { is_border(arcs, @edge, @nodes[at], @node_after(at)) }
+}
+
+// Going round a facet climbs the tracks of the corners at its edge's end, and descends those at its
+// start.
+pub spec fn is_border(arcs: [Arc], edge: Size, from: Size, to: Size) -> Bool {
+  any arc in arcs {
+    (arc.edge_before == edge and arc.from == from and arc.to == to)
+      or (arc.edge_after == edge and arc.to == from and arc.from == to)
   }
 }
 
-pub fn trace_facets(edge_count: Size, arcs: [Arc]) -> List<Facet> {
-  claim result.size == edge_count and is_one_per_edge(result)
+// Whether the facets' sides are just the arcs, with each walked up by the facet on one side of it
+// and down by the facet on the other.
+pub spec fn fit_together(facets: [Facet], arcs: [Arc]) -> Bool {
+  (every facet in facets { facet.follows(arcs) }) and every arc in arcs {
+    is_walked(facets, arc.edge_before, arc.from, arc.to)
+      and is_walked(facets, arc.edge_after, arc.to, arc.from)
+  }
+}
 
-  // Going round a facet climbs the tracks of the corners at its edge's end, and descends those at
-  // its start. The key is an edge and a node.
-  var next_node = Map<(Size, Size), Size>()
-  for arc in arcs {
-    next_node[(arc.edge_before, arc.from)] = arc.to
-    next_node[(arc.edge_after, arc.to)] = arc.from
+pub spec fn is_walked(facets: [Facet], edge: Size, from: Size, to: Size) -> Bool {
+  edge < facets.size and facets[edge].steps(from, to)
+}
+
+// Where a walk round a facet goes next. The key is the facet's edge and a node.
+type Turns = Map<(Size, Size), Size>
+
+// It's none unless the arcs close round every facet, with none left over.
+pub fn trace_facets(edge_count: Size, arcs: [Arc]) -> List<Facet>? {
+  claim if result is some(facets) {
+    facets.size == edge_count and is_one_per_edge(facets) and fit_together(facets, arcs)
   }
 
+  var turns = try turns_of(arcs)
+  spec all = turns
   var facets = List<Facet>()
   for edge in 0..edge_count {
+    invariant facets.size == edge
+    invariant every at, facet in facets { facet.belongs_to(at, edge_count) }
+    invariant every key, to in turns { all.get(key) == to }
+    invariant every facet in facets { facet.follows(arcs) }
+    invariant every key, to in all { turns.has(key) or is_walked(facets, key.0, key.1, to) }
+
     end = if edge + 1 == edge_count { 0 } else { edge + 1 }
-    facets.push(trace_facet(edge, end, edit next_node))
+    facets.push(try trace_facet(edge, end, edit turns))
   }
 
+  if not turns.is_empty() { return none }
   facets
 }
 
-fn trace_facet(edge: Size, end: Size, edit next_node: Map<(Size, Size), Size>) -> Facet {
-  claim result.edge == edge and result.nodes.size >= 2
-  claim result.nodes[0] == edge and result.nodes[1] == end
+// It's none if a walk would have a choice.
+fn turns_of(arcs: [Arc]) -> Turns? {
+  claim if result is some(turns) {
+    (every key, to in turns { is_border(arcs, key.0, key.1, to) }) and every arc in arcs {
+      turns.get((arc.edge_before, arc.from)) == arc.to
+        and turns.get((arc.edge_after, arc.to)) == arc.from
+    }
+  }
+
+  var turns = Turns()
+  for at, arc in arcs {
+    invariant every key, to in turns { is_border(arcs, key.0, key.1, to) }
+    invariant every done in arcs[..at] {
+      turns.get((done.edge_before, done.from)) == done.to
+        and turns.get((done.edge_after, done.to)) == done.from
+    }
+
+    count = turns.size
+    turns[(arc.edge_before, arc.from)] = arc.to
+    turns[(arc.edge_after, arc.to)] = arc.from
+    if turns.size != count + 2 { return none }
+  }
+
+  turns
+}
+
+// Removes the turns that it takes.
+fn trace_facet(edge: Size, end: Size, edit turns: Turns) -> Facet? {
+  claim every key, to in turns { (old turns).get(key) == to }
+  claim if result is some(facet) {
+    facet.edge == edge
+      and facet.nodes.size >= 2
+      and facet.nodes[0] == edge
+      and facet.nodes[1] == end
+  }
+
+  claim if result is some(facet) {
+    (every at in 1..facet.nodes.size {
+      (old turns).get((edge, facet.nodes[at])) == facet.node_after(at)
+    })
+      and every key, to in old turns {
+        turns.has(key) or (key.0 == edge and facet.steps(key.1, to))
+      }
+  }
 
   var nodes: List<Size> = [edge, end]
   loop {
-    decreases next_node.size
+    invariant every key, to in turns { (old turns).get(key) == to }
+    invariant every at in 1..nodes.size - 1 { (old turns).get((edge, nodes[at])) == nodes[at + 1] }
+    invariant every key, _ in old turns {
+      turns.has(key) or (key.0 == edge and any at in 1..nodes.size - 1 { nodes[at] == key.1 })
+    }
 
-    last = nodes[nodes.size - 1]
-    node = next_node.swap_remove((edge, last)) else panic("the arcs surround every facet")
+    decreases turns.size
+
+    node = try turns.swap_remove((edge, nodes[nodes.size - 1]))
     if node == edge { return Facet { edge, nodes } }
     nodes.push(node)
   }

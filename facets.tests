@@ -20,3 +20,26 @@ test "the check refuses a facet that's bent, folded or not finite" {
   expect not passes([(0.3, 0.2, 0.2), (0.5, 0.2, 0.2)])
   expect not passes([(0.4, F64.nan(), 0.4)])
 }
+
+// The tracks of a triangle's corners, which all end at node 3.
+fn spokes() -> List<Arc> {
+  List.filled_by(3, at => Arc { from: at, to: 3, edge_before: (at + 2) % 3, edge_after: at })
+}
+
+test "arcs that meet at a peak make a facet for each edge" {
+  facets = trace_facets(3, spokes()) else panic("the arcs close round every facet")
+  expect facets.map(facet => facet.nodes) == [[0, 1, 3], [1, 2, 3], [2, 0, 3]]
+}
+
+test "arcs make no facets if one is missing, doubled, misdirected or left over" {
+  at = each(0..3)
+  var arcs = spokes()
+  match each(0..4) {
+    0 => _ = arcs.remove(at)
+    1 => arcs.push(spokes()[at])
+    2 => arcs[at].to = 4
+    else => arcs.push(Arc { ..spokes()[at], from: 4, to: 5 })
+  }
+
+  expect trace_facets(3, arcs) is none
+}

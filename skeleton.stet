@@ -3,7 +3,7 @@
 pub module
 
 import ./cover { do_cover }
-import ./facets { is_one_per_edge, is_sound, trace_facets }
+import ./facets { fit_together, is_one_per_edge, is_sound, trace_facets }
 import ./insets
 import ./merging { merge_close_events }
 import ./polygon { Polygon }
@@ -46,6 +46,7 @@ pub type Skeleton {
   pub readonly tolerance: F64,       // The one that was used, which is never less than rounding.
 }
   claim is_one_per_edge(@facets)
+  claim fit_together(@facets, @arcs)
   claim every node in @nodes { not (node.depth > @max_depth) }
   claim @nodes.any(node => node.depth == @max_depth)
 
@@ -71,8 +72,8 @@ pub fn Skeleton.of(points: [Point], tolerance: F64? = none) -> Skeleton
   distance = tolerance else default_tolerance(shape)
   if not distance.is_finite() or distance < 0.0 { fail BadTolerance {} }
 
-  (tracks, traced) = solve(shape, max(shape.frame.standard_length(distance), wavefront.rounding))
-  events = tracks.nodes[shape.points.size..].map(node => Node {
+  solution = solve(shape, max(shape.frame.standard_length(distance), wavefront.rounding))
+  events = solution.nodes[shape.points.size..].map(node => Node {
     point: shape.frame.caller_point(node.point),
     depth: shape.frame.caller_length(node.depth),
   })
@@ -85,8 +86,8 @@ pub fn Skeleton.of(points: [Point], tolerance: F64? = none) -> Skeleton
 
   Skeleton {
     nodes,
-    arcs: tracks.arcs,
-    facets: traced,
+    arcs: solution.arcs,
+    facets: solution.facets,
     max_depth,
     tolerance: distance.max_ignoring_nan(shape.frame.caller_length(wavefront.rounding)),
   }
@@ -121,29 +122,42 @@ pub fn Skeleton.roof(self, pitch: Pitch) -> Roof fails BadPitch {
   roofs.raise(@nodes, @facets, @max_depth, pitch)
 }
 
+// A skeleton in its polygon's standard form.
+type Solution { nodes: List<Node>, arcs: List<Arc>, facets: List<Facet> }
+  claim is_one_per_edge(@facets)
+  claim fit_together(@facets, @arcs)
+
+// Whether the facets are flat, and cover the polygon.
+fn Solution.passes_checks(self, shape: Polygon, tolerance: F64) -> Bool {
+  @facets.all(facet => is_sound(facet, shape.edges, @nodes, tolerance))
+    and do_cover(@facets, shape.edges, @nodes, tolerance)
+}
+
+fn Solution.has_overlap(self, shape: Polygon) -> Bool {
+  not do_cover(@facets, shape.edges, @nodes, tolerance: 0.0)
+}
+
 // Merging can drag an arc over its neighbor, so that their facets overlap by about the tolerance.
 // A much finer try usually avoids that. In a crowd of events it may not, and the first has to do.
-fn solve(shape: Polygon, tolerance: F64) -> (Tracks, List<Facet>) fails Unstable {
-  claim if succeeds {
-    result.1.size == shape.edges.size and is_one_per_edge(result.1)
-  }
+fn solve(shape: Polygon, tolerance: F64) -> Solution fails Unstable {
+  claim if succeeds { result.facets.size == shape.edges.size }
+  claim if succeeds { result.passes_checks(shape, tolerance) }
 
   start = min(tolerance, 1.0)  // The polygon is less than one unit across.
-  (tracks, traced) = first_sound_attempt(shape, tolerance, start)
-  if not do_cover(traced, shape.edges, tracks.nodes, tolerance: 0.0)
-      and attempt(shape, tolerance, start / 1024.0) is some((other_tracks, other_traced))
-      and do_cover(other_traced, shape.edges, other_tracks.nodes, tolerance: 0.0) {
-    return (other_tracks, other_traced)
+  first = first_sound_attempt(shape, tolerance, start)
+  if first.has_overlap(shape)
+      and attempt(shape, tolerance, start / 1024.0) is some(second)
+      and not second.has_overlap(shape) {
+    return second
   }
 
-  (tracks, traced)
+  first
 }
 
 // Each merged event moves its corners a little. Where hundreds crowd together, as in the middle of
 // a sunburst, that can add up. The polygon is then shrunk again with a finer tolerance, and the
 // events are merged afterward. A finer one can also separate the two sides of a hairline slit.
-fn first_sound_attempt(shape: Polygon, tolerance: F64, start: F64) -> (Tracks, List<Facet>)
-    fails Unstable {
+fn first_sound_attempt(shape: Polygon, tolerance: F64, start: F64) -> Solution fails Unstable {
   var finer = start
   loop {
     if attempt(shape, tolerance, finer) is some(solution) { return solution }
@@ -152,13 +166,16 @@ fn first_sound_attempt(shape: Polygon, tolerance: F64, start: F64) -> (Tracks, L
   }
 }
 
-fn attempt(shape: Polygon, tolerance: F64, finer: F64) -> (Tracks, List<Facet>)? {
+fn attempt(shape: Polygon, tolerance: F64, finer: F64) -> Solution? {
+  claim if result is some(solution) {
+    solution.facets.size == shape.edges.size and solution.passes_checks(shape, tolerance)
+  }
+
   unmerged = wavefront.shrink(shape, finer) catch Unstable(_) { return none }
-  tracks = merge_close_events(unmerged, shape.points.size, tolerance)
-  traced = trace_facets(shape.edges.size, tracks.arcs)
-  if not traced.all(facet => is_sound(facet, shape.edges, tracks.nodes, tolerance)) { return none }
-  if not do_cover(traced, shape.edges, tracks.nodes, tolerance) { return none }
-  (tracks, traced)
+  Tracks { nodes, arcs } = merge_close_events(unmerged, shape.points.size, tolerance)
+  traced = try trace_facets(shape.edges.size, arcs)
+  solution = Solution { nodes, arcs, facets: traced }
+  if solution.passes_checks(shape, tolerance) { solution } else { none }
 }
 
 // About a billionth of the polygon's size. It's more for a small polygon that's far from the
