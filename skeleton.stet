@@ -1,6 +1,7 @@
 // Finds the straight skeleton of a simple polygon, and from it, insets and a hipped roof.
 
 pub module
+must terminate
 
 import ./cover { do_cover }
 import ./facets { fit_together, is_one_per_edge, is_sound, trace_facets }
@@ -154,16 +155,21 @@ fn solve(shape: Polygon, tolerance: F64) -> Solution fails Unstable {
   first
 }
 
+// That's enough to get from a tolerance of 1 to the finest.
+const most_attempts = 31
+
 // Each merged event moves its corners a little. Where hundreds crowd together, as in the middle of
 // a sunburst, that can add up. The polygon is then shrunk again with a finer tolerance, and the
 // events are merged afterward. A finer one can also separate the two sides of a hairline slit.
 fn first_sound_attempt(shape: Polygon, tolerance: F64, start: F64) -> Solution fails Unstable {
   var finer = start
-  loop {
+  for _ in 0..most_attempts {
     if attempt(shape, tolerance, finer) is some(solution) { return solution }
-    if finer < F64.epsilon() / 64.0 { fail Unstable {} }
+    if finer < F64.epsilon() / 64.0 { break }
     finer /= 4.0
   }
+
+  fail Unstable {}
 }
 
 fn attempt(shape: Polygon, tolerance: F64, finer: F64) -> Solution? {

@@ -67,6 +67,22 @@ fn Corner.point_after(self, delay: F64) -> Point { @origin.point + @velocity * (
 fn Corner.is_inward(self) -> Bool { @turn < 0.0 }
 
 type Ring { corners: List<Corner>, depth: F64 }
+  claim @corners.size >= 3
+
+// The most events that these rings can have between them.
+spec fn events_left(rings: [Ring]) -> Int {
+  claim result >= rings.size
+
+  rings.sum(ring => ring.corners.size - 2)
+}
+
+// Whether these are three different sides of the ring.
+spec fn Ring.has_three(self, sides: [Size; 3]) -> Bool {
+  (every side in sides { side < @corners.size })
+    and sides[0] != sides[1]
+    and sides[1] != sides[2]
+    and sides[2] != sides[0]
+}
 
 fn Ring.after(self, at: Size) -> Size {
   if at + 1 == @corners.size { 0 } else { at + 1 }
@@ -93,6 +109,10 @@ type Wavefront { edges: [Edge], tolerance: F64 }
 
 // The tolerance and the result are in the polygon's standard form.
 pub fn shrink(polygon: Polygon, tolerance: F64) -> Tracks fails Unstable {
+  claim if succeeds {
+    polygon.edges.size < result.nodes.size <= 2 * polygon.edges.size - 2
+  }
+
   wavefront = Wavefront { edges: polygon.edges, tolerance }
   count = polygon.edges.size
   var tracks = Tracks {
@@ -106,6 +126,10 @@ pub fn shrink(polygon: Polygon, tolerance: F64) -> Tracks fails Unstable {
 
   var rings: List<Ring> = [Ring { corners, depth: 0.0 }]
   while rings.pop() is some(popped) {
+    invariant count <= tracks.nodes.size and tracks.nodes.size + events_left(rings) <= 2 * count - 2
+    invariant count < tracks.nodes.size + rings.size
+    decreases 2 * count - tracks.nodes.size
+
     var ring = popped
     event = wavefront.first_event(edit ring)
     ring.advance(event.delay)
@@ -142,9 +166,12 @@ fn velocity_between(before: Edge, after: Edge) -> Point {
 }
 
 // Takes the corner that's due first, and works out its event. If that turns out to be later, the
-// corner is put off until then.
+// corner is put off until then. Nothing moves meanwhile, so no corner is put off twice.
 fn Wavefront.first_event(self, edit ring: Ring) -> Event fails Unstable {
-  loop {
+  claim ring.corners.size == (old ring).corners.size
+  claim if succeeds { ring.has_three(result.sides) }
+
+  for _ in 0..=ring.corners.size {
     at = ring.corners.find_min_by(corner => corner.due) else panic("a ring has corners")
     due = ring.corners[at].due
     if not due.is_finite() { fail Unstable {} }
@@ -153,11 +180,16 @@ fn Wavefront.first_event(self, edit ring: Ring) -> Event fails Unstable {
     if next is some(event) and event.delay <= due { return event }
     ring.corners[at].due = delay_of(next)
   }
+
+  fail Unstable {}
 }
 
 // The first of these, if nothing else gets in the way: the side after a corner vanishes, or the
 // corner runs into another side.
 fn Wavefront.next_event(self, ring: Ring, at: Size) -> Event? {
+  proved require at < ring.corners.size
+  claim if result is some(event) { ring.has_three(event.sides) }
+
   var first = @collapse(ring, at)
   if not ring.corners[at].is_inward() { return first }
   for side in 0..ring.corners.size {
@@ -171,6 +203,9 @@ fn delay_of(event: Event?) -> F64 { event?.delay else F64.infinity() }
 
 // The event in which an inward corner runs into a side, if it does so soon enough.
 fn Wavefront.split(self, ring: Ring, at: Size, side: Size, sooner_than: F64) -> Event? {
+  proved require at < ring.corners.size and side < ring.corners.size
+  claim if result is some(event) { ring.has_three(event.sides) }
+
   if side == at or side == ring.before(at) { return none }
   corner = ring.corners[at]
   edge = @edges[ring.corners[side].edge_after]
@@ -250,17 +285,27 @@ fn Wavefront.overshoot(self, corner: Corner, point: Point, delay: F64, outward: 
 }
 
 // Records an event at the ring's depth, and returns the rings that it leaves.
-fn Wavefront.cut(self, ring: Ring, point: Point, known: [Size], edit tracks: Tracks) -> List<Ring> {
+fn Wavefront.cut(
+  self,
+  ring: Ring,
+  point: Point,
+  known: [Size; 3],
+  edit tracks: Tracks,
+) -> List<Ring> {
+  proved require ring.has_three(known)
+  claim tracks.nodes.size == (old tracks).nodes.size + 1
+  claim events_left(result) < ring.corners.size - 2
+
   node = tracks.nodes.size
   tracks.nodes.push(Node { point, depth: ring.depth })
 
-  var sides = List<Size>()
-  for side in 0..ring.corners.size {
-    if known.has(side) or @is_side_near(ring, side, point) { sides.push(side) }
-  }
-
+  sides = @sides_at(ring, point, known)
   var rings = List<Ring>()
   for at, first in sides {
+    invariant tracks.nodes.size == node + 1
+    invariant events_left(rings) + at + sides[0]
+      == (sides.get(at) else (ring.corners.size + sides[0]))
+
     last = sides[(at + 1) % sides.size]
     if last == ring.after(first) {
       Corner { node: from, edge_before, edge_after, .. } = ring.corners[last]
@@ -276,8 +321,30 @@ fn Wavefront.cut(self, ring: Ring, point: Point, known: [Size], edit tracks: Tra
   rings
 }
 
+// The sides that take part in an event, in order.
+fn Wavefront.sides_at(self, ring: Ring, point: Point, known: [Size; 3]) -> List<Size> {
+  proved require ring.has_three(known)
+  claim result.size >= 3 and every side in result { side < ring.corners.size }
+  claim every at in 1..result.size { result[at - 1] < result[at] }
+
+  var sides = List<Size>()
+  for side in 0..ring.corners.size {
+    invariant sides.size >= Int(known[0] < side) + Int(known[1] < side) + Int(known[2] < side)
+    invariant every earlier in sides { earlier < side }
+    invariant every at in 1..sides.size { sides[at - 1] < sides[at] }
+
+    if known.has(side) or @is_side_near(ring, side, point) { sides.push(side) }
+  }
+
+  sides
+}
+
 // Makes a ring of the sides from `first` round to `last`, with a new corner to join those two.
 fn Wavefront.close_stretch(self, ring: Ring, first: Size, last: Size, joint: Corner) -> Ring {
+  proved require first < ring.corners.size and last < ring.corners.size
+  proved require last != first and last != ring.after(first)
+  claim result.corners.size == last - first + 1 + if first < last { 0 } else { ring.corners.size }
+
   var corners: List<Corner> = [joint]
   if first < last {
     corners.extend(ring.corners[first + 1..=last])
