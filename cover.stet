@@ -13,10 +13,16 @@ import ./wavefront { Node, rounding, tolerance_at }
 // Whether every facet is right side out, apart from a fringe that's no wider on average than the
 // tolerance plus rounding. This is all in the polygon's standard form.
 pub fn do_cover(facets: [Facet], edges: [Edge], nodes: [Node], tolerance: F64) -> Bool {
+  proved require every facet in facets {
+    facet.edge < edges.size and facet.stays_within(nodes.size)
+  }
+
   facets.all(facet => is_fan(facet, nodes) or is_right_side_out(facet, edges, nodes, tolerance))
 }
 
 fn is_right_side_out(facet: Facet, edges: [Edge], nodes: [Node], tolerance: F64) -> Bool {
+  proved require facet.edge < edges.size and facet.stays_within(nodes.size)
+
   // With its edge laid level, a facet has only two sides in each strip.
   edge = edges[facet.edge]
   outline = facet.nodes.map(node => {
@@ -38,6 +44,8 @@ fn is_right_side_out(facet: Facet, edges: [Edge], nodes: [Node], tolerance: F64)
 
 // Whether a facet never turns back, as seen from its first corner. That settles most of them.
 fn is_fan(facet: Facet, nodes: [Node]) -> Bool {
+  proved require facet.stays_within(nodes.size)
+
   every at in 2..facet.nodes.size {
     hub = nodes[facet.nodes[0]].point
     (nodes[facet.nodes[at - 1]].point - hub).cross(nodes[facet.nodes[at]].point - hub) >= 0.0

@@ -19,6 +19,11 @@ pub spec fn Facet.belongs_to(self, edge: Int, edge_count: Int) -> Bool {
     and @nodes[1] == if edge + 1 == edge_count { 0 } else { edge + 1 }
 }
 
+// Whether a facet's nodes are all among this many.
+pub spec fn Facet.stays_within(self, node_count: Int) -> Bool {
+  every node in @nodes { node < node_count }
+}
+
 // Whether a walk round a facet goes straight from one node to another, other than along its edge.
 pub spec fn Facet.steps(self, from: Size, to: Size) -> Bool {
   any at in 1..@nodes.size { @nodes[at] == from and @node_after(at) == to }
@@ -144,6 +149,8 @@ fn trace_facet(edge: Size, end: Size, edit turns: Turns) -> Facet? {
 // Whether a facet is flat and doesn't fold over, to within what merging events may cost. This is
 // all in the polygon's standard form.
 pub fn is_sound(facet: Facet, edges: [Edge], nodes: [Node], tolerance: F64) -> Bool {
+  proved require facet.edge < edges.size and facet.stays_within(nodes.size)
+
   edge = edges[facet.edge]
   var along = List<F64>(), deepest = 0.0
   for position, at in facet.nodes {
@@ -168,8 +175,8 @@ fn allowed_error(tolerance: F64, depth: F64) -> F64 {
 // A true facet is monotone: a walk round it goes out along its edge's direction once, and then
 // comes back once.
 fn goes_out_and_back(along: [F64], slack: F64) -> Bool {
-  start = along.find_min_by(x => x) else panic("a facet has nodes")
-  turning_point = along.find_max_by(x => x) else panic("a facet has nodes")
+  start = along.find_min_by(x => x) else return false
+  turning_point = along.find_max_by(x => x) else return false
   var furthest = along[start], sense = 1.0
   for step in 0..along.size {
     at = (start + step) % along.size

@@ -5,7 +5,7 @@
 
 import graph { UnionFind }
 import ./polygon { Point }
-import ./wavefront { Arc, Node }
+import ./wavefront { Arc, Node, stay_within }
 
 // One piece of an inset. It runs the same way round as the polygon. The side from `points[i]` to
 // the next point is what's left of the polygon's edge `edges[i]`.
@@ -13,6 +13,8 @@ pub data Outline { points: List<Point>, edges: List<Size> }
 
 // Events that are no deeper than `passed` count as having happened.
 pub fn outlines_at(nodes: [Node], arcs: [Arc], depth: F64, passed: F64) -> List<Outline> {
+  proved require nodes.size <= 1 << 32 and stay_within(arcs, nodes.size)
+
   var groups = UnionFind.new()
   for arc in arcs {
     if nodes[arc.from].depth > passed { _ = groups.union(arc.from, arc.to) }

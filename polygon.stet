@@ -10,7 +10,7 @@ pub type Point = Vec2<F64>
 pub type PolygonError =
   | too_few_points
   | not_finite(Size)         // This point has a NaN or an infinity.
-  | too_large                // The distance across the polygon overflows an F64.
+  | too_large                // Its width overflows an F64, or it has over `most_points` points.
   | empty_edge(Size)         // This edge has no length, so it has no direction to move in.
   | edges_touch(Size, Size)  // These edges cross, touch or fold back on each other.
 
@@ -19,12 +19,15 @@ pub PolygonError is Shown {
     match self {
       :too_few_points => "a polygon needs at least three points"
       :not_finite(point) => "point {point} isn't finite"
-      :too_large => "the polygon is too large for its width to fit in an F64"
+      :too_large => "the polygon is too wide for an F64, or has over a billion points"
       :empty_edge(edge) => "edge {edge} has no length"
       :edges_touch(a, b) => "the polygon isn't simple, since edges {a} and {b} cross or touch"
     }
   }
 }
+
+// A skeleton has nearly twice as many nodes, and a UnionFind numbers those in 32 bits.
+pub const most_points = 1 << 30
 
 // In standard form, parts of an outline that are closer than this count as touching. Rounding
 // could otherwise put one on the wrong side of the other.
@@ -82,7 +85,7 @@ pub type Polygon {
   pub readonly points: List<Point>,
   pub readonly edges: List<Edge>,
   pub readonly frame: Frame,
-} where points.size >= 3 and edges.size == points.size
+} where 3 <= points.size <= most_points and edges.size == points.size
 
 // The points may run either way round, and the first may be repeated at the end.
 pub fn Polygon.of(outline: [Point]) -> Polygon fails PolygonError {
@@ -90,6 +93,7 @@ pub fn Polygon.of(outline: [Point]) -> Polygon fails PolygonError {
   is_closed = outline.size > 1 and outline[0] == outline[outline.size - 1]
   points = if is_closed { outline[..outline.size - 1] } else { outline }
   if points.size < 3 { fail :too_few_points }
+  if points.size > most_points { fail :too_large }
 
   var frame = frame_around(points)
   var edges = edges_of(points, frame)
@@ -106,6 +110,8 @@ pub fn Polygon.of(outline: [Point]) -> Polygon fails PolygonError {
 }
 
 fn frame_around(points: [Point]) -> Frame fails PolygonError {
+  require not points.is_empty()
+
   var low = points[0], high = points[0]
   for point in points { (low, high) = (low.min(point), high.max(point)) }
   if not (high - low).is_finite() { fail :too_large }
@@ -114,6 +120,8 @@ fn frame_around(points: [Point]) -> Frame fails PolygonError {
 }
 
 fn edges_of(points: [Point], frame: Frame) -> List<Edge> fails PolygonError {
+  claim if succeeds { result.size == points.size }
+
   var edges = List<Edge>()
   for at, start in points {
     end = points[(at + 1) % points.size]
@@ -159,6 +167,8 @@ fn find_touching(edges: [Edge]) -> (Size, Size)? {
 }
 
 fn do_touch(edges: [Edge], first: Size, second: Size) -> Bool {
+  require first < edges.size, second < edges.size
+
   (a, b) = (edges[first], edges[second])
   if second == first + 1 { return is_folded(a, b) }
   if first == 0 and second == edges.size - 1 { return is_folded(b, a) }

@@ -25,6 +25,8 @@ pub data RoofFacet { edge: Size, corners: List<Vec3<F64>> }
 pub data Roof { facets: List<RoofFacet>, height: F64 }
 
 pub fn raise(nodes: [Node], facets: [Facet], max_depth: F64, pitch: Pitch) -> Roof fails BadPitch {
+  proved require every facet in facets { facet.stays_within(nodes.size) }
+
   slope = match pitch {
     :degrees(angle) if 0.0 <= angle < 90.0 => angle.to_radians().tan()
     :slope(rise) if rise >= 0.0 => rise

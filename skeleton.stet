@@ -1,6 +1,7 @@
 // Finds the straight skeleton of a simple polygon, and from it, insets and a hipped roof.
 
 pub module
+must not panic
 must terminate
 
 import ./cover { do_cover }
@@ -9,7 +10,7 @@ import ./insets
 import ./merging { merge_close_events }
 import ./polygon { Polygon }
 import ./roofs
-import ./wavefront { Tracks }
+import ./wavefront { Tracks, stay_within }
 
 pub type Point = polygon.Point
 pub type Node = wavefront.Node
@@ -48,6 +49,9 @@ pub type Skeleton {
 }
   claim is_one_per_edge(@facets)
   claim fit_together(@facets, @arcs)
+  claim @facets.size <= @nodes.size <= 2 * @facets.size - 2 and @facets.size <= polygon.most_points
+  claim stay_within(@arcs, @nodes.size)
+  claim every facet in @facets { facet.stays_within(@nodes.size) }
   claim every node in @nodes { not (node.depth > @max_depth) }
   claim @nodes.any(node => node.depth == @max_depth)
 
@@ -127,14 +131,21 @@ pub fn Skeleton.roof(self, pitch: Pitch) -> Roof fails BadPitch {
 type Solution { nodes: List<Node>, arcs: List<Arc>, facets: List<Facet> }
   claim is_one_per_edge(@facets)
   claim fit_together(@facets, @arcs)
+  claim @facets.size <= @nodes.size <= 2 * @facets.size - 2 and @facets.size <= polygon.most_points
+  claim stay_within(@arcs, @nodes.size)
+  claim every facet in @facets { facet.stays_within(@nodes.size) }
 
 // Whether the facets are flat, and cover the polygon.
 fn Solution.passes_checks(self, shape: Polygon, tolerance: F64) -> Bool {
+  proved require @facets.size == shape.edges.size
+
   @facets.all(facet => is_sound(facet, shape.edges, @nodes, tolerance))
     and do_cover(@facets, shape.edges, @nodes, tolerance)
 }
 
 fn Solution.has_overlap(self, shape: Polygon) -> Bool {
+  proved require @facets.size == shape.edges.size
+
   not do_cover(@facets, shape.edges, @nodes, tolerance: 0.0)
 }
 

@@ -22,6 +22,16 @@ pub data Arc { from: Size, to: Size, edge_before: Size, edge_after: Size }
 // Node i is the polygon's point i, and the events come after those.
 pub data Tracks { nodes: List<Node>, arcs: List<Arc> }
 
+// Whether no arc ends at one of the polygon's own points, which are the nodes before `first_event`.
+pub spec fn end_at_events(arcs: [Arc], first_event: Int) -> Bool {
+  every arc in arcs { arc.to >= first_event }
+}
+
+// Whether each arc's two ends are among this many nodes.
+pub spec fn stay_within(arcs: [Arc], node_count: Int) -> Bool {
+  every arc in arcs { arc.from < node_count and arc.to < node_count }
+}
+
 // Rounding has kept a sound skeleton from being found.
 pub data Unstable {}
 
@@ -85,6 +95,8 @@ spec fn Ring.has_three(self, sides: [Size; 3]) -> Bool {
 }
 
 fn Ring.after(self, at: Size) -> Size {
+  proved require at < @corners.size
+
   if at + 1 == @corners.size { 0 } else { at + 1 }
 }
 
@@ -92,9 +104,22 @@ fn Ring.before(self, at: Size) -> Size {
   if at == 0 { @corners.size - 1 } else { at - 1 }
 }
 
-fn Ring.sides_around(self, side: Size) -> [Size; 3] { [@before(side), side, @after(side)] }
+fn Ring.sides_around(self, side: Size) -> [Size; 3] {
+  proved require side < @corners.size
+
+  [@before(side), side, @after(side)]
+}
+
+// Whether two rings have the same corners, apart from their times.
+spec fn Ring.has_corners_of(self, other: Ring) -> Bool {
+  @corners.size == other.corners.size and every at, corner in @corners {
+    corner.node == other.corners[at].node and corner.edge_after == other.corners[at].edge_after
+  }
+}
 
 fn Ring.advance(edit self, delay: F64) {
+  claim @has_corners_of(old self)
+
   @depth += delay
   for edit corner in @corners {
     corner.age += delay
@@ -107,11 +132,28 @@ data Event { point: Point, delay: F64, sides: [Size; 3] }
 
 type Wavefront { edges: [Edge], tolerance: F64 }
 
+// Whether each side of a ring came from one of these edges.
+spec fn Wavefront.owns(self, ring: Ring) -> Bool {
+  every corner in ring.corners { corner.edge_after < @edges.size }
+}
+
+spec fn Wavefront.has_side(self, ring: Ring, side: Size) -> Bool {
+  @owns(ring) and side < ring.corners.size
+}
+
+// Whether each corner of a ring began at one of this many nodes.
+spec fn Ring.began_within(self, node_count: Int) -> Bool {
+  every corner in @corners { corner.node < node_count }
+}
+
 // The tolerance and the result are in the polygon's standard form.
 pub fn shrink(polygon: Polygon, tolerance: F64) -> Tracks fails Unstable {
   claim if succeeds {
     polygon.edges.size < result.nodes.size <= 2 * polygon.edges.size - 2
   }
+
+  claim if succeeds { stay_within(result.arcs, result.nodes.size) }
+  claim if succeeds { end_at_events(result.arcs, polygon.edges.size) }
 
   wavefront = Wavefront { edges: polygon.edges, tolerance }
   count = polygon.edges.size
@@ -125,17 +167,21 @@ pub fn shrink(polygon: Polygon, tolerance: F64) -> Tracks fails Unstable {
   })
 
   var rings: List<Ring> = [Ring { corners, depth: 0.0 }]
-  while rings.pop() is some(popped) {
-    invariant count <= tracks.nodes.size and tracks.nodes.size + events_left(rings) <= 2 * count - 2
+  for node in count..2 * count - 2 {
+    invariant tracks.nodes.size == node and tracks.nodes.size + events_left(rings) <= 2 * count - 2
     invariant count < tracks.nodes.size + rings.size
-    decreases 2 * count - tracks.nodes.size
+    invariant stay_within(tracks.arcs, tracks.nodes.size) and end_at_events(tracks.arcs, count)
+    invariant every left in rings {
+      wavefront.owns(left) and left.began_within(tracks.nodes.size)
+    }
 
-    var ring = popped
+    var ring = rings.pop() else break
     event = wavefront.first_event(edit ring)
     ring.advance(event.delay)
     rings.append(wavefront.cut(ring, event.point, event.sides, edit tracks))
   }
 
+  prove rings.is_empty()  // The loop's limit never cuts the work short.
   tracks
 }
 
@@ -146,6 +192,8 @@ fn Wavefront.new_corner(
   edge_before: Size,
   edge_after: Size,
 ) -> Corner {
+  proved require edge_before < @edges.size and edge_after < @edges.size
+
   (before, after) = (@edges[edge_before], @edges[edge_after])
 
   // Two directions can't tell a needle from a thin inward spike, but the turning between them can.
@@ -168,11 +216,14 @@ fn velocity_between(before: Edge, after: Edge) -> Point {
 // Takes the corner that's due first, and works out its event. If that turns out to be later, the
 // corner is put off until then. Nothing moves meanwhile, so no corner is put off twice.
 fn Wavefront.first_event(self, edit ring: Ring) -> Event fails Unstable {
-  claim ring.corners.size == (old ring).corners.size
+  proved require @owns(ring)
+  claim ring.has_corners_of(old ring)
   claim if succeeds { ring.has_three(result.sides) }
 
-  for _ in 0..=ring.corners.size {
-    at = ring.corners.find_min_by(corner => corner.due) else panic("a ring has corners")
+  for _ in 0..ring.corners.size + 1 {
+    invariant ring.has_corners_of(old ring)
+
+    at = ring.corners.find_min_by(corner => corner.due) else never
     due = ring.corners[at].due
     if not due.is_finite() { fail Unstable {} }
 
@@ -187,7 +238,7 @@ fn Wavefront.first_event(self, edit ring: Ring) -> Event fails Unstable {
 // The first of these, if nothing else gets in the way: the side after a corner vanishes, or the
 // corner runs into another side.
 fn Wavefront.next_event(self, ring: Ring, at: Size) -> Event? {
-  proved require at < ring.corners.size
+  proved require @has_side(ring, at)
   claim if result is some(event) { ring.has_three(event.sides) }
 
   var first = @collapse(ring, at)
@@ -203,7 +254,7 @@ fn delay_of(event: Event?) -> F64 { event?.delay else F64.infinity() }
 
 // The event in which an inward corner runs into a side, if it does so soon enough.
 fn Wavefront.split(self, ring: Ring, at: Size, side: Size, sooner_than: F64) -> Event? {
-  proved require at < ring.corners.size and side < ring.corners.size
+  proved require @has_side(ring, at) and @has_side(ring, side)
   claim if result is some(event) { ring.has_three(event.sides) }
 
   if side == at or side == ring.before(at) { return none }
@@ -223,6 +274,8 @@ fn Wavefront.split(self, ring: Ring, at: Size, side: Size, sooner_than: F64) -> 
 
 // The event in which a side shrinks to nothing, if it's shrinking.
 fn Wavefront.collapse(self, ring: Ring, side: Size) -> Event? {
+  proved require @has_side(ring, side)
+
   (start, end) = (ring.corners[side], ring.corners[ring.after(side)])
   if start.is_needle { return @run_needle(ring, side) }
   if end.is_needle { return @run_needle(ring, ring.after(side)) }
@@ -237,6 +290,8 @@ fn Wavefront.collapse(self, ring: Ring, side: Size) -> Event? {
 
 // The event in which a needle uses up the shorter of its two sides.
 fn Wavefront.run_needle(self, ring: Ring, at: Size) -> Event {
+  proved require @has_side(ring, at)
+
   before = ring.before(at)
   is_before_shorter = @side_length(ring, before) < @side_length(ring, at)
   (side, far_end) = if is_before_shorter { (before, before) } else { (at, ring.after(at)) }
@@ -245,6 +300,8 @@ fn Wavefront.run_needle(self, ring: Ring, at: Size) -> Event {
 }
 
 fn Wavefront.side_length(self, ring: Ring, side: Size) -> F64 {
+  proved require @has_side(ring, side)
+
   (start, end) = (ring.corners[side], ring.corners[ring.after(side)])
   (end.point_after(0.0) - start.point_after(0.0)).dot(@edges[start.edge_after].direction)
 }
@@ -254,6 +311,8 @@ fn Wavefront.side_length(self, ring: Ring, side: Size) -> F64 {
 fn Wavefront.reach(self, depth: F64) -> F64 { 2.0 * tolerance_at(@tolerance, depth) }
 
 fn Wavefront.is_side_near(self, ring: Ring, side: Size, point: Point) -> Bool {
+  proved require @has_side(ring, side)
+
   reach = @reach(ring.depth)
   (start, end) = (ring.corners[side], ring.corners[ring.after(side)])
   edge = @edges[start.edge_after]
@@ -267,6 +326,8 @@ fn Wavefront.is_side_near(self, ring: Ring, side: Size, point: Point) -> Bool {
 // A corner from a merged event may be a little ahead of its edges' lines. Each side then counts as
 // reaching back to the corner's track, or a thin spike could slip between the two.
 fn Wavefront.spans(self, ring: Ring, side: Size, point: Point, delay: F64) -> Bool {
+  proved require @has_side(ring, side)
+
   reach = @reach(ring.depth + delay)
   edge = @edges[ring.corners[side].edge_after]
   [(side, -edge.direction), (ring.after(side), edge.direction)].all(((at, outward)) => {
@@ -292,7 +353,12 @@ fn Wavefront.cut(
   known: [Size; 3],
   edit tracks: Tracks,
 ) -> List<Ring> {
-  proved require ring.has_three(known)
+  proved require @owns(ring) and ring.has_three(known) and ring.began_within(tracks.nodes.size)
+  claim every left in result { @owns(left) and left.began_within(tracks.nodes.size) }
+  claim every arc in tracks.arcs {
+    (old tracks).arcs.has(arc) or (arc.from < arc.to and arc.to == (old tracks).nodes.size)
+  }
+
   claim tracks.nodes.size == (old tracks).nodes.size + 1
   claim events_left(result) < ring.corners.size - 2
 
@@ -303,6 +369,11 @@ fn Wavefront.cut(
   var rings = List<Ring>()
   for at, first in sides {
     invariant tracks.nodes.size == node + 1
+    invariant every left in rings { @owns(left) and left.began_within(node + 1) }
+    invariant every arc in tracks.arcs {
+      (old tracks).arcs.has(arc) or (arc.from < node and arc.to == node)
+    }
+
     invariant events_left(rings) + at + sides[0]
       == (sides.get(at) else (ring.corners.size + sides[0]))
 
@@ -323,7 +394,7 @@ fn Wavefront.cut(
 
 // The sides that take part in an event, in order.
 fn Wavefront.sides_at(self, ring: Ring, point: Point, known: [Size; 3]) -> List<Size> {
-  proved require ring.has_three(known)
+  proved require @owns(ring) and ring.has_three(known)
   claim result.size >= 3 and every side in result { side < ring.corners.size }
   claim every at in 1..result.size { result[at - 1] < result[at] }
 
@@ -341,8 +412,10 @@ fn Wavefront.sides_at(self, ring: Ring, point: Point, known: [Size; 3]) -> List<
 
 // Makes a ring of the sides from `first` round to `last`, with a new corner to join those two.
 fn Wavefront.close_stretch(self, ring: Ring, first: Size, last: Size, joint: Corner) -> Ring {
-  proved require first < ring.corners.size and last < ring.corners.size
+  proved require @has_side(ring, first) and @has_side(ring, last) and joint.edge_after < @edges.size
   proved require last != first and last != ring.after(first)
+  claim @owns(result)
+  claim if ring.began_within(joint.node) { result.began_within(joint.node + 1) }
   claim result.corners.size == last - first + 1 + if first < last { 0 } else { ring.corners.size }
 
   var corners: List<Corner> = [joint]
@@ -357,9 +430,14 @@ fn Wavefront.close_stretch(self, ring: Ring, first: Size, last: Size, joint: Cor
   last_side = corners.size - 1
   corners[last_side].due = 0.0
   var closed = Ring { corners, depth: ring.depth }
+  spec joined = closed
   for at in 1..last_side {
+    invariant closed.has_corners_of(joined)
+
     if not closed.corners[at].is_inward() { continue }
     for side in [0, last_side] {
+      invariant closed.has_corners_of(joined)
+
       if @split(closed, at, side, sooner_than: closed.corners[at].due) is some(event) {
         closed.corners[at].due = event.delay
       }
