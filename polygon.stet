@@ -89,6 +89,11 @@ pub type Polygon {
 
 // The points may run either way round, and the first may be repeated at the end.
 pub fn Polygon.of(outline: [Point]) -> Polygon fails PolygonError {
+  claim if succeeds {
+    result.points.size == outline.size - Int(outline[0] == outline[outline.size - 1])
+      and identical(result.points[..], outline[..result.points.size])
+  }
+
   if outline.find_where(point => not point.is_finite()) is some(at) { fail :not_finite(at) }
   is_closed = outline.size > 1 and outline[0] == outline[outline.size - 1]
   points = if is_closed { outline[..outline.size - 1] } else { outline }

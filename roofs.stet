@@ -8,6 +8,21 @@ import ./wavefront { Node }
 // roof is `:slope(0.5)`.
 pub type Pitch = degrees(F64) | slope(F64)
 
+pub spec fn Pitch.is_allowed(self) -> Bool {
+  match self {
+    :degrees(angle) => 0.0 <= angle < 90.0
+    :slope(rise) => rise >= 0.0
+  }
+}
+
+// The rise for each unit of run.
+pub spec fn Pitch.rise(self) -> F64 {
+  match self {
+    :degrees(angle) => angle.to_radians().tan()
+    :slope(rise) => rise
+  }
+}
+
 // The pitch was negative, vertical or not a number, or the roof's height would overflow.
 pub data BadPitch {}
 

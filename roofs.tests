@@ -22,6 +22,12 @@ test "a pitch may be an angle" {
   expect square.roof(:degrees(60.0)).height.is_near(F64(3).sqrt(), 1e-12)
 }
 
+test "the flattest and steepest angles give a roof that rises" {
+  square = Skeleton.of(rectangle(2.0, 2.0))
+  expect 0.0 < square.roof(:degrees(1e-300)).height < 1e-301
+  expect square.roof(:degrees(89.999_999_999_999_99)).height > 1e15
+}
+
 test "a pitch that makes no roof is refused" {
   square = Skeleton.of(rectangle(4.0, 4.0))
   expect square.roof(:degrees(each(-1.0, 90.0, 200.0, F64.nan()))) fails BadPitch {}

@@ -52,8 +52,12 @@ pub type Skeleton {
   claim @facets.size <= @nodes.size <= 2 * @facets.size - 2 and @facets.size <= polygon.most_points
   claim stay_within(@arcs, @nodes.size)
   claim every facet in @facets { facet.stays_within(@nodes.size) }
-  claim every node in @nodes { not (node.depth > @max_depth) }
-  claim @nodes.any(node => node.depth == @max_depth)
+  claim every node in @nodes[..@facets.size] { node.depth == 0.0 }
+  claim every node in @nodes { 0.0 <= node.depth <= @max_depth }
+  claim any facet in @facets {
+    any node in facet.nodes { @nodes[node].depth == @max_depth }
+  }
+  claim every arc in @arcs { @nodes[arc.from].depth <= @nodes[arc.to].depth }
 
 // The points may run either way round, and the first may be repeated at the end. Events that are
 // within `tolerance` of each other become one. The default only makes up for rounding.
@@ -84,11 +88,8 @@ pub fn Skeleton.of(points: [Point], tolerance: F64? = none) -> Skeleton
   })
 
   nodes = shape.points.map(point => Node { point, depth: 0.0 }) + events
-  var max_depth = 0.0
-  for node in nodes {
-    if node.depth > max_depth { max_depth = node.depth }
-  }
-
+  max_depth = greatest_depth(nodes)
+  if not climbs_to(max_depth, nodes, solution.arcs, solution.facets) { fail Unstable {} }
   Skeleton {
     nodes,
     arcs: solution.arcs,
@@ -113,6 +114,8 @@ pub fn Skeleton.inset(self, depth: F64) -> List<Outline> fails BadDepth {
 
 // The hipped roof that rises from every edge at the same pitch.
 pub fn Skeleton.roof(self, pitch: Pitch) -> Roof fails BadPitch {
+  claim succeeds == (pitch.is_allowed() and (@max_depth * pitch.rise()).is_finite())
+  claim if succeeds { identical(result.height, @max_depth * pitch.rise()) }
   claim if succeeds { result.facets.size == @facets.size }
   claim if succeeds {
     every edge, facet in result.facets {
@@ -120,11 +123,46 @@ pub fn Skeleton.roof(self, pitch: Pitch) -> Roof fails BadPitch {
         and facet.corners.size == @facets[edge].nodes.size
         and every at, node in @facets[edge].nodes {
           identical(facet.corners[at].xy(), @nodes[node].point)
+            and identical(facet.corners[at].z, @nodes[node].depth * pitch.rise())
         }
     }
   }
 
+  // The roof rests on the walls, with no gap under its eaves.
+  claim if succeeds {
+    every facet in result.facets { facet.corners[0].z == 0.0 and facet.corners[1].z == 0.0 }
+  }
+
+  // No part of the roof hangs below the eaves or pokes above its height.
+  claim if succeeds and pitch.rise() >= 0.0 {
+    every facet in result.facets {
+      every corner in facet.corners { 0.0 <= corner.z <= result.height }
+    }
+  }
+
   roofs.raise(@nodes, @facets, @max_depth, pitch)
+}
+
+fn greatest_depth(nodes: [Node]) -> F64 {
+  claim result >= 0.0 and every node in nodes { not (node.depth > result) }
+
+  var greatest = 0.0
+  for node in nodes {
+    if node.depth > greatest { greatest = node.depth }
+  }
+
+  greatest
+}
+
+// Checks what insets and roofs rely on: no depth is negative, no arc runs downhill, and a facet
+// reaches the peak. This is in the caller's units, since converting to those may round.
+fn climbs_to(peak: F64, nodes: [Node], arcs: [Arc], traced: [Facet]) -> Bool {
+  proved require stay_within(arcs, nodes.size)
+  proved require every facet in traced { facet.stays_within(nodes.size) }
+
+  nodes.all(node => node.depth >= 0.0)
+    and arcs.all(arc => nodes[arc.from].depth <= nodes[arc.to].depth)
+    and traced.any(facet => facet.nodes.any(node => nodes[node].depth == peak))
 }
 
 // A skeleton in its polygon's standard form.

@@ -237,3 +237,15 @@ test "the rules hold for a jagged outline of a thousand points" {
   points = regular(1000).map(point => point * (1.0 + 0.3 * rng.float()))
   expect_sound(points)
 }
+
+test "the last check refuses a negative depth, a downhill arc, or a peak that no facet reaches" {
+  square = Skeleton.of(rectangle(2.0, 2.0))
+  expect climbs_to(1.0, square.nodes, square.arcs, square.facets)
+
+  var nodes = copy square.nodes
+  nodes[0].depth = each(-0.1, 1.1, F64.nan())
+  expect not climbs_to(1.0, nodes, square.arcs, square.facets)
+
+  stray = Node { point: vec2(1.0, 1.0), depth: 2.0 }
+  expect not climbs_to(2.0, square.nodes + [stray], square.arcs, square.facets)
+}
