@@ -24,6 +24,10 @@ pub spec fn Facet.stays_within(self, node_count: Int) -> Bool {
   every node in @nodes { node < node_count }
 }
 
+pub spec fn Facet.goes_beyond(self, nodes: [Node], depth: F64) -> Bool {
+  any node in @nodes { node < nodes.size and nodes[node].depth > depth }
+}
+
 // Whether a walk round a facet goes straight from one node to another, other than along its edge.
 pub spec fn Facet.steps(self, from: Size, to: Size) -> Bool {
   any at in 1..@nodes.size { @nodes[at] == from and @node_after(at) == to }

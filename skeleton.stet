@@ -5,8 +5,8 @@ must not panic
 must terminate
 
 import ./cover { do_cover }
-import ./facets { fit_together, is_one_per_edge, is_sound, trace_facets }
-import ./insets
+import ./facets { fit_together, is_border, is_one_per_edge, is_sound, trace_facets }
+import ./insets { crosses, has_side_from }
 import ./merging { merge_close_events }
 import ./polygon { Polygon }
 import ./roofs
@@ -47,6 +47,7 @@ pub type Skeleton {
   pub readonly max_depth: F64,       // The depth of the last event.
   pub readonly tolerance: F64,       // The one that was used, which is never less than rounding.
 }
+  claim @tolerance >= 0.0
   claim is_one_per_edge(@facets)
   claim fit_together(@facets, @arcs)
   claim @facets.size <= @nodes.size <= 2 * @facets.size - 2 and @facets.size <= polygon.most_points
@@ -106,10 +107,41 @@ pub fn Skeleton.inset(self, depth: F64) -> List<Outline> fails BadDepth {
   claim succeeds == (depth >= 0.0)
   claim if succeeds and depth >= @max_depth { result.is_empty() }
 
+  // Something is left until the last event has happened, and then nothing is.
+  spec reach = depth + min(@tolerance, depth / 8.0)
+  claim if succeeds { result.is_empty() == (reach >= @max_depth) }
+
+  // An edge has a side for just as long as its facet goes on.
+  claim if succeeds {
+    every edge, facet in @facets {
+      has_side_from(result, edge) == facet.goes_beyond(@nodes, reach)
+    }
+  }
+
+  // Each corner is on the track of a corner of the polygon, as far along it as the depth says.
+  claim if succeeds {
+    every piece in result { piece.lies_on(@nodes, @arcs, depth, reach) }
+  }
+
   if depth.is_nan() or depth < 0.0 { fail BadDepth {} }
   if depth >= @max_depth { return [] }
   passed = depth + min(@tolerance, wavefront.most_tolerance_at(depth))
-  insets.outlines_at(@nodes, @arcs, depth, passed)
+  prove passed >= depth
+  prove every edge, facet in @facets {
+    facet.goes_beyond(@nodes, passed)
+      == any arc in @arcs { arc.edge_after == edge and crosses(@nodes, arc, passed) }
+  } by {
+    facet_meets_inset(self, edge, passed)
+  }
+
+  pieces = insets.outlines_at(@nodes, @arcs, depth, passed)
+  prove if not pieces.is_empty() {
+    any arc in @arcs { crosses(@nodes, arc, passed) }
+  } by {
+    prove pieces[0].lies_on(@nodes, @arcs, depth, passed)
+  }
+
+  pieces
 }
 
 // The hipped roof that rises from every edge at the same pitch.
@@ -238,4 +270,17 @@ fn attempt(shape: Polygon, tolerance: F64, finer: F64) -> Solution? {
 fn default_tolerance(shape: Polygon) -> F64 {
   rounding = shape.frame.origin.max_abs_component() * F64.epsilon()
   max(shape.frame.caller_length(1e-9), 16.0 * rounding)
+}
+
+// A walk round a facet that goes beyond some depth has to come back down to the outline.
+proof fn facet_meets_inset(found: Skeleton, edge: Size, passed: F64) {
+  require edge < found.facets.size and passed >= 0.0
+  claim found.facets[edge].goes_beyond(found.nodes, passed)
+    == any arc in found.arcs { arc.edge_after == edge and crosses(found.nodes, arc, passed) }
+
+  facet = found.facets[edge]
+  if facet.nodes.find_last_where(node => found.nodes[node].depth > passed) is some(at) {
+    prove is_border(found.arcs, edge, facet.nodes[at], facet.node_after(at))
+    prove found.nodes[facet.node_after(at)].depth <= passed
+  }
 }
