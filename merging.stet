@@ -10,6 +10,10 @@ pub fn merge_close_events(tracks: Tracks, first_event: Size, tolerance: F64) -> 
   proved require can_merge(tracks, first_event)
   claim first_event <= result.nodes.size <= tracks.nodes.size
   claim stay_within(result.arcs, result.nodes.size)
+  claim are_all_apart(result.nodes, result.arcs, first_event, tolerance)
+
+  // No tolerance can merge away one of the polygon's own points.
+  claim every at in 0..first_event { identical(result.nodes[at], tracks.nodes[at]) }
 
   var groups = group_close_events(tracks, first_event, tolerance)
 
@@ -19,6 +23,13 @@ pub fn merge_close_events(tracks: Tracks, first_event: Size, tolerance: F64) -> 
     invariant groups.has_same_roots(grouped)
     invariant new_index.size == at and min(at, first_event) <= nodes.size <= at
     invariant every index in new_index { index < nodes.size }
+    invariant every earlier, index in new_index {
+      root = grouped.smallest_in_set(earlier)
+      0 <= root <= earlier
+        and index == new_index[root]
+        and identical(nodes[index], tracks.nodes[root])
+        and (earlier >= first_event or index == earlier)
+    }
 
     first = groups.find(at)
     new_index.push(if first == at { nodes.size } else { new_index[first] })
@@ -27,6 +38,8 @@ pub fn merge_close_events(tracks: Tracks, first_event: Size, tolerance: F64) -> 
 
   var arcs = List<Arc>()
   for arc in tracks.arcs {
+    invariant stay_within(arcs, nodes.size) and are_all_apart(nodes, arcs, first_event, tolerance)
+
     (from, to) = (new_index[arc.from], new_index[arc.to])
     if from == to { continue }
 
@@ -41,6 +54,26 @@ pub fn merge_close_events(tracks: Tracks, first_event: Size, tolerance: F64) -> 
   }
 
   Tracks { nodes, arcs }
+}
+
+// Whether no arc joins two events that coincide. An arc may have been turned round since its ends
+// were compared.
+pub spec fn are_all_apart(nodes: [Node], arcs: [Arc], first_event: Int, tolerance: F64) -> Bool {
+  every arc in arcs {
+    if first_event <= arc.from < nodes.size and first_event <= arc.to < nodes.size {
+      not (do_coincide(nodes[arc.from], nodes[arc.to], tolerance)
+        and do_coincide(nodes[arc.to], nodes[arc.from], tolerance))
+    }
+  }
+}
+
+// Whether an arc's two ends are in one group, or in groups that don't coincide.
+spec fn is_settled(groups: UnionFind, nodes: [Node], arc: Arc, tolerance: F64) -> Bool {
+  (a, b) = (groups.smallest_in_set(arc.from), groups.smallest_in_set(arc.to))
+  a == b
+    or (0 <= a < nodes.size
+      and 0 <= b < nodes.size
+      and not do_coincide(nodes[a], nodes[b], tolerance))
 }
 
 spec fn can_merge(tracks: Tracks, first_event: Size) -> Bool {
@@ -63,26 +96,48 @@ spec fn leaves_points_alone(groups: UnionFind, first_event: Size) -> Bool {
 fn group_close_events(tracks: Tracks, first_event: Size, tolerance: F64) -> UnionFind {
   proved require can_merge(tracks, first_event)
   claim leaves_points_alone(result, first_event)
+  claim every arc in tracks.arcs {
+    arc.from < first_event or is_settled(result, tracks.nodes, arc, tolerance)
+  }
 
   var groups = UnionFind.new()
   var apart = tracks.arcs.filter(arc => arc.from >= first_event)
   loop {
     invariant leaves_points_alone(groups, first_event)
     invariant every arc in apart { tracks.arcs.has(arc) and arc.from >= first_event }
+    invariant every arc in tracks.arcs {
+      arc.from < first_event or apart.has(arc) or is_joined(groups, arc)
+    }
+
     decreases apart.size
 
-    count = apart.size
-    apart.retain(arc => {
+    var left = List<Arc>()
+    for at, arc in apart {
       invariant leaves_points_alone(groups, first_event)
+      invariant left.size <= at and every kept in left { apart.has(kept) }
+      invariant every other in tracks.arcs {
+        other.from < first_event or apart.has(other) or is_joined(groups, other)
+      }
+
+      invariant every done in apart[..at] { left.has(done) or is_joined(groups, done) }
+      invariant left.size < at
+        or every done in apart[..at] { is_settled(groups, tracks.nodes, done, tolerance) }
 
       (a, b) = (groups.find(arc.from), groups.find(arc.to))
-      is_close = do_coincide(tracks.nodes[a], tracks.nodes[b], tolerance)
-      if is_close { _ = groups.union(a, b) }
-      not is_close
-    })
+      if do_coincide(tracks.nodes[a], tracks.nodes[b], tolerance) {
+        _ = groups.union(a, b)
+      } else {
+        left.push(arc)
+      }
+    }
 
-    if apart.size == count { return groups }
+    if left.size == apart.size { return groups }
+    apart = left
   }
+}
+
+spec fn is_joined(groups: UnionFind, arc: Arc) -> Bool {
+  groups.smallest_in_set(arc.from) == groups.smallest_in_set(arc.to)
 }
 
 fn do_coincide(a: Node, b: Node, tolerance: F64) -> Bool {

@@ -7,7 +7,7 @@ must terminate
 import ./cover { do_cover }
 import ./facets { fit_together, is_border, is_one_per_edge, is_sound, trace_facets }
 import ./insets { crosses, has_side_from }
-import ./merging { merge_close_events }
+import ./merging { are_all_apart, merge_close_events }
 import ./polygon { Polygon }
 import ./roofs
 import ./wavefront { Tracks, stay_within }
@@ -224,6 +224,9 @@ fn Solution.has_overlap(self, shape: Polygon) -> Bool {
 fn solve(shape: Polygon, tolerance: F64) -> Solution fails Unstable {
   claim if succeeds { result.facets.size == shape.edges.size }
   claim if succeeds { result.passes_checks(shape, tolerance) }
+  claim if succeeds {
+    are_all_apart(result.nodes, result.arcs, shape.edges.size, tolerance)
+  }
 
   start = min(tolerance, 1.0)  // The polygon is less than one unit across.
   first = first_sound_attempt(shape, tolerance, start)
@@ -255,7 +258,9 @@ fn first_sound_attempt(shape: Polygon, tolerance: F64, start: F64) -> Solution f
 
 fn attempt(shape: Polygon, tolerance: F64, finer: F64) -> Solution? {
   claim if result is some(solution) {
-    solution.facets.size == shape.edges.size and solution.passes_checks(shape, tolerance)
+    solution.facets.size == shape.edges.size
+      and solution.passes_checks(shape, tolerance)
+      and are_all_apart(solution.nodes, solution.arcs, shape.edges.size, tolerance)
   }
 
   unmerged = wavefront.shrink(shape, finer) catch Unstable(_) { return none }
