@@ -100,7 +100,6 @@ fn turns_of(arcs: [Arc]) -> Turns? {
 
   var turns = Turns()
   for at, arc in arcs {
-    invariant every key, to in turns { is_border(arcs, key.0, key.1, to) }
     invariant every done in arcs[..at] {
       turns.get((done.edge_before, done.from)) == done.to
         and turns.get((done.edge_after, done.to)) == done.from

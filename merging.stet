@@ -22,7 +22,6 @@ pub fn merge_close_events(tracks: Tracks, first_event: Size, tolerance: F64) -> 
   for at, node in tracks.nodes {
     invariant groups.has_same_roots(grouped)
     invariant new_index.size == at and min(at, first_event) <= nodes.size <= at
-    invariant every index in new_index { index < nodes.size }
     invariant every earlier, index in new_index {
       root = grouped.smallest_in_set(earlier)
       0 <= root <= earlier

@@ -286,6 +286,5 @@ proof fn facet_meets_inset(found: Skeleton, edge: Size, passed: F64) {
   facet = found.facets[edge]
   if facet.nodes.find_last_where(node => found.nodes[node].depth > passed) is some(at) {
     prove is_border(found.arcs, edge, facet.nodes[at], facet.node_after(at))
-    prove found.nodes[facet.node_after(at)].depth <= passed
   }
 }

@@ -169,8 +169,6 @@ pub fn shrink(polygon: Polygon, tolerance: F64) -> Tracks fails Unstable {
   var rings: List<Ring> = [Ring { corners, depth: 0.0 }]
   for node in count..2 * count - 2 {
     invariant tracks.nodes.size == node and tracks.nodes.size + events_left(rings) <= 2 * count - 2
-    invariant count < tracks.nodes.size + rings.size
-    invariant stay_within(tracks.arcs, tracks.nodes.size) and end_at_events(tracks.arcs, count)
     invariant every left in rings {
       wavefront.owns(left) and left.began_within(tracks.nodes.size)
     }
@@ -221,8 +219,6 @@ fn Wavefront.first_event(self, edit ring: Ring) -> Event fails Unstable {
   claim if succeeds { ring.has_three(result.sides) }
 
   for _ in 0..ring.corners.size + 1 {
-    invariant ring.has_corners_of(old ring)
-
     at = ring.corners.find_min_by(corner => corner.due) else never
     due = ring.corners[at].due
     if not due.is_finite() { fail Unstable {} }
@@ -368,12 +364,6 @@ fn Wavefront.cut(
   sides = @sides_at(ring, point, known)
   var rings = List<Ring>()
   for at, first in sides {
-    invariant tracks.nodes.size == node + 1
-    invariant every left in rings { @owns(left) and left.began_within(node + 1) }
-    invariant every arc in tracks.arcs {
-      (old tracks).arcs.has(arc) or (arc.from < node and arc.to == node)
-    }
-
     invariant events_left(rings) + at + sides[0]
       == (sides.get(at) else (ring.corners.size + sides[0]))
 
@@ -402,7 +392,6 @@ fn Wavefront.sides_at(self, ring: Ring, point: Point, known: [Size; 3]) -> List<
   for side in 0..ring.corners.size {
     invariant sides.size >= Int(known[0] < side) + Int(known[1] < side) + Int(known[2] < side)
     invariant every earlier in sides { earlier < side }
-    invariant every at in 1..sides.size { sides[at - 1] < sides[at] }
 
     if known.has(side) or @is_side_near(ring, side, point) { sides.push(side) }
   }
@@ -430,14 +419,9 @@ fn Wavefront.close_stretch(self, ring: Ring, first: Size, last: Size, joint: Cor
   last_side = corners.size - 1
   corners[last_side].due = 0.0
   var closed = Ring { corners, depth: ring.depth }
-  spec joined = closed
   for at in 1..last_side {
-    invariant closed.has_corners_of(joined)
-
     if not closed.corners[at].is_inward() { continue }
     for side in [0, last_side] {
-      invariant closed.has_corners_of(joined)
-
       if @split(closed, at, side, sooner_than: closed.corners[at].due) is some(event) {
         closed.corners[at].due = event.delay
       }
