@@ -33,6 +33,12 @@ test "a polygon that crosses, touches or folds back on itself is refused" {
   expect Polygon.of(outline([(0, 0), (1, 0), (2, 0)])) fails :edges_touch(0, 2)
 }
 
+test "parts of an outline touch if they're within about 1e-12 of its size" {
+  (scale, (gap, is_accepted)) = (each(1e-9, 1.0, 1e9), each((0.9e-12, false), (2.1e-12, true)))
+  notched = outline([(0, 0), (1, 0), (1, 1), (0.5, gap), (0, 1)]).map(point => point * scale)
+  expect ((Polygon.of(notched).points == notched) catch _ { false }) == is_accepted
+}
+
 type Coordinate = Int where 0 <= it <= 4
 type GridPoint = (Int, Int)
 

@@ -205,12 +205,12 @@ type Solution { nodes: List<Node>, arcs: List<Arc>, facets: List<Facet> }
   claim stay_within(@arcs, @nodes.size)
   claim every facet in @facets { facet.stays_within(@nodes.size) }
 
-// Whether the facets are flat, and cover the polygon.
-fn Solution.passes_checks(self, shape: Polygon, tolerance: F64) -> Bool {
-  proved require @facets.size == shape.edges.size
-
-  @facets.all(facet => is_sound(facet, shape.edges, @nodes, tolerance))
+// Whether there's a flat facet for each edge, they cover the polygon, and close events are merged.
+spec fn Solution.solves(self, shape: Polygon, tolerance: F64) -> Bool {
+  @facets.size == shape.edges.size
+    and @facets.all(facet => is_sound(facet, shape.edges, @nodes, tolerance))
     and do_cover(@facets, shape.edges, @nodes, tolerance)
+    and are_all_apart(@nodes, @arcs, shape.edges.size, tolerance)
 }
 
 fn Solution.has_overlap(self, shape: Polygon) -> Bool {
@@ -222,11 +222,7 @@ fn Solution.has_overlap(self, shape: Polygon) -> Bool {
 // Merging can drag an arc over its neighbor, so that their facets overlap by about the tolerance.
 // A much finer try usually avoids that. In a crowd of events it may not, and the first has to do.
 fn solve(shape: Polygon, tolerance: F64) -> Solution fails Unstable {
-  claim if succeeds { result.facets.size == shape.edges.size }
-  claim if succeeds { result.passes_checks(shape, tolerance) }
-  claim if succeeds {
-    are_all_apart(result.nodes, result.arcs, shape.edges.size, tolerance)
-  }
+  claim if succeeds { result.solves(shape, tolerance) }
 
   start = min(tolerance, 1.0)  // The polygon is less than one unit across.
   first = first_sound_attempt(shape, tolerance, start)
@@ -257,17 +253,14 @@ fn first_sound_attempt(shape: Polygon, tolerance: F64, start: F64) -> Solution f
 }
 
 fn attempt(shape: Polygon, tolerance: F64, finer: F64) -> Solution? {
-  claim if result is some(solution) {
-    solution.facets.size == shape.edges.size
-      and solution.passes_checks(shape, tolerance)
-      and are_all_apart(solution.nodes, solution.arcs, shape.edges.size, tolerance)
-  }
+  claim if result is some(solution) { solution.solves(shape, tolerance) }
 
   unmerged = wavefront.shrink(shape, finer) catch Unstable(_) { return none }
   Tracks { nodes, arcs } = merge_close_events(unmerged, shape.points.size, tolerance)
   traced = try trace_facets(shape.edges.size, arcs)
-  solution = Solution { nodes, arcs, facets: traced }
-  if solution.passes_checks(shape, tolerance) { solution } else { none }
+  if not traced.all(facet => is_sound(facet, shape.edges, nodes, tolerance)) { return none }
+  if not do_cover(traced, shape.edges, nodes, tolerance) { return none }
+  Solution { nodes, arcs, facets: traced }
 }
 
 // About a billionth of the polygon's size. It's more for a small polygon that's far from the

@@ -41,6 +41,12 @@ test "the tolerance is a billionth of the size by default, and never less than r
   expect 1e-13 * size <= Skeleton.of(points, each(0.0, 1e-14 * size)).tolerance <= 2e-13 * size
 }
 
+test "far from the origin, the default tolerance is a few roundings of the coordinates" {
+  shift = each(-1e9, 1e12)
+  house = Skeleton.of(rectangle(10.0, 4.0).map(point => point + vec2(shift, 0.0)))
+  expect 15.0 < house.tolerance / (shift.abs() * F64.epsilon()) < 17.0
+}
+
 test "a ridge is a peak if it's within the tolerance, and stays if it's well beyond it" {
   (scale, tolerance) = (each(0.001, 1.0, 700.0), each(1e-11, 1e-6, 0.01))
   (ridge, events) = each((0.99, 1), (2.01, 2))
