@@ -14,12 +14,14 @@
 5. An inset is my polygon with every edge moved in by that depth, in as many pieces as it has split into.
 6. An inset deeper than the last event is empty.
 7. If my polygon isn't simple I'm told so, and never given a wrong roof.
+8. No call panics or hangs, whatever numbers I give it.
 
 ## Other rules that a user would notice
 - Events up to about twice the tolerance apart may be merged too. A merged event stays where the first of them was.
 - Near the outline, the tolerance is cut to an eighth of the depth, so that even a huge one can't erase a facet or reach across a narrow gap.
 - The tolerance is never less than about 1e-13 of the polygon's size. The default is raised for a small polygon that's far from the origin. A negative or infinite one is refused.
 - Parts of the outline that are closer than about 1e-12 of its size count as touching, and are refused.
+- A polygon of over 2^30 points is refused as too large.
 - A point that's repeated, other than the first at the end, is refused, since an edge with no length can't own a facet.
 - A point in the middle of a straight wall is kept, and the wall has two facets. Likewise, an inset keeps a straight corner where two edges in line have met.
 - An inset within the tolerance of an event is taken just after that event, so it has no slivers, and it's empty from a tolerance short of `max_depth`.

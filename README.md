@@ -43,15 +43,42 @@ demo/main.stet is a longer program to start from. It draws nested borders, a bev
 
 Facets and insets run the same way round as the polygon. A facet may be concave.
 
-**The tolerance** is about a billionth of the polygon's size by default, which only makes up for rounding. For measured points, pass about ten times their error, so that a nearly square tower gets one peak. Merging moves nodes, so facets are then only flat to within a few tolerances.
+**The tolerance** is about a billionth of the polygon's size by default, which only makes up for rounding. For measured points, pass about ten times their error, so that a nearly square tower gets one peak. Merging moves nodes, so facets are then only flat to within a few tolerances. Where events crowd about a tolerance apart, neighboring facets can also overlap by that much.
 
 **Time** grows with the square of the number of points: about 30 ms for 1,000, 3 s for 10,000 and 30 s for 30,000. Insets and roofs are cheap once you have the skeleton.
 
 ## What's proved, checked and tested
-**Proved,** for every call that returns a result:
-- There's exactly one facet for each edge, in order, and it begins with that edge's two points, as you gave them. A roof has the same facets, with each corner directly above its node.
-- `max_depth` is the depth of the deepest node, and an inset at that depth or deeper is empty. `inset` refuses only a depth that's negative or not a number.
+### Proved
+**No call panics or hangs,** whatever numbers you give it. That leaves out running out of memory, and says nothing of how long a call takes.
 
-**Checked on every call** of `Skeleton.of`: each facet is flat, and doesn't double back along its edge, to within 8 tolerances plus rounding. If the check fails, the skeleton is worked out again more finely, and if that never passes, the call fails with `Unstable`. In random trials, that happened only to about 1 in 60,000 polygons that were made to have hairline slits or slivers, a hundred-millionth of their size or so.
+**A skeleton:**
+- There's exactly one facet for each edge, in order, and it begins with that edge's two points, as you gave them.
+- Every index in an arc or a facet is in range, and n edges have at most n - 2 events.
+- `max_depth` is the depth of the deepest node, and `tolerance` is never less than you asked for.
+- No arc joins two events that coincide. That's proved on the scaled copy of the polygon that the package works on, by the package's own measure of coinciding. That measure, and the scaling there and back, are only tested.
 
-**Only tested:** that a simple polygon is accepted and any other is refused, that the facets cover the polygon, that coinciding events become one, the insets' shapes and the roof's heights. The tests use random polygons, many of them full of ties or off by about the tolerance. They compare the skeleton with a slow, plain simulation, and with the known answers for convex and right-angled polygons.
+**An inset** is refused only if its depth is negative or not a number. Say that it *reaches* to its depth plus the tolerance, or plus an eighth of its depth if that's less.
+- It's empty exactly when it reaches `max_depth`, so it's empty at that depth or deeper.
+- It has a side from an edge exactly when that edge's facet has a node beyond its reach.
+- Each corner is on an arc at the start of its side, as far along as the depth says, or at the arc's start if the arc begins deeper than the inset. How the corners are grouped into pieces, and their order, are only tested.
+
+**A roof** is given exactly when the pitch is a slope of 0 or more, or an angle from 0 to under 90 degrees, and the height is finite.
+- It has the skeleton's facets. Each corner is directly above its node, at the node's depth times the slope, and `height` is `max_depth` times the slope.
+- The eaves are at height 0, and no corner is below them or above `height`. For a pitch in degrees, the second half supposes that the tangent isn't negative, which is only tested.
+
+The proofs stop short of the geometry. They don't show that a node is in the right place, or that `Skeleton.of` ever succeeds. They take the claims of Stet's own `std` and `graph` as given.
+
+### Checked on every call
+`Skeleton.of` checks its answer, and it's proved that no skeleton skips these checks:
+- **The facets cover the polygon.** Each arc is a side of the two facets that it separates, once in each direction, and a facet has no other sides but its edge. No facet is inside out, apart from a fringe that's no wider on average than the tolerance, and no larger than the facet, plus rounding. Together those leave no gap or overlap but that fringe. That last step is an argument on paper, at the top of cover.stet.
+- **Each facet is flat,** and doesn't double back along its edge, to within 8 tolerances plus rounding.
+- **The arcs climb.** None runs downhill, no depth is negative, and a facet reaches `max_depth`.
+
+The first two are made on the scaled copy. That their arithmetic is right is only tested, on good and bad facets. If one fails, the skeleton is worked out again more finely. If that never passes, or the third fails, the call fails with `Unstable`. In random trials, that happened only to about 1 in 60,000 polygons that were made to have hairline slits or slivers, a hundred-millionth of their size or so.
+
+### Only tested
+- A simple polygon is accepted, and any other is refused.
+- The nodes are those of the true straight skeleton, and so the insets and roofs have the right shapes.
+- Events that are well beyond the tolerance stay apart, and a huge tolerance neither erases a facet nor reaches across a gap.
+
+The tests use random polygons, many of them full of ties, off by about the tolerance, or given one that's far too large. They compare the skeleton with a slow, plain simulation, and with the known answers for convex and right-angled polygons.
