@@ -69,7 +69,7 @@ Facets and insets run the same way round as the polygon. A facet may be concave.
 The proofs stop short of the geometry. They don't show that a node is in the right place, or that `Skeleton.of` ever succeeds. They take the claims of Stet's own `std` and `graph` as given.
 
 ### Checked on every call
-`Skeleton.of` checks its answer, and it's proved that no skeleton skips these checks:
+`Skeleton.of` checks its answer, and it's proved that no skeleton skips these checks. The proofs about insets and roofs rest on them.
 - **The facets cover the polygon.** Each arc is a side of the two facets that it separates, once in each direction, and a facet has no other sides but its edge. No facet is inside out, apart from a fringe that's no wider on average than the tolerance, and no larger than the facet, plus rounding. Together those leave no gap or overlap but that fringe. That last step is an argument on paper, at the top of cover.stet.
 - **Each facet is flat,** and doesn't double back along its edge, to within 8 tolerances plus rounding.
 - **The arcs climb.** None runs downhill, no depth is negative, and a facet reaches `max_depth`.
