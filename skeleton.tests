@@ -125,6 +125,11 @@ test "a finer try avoids an overlap that merging would make" {
   expect facet_outlines(Skeleton.of(points, 0.001)).all(facet => deepest_crossing(facet) == 0.0)
 }
 
+test "the facets of a seven-pointed star that was measured to the millimeter don't overlap" {
+  points = turned(star(7, 0.3), 0.3).map(point => point.map(meters => meters.round_to(3)))
+  for facet in facet_outlines(Skeleton.of(points, 0.001)) { expect deepest_crossing(facet) == 0.0 }
+}
+
 test "a huge tolerance doesn't turn a facet inside out" {
   var rng = random.new(7985)
   expect_sound(random_shape(:curved, edit rng), tolerance: 3.0, slack: 1.0)
