@@ -81,7 +81,13 @@ fn straddle(a: Point, b: Point, c: Point, d: Point) -> F64 {
 }
 
 // Finds the skeleton and checks it. `slack` is how far a node may be from its proper place.
-pub fn expect_sound(points: [Point], tolerance: F64? = none, slack: F64 = 1e-8) {
+// That doesn't excuse facets that overlap by more than rounding, unless `overlap` says so.
+pub fn expect_sound(
+  points: [Point],
+  tolerance: F64? = none,
+  slack: F64 = 1e-8,
+  overlap: F64? = none,
+) {
   found = Skeleton.of(points, tolerance)
 
   // Each edge owns one facet, and every node of it is as far from that edge as it is deep.
@@ -109,17 +115,18 @@ pub fn expect_sound(points: [Point], tolerance: F64? = none, slack: F64 = 1e-8) 
   }
 
   // The facets cover the polygon. None is inside out, and each spot is in just one.
+  fringe = overlap else (1e-12 * size_of(points))
   outlines = facet_outlines(found)
   expect outlines.all(outline => area(outline) * area(points) > 0.0)
   expect outlines.sum(outline => area(outline)).is_near(area(points), 1e-9 * area(points).abs())
-  expect outlines.all(outline => deepest_crossing(outline) <= slack)
+  expect outlines.all(outline => deepest_crossing(outline) <= fringe)
   for spot in spots_over(points, 100) {
     if outlines.count(outline => contains(outline, spot)) == Int(contains(points, spot)) {
       continue
     }
 
     expect found.arcs.any(arc => {
-      distance_to_segment(found.nodes[arc.from].point, found.nodes[arc.to].point, spot) <= slack
+      distance_to_segment(found.nodes[arc.from].point, found.nodes[arc.to].point, spot) <= fringe
     })
   }
 }

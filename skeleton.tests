@@ -101,6 +101,16 @@ test "the rules hold when the points are off by about the tolerance" (seed: u32)
   if is_simple(points) { expect_sound(points, tolerance, slack: 16.0 * tolerance) }
 }
 
+// All of a star's events crowd into its middle, about a tolerance apart.
+test "the rules hold for a star whose points are rounded to about the tolerance" (seed: u32) {
+  var rng = random.new(seed)
+  digits = each(3, 4, 7, 9)
+  shape = turned(star(rng.between(3, 12), 0.1 + 0.8 * rng.float()), rng.float())
+  points = shape.map(point => point.map(x => x.round_to(digits)))
+  tolerance = F64(rng.between(1, 5)) * F64(10).pow(-F64(digits))
+  expect_sound(points, tolerance, slack: 9.0 * tolerance)
+}
+
 test "the rules hold under a tolerance that's far too large" (seed: u32) {
   var rng = random.new(seed)
   tolerance = F64(10).pow(4.0 * rng.float() - 3.0)
@@ -179,7 +189,9 @@ test "a spike doesn't slip between two sides after a merged event" {
 test "errors don't pile up in the middle of a sunburst" {
   var rng = random.new(each(0..4))
   points = jittered(star(200, 0.5), 3e-7, edit rng)
-  expect_sound(points, tolerance: 1e-6, slack: 8e-6)
+
+  // A crowd this large may keep an overlap, which is the first open question in NOTES.md.
+  expect_sound(points, tolerance: 1e-6, slack: 8e-6, overlap: 8e-6)
 }
 
 test "hairline spikes that meet tip to tip don't pass each other" {
