@@ -9,7 +9,7 @@ import ./wavefront { Arc, Node, Tracks, end_at_events, stay_within, tolerance_at
 pub fn merge_close_events(tracks: Tracks, first_event: Size, tolerance: F64) -> Tracks {
   proved require can_merge(tracks, first_event)
   claim first_event <= result.nodes.size <= tracks.nodes.size
-  claim stay_within(result.arcs, result.nodes.size)
+  claim stay_within(result.arcs, result.nodes.size) and end_at_events(result.arcs, first_event)
   claim are_all_apart(result.nodes, result.arcs, first_event, tolerance)
 
   // No tolerance can merge away one of the polygon's own points.
@@ -27,7 +27,7 @@ pub fn merge_close_events(tracks: Tracks, first_event: Size, tolerance: F64) -> 
       0 <= root <= earlier
         and index == new_index[root]
         and identical(nodes[index], tracks.nodes[root])
-        and (earlier >= first_event or index == earlier)
+        and if earlier < first_event { index == earlier } else { index >= first_event }
     }
 
     first = groups.find(at)
@@ -38,13 +38,14 @@ pub fn merge_close_events(tracks: Tracks, first_event: Size, tolerance: F64) -> 
   var arcs = List<Arc>()
   for arc in tracks.arcs {
     invariant stay_within(arcs, nodes.size) and are_all_apart(nodes, arcs, first_event, tolerance)
+    invariant end_at_events(arcs, first_event)
 
     (from, to) = (new_index[arc.from], new_index[arc.to])
     if from == to { continue }
 
     // A ridge that's almost level may now slope the other way.
     arcs.push(
-      if nodes[from].depth <= nodes[to].depth {
+      if from < first_event or nodes[from].depth <= nodes[to].depth {
         Arc { ..arc, from, to }
       } else {
         Arc { from: to, to: from, edge_before: arc.edge_after, edge_after: arc.edge_before }
@@ -75,7 +76,7 @@ spec fn is_settled(groups: UnionFind, nodes: [Node], arc: Arc, tolerance: F64) -
       and not do_coincide(nodes[a], nodes[b], tolerance))
 }
 
-spec fn can_merge(tracks: Tracks, first_event: Size) -> Bool {
+pub spec fn can_merge(tracks: Tracks, first_event: Size) -> Bool {
   first_event <= tracks.nodes.size <= 1 << 32
     and stay_within(tracks.arcs, tracks.nodes.size)
     and end_at_events(tracks.arcs, first_event)

@@ -7,9 +7,10 @@ must terminate
 import ./cover { do_cover }
 import ./facets { fit_together, is_border, is_one_per_edge, is_sound, trace_facets }
 import ./insets { crosses, has_side_from }
-import ./merging { are_all_apart, merge_close_events }
+import ./merging { are_all_apart, can_merge, merge_close_events }
 import ./polygon { Polygon }
 import ./roofs
+import ./twists { is_twisted, untwist }
 import ./wavefront { Tracks, stay_within }
 
 pub type Point = polygon.Point
@@ -217,19 +218,23 @@ fn Solution.has_overlap(self, shape: Polygon) -> Bool {
   proved require @facets.size == shape.edges.size
 
   not do_cover(@facets, shape.edges, @nodes, tolerance: 0.0)
+    or @facets.any(facet => is_twisted(facet, @nodes))
 }
 
 // Merging can drag an arc over its neighbor, so that their facets overlap by about the tolerance.
-// A much finer try usually avoids that. In a crowd of events it may not, and the first has to do.
+// A much finer try usually avoids that, and untwisting one of several tries nearly always does. In
+// a crowd of events that may bend the facets too far every time, and the first has to do.
 fn solve(shape: Polygon, tolerance: F64) -> Solution fails Unstable {
   claim if succeeds { result.solves(shape, tolerance) }
 
   start = min(tolerance, 1.0)  // The polygon is less than one unit across.
   first = first_sound_attempt(shape, tolerance, start)
-  if first.has_overlap(shape)
-      and attempt(shape, tolerance, start / 1024.0) is some(second)
-      and not second.has_overlap(shape) {
-    return second
+  if not first.has_overlap(shape) { return first }
+
+  for divisor in [1024.0, 256.0, 64.0, 16.0, 4.0, 1.0] {
+    tracks = wavefront.shrink(shape, start / divisor) catch Unstable(_) { continue }
+    mended = solution_from(untwist(tracks, shape.points.size, tolerance), shape, tolerance)
+    if mended is some(solution) and not solution.has_overlap(shape) { return solution }
   }
 
   first
@@ -255,7 +260,16 @@ fn first_sound_attempt(shape: Polygon, tolerance: F64, start: F64) -> Solution f
 fn attempt(shape: Polygon, tolerance: F64, finer: F64) -> Solution? {
   claim if result is some(solution) { solution.solves(shape, tolerance) }
 
-  unmerged = wavefront.shrink(shape, finer) catch Unstable(_) { return none }
+  tracks = wavefront.shrink(shape, finer) catch Unstable(_) { return none }
+  solution_from(tracks, shape, tolerance)
+}
+
+// Merges close events and traces the facets. It's none if they fail a check.
+fn solution_from(unmerged: Tracks, shape: Polygon, tolerance: F64) -> Solution? {
+  proved require can_merge(unmerged, shape.points.size)
+  proved require unmerged.nodes.size <= 2 * shape.points.size - 2
+  claim if result is some(solution) { solution.solves(shape, tolerance) }
+
   Tracks { nodes, arcs } = merge_close_events(unmerged, shape.points.size, tolerance)
   traced = try trace_facets(shape.edges.size, arcs)
   if not traced.all(facet => is_sound(facet, shape.edges, nodes, tolerance)) { return none }
