@@ -79,6 +79,15 @@ pub fn Skeleton.of(points: [Point], tolerance: F64? = none) -> Skeleton
   // The caller's tolerance is never lowered.
   claim if succeeds and tolerance is some(asked) { 0.0 <= asked <= result.tolerance }
 
+  // The arcs and facets are the ones that passed the checks, for this polygon.
+  claim if succeeds {
+    any solve(checked, _) returned passed {
+      identical(checked.points[..], points[..result.facets.size])
+        and passed.arcs == result.arcs
+        and passed.facets == result.facets
+    }
+  }
+
   shape = Polygon.of(points)
   distance = tolerance else default_tolerance(shape)
   if not distance.is_finite() or distance < 0.0 { fail BadTolerance {} }
