@@ -1,7 +1,10 @@
 # Notes
 
 ## Open questions about the spec
-- **Cover against merging.** The spec wants the facets to cover the polygon "up to rounding", and also wants events within the tolerance to be handled together. Where events crowd about a tolerance apart, moving them together drags a facet over its neighbor, and the package can't have both. It merges them, and accepts an overlap of a few tolerances. That happened to about 1 in 1,500 random polygons whose points were off by about the tolerance, and to over a third of such sunbursts and circles with hundreds of points. Should it leave those events apart instead, or refuse?
+- **Cover against merging.** The spec wants the facets to cover the polygon "up to rounding", and also wants events within the tolerance to be handled together. Merging can drag a facet over its neighbor, and the package then merges more events to undo that. Where that would bend a facet by over 8 tolerances, it accepts an overlap of a few tolerances. That happens to about 1 in 20 sunbursts of up to 300 points that are off by about the tolerance. Should it leave those events apart instead, or refuse?
+- **Events that coincide, but are only joined through a third.** Merging just those two would pinch a facet in half, so they stay apart. That happens to about 1 in 20 small stars that are off by about the tolerance. Should the third, usually 2 to 4 tolerances away, be merged too?
+- **Insets among merged events.** Facets there aren't quite flat, so an inset may cross itself by a few tolerances, or have a sliver that runs the wrong way round. Should such a sliver be dropped? An edge could then lose its side before its facet ends.
+- **Hairline slits.** A simple polygon with slits of a hundred-millionth of its size or less is, rarely, refused as `Unstable`, and another tolerance seldom helps. Accepting them all would probably take more precision than an F64 has. Is that needed?
 - **Holes.** The spec says "a simple polygon", so there's one outline and no holes. Letters such as O and A, and houses with a courtyard, would need them.
 - **The tolerance** isn't given. It's taken to be a distance that the caller may choose, and is tiny by default.
 - **The pitch** has no unit. The caller says whether it's an angle or a slope.
@@ -10,21 +13,21 @@
 1. Each edge of my polygon owns exactly one facet.
 2. The facets cover my polygon, with no gap and no overlap, up to rounding. (The first open question is about where rule 4 gets in the way of this.)
 3. Every facet is flat, and rises from its own edge at the pitch that I chose.
-4. Events that coincide within the tolerance are handled together, so my square has one peak.
-5. An inset is my polygon with every edge moved in by that depth, in as many pieces as it has split into.
+4. Events that coincide within the tolerance are handled together, so my square has one peak. (The second open question is the exception.)
+5. An inset is my polygon with every edge moved in by that depth, in as many pieces as it has split into. (The third open question is the exception.)
 6. An inset deeper than the last event is empty.
 7. If my polygon isn't simple I'm told so, and never given a wrong roof.
 8. No call panics or hangs, whatever numbers I give it.
 
 ## Other rules that a user would notice
-- Events up to about twice the tolerance apart may be merged too. A merged event stays where the first of them was.
+- Events up to about twice the tolerance apart may be merged too, and so may ones that are further apart, if their facets would otherwise overlap. A merged event stays where the first of them was.
 - Near the outline, the tolerance is cut to an eighth of the depth, so that even a huge one can't erase a facet or reach across a narrow gap.
 - The tolerance is never less than about 1e-13 of the polygon's size. The default is raised for a small polygon that's far from the origin. A negative or infinite one is refused.
 - Parts of the outline that are closer than about 1e-12 of its size count as touching, and are refused.
 - A polygon of over 2^30 points is refused as too large.
 - A point that's repeated, other than the first at the end, is refused, since an edge with no length can't own a facet.
 - A point in the middle of a straight wall is kept, and the wall has two facets. Likewise, an inset keeps a straight corner where two edges in line have met.
-- An inset within the tolerance of an event is taken just after that event, so it has no slivers, and it's empty from a tolerance short of `max_depth`.
+- An inset within the tolerance of an event is taken just after that event, so it has no sliver along a ridge, and it's empty from a tolerance short of `max_depth`.
 - An inset of depth 0 is the polygon. Pieces are listed by the lowest edge that each has a side from.
 - Inward corners are never beveled, so a very sharp one moves far and fast.
 - A pitch of 0 gives a flat roof.

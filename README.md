@@ -43,7 +43,10 @@ demo/main.stet is a longer program to start from. It draws nested borders, a bev
 
 Facets and insets run the same way round as the polygon. A facet may be concave.
 
-**The tolerance** is about a billionth of the polygon's size by default, which only makes up for rounding. For measured points, pass about ten times their error, so that a nearly square tower gets one peak. Merging moves nodes, so facets are then only flat to within a few tolerances. Where events crowd about a tolerance apart, neighboring facets can also overlap by that much.
+**The tolerance** is about a billionth of the polygon's size by default, which only makes up for rounding. For measured points, pass about ten times their error, so that a nearly square tower gets one peak. Merging moves nodes, so facets are then only flat to within a few tolerances. Where many events crowd about a tolerance apart, as in the middle of a rounded star:
+- Two events may be left within the tolerance of each other, if they're only joined through one that's further off.
+- An inset that's taken among them may cross itself by a few tolerances, or have a sliver that runs the wrong way round.
+- In a large crowd, such as a sunburst's, neighboring facets may overlap by a few tolerances.
 
 **Time** grows with the square of the number of points: about 30 ms for 1,000, 3 s for 10,000 and 30 s for 30,000. Insets and roofs are cheap once you have the skeleton.
 
@@ -69,16 +72,17 @@ Facets and insets run the same way round as the polygon. A facet may be concave.
 The proofs stop short of the geometry. They don't show that a node is in the right place, or that `Skeleton.of` ever succeeds. They take the claims of Stet's own `std` and `graph` as given.
 
 ### Checked on every call
-`Skeleton.of` checks its answer, and it's proved that no skeleton skips these checks. The proofs about insets and roofs rest on them.
-- **The facets cover the polygon.** Each arc is a side of the two facets that it separates, once in each direction, and a facet has no other sides but its edge. No facet is inside out, apart from a fringe that's no wider on average than the tolerance, and no larger than the facet, plus rounding. Together those leave no gap or overlap but that fringe. That last step is an argument on paper, at the top of cover.stet.
+`Skeleton.of` checks its answer, and it's proved that the arcs and facets that it returns passed these checks. The proofs about insets and roofs rest on them.
+- **The facets cover the polygon.** Each arc is a side of the two facets that it separates, once in each direction, and a facet has no other sides but its edge. No facet is inside out, apart from a fringe that's no wider on average than the tolerance, and no larger than the facet, plus rounding. That's a limit on area, so it alone would pass a small twist that's many tolerances across. Together those leave no gap or overlap but that fringe. That last step is an argument on paper, at the top of cover.stet.
 - **Each facet is flat,** and doesn't double back along its edge, to within 8 tolerances plus rounding.
 - **The arcs climb.** None runs downhill, no depth is negative, and a facet reaches `max_depth`.
 
-The first two are made on the scaled copy. That their arithmetic is right is only tested, on good and bad facets. If one fails, the skeleton is worked out again more finely. If that never passes, or the third fails, the call fails with `Unstable`. In random trials, that happened only to about 1 in 60,000 polygons that were made to have hairline slits or slivers, a hundred-millionth of their size or so.
+The first two are made on the scaled copy. That their arithmetic is right is only tested, on good and bad facets, and so is scaling the tolerance there and the nodes back. If one fails, the skeleton is worked out again more finely. If that never passes, or the third fails, the call fails with `Unstable`. In random trials, that happened only to polygons that were made to have hairline slits or slivers, a hundred-millionth of their size or less, and to at most about 1 in 10,000 of those.
 
 ### Only tested
 - A simple polygon is accepted, and any other is refused.
 - The nodes are those of the true straight skeleton, and so the insets and roofs have the right shapes.
-- Events that are well beyond the tolerance stay apart, and a huge tolerance neither erases a facet nor reaches across a gap.
+- Facets overlap by no more than rounding, except in a large crowd of events.
+- Events that are well beyond the tolerance stay apart, unless their facets would overlap, and a huge tolerance neither erases a facet nor reaches across a gap.
 
 The tests use random polygons, many of them full of ties, off by about the tolerance, or given one that's far too large. They compare the skeleton with a slow, plain simulation, and with the known answers for convex and right-angled polygons.
