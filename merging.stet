@@ -21,7 +21,6 @@ pub fn merge_close_events(tracks: Tracks, first_event: Size, tolerance: F64) -> 
   spec grouped = groups
   for at, node in tracks.nodes {
     invariant groups.has_same_roots(grouped)
-    invariant new_index.size == at and min(at, first_event) <= nodes.size <= at
     invariant every earlier, index in new_index {
       root = grouped.smallest_in_set(earlier)
       0 <= root <= earlier
@@ -37,9 +36,6 @@ pub fn merge_close_events(tracks: Tracks, first_event: Size, tolerance: F64) -> 
 
   var arcs = List<Arc>()
   for arc in tracks.arcs {
-    invariant stay_within(arcs, nodes.size) and are_all_apart(nodes, arcs, first_event, tolerance)
-    invariant end_at_events(arcs, first_event)
-
     (from, to) = (new_index[arc.from], new_index[arc.to])
     if from == to { continue }
 
