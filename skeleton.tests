@@ -1,8 +1,8 @@
 import random
 import vectors { vec2 }
 import ./random_shapes { Kind, is_simple, jittered, random_shape }
-import ./rules { deepest_crossing, expect_sound, facet_outlines }
-import ./shapes { cross, outline, rectangle, regular, star, turned }
+import ./rules { area, deepest_crossing, expect_sound, facet_outlines }
+import ./shapes { cross, outline, rectangle, regular, rounded_star, star, turned }
 
 test "a square's facets are four triangles that meet at one peak" {
   square = Skeleton.of(rectangle(2.0, 2.0))
@@ -138,6 +138,18 @@ test "a finer try avoids an overlap that merging would make" {
 test "the facets of a seven-pointed star that was measured to the millimeter don't overlap" {
   points = turned(star(7, 0.3), 0.3).map(point => point.map(meters => meters.round_to(3)))
   for facet in facet_outlines(Skeleton.of(points, 0.001)) { expect deepest_crossing(facet) == 0.0 }
+}
+
+test "the facets of a sunburst that was measured to the millimeter don't overlap" {
+  (points, tolerance, total) = each(
+    (rounded_star(32, 5.0, 2.5, 0.82), 0.001, 39.208028),
+    (rounded_star(100, 5.0, 4.0, 0.99), 0.005, 62.82277),
+  )
+
+  expect facet_outlines(Skeleton.of(points, tolerance))
+    .sum(facet => area(facet))
+    .is_near(total, 1e-6)
+  expect_sound(points, tolerance, slack: 8.0 * tolerance)
 }
 
 test "a huge tolerance doesn't turn a facet inside out" {
