@@ -61,12 +61,17 @@ fn distance_to_segment(a: Point, b: Point, spot: Point) -> F64 {
   (spot - a.mix(b, along)).length()
 }
 
-// How far one of an outline's sides goes through another, at the most.
-pub fn deepest_crossing(points: [Point]) -> F64 {
+// The two ends of each of an outline's sides.
+fn sides_of(points: [Point]) -> List<(Point, Point)> {
+  List.filled_by(points.size, at => (points[at], points[(at + 1) % points.size]))
+}
+
+// How far any side of these outlines goes through another, at the most.
+pub fn deepest_crossing(outlines: [List<Point>]) -> F64 {
+  sides = outlines.flat_map(points => sides_of(points))
   var deepest = 0.0
-  for i, a in points {
-    for j, c in points[..i] {
-      (b, d) = (points[(i + 1) % points.size], points[j + 1])
+  for at, (a, b) in sides {
+    for (c, d) in sides[..at] {
       deepest = max(deepest, min(straddle(a, b, c, d), straddle(c, d, a, b)))
     }
   }
@@ -81,13 +86,8 @@ fn straddle(a: Point, b: Point, c: Point, d: Point) -> F64 {
 }
 
 // Finds the skeleton and checks it. `slack` is how far a node may be from its proper place.
-// That doesn't excuse facets that overlap by more than rounding, unless `overlap` says so.
-pub fn expect_sound(
-  points: [Point],
-  tolerance: F64? = none,
-  slack: F64 = 1e-8,
-  overlap: F64? = none,
-) {
+// That doesn't excuse facets that overlap by more than rounding.
+pub fn expect_sound(points: [Point], tolerance: F64? = none, slack: F64 = 1e-8) {
   found = Skeleton.of(points, tolerance)
 
   // Each edge owns one facet, and every node of it is as far from that edge as it is deep.
@@ -115,11 +115,11 @@ pub fn expect_sound(
   }
 
   // The facets cover the polygon. None is inside out, and each spot is in just one.
-  fringe = overlap else (1e-12 * size_of(points))
+  fringe = 1e-12 * size_of(points)
   outlines = facet_outlines(found)
   expect outlines.all(outline => area(outline) * area(points) > 0.0)
   expect outlines.sum(outline => area(outline)).is_near(area(points), 1e-9 * area(points).abs())
-  expect outlines.all(outline => deepest_crossing(outline) <= fringe)
+  expect deepest_crossing(outlines) <= fringe
   for spot in spots_over(points, 100) {
     if outlines.count(outline => contains(outline, spot)) == Int(contains(points, spot)) {
       continue

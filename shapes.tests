@@ -43,7 +43,7 @@ pub fn star(tips: Size, inner_radius: F64) -> List<Point> {
 }
 
 // A star whose coordinates are rounded, so that its events crowd together and don't quite coincide.
-pub fn rounded_star(tips: Size, outer: F64, inner: F64, turn: F64, places: u8 = 3) -> List<Point> {
+pub fn rounded_star(tips: Size, outer: F64, inner: F64, turn: F64, places: Int = 3) -> List<Point> {
   List.filled_by(2 * tips, at => {
     radius = if at % 2 == 0 { outer } else { inner }
     (heading(turn + F64(at) * pi / F64(tips)) * radius).map(x => x.round_to(places))

@@ -5,7 +5,7 @@ must not panic
 must terminate
 
 import ./cover { do_cover }
-import ./facets { fit_together, is_border, is_one_per_edge, is_sound, trace_facets }
+import ./facets { fit_together, is_border, is_one_per_edge, is_sound, total_rounding, trace_facets }
 import ./insets { crosses, has_side_from }
 import ./merging { are_all_apart, can_merge, merge_close_events }
 import ./polygon { Polygon }
@@ -223,11 +223,12 @@ spec fn Solution.solves(self, shape: Polygon, tolerance: F64) -> Bool {
     and are_all_apart(@nodes, @arcs, shape.edges.size, tolerance)
 }
 
-fn Solution.has_overlap(self, shape: Polygon) -> Bool {
+// Whether facets overlap by more than a point's rounding, plus what's `excused`.
+fn Solution.has_overlap(self, shape: Polygon, excused: F64 = 0.0) -> Bool {
   proved require @facets.size == shape.edges.size
 
-  not do_cover(@facets, shape.edges, @nodes, tolerance: 0.0)
-    or @facets.any(facet => is_twisted(facet, @nodes))
+  not do_cover(@facets, shape.edges, @nodes, excused)
+    or @facets.any(facet => is_twisted(facet, @nodes, wavefront.rounding + excused))
 }
 
 // Merging can drag an arc over its neighbor, so that their facets overlap by about the tolerance.
@@ -235,6 +236,11 @@ fn Solution.has_overlap(self, shape: Polygon) -> Bool {
 // a crowd of events that may bend the facets too far every time, and the first has to do.
 fn solve(shape: Polygon, tolerance: F64) -> Solution fails Unstable {
   claim if succeeds { result.solves(shape, tolerance) }
+
+  // Only rounding excuses an overlap, whatever the tolerance is.
+  claim if succeeds {
+    not result.has_overlap(shape) or not result.has_overlap(shape, excused: total_rounding)
+  }
 
   start = min(tolerance, 1.0)  // The polygon is less than one unit across.
   first = first_sound_attempt(shape, tolerance, start)

@@ -111,6 +111,15 @@ test "the rules hold for a star whose points are rounded to about the tolerance"
   expect_sound(points, tolerance, slack: 9.0 * tolerance)
 }
 
+// In about one of ten crowds this large, every way of merging the events makes facets overlap.
+test "the rules hold for a sunburst whose points are rounded to about the tolerance" {
+  var rng = random.new(each(0..100))
+  digits = [3, 4, 7, 9][rng.below(4)]
+  points = rounded_star(rng.between(13, 150), 5.0, 0.5 + 4.0 * rng.float(), rng.float(), digits)
+  tolerance = F64(rng.between(1, 5)) * F64(10).pow(-F64(digits))
+  expect_sound(points, tolerance, slack: 9.0 * tolerance)
+}
+
 test "the rules hold under a tolerance that's far too large" (seed: u32) {
   var rng = random.new(seed)
   tolerance = F64(10).pow(4.0 * rng.float() - 3.0)
@@ -132,12 +141,12 @@ test "a finer try avoids an overlap that merging would make" {
   ])
 
   expect_sound(points, tolerance: 0.001, slack: 0.008)
-  expect facet_outlines(Skeleton.of(points, 0.001)).all(facet => deepest_crossing(facet) == 0.0)
+  expect deepest_crossing(facet_outlines(Skeleton.of(points, 0.001))) == 0.0
 }
 
 test "the facets of a seven-pointed star that was measured to the millimeter don't overlap" {
   points = turned(star(7, 0.3), 0.3).map(point => point.map(meters => meters.round_to(3)))
-  for facet in facet_outlines(Skeleton.of(points, 0.001)) { expect deepest_crossing(facet) == 0.0 }
+  expect deepest_crossing(facet_outlines(Skeleton.of(points, 0.001))) == 0.0
 }
 
 test "the facets of a sunburst that was measured to the millimeter don't overlap" {
@@ -201,9 +210,7 @@ test "a spike doesn't slip between two sides after a merged event" {
 test "errors don't pile up in the middle of a sunburst" {
   var rng = random.new(each(0..4))
   points = jittered(star(200, 0.5), 3e-7, edit rng)
-
-  // A crowd this large may keep an overlap, which is the first open question in NOTES.md.
-  expect_sound(points, tolerance: 1e-6, slack: 8e-6, overlap: 8e-6)
+  expect_sound(points, tolerance: 1e-6, slack: 8e-6)
 }
 
 test "hairline spikes that meet tip to tip don't pass each other" {

@@ -25,12 +25,12 @@ pub fn untwist(take tracks: Tracks, first_event: Size, tolerance: F64) -> Tracks
   tracks
 }
 
-// Whether two of a facet's sides cross by more than rounding. This sees a twist whose area is too
+// Whether two of a facet's sides cross by more than `slack`. This sees a twist whose area is too
 // small for cover.stet to tell from rounding.
-pub fn is_twisted(facet: Facet, nodes: [Node]) -> Bool {
+pub fn is_twisted(facet: Facet, nodes: [Node], slack: F64 = rounding) -> Bool {
   proved require facet.stays_within(nodes.size)
 
-  find_crossing(facet.nodes.map(node => nodes[node].point)) is not none
+  find_crossing(facet.nodes.map(node => nodes[node].point), slack) is not none
 }
 
 // The ends of the shortest side from one crossing side to the other. The facet's first two nodes
@@ -40,7 +40,7 @@ fn closest_in_twist(facet: Facet, nodes: [Node]) -> (Size, Size)? {
   claim if result is some((a, b)) { a < nodes.size and b < nodes.size }
 
   outline = facet.nodes.map(node => nodes[node].point)
-  (first, last) = try find_crossing(outline)
+  (first, last) = try find_crossing(outline, rounding)
   var closest: (Size, Size)? = none, shortest = F64.infinity()
   for side in max(first, 2)..=min(last, outline.size - 2) {
     length = (outline[side + 1] - outline[side]).length()
@@ -54,20 +54,20 @@ fn closest_in_twist(facet: Facet, nodes: [Node]) -> (Size, Size)? {
 }
 
 // Two sides that cross, in order. Side i runs from point i to the next.
-fn find_crossing(outline: [Point]) -> (Size, Size)? {
+fn find_crossing(outline: [Point], slack: F64) -> (Size, Size)? {
   for last in 2..outline.size {
     (c, d) = (outline[last], outline[(last + 1) % outline.size])
     for first in 0..last - 1 {
       (a, b) = (outline[first], outline[first + 1])
-      if separates(c, d, a, b) and separates(a, b, c, d) { return (first, last) }
+      if separates(c, d, a, b, slack) and separates(a, b, c, d, slack) { return (first, last) }
     }
   }
 
   none
 }
 
-// Whether c and d are on opposite sides of the line through a and b, by more than rounding.
-fn separates(a: Point, b: Point, c: Point, d: Point) -> Bool {
+// Whether c and d are on opposite sides of the line through a and b, by more than `slack`.
+fn separates(a: Point, b: Point, c: Point, d: Point, slack: F64) -> Bool {
   (to_c, to_d) = ((b - a).cross(c - a), (b - a).cross(d - a))
-  to_c * to_d < 0.0 and min(to_c.abs(), to_d.abs()) > rounding * (b - a).length()
+  to_c * to_d < 0.0 and min(to_c.abs(), to_d.abs()) > slack * (b - a).length()
 }
