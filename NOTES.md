@@ -1,7 +1,6 @@
 # Notes
 
 ## Open questions about the spec
-- **Cover against merging.** The spec wants the facets to cover the polygon "up to rounding", and also wants events within the tolerance to be handled together. Merging can drag a facet over its neighbor, and the package then merges more events to undo that. Where that would bend a facet by over 8 tolerances, it accepts an overlap of a few tolerances. That happens to about 1 in 20 sunbursts of up to 300 points that are off by about the tolerance. Should it leave those events apart instead, or refuse?
 - **Events that coincide, but are only joined through a third.** Merging just those two would pinch a facet in half, so they stay apart. That happens to about 1 in 20 small stars that are off by about the tolerance. Should the third, usually 2 to 4 tolerances away, be merged too?
 - **Insets among merged events.** Facets there aren't quite flat, so an inset may cross itself by a few tolerances, or have a sliver that runs the wrong way round. Should such a sliver be dropped? An edge could then lose its side before its facet ends.
 - **Hairline slits.** A simple polygon with slits of a hundred-millionth of its size or less is, rarely, refused as `Unstable`, and another tolerance seldom helps. Accepting them all would probably take more precision than an F64 has. Is that needed?
@@ -11,10 +10,10 @@
 
 ## Rules that must always hold
 1. Each edge of my polygon owns exactly one facet.
-2. The facets cover my polygon, with no gap and no overlap, up to rounding. (The first open question is about where rule 4 gets in the way of this.)
+2. Whatever tolerance I give, the facets cover my polygon with no gap and no overlap, up to rounding.
 3. Every facet is flat, and rises from its own edge at the pitch that I chose.
-4. Events that coincide within the tolerance are handled together, so my square has one peak. (The second open question is the exception.)
-5. An inset is my polygon with every edge moved in by that depth, in as many pieces as it has split into. (The third open question is the exception.)
+4. Events that coincide within the tolerance are handled together, so my nearly square tower has one peak. Rule 2 outranks this, and I'm told when it has. README.md gives the one other limit.
+5. An inset is my polygon with every edge moved in by that depth, in as many pieces as it has split into. (The second open question is the exception.)
 6. An inset deeper than the last event is empty.
 7. If my polygon isn't simple I'm told so, and never given a wrong roof.
 8. No call panics or hangs, whatever numbers I give it.

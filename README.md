@@ -40,13 +40,14 @@ demo/main.stet is a longer program to start from. It draws nested borders, a bev
 | `roof(pitch)` | A `Roof`, with its `height` and its `facets`, whose `corners` are in 3D. A pitch that's negative or vertical fails with `BadPitch`. |
 | `nodes`, `arcs`, `facets` | The skeleton itself. A node has a `point` and a `depth`. Arcs and facets refer to nodes by index, which suits a mesh. |
 | `max_depth` | The depth of the last event. |
+| `tolerance`, `merged_within` | The tolerance that was used, and the distance up to which events were merged. They're equal, unless events were left apart to keep facets from overlapping. |
 
 Facets and insets run the same way round as the polygon. A facet may be concave.
 
 **The tolerance** is about a billionth of the polygon's size by default, which only makes up for rounding. For measured points, pass about ten times their error, so that a nearly square tower gets one peak. Merging moves nodes, so facets are then only flat to within a few tolerances. Where many events crowd about a tolerance apart, as in the middle of a rounded star:
 - Two events may be left within the tolerance of each other, if they're only joined through one that's further off.
 - An inset that's taken among them may cross itself by a few tolerances, or have a sliver that runs the wrong way round.
-- In a large crowd, such as a sunburst's, neighboring facets may overlap by a few tolerances.
+- If every merging that the package tries makes facets overlap, some events are left apart. `merged_within` is then less than `tolerance`, and is usually half of it.
 
 **Time** grows with the square of the number of points: about 30 ms for 1,000, 3 s for 10,000 and 30 s for 30,000. Insets and roofs are cheap once you have the skeleton.
 
@@ -58,7 +59,7 @@ Facets and insets run the same way round as the polygon. A facet may be concave.
 - There's exactly one facet for each edge, in order, and it begins with that edge's two points, as you gave them.
 - Every index in an arc or a facet is in range, and n edges have at most n - 2 events.
 - `max_depth` is the depth of the deepest node, and `tolerance` is never less than you asked for.
-- No arc joins two events that coincide. That's proved on the scaled copy of the polygon that the package works on, by the package's own measure of coinciding. That measure, and the scaling there and back, are only tested.
+- No arc joins two events that coincide within `merged_within`, which is the whole tolerance unless the search for a merging without an overlap has failed. That's proved on the scaled copy of the polygon that the package works on, by the package's own measure of coinciding. That measure, and the scaling there and back, are only tested.
 
 **An inset** is refused only if its depth is negative or not a number. Say that it *reaches* to its depth plus the tolerance, or plus an eighth of its depth if that's less.
 - It's empty exactly when it reaches `max_depth`, so it's empty at that depth or deeper.

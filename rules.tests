@@ -105,13 +105,15 @@ pub fn expect_sound(points: [Point], tolerance: F64? = none, slack: F64 = 1e-8) 
   expect found.arcs.size == found.nodes.size - 1
   expect found.arcs.all(arc => found.nodes[arc.from].depth <= found.nodes[arc.to].depth)
 
-  // No arc joins two events that coincide. This goes by the tolerance that was asked for, since the
-  // one that the skeleton reports could be wrong too.
+  // No arc joins two events that coincide. Unless the skeleton says that some were left apart, this
+  // goes by the tolerance that was asked for, since the one that it reports could be wrong too.
   asked = max(tolerance else (1e-9 * size_of(points)), 1e-13 * size_of(points))
+  expect 0.0 < found.merged_within <= found.tolerance
+  merged = if found.merged_within < found.tolerance { found.merged_within } else { asked }
   for arc in found.arcs {
     (from, to) = (found.nodes[arc.from], found.nodes[arc.to])
     distance = max((to.point - from.point).length(), to.depth - from.depth)
-    expect distance > 0.999 * min(asked, from.depth / 8.0)
+    expect distance > 0.999 * min(merged, from.depth / 8.0)
   }
 
   // The facets cover the polygon. None is inside out, and each spot is in just one.

@@ -47,6 +47,9 @@ pub type Skeleton {
   pub readonly facets: List<Facet>,  // Facet i belongs to edge i.
   pub readonly max_depth: F64,       // The depth of the last event.
   pub readonly tolerance: F64,       // The one that was used, which is never less than rounding.
+  // Events were merged up to this distance. It equals `tolerance`, unless some had to be left apart
+  // so that the facets wouldn't overlap.
+  pub readonly merged_within: F64,
 }
   claim @tolerance >= 0.0
   claim is_one_per_edge(@facets)
@@ -62,7 +65,8 @@ pub type Skeleton {
   claim every arc in @arcs { @nodes[arc.from].depth <= @nodes[arc.to].depth }
 
 // The points may run either way round, and the first may be repeated at the end. Events that are
-// within `tolerance` of each other become one. The default only makes up for rounding.
+// within `tolerance` of each other become one, unless facets would then overlap. The default only
+// makes up for rounding.
 pub fn Skeleton.of(points: [Point], tolerance: F64? = none) -> Skeleton
     fails PolygonError | BadTolerance | Unstable {
   // There's a facet for each of the caller's edges, and it starts at the caller's own point.
@@ -79,12 +83,18 @@ pub fn Skeleton.of(points: [Point], tolerance: F64? = none) -> Skeleton
   // The caller's tolerance is never lowered.
   claim if succeeds and tolerance is some(asked) { 0.0 <= asked <= result.tolerance }
 
-  // The arcs and facets are the ones that passed the checks, for this polygon.
+  // The arcs and facets are the ones that passed the checks, for this polygon, and the caller is
+  // told how far their events were merged.
   claim if succeeds {
-    any solve(checked, _) returned passed {
+    any solve(checked, whole) returned passed {
       identical(checked.points[..], points[..result.facets.size])
         and passed.arcs == result.arcs
         and passed.facets == result.facets
+        and if passed.merged_within < whole {
+          identical(result.merged_within, checked.frame.caller_length(passed.merged_within))
+        } else {
+          result.merged_within == result.tolerance
+        }
     }
   }
 
@@ -92,7 +102,8 @@ pub fn Skeleton.of(points: [Point], tolerance: F64? = none) -> Skeleton
   distance = tolerance else default_tolerance(shape)
   if not distance.is_finite() or distance < 0.0 { fail BadTolerance {} }
 
-  solution = solve(shape, max(shape.frame.standard_length(distance), wavefront.rounding))
+  standard = max(shape.frame.standard_length(distance), wavefront.rounding)
+  solution = solve(shape, standard)
   events = solution.nodes[shape.points.size..].map(node => Node {
     point: shape.frame.caller_point(node.point),
     depth: shape.frame.caller_length(node.depth),
@@ -101,12 +112,17 @@ pub fn Skeleton.of(points: [Point], tolerance: F64? = none) -> Skeleton
   nodes = shape.points.map(point => Node { point, depth: 0.0 }) + events
   max_depth = greatest_depth(nodes)
   if not climbs_to(max_depth, nodes, solution.arcs, solution.facets) { fail Unstable {} }
+
+  // A huge tolerance would overflow if it were scaled there and back.
+  used = distance.max_ignoring_nan(shape.frame.caller_length(wavefront.rounding))
+  is_cut = solution.merged_within < standard
   Skeleton {
     nodes,
     arcs: solution.arcs,
     facets: solution.facets,
     max_depth,
-    tolerance: distance.max_ignoring_nan(shape.frame.caller_length(wavefront.rounding)),
+    tolerance: used,
+    merged_within: if is_cut { shape.frame.caller_length(solution.merged_within) } else { used },
   }
 }
 
@@ -208,7 +224,7 @@ fn climbs_to(peak: F64, nodes: [Node], arcs: [Arc], traced: [Facet]) -> Bool {
 }
 
 // A skeleton in its polygon's standard form.
-type Solution { nodes: List<Node>, arcs: List<Arc>, facets: List<Facet> }
+type Solution { nodes: List<Node>, arcs: List<Arc>, facets: List<Facet>, merged_within: F64 }
   claim is_one_per_edge(@facets)
   claim fit_together(@facets, @arcs)
   claim @facets.size <= @nodes.size <= 2 * @facets.size - 2 and @facets.size <= polygon.most_points
@@ -220,7 +236,7 @@ spec fn Solution.solves(self, shape: Polygon, tolerance: F64) -> Bool {
   @facets.size == shape.edges.size
     and @facets.all(facet => is_sound(facet, shape.edges, @nodes, tolerance))
     and do_cover(@facets, shape.edges, @nodes, tolerance)
-    and are_all_apart(@nodes, @arcs, shape.edges.size, tolerance)
+    and are_all_apart(@nodes, @arcs, shape.edges.size, @merged_within)
 }
 
 // Whether facets overlap by more than a point's rounding, plus what's `excused`.
@@ -231,9 +247,8 @@ fn Solution.has_overlap(self, shape: Polygon, excused: F64 = 0.0) -> Bool {
     or @facets.any(facet => is_twisted(facet, @nodes, wavefront.rounding + excused))
 }
 
-// Merging can drag an arc over its neighbor, so that their facets overlap by about the tolerance.
-// A much finer try usually avoids that, and untwisting one of several tries nearly always does. In
-// a crowd of events that may bend the facets too far every time, and the first has to do.
+// Cover outranks merging. If no way is found to merge events up to the whole tolerance without an
+// overlap, they're merged up to half of it, or a quarter, and so on.
 fn solve(shape: Polygon, tolerance: F64) -> Solution fails Unstable {
   claim if succeeds { result.solves(shape, tolerance) }
 
@@ -242,17 +257,50 @@ fn solve(shape: Polygon, tolerance: F64) -> Solution fails Unstable {
     not result.has_overlap(shape) or not result.has_overlap(shape, excused: total_rounding)
   }
 
-  start = min(tolerance, 1.0)  // The polygon is less than one unit across.
-  first = first_sound_attempt(shape, tolerance, start)
+  // Events are only left apart after a search for a way to merge them all.
+  claim if succeeds and not identical(result.merged_within, tolerance) {
+    untwisted_attempt(shape, tolerance, tolerance) is none
+  }
+
+  first = first_sound_attempt(shape, tolerance)
   if not first.has_overlap(shape) { return first }
+  if untwisted_attempt(shape, tolerance, tolerance) is some(solution) { return solution }
+
+  var distance = min(tolerance, widest)
+  for _ in 0..most_halvings {
+    distance /= 2.0
+    if distance < F64.epsilon() { break }
+    if untwisted_attempt(shape, tolerance, distance) is some(solution) { return solution }
+  }
+
+  // In a hairline sliver, rounding alone can add up to an overlap, however little is merged.
+  if first.has_overlap(shape, excused: total_rounding) { fail Unstable {} }
+  first
+}
+
+// A polygon in standard form is less than this far across.
+const widest = 1.0
+
+// That's enough to get from a distance of 1 to an F64's precision.
+const most_halvings = 52
+
+// Merging can drag an arc over its neighbor, so that their facets overlap by about the distance
+// that's merged. A much finer try usually avoids that, and untwisting one of several tries nearly
+// always does. In a crowd of events that may bend the facets too far every time, and it's none.
+fn untwisted_attempt(shape: Polygon, tolerance: F64, distance: F64) -> Solution? {
+  claim if result is some(solution) {
+    solution.solves(shape, tolerance)
+      and not solution.has_overlap(shape)
+      and identical(solution.merged_within, distance)
+  }
 
   for divisor in [1024.0, 256.0, 64.0, 16.0, 4.0, 1.0] {
-    tracks = wavefront.shrink(shape, start / divisor) catch Unstable(_) { continue }
-    mended = solution_from(untwist(tracks, shape.points.size, tolerance), shape, tolerance)
+    tracks = wavefront.shrink(shape, min(distance, widest) / divisor) catch Unstable(_) { continue }
+    mended = solution_from(untwist(tracks, shape.points.size, distance), shape, tolerance, distance)
     if mended is some(solution) and not solution.has_overlap(shape) { return solution }
   }
 
-  first
+  none
 }
 
 // That's enough to get from a tolerance of 1 to the finest.
@@ -261,8 +309,8 @@ const most_attempts = 31
 // Each merged event moves its corners a little. Where hundreds crowd together, as in the middle of
 // a sunburst, that can add up. The polygon is then shrunk again with a finer tolerance, and the
 // events are merged afterward. A finer one can also separate the two sides of a hairline slit.
-fn first_sound_attempt(shape: Polygon, tolerance: F64, start: F64) -> Solution fails Unstable {
-  var finer = start
+fn first_sound_attempt(shape: Polygon, tolerance: F64) -> Solution fails Unstable {
+  var finer = min(tolerance, widest)
   for _ in 0..most_attempts {
     if attempt(shape, tolerance, finer) is some(solution) { return solution }
     if finer < F64.epsilon() / 64.0 { break }
@@ -273,23 +321,27 @@ fn first_sound_attempt(shape: Polygon, tolerance: F64, start: F64) -> Solution f
 }
 
 fn attempt(shape: Polygon, tolerance: F64, finer: F64) -> Solution? {
-  claim if result is some(solution) { solution.solves(shape, tolerance) }
+  claim if result is some(solution) {
+    solution.solves(shape, tolerance) and identical(solution.merged_within, tolerance)
+  }
 
   tracks = wavefront.shrink(shape, finer) catch Unstable(_) { return none }
-  solution_from(tracks, shape, tolerance)
+  solution_from(tracks, shape, tolerance, distance: tolerance)
 }
 
-// Merges close events and traces the facets. It's none if they fail a check.
-fn solution_from(unmerged: Tracks, shape: Polygon, tolerance: F64) -> Solution? {
+// Merges events up to `distance` apart, and traces the facets. It's none if they fail a check.
+fn solution_from(unmerged: Tracks, shape: Polygon, tolerance: F64, distance: F64) -> Solution? {
   proved require can_merge(unmerged, shape.points.size)
   proved require unmerged.nodes.size <= 2 * shape.points.size - 2
-  claim if result is some(solution) { solution.solves(shape, tolerance) }
+  claim if result is some(solution) {
+    solution.solves(shape, tolerance) and identical(solution.merged_within, distance)
+  }
 
-  Tracks { nodes, arcs } = merge_close_events(unmerged, shape.points.size, tolerance)
+  Tracks { nodes, arcs } = merge_close_events(unmerged, shape.points.size, distance)
   traced = try trace_facets(shape.edges.size, arcs)
   if not traced.all(facet => is_sound(facet, shape.edges, nodes, tolerance)) { return none }
   if not do_cover(traced, shape.edges, nodes, tolerance) { return none }
-  Solution { nodes, arcs, facets: traced }
+  Solution { nodes, arcs, facets: traced, merged_within: distance }
 }
 
 // About a billionth of the polygon's size. It's more for a small polygon that's far from the

@@ -161,6 +161,32 @@ test "the facets of a sunburst that was measured to the millimeter don't overlap
   expect_sound(points, tolerance, slack: 8.0 * tolerance)
 }
 
+test "the caller is told when events were left apart, and how far they were still merged" {
+  scale = each(1.0, 1024.0)
+  points = rounded_star(32, 5.0, 2.5, 0.82).map(point => point * scale)
+  found = Skeleton.of(points, 0.001 * scale)
+  expect (found.tolerance, found.merged_within) == (0.001 * scale, 0.0005 * scale)
+}
+
+test "events aren't left apart if any of the finer tries can merge them" {
+  points = rounded_star(24, 1.0, 0.5, 0.18)
+  expect_sound(points, tolerance: 0.001, slack: 0.008)
+  expect Skeleton.of(points, 0.001).merged_within == 0.001
+}
+
+test "a nearly square tower has one peak, and was merged up to the whole tolerance" {
+  tower = Skeleton.of(outline([(0, 0), (4.002, 0), (4.001, 3.999), (0, 4.001)]), 0.01)
+  [peak] = tower.nodes[4..] else panic("there's one event")
+  expect (peak.point - vec2(2.0, 2.0)).length() <= 0.01 and peak.depth.is_near(2.0, 0.01)
+  expect tower.merged_within == 0.01
+}
+
+test "a square is merged up to the whole tolerance, however large or small that is" {
+  size = each(1e-300, 1.0, 1e300)
+  square = Skeleton.of(rectangle(size, size), each(0.0, 0.01, 1e300))
+  expect square.merged_within == square.tolerance
+}
+
 test "a huge tolerance doesn't turn a facet inside out" {
   var rng = random.new(7985)
   expect_sound(random_shape(:curved, edit rng), tolerance: 3.0, slack: 1.0)
@@ -248,6 +274,19 @@ test "a hairline spike may graze the tip of another" {
   ])
 
   expect_sound(points, tolerance: each(0.0, 1e-9), slack: 1e-8)
+}
+
+test "a hairline sliver is accepted, though rounding makes its facets overlap at any tolerance" {
+  points = outline([
+    (-0.5651720609394157, -0.15522767885928754),
+    (-0.14395568077591453, -0.03953823554380013),
+    (0.04380512730265348, 0.012031324611419333),
+    (0.026283076381592132, 0.0072187947668516115),
+    (0.3123048012297095, 0.08577626746082273),
+    (0.052566152763184264, 0.014437589533703223),
+  ])
+
+  expect deepest_crossing(facet_outlines(Skeleton.of(points, 1.5e-10))) <= 2e-11
 }
 
 test "the rules hold for a polygon that's squashed almost flat" (seed: u32) {
