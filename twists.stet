@@ -19,10 +19,17 @@ pub fn untwist(take tracks: Tracks, first_event: Size, tolerance: F64) -> Tracks
     traced = trace_facets(first_event, tracks.arcs) else break
     pairs = traced.filter_map(facet => closest_in_twist(facet, tracks.nodes))
     if pairs.is_empty() { break }
-    for (a, b) in pairs { tracks.nodes[max(a, b)] = tracks.nodes[min(a, b)] }
+    for (a, b) in pairs { move_together(edit tracks.nodes, a, b) }
   }
 
   tracks
+}
+
+// Moves the later of two events to where the earlier one is, so that they'll be merged.
+fn move_together(edit nodes: [Node], a: Size, b: Size) {
+  proved require a < nodes.size and b < nodes.size
+
+  nodes[max(a, b)] = nodes[min(a, b)]
 }
 
 // Whether two of a facet's sides cross by more than `slack`. This sees a twist whose area is too
