@@ -1,7 +1,7 @@
 import random
 import ./random_shapes { Kind, is_simple, jittered, random_shape }
-import ./rules { area, contains, depth_from, facet_outlines, spots_over }
-import ./shapes { cross, dumbbell, outline, rectangle, turned }
+import ./rules { area, contains, deepest_crossing, depth_from, facet_outlines, size_of, spots_over }
+import ./shapes { cross, dumbbell, outline, rectangle, rounded_star, turned }
 import ./skeleton { BadDepth, Skeleton }
 
 test "an inset keeps its corners sharp" {
@@ -115,4 +115,55 @@ test "an inset has a side for each facet that reaches beyond it and the toleranc
       }
     }
   }
+}
+
+fn expect_sound_pieces(points: [Point], pieces: [Outline]) {
+  for piece in pieces {
+    expect piece.points.size >= 3 and piece.edges.size == piece.points.size
+    expect area(piece.points) * area(points) > 0.0
+  }
+
+  expect deepest_crossing(pieces.map(piece => piece.points)) <= 1e-12 * size_of(points)
+  expect pieces.map(piece => piece.edges[0]).is_sorted()
+}
+
+test "an inset has no sliver that's inside out" {
+  points = rounded_star(7, 1.0, 0.48, 0.19)
+  pieces = Skeleton.of(points, 0.001).inset(0.3425)
+  expect_sound_pieces(points, pieces)
+
+  // The sound piece is as it's read off the arcs. These are in millionths.
+  expect pieces[0].edges == [0, 6, 7, 8, 9, 10, 11, 12, 13]
+  expect pieces[0].points.map(point => point.map(x => (x * 1e6).round())) == outline([
+    (2427, -622),
+    (1075, 2544),
+    (-2294, -1531),
+    (-3373, -3173),
+    (-1489, -2617),
+    (-874, -4482),
+    (-137, -2662),
+    (1706, -3348),
+    (744, -1635),
+  ])
+}
+
+test "an inset doesn't cross itself" {
+  points = rounded_star(24, 5.0, 2.5, 0.38)
+  found = Skeleton.of(points, 0.001)
+  expect_sound_pieces(points, found.inset(0.64))
+  expect found.inset(0.6).map(piece => piece.edges.size) == [48]
+}
+
+test "a sunburst's inset loses its slivers, and keeps its middle" {
+  points = rounded_star(100, 5.0, 3.0, 0.1)
+  pieces = Skeleton.of(points, 0.005).inset(0.228)
+  expect_sound_pieces(points, pieces)
+  expect pieces.count(piece => contains(piece.points, Point.zero())) == 1
+}
+
+test "a piece that's thin but sound is kept" {
+  house = Skeleton.of(rectangle(10.0, 4.0), 0.01)
+  expect house.inset(1.985).map(piece => piece.points.map(point => point.map(x => x.round_to(9))))
+    == [outline([(1.985, 1.985), (8.015, 1.985), (8.015, 2.015), (1.985, 2.015)])]
+  expect house.inset(1.995).is_empty()
 }
