@@ -1,6 +1,8 @@
 import random
 import ./random_shapes { Kind, is_simple, jittered, random_shape }
-import ./rules { area, contains, deepest_crossing, depth_from, facet_outlines, size_of, spots_over }
+import ./rules {
+  area, contains, deepest_crossing, depth_from, facet_outlines, size_of, spots_over, winding,
+}
 import ./shapes { cross, dumbbell, outline, rectangle, rounded_star, turned }
 import ./skeleton { BadDepth, Skeleton }
 
@@ -121,6 +123,14 @@ fn expect_sound_pieces(points: [Point], pieces: [Outline]) {
   for piece in pieces {
     expect piece.points.size >= 3 and piece.edges.size == piece.points.size
     expect area(piece.points) * area(points) > 0.0
+
+    // A piece that crosses itself right at a corner goes twice round some ground, or backward.
+    for at, corner in piece.points {
+      ahead = piece.points[(at + 1) % piece.points.size]
+      behind = piece.points[(at + piece.points.size - 1) % piece.points.size]
+      turns = winding(piece.points, corner.mix(behind.mix(ahead, 0.5), 0.125))
+      expect turns == 0 or F64(turns) == area(points).sign()
+    }
   }
 
   expect deepest_crossing(pieces.map(piece => piece.points)) <= 1e-12 * size_of(points)
@@ -154,6 +164,11 @@ test "an inset doesn't cross itself" {
   expect found.inset(0.6).map(piece => piece.edges.size) == [48]
 }
 
+test "pieces of an inset don't cross at a corner that they share" {
+  points = rounded_star(20, 5.0, 2.5, 0.09)
+  expect_sound_pieces(points, Skeleton.of(points, 0.002).inset(0.7607))
+}
+
 test "a sunburst's inset loses its slivers, and keeps its middle" {
   points = rounded_star(100, 5.0, 3.0, 0.1)
   pieces = Skeleton.of(points, 0.005).inset(0.228)
@@ -166,4 +181,27 @@ test "a piece that's thin but sound is kept" {
   expect house.inset(1.985).map(piece => piece.points.map(point => point.map(x => x.round_to(9))))
     == [outline([(1.985, 1.985), (8.015, 1.985), (8.015, 2.015), (1.985, 2.015)])]
   expect house.inset(1.995).is_empty()
+}
+
+test "an inset in a crowd is sound, and only gains or loses ground near its depth" (seed: u32) {
+  var rng = random.new(seed)
+  digits = [3, 4, 7, 9][rng.below(4)]
+  (tips, turn) = (rng.between(3, each(30, 80)), if rng.chance(0.5) { 0.0 } else { rng.float() })
+  var points = rounded_star(tips, 5.0, 0.5 + 4.0 * rng.float(), turn, digits)
+  if rng.chance(0.5) { points.reverse() }
+  tolerance = F64(rng.between(1, 5)) * F64(10).pow(-F64(digits))
+  found = Skeleton.of(points, tolerance)
+  facets = facet_outlines(found)
+  for _ in 0..4 {
+    event = found.nodes[points.size + rng.below(found.nodes.size - points.size)]
+    depth = event.depth + (1.0 - 3.0 * rng.float()) * tolerance
+    pieces = found.inset(depth)
+    expect_sound_pieces(points, pieces)
+    for spot in spots_over(points, 20).map(spot => spot * (20.0 * tolerance)) {
+      edge = facets.find_where(facet => contains(facet, spot)) else continue
+      beyond = depth_from(points, edge, spot) - depth
+      count = pieces.count(piece => contains(piece.points, spot))
+      expect count == Int(beyond > 0.0) or (count <= 1 and beyond.abs() <= 8.0 * tolerance)
+    }
+  }
 }

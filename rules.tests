@@ -27,6 +27,14 @@ pub fn contains(points: [Point], spot: Point) -> Bool {
   is_inside
 }
 
+// How many times an outline goes counterclockwise round a spot.
+pub fn winding(points: [Point], spot: Point) -> Int {
+  sides_of(points).sum(((a, b)) => {
+    turn = (a - spot).cross(b - spot)
+    Int(a.y <= spot.y < b.y and turn > 0.0) - Int(b.y <= spot.y < a.y and turn < 0.0)
+  })
+}
+
 // How far a spot is from the line of one of the polygon's edges, toward the inside.
 pub fn depth_from(points: [Point], edge: Size, spot: Point) -> F64 {
   (a, b) = (points[edge], points[(edge + 1) % points.size])
