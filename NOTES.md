@@ -1,22 +1,19 @@
 # Notes
 
 ## Open questions about the spec
-- **Events that coincide, but are only joined through a third.** Merging just those two would pinch a facet in half, so they stay apart. That happens to about 1 in 20 small stars that are off by about the tolerance. Should the third, usually 2 to 4 tolerances away, be merged too?
-- **Insets among merged events.** Facets there aren't quite flat, so an inset may cross itself by a few tolerances, or have a sliver that runs the wrong way round. Should such a sliver be dropped? An edge could then lose its side before its facet ends.
-- **Hairline slits.** A simple polygon with slits of a hundred-millionth of its size or less is, rarely, refused as `Unstable`, and another tolerance seldom helps. Accepting them all would probably take more precision than an F64 has. Is that needed?
-- **Holes.** The spec says "a simple polygon", so there's one outline and no holes. Letters such as O and A, and houses with a courtyard, would need them.
-- **The tolerance** isn't given. It's taken to be a distance that the caller may choose, and is tiny by default.
-- **The pitch** has no unit. The caller says whether it's an angle or a slope.
+- **A piece of an inset that's inside another.** In a large crowd of events, an inset may, rarely, have a sliver that lies wholly inside another piece. It runs the right way round and crosses nothing, so it's sound, and sound pieces are kept. A program that fills by the even-odd rule would take it for a hole. Should it be dropped?
 
 ## Rules that must always hold
 1. Each edge of my polygon owns exactly one facet.
 2. Whatever tolerance I give, the facets cover my polygon with no gap and no overlap, up to rounding.
 3. Every facet is flat, and rises from its own edge at the pitch that I chose.
 4. Events that coincide within the tolerance are handled together, so my nearly square tower has one peak. Rule 2 outranks this, and I'm told when it has. README.md gives the one other limit.
-5. An inset is my polygon with every edge moved in by that depth, in as many pieces as it has split into. (The second open question is the exception.)
+5. An inset is my polygon with every edge moved in by that depth, in as many pieces as it has split into. To keep rule 9, it may gain or lose ground whose depth is within 8 tolerances of its own.
 6. An inset deeper than the last event is empty.
 7. If my polygon isn't simple I'm told so, and never given a wrong roof.
 8. No call panics or hangs, whatever numbers I give it.
+9. Every piece of an inset has three points or more, runs the same way round as my polygon, and crosses neither itself nor another by more than rounding.
+10. My polygon is never refused because its events can't be merged.
 
 ## Other rules that a user would notice
 - Events up to about twice the tolerance apart may be merged too, and so may ones that are further apart, if their facets would otherwise overlap. A merged event stays where the first of them was.

@@ -39,17 +39,18 @@ demo/main.stet is a longer program to start from. It draws nested borders, a bev
 | `inset(depth)` | An `Outline` for each piece that's left at that depth, with its `points`, and the `edges` that its sides came from. A negative depth fails with `BadDepth`. |
 | `roof(pitch)` | A `Roof`, with its `height` and its `facets`, whose `corners` are in 3D. A pitch that's negative or vertical fails with `BadPitch`. |
 | `nodes`, `arcs`, `facets` | The skeleton itself. A node has a `point` and a `depth`. Arcs and facets refer to nodes by index, which suits a mesh. |
+| `is_clockwise` | Which way round the polygon runs, if y is up. |
 | `max_depth` | The depth of the last event. |
 | `tolerance`, `merged_within` | The tolerance that was used, and the distance up to which events were merged. They're equal, unless events were left apart to keep facets from overlapping. |
 
-Facets and insets run the same way round as the polygon. A facet may be concave.
+Facets and insets run the same way round as the polygon. A facet may be concave. The polygon is one outline, with no holes. One with hairline slits, a hundred-millionth of its size or less, may be refused as `Unstable`. A pitch is `:degrees(angle)`, or `:slope(rise)` for each unit of run.
 
-**The tolerance** is about a billionth of the polygon's size by default, which only makes up for rounding. For measured points, pass about ten times their error, so that a nearly square tower gets one peak. Merging moves nodes, so facets are then only flat to within a few tolerances. Where many events crowd about a tolerance apart, as in the middle of a rounded star:
+**The tolerance** is a distance. It's about a billionth of the polygon's size by default, which only makes up for rounding. For measured points, pass about ten times their error, so that a nearly square tower gets one peak. Merging moves nodes, so facets are then only flat to within a few tolerances. Where many events crowd about a tolerance apart, as in the middle of a rounded star:
 - Two events may be left within the tolerance of each other, if they're only joined through one that's further off.
-- An inset that's taken among them may cross itself by a few tolerances, or have a sliver that runs the wrong way round.
+- An inset that's taken among them has its twists and inside-out slivers cut off, and pieces that cross are joined. So an edge may lose its side early, and the inset may be empty early. Sound pieces aren't changed, even a sliver that lies inside another piece.
 - If every merging that the package tries makes facets overlap, some events are left apart. `merged_within` is then less than `tolerance`, and is usually half of it.
 
-**Time** grows with the square of the number of points: about 30 ms for 1,000, 3 s for 10,000 and 30 s for 30,000. Insets and roofs are cheap once you have the skeleton.
+**Time** grows with the square of the number of points: about 30 ms for 1,000, 3 s for 10,000 and 30 s for 30,000. Insets and roofs cost far less. An inset compares the sides whose boxes overlap, so for a sunburst its time grows with the square too.
 
 ## What's proved, checked and tested
 ### Proved
@@ -61,8 +62,8 @@ Facets and insets run the same way round as the polygon. A facet may be concave.
 - `max_depth` is the depth of the deepest node, and `tolerance` is never less than you asked for.
 - No arc joins two events that coincide within `merged_within`, which is the whole tolerance unless the search for a merging without an overlap has failed. That's proved on the scaled copy of the polygon that the package works on, by the package's own measure of coinciding. That measure, and the scaling there and back, are only tested.
 
-**An inset** is refused only if its depth is negative or not a number. Say that it *reaches* to its depth plus the tolerance, or plus an eighth of its depth if that's less.
-- It's empty exactly when it reaches `max_depth`, so it's empty at that depth or deeper.
+**An inset** is refused only if its depth is negative or not a number. Say that it *reaches* to its depth plus the tolerance, or plus an eighth of its depth if that's less. It's empty once it reaches `max_depth`. It's first read off the arcs, and the pieces that pass the check below are kept as they are. If they all do, it's unchanged. As it's read off:
+- It's empty exactly when it reaches `max_depth`.
 - It has a side from an edge exactly when that edge's facet has a node beyond its reach.
 - Each corner is on an arc at the start of its side, as far along as the depth says, or at the arc's start if the arc begins deeper than the inset. How the corners are grouped into pieces, and their order, are only tested.
 
@@ -74,16 +75,18 @@ The proofs stop short of the geometry. They don't show that a node is in the rig
 
 ### Checked on every call
 `Skeleton.of` checks its answer, and it's proved that the arcs and facets that it returns passed these checks. The proofs about insets and roofs rest on them.
-- **The facets cover the polygon.** Each arc is a side of the two facets that it separates, once in each direction, and a facet has no other sides but its edge. No facet is inside out, apart from a fringe that's no wider on average than the tolerance, and no larger than the facet, plus rounding. That's a limit on area, so it alone would pass a small twist that's many tolerances across. Together those leave no gap or overlap but that fringe. That last step is an argument on paper, at the top of cover.stet.
+- **The facets cover the polygon.** Each arc is a side of the two facets that it separates, once in each direction, and a facet has no other sides but its edge. No facet crosses itself or is inside out by more than rounding, whatever the tolerance. That's about 1e-13 of the polygon's size, or about 1e-10 if no try meets that, as has only been seen in hairline slivers. Together those leave no gap or overlap. That last step is an argument on paper, at the top of cover.stet.
 - **Each facet is flat,** and doesn't double back along its edge, to within 8 tolerances plus rounding.
 - **The arcs climb.** None runs downhill, no depth is negative, and a facet reaches `max_depth`.
 
 The first two are made on the scaled copy. That their arithmetic is right is only tested, on good and bad facets, and so is scaling the tolerance there and the nodes back. If one fails, the skeleton is worked out again more finely. If that never passes, or the third fails, the call fails with `Unstable`. In random trials, that happened only to polygons that were made to have hairline slits or slivers, a hundred-millionth of their size or less, and to at most about 1 in 10,000 of those.
 
+`inset` checks that **each piece is sound**: it has three points or more, runs the same way round as the polygon, and crosses neither itself nor another piece by more than rounding, even at a corner. It's proved that every piece that it returns passed that check. The check's arithmetic is only tested.
+
 ### Only tested
 - A simple polygon is accepted, and any other is refused.
 - The nodes are those of the true straight skeleton, and so the insets and roofs have the right shapes.
-- Facets overlap by no more than rounding, except in a large crowd of events.
+- Mending an inset only gains or loses ground whose depth is within 8 tolerances of the inset's.
 - Events that are well beyond the tolerance stay apart, unless their facets would overlap, and a huge tolerance neither erases a facet nor reaches across a gap.
 
 The tests use random polygons, many of them full of ties, off by about the tolerance, or given one that's far too large. They compare the skeleton with a slow, plain simulation, and with the known answers for convex and right-angled polygons.

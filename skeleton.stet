@@ -10,6 +10,7 @@ import ./insets { crosses, has_side_from }
 import ./merging { are_all_apart, can_merge, merge_close_events }
 import ./polygon { Polygon }
 import ./roofs
+import ./tangles { Gauge, is_mended, mend }
 import ./twists { is_twisted, untwist }
 import ./wavefront { Tracks, stay_within }
 
@@ -50,6 +51,7 @@ pub type Skeleton {
   // Events were merged up to this distance. It equals `tolerance`, unless some had to be left apart
   // so that the facets wouldn't overlap.
   pub readonly merged_within: F64,
+  pub readonly is_clockwise: Bool,  // Which way round the polygon runs, if y is up.
 }
   claim @tolerance >= 0.0
   claim is_one_per_edge(@facets)
@@ -123,6 +125,7 @@ pub fn Skeleton.of(points: [Point], tolerance: F64? = none) -> Skeleton
     max_depth,
     tolerance: used,
     merged_within: if is_cut { shape.frame.caller_length(solution.merged_within) } else { used },
+    is_clockwise: shape.frame.is_mirrored,
   }
 }
 
@@ -130,6 +133,26 @@ pub fn Skeleton.of(points: [Point], tolerance: F64? = none) -> Skeleton
 // split into, and none once it has shrunk away. An event that's within the tolerance of `depth` has
 // already happened, so an inset that's taken at a ridge has no sliver along it.
 pub fn Skeleton.inset(self, depth: F64) -> List<Outline> fails BadDepth {
+  claim succeeds == (depth >= 0.0)
+  claim if succeeds and depth >= @max_depth { result.is_empty() }
+  claim if succeeds and depth + min(@tolerance, depth / 8.0) >= @max_depth { result.is_empty() }
+
+  // Every piece is checked, and only the unsound ones differ from the plain inset's.
+  claim if succeeds {
+    any Skeleton.plain_inset(_, asked) returned plain {
+      asked == depth and is_mended(result, plain, @gauge())
+    }
+  }
+
+  mend(@plain_inset(depth), @gauge())
+}
+
+fn Skeleton.gauge(self) -> Gauge {
+  Gauge.of(@nodes[..@facets.size].map(node => node.point), @is_clockwise)
+}
+
+// The inset as it's read off the arcs. Among merged events, its pieces may be unsound.
+fn Skeleton.plain_inset(self, depth: F64) -> List<Outline> fails BadDepth {
   claim succeeds == (depth >= 0.0)
   claim if succeeds and depth >= @max_depth { result.is_empty() }
 
