@@ -161,6 +161,11 @@ test "the facets of a sunburst that was measured to the millimeter don't overlap
   expect_sound(points, tolerance, slack: 8.0 * tolerance)
 }
 
+test "a facet doesn't go through its own side at a corner" {
+  points = rounded_star(26, 5.0, 3.5, 0.0, places: 9)
+  expect_sound(points, tolerance: 3e-9, slack: 2.4e-8)
+}
+
 test "the caller is told when events were left apart, and how far they were still merged" {
   scale = each(1.0, 1024.0)
   points = rounded_star(32, 5.0, 2.5, 0.82).map(point => point * scale)
