@@ -1,7 +1,7 @@
 import random
 import vectors { vec2 }
 import ./random_shapes { Kind, random_shape }
-import ./rules { area }
+import ./rules { area, winding }
 import ./shapes { dumbbell, outline, rectangle, turned }
 
 // Whether the check passes a facet with this outline, whose edge lies along the x axis.
@@ -47,19 +47,6 @@ test "a corner that isn't a number is refused" {
   var points = rectangle(1.0, 1.0)
   points[each(0..4)] = each(vec2(F64.nan(), 0.0), vec2(0.0, F64.nan()))
   expect not passes(points)
-}
-
-// How many times an outline goes counterclockwise round a spot.
-fn winding(points: [Point], spot: Point) -> Int {
-  var total = 0
-  for at, a in points {
-    b = points[(at + 1) % points.size]
-    side = (b - a).cross(spot - a)
-    if a.y <= spot.y < b.y and side > 0.0 { total += 1 }
-    if b.y <= spot.y < a.y and side < 0.0 { total -= 1 }
-  }
-
-  total
 }
 
 type Coordinate = Int where 0 <= it <= 3

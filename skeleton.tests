@@ -1,7 +1,7 @@
 import random
 import vectors { vec2 }
 import ./random_shapes { Kind, is_simple, jittered, random_shape }
-import ./rules { area, deepest_crossing, expect_sound, facet_outlines }
+import ./rules { area, deepest_crossing, expect_sound, facet_outlines, winding }
 import ./shapes { cross, outline, rectangle, regular, rounded_star, star, turned }
 
 test "a square's facets are four triangles that meet at one peak" {
@@ -334,4 +334,26 @@ test "the last check refuses a negative depth, a downhill arc, or a peak that no
 
   stray = Node { point: vec2(1.0, 1.0), depth: 2.0 }
   expect not climbs_to(2.0, square.nodes + [stray], square.arcs, square.facets)
+}
+
+// One facet of a square ends in a tiny knot on a grid, so many of its corners are on its sides.
+test "a facet that winds backward round any spot is an overlap, however small" (seed: u32) {
+  var rng = random.new(seed)
+  shape = Polygon.of(rectangle(0.5, 0.5))
+  square = solve(shape, 1e-9)
+  (peak, step) = (square.nodes[4], F64(1).ldexp(-each(8, 16, 26)))
+  for _ in 0..20 {
+    knot = List.filled_by(rng.between(3, 5), _ => {
+      Node { ..peak, point: peak.point + vec2(F64(rng.below(4)), F64(rng.below(4))) * step }
+    })
+
+    var facets = copy square.facets
+    facets[0].nodes = [0, 1] + List.filled_by(knot.size, at => square.nodes.size + at)
+    knotted = Solution { ..square, nodes: square.nodes + knot, facets }
+    points = facets[0].nodes.map(node => knotted.nodes[node].point)
+    for cell in 0..144 {
+      spot = peak.point + vec2(F64(cell % 12) + 0.31, F64(cell / 12) + 0.57) * (step / 4.0)
+      if winding(points, spot) < 0 { expect knotted.has_overlap(shape) }
+    }
+  }
 }
