@@ -4,7 +4,7 @@ pub module
 must not panic
 must terminate
 
-import ./cover { do_cover }
+import ./cover { do_cover, has_backward_patch }
 import ./facets { fit_together, is_border, is_one_per_edge, is_sound, total_rounding, trace_facets }
 import ./insets { crosses, has_side_from }
 import ./merging { are_all_apart, can_merge, merge_close_events }
@@ -266,8 +266,10 @@ spec fn Solution.solves(self, shape: Polygon, tolerance: F64) -> Bool {
 fn Solution.has_overlap(self, shape: Polygon, excused: F64 = 0.0) -> Bool {
   proved require @facets.size == shape.edges.size
 
+  slack = wavefront.rounding + excused
   not do_cover(@facets, shape.edges, @nodes, excused)
-    or @facets.any(facet => is_twisted(facet, @nodes, wavefront.rounding + excused))
+    or @facets.any(facet => is_twisted(facet, @nodes, slack))
+    or @facets.any(facet => has_backward_patch(facet, shape.edges, @nodes, slack))
 }
 
 // Cover outranks merging. If no way is found to merge events up to the whole tolerance without an

@@ -32,8 +32,8 @@ fn move_together(edit nodes: [Node], a: Size, b: Size) {
   nodes[max(a, b)] = nodes[min(a, b)]
 }
 
-// Whether two of a facet's sides cross by more than `slack`. This sees a twist whose area is too
-// small for cover.stet to tell from rounding.
+// Whether two of a facet's sides cross by more than `slack`. This sees a twist that's too thin for
+// cover.stet to tell from rounding.
 pub fn is_twisted(facet: Facet, nodes: [Node], slack: F64 = rounding) -> Bool {
   proved require facet.stays_within(nodes.size)
 
