@@ -1,29 +1,32 @@
 # Notes
 
 ## Open questions about the spec
-- **A piece of an inset that's inside another.** In a large crowd of events, an inset may, rarely, have a sliver that lies wholly inside another piece. It runs the right way round and crosses nothing, so it's sound, and sound pieces are kept. A program that fills by the even-odd rule would take it for a hole. Should it be dropped?
+None.
 
 ## Rules that must always hold
-1. Each edge of my polygon owns exactly one facet.
-2. Whatever tolerance I give, the facets cover my polygon with no gap and no overlap, up to rounding.
+1. Each edge of my outline and of my holes owns exactly one facet.
+2. Whatever tolerance I give, the facets cover the ground between my outline and my holes, with no gap and no overlap, up to rounding. Nothing covers a hole.
 3. Every facet is flat, and rises from its own edge at the pitch that I chose.
 4. Events that coincide within the tolerance are handled together, so my nearly square tower has one peak. Rule 2 outranks this, and I'm told when it has. README.md gives the one other limit.
-5. An inset is my polygon with every edge moved in by that depth, in as many pieces as it has split into. To keep rule 9, it may gain or lose ground whose depth is within 8 tolerances of its own.
+5. An inset is my polygon with every edge moved in by that depth, in as many pieces as it has split into. To keep rules 9 and 11, it may gain or lose ground whose depth is within 8 tolerances of its own.
 6. An inset deeper than the last event is empty.
-7. If my polygon isn't simple I'm told so, and never given a wrong roof.
+7. If my outline or a hole isn't simple, or a hole is misplaced, I'm told so. It's never ignored, and I'm never given a wrong roof.
 8. No call panics or hangs, whatever numbers I give it.
-9. Every piece of an inset has three points or more, runs the same way round as my polygon, and crosses neither itself nor another by more than rounding.
+9. Every outline and hole of an inset has three points or more, and crosses neither itself nor another by more than rounding. An outline runs the same way round as mine. A hole runs the opposite way, and lies in its own piece's outline and outside that piece's other holes.
 10. My polygon is never refused because its events can't be merged.
+11. No two pieces of an inset cover the same ground. Filling all its outlines and holes gives the same picture by the even-odd rule as by the nonzero rule, up to rounding, and never fills a hole of mine.
+12. Every facet runs the same way round as my outline, however I gave my holes.
 
 ## Other rules that a user would notice
 - Events up to about twice the tolerance apart may be merged too, and so may ones that are further apart, if their facets would otherwise overlap. A merged event stays where the first of them was.
 - Near the outline, the tolerance is cut to an eighth of the depth, so that even a huge one can't erase a facet or reach across a narrow gap.
 - The tolerance is never less than about 1e-13 of the polygon's size. The default is raised for a small polygon that's far from the origin. A negative or infinite one is refused.
-- Parts of the outline that are closer than about 1e-12 of its size count as touching, and are refused.
-- A polygon of over 2^30 points is refused as too large.
+- Parts of the outline or the holes that are closer than about 1e-12 of the outline's size count as touching, and are refused.
+- A polygon of over 2^30 points, counting its holes', is refused as too large.
+- If several things are wrong, I'm told of one. Of two holes that touch, the later is the one at fault.
 - A point that's repeated, other than the first at the end, is refused, since an edge with no length can't own a facet.
 - A point in the middle of a straight wall is kept, and the wall has two facets. Likewise, an inset keeps a straight corner where two edges in line have met.
 - An inset within the tolerance of an event is taken just after that event, so it has no sliver along a ridge, and it's empty from a tolerance short of `max_depth`.
-- An inset of depth 0 is the polygon. Pieces are listed by the lowest edge that each has a side from.
+- An inset of depth 0 is the polygon. Pieces are listed by the lowest edge that each has a side from, counting its holes' sides, and a piece's holes likewise.
 - Inward corners are never beveled, so a very sharp one moves far and fast.
 - A pitch of 0 gives a flat roof.
