@@ -133,6 +133,12 @@ fn expect_sound_pieces(points: [Point], pieces: [Outline]) {
     }
   }
 
+  // No sliver lies on another piece.
+  for piece in pieces.filter(piece => piece.points.size == 3) {
+    middle = piece.points[0].mix(piece.points[1], 0.5).mix(piece.points[2], 0.25)
+    expect pieces.count(other => contains(other.points, middle)) <= 1
+  }
+
   expect deepest_crossing(pieces.map(piece => piece.points)) <= 1e-12 * size_of(points)
   expect pieces.map(piece => piece.edges[0]).is_sorted()
 }
@@ -174,6 +180,13 @@ test "a sunburst's inset loses its slivers, and keeps its middle" {
   pieces = Skeleton.of(points, 0.005).inset(0.228)
   expect_sound_pieces(points, pieces)
   expect pieces.count(piece => contains(piece.points, Point.zero())) == 1
+}
+
+test "slivers that lie on a piece are dropped" {
+  points = rounded_star(100, 1.0, 0.69, 0.94)
+  pieces = Skeleton.of(points, 0.005).inset(0.0626)
+  expect_sound_pieces(points, pieces)
+  expect pieces.map(piece => piece.points.size) == [56]
 }
 
 test "a piece that's thin but sound is kept" {

@@ -115,13 +115,31 @@ pub fn Polygon.of(outline: [Point]) -> Polygon fails PolygonError {
 }
 
 fn frame_around(points: [Point]) -> Frame fails PolygonError {
-  require not points.is_empty()
-
-  var low = points[0], high = points[0]
-  for point in points { (low, high) = (low.min(point), high.max(point)) }
+  (low, high) = box_around(points) else fail :too_few_points
   if not (high - low).is_finite() { fail :too_large }
   (_, exponent) = (high - low).max_abs_component().frexp()
   Frame { origin: low, exponent, is_mirrored: false }
+}
+
+// The lowest and the highest of each coordinate. It's none if there are no points.
+pub fn box_around(points: [Point]) -> (Point, Point)? {
+  var low = try points.first(), high = low
+  for point in points { (low, high) = (low.min(point), high.max(point)) }
+  (low, high)
+}
+
+// Whether a spot is inside an outline. If it's on the outline, the answer may be either.
+pub fn surrounds(outline: [Point], spot: Point) -> Bool {
+  var is_inside = false
+  for at, start in outline {
+    end = outline.get(at + 1) else outline[0]
+    if (start.y > spot.y) != (end.y > spot.y)
+        and spot.x < start.mix(end, (spot.y - start.y) / (end.y - start.y)).x {
+      is_inside = not is_inside
+    }
+  }
+
+  is_inside
 }
 
 fn edges_of(points: [Point], frame: Frame) -> List<Edge> fails PolygonError {

@@ -8,6 +8,7 @@ import ./cover { do_cover, has_backward_patch }
 import ./facets { fit_together, is_border, is_one_per_edge, is_sound, total_rounding, trace_facets }
 import ./insets { crosses, has_side_from }
 import ./merging { are_all_apart, can_merge, merge_close_events }
+import ./nesting { uncovered }
 import ./polygon { Polygon }
 import ./roofs
 import ./tangles { Gauge, is_mended, mend }
@@ -137,14 +138,26 @@ pub fn Skeleton.inset(self, depth: F64) -> List<Outline> fails BadDepth {
   claim if succeeds and depth >= @max_depth { result.is_empty() }
   claim if succeeds and depth + min(@tolerance, depth / 8.0) >= @max_depth { result.is_empty() }
 
-  // Every piece is checked, and only the unsound ones differ from the plain inset's.
+  // Every piece is checked, and only those that lie on another are left out.
   claim if succeeds {
-    any Skeleton.plain_inset(_, asked) returned plain {
-      asked == depth and is_mended(result, plain, @gauge())
+    any Skeleton.mended_inset(_, asked, used) returned mended {
+      asked == depth and identical(used, @gauge()) and identical(result, uncovered(mended, used))
     }
   }
 
-  mend(@plain_inset(depth), @gauge())
+  gauge = @gauge()
+  uncovered(@mended_inset(depth, gauge), gauge)
+}
+
+fn Skeleton.mended_inset(self, depth: F64, gauge: Gauge) -> List<Outline> fails BadDepth {
+  // Every piece is checked, and only the unsound ones differ from the plain inset's.
+  claim if succeeds {
+    any Skeleton.plain_inset(_, asked) returned plain {
+      asked == depth and is_mended(result, plain, gauge)
+    }
+  }
+
+  mend(@plain_inset(depth), gauge)
 }
 
 fn Skeleton.gauge(self) -> Gauge {

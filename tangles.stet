@@ -4,6 +4,7 @@
 // it was, so only slivers and twists are lost.
 
 import ./insets { Outline }
+import ./nesting { uncovered }
 import ./polygon { Point }
 import ./wavefront { rounding }
 
@@ -31,7 +32,7 @@ pub fn Gauge.of(points: [Point], is_clockwise: Bool) -> Gauge {
 // Cutting a side rounds its new end, so mended pieces need a little more slack.
 pub fn Gauge.after_cutting(self) -> Gauge { Gauge { ..self, slack: 2.0 * @slack } }
 
-fn Gauge.offset(self, from: Point, to: Point) -> Point { (to - from) / @size }
+pub fn Gauge.offset(self, from: Point, to: Point) -> Point { (to - from) / @size }
 
 // How far a spot is to the left of the line from one point to another.
 fn Gauge.left_of(self, from: Point, to: Point, spot: Point) -> F64 {
@@ -54,8 +55,8 @@ pub fn mend(take pieces: List<Outline>, gauge: Gauge) -> List<Outline> {
 
   // Each is untangled alone first, so that a sliver that's dropped leaves no mark on its neighbor.
   tangled = pieces.filter(piece => not kept.has(piece))
-  loops = untangle(tangled.flat_map(piece => untangle([piece], gauge)), gauge)
-    .filter(piece => not kept.any(other => encloses(other, piece, gauge)))
+  untangled = untangle(tangled.flat_map(piece => untangle([piece], gauge)), gauge)
+  loops = uncovered(kept + untangled, gauge).filter(piece => not kept.has(piece))
 
   // If rounding were to leave some unsound, the smallest would be given up first.
   largest_first = loops.sorted_by(piece => -area(piece, gauge))
@@ -84,7 +85,7 @@ pub spec fn is_mended(mended: [Outline], plain: [Outline], gauge: Gauge) -> Bool
   }
 }
 
-spec fn includes(pieces: [Outline], wanted: [Outline]) -> Bool {
+pub spec fn includes(pieces: [Outline], wanted: [Outline]) -> Bool {
   every piece in wanted {
     any other in pieces { identical(other, piece) }
   }
@@ -123,7 +124,7 @@ fn runs_forward(piece: Outline, gauge: Gauge) -> Bool {
 }
 
 // It's negative if the piece runs the wrong way round.
-fn area(piece: Outline, gauge: Gauge) -> F64 {
+pub fn area(piece: Outline, gauge: Gauge) -> F64 {
   var total = 0.0
   for at in 2..piece.points.size {
     hub = piece.points[0]
@@ -133,9 +134,9 @@ fn area(piece: Outline, gauge: Gauge) -> F64 {
   gauge.sense * total / 2.0
 }
 
-data Side { start: Point, end: Point, edge: Size }
+pub data Side { start: Point, end: Point, edge: Size }
 
-fn sides_of(piece: Outline) -> List<Side> {
+pub fn sides_of(piece: Outline) -> List<Side> {
   count = min(piece.points.size, piece.edges.size)
   List.filled_by(count, at => {
     Side { start: piece.points[at], end: piece.points[(at + 1) % count], edge: piece.edges[at] }
@@ -243,8 +244,7 @@ fn untangle(pieces: [Outline], gauge: Gauge) -> List<Outline> {
     rings = uncrossed(rings, crossing)
   }
 
-  loops = rings.map(ring => outline_of(ring)).filter(piece => runs_forward(piece, gauge))
-  loops.filter(piece => not loops.any(other => encloses(other, piece, gauge)))
+  uncovered(rings.map(ring => outline_of(ring)).filter(piece => runs_forward(piece, gauge)), gauge)
 }
 
 // Has each of two sides turn onto the other where they cross. That splits one ring, or joins two.
@@ -279,21 +279,4 @@ fn loop_between(ring: [Side], from: Place, to: Place, point: Point) -> List<Side
 
   sides.push(Side { ..to.side, end: point })
   sides.filter(side => side.start != side.end)
-}
-
-// The two don't cross, but may share corners, so this goes by the middles of the inner one's sides.
-fn encloses(outer: Outline, inner: Outline, gauge: Gauge) -> Bool {
-  if area(outer, gauge) <= area(inner, gauge) { return false }
-  ring = sides_of(outer)
-  sides_of(inner).all(side => surrounds(ring, side.start.mix(side.end, 0.5)))
-}
-
-fn surrounds(ring: [Side], spot: Point) -> Bool {
-  to_the_right = ring.count(side => {
-    Side { start, end, .. } = side
-    (start.y > spot.y) != (end.y > spot.y)
-      and spot.x < start.mix(end, (spot.y - start.y) / (end.y - start.y)).x
-  })
-
-  to_the_right % 2 == 1
 }
