@@ -7,10 +7,11 @@ import ./shapes { dumbbell, outline, rectangle, turned }
 // Whether the check passes a facet with this outline, whose edge lies along the x axis.
 fn passes(points: [Point], tolerance: F64 = 0.0) -> Bool {
   edge = Edge {
+    from: 0,
+    to: 1,
     start: vec2(0.0, 0.0),
     end: vec2(1.0, 0.0),
     direction: vec2(1.0, 0.0),
-    bearing: 0.0,
   }
 
   facet = Facet { edge: 0, nodes: List.filled_by(points.size, at => at) }

@@ -1,7 +1,8 @@
 // Checks that a polygon is simple, and puts it in a standard form: counterclockwise, near the
 // origin and about one unit across. The rest of the package can then ignore winding and scale.
 
-import math { tau }
+part holes
+
 import vectors { Vec2, vec2 }
 
 pub type Point = Vec2<F64>
@@ -26,7 +27,7 @@ pub PolygonError is Shown {
   }
 }
 
-// A skeleton has nearly twice as many nodes, and a UnionFind numbers those in 32 bits.
+// A skeleton has under three times as many nodes, and a UnionFind numbers those in 32 bits.
 pub const most_points = 1 << 30
 
 // In standard form, parts of an outline that are closer than this count as touching. Rounding
@@ -52,12 +53,25 @@ fn Frame.mirror(self, point: Point) -> Point {
   if @is_mirrored { vec2(point.x, -point.y) } else { point }
 }
 
-// An edge in standard form. The inside of the polygon is on its left.
+// The outline or a hole, which has the points and edges from `first` up to `end`. A hole is
+// reversed if it was given the same way round as the outline.
+pub data Contour { first: Size, end: Size, is_reversed: Bool }
+
+pub fn Contour.has(self, edge: Size) -> Bool { @first <= edge < @end }
+
+// An edge's two points, in the order that its facet has them.
+pub fn Contour.ends_of(self, edge: Size) -> (Size, Size) {
+  next = if edge >= @end - 1 { @first } else { edge + 1 }
+  if @is_reversed { (next, edge) } else { (edge, next) }
+}
+
+// An edge in standard form. It's turned round if need be, so that the ground is on its left.
 pub data Edge {
+  from: Size,  // The number of the point at its start.
+  to: Size,
   start: Point,
   end: Point,
   direction: Point,  // A unit vector.
-  bearing: F64,      // The sum of the turns from the first edge to this one, in radians.
 }
 
 pub fn Edge.normal(self) -> Point { @direction.perpendicular() }
@@ -80,12 +94,21 @@ fn Edge.straddles(self, other: Edge) -> Bool {
   (other.depth_of(@start) < 0.0) != (other.depth_of(@end) < 0.0)
 }
 
-// A simple polygon. `points` are the caller's own, and edge i starts at point i.
+// A simple polygon, which may have holes. `points` are the caller's own, and edge i joins point i
+// to the next in its contour.
 pub type Polygon {
   pub readonly points: List<Point>,
   pub readonly edges: List<Edge>,
+  pub readonly contours: List<Contour>,  // The outline, and then each hole.
   pub readonly frame: Frame,
-} where 3 <= points.size <= most_points and edges.size == points.size
+}
+  claim 3 <= @points.size <= most_points and @edges.size == @points.size
+
+pub fn Polygon.standard_point(self, at: Size) -> Point {
+  proved require at < @edges.size
+
+  if @edges[at].from == at { @edges[at].start } else { @edges[at].end }
+}
 
 // The points may run either way round, and the first may be repeated at the end.
 pub fn Polygon.of(outline: [Point]) -> Polygon fails PolygonError {
@@ -101,17 +124,19 @@ pub fn Polygon.of(outline: [Point]) -> Polygon fails PolygonError {
   if points.size > most_points { fail :too_large }
 
   var frame = frame_around(points)
-  var edges = edges_of(points, frame)
+  contour = Contour { first: 0, end: points.size, is_reversed: false }
+  var edges = edges_of(points, contour, frame)
   if find_touching(edges) is some((a, b)) { fail :edges_touch(a, b) }
 
   // A simple polygon's turns add up to one whole turn, to the left or to the right.
-  last = edges[edges.size - 1]
-  if last.bearing + last.angle_to(edges[0]) < -tau / 2.0 {
+  var turning = 0.0
+  for at, edge in edges { turning += edge.angle_to(edges[(at + 1) % edges.size]) }
+  if turning < 0.0 {
     frame.is_mirrored = true
-    edges = edges_of(points, frame)
+    edges = edges_of(points, contour, frame)
   }
 
-  Polygon { points, edges, frame }
+  Polygon { points, edges, contours: [contour], frame }
 }
 
 fn frame_around(points: [Point]) -> Frame fails PolygonError {
@@ -142,24 +167,25 @@ pub fn surrounds(outline: [Point], spot: Point) -> Bool {
   is_inside
 }
 
-fn edges_of(points: [Point], frame: Frame) -> List<Edge> fails PolygonError {
+// `points` are the contour's own.
+fn edges_of(points: [Point], contour: Contour, frame: Frame) -> List<Edge> fails PolygonError {
+  proved require contour.first + points.size == contour.end
   claim if succeeds { result.size == points.size }
 
   var edges = List<Edge>()
-  for at, start in points {
-    end = points[(at + 1) % points.size]
+  for at in 0..points.size {
+    (from, to) = contour.ends_of(contour.first + at)
+    (start, end) = (points[from - contour.first], points[to - contour.first])
     offset = frame.standard_offset(end - start)
     if offset.length() <= clearance { fail :empty_edge(at) }
 
-    var edge = Edge {
+    edges.push(Edge {
+      from,
+      to,
       start: frame.standard_offset(start - frame.origin),
       end: frame.standard_offset(end - frame.origin),
       direction: offset / offset.length(),
-      bearing: 0.0,
-    }
-
-    if edges.last() is some(previous) { edge.bearing = previous.bearing + previous.angle_to(edge) }
-    edges.push(edge)
+    })
   }
 
   edges
@@ -193,8 +219,8 @@ fn do_touch(edges: [Edge], first: Size, second: Size) -> Bool {
   require first < edges.size, second < edges.size
 
   (a, b) = (edges[first], edges[second])
-  if second == first + 1 { return is_folded(a, b) }
-  if first == 0 and second == edges.size - 1 { return is_folded(b, a) }
+  if a.to == b.from { return is_folded(a, b) }
+  if b.to == a.from { return is_folded(b, a) }
 
   (a.straddles(b) and b.straddles(a))
     or a.is_near(b.start)

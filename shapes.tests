@@ -10,6 +10,10 @@ pub fn rectangle(width: F64, height: F64) -> List<Point> {
   outline([(0.0, 0.0), (width, 0.0), (width, height), (0.0, height)])
 }
 
+pub fn box(left: F64, bottom: F64, right: F64, top: F64) -> List<Point> {
+  outline([(left, bottom), (right, bottom), (right, top), (left, top)])
+}
+
 pub fn regular(count: Size) -> List<Point> {
   List.filled_by(count, at => heading(tau * F64(at) / F64(count)))
 }

@@ -110,6 +110,14 @@ fn Ring.sides_around(self, side: Size) -> [Size; 3] {
   [@before(side), side, @after(side)]
 }
 
+// The sum of the turns from one side round to another.
+fn Ring.turning_between(self, first: Size, last: Size) -> F64 {
+  proved require first < @corners.size and last < @corners.size
+
+  if first < last { return @corners[first + 1..=last].sum(corner => corner.turn) }
+  @corners[first + 1..].sum(corner => corner.turn) + @corners[..=last].sum(corner => corner.turn)
+}
+
 // Whether two rings have the same corners, apart from their times.
 spec fn Ring.has_corners_of(self, other: Ring) -> Bool {
   @corners.size == other.corners.size and every at, corner in @corners {
@@ -163,7 +171,7 @@ pub fn shrink(polygon: Polygon, tolerance: F64) -> Tracks fails Unstable {
   }
 
   corners = List.filled_by(count, at => {
-    wavefront.new_corner(at, tracks.nodes[at], (at + count - 1) % count, at)
+    wavefront.new_corner(at, tracks.nodes[at], (at + count - 1) % count, at, turning: none)
   })
 
   var rings: List<Ring> = [Ring { corners, depth: 0.0 }]
@@ -189,15 +197,15 @@ fn Wavefront.new_corner(
   origin: Node,
   edge_before: Size,
   edge_after: Size,
+  turning: F64?,
 ) -> Corner {
   proved require edge_before < @edges.size and edge_after < @edges.size
 
   (before, after) = (@edges[edge_before], @edges[edge_after])
 
   // Two directions can't tell a needle from a thin inward spike, but the turning between them can.
-  turning = after.bearing - before.bearing + if edge_after < edge_before { tau } else { 0.0 }
   angle = before.angle_to(after)
-  turn = angle + tau * ((turning - angle) / tau).round()
+  turn = angle + tau * (((turning else angle) - angle) / tau).round()
   is_needle = turn >= pi - tolerance_at(@tolerance, origin.depth)
   velocity = if is_needle { Point.zero() } else { velocity_between(before, after) }
   Corner { node, origin, edge_before, edge_after, turn, velocity, is_needle }
@@ -373,9 +381,9 @@ fn Wavefront.cut(
       tracks.arcs.push(Arc { from, to: node, edge_before, edge_after })
     } else {
       (before, after) = (ring.corners[last].edge_after, ring.corners[first].edge_after)
-      rings.push(
-        @close_stretch(ring, first, last, @new_corner(node, tracks.nodes[node], before, after))
-      )
+      turning = tau - ring.turning_between(first, last)
+      joint = @new_corner(node, tracks.nodes[node], before, after, turning)
+      rings.push(@close_stretch(ring, first, last, joint))
     }
   }
 
