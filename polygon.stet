@@ -104,6 +104,9 @@ pub type Polygon {
 }
   claim 3 <= @points.size <= most_points and @edges.size == @points.size
 
+// A skeleton of n edges with h holes has n points, and at most n + 2h - 2 events.
+pub fn Polygon.most_nodes(self) -> Int { 2 * @edges.size + 2 * (@contours.size - 1) - 2 }
+
 pub fn Polygon.standard_point(self, at: Size) -> Point {
   proved require at < @edges.size
 

@@ -4,13 +4,18 @@
 // of corners joined by sides, and each side is what's left of an edge. There's one kind of event:
 // three or more sides meet at a point. The ring is cut at each of them, and each stretch between
 // two cuts is closed into a ring of its own. A stretch that has just one corner ends that corner's
-// track. The rings never meet again, so each is shrunk by itself.
+// track. Those rings never meet again.
 //
-// The cuts depend only on the order of the sides in the ring. So whatever rounding does, the tracks
-// form a tree with one face for each edge, and n edges have at most n - 2 events.
+// A hole is a ring too, which grows. An outline and its holes make a region, and are shrunk in
+// step. If an event cuts several rings, they're then joined where they were cut.
+//
+// The cuts depend only on the order of the sides in each ring. So whatever rounding does, n edges
+// with h holes have at most n + 2h - 2 events.
+
+part joins
 
 import math { pi, tau }
-import ./polygon { Edge, Point, Polygon }
+import ./polygon { Contour, Edge, Point, Polygon, surrounds }
 
 // A point of the polygon, or a place where an event happened.
 pub data Node { point: Point, depth: F64 }
@@ -76,19 +81,34 @@ fn Corner.point_after(self, delay: F64) -> Point { @origin.point + @velocity * (
 
 fn Corner.is_inward(self) -> Bool { @turn < 0.0 }
 
-type Ring { corners: List<Corner>, depth: F64 }
+// The ground is on the left of each side, so a hole runs clockwise.
+type Ring { corners: List<Corner>, depth: F64, is_hole: Bool }
   claim @corners.size >= 3
+
+// One piece of ground: its outline, and then its holes.
+type Region = List<Ring>
 
 // The most events that these rings can have between them.
 spec fn events_left(rings: [Ring]) -> Int {
   claim result >= rings.size
 
-  rings.sum(ring => ring.corners.size - 2)
+  rings.sum(ring => ring.events_left())
 }
 
-// Whether these are three different sides of the ring.
-spec fn Ring.has_three(self, sides: [Size; 3]) -> Bool {
-  (every side in sides { side < @corners.size })
+spec fn Ring.events_left(self) -> Int {
+  @corners.size + if @is_hole { 2 } else { -2 }
+}
+
+// A corner of one of a region's rings, or the side that follows it.
+data Place { ring: Size, at: Size }
+
+spec fn Place.is_in(self, rings: [Ring]) -> Bool {
+  @ring < rings.size and @at < rings[@ring].corners.size
+}
+
+// Whether these are three different sides of the rings.
+spec fn are_three(rings: [Ring], sides: [Place; 3]) -> Bool {
+  (every side in sides { side.is_in(rings) })
     and sides[0] != sides[1]
     and sides[1] != sides[2]
     and sides[2] != sides[0]
@@ -104,25 +124,30 @@ fn Ring.before(self, at: Size) -> Size {
   if at == 0 { @corners.size - 1 } else { at - 1 }
 }
 
-fn Ring.sides_around(self, side: Size) -> [Size; 3] {
-  proved require side < @corners.size
+fn Ring.sides_around(self, side: Place) -> [Place; 3] {
+  proved require side.at < @corners.size
 
-  [@before(side), side, @after(side)]
+  [Place { ..side, at: @before(side.at) }, side, Place { ..side, at: @after(side.at) }]
 }
 
 // The sum of the turns from one side round to another.
 fn Ring.turning_between(self, first: Size, last: Size) -> F64 {
   proved require first < @corners.size and last < @corners.size
 
-  if first < last { return @corners[first + 1..=last].sum(corner => corner.turn) }
+  if first <= last {
+    return @corners[first + 1..last + 1].sum(corner => corner.turn)
+  }
+
   @corners[first + 1..].sum(corner => corner.turn) + @corners[..=last].sum(corner => corner.turn)
 }
 
 // Whether two rings have the same corners, apart from their times.
 spec fn Ring.has_corners_of(self, other: Ring) -> Bool {
-  @corners.size == other.corners.size and every at, corner in @corners {
-    corner.node == other.corners[at].node and corner.edge_after == other.corners[at].edge_after
-  }
+  @is_hole == other.is_hole
+    and @corners.size == other.corners.size
+    and every at, corner in @corners {
+      corner.node == other.corners[at].node and corner.edge_after == other.corners[at].edge_after
+    }
 }
 
 fn Ring.advance(edit self, delay: F64) {
@@ -136,13 +161,17 @@ fn Ring.advance(edit self, delay: F64) {
 }
 
 // Three sides are known to meet here. Others may be close enough to join them.
-data Event { point: Point, delay: F64, sides: [Size; 3] }
+data Event { point: Point, delay: F64, sides: [Place; 3] }
 
 type Wavefront { edges: [Edge], tolerance: F64 }
 
 // Whether each side of a ring came from one of these edges.
 spec fn Wavefront.owns(self, ring: Ring) -> Bool {
   every corner in ring.corners { corner.edge_after < @edges.size }
+}
+
+spec fn Wavefront.owns_all(self, rings: [Ring]) -> Bool {
+  every ring in rings { @owns(ring) }
 }
 
 spec fn Wavefront.has_side(self, ring: Ring, side: Size) -> Bool {
@@ -154,10 +183,14 @@ spec fn Ring.began_within(self, node_count: Int) -> Bool {
   every corner in @corners { corner.node < node_count }
 }
 
+spec fn Wavefront.can_shrink(self, rings: [Ring], node_count: Int) -> Bool {
+  rings.size > 0 and @owns_all(rings) and every ring in rings { ring.began_within(node_count) }
+}
+
 // The tolerance and the result are in the polygon's standard form.
 pub fn shrink(polygon: Polygon, tolerance: F64) -> Tracks fails Unstable {
   claim if succeeds {
-    polygon.edges.size < result.nodes.size <= 2 * polygon.edges.size - 2
+    polygon.edges.size < result.nodes.size <= polygon.most_nodes()
   }
 
   claim if succeeds { stay_within(result.arcs, result.nodes.size) }
@@ -166,29 +199,37 @@ pub fn shrink(polygon: Polygon, tolerance: F64) -> Tracks fails Unstable {
   wavefront = Wavefront { edges: polygon.edges, tolerance }
   count = polygon.edges.size
   var tracks = Tracks {
-    nodes: polygon.edges.map(edge => Node { point: edge.start, depth: 0.0 }),
+    nodes: List.filled_by(count, at => Node { point: polygon.standard_point(at), depth: 0.0 }),
     arcs: [],
   }
 
-  corners = List.filled_by(count, at => {
-    wavefront.new_corner(at, tracks.nodes[at], (at + count - 1) % count, at, turning: none)
-  })
+  var regions: List<Region> = [polygon.contours.map(contour => wavefront.ring_along(contour))]
+  for node in count..polygon.most_nodes() {
+    invariant tracks.nodes.size == node
+    invariant node + regions.sum(region => events_left(region)) <= polygon.most_nodes()
+    invariant every region in regions { wavefront.can_shrink(region, node) }
 
-  var rings: List<Ring> = [Ring { corners, depth: 0.0 }]
-  for node in count..2 * count - 2 {
-    invariant tracks.nodes.size == node and tracks.nodes.size + events_left(rings) <= 2 * count - 2
-    invariant every left in rings {
-      wavefront.owns(left) and left.began_within(tracks.nodes.size)
-    }
-
-    var ring = rings.pop() else break
-    event = wavefront.first_event(edit ring)
-    ring.advance(event.delay)
-    rings.append(wavefront.cut(ring, event.point, event.sides, edit tracks))
+    var rings = regions.pop() else break
+    event = wavefront.first_event(edit rings)
+    for edit ring in rings { ring.advance(event.delay) }
+    regions.append(wavefront.handle(rings, event, edit tracks))
   }
 
-  prove rings.is_empty()  // The loop's limit never cuts the work short.
+  prove regions.is_empty()  // The loop's limit never cuts the work short.
   tracks
+}
+
+fn Wavefront.ring_along(self, contour: Contour) -> Ring {
+  count = contour.end - contour.first
+  var order = List.filled_by(count, at => contour.first + at)
+  if contour.is_reversed { order.reverse() }
+  corners = List.filled_by(count, at => {
+    (before, after) = (order[(at + count - 1) % count], order[at])
+    origin = Node { point: @edges[after].start, depth: 0.0 }
+    @new_corner(@edges[after].from, origin, before, after, turning: none)
+  })
+
+  Ring { corners, depth: 0.0, is_hole: contour.first > 0 }
 }
 
 fn Wavefront.new_corner(
@@ -221,34 +262,57 @@ fn velocity_between(before: Edge, after: Edge) -> Point {
 
 // Takes the corner that's due first, and works out its event. If that turns out to be later, the
 // corner is put off until then. Nothing moves meanwhile, so no corner is put off twice.
-fn Wavefront.first_event(self, edit ring: Ring) -> Event fails Unstable {
-  proved require @owns(ring)
-  claim ring.has_corners_of(old ring)
-  claim if succeeds { ring.has_three(result.sides) }
+fn Wavefront.first_event(self, edit rings: [Ring]) -> Event fails Unstable {
+  proved require @owns_all(rings)
+  claim every at, ring in rings { ring.has_corners_of((old rings)[at]) }
+  claim if succeeds { are_three(rings, result.sides) }
 
-  for _ in 0..ring.corners.size + 1 {
-    at = ring.corners.find_min_by(corner => corner.due) else never
-    due = ring.corners[at].due
+  // Joining adds corners, but never as many as there were.
+  for _ in 0..2 * @edges.size {
+    place = first_due(rings)
+    due = rings[place.ring].corners[place.at].due
     if not due.is_finite() { fail Unstable {} }
 
-    next = @next_event(ring, at)
+    next = @next_event(rings, place)
     if next is some(event) and event.delay <= due { return event }
-    ring.corners[at].due = delay_of(next)
+    rings[place.ring].corners[place.at].due = delay_of(next)
   }
 
   fail Unstable {}
 }
 
+fn first_due(rings: [Ring]) -> Place {
+  proved require not rings.is_empty()
+  claim result.is_in(rings)
+
+  var first = Place { ring: 0, at: 0 }, soonest = F64.infinity()
+  for ring, Ring { corners, .. } in rings {
+    at = corners.find_min_by(corner => corner.due) else never
+    due = corners[at].due
+    if ring == 0 or due < soonest { (first, soonest) = (Place { ring, at }, due) }
+  }
+
+  first
+}
+
 // The first of these, if nothing else gets in the way: the side after a corner vanishes, or the
 // corner runs into another side.
-fn Wavefront.next_event(self, ring: Ring, at: Size) -> Event? {
-  proved require @has_side(ring, at)
-  claim if result is some(event) { ring.has_three(event.sides) }
+fn Wavefront.next_event(self, rings: [Ring], place: Place) -> Event? {
+  proved require @owns_all(rings) and place.is_in(rings)
+  claim if result is some(event) { are_three(rings, event.sides) }
 
-  var first = @collapse(ring, at)
-  if not ring.corners[at].is_inward() { return first }
-  for side in 0..ring.corners.size {
-    if @split(ring, at, side, sooner_than: delay_of(first)) is some(event) { first = event }
+  own = rings[place.ring]
+  corner = own.corners[place.at]
+  var first = @collapse(own, place)
+  if not corner.is_inward() { return first }
+  before = Place { ..place, at: own.before(place.at) }
+  for index, ring in rings {
+    for at in 0..ring.corners.size {
+      (point, delay) = @split(corner, ring, at, sooner_than: delay_of(first)) else continue
+      side = Place { ring: index, at }
+      if side == before or side == place { continue }
+      first = Event { point, delay, sides: [before, place, side] }
+    }
   }
 
   first
@@ -256,13 +320,17 @@ fn Wavefront.next_event(self, ring: Ring, at: Size) -> Event? {
 
 fn delay_of(event: Event?) -> F64 { event?.delay else F64.infinity() }
 
-// The event in which an inward corner runs into a side, if it does so soon enough.
-fn Wavefront.split(self, ring: Ring, at: Size, side: Size, sooner_than: F64) -> Event? {
-  proved require @has_side(ring, at) and @has_side(ring, side)
-  claim if result is some(event) { ring.has_three(event.sides) }
+// Where and when an inward corner runs into a side, if it does so soon enough.
+// It's inlined since nearly all of the time goes here.
+inline fn Wavefront.split(
+  self,
+  corner: Corner,
+  ring: Ring,
+  side: Size,
+  sooner_than: F64,
+) -> (Point, F64)? {
+  proved require @has_side(ring, side)
 
-  if side == at or side == ring.before(at) { return none }
-  corner = ring.corners[at]
   edge = @edges[ring.corners[side].edge_after]
   gap = edge.depth_of(corner.origin.point) - corner.origin.depth
   rate = 1.0 - corner.velocity.dot(edge.normal())
@@ -271,36 +339,45 @@ fn Wavefront.split(self, ring: Ring, at: Size, side: Size, sooner_than: F64) -> 
   // The corner may be a little late, if an event has just moved the end of this side past it.
   arrival = gap / rate - corner.age
   if arrival >= sooner_than or arrival < -tolerance_at(@tolerance, ring.depth) { return none }
+
+  // A corner can't run into its own sides, or into those of one that set out from the same event.
+  if corner.node == ring.corners[side].node or corner.node == ring.corners[ring.after(side)].node {
+    return none
+  }
+
   (point, delay) = (corner.point_after(arrival), max(arrival, 0.0))
   if not @spans(ring, side, point, delay) { return none }
-  Event { point, delay, sides: [ring.before(at), at, side] }
+  (point, delay)
 }
 
 // The event in which a side shrinks to nothing, if it's shrinking.
-fn Wavefront.collapse(self, ring: Ring, side: Size) -> Event? {
-  proved require @has_side(ring, side)
+fn Wavefront.collapse(self, ring: Ring, side: Place) -> Event? {
+  proved require @has_side(ring, side.at)
 
-  (start, end) = (ring.corners[side], ring.corners[ring.after(side)])
+  (start, end) = (ring.corners[side.at], ring.corners[ring.after(side.at)])
   if start.is_needle { return @run_needle(ring, side) }
-  if end.is_needle { return @run_needle(ring, ring.after(side)) }
+  if end.is_needle {
+    return @run_needle(ring, Place { ..side, at: ring.after(side.at) })
+  }
+
   rate = (start.velocity - end.velocity).dot(@edges[start.edge_after].direction)
   if rate <= 0.0 { return none }
 
   // The tracks may miss each other by about the tolerance. The blunter one is the more certain.
-  delay = max(@side_length(ring, side), 0.0) / rate
+  delay = max(@side_length(ring, side.at), 0.0) / rate
   blunter = if start.turn.abs() < end.turn.abs() { start } else { end }
   Event { point: blunter.point_after(delay), delay, sides: ring.sides_around(side) }
 }
 
 // The event in which a needle uses up the shorter of its two sides.
-fn Wavefront.run_needle(self, ring: Ring, at: Size) -> Event {
-  proved require @has_side(ring, at)
+fn Wavefront.run_needle(self, ring: Ring, needle: Place) -> Event {
+  proved require @has_side(ring, needle.at)
 
-  before = ring.before(at)
+  (at, before) = (needle.at, ring.before(needle.at))
   is_before_shorter = @side_length(ring, before) < @side_length(ring, at)
   (side, far_end) = if is_before_shorter { (before, before) } else { (at, ring.after(at)) }
   point = ring.corners[far_end].point_after(0.0)
-  Event { point, delay: 0.0, sides: ring.sides_around(side) }
+  Event { point, delay: 0.0, sides: ring.sides_around(Place { ..needle, at: side }) }
 }
 
 fn Wavefront.side_length(self, ring: Ring, side: Size) -> F64 {
@@ -349,92 +426,136 @@ fn Wavefront.overshoot(self, corner: Corner, point: Point, delay: F64, outward: 
   (point - corner.point_after(delay)).dot(outward) - doubt
 }
 
-// Records an event at the ring's depth, and returns the rings that it leaves.
+// Records an event at the region's depth, and returns the regions that it leaves.
+fn Wavefront.handle(self, take rings: Region, event: Event, edit tracks: Tracks) -> List<Region>
+    fails Unstable {
+  proved require @owns_all(rings) and are_three(rings, event.sides)
+
+  node = tracks.nodes.size
+  origin = Node { point: event.point, depth: rings[0].depth }
+  tracks.nodes.push(origin)
+
+  var touched = List<Ring>(), untouched = List<Ring>()
+  for at, ring in take rings {
+    sides = @sides_at(ring, at, event)
+    if sides.is_empty() {
+      untouched.push(ring)
+    } else if untouched.size == at {
+      touched = @cut(ring, sides, node, origin, edit tracks.arcs)
+    } else {
+      touched = @join(touched, @cut(ring, sides, node, origin, edit tracks.arcs), node)
+    }
+  }
+
+  var regions = @regions_of(touched, untouched)
+  for edit region in regions { @bring_forward(edit region, node) }
+  regions
+}
+
+// The sides of one of a region's rings that take part in an event, in order.
+fn Wavefront.sides_at(self, ring: Ring, index: Size, event: Event) -> List<Size> {
+  proved require @owns(ring)
+  claim every side in result { side < ring.corners.size }
+  claim every at in 1..result.size { result[at - 1] < result[at] }
+
+  var sides = List<Size>()
+  for side in 0..ring.corners.size {
+    invariant every earlier in sides { earlier < side }
+
+    if event.sides.has(Place { ring: index, at: side }) or @is_side_near(ring, side, event.point) {
+      sides.push(side)
+    }
+  }
+
+  sides
+}
+
+// Cuts a ring at these sides, and returns the rings that its stretches close into.
 fn Wavefront.cut(
   self,
   ring: Ring,
-  point: Point,
-  known: [Size; 3],
-  edit tracks: Tracks,
+  sides: [Size],
+  node: Size,
+  origin: Node,
+  edit arcs: List<Arc>,
 ) -> List<Ring> {
-  proved require @owns(ring) and ring.has_three(known) and ring.began_within(tracks.nodes.size)
-  claim every left in result { @owns(left) and left.began_within(tracks.nodes.size) }
-  claim every arc in tracks.arcs {
-    (old tracks).arcs.has(arc) or (arc.from < arc.to and arc.to == (old tracks).nodes.size)
-  }
-
-  claim tracks.nodes.size == (old tracks).nodes.size + 1
-  claim events_left(result) < ring.corners.size - 2
-
-  node = tracks.nodes.size
-  tracks.nodes.push(Node { point, depth: ring.depth })
-
-  sides = @sides_at(ring, point, known)
+  round_hole = if ring.is_hole { ring.stretch_round_hole(sides) } else { none }
   var rings = List<Ring>()
   for at, first in sides {
-    invariant events_left(rings) + at + sides[0]
-      == (sides.get(at) else (ring.corners.size + sides[0]))
-
     last = sides[(at + 1) % sides.size]
     if last == ring.after(first) {
       Corner { node: from, edge_before, edge_after, .. } = ring.corners[last]
-      tracks.arcs.push(Arc { from, to: node, edge_before, edge_after })
+      arcs.push(Arc { from, to: node, edge_before, edge_after })
     } else {
       (before, after) = (ring.corners[last].edge_after, ring.corners[first].edge_after)
-      turning = tau - ring.turning_between(first, last)
-      joint = @new_corner(node, tracks.nodes[node], before, after, turning)
-      rings.push(@close_stretch(ring, first, last, joint))
+      is_hole = round_hole == at
+
+      // The joint makes the turns that are cut out. An island turns once to the left, where its
+      // hole turned once to the right.
+      is_island = ring.is_hole and not is_hole
+      turning = ring.turning_between(last, first) + if is_island { 2.0 * tau } else { 0.0 }
+      joint = @new_corner(node, origin, before, after, turning)
+      rings.push(Ring {
+        corners: ring.closed_stretch(first, last, joint),
+        depth: ring.depth,
+        is_hole,
+      })
     }
   }
 
   rings
 }
 
-// The sides that take part in an event, in order.
-fn Wavefront.sides_at(self, ring: Ring, point: Point, known: [Size; 3]) -> List<Size> {
-  proved require @owns(ring) and ring.has_three(known)
-  claim result.size >= 3 and every side in result { side < ring.corners.size }
-  claim every at in 1..result.size { result[at - 1] < result[at] }
+// The corners from side `first` round to side `last`, with a new one to join those two. If they're
+// the same side, it's split in two.
+fn Ring.closed_stretch(self, first: Size, last: Size, joint: Corner) -> List<Corner> {
+  proved require first < @corners.size and last < @corners.size
+  claim result.size == last - first + 1 + if first < last { 0 } else { @corners.size }
 
-  var sides = List<Size>()
-  for side in 0..ring.corners.size {
-    invariant sides.size >= Int(known[0] < side) + Int(known[1] < side) + Int(known[2] < side)
-    invariant every earlier in sides { earlier < side }
-
-    if known.has(side) or @is_side_near(ring, side, point) { sides.push(side) }
+  var corners = List<Corner>()
+  corners.reserve(last - first + 1 + if first < last { 0 } else { @corners.size })
+  corners.push(joint)
+  if first < last {
+    corners.extend(@corners[first + 1..=last])
+  } else {
+    corners.extend(@corners[first + 1..])
+    corners.extend(@corners[..=last])
   }
 
-  sides
+  corners
 }
 
-// Makes a ring of the sides from `first` round to `last`, with a new corner to join those two.
-fn Wavefront.close_stretch(self, ring: Ring, first: Size, last: Size, joint: Corner) -> Ring {
-  proved require @has_side(ring, first) and @has_side(ring, last) and joint.edge_after < @edges.size
-  proved require last != first and last != ring.after(first)
-  claim @owns(result)
-  claim if ring.began_within(joint.node) { result.began_within(joint.node + 1) }
-  claim result.corners.size == last - first + 1 + if first < last { 0 } else { ring.corners.size }
+// Only the sides at an event's new corners have changed, so only they can bring another forward.
+fn Wavefront.bring_forward(self, edit rings: [Ring], node: Size) {
+  proved require @owns_all(rings)
+  claim every at, ring in rings { ring.has_corners_of((old rings)[at]) }
 
-  var corners: List<Corner> = [joint]
-  if first < last {
-    corners.extend(ring.corners[first + 1..=last])
-  } else {
-    corners.extend(ring.corners[first + 1..])
-    corners.extend(ring.corners[..=last])
-  }
-
-  // Only the two sides at the joint have changed, so only they can bring an event forward.
-  last_side = corners.size - 1
-  corners[last_side].due = 0.0
-  var closed = Ring { corners, depth: ring.depth }
-  for at in 1..last_side {
-    if not closed.corners[at].is_inward() { continue }
-    for side in [0, last_side] {
-      if @split(closed, at, side, sooner_than: closed.corners[at].due) is some(event) {
-        closed.corners[at].due = event.delay
+  for joint in joints_at(rings, node) {
+    before = rings[joint.ring].before(joint.at)
+    rings[joint.ring].corners[before].due = 0.0
+    for ring in 0..rings.size {
+      for at in 0..rings[ring].corners.size {
+        if not rings[ring].corners[at].is_inward() { continue }
+        for side in [joint.at, before] {
+          corner = rings[ring].corners[at]
+          (_, delay) = @split(corner, rings[joint.ring], side, corner.due) else continue
+          rings[ring].corners[at].due = delay
+        }
       }
     }
   }
+}
 
-  closed
+// The corners that an event has made.
+fn joints_at(rings: [Ring], node: Size) -> List<Place> {
+  claim every place in result { place.is_in(rings) }
+
+  var joints = List<Place>()
+  for ring, Ring { corners, .. } in rings {
+    for at, corner in corners {
+      if corner.node == node { joints.push(Place { ring, at }) }
+    }
+  }
+
+  joints
 }

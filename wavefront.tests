@@ -1,10 +1,14 @@
-import ./shapes { cross, dumbbell, outline, rectangle, regular, star, turned }
+import ./shapes { box, cross, dumbbell, outline, rectangle, regular, star, turned }
 
 // The events as (x, y, depth), in the caller's coordinates, rounded and sorted.
-fn events_of(points: [Point], tolerance: F64 = 1e-9) -> List<(F64, F64, F64)> {
-  shape = Polygon.of(points)
+fn events_of(
+  points: [Point],
+  tolerance: F64 = 1e-9,
+  holes: [List<Point>] = [],
+) -> List<(F64, F64, F64)> {
+  shape = Polygon.with_holes(points, holes)
   tracks = shrink(shape, shape.frame.standard_length(tolerance))
-  events = tracks.nodes[points.size..].map(node => {
+  events = tracks.nodes[shape.points.size..].map(node => {
     point = shape.frame.caller_point(node.point)
     (point.x.round_to(6), point.y.round_to(6), shape.frame.caller_length(node.depth).round_to(6))
   })
@@ -54,4 +58,50 @@ test "inward corners that meet are one event" {
 test "a wall is straight again once a bay in it has closed" {
   points = outline([(0, 0), (9, 0), (9, -2), (11, -2), (11, 0), (20, 0), (20, 8), (0, 8)])
   expect events_of(points) == [(4, 4, 4), (10, -1, 1), (10, 1, 1), (10, 4, 4), (16, 4, 4)]
+}
+
+test "a courtyard meets its walls all round at once" {
+  court = box(6.0, 6.0, 14.0, 14.0)
+  expect events_of(rectangle(20.0, 20.0), holes: [each(court, court.reversed())])
+    == [(3, 3, 3), (3, 17, 3), (17, 3, 3), (17, 17, 3)]
+}
+
+test "a hole opens into the outline, and then splits the shape" {
+  events = events_of(rectangle(20.0, 12.0), holes: [outline([(10, 2), (7, 5), (10, 8), (13, 5)])])
+  expect events.size == 8
+  expect events.min_by(event => event.2) == (10, 0.828427, 0.828427)
+  expect events.map(event => event.2).max() == 4.100505
+}
+
+test "four holes that meet at a point are one event" {
+  holes = [(1.0, 1.0), (3.0, 3.0), (1.0, 3.0), (3.0, 1.0)].map(((x, y)) => {
+    box(x, y, x + 1.0, y + 1.0)
+  })
+
+  angle = each(0.0, 0.3)
+  events =
+    events_of(turned(rectangle(5.0, 5.0), angle), holes: holes.map(hole => turned(hole, angle)))
+  expect events.size == 9 and events.all(event => event.2 == 0.5)
+}
+
+test "a hole that's in an island stays with it" {
+  moat = outline([
+    (12, 12),
+    (12, 28),
+    (28, 28),
+    (28, 20.5),
+    (26, 20.5),
+    (26, 26),
+    (14, 26),
+    (14, 14),
+    (26, 14),
+    (26, 19.5),
+    (28, 19.5),
+    (28, 12),
+  ])
+
+  events = events_of(rectangle(40.0, 40.0), holes: [box(19.0, 19.0, 21.0, 21.0), moat])
+  expect [(16.5, 16.5), (16.5, 23.5), (23.5, 16.5), (23.5, 23.5)].all(
+    ((x, y)) => events.has((x, y, 2.5))
+  )
 }
