@@ -1,22 +1,29 @@
 // Joins a skeleton's arcs into facets, and checks their shape.
 
-import ./polygon { Edge }
+import ./polygon { Contour, Edge }
 import ./wavefront { Arc, Node, tolerance_at }
 
 // The part of the polygon that one edge sweeps over. `nodes` go round it the same way as the
-// polygon does, and the first two are the edge's start and end.
+// outline does. The first two are the edge's points, which are swapped if its contour is reversed.
 pub data Facet { edge: Size, nodes: List<Size> }
 
 // Whether facet i belongs to edge i, and begins with the two ends of that edge.
-pub spec fn is_one_per_edge(facets: [Facet]) -> Bool {
-  every edge, facet in facets { facet.belongs_to(edge, facets.size) }
+pub spec fn is_one_per_edge(facets: [Facet], contours: [Contour]) -> Bool {
+  (every edge, facet in facets {
+    facet.edge == edge
+      and facet.nodes.size >= 2
+      and facet.nodes[0] < facets.size
+      and facet.nodes[1] < facets.size
+  })
+    and every contour in contours {
+      every edge, facet in facets {
+        if contour.has(edge) { (facet.nodes[0], facet.nodes[1]) == contour.ends_of(edge) }
+      }
+    }
 }
 
-pub spec fn Facet.belongs_to(self, edge: Int, edge_count: Int) -> Bool {
-  @edge == edge
-    and @nodes.size >= 2
-    and @nodes[0] == edge
-    and @nodes[1] == if edge + 1 == edge_count { 0 } else { edge + 1 }
+pub spec fn begins_with(facet: Facet, edge: Edge) -> Bool {
+  facet.nodes.size >= 2 and facet.nodes[0] == edge.from and facet.nodes[1] == edge.to
 }
 
 // Whether a facet's nodes are all among this many.
@@ -33,7 +40,9 @@ pub spec fn Facet.steps(self, from: Size, to: Size) -> Bool {
   any at in 1..@nodes.size { @nodes[at] == from and @node_after(at) == to }
 }
 
-pub spec fn Facet.node_after(self, at: Int) -> Size { @nodes.get(at + 1) else @edge }
+pub spec fn Facet.node_after(self, at: Int) -> Size {
+  @nodes.get(at + 1) else @nodes.first() else @edge
+}
 
 // Whether a facet has no sides but its edge and the arcs that border it.
 pub spec fn Facet.follows(self, arcs: [Arc]) -> Bool {
@@ -66,23 +75,24 @@ pub spec fn is_walked(facets: [Facet], edge: Size, from: Size, to: Size) -> Bool
 type Turns = Map<(Size, Size), Size>
 
 // It's none unless the arcs close round every facet, with none left over.
-pub fn trace_facets(edge_count: Size, arcs: [Arc]) -> List<Facet>? {
+pub fn trace_facets(edges: [Edge], arcs: [Arc]) -> List<Facet>? {
   claim if result is some(facets) {
-    facets.size == edge_count and is_one_per_edge(facets) and fit_together(facets, arcs)
+    facets.size == edges.size
+      and fit_together(facets, arcs)
+      and every at, facet in facets { facet.edge == at and begins_with(facet, edges[at]) }
   }
 
   var turns = try turns_of(arcs)
   spec all = turns
   var facets = List<Facet>()
-  for edge in 0..edge_count {
+  for edge, Edge { from, to: end, .. } in edges {
     invariant facets.size == edge
-    invariant every at, facet in facets { facet.belongs_to(at, edge_count) }
+    invariant every at, facet in facets { facet.edge == at and begins_with(facet, edges[at]) }
     invariant every key, to in turns { all.get(key) == to }
     invariant every facet in facets { facet.follows(arcs) }
     invariant every key, to in all { turns.has(key) or is_walked(facets, key.0, key.1, to) }
 
-    end = if edge + 1 == edge_count { 0 } else { edge + 1 }
-    facets.push(try trace_facet(edge, end, edit turns))
+    facets.push(try trace_facet(edge, from, end, edit turns))
   }
 
   if not turns.is_empty() { return none }
@@ -115,12 +125,12 @@ fn turns_of(arcs: [Arc]) -> Turns? {
 }
 
 // Removes the turns that it takes.
-fn trace_facet(edge: Size, end: Size, edit turns: Turns) -> Facet? {
+fn trace_facet(edge: Size, start: Size, end: Size, edit turns: Turns) -> Facet? {
   claim every key, to in turns { (old turns).get(key) == to }
   claim if result is some(facet) {
     facet.edge == edge
       and facet.nodes.size >= 2
-      and facet.nodes[0] == edge
+      and facet.nodes[0] == start
       and facet.nodes[1] == end
   }
 
@@ -133,7 +143,7 @@ fn trace_facet(edge: Size, end: Size, edit turns: Turns) -> Facet? {
       }
   }
 
-  var nodes: List<Size> = [edge, end]
+  var nodes: List<Size> = [start, end]
   loop {
     invariant every key, to in turns { (old turns).get(key) == to }
     invariant every at in 1..nodes.size - 1 { (old turns).get((edge, nodes[at])) == nodes[at + 1] }
@@ -144,7 +154,7 @@ fn trace_facet(edge: Size, end: Size, edit turns: Turns) -> Facet? {
     decreases turns.size
 
     node = try turns.swap_remove((edge, nodes[nodes.size - 1]))
-    if node == edge { return Facet { edge, nodes } }
+    if node == start { return Facet { edge, nodes } }
     nodes.push(node)
   }
 }

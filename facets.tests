@@ -1,6 +1,6 @@
 import vectors { vec2 }
 import ./polygon { Polygon }
-import ./shapes { rectangle }
+import ./shapes { rectangle, regular }
 
 // Whether the bottom edge of a square could have a facet with these nodes, as (x, y, depth).
 fn passes(upper_nodes: [(F64, F64, F64)]) -> Bool {
@@ -21,13 +21,15 @@ test "the check refuses a facet that's bent, folded or not finite" {
   expect not passes([(0.4, F64.nan(), 0.4)])
 }
 
+fn triangle() -> List<Edge> { Polygon.of(regular(3)).edges }
+
 // The tracks of a triangle's corners, which all end at node 3.
 fn spokes() -> List<Arc> {
   List.filled_by(3, at => Arc { from: at, to: 3, edge_before: (at + 2) % 3, edge_after: at })
 }
 
 test "arcs that meet at a peak make a facet for each edge" {
-  facets = trace_facets(3, spokes()) else panic("the arcs close round every facet")
+  facets = trace_facets(triangle(), spokes()) else panic("the arcs close round every facet")
   expect facets.map(facet => facet.nodes) == [[0, 1, 3], [1, 2, 3], [2, 0, 3]]
 }
 
@@ -41,5 +43,5 @@ test "arcs make no facets if one is missing, doubled, misdirected or left over" 
     else => arcs.push(Arc { ..spokes()[at], from: 4, to: 5 })
   }
 
-  expect trace_facets(3, arcs) is none
+  expect trace_facets(triangle(), arcs) is none
 }

@@ -59,6 +59,16 @@ pub data Contour { first: Size, end: Size, is_reversed: Bool }
 
 pub fn Contour.has(self, edge: Size) -> Bool { @first <= edge < @end }
 
+// Whether contours have three points or more each, and number this many straight through.
+pub spec fn run_through(contours: [Contour], count: Int) -> Bool {
+  contours.size > 0
+    and contours[0].first == 0
+    and contours[contours.size - 1].end == count
+    and 3 * contours.size <= count
+    and (every contour in contours { contour.first + 3 <= contour.end <= count })
+    and every at in 1..contours.size { contours[at].first == contours[at - 1].end }
+}
+
 // An edge's two points, in the order that its facet has them.
 pub fn Contour.ends_of(self, edge: Size) -> (Size, Size) {
   next = if edge >= @end - 1 { @first } else { edge + 1 }

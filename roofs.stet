@@ -33,7 +33,7 @@ pub BadPitch is Shown {
 }
 
 // The slope above one edge. z is the height above the eaves. The corners run the same way round as
-// the polygon, and the first two are the edge's start and end.
+// the outline, and the first two are the edge's points, as in a Facet.
 pub data RoofFacet { edge: Size, corners: List<Vec3<F64>> }
 
 // Facet i is above edge i, and `height` is that of the highest point.

@@ -41,6 +41,49 @@ pub fn depth_from(points: [Point], edge: Size, spot: Point) -> F64 {
   (b - a).cross(spot - a) / (b - a).length() * area(points).sign()
 }
 
+// Each edge's two points, by number, in the order that its facet should have them.
+pub fn edge_ends(outline: [Point], holes: [List<Point>]) -> List<(Size, Size)> {
+  var ends = List<(Size, Size)>()
+  for at in 0..outline.size { ends.push((at, (at + 1) % outline.size)) }
+  for hole in holes {
+    (first, is_swapped) = (ends.size, area(hole).sign() == area(outline).sign())
+    for at in 0..hole.size {
+      (start, end) = (first + at, first + (at + 1) % hole.size)
+      ends.push(if is_swapped { (end, start) } else { (start, end) })
+    }
+  }
+
+  ends
+}
+
+// An outline and its holes.
+pub data Ground { outline: List<Point>, holes: List<List<Point>> = [] }
+
+pub fn Ground.points(self) -> List<Point> { @outline + @holes.flat_map(hole => hole) }
+
+pub fn Ground.area(self) -> F64 { area(@outline).abs() - @holes.sum(hole => area(hole).abs()) }
+
+pub fn Ground.has(self, spot: Point) -> Bool {
+  contains(@outline, spot) and not @holes.any(hole => contains(hole, spot))
+}
+
+pub fn Ground.map(self, change: fn([Point]) -> List<Point>) -> Ground {
+  Ground { outline: change(@outline), holes: @holes.map(hole => change(hole)) }
+}
+
+// The line of an edge, and its unit normal toward the ground.
+pub data Wall { point: Point, normal: Point }
+
+pub fn Wall.depth_of(self, spot: Point) -> F64 { (spot - @point).dot(@normal) }
+
+pub fn Ground.walls(self) -> List<Wall> {
+  (points, sense) = (@points(), area(@outline).sign())
+  edge_ends(@outline, @holes).map(((start, end)) => {
+    along = points[end] - points[start]
+    Wall { point: points[start], normal: along.perpendicular() * (sense / along.length()) }
+  })
+}
+
 fn box_around(points: [Point]) -> (Point, Point) {
   var low = points[0], high = points[0]
   for point in points { (low, high) = (low.min(point), high.max(point)) }
@@ -96,21 +139,31 @@ fn straddle(a: Point, b: Point, c: Point, d: Point) -> F64 {
 // Finds the skeleton and checks it. `slack` is how far a node may be from its proper place.
 // That doesn't excuse facets that overlap by more than rounding.
 pub fn expect_sound(points: [Point], tolerance: F64? = none, slack: F64 = 1e-8) {
-  found = Skeleton.of(points, tolerance)
+  expect_rules(Skeleton.of(points, tolerance), Ground { outline: points }, tolerance, slack)
+}
+
+pub fn expect_sound_with_holes(ground: Ground, tolerance: F64? = none, slack: F64 = 1e-8) {
+  found = Skeleton.with_holes(ground.outline, ground.holes, tolerance)
+  expect_rules(found, ground, tolerance, slack)
+}
+
+fn expect_rules(found: Skeleton, ground: Ground, tolerance: F64?, slack: F64) {
+  (points, walls, ends) = (ground.points(), ground.walls(), edge_ends(ground.outline, ground.holes))
+  expect found.nodes[..points.size].map(node => node.point) == points
 
   // Each edge owns one facet, and every node of it is as far from that edge as it is deep.
   expect found.facets.size == points.size
   for edge, facet in found.facets {
-    expect facet.edge == edge and facet.nodes[..2] == [edge, (edge + 1) % points.size]
+    expect facet.edge == edge and (facet.nodes[0], facet.nodes[1]) == ends[edge]
     expect facet.nodes.size >= 3 and Set.of(facet.nodes).size == facet.nodes.size
     for node in facet.nodes {
-      expect depth_from(points, edge, found.nodes[node].point)
-        .is_near(found.nodes[node].depth, slack)
+      expect walls[edge].depth_of(found.nodes[node].point).is_near(found.nodes[node].depth, slack)
     }
   }
 
-  // The arcs are a tree that climbs from the outline.
-  expect found.arcs.size == found.nodes.size - 1
+  // The arcs climb from the edges, and are a tree but for one loop round each hole.
+  expect found.arcs.size == found.nodes.size - 1 + ground.holes.size
+  expect found.nodes.size - points.size <= points.size + 2 * ground.holes.size - 2
   expect found.arcs.all(arc => found.nodes[arc.from].depth <= found.nodes[arc.to].depth)
 
   // No arc joins two events that coincide. Unless the skeleton says that some were left apart, this
@@ -127,13 +180,11 @@ pub fn expect_sound(points: [Point], tolerance: F64? = none, slack: F64 = 1e-8) 
   // The facets cover the polygon. None is inside out, and each spot is in just one.
   fringe = 1e-12 * size_of(points)
   outlines = facet_outlines(found)
-  expect outlines.all(outline => area(outline) * area(points) > 0.0)
-  expect outlines.sum(outline => area(outline)).is_near(area(points), 1e-9 * area(points).abs())
+  expect outlines.all(outline => area(outline) * area(ground.outline) > 0.0)
+  expect outlines.sum(outline => area(outline).abs()).is_near(ground.area(), 1e-9 * ground.area())
   expect deepest_crossing(outlines) <= fringe
   for spot in spots_over(points, 100) {
-    if outlines.count(outline => contains(outline, spot)) == Int(contains(points, spot)) {
-      continue
-    }
+    if outlines.count(outline => contains(outline, spot)) == Int(ground.has(spot)) { continue }
 
     expect found.arcs.any(arc => {
       distance_to_segment(found.nodes[arc.from].point, found.nodes[arc.to].point, spot) <= fringe

@@ -1,4 +1,5 @@
-// Finds the straight skeleton of a simple polygon, and from it, insets and a hipped roof.
+// Finds the straight skeleton of a polygon, which may have holes, and from it, insets and a hipped
+// roof.
 
 pub module
 must not panic
@@ -16,6 +17,7 @@ import ./twists { is_twisted, untwist }
 import ./wavefront { Tracks, stay_within }
 
 pub type Point = polygon.Point
+pub type Contour = polygon.Contour
 pub type Node = wavefront.Node
 pub type Arc = wavefront.Arc
 pub type Facet = facets.Facet
@@ -25,6 +27,8 @@ pub type Roof = roofs.Roof
 pub type RoofFacet = roofs.RoofFacet
 pub type BadPitch = roofs.BadPitch
 pub type PolygonError = polygon.PolygonError
+pub type HoleError = polygon.HoleError
+pub type HoleProblem = polygon.HoleProblem
 pub type Unstable = wavefront.Unstable
 
 // The tolerance was negative or wasn't finite.
@@ -42,7 +46,7 @@ BadDepth is Shown {
 }
 
 // The tracks that a polygon's corners leave as its edges move inward. Edge i runs from the
-// polygon's point i to the next one.
+// polygon's point i to the next one in its contour.
 pub type Skeleton {
   pub readonly nodes: List<Node>,  // The polygon's own points, in order, and then the events.
   pub readonly arcs: List<Arc>,
@@ -52,12 +56,15 @@ pub type Skeleton {
   // Events were merged up to this distance. It equals `tolerance`, unless some had to be left apart
   // so that the facets wouldn't overlap.
   pub readonly merged_within: F64,
-  pub readonly is_clockwise: Bool,  // Which way round the polygon runs, if y is up.
+  pub readonly is_clockwise: Bool,       // Which way round the outline runs, if y is up.
+  pub readonly contours: List<Contour>,  // The outline, and then each hole.
 }
   claim @tolerance >= 0.0
-  claim is_one_per_edge(@facets)
+  claim polygon.run_through(@contours, @facets.size)
+  claim is_one_per_edge(@facets, @contours)
   claim fit_together(@facets, @arcs)
-  claim @facets.size <= @nodes.size <= 2 * @facets.size - 2 and @facets.size <= polygon.most_points
+  claim @nodes.size - @facets.size <= @facets.size + 2 * (@contours.size - 1) - 2
+  claim @facets.size <= @nodes.size and @facets.size <= polygon.most_points
   claim stay_within(@arcs, @nodes.size)
   claim every facet in @facets { facet.stays_within(@nodes.size) }
   claim every node in @nodes[..@facets.size] { node.depth == 0.0 }
@@ -83,25 +90,46 @@ pub fn Skeleton.of(points: [Point], tolerance: F64? = none) -> Skeleton
     }
   }
 
+  claim if succeeds {
+    result.contours == [Contour { first: 0, end: result.facets.size, is_reversed: false }]
+  }
+
   // The caller's tolerance is never lowered.
   claim if succeeds and tolerance is some(asked) { 0.0 <= asked <= result.tolerance }
 
-  // The arcs and facets are the ones that passed the checks, for this polygon, and the caller is
-  // told how far their events were merged.
+  // The arcs and facets are the ones that passed the checks, for this polygon.
   claim if succeeds {
     any solve(checked, whole) returned passed {
       identical(checked.points[..], points[..result.facets.size])
-        and passed.arcs == result.arcs
-        and passed.facets == result.facets
-        and if passed.merged_within < whole {
-          identical(result.merged_within, checked.frame.caller_length(passed.merged_within))
-        } else {
-          result.merged_within == result.tolerance
-        }
+        and result.is_from(passed, checked, whole)
     }
   }
 
-  shape = Polygon.of(points)
+  skeleton_of(Polygon.of(points), tolerance)
+}
+
+// The same, for an outline with any number of holes. Each is given as an outline is. Points and
+// edges are numbered straight through: the outline's, and then each hole's.
+pub fn Skeleton.with_holes(
+  outline: [Point],
+  holes: [List<Point>],
+  tolerance: F64? = none,
+) -> Skeleton fails PolygonError | HoleError | BadTolerance | Unstable {
+  skeleton_of(Polygon.with_holes(outline, holes), tolerance)
+}
+
+// Whether a skeleton has a solution's arcs and facets, and says how far their events were merged.
+spec fn Skeleton.is_from(self, solution: Solution, shape: Polygon, tolerance: F64) -> Bool {
+  solution.arcs == @arcs
+    and solution.facets == @facets
+    and if solution.merged_within < tolerance {
+      identical(@merged_within, shape.frame.caller_length(solution.merged_within))
+    } else {
+      @merged_within == @tolerance
+    }
+}
+
+fn skeleton_of(shape: Polygon, tolerance: F64?) -> Skeleton fails BadTolerance | Unstable {
   distance = tolerance else default_tolerance(shape)
   if not distance.is_finite() or distance < 0.0 { fail BadTolerance {} }
 
@@ -127,6 +155,7 @@ pub fn Skeleton.of(points: [Point], tolerance: F64? = none) -> Skeleton
     tolerance: used,
     merged_within: if is_cut { shape.frame.caller_length(solution.merged_within) } else { used },
     is_clockwise: shape.frame.is_mirrored,
+    contours: shape.contours,
   }
 }
 
@@ -261,15 +290,17 @@ fn climbs_to(peak: F64, nodes: [Node], arcs: [Arc], traced: [Facet]) -> Bool {
 
 // A skeleton in its polygon's standard form.
 type Solution { nodes: List<Node>, arcs: List<Arc>, facets: List<Facet>, merged_within: F64 }
-  claim is_one_per_edge(@facets)
+  claim every edge, facet in @facets { facet.edge == edge }
   claim fit_together(@facets, @arcs)
-  claim @facets.size <= @nodes.size <= 2 * @facets.size - 2 and @facets.size <= polygon.most_points
+  claim @facets.size <= @nodes.size
   claim stay_within(@arcs, @nodes.size)
   claim every facet in @facets { facet.stays_within(@nodes.size) }
 
 // Whether there's a flat facet for each edge, they cover the polygon, and close events are merged.
 spec fn Solution.solves(self, shape: Polygon, tolerance: F64) -> Bool {
   @facets.size == shape.edges.size
+    and is_one_per_edge(@facets, shape.contours)
+    and @nodes.size <= shape.most_nodes()
     and @facets.all(facet => is_sound(facet, shape.edges, @nodes, tolerance))
     and do_cover(@facets, shape.edges, @nodes, tolerance)
     and are_all_apart(@nodes, @arcs, shape.edges.size, @merged_within)
@@ -334,7 +365,7 @@ fn untwisted_attempt(shape: Polygon, tolerance: F64, distance: F64) -> Solution?
 
   for divisor in [1024.0, 256.0, 64.0, 16.0, 4.0, 1.0] {
     tracks = wavefront.shrink(shape, min(distance, widest) / divisor) catch Unstable(_) { continue }
-    mended = solution_from(untwist(tracks, shape.points.size, distance), shape, tolerance, distance)
+    mended = solution_from(untwist(tracks, shape.edges, distance), shape, tolerance, distance)
     if mended is some(solution) and not solution.has_overlap(shape) { return solution }
   }
 
@@ -370,13 +401,13 @@ fn attempt(shape: Polygon, tolerance: F64, finer: F64) -> Solution? {
 // Merges events up to `distance` apart, and traces the facets. It's none if they fail a check.
 fn solution_from(unmerged: Tracks, shape: Polygon, tolerance: F64, distance: F64) -> Solution? {
   proved require can_merge(unmerged, shape.points.size)
-  proved require unmerged.nodes.size <= 2 * shape.points.size - 2
+  proved require unmerged.nodes.size <= shape.most_nodes()
   claim if result is some(solution) {
     solution.solves(shape, tolerance) and identical(solution.merged_within, distance)
   }
 
   Tracks { nodes, arcs } = merge_close_events(unmerged, shape.points.size, distance)
-  traced = try trace_facets(shape.edges.size, arcs)
+  traced = try trace_facets(shape.edges, arcs)
   if not traced.all(facet => is_sound(facet, shape.edges, nodes, tolerance)) { return none }
   if not do_cover(traced, shape.edges, nodes, tolerance) { return none }
   Solution { nodes, arcs, facets: traced, merged_within: distance }

@@ -4,19 +4,22 @@
 
 import ./facets { Facet, trace_facets }
 import ./merging { can_merge, merge_close_events }
-import ./polygon { Point }
+import ./polygon { Edge, Point }
 import ./wavefront { Node, Tracks, rounding }
 
 // Merges close events, and then the closest two in each twist, until there are no twists. That may
 // bend a facet too far, so the result has to be checked.
-pub fn untwist(take tracks: Tracks, first_event: Size, tolerance: F64) -> Tracks {
-  proved require can_merge(tracks, first_event)
-  claim can_merge(result, first_event) and result.nodes.size <= old tracks.nodes.size
+pub fn untwist(take tracks: Tracks, edges: [Edge], tolerance: F64) -> Tracks {
+  proved require can_merge(tracks, edges.size)
+  proved require every edge in edges { edge.from < edges.size and edge.to < edges.size }
+  claim can_merge(result, edges.size) and result.nodes.size <= old tracks.nodes.size
+
+  first_event = edges.size
 
   // Each round leaves fewer events for the next.
   for _ in first_event..tracks.nodes.size {
     tracks = merge_close_events(tracks, first_event, tolerance)
-    traced = trace_facets(first_event, tracks.arcs) else break
+    traced = trace_facets(edges, tracks.arcs) else break
     pairs = traced.filter_map(facet => closest_in_twist(facet, tracks.nodes))
     if pairs.is_empty() { break }
     for (a, b) in pairs { move_together(edit tracks.nodes, a, b) }

@@ -1,0 +1,80 @@
+import random
+import vectors { vec2, vec3 }
+import ./random_holes { Layout, grille, is_well_formed, random_ground, shaken }
+import ./rules { Ground, area, expect_sound_with_holes, facet_outlines }
+import ./shapes { box, outline, rectangle }
+import ./skeleton { HoleError, Node, PolygonError, Skeleton }
+
+fn events_of(found: Skeleton) -> List<Node> { found.nodes[found.facets.size..] }
+
+test "a courtyard has a ridge all round it" {
+  house =
+    Skeleton.with_holes(rectangle(20.0, 20.0), [outline([(6, 6), (6, 14), (14, 14), (14, 6)])])
+  expect (house.facets.size, house.arcs.size, events_of(house).size) == (8, 12, 4)
+  expect box(3.0, 3.0, 17.0, 17.0).all(point => events_of(house).has(Node { point, depth: 3.0 }))
+
+  roof = house.roof(:slope(0.5))
+  expect roof.height == 1.5
+  expect roof.facets[4].corners
+    == [vec3(6.0, 6.0, 0.0), vec3(6.0, 14.0, 0.0), vec3(3.0, 17.0, 1.5), vec3(3.0, 3.0, 1.5)]
+}
+
+test "a facet's first two points are swapped if its hole runs the same way as the outline" {
+  house = Skeleton.with_holes(rectangle(20.0, 20.0), [box(6.0, 6.0, 14.0, 14.0)])
+  expect house.roof(:slope(0.5)).facets[4].corners
+    == [vec3(14.0, 6.0, 0.0), vec3(6.0, 6.0, 0.0), vec3(3.0, 3.0, 1.5), vec3(17.0, 3.0, 1.5)]
+}
+
+fn surveyed_courtyard() -> Ground {
+  Ground {
+    outline: outline([(0, 0), (20.002, 0), (20.001, 19.999), (0, 20.001)]),
+    holes: [outline([(6.001, 6), (5.999, 14.002), (14, 14.001), (14.002, 5.999)])],
+  }
+}
+
+test "a surveyed courtyard has four events, given a tolerance" {
+  ground = surveyed_courtyard()
+  events = events_of(Skeleton.with_holes(ground.outline, ground.holes, 0.01))
+  expect events.size == 4 and events.all(event => event.depth.is_near(3.0, 0.01))
+  expect box(3.0, 3.0, 17.0, 17.0)
+    .all(point => events.any(event => (event.point - point).length() <= 0.01))
+  expect_sound_with_holes(ground, 0.01, slack: 0.01)
+}
+
+test "a grille has an event at each crossing" {
+  ground = grille(20, 20)
+  found = Skeleton.with_holes(ground.outline, ground.holes)
+  expect found.facets.size == 1604 and facet_outlines(found).sum(facet => area(facet)) == 1281.0
+  expect events_of(found).size == 441 and events_of(found).all(event => event.depth == 0.5)
+}
+
+test "a polygon with an empty list of holes is a plain one" {
+  expect Skeleton.with_holes(rectangle(5.0, 2.0), []) == Skeleton.of(rectangle(5.0, 2.0))
+}
+
+test "a repeated first point has no number" {
+  (walls, first, second) = (rectangle(9.0, 9.0), box(1.0, 1.0, 2.0, 3.0), box(4.0, 4.0, 7.0, 6.0))
+  expect Skeleton.with_holes(walls + [walls[0]], [first + [first[0]], second + [second[0]]])
+    == Skeleton.with_holes(walls, [first, second])
+}
+
+test "a caller can tell a bad outline from a bad hole" {
+  (bow, hole) = (outline([(0, 0), (9, 9), (9, 0), (0, 9)]), box(30.0, 5.0, 35.0, 10.0))
+  expect Skeleton.with_holes(bow, [hole]) fails PolygonError.edges_touch(0, 2)
+  expect Skeleton.with_holes(rectangle(20.0, 20.0), [hole]) fails HoleError {
+    hole: 0,
+    problem: :outside_outline,
+  }
+}
+
+test "no tolerance erases a hole" {
+  size = each(1e-9, 1e-3, 1.0)
+  hole = rectangle(size, size).map(point => point + vec2(3.0, 4.0))
+  ground = Ground { outline: rectangle(20.0, 20.0), holes: [hole] }
+  expect_sound_with_holes(ground, each(0.01, 5.0, 1e300), slack: 2.0)
+}
+
+test "the rules hold for a random polygon with holes" (seed: u32) {
+  var rng = random.new(seed)
+  expect_sound_with_holes(shaken(random_ground(each(Layout.all), edit rng), 0.0, edit rng))
+}
