@@ -163,7 +163,7 @@ fn Ring.advance(edit self, delay: F64) {
 // Three sides are known to meet here. Others may be close enough to join them.
 data Event { point: Point, delay: F64, sides: [Place; 3] }
 
-type Wavefront { edges: [Edge], tolerance: F64 }
+type Wavefront { edges: [Edge], tolerance: F64, has_holes: Bool }
 
 // Whether each side of a ring came from one of these edges.
 spec fn Wavefront.owns(self, ring: Ring) -> Bool {
@@ -196,7 +196,7 @@ pub fn shrink(polygon: Polygon, tolerance: F64) -> Tracks fails Unstable {
   claim if succeeds { stay_within(result.arcs, result.nodes.size) }
   claim if succeeds { end_at_events(result.arcs, polygon.edges.size) }
 
-  wavefront = Wavefront { edges: polygon.edges, tolerance }
+  wavefront = Wavefront { edges: polygon.edges, tolerance, has_holes: polygon.contours.size > 1 }
   count = polygon.edges.size
   var tracks = Tracks {
     nodes: List.filled_by(count, at => Node { point: polygon.standard_point(at), depth: 0.0 }),
@@ -422,6 +422,7 @@ fn Wavefront.spans(self, ring: Ring, side: Size, point: Point, delay: F64) -> Bo
 // How far a point is sure to be beyond a corner. Where two lines cross at a very sharp angle,
 // rounding either one moves the crossing a long way, and the corner is given the benefit of that.
 fn Wavefront.overshoot(self, corner: Corner, point: Point, delay: F64, outward: Point) -> F64 {
+  if @is_across_neck(corner, point, delay, outward) { return F64.infinity() }
   doubt = min(@tolerance, 4.0 * F64.epsilon()) * corner.velocity.dot(outward).abs()
   (point - corner.point_after(delay)).dot(outward) - doubt
 }

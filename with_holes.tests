@@ -78,3 +78,19 @@ test "the rules hold for a random polygon with holes" (seed: u32) {
   var rng = random.new(seed)
   expect_sound_with_holes(shaken(random_ground(each(Layout.all), edit rng), 0.0, edit rng))
 }
+
+// This is the hardest input. Some rings join just before others arrive at the same place.
+test "the rules hold with holes when the points are off by about the tolerance" (seed: u32) {
+  var rng = random.new(seed)
+  tolerance = [1e-12, 1e-9, 1e-6, 1e-3][rng.below(4)]
+  exact = random_ground(each(Layout.all), edit rng)
+  ground = shaken(exact, tolerance * F64(10).pow(3.0 * rng.float() - 2.0), edit rng)
+  if is_well_formed(ground) {
+    expect_sound_with_holes(ground, tolerance, slack: 16.0 * tolerance)
+  }
+}
+
+test "walls that are almost parallel don't pull joined rings apart again" {
+  var rng = random.new(each(0..20))
+  expect_sound_with_holes(shaken(grille(3, 3), 2e-11, edit rng), 1e-11, slack: 1e-10)
+}
