@@ -332,7 +332,7 @@ fn solve(shape: Polygon, tolerance: F64) -> Solution fails Unstable {
   }
 
   first = first_sound_attempt(shape, tolerance)
-  if not first.has_overlap(shape) { return first }
+  if first is some(solution) and not solution.has_overlap(shape) { return solution }
   if untwisted_attempt(shape, tolerance, tolerance) is some(solution) { return solution }
 
   var distance = min(tolerance, widest)
@@ -343,8 +343,9 @@ fn solve(shape: Polygon, tolerance: F64) -> Solution fails Unstable {
   }
 
   // In a hairline sliver, rounding alone can add up to an overlap, however little is merged.
-  if first.has_overlap(shape, excused: total_rounding) { fail Unstable {} }
-  first
+  fallback = first else fail Unstable {}
+  if fallback.has_overlap(shape, excused: total_rounding) { fail Unstable {} }
+  fallback
 }
 
 // A polygon in standard form is less than this far across.
@@ -378,7 +379,11 @@ const most_attempts = 31
 // Each merged event moves its corners a little. Where hundreds crowd together, as in the middle of
 // a sunburst, that can add up. The polygon is then shrunk again with a finer tolerance, and the
 // events are merged afterward. A finer one can also separate the two sides of a hairline slit.
-fn first_sound_attempt(shape: Polygon, tolerance: F64) -> Solution fails Unstable {
+fn first_sound_attempt(shape: Polygon, tolerance: F64) -> Solution? {
+  claim if result is some(solution) {
+    solution.solves(shape, tolerance) and identical(solution.merged_within, tolerance)
+  }
+
   var finer = min(tolerance, widest)
   for _ in 0..most_attempts {
     if attempt(shape, tolerance, finer) is some(solution) { return solution }
@@ -386,7 +391,7 @@ fn first_sound_attempt(shape: Polygon, tolerance: F64) -> Solution fails Unstabl
     finer /= 4.0
   }
 
-  fail Unstable {}
+  none
 }
 
 fn attempt(shape: Polygon, tolerance: F64, finer: F64) -> Solution? {

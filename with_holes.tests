@@ -94,3 +94,17 @@ test "walls that are almost parallel don't pull joined rings apart again" {
   var rng = random.new(each(0..20))
   expect_sound_with_holes(shaken(grille(3, 3), 2e-11, edit rng), 1e-11, slack: 1e-10)
 }
+
+test "the rules hold with holes under a tolerance that's far too large" (seed: u32) {
+  var rng = random.new(seed)
+  tolerance = F64(10).pow(4.0 * rng.float() - 3.0)
+  ground = shaken(random_ground(each(Layout.all), edit rng), 0.0, edit rng)
+  expect_sound_with_holes(ground, tolerance, slack: 16.0 * tolerance)
+}
+
+test "a polygon isn't refused because every try at merging all its events fails a check" {
+  var rng = random.new(132)
+  tolerance = F64(10).pow(4.0 * rng.float() - 3.0)
+  ground = shaken(random_ground(:mixed, edit rng), 0.0, edit rng)
+  expect_sound_with_holes(ground, tolerance, slack: 1.0)
+}
