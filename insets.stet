@@ -1,14 +1,15 @@
 // Reads insets off a finished skeleton.
 //
-// The nodes that are deeper than an inset fall into connected groups, and the inset has one outline
-// around each group. Its corners are on the arcs that climb into that group.
+// An inset's corners are on the arcs that climb past its depth. Its sides join them across the
+// facets, and close into loops: one round each piece, and one round each hole in a piece.
 
-import graph { UnionFind }
+import ./facets { Facet }
 import ./polygon { Point }
 import ./wavefront { Arc, Node, stay_within }
 
-// One piece of an inset. It runs the same way round as the polygon. The side from `points[i]` to
-// the next point is what's left of the polygon's edge `edges[i]`.
+// The outline of a piece of an inset, which runs the same way round as the polygon's, or of a hole
+// in one, which runs the opposite way. The side from `points[i]` to the next point is what's left
+// of the polygon's edge `edges[i]`.
 pub data Outline { points: List<Point>, edges: List<Size> }
 
 // Whether an arc has begun by this depth, and hasn't yet ended.
@@ -39,36 +40,86 @@ spec fn place_at(from: Node, to: Node, depth: F64) -> Point {
   if depth <= from.depth { from.point } else { from.point.mix(to.point, share) }
 }
 
-// Events that are no deeper than `passed` count as having happened.
-pub fn outlines_at(nodes: [Node], arcs: [Arc], depth: F64, passed: F64) -> List<Outline> {
-  proved require nodes.size <= 1 << 32 and stay_within(arcs, nodes.size)
+// Events that are no deeper than `passed` count as having happened. Each outline starts at the
+// lowest edge that it has a side from, and they're listed in that order.
+pub fn outlines_at(
+  nodes: [Node],
+  arcs: [Arc],
+  facets: [Facet],
+  depth: F64,
+  passed: F64,
+) -> List<Outline> {
+  proved require stay_within(arcs, nodes.size)
+  proved require every facet in facets { facet.stays_within(nodes.size) }
   claim every piece in result { piece.lies_on(nodes, arcs, depth, passed) }
   claim every arc in arcs {
     if crosses(nodes, arc, passed) { has_side_from(result, arc.edge_after) }
   }
 
-  var groups = UnionFind.new()
-  for arc in arcs {
-    if nodes[arc.from].depth > passed { _ = groups.union(arc.from, arc.to) }
-  }
-
-  // An outline's sides are always in the same order as the edges that they came from.
   var crossings = arcs.filter(arc => nodes[arc.from].depth <= passed < nodes[arc.to].depth)
   crossings.sort_by_int(arc => arc.edge_after)
 
-  var outlines = Map<Size, Outline>()
-  for at, arc in crossings {
-    invariant every _, piece in outlines { piece.lies_on(nodes, arcs, depth, passed) }
-    invariant every done in crossings[..at] {
-      any _, piece in outlines { piece.edges.has(done.edge_after) }
-    }
+  loops(next_corners(crossings, nodes, facets, passed)).map(corners => Outline {
+    points: corners.map(at => point_at(nodes[crossings[at].from], nodes[crossings[at].to], depth)),
+    edges: corners.map(at => crossings[at].edge_after),
+  })
+}
 
-    edit outline = outlines.get_or_insert(groups.find(arc.to), Outline { points: [], edges: [] })
-    outline.points.push(point_at(nodes[arc.from], nodes[arc.to], depth))
-    outline.edges.push(arc.edge_after)
+// For each crossing, the position of the next one round its outline. A walk round a facet climbs
+// past the depth at the end of a side, and comes back down at the start of that side.
+fn next_corners(crossings: [Arc], nodes: [Node], facets: [Facet], passed: F64) -> List<Size> {
+  proved require every facet in facets { facet.stays_within(nodes.size) }
+  claim result.size == crossings.size and every next in result { next < crossings.size }
+
+  var positions = Map<(Size, Size), Size>(), next = List<Size>()
+  for at, arc in crossings {
+    positions[(arc.from, arc.to)] = at
+    next.push(at)
   }
 
-  outlines.values()
+  for facet in facets {
+    var side_end: Size? = none
+    for at, from in facet.nodes {
+      to = facet.nodes.get(at + 1) else facet.nodes[0]
+      if nodes[from].depth <= passed < nodes[to].depth {
+        side_end = positions.get((from, to))
+      } else if nodes[to].depth <= passed < nodes[from].depth
+          and positions.get((to, from)) is some(start)
+          and side_end is some(end) {
+        next[start] = end
+      }
+    }
+  }
+
+  next
+}
+
+// Follows each position to the next, and groups them into loops.
+fn loops(next: [Size]) -> List<List<Size>> {
+  proved require every at in next { at < next.size }
+  claim every found in result {
+    found.size > 0 and every at in found { at < next.size }
+  }
+
+  claim every at in 0..next.size {
+    any found in result { found.has(at) }
+  }
+
+  var is_taken = List.filled(next.size, false), all = List<List<Size>>()
+  for first in 0..next.size {
+    var at = first, found = List<Size>()
+    while not is_taken[at] {
+      decreases is_taken.count(taken => not taken)
+
+      is_taken[at] = true
+      found.push(at)
+      at = next[at]
+    }
+
+    if not found.is_empty() { all.push(found) }
+  }
+
+  all
 }
 
 fn point_at(from: Node, to: Node, depth: F64) -> Point {

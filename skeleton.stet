@@ -225,7 +225,7 @@ fn Skeleton.plain_inset(self, depth: F64) -> List<Outline> fails BadDepth {
     facet_meets_inset(self, edge, passed)
   }
 
-  pieces = insets.outlines_at(@nodes, @arcs, depth, passed)
+  pieces = insets.outlines_at(@nodes, @arcs, @facets, depth, passed)
   prove if not pieces.is_empty() {
     any arc in @arcs { crosses(@nodes, arc, passed) }
   } by {

@@ -108,3 +108,12 @@ test "a polygon isn't refused because every try at merging all its events fails 
   ground = shaken(random_ground(:mixed, edit rng), 0.0, edit rng)
   expect_sound_with_holes(ground, tolerance, slack: 1.0)
 }
+
+test "an inset may have several sides from one edge, in the order that they're met" {
+  found = Skeleton.with_holes(rectangle(20.0, 12.0), [outline([(10, 2), (7, 5), (10, 8), (13, 5)])])
+  [opened] = found.inset(1.0) else panic("the hole has opened into the outline")
+  expect opened.edges == [0, 4, 5, 6, 7, 0, 1, 2, 3]
+  expect area(opened.points).is_near(141.201, 1e-3)
+  expect found.inset(2.0).map(piece => (piece.edges.size, area(piece.points).round_to(5)))
+    == [(5, 34.37258), (5, 34.37258)]
+}
