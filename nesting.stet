@@ -3,17 +3,26 @@
 
 import ./insets { Outline }
 import ./polygon { Point, box_around, surrounds }
-import ./tangles { Gauge, Side, area, includes, sides_of }
+import ./tangles { Gauge, Side, area, includes, is_hole, sides_of }
 
-// Drops each piece that lies on another.
-pub fn uncovered(take pieces: List<Outline>, gauge: Gauge) -> List<Outline> {
-  claim includes(old pieces, result)
+// Keeps just the loops that have ground on one side and none on the other. So an outline that lies
+// on another piece is dropped, and so is a hole that's in no piece.
+pub fn uncovered(take loops: List<Outline>, gauge: Gauge) -> List<Outline> {
+  claim includes(old loops, result)
 
-  covered = Set.of(enclosures(pieces, gauge).map(enclosure => enclosure.inner))
-  if covered.is_empty() { return pieces }
+  found = enclosures(loops, gauge)
+  if found.is_empty() and not loops.any(outline => is_hole(outline, gauge)) { return loops }
+
+  // How many times the others wind round each loop.
+  is_backward = loops.map(outline => is_hole(outline, gauge))
+  var windings = List.filled(loops.size, 0)
+  for Enclosure { outer, inner } in found {
+    windings[inner] += if is_backward[outer] { -1 } else { 1 }
+  }
+
   var kept = List<Outline>()
-  for at, piece in pieces {
-    if not covered.has(at) { kept.push(piece) }
+  for at, outline in loops {
+    if windings[at] == Int(is_backward[at]) { kept.push(outline) }
   }
 
   kept
@@ -40,7 +49,7 @@ fn enclosures(outlines: [Outline], gauge: Gauge) -> List<Enclosure> {
     for inner in extents[extents.partition_point(other => other.middle().x < outer.low.x)..] {
       if inner.middle().x > outer.high.x { break }
       if outer.low.y <= inner.middle().y <= outer.high.y
-          and inner.area < outer.area
+          and is_larger(outer.area, inner.area)
           and is_within(outlines[inner.at], outlines[outer.at], gauge) {
         found.push(Enclosure { outer: outer.at, inner: inner.at })
       }
@@ -50,8 +59,16 @@ fn enclosures(outlines: [Outline], gauge: Gauge) -> List<Enclosure> {
   found
 }
 
+pub fn encloses(outer: Outline, inner: Outline, gauge: Gauge) -> Bool {
+  is_larger(area(outer, gauge), area(inner, gauge)) and is_within(inner, outer, gauge)
+}
+
+// Compares two areas. Of an outline and a hole that are the same size, the outline is the larger.
+fn is_larger(first: F64, second: F64) -> Bool { (first.abs(), first) > (second.abs(), second) }
+
 // The two may share corners or sides, so this goes by the middle of a side that's clear of the
-// outer one, if there is one.
+// outer one. If there's none, an outline and a hole have ground between them that's thinner than
+// rounding, and mustn't be parted.
 fn is_within(inner: Outline, outer: Outline, gauge: Gauge) -> Bool {
   ring = sides_of(outer)
   middles = sides_of(inner).map(side => side.start.mix(side.end, 0.5))
@@ -59,7 +76,8 @@ fn is_within(inner: Outline, outer: Outline, gauge: Gauge) -> Bool {
     return surrounds(outer.points, clear)
   }
 
-  middles.all(spot => surrounds(outer.points, spot))
+  is_hole(inner, gauge) != is_hole(outer, gauge)
+    or middles.all(spot => surrounds(outer.points, spot))
 }
 
 fn is_on(side: Side, spot: Point, gauge: Gauge) -> Bool {

@@ -1,11 +1,12 @@
-import ./shapes { outline, rectangle }
+import ./shapes { box, outline, rectangle }
 
 fn piece_of(points: [Point]) -> Outline {
   Outline { points, edges: List.filled_by(points.size, at => at) }
 }
 
 fn kept(pieces: [List<Point>]) -> List<List<Point>> {
-  gauge = Gauge.of(rectangle(8.0, 8.0), is_clockwise: false)
+  var gauge = Gauge.of(rectangle(8.0, 8.0), is_clockwise: false)
+  gauge.allow_for_hole(rectangle(1.0, 1.0))
   uncovered(pieces.map(points => piece_of(points)), gauge).map(piece => piece.points)
 }
 
@@ -25,4 +26,19 @@ test "a piece in another's bay is kept, even if they share a side" {
   ell = outline([(0, 0), (8, 0), (8, 4), (4, 4), (4, 8), (0, 8)])
   sliver = each(outline([(5, 5), (6, 5), (6, 6)]), outline([(4, 4), (5, 4), (4, 5)]))
   expect kept([ell, sliver]) == [ell, sliver]
+}
+
+test "an island in a hole is kept, and a hole in no piece or in another hole is dropped" {
+  (walls, hole, island) =
+    (rectangle(8.0, 8.0), box(1.0, 1.0, 7.0, 7.0).reversed(), box(2.0, 2.0, 6.0, 6.0))
+  expect kept([island, walls, hole]) == [island, walls, hole]
+  expect kept([hole]).is_empty()
+  expect kept([walls, hole, island.reversed()]) == [walls, hole]
+}
+
+test "a ring that has no width left never fills its hole" {
+  (walls, island) = (box(1.0, 1.0, 7.0, 7.0), box(3.0, 3.0, 4.0, 4.0))
+  (width, is_left) = each((1e-14, true), (0.0, true), (-1e-14, false), (-0.1, false))
+  hole = box(1.0 + width, 1.0 + width, 7.0 - width, 7.0 - width).reversed()
+  expect kept([walls, hole, island]) == if is_left { [walls, hole, island] } else { [island] }
 }

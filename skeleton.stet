@@ -161,7 +161,8 @@ fn skeleton_of(shape: Polygon, tolerance: F64?) -> Skeleton fails BadTolerance |
 
 // The polygon with every edge moved in by `depth`. There's one outline for each piece that it has
 // split into, and none once it has shrunk away. An event that's within the tolerance of `depth` has
-// already happened, so an inset that's taken at a ridge has no sliver along it.
+// already happened, so an inset that's taken at a ridge has no sliver along it. The pieces' holes
+// are in the list too, and run the opposite way round, so it can be filled as one path.
 pub fn Skeleton.inset(self, depth: F64) -> List<Outline> fails BadDepth {
   claim succeeds == (depth >= 0.0)
   claim if succeeds and depth >= @max_depth { result.is_empty() }
@@ -190,7 +191,10 @@ fn Skeleton.mended_inset(self, depth: F64, gauge: Gauge) -> List<Outline> fails 
 }
 
 fn Skeleton.gauge(self) -> Gauge {
-  Gauge.of(@nodes[..@facets.size].map(node => node.point), @is_clockwise)
+  points = @nodes[..@facets.size].map(node => node.point)
+  var gauge = Gauge.of(points, @is_clockwise)
+  for hole in @contours[1..] { gauge.allow_for_hole(points[hole.first..hole.end]) }
+  gauge
 }
 
 // The inset as it's read off the arcs. Among merged events, its pieces may be unsound.

@@ -2,9 +2,11 @@
 // cross itself or another. Such pieces are cut where they cross and closed into loops that don't,
 // and the outermost loops that run the right way round are kept. What's left of a side stays where
 // it was, so only slivers and twists are lost.
+//
+// A piece's holes are mended along with it, as loops that run the other way.
 
 import ./insets { Outline }
-import ./nesting { uncovered }
+import ./nesting { encloses, uncovered }
 import ./polygon { Point }
 import ./wavefront { rounding }
 
@@ -13,6 +15,8 @@ pub data Gauge {
   size: F64,
   sense: F64,  // 1 if the polygon runs counterclockwise, and otherwise -1.
   slack: F64,  // How far rounding may move a point. It's more when far from the origin.
+  // Holes only grow, so a backward loop with less area than this is just an inside-out sliver.
+  least_hole: F64 = F64.infinity(),
 }
 
 pub fn Gauge.of(points: [Point], is_clockwise: Bool) -> Gauge {
@@ -27,6 +31,11 @@ pub fn Gauge.of(points: [Point], is_clockwise: Bool) -> Gauge {
     sense: if is_clockwise { -1.0 } else { 1.0 },
     slack: max(rounding, furthest / size * F64.epsilon()),
   }
+}
+
+// Half of the hole's area leaves room for rounding.
+pub fn Gauge.allow_for_hole(edit self, points: [Point]) {
+  @least_hole = min(@least_hole, @area_within(points).abs() / 2.0)
 }
 
 // Cutting a side rounds its new end, so mended pieces need a little more slack.
@@ -55,14 +64,17 @@ pub fn mend(take pieces: List<Outline>, gauge: Gauge) -> List<Outline> {
 
   // Each is untangled alone first, so that a sliver that's dropped leaves no mark on its neighbor.
   tangled = pieces.filter(piece => not kept.has(piece))
-  untangled = untangle(tangled.flat_map(piece => untangle([piece], gauge)), gauge)
-  loops = uncovered(kept + untangled, gauge).filter(piece => not kept.has(piece))
+  untangled = untangle(tangled.flat_map(piece => untangle_alone(piece, gauge)), gauge)
+  holes = untangled.filter(piece => is_hole(piece, gauge))
+  outlines = uncovered(kept + untangled, gauge)
+    .filter(piece => not is_hole(piece, gauge) and not kept.has(piece))
 
-  // If rounding were to leave some unsound, the smallest would be given up first.
-  largest_first = loops.sorted_by(piece => -area(piece, gauge))
-  for count in reverse 0..largest_first.size {
+  // If rounding were to leave some unsound, the smallest would be given up first. A hole can only
+  // be given up along with all that's around it, or it would be filled.
+  largest_first = outlines.sorted_by(piece => -area(piece, gauge))
+  for count in reverse 0..=largest_first.size {
     var mended = copy kept
-    for piece in largest_first[..=count] {
+    for piece in holes + largest_first[..count] {
       invariant includes(mended, kept)
 
       insert_in_order(edit mended, piece)
@@ -71,7 +83,7 @@ pub fn mend(take pieces: List<Outline>, gauge: Gauge) -> List<Outline> {
     if are_sound(mended, gauge.after_cutting()) { return mended }
   }
 
-  kept
+  kept.filter(piece => not holes.any(hole => encloses(piece, hole, gauge)))
 }
 
 // Whether the pieces that were sound are all kept, and every piece has passed the check.
@@ -105,7 +117,8 @@ pub fn are_sound(pieces: [Outline], gauge: Gauge) -> Bool {
   sound_pieces(pieces, gauge).size == pieces.size
 }
 
-// The pieces that have three points or more, run the right way round, and cross nothing.
+// The pieces that have three points or more, run the right way round or are holes, and cross
+// nothing.
 pub fn sound_pieces(pieces: [Outline], gauge: Gauge) -> List<Outline> {
   claim result.size <= pieces.size
 
@@ -113,25 +126,28 @@ pub fn sound_pieces(pieces: [Outline], gauge: Gauge) -> List<Outline> {
   crossed = Set.of(found.flat_map(crossing => [crossing.first.ring, crossing.second.ring]))
   var sound = List<Outline>()
   for at, piece in pieces {
-    if runs_forward(piece, gauge) and not crossed.has(at) { sound.push(piece) }
+    if has_shape(piece, gauge) and not crossed.has(at) { sound.push(piece) }
   }
 
   sound
 }
 
-fn runs_forward(piece: Outline, gauge: Gauge) -> Bool {
-  piece.points.size >= 3 and area(piece, gauge) > 0.0
+fn has_shape(piece: Outline, gauge: Gauge) -> Bool {
+  piece.points.size >= 3 and (area(piece, gauge) > 0.0 or is_hole(piece, gauge))
 }
 
-// It's negative if the piece runs the wrong way round.
-pub fn area(piece: Outline, gauge: Gauge) -> F64 {
+pub fn is_hole(piece: Outline, gauge: Gauge) -> Bool { area(piece, gauge) < -gauge.least_hole }
+
+// It's negative if the piece runs the opposite way round to the polygon.
+pub fn area(piece: Outline, gauge: Gauge) -> F64 { gauge.area_within(piece.points) }
+
+fn Gauge.area_within(self, points: [Point]) -> F64 {
   var total = 0.0
-  for at in 2..piece.points.size {
-    hub = piece.points[0]
-    total += gauge.offset(hub, piece.points[at - 1]).cross(gauge.offset(hub, piece.points[at]))
+  for at in 2..points.size {
+    total += @offset(points[0], points[at - 1]).cross(@offset(points[0], points[at]))
   }
 
-  gauge.sense * total / 2.0
+  @sense * total / 2.0
 }
 
 pub data Side { start: Point, end: Point, edge: Size }
@@ -234,7 +250,13 @@ fn is_partway_along(side: Side, spot: Point, gauge: Gauge) -> Bool {
     and gauge.offset(spot, side.start).dot(gauge.offset(spot, side.end)) < 0.0
 }
 
-// The outlines of the ground that these pieces run the right way round.
+// A hole's loops are all kept for now, since they only make sense inside its piece.
+fn untangle_alone(piece: Outline, gauge: Gauge) -> List<Outline> {
+  loops = untangle([piece], gauge)
+  if is_hole(piece, gauge) { loops } else { uncovered(loops, gauge) }
+}
+
+// Cuts these pieces into loops that don't cross, and drops the inside-out slivers.
 fn untangle(pieces: [Outline], gauge: Gauge) -> List<Outline> {
   var rings = pieces.map(piece => sides_of(piece))
 
@@ -244,7 +266,7 @@ fn untangle(pieces: [Outline], gauge: Gauge) -> List<Outline> {
     rings = uncrossed(rings, crossing)
   }
 
-  uncovered(rings.map(ring => outline_of(ring)).filter(piece => runs_forward(piece, gauge)), gauge)
+  rings.map(ring => outline_of(ring)).filter(piece => has_shape(piece, gauge))
 }
 
 // Has each of two sides turn onto the other where they cross. That splits one ring, or joins two.

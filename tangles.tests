@@ -1,4 +1,4 @@
-import ./shapes { outline, rectangle }
+import ./shapes { box, outline, rectangle }
 
 fn piece_of(points: [Point]) -> Outline {
   Outline { points, edges: List.filled_by(points.size, at => at) }
@@ -45,4 +45,49 @@ test "pieces that only touch are kept" {
 test "what's left of a twisted piece is dropped if it's inside a sound one" {
   twisted = outline([(1, 1), (5, 1), (5, 6), (6, 5), (1, 5)])
   expect mended([rectangle(8.0, 8.0), twisted]) == [piece_of(rectangle(8.0, 8.0))]
+}
+
+// The polygon has a hole with an area of 1.
+fn mended_with_holes(loops: [List<Point>]) -> List<F64> {
+  var gauge = Gauge.of(rectangle(8.0, 8.0), is_clockwise: false)
+  gauge.allow_for_hole(box(3.0, 3.0, 4.0, 4.0))
+  uncovered(mend(loops.map(points => piece_of(points)), gauge), gauge)
+    .map(piece => area(piece, gauge) * 64.0)
+    .sorted_by(size => -size)
+}
+
+test "a hole is kept, and an inside-out sliver isn't taken for one" {
+  (hole, sliver) = (box(2.0, 2.0, 5.0, 5.0).reversed(), box(6.0, 6.0, 6.5, 6.5).reversed())
+  expect mended_with_holes([rectangle(8.0, 8.0), hole, sliver]) == [64.0, -9.0]
+}
+
+test "a hole's twist is cut off" {
+  twisted = outline([(2, 2), (5, 2), (5, 6), (6, 5), (2, 5)]).reversed()
+  expect mended_with_holes([rectangle(8.0, 8.0), twisted]) == [64.0, -9.0]
+}
+
+test "a hole that crosses its outline opens into it, and holes that cross are joined" {
+  hole = box(2.0, 2.0, 5.0, 5.0).reversed()
+  expect mended_with_holes([rectangle(8.0, 4.0), hole]) == [26.0]
+  expect mended_with_holes([rectangle(8.0, 8.0), hole, hole.map(point => point + 2.0)])
+    == [64.0, -17.0]
+}
+
+test "a piece whose arms cross round a hole doesn't fill it" {
+  arms = outline([
+    (0, 0),
+    (8, 0),
+    (8, 8),
+    (3, 8),
+    (3, 6),
+    (6, 6),
+    (6, 2),
+    (2, 2),
+    (2, 5),
+    (4, 5),
+    (4, 7),
+    (0, 7),
+  ])
+
+  expect mended_with_holes([arms]) == [61.0, -14.0]
 }
