@@ -12,6 +12,9 @@ import ./wavefront { Arc, Node, stay_within }
 // of the polygon's edge `edges[i]`.
 pub data Outline { points: List<Point>, edges: List<Size> }
 
+// One piece of an inset. An island in one of its holes is a piece of its own.
+pub data Piece { outline: Outline, holes: List<Outline> }
+
 // Whether an arc has begun by this depth, and hasn't yet ended.
 pub spec fn crosses(nodes: [Node], arc: Arc, depth: F64) -> Bool {
   arc.from < nodes.size

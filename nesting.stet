@@ -1,7 +1,7 @@
 // Works out which of an inset's outlines lie inside others. None of them cross by now, but they may
 // touch.
 
-import ./insets { Outline }
+import ./insets { Outline, Piece }
 import ./polygon { Point, box_around, surrounds }
 import ./tangles { Gauge, Side, area, includes, is_hole, sides_of }
 
@@ -26,6 +26,27 @@ pub fn uncovered(take loops: List<Outline>, gauge: Gauge) -> List<Outline> {
   }
 
   kept
+}
+
+// Gives each hole to the smallest outline that's around it. A piece is listed where the first of
+// its loops was.
+pub fn pieces_of(loops: [Outline], gauge: Gauge) -> List<Piece> {
+  areas = loops.map(outline => area(outline, gauge))
+  is_backward = loops.map(outline => is_hole(outline, gauge))
+  var owners = List.filled_by(loops.size, at => at)
+  for Enclosure { outer, inner } in enclosures(loops, gauge) {
+    if not is_backward[inner] or is_backward[outer] { continue }
+    if owners[inner] == inner or areas[outer] < areas[owners[inner]] { owners[inner] = outer }
+  }
+
+  var pieces = Map<Size, Piece>()
+  for at, owner in owners {
+    if is_backward[owner] { continue }
+    edit piece = pieces.get_or_insert_by(owner, () => Piece { outline: loops[owner], holes: [] })
+    if at != owner { piece.holes.push(loops[at]) }
+  }
+
+  pieces.values()
 }
 
 // The positions of two outlines, one of which is inside the other.

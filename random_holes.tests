@@ -134,3 +134,10 @@ fn moat(outer: F64, gap: F64) -> List<Point> {
   ])
   upper + upper.reversed().map(point => vec2(point.x, -point.y))
 }
+
+pub fn surveyed_courtyard() -> Ground {
+  Ground {
+    outline: outline([(0, 0), (20.002, 0), (20.001, 19.999), (0, 20.001)]),
+    holes: [outline([(6.001, 6), (5.999, 14.002), (14, 14.001), (14.002, 5.999)])],
+  }
+}

@@ -9,7 +9,7 @@ import ./cover { do_cover, has_backward_patch }
 import ./facets { fit_together, is_border, is_one_per_edge, is_sound, total_rounding, trace_facets }
 import ./insets { crosses, has_side_from }
 import ./merging { are_all_apart, can_merge, merge_close_events }
-import ./nesting { uncovered }
+import ./nesting { pieces_of, uncovered }
 import ./polygon { Polygon }
 import ./roofs
 import ./tangles { Gauge, is_mended, mend }
@@ -22,6 +22,7 @@ pub type Node = wavefront.Node
 pub type Arc = wavefront.Arc
 pub type Facet = facets.Facet
 pub type Outline = insets.Outline
+pub type Piece = insets.Piece
 pub type Pitch = roofs.Pitch
 pub type Roof = roofs.Roof
 pub type RoofFacet = roofs.RoofFacet
@@ -177,6 +178,13 @@ pub fn Skeleton.inset(self, depth: F64) -> List<Outline> fails BadDepth {
 
   gauge = @gauge()
   uncovered(@mended_inset(depth, gauge), gauge)
+}
+
+// The same inset, with each hole given to the piece that it's in.
+pub fn Skeleton.inset_pieces(self, depth: F64) -> List<Piece> fails BadDepth {
+  claim succeeds == (depth >= 0.0)
+
+  pieces_of(@inset(depth), @gauge())
 }
 
 fn Skeleton.mended_inset(self, depth: F64, gauge: Gauge) -> List<Outline> fails BadDepth {

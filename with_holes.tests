@@ -1,6 +1,6 @@
 import random
 import vectors { vec2, vec3 }
-import ./random_holes { Layout, grille, is_well_formed, random_ground, shaken }
+import ./random_holes { Layout, grille, is_well_formed, random_ground, shaken, surveyed_courtyard }
 import ./rules { Ground, area, expect_sound_with_holes, facet_outlines }
 import ./shapes { box, outline, rectangle }
 import ./skeleton { HoleError, Node, PolygonError, Skeleton }
@@ -23,13 +23,6 @@ test "a facet's first two points are swapped if its hole runs the same way as th
   house = Skeleton.with_holes(rectangle(20.0, 20.0), [box(6.0, 6.0, 14.0, 14.0)])
   expect house.roof(:slope(0.5)).facets[4].corners
     == [vec3(14.0, 6.0, 0.0), vec3(6.0, 6.0, 0.0), vec3(3.0, 3.0, 1.5), vec3(17.0, 3.0, 1.5)]
-}
-
-fn surveyed_courtyard() -> Ground {
-  Ground {
-    outline: outline([(0, 0), (20.002, 0), (20.001, 19.999), (0, 20.001)]),
-    holes: [outline([(6.001, 6), (5.999, 14.002), (14, 14.001), (14.002, 5.999)])],
-  }
 }
 
 test "a surveyed courtyard has four events, given a tolerance" {
@@ -107,13 +100,4 @@ test "a polygon isn't refused because every try at merging all its events fails 
   tolerance = F64(10).pow(4.0 * rng.float() - 3.0)
   ground = shaken(random_ground(:mixed, edit rng), 0.0, edit rng)
   expect_sound_with_holes(ground, tolerance, slack: 1.0)
-}
-
-test "an inset may have several sides from one edge, in the order that they're met" {
-  found = Skeleton.with_holes(rectangle(20.0, 12.0), [outline([(10, 2), (7, 5), (10, 8), (13, 5)])])
-  [opened] = found.inset(1.0) else panic("the hole has opened into the outline")
-  expect opened.edges == [0, 4, 5, 6, 7, 0, 1, 2, 3]
-  expect area(opened.points).is_near(141.201, 1e-3)
-  expect found.inset(2.0).map(piece => (piece.edges.size, area(piece.points).round_to(5)))
-    == [(5, 34.37258), (5, 34.37258)]
 }

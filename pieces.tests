@@ -1,0 +1,194 @@
+// The insets of polygons that have holes.
+
+import random
+import ./random_holes { Layout, grille, is_well_formed, random_ground, shaken, surveyed_courtyard }
+import ./rules {
+  Ground, area, contains, deepest_crossing, facet_outlines, size_of, spots_over, winding,
+}
+import ./shapes { box, outline, rectangle }
+import ./skeleton { BadDepth, Outline, Piece, Point, Skeleton }
+
+// Each corner and the edge of the side after it, starting from this point.
+fn from(start: (F64, F64), ring: Outline) -> Outline {
+  points = ring.points.map(point => point.map(x => x.round_to(9)))
+  at = points.find(Point { x: start.0, y: start.1 }) else panic("that point is a corner")
+  Outline { points: points[at..] + points[..at], edges: ring.edges[at..] + ring.edges[..at] }
+}
+
+fn areas_of(piece: Piece) -> List<F64> {
+  ([piece.outline] + piece.holes).map(ring => area(ring.points).round_to(5))
+}
+
+test "a courtyard's inset has a hole that runs the opposite way, however it was given" {
+  (court, edges) = each(
+    (outline([(6, 6), (6, 14), (14, 14), (14, 6)]), [4, 5, 6, 7]),
+    (box(6.0, 6.0, 14.0, 14.0), [7, 6, 5, 4]),
+  )
+
+  house = Skeleton.with_holes(rectangle(20.0, 20.0), [court])
+  [piece] = house.inset_pieces(1.0) else panic("there's one piece")
+  expect piece.outline == Outline { points: box(1.0, 1.0, 19.0, 19.0), edges: [0, 1, 2, 3] }
+  expect piece.holes.map(hole => from((5, 5), hole)) == [
+    Outline {
+      points: outline([(5, 5), (5, 15), (15, 15), (15, 5)]),
+      edges: edges.map(edge => Size(edge)),
+    },
+  ]
+  expect house.inset(1.0) == [piece.outline] + piece.holes
+  expect house.inset_pieces(3.0).is_empty()
+  expect house.inset_pieces(each(-1.0, F64.nan())) fails BadDepth {}
+}
+
+test "a surveyed courtyard's inset is whole until it's gone" {
+  ground = surveyed_courtyard()
+  house = Skeleton.with_holes(ground.outline, ground.holes, 0.01)
+  [piece] = house.inset_pieces(2.98) else panic("there's one piece")
+  expect piece.outline.edges.size == 4 and piece.holes.map(hole => hole.edges.size) == [4]
+  expect house.inset_pieces(3.0).is_empty()
+}
+
+test "a hole opens into the outline, and then splits the inset" {
+  found = Skeleton.with_holes(rectangle(20.0, 12.0), [outline([(10, 2), (7, 5), (10, 8), (13, 5)])])
+  expect found.inset_pieces(0.5).map(piece => piece.holes.size) == [1]
+
+  [opened] = found.inset_pieces(1.0) else panic("there's one piece")
+  expect opened.outline.edges == [0, 4, 5, 6, 7, 0, 1, 2, 3] and opened.holes.is_empty()
+  expect area(opened.outline.points).is_near(141.201, 1e-3)
+  expect found.inset_pieces(2.0).map(piece => (piece.outline.edges.size, areas_of(piece)))
+    == [(5, [34.37258]), (5, [34.37258])]
+}
+
+test "two holes join" {
+  holes = [box(8.0, 8.0, 12.0, 12.0), box(14.0, 7.0, 22.0, 13.0)]
+  found = Skeleton.with_holes(rectangle(30.0, 20.0), holes)
+  expect found.inset_pieces(0.5).map(piece => areas_of(piece)) == [[551.0, -25.0, -63.0]]
+
+  [piece] = found.inset_pieces(2.0) else panic("there's one piece")
+  expect from((2, 2), piece.outline).points == box(2.0, 2.0, 28.0, 18.0)
+  expect piece.holes.map(hole => from((6, 6), hole).points)
+    == [outline([(6, 6), (6, 14), (12, 14), (12, 15), (24, 15), (24, 5), (12, 5), (12, 6)])]
+  expect found.max_depth == 4.0
+}
+
+fn moat() -> List<Point> {
+  outline([(12, 12), (12, 28), (28, 28), (28, 21), (26, 21), (26, 26)])
+    + outline([(14, 26), (14, 14), (26, 14), (26, 19), (28, 19), (28, 12)])
+}
+
+test "a hole that closes leaves an island" {
+  found = Skeleton.with_holes(rectangle(40.0, 40.0), [moat()])
+  expect found.inset_pieces(0.5).map(piece => areas_of(piece)) == [[1521.0, -165.0]]
+
+  [land, island] = found.inset_pieces(2.0) else panic("there are two pieces")
+  expect from((2, 2), land.outline).points == box(2.0, 2.0, 38.0, 38.0)
+  expect (areas_of(land), areas_of(island)) == ([1296.0, -400.0], [64.0])
+  expect box(10.0, 10.0, 30.0, 30.0).all(corner => land.holes[0].points.has(corner))
+  expect box(16.0, 16.0, 24.0, 24.0).all(corner => island.outline.points.has(corner))
+  expect found.max_depth == 6.0
+}
+
+test "an island has its own holes, and is listed by their edges too" {
+  (left, right) = (moat(), moat().map(point => Point { ..point, x: point.x + 30.0 }))
+  found = Skeleton.with_holes(rectangle(70.0, 40.0), [box(49.0, 19.0, 51.0, 21.0), left, right])
+  expect found.inset_pieces(2.0).map(piece => areas_of(piece))
+    == [[2376.0, -400.0, -400.0], [64.0, -36.0], [64.0]]
+}
+
+test "a grille's inset has every hole" {
+  ground = grille(20, 20)
+  found = Skeleton.with_holes(ground.outline, ground.holes)
+  [piece] = found.inset_pieces(0.25) else panic("there's one piece")
+  expect piece.holes.size == 400 and areas_of(piece).sum() == 740.25
+  expect found.inset_pieces(0.5).is_empty()
+}
+
+test "an inset of no depth is the polygon, with its holes" (seed: u32) {
+  var rng = random.new(seed)
+  ground = shaken(random_ground(each(Layout.all), edit rng), 0.0, edit rng)
+  [piece] = Skeleton.with_holes(ground.outline, ground.holes).inset_pieces(0.0)
+    else panic("there's one piece")
+  expect piece.outline.points == ground.outline and piece.holes.size == ground.holes.size
+  for at, hole in piece.holes {
+    expect hole.points.size == ground.holes[at].size
+    expect hole.points.all(point => ground.holes[at].has(point))
+  }
+}
+
+fn lowest_edge(rings: [Outline]) -> Size? { rings.flat_map(ring => ring.edges).min() }
+
+// Checks an inset against the rules in NOTES.md. `slack` is how far from its depth it may gain or
+// lose ground.
+fn expect_sound_inset(ground: Ground, found: Skeleton, depth: F64, spots: [Point], slack: F64) {
+  (pieces, rings) = (found.inset_pieces(depth), found.inset(depth))
+  sense = area(ground.outline).sign()
+  expect pieces.sum(piece => 1 + piece.holes.size) == rings.size
+  expect rings.all(ring => ring.points.size >= 3 and ring.edges.size == ring.points.size)
+  expect deepest_crossing(rings.map(ring => ring.points)) <= 1e-12 * size_of(ground.outline)
+  expect pieces.filter_map(piece => lowest_edge([piece.outline] + piece.holes)).is_sorted()
+  for piece in pieces {
+    expect area(piece.outline.points) * sense > 0.0
+    expect piece.holes.all(hole => area(hole.points) * sense < 0.0)
+    expect piece.holes.filter_map(hole => lowest_edge([hole])).is_sorted()
+  }
+
+  (facets, walls) = (facet_outlines(found), ground.walls())
+  for ring in rings {
+    for at, edge in ring.edges {
+      for end in [at, (at + 1) % ring.points.size] {
+        expect walls[edge].depth_of(ring.points[end]).is_near(depth, 2.0 * slack + found.tolerance)
+      }
+    }
+  }
+
+  for spot in spots {
+    // Each hole is in its own outline and in none of its other holes, and no two pieces overlap.
+    layers = pieces.map(piece => {
+      Int(contains(piece.outline.points, spot))
+        - piece.holes.count(hole => contains(hole.points, spot))
+    })
+
+    expect layers.all(layer => layer >= 0) and layers.sum() <= 1
+    expect F64(rings.sum(ring => winding(ring.points, spot))) == F64(layers.sum()) * sense
+
+    edge = facets.find_where(facet => contains(facet, spot)) else {
+      expect layers.sum() == 0
+      continue
+    }
+
+    beyond = walls[edge].depth_of(spot) - depth
+    expect layers.sum() == Int(beyond > 0.0) or beyond.abs() <= slack
+  }
+}
+
+test "an inset with holes is the part of the facets that's deeper than it" (seed: u32) {
+  var rng = random.new(seed)
+  ground = shaken(random_ground(each(Layout.all), edit rng), 0.0, edit rng)
+  found = Skeleton.with_holes(ground.outline, ground.holes)
+
+  // Half the time, the inset is taken exactly at an event.
+  event = found.nodes[rng.between(found.facets.size, found.nodes.size - 1)]
+  depth = if rng.chance(0.5) { event.depth } else { rng.float() * found.max_depth }
+  expect_sound_inset(ground, found, depth, spots_over(ground.outline, 100), slack: 1e-8)
+}
+
+test "an inset with holes is sound among events that are about a tolerance apart" (seed: u32) {
+  var rng = random.new(seed)
+  tolerance = [1e-9, 1e-6, 1e-3, 1e-2][rng.below(4)]
+  exact = random_ground(each(Layout.all), edit rng)
+  ground = shaken(exact, tolerance * F64(10).pow(2.0 * rng.float() - 1.0), edit rng)
+  if not is_well_formed(ground) { return }
+  found = Skeleton.with_holes(ground.outline, ground.holes, tolerance)
+  for _ in 0..3 {
+    event = found.nodes[rng.between(found.facets.size, found.nodes.size - 1)]
+    depth = max(event.depth + (1.0 - 3.0 * rng.float()) * tolerance, 0.0)
+    nearby =
+      spots_over(box(-10.0, -10.0, 10.0, 10.0), 20).map(spot => event.point + spot * tolerance)
+    expect_sound_inset(
+      ground,
+      found,
+      depth,
+      spots_over(ground.outline, 30) + nearby,
+      8.0 * tolerance,
+    )
+  }
+}
