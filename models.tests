@@ -4,6 +4,7 @@
 import math { tau }
 import random
 import vectors { vec2 }
+import ./random_holes { Layout, random_ground }
 import ./random_shapes { scattered, tiled }
 import ./rules { area, contains, depth_from, facet_outlines, spots_over }
 import ./shapes { heading, turned }
@@ -26,6 +27,18 @@ test "in a convex polygon, a spot belongs to the nearest edge" (seed: u32) {
   }
 }
 
+// Half the width of the largest upright square around a spot that's clear of these walls.
+fn square_distance(walls: [Point], spot: Point) -> F64 {
+  var nearest = F64.infinity()
+  for at, a in walls {
+    b = walls[(at + 1) % walls.size]
+    on_wall = spot.max(a.min(b)).min(a.max(b))
+    nearest = min(nearest, (spot - on_wall).max_abs_component())
+  }
+
+  nearest
+}
+
 test "between square walls, a spot is as deep as the largest square around it" (seed: u32) {
   var rng = random.new(seed)
   walls = tiled(4, rng.between(1, 60), edit rng)
@@ -33,19 +46,20 @@ test "between square walls, a spot is as deep as the largest square around it" (
   facets = facet_outlines(Skeleton.of(turned(walls, angle)))
   for spot in spots_over(walls, 100) {
     depth = depth_under(turned(walls, angle), facets, spot.rotate(heading(angle))) else continue
-    var nearest = F64.infinity()
-    for at, a in walls {
-      b = walls[(at + 1) % walls.size]
-      on_wall = spot.max(a.min(b)).min(a.max(b))
-      nearest = min(nearest, (spot - on_wall).max_abs_component())
-    }
-
-    expect depth.is_near(nearest, 1e-8)
+    expect depth.is_near(square_distance(walls, spot), 1e-8)
   }
 }
 
 // The line of the points p where normal . p == offset + depth.
 data Line { normal: Point, offset: F64 }
+
+fn lines_of(points: [Point]) -> List<Line> {
+  List.filled_by(points.size, at => {
+    along = points[(at + 1) % points.size] - points[at]
+    normal = along.perpendicular() / along.length()
+    Line { normal, offset: normal.dot(points[at]) }
+  })
+}
 
 fn crossing(a: Line, b: Line, depth: F64) -> Point {
   (b.normal * (a.offset + depth) - a.normal * (b.offset + depth)).perpendicular()
@@ -91,15 +105,87 @@ test "any polygon has the same events as in a plain simulation" (seed: u32) {
   var rng = random.new(seed)
   var points = scattered(rng.between(3, 40), edit rng)
   if area(points) < 0.0 { points.reverse() }
-  lines = List.filled_by(points.size, at => {
-    along = points[(at + 1) % points.size] - points[at]
-    normal = along.perpendicular() / along.length()
-    Line { normal, offset: normal.dot(points[at]) }
-  })
-
-  expected = plain_depths(lines, 0.0).sorted_by(depth => depth)
+  expected = plain_depths(lines_of(points), 0.0).sorted_by(depth => depth)
   depths =
     Skeleton.of(points).nodes[points.size..].map(node => node.depth).sorted_by(depth => depth)
+  expect depths.size == expected.size
+  for at, depth in depths { expect depth.is_near(expected[at], 1e-8) }
+}
+
+test "between square walls with holes, a spot is as deep as the largest square around it" (
+  seed: u32,
+) {
+  var rng = random.new(seed)
+  ground = random_ground(each(Layout.squares, Layout.moats), edit rng)
+  angle = if rng.chance(0.5) { rng.float() } else { 0.0 }
+  given = ground.map(points => turned(points, angle))
+  facets = facet_outlines(Skeleton.with_holes(given.outline, given.holes))
+  walls = given.walls()
+  for spot in spots_over(ground.outline, 100).filter(spot => ground.has(spot)) {
+    at = spot.rotate(heading(angle))
+    edge = facets.find_where(facet => contains(facet, at)) else panic("the facets cover the ground")
+    nearest = ([ground.outline] + ground.holes).map(ring => square_distance(ring, spot)).min()
+    expect nearest is some(distance) and walls[edge].depth_of(at).is_near(distance, 1e-8)
+  }
+}
+
+// The same as `plain_depths`, for rings that may meet. All of them are shrunk together, since it's
+// only by rounding that a corner could run into a ring that's cut off from it.
+fn plain_depths_of_rings(take rings: List<List<Line>>) -> List<F64> {
+  var depths = List<F64>()
+  while not rings.is_empty() {
+    now = depths.last() else 0.0
+    var first = (F64.infinity(), 0, 0, 0, 0)
+    for r, ring in rings {
+      for i in 0..ring.size {
+        (a, b) = (ring[i], ring[(i + 1) % ring.size])
+        for s, other in rings {
+          for j, c in other {
+            if c == a or c == b { continue }
+            depth = meeting_depth(a, b, c)
+            if not (now + 1e-11 < depth < first.0) { continue }
+
+            along = -c.normal.perpendicular()
+            start = crossing(other[(j + other.size - 1) % other.size], c, depth).dot(along)
+            end = crossing(c, other[(j + 1) % other.size], depth).dot(along)
+            if start - 1e-9 <= crossing(a, b, depth).dot(along) <= end + 1e-9 {
+              first = (depth, r, i, s, j)
+            }
+          }
+        }
+      }
+    }
+
+    (depth, r, i, s, j) = first
+    if not depth.is_finite() { panic("every ring shrinks away") }
+    depths.push(depth)
+    own = rings[r][i + 1..] + rings[r][..=i]  // From the corner round to it again.
+    if r == s {
+      struck = (j + own.size - i - 1) % own.size
+      rings[r] = copy own[..=struck]
+      rings.push(copy own[struck..])
+    } else {
+      rings[r] = own + rings[s][j..] + rings[s][..=j]
+      _ = rings.remove(s)
+    }
+
+    rings.retain(ring => ring.size >= 3)
+  }
+
+  depths
+}
+
+test "a polygon with holes has the same events as in a plain simulation" (seed: u32) {
+  var rng = random.new(seed)
+  ground = random_ground(:scattered, edit rng)
+  rings = List.filled_by(1 + ground.holes.size, at => {
+    points = if at == 0 { ground.outline } else { ground.holes[at - 1] }
+    lines_of(if (area(points) > 0.0) == (at == 0) { points } else { points.reversed() })
+  })
+
+  expected = plain_depths_of_rings(rings)
+  found = Skeleton.with_holes(ground.outline, ground.holes)
+  depths = found.nodes[found.facets.size..].map(node => node.depth).sorted_by(depth => depth)
   expect depths.size == expected.size
   for at, depth in depths { expect depth.is_near(expected[at], 1e-8) }
 }
