@@ -2,8 +2,8 @@
 // touch.
 
 import ./insets { Outline, Piece }
-import ./polygon { Point, box_around, surrounds }
-import ./tangles { Gauge, Side, area, includes, is_hole, sides_of }
+import ./polygon { Point, box_around, crossing_at, surrounds }
+import ./tangles { Gauge, area, includes, is_hole }
 
 // Keeps just the loops that have ground on one side and none on the other. So an outline that lies
 // on another piece is dropped, and so is a hole that's in no piece.
@@ -54,9 +54,14 @@ data Enclosure { outer: Size, inner: Size }
 
 data Extent { at: Size, low: Point, high: Point, area: F64 }
 
-fn Extent.middle(self) -> Point { @low.mix(@high, 0.5) }
+// Whether the middle of another box is in this one.
+fn Extent.has_middle_of(self, other: Extent) -> Bool {
+  middle = other.low.mix(other.high, 0.5)
+  @low.x <= middle.x <= @high.x and @low.y <= middle.y <= @high.y
+}
 
-// Compares two outlines only if the smaller one's middle is in the box around the larger.
+// Sweeps from left to right, and compares two loops only if one's box has the middle of the
+// other's.
 fn enclosures(outlines: [Outline], gauge: Gauge) -> List<Enclosure> {
   if outlines.size < 2 { return [] }
   var extents = List<Extent>(), found = List<Enclosure>()
@@ -65,14 +70,19 @@ fn enclosures(outlines: [Outline], gauge: Gauge) -> List<Enclosure> {
     extents.push(Extent { at, low, high, area: area(outline, gauge) })
   }
 
-  extents.sort_by(extent => extent.middle().x)
-  for outer in extents {
-    for inner in extents[extents.partition_point(other => other.middle().x < outer.low.x)..] {
-      if inner.middle().x > outer.high.x { break }
-      if outer.low.y <= inner.middle().y <= outer.high.y
-          and is_larger(outer.area, inner.area)
-          and is_within(outlines[inner.at], outlines[outer.at], gauge) {
-        found.push(Enclosure { outer: outer.at, inner: inner.at })
+  extents.sort_by(extent => extent.low.x)
+  for at, first in extents {
+    for second in extents[at + 1..] {
+      if second.low.x > first.high.x { break }
+      if not first.has_middle_of(second) and not second.has_middle_of(first) { continue }
+      (outer, inner) = if is_larger(first.area, second.area) {
+        (first.at, second.at)
+      } else {
+        (second.at, first.at)
+      }
+
+      if is_within(outlines[inner], outlines[outer], gauge) {
+        found.push(Enclosure { outer, inner })
       }
     }
   }
@@ -87,23 +97,37 @@ pub fn encloses(outer: Outline, inner: Outline, gauge: Gauge) -> Bool {
 // Compares two areas. Of an outline and a hole that are the same size, the outline is the larger.
 fn is_larger(first: F64, second: F64) -> Bool { (first.abs(), first) > (second.abs(), second) }
 
-// The two may share corners or sides, so this goes by the middle of a side that's clear of the
-// outer one. If there's none, an outline and a hole have ground between them that's thinner than
-// rounding, and mustn't be parted.
+// The two may share corners and sides, or stray over each other by rounding, so this goes by a spot
+// that's well inside one. An outline may be too thin to have such a spot, but a hole never is.
 fn is_within(inner: Outline, outer: Outline, gauge: Gauge) -> Bool {
-  ring = sides_of(outer)
-  middles = sides_of(inner).map(side => side.start.mix(side.end, 0.5))
-  if middles.first_where(spot => not ring.any(side => is_on(side, spot, gauge))) is some(clear) {
-    return surrounds(outer.points, clear)
-  }
-
-  is_hole(inner, gauge) != is_hole(outer, gauge)
-    or middles.all(spot => surrounds(outer.points, spot))
+  has_spot_of(outer, inner) or (is_hole(outer, gauge) and has_spot_of(inner, outer))
 }
 
-fn is_on(side: Side, spot: Point, gauge: Gauge) -> Bool {
-  (along, to_spot) = (gauge.offset(side.start, side.end), gauge.offset(side.start, spot))
-  share = to_spot.dot(along) / along.length_squared()
-  nearest = if share > 0.0 { along * min(share, 1.0) } else { Point.zero() }
-  (to_spot - nearest).max_abs_component() <= gauge.after_cutting().slack
+fn has_spot_of(outline: Outline, other: Outline) -> Bool {
+  spot_inside(other.points) is some(spot) and surrounds(outline.points, spot)
+}
+
+// The middle of the longest stretch inside an outline, on the level that's furthest from a corner.
+fn spot_inside(points: [Point]) -> Point? {
+  y = try middle_of_widest(points.map(point => point.y), step: 1)
+  var crossings = List<F64>()
+  for at, start in points {
+    if crossing_at(start, points[(at + 1) % points.size], y) is some(x) { crossings.push(x) }
+  }
+
+  Point { x: try middle_of_widest(crossings, step: 2), y }
+}
+
+// Of the gaps between these values, this looks at every one, or with a step of 2, at every other.
+fn middle_of_widest(take values: List<F64>, step: Size) -> F64? {
+  proved require step > 0
+
+  values.sort_by(value => value)
+  var middle: F64? = none, widest = -1.0
+  for at in 1..values.size by step {
+    gap = values[at] - values[at - 1]
+    if gap > widest { (middle, widest) = (values[at - 1] + gap / 2.0, gap) }
+  }
+
+  middle
 }

@@ -42,3 +42,8 @@ test "a ring that has no width left never fills its hole" {
   hole = box(1.0 + width, 1.0 + width, 7.0 - width, 7.0 - width).reversed()
   expect kept([walls, hole, island]) == if is_left { [walls, hole, island] } else { [island] }
 }
+
+test "a ring that has no width left doesn't fill its hole, though it has a long spur" {
+  spurred = outline([(1, 1), (2, 1), (2, 1.5), (8, 1.5), (2, 1.5), (2, 2), (1, 2)])
+  expect kept([spurred, box(1.0, 1.0, 2.0, 2.0 + 1e-14).reversed()]).is_empty()
+}

@@ -192,3 +192,18 @@ test "an inset with holes is sound among events that are about a tolerance apart
     )
   }
 }
+
+// Rounding to the caller's coordinates is then coarser than the tolerance, and than a thin wall.
+test "far from the origin, an inset never fills a hole, even with no tolerance" {
+  var rng = random.new(each(0..300))
+  shift = Point { x: 1.0, y: 1.0 } * F64(10).pow(3.0 + 6.0 * rng.float())
+  near = shaken(grille(1, rng.between(1, 2)), 0.0, edit rng)
+  far = near.map(points => points.map(point => point + shift))
+  found = Skeleton.with_holes(far.outline, far.holes, 0.0)
+  for event in found.nodes[found.facets.size..] {
+    rings = found.inset(event.depth).map(ring => ring.points.map(point => point - shift))
+    for hole in near.holes {
+      expect rings.sum(ring => winding(ring, hole[0].mix(hole[2], 0.5))) == 0
+    }
+  }
+}

@@ -171,13 +171,16 @@ pub fn surrounds(outline: [Point], spot: Point) -> Bool {
   var is_inside = false
   for at, start in outline {
     end = outline.get(at + 1) else outline[0]
-    if (start.y > spot.y) != (end.y > spot.y)
-        and spot.x < start.mix(end, (spot.y - start.y) / (end.y - start.y)).x {
-      is_inside = not is_inside
-    }
+    if crossing_at(start, end, spot.y) is some(x) and spot.x < x { is_inside = not is_inside }
   }
 
   is_inside
+}
+
+// The x at which a side crosses a level line, if it does.
+pub fn crossing_at(start: Point, end: Point, y: F64) -> F64? {
+  if (start.y > y) == (end.y > y) { return none }
+  start.mix(end, (y - start.y) / (end.y - start.y)).x
 }
 
 // `points` are the contour's own.

@@ -41,7 +41,7 @@ pub fn Gauge.allow_for_hole(edit self, points: [Point]) {
 // Cutting a side rounds its new end, so mended pieces need a little more slack.
 pub fn Gauge.after_cutting(self) -> Gauge { Gauge { ..self, slack: 2.0 * @slack } }
 
-pub fn Gauge.offset(self, from: Point, to: Point) -> Point { (to - from) / @size }
+fn Gauge.offset(self, from: Point, to: Point) -> Point { (to - from) / @size }
 
 // How far a spot is to the left of the line from one point to another.
 fn Gauge.left_of(self, from: Point, to: Point, spot: Point) -> F64 {
@@ -150,9 +150,9 @@ fn Gauge.area_within(self, points: [Point]) -> F64 {
   @sense * total / 2.0
 }
 
-pub data Side { start: Point, end: Point, edge: Size }
+data Side { start: Point, end: Point, edge: Size }
 
-pub fn sides_of(piece: Outline) -> List<Side> {
+fn sides_of(piece: Outline) -> List<Side> {
   count = min(piece.points.size, piece.edges.size)
   List.filled_by(count, at => {
     Side { start: piece.points[at], end: piece.points[(at + 1) % count], edge: piece.edges[at] }
