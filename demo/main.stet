@@ -1,7 +1,9 @@
-// Prints an SVG picture of three uses of a skeleton: nested borders, a beveled letter and a roof.
+// Prints an SVG picture of three uses of a skeleton: nested borders, a beveled B, and the roof of
+// a house round a courtyard.
 
 import markup
-import skeleton { Point, RoofFacet, Skeleton }
+import math { pi }
+import skeleton { Piece, Point, RoofFacet, Skeleton }
 import vectors { Vec3, vec2, vec3 }
 
 fn outline(pairs: [(F64, F64)]) -> List<Point> { pairs.map(((x, y)) => vec2(x, y)) }
@@ -42,29 +44,31 @@ fn nested_borders() -> List<Html> {
   shapes
 }
 
+// Half an ellipse that bulges to the right, from its bottom to its top.
+fn bowl(left: F64, bottom: F64, width: F64, height: F64) -> List<Point> {
+  List.filled_by(9, step => {
+    angle = pi * F64(step) / 8.0
+    vec2(left + width * angle.sin(), bottom + height * (1.0 - angle.cos()) / 2.0)
+  })
+}
+
 // A roof seen from above, with an inset laid over it as the flat top.
 fn beveled_letter() -> List<Html> {
-  letter = Skeleton.of(outline([
-    (-8, -2),
-    (-3.5, -2),
-    (-3.5, 3.5),
-    (-2, 5),
-    (3, -2),
-    (8.5, -2),
-    (1, 8),
-    (8, 16),
-    (2.5, 16),
-    (-3.5, 9),
-    (-3.5, 16),
-    (-8, 16),
-  ]))
+  stem = outline([(-7, 16), (-7, -2)])
+  letter = Skeleton.with_holes(
+    stem + bowl(1.5, -2.0, 6.0, 10.0)[..7] + bowl(1.0, 7.0, 5.5, 9.0)[2..],
+    [
+      outline([(-3.5, 5.8), (-3.5, 1.2)]) + bowl(1.0, 1.2, 2.8, 4.6),
+      outline([(-3.5, 12.8), (-3.5, 9)]) + bowl(0.5, 9.0, 2.4, 3.8),
+    ],
+  )
 
   gold = vec3(235.0, 180.0, 70.0)
   slopes = letter.roof(:degrees(45.0)).facets.map(facet => {
     polygon(facet.corners.map(corner => corner.xy()), color(gold, light_on(facet)))
   })
 
-  slopes + letter.inset(1.1).map(top => polygon(top.points, color(gold, 0.95)))
+  slopes + letter.inset_pieces(0.9).map(top => path(top, color(gold, 0.95)))
 }
 
 // The view is steeper than the roof, so no facet hides another.
@@ -78,13 +82,12 @@ fn house() -> List<Html> {
     (2, -8),
     (2, -4),
     (10, -4),
-    (10, 9),
-    (4, 9),
-    (4, 4),
-    (-10, 4),
+    (10, 12),
+    (-10, 12),
   ])
 
-  roof = Skeleton.of(footprint).roof(:degrees(35.0))
+  courtyard = outline([(-5.5, 0.5), (5, 0.5), (5, 8), (-5.5, 8)])
+  roof = Skeleton.with_holes(footprint, [courtyard]).roof(:degrees(35.0))
   var walls = roof.facets.map(facet => (facet.corners[0], facet.corners[1]))
   walls.retain(((a, b)) => seen(a).x < seen(b).x)
   walls.sort_by(((a, b)) => -seen(a + b).y)
@@ -105,7 +108,7 @@ fn house() -> List<Html> {
 // Where a point appears to someone who looks down on the house from the southeast.
 fn seen(point: Vec3<F64>) -> Point {
   turned = point.xy().rotate(vec2(0.87, -0.5))
-  vec2(turned.x, 8.0 + 0.66 * turned.y + 0.75 * point.z)
+  vec2(turned.x, 6.8 + 0.66 * turned.y + 0.75 * point.z)
 }
 
 fn light_on(facet: RoofFacet) -> F64 {
@@ -118,14 +121,23 @@ fn color(rgb: Vec3<F64>, light: F64) -> Text {
   "#" + [rgb.x, rgb.y, rgb.z].map(part => (part * light).to_int_clamped(0, 255).hex(2)).join("")
 }
 
+fn pairs_of(points: [Point]) -> Text {
+  points.map(point => "{point.x.to_fixed(3)},{point.y.to_fixed(3)}").join(" ")
+}
+
 fn polygon(points: [Point], fill: Str) -> Html {
-  pairs = points.map(point => "{point.x.to_fixed(3)},{point.y.to_fixed(3)}").join(" ")
-  "<polygon points='{pairs}' fill='{fill}'/>"
+  "<polygon points='{pairs_of(points)}' fill='{fill}'/>"
+}
+
+// The holes run the opposite way to the outline, so either fill rule leaves them open.
+fn path(piece: Piece, fill: Str) -> Html {
+  loops = ([piece.outline] + piece.holes).map(ring => "M{pairs_of(ring.points)}Z").join(" ")
+  "<path d='{loops}' fill='{fill}'/>"
 }
 
 fn main() {
   picture: Html = """
-    <svg xmlns="http://www.w3.org/2000/svg" viewBox="0 0 74 22" stroke="#222" stroke-width="0.05" stroke-linejoin="round">
+    <svg xmlns="http://www.w3.org/2000/svg" viewBox="0 0 76 22" stroke="#222" stroke-width="0.05" stroke-linejoin="round">
     <g transform="translate(13 18) scale(1 -1)">{nested_borders()}</g>
     <g transform="translate(36 18) scale(1 -1)">{beveled_letter()}</g>
     <g transform="translate(59 18) scale(1 -1)">{house()}</g>

@@ -8,6 +8,13 @@ test "the demo draws all three pictures" {
   expect picture.starts_with("<svg") and picture.count("<g ") == 3 and not picture.contains("NaN")
 }
 
-test "the letter has a slope for each of its edges, and one flat top" {
-  expect beveled_letter().size == 12 + 1
+test "the B has a slope for each of its edges, and one flat top with two holes" {
+  shapes = beveled_letter()
+  expect shapes.size == 16 + 11 + 11 + 1
+  expect shapes[shapes.size - 1].text().count("Z") == 3
+}
+
+test "the house has a slope for each wall, and shows two of its courtyard's walls" {
+  (slopes, outer_walls, courtyard_walls) = (10 + 4, 7, 2)
+  expect house().size == slopes + outer_walls + courtyard_walls
 }
