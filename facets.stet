@@ -109,6 +109,7 @@ fn turns_of(arcs: [Arc]) -> Turns? {
   }
 
   var turns = Turns()
+  turns.reserve(2 * arcs.size)
   for at, arc in arcs {
     invariant every done in arcs[..at] {
       turns.get((done.edge_before, done.from)) == done.to

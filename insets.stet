@@ -74,13 +74,23 @@ fn next_corners(crossings: [Arc], nodes: [Node], facets: [Facet], passed: F64) -
   proved require every facet in facets { facet.stays_within(nodes.size) }
   claim result.size == crossings.size and every next in result { next < crossings.size }
 
-  var positions = Map<(Size, Size), Size>(), next = List<Size>()
+  // Most edges have just one side, and their facets needn't be walked.
+  var sides = List.filled(facets.size, 0), side_ends = List.filled(facets.size, Size(0))
   for at, arc in crossings {
-    positions[(arc.from, arc.to)] = at
-    next.push(at)
+    sides[arc.edge_before] += 1
+    side_ends[arc.edge_before] = at
   }
 
-  for facet in facets {
+  var next = crossings.map(arc => side_ends[arc.edge_after])
+  var positions = Map<(Size, Size), Size>()
+  for at, arc in crossings {
+    if sides[arc.edge_before] > 1 or sides[arc.edge_after] > 1 {
+      positions[(arc.from, arc.to)] = at
+    }
+  }
+
+  for edge, facet in facets {
+    if sides[edge] < 2 { continue }
     var side_end: Size? = none
     for at, from in facet.nodes {
       to = facet.nodes.get(at + 1) else facet.nodes[0]

@@ -18,6 +18,8 @@ pub fn merge_close_events(tracks: Tracks, first_event: Size, tolerance: F64) -> 
   var groups = group_close_events(tracks, first_event, tolerance)
 
   var nodes = List<Node>(), new_index = List<Size>()
+  nodes.reserve(tracks.nodes.size)
+  new_index.reserve(tracks.nodes.size)
   spec grouped = groups
   for at, node in tracks.nodes {
     invariant groups.has_same_roots(grouped)
@@ -35,6 +37,7 @@ pub fn merge_close_events(tracks: Tracks, first_event: Size, tolerance: F64) -> 
   }
 
   var arcs = List<Arc>()
+  arcs.reserve(tracks.arcs.size)
   for arc in tracks.arcs {
     (from, to) = (new_index[arc.from], new_index[arc.to])
     if from == to { continue }

@@ -189,6 +189,7 @@ fn edges_of(points: [Point], contour: Contour, frame: Frame) -> List<Edge> fails
   claim if succeeds { result.size == points.size }
 
   var edges = List<Edge>()
+  edges.reserve(points.size)
   for at in 0..points.size {
     (from, to) = contour.ends_of(contour.first + at)
     (start, end) = (points[from - contour.first], points[to - contour.first])

@@ -179,6 +179,7 @@ data Bounds { place: Place, low: Point, high: Point }
 fn crossings(rings: [List<Side>], gauge: Gauge) -> List<Crossing> {
   var boxes = List<Bounds>(), found = List<Crossing>()
   for ring, sides in rings {
+    boxes.reserve(sides.size)
     for at, side in sides {
       (low, high) = (side.start.min(side.end), side.start.max(side.end))
       next = sides[(at + 1) % sides.size].end

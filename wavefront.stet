@@ -203,6 +203,8 @@ pub fn shrink(polygon: Polygon, tolerance: F64) -> Tracks fails Unstable {
     arcs: [],
   }
 
+  tracks.nodes.reserve(count)
+  tracks.arcs.reserve(2 * count)
   var regions: List<Region> = [polygon.contours.map(contour => wavefront.ring_along(contour))]
   for node in count..polygon.most_nodes() {
     invariant tracks.nodes.size == node
@@ -536,12 +538,16 @@ fn Wavefront.bring_forward(self, edit rings: [Ring], node: Size) {
     rings[joint.ring].corners[before].due = 0.0
     for ring in 0..rings.size {
       for at in 0..rings[ring].corners.size {
-        if not rings[ring].corners[at].is_inward() { continue }
+        corner = rings[ring].corners[at]
+        if not corner.is_inward() { continue }
+        var due = corner.due
         for side in [joint.at, before] {
-          corner = rings[ring].corners[at]
-          (_, delay) = @split(corner, rings[joint.ring], side, corner.due) else continue
-          rings[ring].corners[at].due = delay
+          if @split(corner, rings[joint.ring], side, sooner_than: due) is some((_, delay)) {
+            due = delay
+          }
         }
+
+        rings[ring].corners[at].due = due
       }
     }
   }
