@@ -348,7 +348,11 @@ inline fn Wavefront.split(
   }
 
   (point, delay) = (corner.point_after(arrival), max(arrival, 0.0))
-  if not @spans(ring, side, point, delay) { return none }
+
+  // Holes often have edges in line. A corner that grazes one's line crosses it at almost any time,
+  // and mustn't bring on an event by the whole reach, before the other holes have got there.
+  reach = @reach(ring.depth + delay) * if @has_holes { min(rate, 1.0) } else { 1.0 }
+  if not @spans(ring, side, point, delay, reach) { return none }
   (point, delay)
 }
 
@@ -408,10 +412,9 @@ fn Wavefront.is_side_near(self, ring: Ring, side: Size, point: Point) -> Bool {
 //
 // A corner from a merged event may be a little ahead of its edges' lines. Each side then counts as
 // reaching back to the corner's track, or a thin spike could slip between the two.
-fn Wavefront.spans(self, ring: Ring, side: Size, point: Point, delay: F64) -> Bool {
+fn Wavefront.spans(self, ring: Ring, side: Size, point: Point, delay: F64, reach: F64) -> Bool {
   proved require @has_side(ring, side)
 
-  reach = @reach(ring.depth + delay)
   edge = @edges[ring.corners[side].edge_after]
   [(side, -edge.direction), (ring.after(side), edge.direction)].all(((at, outward)) => {
     corner = ring.corners[at]

@@ -101,3 +101,9 @@ test "a polygon isn't refused because every try at merging all its events fails 
   ground = shaken(random_ground(:mixed, edit rng), 0.0, edit rng)
   expect_sound_with_holes(ground, tolerance, slack: 1.0)
 }
+
+test "a surveyed grille has one event at each crossing, given a tolerance" {
+  var rng = random.new(each(0..30))
+  ground = shaken(grille(6, 6), 0.003, edit rng)
+  expect events_of(Skeleton.with_holes(ground.outline, ground.holes, 0.03)).size == 49
+}
