@@ -17,8 +17,19 @@ pub spec fn is_one_per_edge(facets: [Facet], contours: [Contour]) -> Bool {
   })
     and every contour in contours {
       every edge, facet in facets {
-        if contour.has(edge) { (facet.nodes[0], facet.nodes[1]) == contour.ends_of(edge) }
+        if contour.first <= edge < contour.end { facet.begins_on(contour) }
       }
+    }
+}
+
+// Whether a facet begins with its edge's point and the next, swapped if their contour is reversed.
+pub spec fn Facet.begins_on(self, contour: Contour) -> Bool {
+  next = if @edge + 1 == contour.end { contour.first } else { @edge + 1 }
+  @nodes.size >= 2
+    and if contour.is_reversed {
+      @nodes[0] == next and @nodes[1] == @edge
+    } else {
+      @nodes[0] == @edge and @nodes[1] == next
     }
 }
 

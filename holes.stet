@@ -29,9 +29,13 @@ pub HoleError is Shown {
 // Each hole may run either way round, and may repeat its first point at the end.
 pub fn Polygon.with_holes(outline: [Point], holes: [List<Point>]) -> Polygon
     fails PolygonError | HoleError {
+  claim if succeeds { are_given(result.contours, result.points, outline, holes) }
+
   var shape = Polygon.of(outline)
   if holes.is_empty() { return shape }
   for hole, points in holes {
+    invariant are_given(shape.contours, shape.points, outline, holes[..hole])
+
     first = shape.points.size
     shape.add_hole(points) catch error {
       fail HoleError { hole, problem: :malformed(error.renumbered(first)) }
@@ -42,8 +46,30 @@ pub fn Polygon.with_holes(outline: [Point], holes: [List<Point>]) -> Polygon
   shape
 }
 
+// Whether the contours are the outline and then every hole, in order and point for point.
+pub spec fn are_given(
+  contours: [Contour],
+  points: [Point],
+  outline: [Point],
+  holes: [List<Point>],
+) -> Bool {
+  contours.size == 1 + holes.size
+    and not contours[0].is_reversed
+    and stands_for(contours[0], outline, points)
+    and every at, hole in holes { stands_for(contours[at + 1], hole, points) }
+}
+
 // A failure numbers the hole's points from 0.
 fn Polygon.add_hole(edit self, given: [Point]) fails PolygonError {
+  claim if fails PolygonError(error) { error.is_within(given.size) }
+  claim if succeeds {
+    @contours.size == (old self).contours.size + 1
+      and @contours[..@contours.size - 1] == (old self).contours[..]
+      and @points.size >= (old self).points.size
+      and identical(@points[..(old self).points.size], (old self).points[..])
+      and stands_for(@contours[@contours.size - 1], given, @points)
+  }
+
   alone = Polygon.of(given)
   if alone.points.size > most_points - @points.size { fail :too_large }
   contour = Contour {
@@ -58,7 +84,18 @@ fn Polygon.add_hole(edit self, given: [Point]) fails PolygonError {
   @contours.push(contour)
 }
 
+// Whether the points and edges that an error names are among this many.
+spec fn PolygonError.is_within(self, count: Int) -> Bool {
+  match self {
+    :too_few_points | :too_large => true
+    :not_finite(at) | :empty_edge(at) => at < count
+    :edges_touch(a, b) => a < count and b < count
+  }
+}
+
 fn PolygonError.renumbered(self, first: Size) -> PolygonError {
+  proved require @is_within(1 << 48) and first <= most_points
+
   match self {
     :too_few_points | :too_large => self
     :not_finite(point) => :not_finite(first + point)

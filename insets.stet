@@ -22,6 +22,10 @@ pub spec fn crosses(nodes: [Node], arc: Arc, depth: F64) -> Bool {
     and nodes[arc.from].depth <= depth < nodes[arc.to].depth
 }
 
+spec fn lie_between(arcs: [Arc], edge_count: Int) -> Bool {
+  every arc in arcs { arc.edge_before < edge_count and arc.edge_after < edge_count }
+}
+
 pub spec fn has_side_from(pieces: [Outline], edge: Size) -> Bool {
   any piece in pieces { piece.edges.has(edge) }
 }
@@ -52,7 +56,7 @@ pub fn outlines_at(
   depth: F64,
   passed: F64,
 ) -> List<Outline> {
-  proved require stay_within(arcs, nodes.size)
+  proved require stay_within(arcs, nodes.size) and lie_between(arcs, facets.size)
   proved require every facet in facets { facet.stays_within(nodes.size) }
   claim every piece in result { piece.lies_on(nodes, arcs, depth, passed) }
   claim every arc in arcs {
@@ -62,21 +66,51 @@ pub fn outlines_at(
   var crossings = arcs.filter(arc => nodes[arc.from].depth <= passed < nodes[arc.to].depth)
   crossings.sort_by_int(arc => arc.edge_after)
 
-  loops(next_corners(crossings, nodes, facets, passed)).map(corners => Outline {
+  var outlines = List<Outline>()
+  traced = loops(next_corners(crossings, nodes, facets, passed))
+  for at, corners in traced {
+    invariant every piece in outlines { piece.lies_on(nodes, arcs, depth, passed) }
+    invariant every done in traced[..at] {
+      every corner in done { has_side_from(outlines, crossings[corner].edge_after) }
+    }
+
+    outline = outline_through(corners, crossings, nodes, depth)
+    prove outline.lies_on(nodes, arcs, depth, passed)
+    outlines.push(outline)
+  }
+
+  prove every arc in crossings { has_side_from(outlines, arc.edge_after) }
+  outlines
+}
+
+// `corners` are positions among the crossings.
+fn outline_through(corners: [Size], crossings: [Arc], nodes: [Node], depth: F64) -> Outline {
+  proved require stay_within(crossings, nodes.size) and every at in corners { at < crossings.size }
+  claim result.points.size == corners.size and result.edges.size == corners.size
+  claim every at, corner in corners {
+    arc = crossings[corner]
+    result.edges[at] == arc.edge_after
+      and identical(result.points[at], place_at(nodes[arc.from], nodes[arc.to], depth))
+  }
+
+  Outline {
     points: corners.map(at => point_at(nodes[crossings[at].from], nodes[crossings[at].to], depth)),
     edges: corners.map(at => crossings[at].edge_after),
-  })
+  }
 }
 
 // For each crossing, the position of the next one round its outline. A walk round a facet climbs
 // past the depth at the end of a side, and comes back down at the start of that side.
 fn next_corners(crossings: [Arc], nodes: [Node], facets: [Facet], passed: F64) -> List<Size> {
+  proved require lie_between(crossings, facets.size)
   proved require every facet in facets { facet.stays_within(nodes.size) }
   claim result.size == crossings.size and every next in result { next < crossings.size }
 
   // Most edges have just one side, and their facets needn't be walked.
   var sides = List.filled(facets.size, 0), side_ends = List.filled(facets.size, Size(0))
   for at, arc in crossings {
+    invariant every end in side_ends { end < crossings.size or end == 0 }
+
     sides[arc.edge_before] += 1
     side_ends[arc.edge_before] = at
   }
@@ -84,15 +118,22 @@ fn next_corners(crossings: [Arc], nodes: [Node], facets: [Facet], passed: F64) -
   var next = crossings.map(arc => side_ends[arc.edge_after])
   var positions = Map<(Size, Size), Size>()
   for at, arc in crossings {
+    invariant every _, position in positions { position < crossings.size }
+
     if sides[arc.edge_before] > 1 or sides[arc.edge_after] > 1 {
       positions[(arc.from, arc.to)] = at
     }
   }
 
   for edge, facet in facets {
+    invariant next.size == crossings.size and every end in next { end < crossings.size }
+
     if sides[edge] < 2 { continue }
     var side_end: Size? = none
     for at, from in facet.nodes {
+      invariant next.size == crossings.size and every end in next { end < crossings.size }
+      invariant if side_end is some(end) { end < crossings.size }
+
       to = facet.nodes.get(at + 1) else facet.nodes[0]
       if nodes[from].depth <= passed < nodes[to].depth {
         side_end = positions.get((from, to))
@@ -120,8 +161,22 @@ fn loops(next: [Size]) -> List<List<Size>> {
 
   var is_taken = List.filled(next.size, false), all = List<List<Size>>()
   for first in 0..next.size {
+    invariant every at in 0..first { is_taken[at] }
+    invariant every at in 0..next.size {
+      if is_taken[at] {
+        any other in all { other.has(at) }
+      }
+    }
+
     var at = first, found = List<Size>()
     while not is_taken[at] {
+      invariant (at == first or is_taken[first]) and every earlier in 0..first { is_taken[earlier] }
+      invariant every taken in 0..next.size {
+        if is_taken[taken] {
+          found.has(taken) or any other in all { other.has(taken) }
+        }
+      }
+
       decreases is_taken.count(taken => not taken)
 
       is_taken[at] = true

@@ -36,31 +36,49 @@ fn Ring.stretch_round_hole(self, sides: [Size]) -> Size? {
 }
 
 // Each list has what an event left of some rings. One ring from each is joined, at the two corners
-// that face each other. Only a hole can meet another ring, since outlines don't share any ground.
+// that face each other.
 fn Wavefront.join(self, take ours: List<Ring>, take theirs: List<Ring>, node: Size) -> List<Ring>
     fails Unstable {
-  proved require @owns_all(ours) and @owns_all(theirs)
-  claim if succeeds { @owns_all(result) }
+  proved require @holds(ours, node + 1) and @holds(theirs, node + 1)
+  claim if succeeds { @holds(result, node + 1) }
   claim if succeeds {
     events_left(result) == events_left(old ours) + events_left(old theirs) - 2
   }
 
-  var best: (Place, Place)? = none, least = F64.infinity()
-  their_joints = joints_at(theirs, node)
-  for our in joints_at(ours, node) {
-    for their in their_joints {
-      overlap = @joint(ours[our.ring], our.at).overlap_with(@joint(theirs[their.ring], their.at))
-      if overlap < least and (ours[our.ring].is_hole or theirs[their.ring].is_hole) {
-        (best, least) = ((our, their), overlap)
-      }
-    }
-  }
-
-  (our, their) = best else fail Unstable {}
+  (our, their) = @facing(ours, theirs, node) else fail Unstable {}
   (first, second) = (ours.remove(our.ring), theirs.remove(their.ring))
+  prove events_left(ours) + first.events_left() == events_left(old ours)
+  prove events_left(theirs) + second.events_left() == events_left(old theirs)
   ours.append(theirs)
   ours.push(@spliced(first, our.at, second, their.at))
   ours
+}
+
+// The two new corners that face each other most nearly. Only a hole can meet another ring, since
+// outlines don't share any ground.
+fn Wavefront.facing(self, ours: [Ring], theirs: [Ring], node: Size) -> (Place, Place)? {
+  proved require @owns_all(ours) and @owns_all(theirs)
+  claim if result is some((our, their)) { can_join(ours, our, theirs, their) }
+
+  var best: (Place, Place)? = none, least = F64.infinity()
+  their_joints = joints_at(theirs, node)
+  for our in joints_at(ours, node) {
+    invariant if best is some((a, b)) { can_join(ours, a, theirs, b) }
+
+    for their in their_joints {
+      invariant if best is some((a, b)) { can_join(ours, a, theirs, b) }
+
+      if not ours[our.ring].is_hole and not theirs[their.ring].is_hole { continue }
+      overlap = @joint(ours[our.ring], our.at).overlap_with(@joint(theirs[their.ring], their.at))
+      if overlap < least { (best, least) = ((our, their), overlap) }
+    }
+  }
+
+  best
+}
+
+spec fn can_join(ours: [Ring], our: Place, theirs: [Ring], their: Place) -> Bool {
+  our.is_in(ours) and their.is_in(theirs) and (ours[our.ring].is_hole or theirs[their.ring].is_hole)
 }
 
 // Has each of two rings turn onto the other, at corners that are in the same place.
@@ -68,6 +86,9 @@ fn Wavefront.spliced(self, first: Ring, first_at: Size, second: Ring, second_at:
   proved require @has_side(first, first_at) and @has_side(second, second_at)
   claim @owns(result) and result.corners.size == first.corners.size + second.corners.size
   claim result.is_hole == (first.is_hole and second.is_hole)
+  claim every count: Int {
+    if first.began_within(count) and second.began_within(count) { result.began_within(count) }
+  }
 
   (a, b) = (first.corners[first_at], second.corners[second_at])
   (onto, back) = @joint(first, first_at).turns_with(@joint(second, second_at))
@@ -98,15 +119,27 @@ fn Wavefront.is_across_neck(
 
 // Makes a region of each outline, and gives each hole to the outline that's around it. `touched`
 // came out of an event, and `untouched` took no part in it.
-fn Wavefront.regions_of(self, take touched: List<Ring>, take untouched: List<Ring>) -> List<Region>
-    fails Unstable {
-  proved require @owns_all(touched) and @owns_all(untouched)
+fn Wavefront.regions_of(
+  self,
+  take touched: List<Ring>,
+  take untouched: List<Ring>,
+  node: ProofOnly<Size>,
+) -> List<Region> fails Unstable {
+  proved require @holds(touched, node + 1) and @holds(untouched, node + 1)
+  claim if succeeds { @can_shrink(result, node + 1) }
+  claim if succeeds {
+    events_left_in(result) == events_left(old touched) + events_left(old untouched)
+  }
 
   // An outline that took no part has the new islands inside it, so it only gets what they don't.
   is_enclosed = untouched.any(ring => not ring.is_hole)
   touched.append(untouched)
   var regions = List<Region>(), holes = List<Ring>()
-  for ring in take touched {
+  spec all = touched
+  for at, ring in take touched {
+    invariant events_left_in(regions) + events_left(holes) == events_left(all[..at])
+    invariant @can_shrink(regions, node + 1) and @holds(holes, node + 1)
+
     if ring.is_hole { holes.push(ring) } else { regions.push([ring]) }
   }
 
@@ -122,7 +155,11 @@ fn Wavefront.regions_of(self, take touched: List<Ring>, take untouched: List<Rin
   })
 
   // A hole's ring may be touching an outline just now, but its own edges are the depth away.
-  for hole in take holes {
+  spec (waiting, settled) = (holes, events_left_in(regions))
+  for at, hole in take holes {
+    invariant events_left_in(regions) == settled + events_left(waiting[..at])
+    invariant regions.size == outlines.size and @can_shrink(regions, node + 1)
+
     spot = @edges[hole.corners[0].edge_after].start
     regions[outlines.find_where(outline => surrounds(outline, spot)) else rest].push(hole)
   }

@@ -8,45 +8,84 @@ import ./tangles { Gauge, area, includes, is_hole }
 // Keeps just the loops that have ground on one side and none on the other. So an outline that lies
 // on another piece is dropped, and so is a hole that's in no piece.
 pub fn uncovered(take loops: List<Outline>, gauge: Gauge) -> List<Outline> {
-  claim includes(old loops, result)
-
-  found = enclosures(loops, gauge)
-  if found.is_empty() and not loops.any(outline => is_hole(outline, gauge)) { return loops }
-
-  // How many times the others wind round each loop.
-  is_backward = loops.map(outline => is_hole(outline, gauge))
-  var windings = List.filled(loops.size, 0)
-  for Enclosure { outer, inner } in found {
-    windings[inner] += if is_backward[outer] { -1 } else { 1 }
+  spec passes = are_boundaries(old loops, gauge)
+  claim every kept in result {
+    any at, outline in old loops { passes[at] and identical(outline, kept) }
   }
 
+  claim every at, outline in old loops {
+    if passes[at] {
+      any kept in result { identical(kept, outline) }
+    }
+  }
+
+  claim if (old loops).is_empty() { result.is_empty() }
+
+  is_boundary = are_boundaries(loops, gauge)
+  if not is_boundary.has(false) { return loops }
   var kept = List<Outline>()
   for at, outline in loops {
-    if windings[at] == Int(is_backward[at]) { kept.push(outline) }
+    invariant every earlier in 0..at {
+      if is_boundary[earlier] {
+        any other in kept { identical(other, loops[earlier]) }
+      }
+    }
+
+    if is_boundary[at] { kept.push(outline) }
   }
 
   kept
 }
 
+// The other loops have to wind once round a hole, and not at all round an outline.
+fn are_boundaries(loops: [Outline], gauge: Gauge) -> List<Bool> {
+  claim result.size == loops.size
+
+  is_backward = loops.map(outline => is_hole(outline, gauge))
+  var windings = List.filled(loops.size, 0)
+  for Enclosure { outer, inner } in enclosures(loops, gauge) {
+    windings[inner] += if is_backward[outer] { -1 } else { 1 }
+  }
+
+  List.filled_by(loops.size, at => windings[at] == Int(is_backward[at]))
+}
+
 // Gives each hole to the smallest outline that's around it. A piece is listed where the first of
 // its loops was.
 pub fn pieces_of(loops: [Outline], gauge: Gauge) -> List<Piece> {
+  claim every piece in result { is_made_of(piece, loops) }
+  claim every outline in loops {
+    is_hole(outline, gauge) or any piece in result { identical(piece.outline, outline) }
+  }
+
   areas = loops.map(outline => area(outline, gauge))
   is_backward = loops.map(outline => is_hole(outline, gauge))
   var owners = List.filled_by(loops.size, at => at)
   for Enclosure { outer, inner } in enclosures(loops, gauge) {
+    invariant every at, owner in owners { owner < loops.size and (is_backward[at] or owner == at) }
+
     if not is_backward[inner] or is_backward[outer] { continue }
     if owners[inner] == inner or areas[outer] < areas[owners[inner]] { owners[inner] = outer }
   }
 
   var pieces = Map<Size, Piece>()
   for at, owner in owners {
+    invariant every key, piece in pieces {
+      key < loops.size and identical(piece.outline, loops[key]) and is_made_of(piece, loops)
+    }
+
+    invariant every done in 0..at { is_backward[done] or pieces.has(done) }
+
     if is_backward[owner] { continue }
     edit piece = pieces.get_or_insert_by(owner, () => Piece { outline: loops[owner], holes: [] })
     if at != owner { piece.holes.push(loops[at]) }
   }
 
   pieces.values()
+}
+
+pub spec fn is_made_of(piece: Piece, loops: [Outline]) -> Bool {
+  (any outline in loops { identical(outline, piece.outline) }) and includes(loops, piece.holes)
 }
 
 // The positions of two outlines, one of which is inside the other.
@@ -63,14 +102,19 @@ fn Extent.has_middle_of(self, other: Extent) -> Bool {
 // Sweeps from left to right, and compares two loops only if one's box has the middle of the
 // other's.
 fn enclosures(outlines: [Outline], gauge: Gauge) -> List<Enclosure> {
+  claim every found in result { found.outer < outlines.size and found.inner < outlines.size }
+
   if outlines.size < 2 { return [] }
   var extents = List<Extent>(), found = List<Enclosure>()
   for at, outline in outlines {
+    invariant every extent in extents { extent.at < outlines.size }
+
     (low, high) = box_around(outline.points) else continue
     extents.push(Extent { at, low, high, area: area(outline, gauge) })
   }
 
   extents.sort_by(extent => extent.low.x)
+  prove every extent in extents { extent.at < outlines.size }
   for at, first in extents {
     for second in extents[at + 1..] {
       if second.low.x > first.high.x { break }
@@ -118,10 +162,10 @@ fn spot_inside(points: [Point]) -> Point? {
   Point { x: try middle_of_widest(crossings, step: 2), y }
 }
 
-// Of the gaps between these values, this looks at every one, or with a step of 2, at every other.
-fn middle_of_widest(take values: List<F64>, step: Size) -> F64? {
-  proved require step > 0
+type Step = Int where 1 <= it <= 2
 
+// Of the gaps between these values, this looks at every one, or with a step of 2, at every other.
+fn middle_of_widest(take values: List<F64>, step: Step) -> F64? {
   values.sort_by(value => value)
   var middle: F64? = none, widest = -1.0
   for at in 1..values.size by step {

@@ -69,6 +69,14 @@ pub spec fn run_through(contours: [Contour], count: Int) -> Bool {
     and every at in 1..contours.size { contours[at].first == contours[at - 1].end }
 }
 
+// Whether a contour has one point for each of these, apart from a first that's repeated at the end.
+pub spec fn stands_for(contour: Contour, given: [Point], points: [Point]) -> Bool {
+  given.size >= 3
+    and contour.end - contour.first == given.size - Int(given[0] == given[given.size - 1])
+    and contour.end <= points.size
+    and every at in contour.first..contour.end { identical(points[at], given[at - contour.first]) }
+}
+
 // An edge's two points, in the order that its facet has them.
 pub fn Contour.ends_of(self, edge: Size) -> (Size, Size) {
   next = if edge >= @end - 1 { @first } else { edge + 1 }
@@ -113,6 +121,17 @@ pub type Polygon {
   pub readonly frame: Frame,
 }
   claim 3 <= @points.size <= most_points and @edges.size == @points.size
+  claim run_through(@contours, @points.size) and join_points(@edges)
+  claim every contour in @contours {
+    every at, edge in @edges {
+      if contour.has(at) { (edge.from, edge.to) == contour.ends_of(at) }
+    }
+  }
+
+// Whether the edges' ends are all among as many points as there are edges.
+pub spec fn join_points(edges: [Edge]) -> Bool {
+  every edge in edges { edge.from < edges.size and edge.to < edges.size }
+}
 
 // A skeleton of n edges with h holes has n points, and at most n + 2h - 2 events.
 pub fn Polygon.most_nodes(self) -> Int { 2 * @edges.size + 2 * (@contours.size - 1) - 2 }
@@ -125,9 +144,11 @@ pub fn Polygon.standard_point(self, at: Size) -> Point {
 
 // The points may run either way round, and the first may be repeated at the end.
 pub fn Polygon.of(outline: [Point]) -> Polygon fails PolygonError {
+  claim if fails PolygonError(error) { error.is_within(outline.size) }
   claim if succeeds {
     result.points.size == outline.size - Int(outline[0] == outline[outline.size - 1])
       and identical(result.points[..], outline[..result.points.size])
+      and result.contours == [Contour { first: 0, end: result.points.size, is_reversed: false }]
   }
 
   if outline.find_where(point => not point.is_finite()) is some(at) { fail :not_finite(at) }
@@ -187,6 +208,9 @@ pub fn crossing_at(start: Point, end: Point, y: F64) -> F64? {
 fn edges_of(points: [Point], contour: Contour, frame: Frame) -> List<Edge> fails PolygonError {
   proved require contour.first + points.size == contour.end
   claim if succeeds { result.size == points.size }
+  claim if succeeds {
+    every at, edge in result { (edge.from, edge.to) == contour.ends_of(contour.first + at) }
+  }
 
   var edges = List<Edge>()
   edges.reserve(points.size)
@@ -213,6 +237,8 @@ data Bounds { edge: Size, low: Point, high: Point }
 
 // Sweeps from left to right, and compares only the edges whose boxes overlap.
 fn find_touching(edges: [Edge]) -> (Size, Size)? {
+  claim if result is some((a, b)) { a < edges.size and b < edges.size }
+
   var boxes = List.filled_by(edges.size, edge => Bounds {
     edge,
     low: edges[edge].start.min(edges[edge].end) - clearance,

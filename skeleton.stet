@@ -9,7 +9,7 @@ import ./cover { do_cover, has_backward_patch }
 import ./facets { fit_together, is_border, is_one_per_edge, is_sound, total_rounding, trace_facets }
 import ./insets { crosses, has_side_from }
 import ./merging { are_all_apart, can_merge, merge_close_events }
-import ./nesting { pieces_of, uncovered }
+import ./nesting { is_made_of, pieces_of, uncovered }
 import ./polygon { Polygon }
 import ./roofs
 import ./tangles { Gauge, is_mended, mend }
@@ -116,6 +116,23 @@ pub fn Skeleton.with_holes(
   holes: [List<Point>],
   tolerance: F64? = none,
 ) -> Skeleton fails PolygonError | HoleError | BadTolerance | Unstable {
+  // No hole is left out, and the first nodes are the caller's own points.
+  claim if succeeds {
+    polygon.are_given(result.contours, result.nodes.map(node => node.point), outline, holes)
+  }
+
+  // The caller's tolerance is never lowered.
+  claim if succeeds and tolerance is some(asked) { 0.0 <= asked <= result.tolerance }
+
+  // The arcs and facets are the ones that passed the checks, for this polygon.
+  claim if succeeds {
+    any solve(checked, whole) returned passed {
+      checked.contours == result.contours
+        and polygon.are_given(checked.contours, checked.points, outline, holes)
+        and result.is_from(passed, checked, whole)
+    }
+  }
+
   skeleton_of(Polygon.with_holes(outline, holes), tolerance)
 }
 
@@ -131,6 +148,21 @@ spec fn Skeleton.is_from(self, solution: Solution, shape: Polygon, tolerance: F6
 }
 
 fn skeleton_of(shape: Polygon, tolerance: F64?) -> Skeleton fails BadTolerance | Unstable {
+  claim if succeeds {
+    result.contours == shape.contours and result.facets.size == shape.points.size
+  }
+
+  claim if succeeds {
+    every at, point in shape.points { identical(result.nodes[at], Node { point, depth: 0.0 }) }
+  }
+
+  claim if succeeds and tolerance is some(asked) { 0.0 <= asked <= result.tolerance }
+  claim if succeeds {
+    any solve(checked, whole) returned passed {
+      identical(checked, shape) and result.is_from(passed, checked, whole)
+    }
+  }
+
   distance = tolerance else default_tolerance(shape)
   if not distance.is_finite() or distance < 0.0 { fail BadTolerance {} }
 
@@ -184,10 +216,23 @@ pub fn Skeleton.inset(self, depth: F64) -> List<Outline> fails BadDepth {
 pub fn Skeleton.inset_pieces(self, depth: F64) -> List<Piece> fails BadDepth {
   claim succeeds == (depth >= 0.0)
 
+  // Each outline and hole is one of the inset's, so it has passed the same checks.
+  claim if succeeds {
+    any Skeleton.inset(_, asked) returned loops {
+      asked == depth
+        and identical(result, pieces_of(loops, @gauge()))
+        and every piece in result { is_made_of(piece, loops) }
+    }
+  }
+
   pieces_of(@inset(depth), @gauge())
 }
 
 fn Skeleton.mended_inset(self, depth: F64, gauge: Gauge) -> List<Outline> fails BadDepth {
+  claim succeeds == (depth >= 0.0)
+  claim if succeeds and depth + min(@tolerance, depth / 8.0) >= @max_depth { result.is_empty() }
+  claim if succeeds and depth >= @max_depth { result.is_empty() }
+
   // Every piece is checked, and only the unsound ones differ from the plain inset's.
   claim if succeeds {
     any Skeleton.plain_inset(_, asked) returned plain {

@@ -62,19 +62,17 @@ pub fn mend(take pieces: List<Outline>, gauge: Gauge) -> List<Outline> {
   kept = sound_pieces(pieces, gauge)
   if kept.size == pieces.size { return pieces }
 
-  // Each is untangled alone first, so that a sliver that's dropped leaves no mark on its neighbor.
-  tangled = pieces.filter(piece => not kept.has(piece))
-  untangled = untangle(tangled.flat_map(piece => untangle_alone(piece, gauge)), gauge)
-  holes = untangled.filter(piece => is_hole(piece, gauge))
+  untangled = untangle_unsound(pieces, kept, gauge)
   outlines = uncovered(kept + untangled, gauge)
     .filter(piece => not is_hole(piece, gauge) and not kept.has(piece))
 
   // If rounding were to leave some unsound, the smallest would be given up first. A hole can only
   // be given up along with all that's around it, or it would be filled.
-  largest_first = outlines.sorted_by(piece => -area(piece, gauge))
-  for count in reverse 0..=largest_first.size {
+  holes = untangled.filter(piece => is_hole(piece, gauge))
+  in_turn = holes + outlines.sorted_by(piece => -area(piece, gauge))
+  for count in reverse holes.size..=in_turn.size {
     var mended = copy kept
-    for piece in holes + largest_first[..count] {
+    for piece in in_turn[..count] {
       invariant includes(mended, kept)
 
       insert_in_order(edit mended, piece)
@@ -83,16 +81,33 @@ pub fn mend(take pieces: List<Outline>, gauge: Gauge) -> List<Outline> {
     if are_sound(mended, gauge.after_cutting()) { return mended }
   }
 
-  kept.filter(piece => not holes.any(hole => encloses(piece, hole, gauge)))
+  clear_of_holes(kept, untangled, gauge)
 }
 
-// Whether the pieces that were sound are all kept, and every piece has passed the check.
+// Each is untangled alone first, so that a sliver that's dropped leaves no mark on its neighbor.
+fn untangle_unsound(pieces: [Outline], sound: [Outline], gauge: Gauge) -> List<Outline> {
+  tangled = pieces.filter(piece => not sound.has(piece))
+  untangle(tangled.flat_map(piece => untangle_alone(piece, gauge)), gauge)
+}
+
+// The pieces that go round none of the holes among these loops.
+fn clear_of_holes(pieces: [Outline], loops: [Outline], gauge: Gauge) -> List<Outline> {
+  claim includes(pieces, result)
+  claim if not loops.any(hole => is_hole(hole, gauge)) { identical(result[..], pieces) }
+
+  holes = loops.filter(hole => is_hole(hole, gauge))
+  if holes.is_empty() { return pieces }
+  pieces.filter(piece => not holes.any(hole => encloses(piece, hole, gauge)))
+}
+
+// Whether every piece has passed the check, and those that were sound are all kept, unless they go
+// round a hole that couldn't be mended.
 pub spec fn is_mended(mended: [Outline], plain: [Outline], gauge: Gauge) -> Bool {
   kept = sound_pieces(plain, gauge)
   if kept.size == plain.size {
     identical(mended, plain)
   } else {
-    identical(mended, kept[..])
+    identical(mended, clear_of_holes(kept, untangle_unsound(plain, kept, gauge), gauge)[..])
       or (includes(mended, kept) and are_sound(mended, gauge.after_cutting()))
   }
 }

@@ -4,14 +4,13 @@
 
 import ./facets { Facet, trace_facets }
 import ./merging { can_merge, merge_close_events }
-import ./polygon { Edge, Point }
+import ./polygon { Edge, Point, join_points }
 import ./wavefront { Node, Tracks, rounding }
 
 // Merges close events, and then the closest two in each twist, until there are no twists. That may
 // bend a facet too far, so the result has to be checked.
 pub fn untwist(take tracks: Tracks, edges: [Edge], tolerance: F64) -> Tracks {
-  proved require can_merge(tracks, edges.size)
-  proved require every edge in edges { edge.from < edges.size and edge.to < edges.size }
+  proved require can_merge(tracks, edges.size) and join_points(edges)
   claim can_merge(result, edges.size) and result.nodes.size <= old tracks.nodes.size
 
   first_event = edges.size

@@ -15,7 +15,7 @@
 part joins
 
 import math { pi, tau }
-import ./polygon { Contour, Edge, Point, Polygon, surrounds }
+import ./polygon { Contour, Edge, Point, Polygon, join_points, run_through, surrounds }
 
 // A point of the polygon, or a place where an event happened.
 pub data Node { point: Point, depth: F64 }
@@ -106,12 +106,15 @@ spec fn Place.is_in(self, rings: [Ring]) -> Bool {
   @ring < rings.size and @at < rings[@ring].corners.size
 }
 
+spec fn Place.is_before(self, ring: Int, at: Int) -> Bool { @ring == ring and @at < at }
+
 // Whether these are three different sides of the rings.
 spec fn are_three(rings: [Ring], sides: [Place; 3]) -> Bool {
-  (every side in sides { side.is_in(rings) })
-    and sides[0] != sides[1]
-    and sides[1] != sides[2]
-    and sides[2] != sides[0]
+  are_different(sides) and every side in sides { side.is_in(rings) }
+}
+
+spec fn are_different(sides: [Place; 3]) -> Bool {
+  sides[0] != sides[1] and sides[1] != sides[2] and sides[2] != sides[0]
 }
 
 fn Ring.after(self, at: Size) -> Size {
@@ -146,8 +149,14 @@ spec fn Ring.has_corners_of(self, other: Ring) -> Bool {
   @is_hole == other.is_hole
     and @corners.size == other.corners.size
     and every at, corner in @corners {
-      corner.node == other.corners[at].node and corner.edge_after == other.corners[at].edge_after
+      corner.node == other.corners[at].node
+        and corner.edge_before == other.corners[at].edge_before
+        and corner.edge_after == other.corners[at].edge_after
     }
+}
+
+spec fn have_corners_of(rings: [Ring], others: [Ring]) -> Bool {
+  rings.size == others.size and every at, ring in rings { ring.has_corners_of(others[at]) }
 }
 
 fn Ring.advance(edit self, delay: F64) {
@@ -160,14 +169,27 @@ fn Ring.advance(edit self, delay: F64) {
   }
 }
 
+fn advance(edit rings: [Ring], delay: F64) {
+  claim have_corners_of(rings, old rings) and events_left(rings) == events_left(old rings)
+
+  for edit ring in rings { ring.advance(delay) }
+}
+
 // Three sides are known to meet here. Others may be close enough to join them.
 data Event { point: Point, delay: F64, sides: [Place; 3] }
+
+// How many of an event's known sides are in the rings before this one.
+spec fn Event.known_before(self, ring: Int) -> Int {
+  Int(@sides[0].ring < ring) + Int(@sides[1].ring < ring) + Int(@sides[2].ring < ring)
+}
 
 type Wavefront { edges: [Edge], tolerance: F64, has_holes: Bool }
 
 // Whether each side of a ring came from one of these edges.
 spec fn Wavefront.owns(self, ring: Ring) -> Bool {
-  every corner in ring.corners { corner.edge_after < @edges.size }
+  every corner in ring.corners {
+    corner.edge_before < @edges.size and corner.edge_after < @edges.size
+  }
 }
 
 spec fn Wavefront.owns_all(self, rings: [Ring]) -> Bool {
@@ -183,8 +205,19 @@ spec fn Ring.began_within(self, node_count: Int) -> Bool {
   every corner in @corners { corner.node < node_count }
 }
 
-spec fn Wavefront.can_shrink(self, rings: [Ring], node_count: Int) -> Bool {
-  rings.size > 0 and @owns_all(rings) and every ring in rings { ring.began_within(node_count) }
+spec fn Wavefront.holds(self, rings: [Ring], node_count: Int) -> Bool {
+  every ring in rings { @owns(ring) and ring.began_within(node_count) }
+}
+
+spec fn Wavefront.can_shrink(self, regions: [Region], node_count: Int) -> Bool {
+  every rings in regions { rings.size > 0 and @holds(rings, node_count) }
+}
+
+spec fn events_left_in(regions: [Region]) -> Int { regions.sum(rings => events_left(rings)) }
+
+// Whether the only new arcs run from earlier nodes to this one.
+spec fn adds_arcs_to(arcs: [Arc], before: [Arc], node: Int) -> Bool {
+  every arc in arcs { before.has(arc) or (arc.from < arc.to and arc.to == node) }
 }
 
 // The tolerance and the result are in the polygon's standard form.
@@ -205,15 +238,15 @@ pub fn shrink(polygon: Polygon, tolerance: F64) -> Tracks fails Unstable {
 
   tracks.nodes.reserve(count)
   tracks.arcs.reserve(2 * count)
-  var regions: List<Region> = [polygon.contours.map(contour => wavefront.ring_along(contour))]
+  var regions: List<Region> = [wavefront.rings_along(polygon.contours)]
   for node in count..polygon.most_nodes() {
     invariant tracks.nodes.size == node
-    invariant node + regions.sum(region => events_left(region)) <= polygon.most_nodes()
-    invariant every region in regions { wavefront.can_shrink(region, node) }
+    invariant node + events_left_in(regions) <= polygon.most_nodes()
+    invariant wavefront.can_shrink(regions, node)
 
     var rings = regions.pop() else break
     event = wavefront.first_event(edit rings)
-    for edit ring in rings { ring.advance(event.delay) }
+    advance(edit rings, event.delay)
     regions.append(wavefront.handle(rings, event, edit tracks))
   }
 
@@ -221,7 +254,27 @@ pub fn shrink(polygon: Polygon, tolerance: F64) -> Tracks fails Unstable {
   tracks
 }
 
+fn Wavefront.rings_along(self, contours: [Contour]) -> Region {
+  proved require run_through(contours, @edges.size) and join_points(@edges)
+  claim result.size > 0 and @holds(result, @edges.size)
+  claim events_left(result) == @edges.size + 2 * (contours.size - 1) - 2
+
+  var rings = Region()
+  for at, contour in contours {
+    invariant rings.size == at and @holds(rings, @edges.size)
+    invariant events_left(rings) == if at == 0 { 0 } else { contours[at - 1].end + 2 * at - 4 }
+
+    rings.push(@ring_along(contour))
+  }
+
+  rings
+}
+
 fn Wavefront.ring_along(self, contour: Contour) -> Ring {
+  proved require contour.first + 3 <= contour.end <= @edges.size and join_points(@edges)
+  claim @owns(result) and result.began_within(@edges.size)
+  claim result.corners.size == contour.end - contour.first and result.is_hole == (contour.first > 0)
+
   count = contour.end - contour.first
   var order = List.filled_by(count, at => contour.first + at)
   if contour.is_reversed { order.reverse() }
@@ -265,8 +318,8 @@ fn velocity_between(before: Edge, after: Edge) -> Point {
 // Takes the corner that's due first, and works out its event. If that turns out to be later, the
 // corner is put off until then. Nothing moves meanwhile, so no corner is put off twice.
 fn Wavefront.first_event(self, edit rings: [Ring]) -> Event fails Unstable {
-  proved require @owns_all(rings)
-  claim every at, ring in rings { ring.has_corners_of((old rings)[at]) }
+  proved require rings.size > 0 and @owns_all(rings)
+  claim have_corners_of(rings, old rings) and events_left(rings) == events_left(old rings)
   claim if succeeds { are_three(rings, result.sides) }
 
   // Joining adds corners, but never as many as there were.
@@ -435,7 +488,11 @@ fn Wavefront.overshoot(self, corner: Corner, point: Point, delay: F64, outward: 
 // Records an event at the region's depth, and returns the regions that it leaves.
 fn Wavefront.handle(self, take rings: Region, event: Event, edit tracks: Tracks) -> List<Region>
     fails Unstable {
-  proved require @owns_all(rings) and are_three(rings, event.sides)
+  proved require @holds(rings, tracks.nodes.size) and are_three(rings, event.sides)
+  claim tracks.nodes.size == (old tracks).nodes.size + 1
+  claim adds_arcs_to(tracks.arcs, (old tracks).arcs, (old tracks).nodes.size)
+  claim if succeeds { @can_shrink(result, tracks.nodes.size) }
+  claim if succeeds { events_left_in(result) < events_left(old rings) }
 
   node = tracks.nodes.size
   origin = Node { point: event.point, depth: rings[0].depth }
@@ -443,6 +500,18 @@ fn Wavefront.handle(self, take rings: Region, event: Event, edit tracks: Tracks)
 
   var touched = List<Ring>(), untouched = List<Ring>()
   for at, ring in take rings {
+    invariant untouched.size <= at and tracks.nodes.size == node + 1
+    invariant @holds(touched, node + 1) and @holds(untouched, node + 1)
+    invariant adds_arcs_to(tracks.arcs, (old tracks).arcs, node)
+    invariant if untouched.size == at {
+      touched.is_empty()
+        and event.known_before(at) == 0
+        and events_left(untouched) == events_left((old rings)[..at])
+    } else {
+      events_left(touched) + events_left(untouched) + event.known_before(at)
+        <= events_left((old rings)[..at]) + 2
+    }
+
     sides = @sides_at(ring, at, event)
     if sides.is_empty() {
       untouched.push(ring)
@@ -453,20 +522,32 @@ fn Wavefront.handle(self, take rings: Region, event: Event, edit tracks: Tracks)
     }
   }
 
-  var regions = @regions_of(touched, untouched)
-  for edit region in regions { @bring_forward(edit region, node) }
+  var regions = @regions_of(touched, untouched, proof_only(node))
+  spec total = events_left_in(regions)
+  for at in 0..regions.size {
+    invariant @can_shrink(regions, node + 1) and events_left_in(regions) == total
+
+    @bring_forward(edit regions[at], node)
+  }
+
   regions
 }
 
 // The sides of one of a region's rings that take part in an event, in order.
 fn Wavefront.sides_at(self, ring: Ring, index: Size, event: Event) -> List<Size> {
-  proved require @owns(ring)
+  proved require @owns(ring) and are_different(event.sides)
+  proved require every side in event.sides { side.ring != index or side.at < ring.corners.size }
+  claim result.size >= event.known_before(index + 1) - event.known_before(index)
   claim every side in result { side < ring.corners.size }
   claim every at in 1..result.size { result[at - 1] < result[at] }
 
   var sides = List<Size>()
   for side in 0..ring.corners.size {
     invariant every earlier in sides { earlier < side }
+    invariant sides.size
+      >= Int(event.sides[0].is_before(index, side))
+        + Int(event.sides[1].is_before(index, side))
+        + Int(event.sides[2].is_before(index, side))
 
     if event.sides.has(Place { ring: index, at: side }) or @is_side_near(ring, side, event.point) {
       sides.push(side)
@@ -485,9 +566,20 @@ fn Wavefront.cut(
   origin: Node,
   edit arcs: List<Arc>,
 ) -> List<Ring> {
+  proved require @owns(ring) and ring.began_within(node)
+  proved require sides.size > 0 and every side in sides { side < ring.corners.size }
+  proved require every at in 1..sides.size { sides[at - 1] < sides[at] }
+  claim @holds(result, node + 1) and adds_arcs_to(arcs, old arcs, node)
+  claim events_left(result) + sides.size <= ring.events_left() + 2
+
   round_hole = if ring.is_hole { ring.stretch_round_hole(sides) } else { none }
   var rings = List<Ring>()
   for at, first in sides {
+    invariant @holds(rings, node + 1) and adds_arcs_to(arcs, old arcs, node)
+    invariant events_left(rings) + at + sides[0]
+      <= (sides.get(at) else (ring.corners.size + sides[0]))
+        + if round_hole is some(stretch) and stretch < at { 4 } else { 0 }
+
     last = sides[(at + 1) % sides.size]
     if last == ring.after(first) {
       Corner { node: from, edge_before, edge_after, .. } = ring.corners[last]
@@ -517,6 +609,9 @@ fn Wavefront.cut(
 fn Ring.closed_stretch(self, first: Size, last: Size, joint: Corner) -> List<Corner> {
   proved require first < @corners.size and last < @corners.size
   claim result.size == last - first + 1 + if first < last { 0 } else { @corners.size }
+  claim every corner in result {
+    identical(corner, joint) or any other in @corners { identical(corner, other) }
+  }
 
   var corners = List<Corner>()
   corners.reserve(last - first + 1 + if first < last { 0 } else { @corners.size })
@@ -534,7 +629,7 @@ fn Ring.closed_stretch(self, first: Size, last: Size, joint: Corner) -> List<Cor
 // Only the sides at an event's new corners have changed, so only they can bring another forward.
 fn Wavefront.bring_forward(self, edit rings: [Ring], node: Size) {
   proved require @owns_all(rings)
-  claim every at, ring in rings { ring.has_corners_of((old rings)[at]) }
+  claim have_corners_of(rings, old rings) and events_left(rings) == events_left(old rings)
 
   for joint in joints_at(rings, node) {
     before = rings[joint.ring].before(joint.at)
