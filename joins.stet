@@ -101,22 +101,6 @@ fn Wavefront.spliced(self, first: Ring, first_at: Size, second: Ring, second_at:
   Ring { corners, depth: first.depth, is_hole: first.is_hole and second.is_hole }
 }
 
-// Rings that have just joined have a thin neck between their new corners. What's behind one of
-// those is on the far side of it, however close, and cutting there would pull the rings apart
-// again.
-fn Wavefront.is_across_neck(
-  self,
-  corner: Corner,
-  point: Point,
-  delay: F64,
-  outward: Point,
-) -> Bool {
-  @has_holes
-    and not corner.is_inward()
-    and corner.age + delay <= @reach(corner.origin.depth)
-    and (point - corner.origin.point).dot(outward) > 0.0
-}
-
 // Makes a region of each outline, and gives each hole to the outline that's around it. `touched`
 // came out of an event, and `untouched` took no part in it.
 fn Wavefront.regions_of(

@@ -1,5 +1,6 @@
 import random
 import vectors { vec2 }
+import ./random_holes { grille, shaken }
 import ./random_shapes { Kind, is_simple, jittered, random_shape }
 import ./rules { area, deepest_crossing, expect_sound, facet_outlines, winding }
 import ./shapes { cross, outline, rectangle, regular, rounded_star, star, turned }
@@ -356,4 +357,15 @@ test "a facet that winds backward round any spot is an overlap, however small" (
       if winding(points, spot) < 0 { expect knotted.has_overlap(shape) }
     }
   }
+}
+
+// A polygon with thousands of holes needs this to be all but certain for each of them.
+test "one fine try is enough for holes whose walls are parallel but for rounding" {
+  var rng = random.new(each(0..250)), exact = grille(2, 2)
+  if each(false, true) {
+    exact.holes = exact.holes.map(hole => regular(4).map(point => point * 0.5 + (hole[0] + 0.5)))
+  }
+
+  ground = shaken(exact, 1e-12, edit rng)
+  expect attempt(Polygon.with_holes(ground.outline, ground.holes), 1e-13, 1e-13 / 16.0) is not none
 }

@@ -12,7 +12,7 @@
 // The cuts depend only on the order of the sides in each ring. So whatever rounding does, n edges
 // with h holes have at most n + 2h - 2 events.
 
-part joins
+part joins, necks
 
 import math { pi, tau }
 import ./polygon { Contour, Edge, Point, Polygon, join_points, run_through, surrounds }
@@ -366,6 +366,7 @@ fn Wavefront.next_event(self, rings: [Ring], place: Place) -> Event? {
       (point, delay) = @split(corner, ring, at, sooner_than: delay_of(first)) else continue
       side = Place { ring: index, at }
       if side == before or side == place { continue }
+      if index == place.ring and @would_undo_join(ring, place.at, at, delay) { continue }
       first = Event { point, delay, sides: [before, place, side] }
     }
   }
@@ -480,7 +481,7 @@ fn Wavefront.spans(self, ring: Ring, side: Size, point: Point, delay: F64, reach
 // How far a point is sure to be beyond a corner. Where two lines cross at a very sharp angle,
 // rounding either one moves the crossing a long way, and the corner is given the benefit of that.
 fn Wavefront.overshoot(self, corner: Corner, point: Point, delay: F64, outward: Point) -> F64 {
-  if @is_across_neck(corner, point, delay, outward) { return F64.infinity() }
+  if @is_behind_new_corner(corner, point, delay, outward) { return F64.infinity() }
   doubt = min(@tolerance, 4.0 * F64.epsilon()) * corner.velocity.dot(outward).abs()
   (point - corner.point_after(delay)).dot(outward) - doubt
 }
@@ -549,7 +550,9 @@ fn Wavefront.sides_at(self, ring: Ring, index: Size, event: Event) -> List<Size>
         + Int(event.sides[1].is_before(index, side))
         + Int(event.sides[2].is_before(index, side))
 
-    if event.sides.has(Place { ring: index, at: side }) or @is_side_near(ring, side, event.point) {
+    place = Place { ring: index, at: side }
+    if event.sides.has(place)
+        or (@is_side_near(ring, side, event.point) and not @is_across_neck(ring, place, event)) {
       sides.push(side)
     }
   }
