@@ -24,9 +24,10 @@ None.
 - Parts of the outline or the holes that are closer than about 1e-12 of the outline's size count as touching, and are refused.
 - A polygon of over 2^30 points, counting its holes', is refused as too large.
 - If several things are wrong, I'm told of one. Of two holes that touch, the later is the one at fault.
+- A hole that reaches over about 1e100 times the outline's size away is refused as outside it, even if it crosses it too.
 - A point that's repeated, other than the first at the end, is refused, since an edge with no length can't own a facet.
 - A point in the middle of a straight wall is kept, and the wall has two facets. Likewise, an inset keeps a straight corner where two edges in line have met.
 - An inset within the tolerance of an event is taken just after that event, so it has no sliver along a ridge, and it's empty from a tolerance short of `max_depth`.
-- An inset of depth 0 is the polygon. Pieces are listed by the lowest edge that each has a side from, counting its holes' sides, and a piece's holes likewise.
+- An inset of depth 0 is the polygon. Pieces are listed by the lowest edge that each has a side from, counting its holes' sides, and a piece's holes likewise. `inset` lists outlines and holes together, each by its own lowest edge.
 - Inward corners are never beveled, so a very sharp one moves far and fast.
 - A pitch of 0 gives a flat roof.

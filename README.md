@@ -1,6 +1,6 @@
 # skeleton
 
-Finds the straight skeleton of a simple polygon, by moving every edge inward at the same speed. From that one construction you get sharp-cornered insets at any depth, and a hipped roof with one facet for each edge.
+Finds the straight skeleton of a polygon, with or without holes, by moving every edge inward at the same speed. From that one construction you get sharp-cornered insets at any depth, and a hipped roof with one facet for each edge.
 
 Add it to a Stet program with `stet add PATH/TO/THIS/FOLDER local/skeleton`.
 
@@ -29,43 +29,81 @@ edge 2 [(10, 4, 0), (0, 4, 0), (2, 2, 1), (8, 2, 1)]
 edge 3 [(0, 4, 0), (0, 0, 0), (2, 2, 1)]
 ```
 
-demo/main.stet is a longer program to start from. It draws nested borders, a beveled letter and a house. Build it with `stet build demo/main.stet -o tmp/demo`, and run `tmp/demo > tmp/demo.svg`.
+demo/main.stet is a longer program to start from. It draws nested borders, a beveled B and a house round a courtyard. Build it with `stet build demo/main.stet -o tmp/demo`, and run `tmp/demo > tmp/demo.svg`.
 
 ## Calls
 | Call | What it gives |
 |-|-|
 | `Skeleton.of(points)` | The skeleton. The points may run either way round, and the first may be repeated at the end. Edge i runs from point i to the next. It fails with a `PolygonError`, which says where, if the polygon isn't simple. |
 | `Skeleton.of(points, tolerance: 0.01)` | The same, with events that are within that distance handled as one. |
-| `inset(depth)` | An `Outline` for each piece that's left at that depth, with its `points`, and the `edges` that its sides came from. A negative depth fails with `BadDepth`. |
+| `Skeleton.with_holes(outline, holes)` | The same for an outline with any number of holes, and it takes a tolerance too. A bad hole fails with a `HoleError`. See below. |
+| `inset(depth)` | An `Outline` for each piece that's left at that depth, with its `points`, and the `edges` that its sides came from. If pieces have holes, each of those is an `Outline` in the list too. A negative depth fails with `BadDepth`. |
+| `inset_pieces(depth)` | The same inset, as a `Piece` for each piece, with its `outline` and its own `holes`. |
 | `roof(pitch)` | A `Roof`, with its `height` and its `facets`, whose `corners` are in 3D. A pitch that's negative or vertical fails with `BadPitch`. |
 | `nodes`, `arcs`, `facets` | The skeleton itself. A node has a `point` and a `depth`. Arcs and facets refer to nodes by index, which suits a mesh. |
-| `is_clockwise` | Which way round the polygon runs, if y is up. |
+| `is_clockwise` | Which way round the outline runs, if y is up. |
+| `contours` | The outline and then each hole. Each has the points and edges from `first` up to `end`. A hole `is_reversed` if you gave it the same way round as the outline. |
 | `max_depth` | The depth of the last event. |
 | `tolerance`, `merged_within` | The tolerance that was used, and the distance up to which events were merged. They're equal, unless events were left apart to keep facets from overlapping. |
 
-Facets and insets run the same way round as the polygon. A facet may be concave. The polygon is one outline, with no holes. One with hairline slits, a hundred-millionth of its size or less, may be refused as `Unstable`. A pitch is `:degrees(angle)`, or `:slope(rise)` for each unit of run.
+Facets and pieces run the same way round as the outline. A facet may be concave. No two pieces cover the same ground. A polygon with hairline slits, a hundred-millionth of its size or less, may be refused as `Unstable`. A pitch is `:degrees(angle)`, or `:slope(rise)` for each unit of run.
 
 **The tolerance** is a distance. It's about a billionth of the polygon's size by default, which only makes up for rounding. For measured points, pass about ten times their error, so that a nearly square tower gets one peak. Merging moves nodes, so facets are then only flat to within a few tolerances. Where many events crowd about a tolerance apart, as in the middle of a rounded star:
 - Two events may be left within the tolerance of each other, if they're only joined through one that's further off.
-- An inset that's taken among them has its twists and inside-out slivers cut off, and pieces that cross are joined. So an edge may lose its side early, and the inset may be empty early. Sound pieces aren't changed, even a sliver that lies inside another piece.
+- An inset that's taken among them has its twists and inside-out slivers cut off, and pieces that cross are joined. So an edge may lose its side early, and the inset may be empty early. Sound pieces aren't changed, but a sliver that lies on another piece is dropped.
 - If every merging that the package tries makes facets overlap, some events are left apart. `merged_within` is then less than `tolerance`, and is usually half of it.
 
-**Time** grows with the square of the number of points: about 30 ms for 1,000, 3 s for 10,000 and 30 s for 30,000. Insets and roofs cost far less. An inset compares the sides whose boxes overlap, so for a sunburst its time grows with the square too.
+**Time** grows with the square of the number of points: about 30 ms for 1,000, 3 s for 10,000 and 30 s for 30,000, or up to twice that if they're in thousands of holes. Where events crowd about a tolerance apart, it takes several tries, and may take ten times as long. Insets and roofs cost far less. An inset compares the sides whose boxes overlap, so for a sunburst, or rings within rings, its time grows with the square too.
+
+## Holes
+```stet
+import local/skeleton { Skeleton }
+import vectors { vec2 }
+
+fn main() {
+  walls = [vec2(0.0, 0.0), vec2(20.0, 0.0), vec2(20.0, 20.0), vec2(0.0, 20.0)]
+  courtyard = [vec2(6.0, 6.0), vec2(6.0, 14.0), vec2(14.0, 14.0), vec2(14.0, 6.0)]
+  house = Skeleton.with_holes(walls, [courtyard])
+
+  for piece in house.inset_pieces(1.0) {
+    Console.print("outline from edges {piece.outline.edges}")
+    for hole in piece.holes { Console.print("hole from edges {hole.edges}") }
+  }
+}
+```
+```text
+outline from edges [0, 1, 2, 3]
+hole from edges [4, 5, 6, 7]
+```
+
+- **Giving them.** A hole may run either way round, and may repeat its first point at the end. Points and edges are numbered straight through: the outline's, and then each hole's. A repeated first point has no number.
+- **Facets.** Each edge of a hole owns one. It begins with the edge's two points, which are swapped if the hole runs the same way round as the outline.
+- **Insets.** A piece's holes run the opposite way to its outline, so all that `inset` gives can be filled as one path, by the even-odd rule or the nonzero rule. An island in a hole is a piece of its own. A piece may have several sides from one edge.
+- **Refusals.** A `HoleError` has the `hole` at fault, counted from 0, and its `problem`:
+
+| `problem` | The hole |
+|-|-|
+| `:malformed(error)` | would be refused as an outline, with this `PolygonError`. |
+| `:touches_outline(a, b)` | touches or crosses the outline's edge a, with its edge b. |
+| `:touches_hole(other, a, b)` | touches or crosses an earlier hole's edge a, with its edge b. |
+| `:outside_outline` | is outside the outline, or goes round it. |
+| `:inside_hole(other)` | is inside another hole. |
 
 ## What's proved, checked and tested
 ### Proved
 **No call panics or hangs,** whatever numbers you give it. That leaves out running out of memory, and says nothing of how long a call takes.
 
 **A skeleton:**
-- There's exactly one facet for each edge, in order, and it begins with that edge's two points, as you gave them.
-- Every index in an arc or a facet is in range, and n edges have at most n - 2 events.
+- No hole is left out. The first nodes are your points, numbered straight through.
+- There's exactly one facet for each edge, in order, and it begins with that edge's two points, as you gave them, or swapped if its hole `is_reversed`. That the right holes are reversed is only tested.
+- Every index in an arc or a facet is in range, and n edges with h holes have at most n + 2h - 2 events.
 - `max_depth` is the depth of the deepest node, and `tolerance` is never less than you asked for.
 - No arc joins two events that coincide within `merged_within`, which is the whole tolerance unless the search for a merging without an overlap has failed. That's proved on the scaled copy of the polygon that the package works on, by the package's own measure of coinciding. That measure, and the scaling there and back, are only tested.
 
-**An inset** is refused only if its depth is negative or not a number. Say that it *reaches* to its depth plus the tolerance, or plus an eighth of its depth if that's less. It's empty once it reaches `max_depth`. It's first read off the arcs, and the pieces that pass the check below are kept as they are. If they all do, it's unchanged. As it's read off:
+**An inset** is refused only if its depth is negative or not a number. Say that it *reaches* to its depth plus the tolerance, or plus an eighth of its depth if that's less. It's empty once it reaches `max_depth`. It's first read off the arcs, and the outlines and holes that pass both checks below are kept as they are, unless they go round a hole that couldn't be mended, as has never been seen. If they all pass, it's unchanged. `inset_pieces` has a piece for each of its outlines, and no outline or hole that it doesn't have. As it's read off:
 - It's empty exactly when it reaches `max_depth`.
 - It has a side from an edge exactly when that edge's facet has a node beyond its reach.
-- Each corner is on an arc at the start of its side, as far along as the depth says, or at the arc's start if the arc begins deeper than the inset. How the corners are grouped into pieces, and their order, are only tested.
+- Each corner is on an arc at the start of its side, as far along as the depth says, or at the arc's start if the arc begins deeper than the inset. How the corners are grouped into outlines and holes, their order, and giving each hole to its piece are only tested.
 
 **A roof** is given exactly when the pitch is a slope of 0 or more, or an angle from 0 to under 90 degrees, and the height is finite.
 - It has the skeleton's facets. Each corner is directly above its node, at the node's depth times the slope, and `height` is `max_depth` times the slope.
@@ -75,18 +113,21 @@ The proofs stop short of the geometry. They don't show that a node is in the rig
 
 ### Checked on every call
 `Skeleton.of` checks its answer, and it's proved that the arcs and facets that it returns passed these checks. The proofs about insets and roofs rest on them.
-- **The facets cover the polygon.** Each arc is a side of the two facets that it separates, once in each direction, and a facet has no other sides but its edge. No facet crosses itself or is inside out by more than rounding, whatever the tolerance. That's about 1e-13 of the polygon's size, or about 1e-10 if no try meets that, as has only been seen in hairline slivers. Together those leave no gap or overlap. That last step is an argument on paper, at the top of cover.stet.
+- **The facets cover the ground between the outline and the holes.** Each arc is a side of the two facets that it separates, once in each direction, and a facet has no other sides but its edge. No facet crosses itself or is inside out by more than rounding, whatever the tolerance. That's about 1e-13 of the polygon's size, or about 1e-10 if no try meets that, as has only been seen in hairline slivers. Together those leave no gap or overlap. That last step is an argument on paper, at the top of cover.stet.
 - **Each facet is flat,** and doesn't double back along its edge, to within 8 tolerances plus rounding.
 - **The arcs climb.** None runs downhill, no depth is negative, and a facet reaches `max_depth`.
 
 The first two are made on the scaled copy. That their arithmetic is right is only tested, on good and bad facets, and so is scaling the tolerance there and the nodes back. If one fails, the skeleton is worked out again more finely. If that never passes, or the third fails, the call fails with `Unstable`. In random trials, that happened only to polygons that were made to have hairline slits or slivers, a hundred-millionth of their size or less, and to at most about 1 in 10,000 of those.
 
-`inset` checks that **each piece is sound**: it has three points or more, runs the same way round as the polygon, and crosses neither itself nor another piece by more than rounding, even at a corner. It's proved that every piece that it returns passed that check. The check's arithmetic is only tested.
+An inset is checked too. It's proved that every outline and hole that's returned passed both of these checks, whose arithmetic is only tested.
+- **Each is sound.** It has three points or more, and crosses neither itself nor another by more than rounding, even at a corner. It runs the same way round as your outline, or is a hole, which runs the opposite way and has over half the area of your smallest hole.
+- **None lies on another piece.** The others wind once round each hole, and not at all round each outline.
 
 ### Only tested
-- A simple polygon is accepted, and any other is refused.
+- A simple polygon with well-placed holes is accepted, and any other is refused, for the right reason.
 - The nodes are those of the true straight skeleton, and so the insets and roofs have the right shapes.
+- An inset never fills one of your holes, and the two fill rules give the same picture.
 - Mending an inset only gains or loses ground whose depth is within 8 tolerances of the inset's.
-- Events that are well beyond the tolerance stay apart, unless their facets would overlap, and a huge tolerance neither erases a facet nor reaches across a gap.
+- Events that are well beyond the tolerance stay apart, unless their facets would overlap, and a huge tolerance neither erases a facet or a hole nor reaches across a gap.
 
-The tests use random polygons, many of them full of ties, off by about the tolerance, or given one that's far too large. They compare the skeleton with a slow, plain simulation, and with the known answers for convex and right-angled polygons.
+The tests use random polygons, with and without holes, many of them full of ties, off by about the tolerance, or given one that's far too large. They compare the skeleton with a slow, plain simulation, and with the known answers for convex and right-angled polygons.
