@@ -3,7 +3,7 @@ import vectors { vec2, vec3 }
 import ./random_holes { Layout, grille, is_well_formed, random_ground, shaken, surveyed_courtyard }
 import ./rules { Ground, area, expect_sound_with_holes, facet_outlines }
 import ./shapes { box, outline, rectangle }
-import ./skeleton { HoleError, Node, PolygonError, Skeleton }
+import ./skeleton { BadTolerance, HoleError, Node, Outline, PolygonError, Skeleton, Unstable }
 
 fn events_of(found: Skeleton) -> List<Node> { found.nodes[found.facets.size..] }
 
@@ -106,4 +106,29 @@ test "a surveyed grille has one event at each crossing, given a tolerance" {
   var rng = random.new(each(0..30))
   ground = shaken(grille(6, 6), 0.003, edit rng)
   expect events_of(Skeleton.with_holes(ground.outline, ground.holes, 0.03)).size == 49
+}
+
+test "a hole's error says which hole and edges are at fault" {
+  holes = [box(2.0, 2.0, 6.0, 6.0), box(6.0, 6.0, 10.0, 10.0)]
+  _ = Skeleton.with_holes(rectangle(20.0, 20.0), holes) catch HoleError(error) {
+    expect "{error}" == "hole 1 touches or crosses hole 0, at edges 6 and 8"
+    return
+  }
+
+  panic("the holes touch")
+}
+
+// A new failure, case or field would stop a program like this from compiling.
+test "a caller that knows nothing of holes can still name every failure and field" {
+  found = Skeleton.of(rectangle(each(2.0, 0.0), 2.0)) catch error {
+    match error {
+      PolygonError(:empty_edge(_)) => return
+      PolygonError(:too_few_points | :not_finite(_) | :too_large | :edges_touch(_, _)) => {}
+      BadTolerance(_) | Unstable(_) => {}
+    }
+
+    panic("only an edge with no length is refused")
+  }
+
+  expect found.inset(0.5).all((Outline { points, edges }) => points.size == edges.size)
 }
