@@ -98,7 +98,6 @@ pub fn trace_facets(edges: [Edge], arcs: [Arc]) -> List<Facet>? {
   var facets = List<Facet>()
   for edge, Edge { from, to: end, .. } in edges {
     invariant facets.size == edge
-    invariant every at, facet in facets { facet.edge == at and begins_with(facet, edges[at]) }
     invariant every key, to in turns { all.get(key) == to }
     invariant every facet in facets { facet.follows(arcs) }
     invariant every key, to in all { turns.has(key) or is_walked(facets, key.0, key.1, to) }

@@ -34,8 +34,6 @@ pub fn Polygon.with_holes(outline: [Point], holes: [List<Point>]) -> Polygon
   var shape = Polygon.of(outline)
   if holes.is_empty() { return shape }
   for hole, points in holes {
-    invariant are_given(shape.contours, shape.points, outline, holes[..hole])
-
     first = shape.points.size
     shape.add_hole(points) catch error {
       fail HoleError { hole, problem: :malformed(error.renumbered(first)) }

@@ -69,14 +69,11 @@ pub fn outlines_at(
   var outlines = List<Outline>()
   traced = loops(next_corners(crossings, nodes, facets, passed))
   for at, corners in traced {
-    invariant every piece in outlines { piece.lies_on(nodes, arcs, depth, passed) }
     invariant every done in traced[..at] {
       every corner in done { has_side_from(outlines, crossings[corner].edge_after) }
     }
 
-    outline = outline_through(corners, crossings, nodes, depth)
-    prove outline.lies_on(nodes, arcs, depth, passed)
-    outlines.push(outline)
+    outlines.push(outline_through(corners, crossings, nodes, depth))
   }
 
   prove every arc in crossings { has_side_from(outlines, arc.edge_after) }
@@ -131,7 +128,6 @@ fn next_corners(crossings: [Arc], nodes: [Node], facets: [Facet], passed: F64) -
     if sides[edge] < 2 { continue }
     var side_end: Size? = none
     for at, from in facet.nodes {
-      invariant next.size == crossings.size and every end in next { end < crossings.size }
       invariant if side_end is some(end) { end < crossings.size }
 
       to = facet.nodes.get(at + 1) else facet.nodes[0]
@@ -161,7 +157,6 @@ fn loops(next: [Size]) -> List<List<Size>> {
 
   var is_taken = List.filled(next.size, false), all = List<List<Size>>()
   for first in 0..next.size {
-    invariant every at in 0..first { is_taken[at] }
     invariant every at in 0..next.size {
       if is_taken[at] {
         any other in all { other.has(at) }
@@ -171,11 +166,6 @@ fn loops(next: [Size]) -> List<List<Size>> {
     var at = first, found = List<Size>()
     while not is_taken[at] {
       invariant (at == first or is_taken[first]) and every earlier in 0..first { is_taken[earlier] }
-      invariant every taken in 0..next.size {
-        if is_taken[taken] {
-          found.has(taken) or any other in all { other.has(taken) }
-        }
-      }
 
       decreases is_taken.count(taken => not taken)
 

@@ -47,8 +47,6 @@ fn Wavefront.join(self, take ours: List<Ring>, take theirs: List<Ring>, node: Si
 
   (our, their) = @facing(ours, theirs, node) else fail Unstable {}
   (first, second) = (ours.remove(our.ring), theirs.remove(their.ring))
-  prove events_left(ours) + first.events_left() == events_left(old ours)
-  prove events_left(theirs) + second.events_left() == events_left(old theirs)
   ours.append(theirs)
   ours.push(@spliced(first, our.at, second, their.at))
   ours
@@ -63,11 +61,7 @@ fn Wavefront.facing(self, ours: [Ring], theirs: [Ring], node: Size) -> (Place, P
   var best: (Place, Place)? = none, least = F64.infinity()
   their_joints = joints_at(theirs, node)
   for our in joints_at(ours, node) {
-    invariant if best is some((a, b)) { can_join(ours, a, theirs, b) }
-
     for their in their_joints {
-      invariant if best is some((a, b)) { can_join(ours, a, theirs, b) }
-
       if not ours[our.ring].is_hole and not theirs[their.ring].is_hole { continue }
       overlap = @joint(ours[our.ring], our.at).overlap_with(@joint(theirs[their.ring], their.at))
       if overlap < least { (best, least) = ((our, their), overlap) }
@@ -142,7 +136,6 @@ fn Wavefront.regions_of(
   spec (waiting, settled) = (holes, events_left_in(regions))
   for at, hole in take holes {
     invariant events_left_in(regions) == settled + events_left(waiting[..at])
-    invariant regions.size == outlines.size and @can_shrink(regions, node + 1)
 
     spot = @edges[hole.corners[0].edge_after].start
     regions[outlines.find_where(outline => surrounds(outline, spot)) else rest].push(hole)

@@ -25,12 +25,6 @@ pub fn uncovered(take loops: List<Outline>, gauge: Gauge) -> List<Outline> {
   if not is_boundary.has(false) { return loops }
   var kept = List<Outline>()
   for at, outline in loops {
-    invariant every earlier in 0..at {
-      if is_boundary[earlier] {
-        any other in kept { identical(other, loops[earlier]) }
-      }
-    }
-
     if is_boundary[at] { kept.push(outline) }
   }
 

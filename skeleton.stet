@@ -320,6 +320,11 @@ pub fn Skeleton.roof(self, pitch: Pitch) -> Roof fails BadPitch {
     }
   }
 
+  // The eaves' proof is slow without this step.
+  prove every node in @nodes[..@facets.size] {
+    if (@max_depth * pitch.rise()).is_finite() { node.depth * pitch.rise() == 0.0 }
+  }
+
   roofs.raise(@nodes, @facets, @max_depth, pitch)
 }
 

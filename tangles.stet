@@ -72,11 +72,7 @@ pub fn mend(take pieces: List<Outline>, gauge: Gauge) -> List<Outline> {
   in_turn = holes + outlines.sorted_by(piece => -area(piece, gauge))
   for count in reverse holes.size..=in_turn.size {
     var mended = copy kept
-    for piece in in_turn[..count] {
-      invariant includes(mended, kept)
-
-      insert_in_order(edit mended, piece)
-    }
+    for piece in in_turn[..count] { insert_in_order(edit mended, piece) }
 
     if are_sound(mended, gauge.after_cutting()) { return mended }
   }

@@ -261,7 +261,6 @@ fn Wavefront.rings_along(self, contours: [Contour]) -> Region {
 
   var rings = Region()
   for at, contour in contours {
-    invariant rings.size == at and @holds(rings, @edges.size)
     invariant events_left(rings) == if at == 0 { 0 } else { contours[at - 1].end + 2 * at - 4 }
 
     rings.push(@ring_along(contour))
@@ -501,9 +500,7 @@ fn Wavefront.handle(self, take rings: Region, event: Event, edit tracks: Tracks)
 
   var touched = List<Ring>(), untouched = List<Ring>()
   for at, ring in take rings {
-    invariant untouched.size <= at and tracks.nodes.size == node + 1
-    invariant @holds(touched, node + 1) and @holds(untouched, node + 1)
-    invariant adds_arcs_to(tracks.arcs, (old tracks).arcs, node)
+    // Cutting a ring at k sides leaves k - 2 fewer events, and each join leaves two fewer again.
     invariant if untouched.size == at {
       touched.is_empty()
         and event.known_before(at) == 0
@@ -544,7 +541,6 @@ fn Wavefront.sides_at(self, ring: Ring, index: Size, event: Event) -> List<Size>
 
   var sides = List<Size>()
   for side in 0..ring.corners.size {
-    invariant every earlier in sides { earlier < side }
     invariant sides.size
       >= Int(event.sides[0].is_before(index, side))
         + Int(event.sides[1].is_before(index, side))
@@ -578,7 +574,6 @@ fn Wavefront.cut(
   round_hole = if ring.is_hole { ring.stretch_round_hole(sides) } else { none }
   var rings = List<Ring>()
   for at, first in sides {
-    invariant @holds(rings, node + 1) and adds_arcs_to(arcs, old arcs, node)
     invariant events_left(rings) + at + sides[0]
       <= (sides.get(at) else (ring.corners.size + sides[0]))
         + if round_hole is some(stretch) and stretch < at { 4 } else { 0 }
