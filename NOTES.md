@@ -5,7 +5,7 @@ None.
 
 ## Rules that must always hold
 1. Each edge of my outline and of my holes owns exactly one facet.
-2. Whatever tolerance I give, the facets cover the ground between my outline and my holes, with no gap and no overlap, up to rounding. Nothing covers a hole.
+2. Whatever tolerance I give, the facets cover the ground between my outline and my holes, with no gap and no overlap, up to rounding. In a cut roof, the facets and the top do so together. Nothing covers a hole.
 3. Every facet is flat, and rises from its own edge at the pitch that I chose.
 4. Events that coincide within the tolerance are handled together, so my nearly square tower has one peak. Rule 2 outranks this, and I'm told when it has. README.md gives the one other limit.
 5. An inset is my polygon with every edge moved in by that depth, in as many pieces as it has split into. To keep rules 9 and 11, it may gain or lose ground whose depth is within 8 tolerances of its own.
@@ -16,6 +16,8 @@ None.
 10. My polygon is never refused because its events can't be merged.
 11. No two pieces of an inset cover the same ground. Filling all its outlines and holes gives the same picture by the even-odd rule as by the nonzero rule, up to rounding, and never fills a hole of mine.
 12. Every facet runs the same way round as my outline, however I gave my holes.
+13. No corner of a cut roof is above its height, and every corner of its top is at exactly that height. That height is the slope times a depth within 8 tolerances of mine, or of the last event if mine is beyond it.
+14. A cut roof's facets begin as the whole roof's do, and one that doesn't reach the depth is unchanged. Its top is listed and runs as an inset does, and keeps rules 9 and 11.
 
 ## Other rules that a user would notice
 - Events up to about twice the tolerance apart may be merged too, and so may ones that are further apart, if their facets would otherwise overlap. A merged event stays where the first of them was.
@@ -31,3 +33,5 @@ None.
 - An inset of depth 0 is the polygon. Pieces are listed by the lowest edge that each has a side from, counting its holes' sides, and a piece's holes likewise. `inset` lists outlines and holes together, each by its own lowest edge.
 - Inward corners are never beveled, so a very sharp one moves far and fast.
 - A pitch of 0 gives a flat roof.
+- A roof is cut at my depth, unless there are events within the tolerance beyond it. It's then cut at the last of those, so its top has no sliver along a ridge, and it has no top from a tolerance short of `max_depth`.
+- A cut is refused for any pitch that the whole roof is, even if only the whole roof's height would overflow. If the depth is bad too, I'm told of the depth.
