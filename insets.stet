@@ -163,12 +163,14 @@ fn loops(next: [Size]) -> List<List<Size>> {
       }
     }
 
+    // Each step takes a new position, so the limit never cuts a loop short. With a `while`,
+    // `stet add` would warn that this may not end.
     var at = first, found = List<Size>()
-    while not is_taken[at] {
-      invariant (at == first or is_taken[first]) and every earlier in 0..first { is_taken[earlier] }
+    for step in 0..next.size {
+      invariant if step == 0 { at == first } else { is_taken[first] }
+      invariant every earlier in 0..first { is_taken[earlier] }
 
-      decreases is_taken.count(taken => not taken)
-
+      if is_taken[at] { break }
       is_taken[at] = true
       found.push(at)
       at = next[at]
