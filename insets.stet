@@ -182,7 +182,7 @@ fn loops(next: [Size]) -> List<List<Size>> {
   all
 }
 
-fn point_at(from: Node, to: Node, depth: F64) -> Point {
+pub fn point_at(from: Node, to: Node, depth: F64) -> Point {
   if depth <= from.depth { return from.point }
   from.point.mix(to.point, (depth - from.depth) / (to.depth - from.depth))
 }

@@ -1,7 +1,8 @@
-// Lifts a skeleton's facets into a hipped roof.
+// Lifts a skeleton's facets into a hipped roof, which may be cut off flat.
 
 import vectors { Vec3 }
 import ./facets { Facet }
+import ./insets { Outline, Piece }
 import ./wavefront { Node }
 
 // How steep a roof is: its angle from the horizontal, or its rise for each unit of run. A "6 in 12"
@@ -39,24 +40,56 @@ pub data RoofFacet { edge: Size, corners: List<Vec3<F64>> }
 // Facet i is above edge i, and `height` is that of the highest point.
 pub data Roof { facets: List<RoofFacet>, height: F64 }
 
+// One piece of a flat top. Its outline and holes run as those of an inset's Piece do.
+pub data TopPiece { outline: List<Vec3<F64>>, holes: List<List<Vec3<F64>>> }
+
+// A roof that stops at `depth`, and is flat from there on. Facet i is above edge i. Every corner of
+// the `top` is at `height`, and there's no top if nothing was cut off.
+pub data CutRoof { facets: List<RoofFacet>, top: List<TopPiece>, height: F64, depth: F64 }
+
 pub fn raise(nodes: [Node], facets: [Facet], max_depth: F64, pitch: Pitch) -> Roof fails BadPitch {
   proved require every facet in facets { facet.stays_within(nodes.size) }
 
-  slope = match pitch {
-    :degrees(angle) if 0.0 <= angle < 90.0 => angle.to_radians().tan()
-    :slope(rise) if rise >= 0.0 => rise
-    else => fail BadPitch {}
-  }
-
-  height = max_depth * slope
-  if not height.is_finite() { fail BadPitch {} }
-
+  slope = slope_of(pitch, max_depth)
   lifted = nodes.map(node => Vec3.of(node.point, node.depth * slope))
   Roof {
     facets: facets.map(facet => RoofFacet {
       edge: facet.edge,
       corners: facet.nodes.map(node => lifted[node]),
     }),
-    height,
+    height: max_depth * slope,
   }
+}
+
+// `kept` has the corners that are left of each facet, and `top` is what takes the place of the
+// rest.
+pub fn raise_cut(kept: [List<Node>], top: [Piece], depth: F64, slope: F64) -> CutRoof {
+  height = depth * slope
+  CutRoof {
+    facets: List.filled_by(kept.size, edge => RoofFacet {
+      edge,
+      corners: kept[edge].map(node => Vec3.of(node.point, node.depth * slope)),
+    }),
+    top: top.map(piece => TopPiece {
+      outline: level_at(piece.outline, height),
+      holes: piece.holes.map(hole => level_at(hole, height)),
+    }),
+    height,
+    depth,
+  }
+}
+
+fn level_at(outline: Outline, height: F64) -> List<Vec3<F64>> {
+  outline.points.map(point => Vec3.of(point, height))
+}
+
+pub fn slope_of(pitch: Pitch, max_depth: F64) -> F64 fails BadPitch {
+  slope = match pitch {
+    :degrees(angle) if 0.0 <= angle < 90.0 => angle.to_radians().tan()
+    :slope(rise) if rise >= 0.0 => rise
+    else => fail BadPitch {}
+  }
+
+  if not (max_depth * slope).is_finite() { fail BadPitch {} }
+  slope
 }

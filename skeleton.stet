@@ -6,6 +6,7 @@ must not panic
 must terminate
 
 import ./cover { do_cover, has_backward_patch }
+import ./cuts { cut_facet, depth_to_cut }
 import ./facets { fit_together, is_border, is_one_per_edge, is_sound, total_rounding, trace_facets }
 import ./insets { crosses, has_side_from }
 import ./merging { are_all_apart, can_merge, merge_close_events }
@@ -26,6 +27,8 @@ pub type Piece = insets.Piece
 pub type Pitch = roofs.Pitch
 pub type Roof = roofs.Roof
 pub type RoofFacet = roofs.RoofFacet
+pub type CutRoof = roofs.CutRoof
+pub type TopPiece = roofs.TopPiece
 pub type BadPitch = roofs.BadPitch
 pub type PolygonError = polygon.PolygonError
 pub type HoleError = polygon.HoleError
@@ -44,6 +47,13 @@ pub data BadDepth {}
 
 BadDepth is Shown {
   fn text(self) -> Text { "an inset's depth has to be zero or more" }
+}
+
+// The depth to cut a roof at was zero, negative or not a number.
+pub data BadCutDepth {}
+
+BadCutDepth is Shown {
+  fn text(self) -> Text { "the depth that a roof is cut at has to be more than zero" }
 }
 
 // The tracks that a polygon's corners leave as its edges move inward. Edge i runs from the
@@ -326,6 +336,20 @@ pub fn Skeleton.roof(self, pitch: Pitch) -> Roof fails BadPitch {
   }
 
   roofs.raise(@nodes, @facets, @max_depth, pitch)
+}
+
+// The same roof, but it stops at `depth` and has a flat top from there on. If there are events
+// within the tolerance beyond that depth, it stops at the last of them.
+pub fn Skeleton.cut_roof(self, pitch: Pitch, depth: F64) -> CutRoof fails BadPitch | BadCutDepth {
+  if depth.is_nan() or depth <= 0.0 { fail BadCutDepth {} }
+  slope = roofs.slope_of(pitch, @max_depth)
+  passed = depth + min(@tolerance, wavefront.most_tolerance_at(depth))
+  used = depth_to_cut(@nodes, min(depth, @max_depth), passed)
+
+  gauge = @gauge()
+  kept = @facets.map(facet => cut_facet(facet, @nodes, used))
+  loops = insets.outlines_at(@nodes, @arcs, @facets, used, passed: used)
+  roofs.raise_cut(kept, pieces_of(uncovered(mend(loops, gauge), gauge), gauge), used, slope)
 }
 
 fn greatest_depth(nodes: [Node]) -> F64 {
