@@ -1,7 +1,10 @@
 // Cuts a skeleton's facets off at a depth.
 
-import ./facets { Facet }
-import ./insets { point_at }
+import ./facets { Facet, allowed_error }
+import ./insets { Outline, point_at }
+import ./polygon { Point }
+import ./seams { bends_on_way }
+import ./tangles { Gauge }
 import ./wavefront { Node }
 
 // The depth that a cut is made at. Events up to `passed` count as having happened, as they do in an
@@ -15,11 +18,63 @@ pub fn depth_to_cut(nodes: [Node], asked: F64, passed: F64) -> F64 {
   depth
 }
 
-// The corners of the part of a facet that's no deeper than `depth`.
-pub fn cut_facet(facet: Facet, nodes: [Node], depth: F64) -> List<Node> {
-  proved require facet.stays_within(nodes.size)
+// The part of a facet that's no deeper than a cut, and those of its seams that aren't straight.
+pub data CutFacet { corners: List<Node>, bent: List<Seam> }
 
-  with_crossings(facet.nodes.map(node => nodes[node]), depth).filter(at => at.depth <= depth)
+// It runs the way that its facet does, which is the opposite way to the top.
+pub data Seam { start: Point, bends: List<Point>, end: Point }
+
+pub fn cut_facet(
+  facet: Facet,
+  nodes: [Node],
+  depth: F64,
+  tolerance: F64,
+  gauge: Gauge,
+) -> CutFacet {
+  proved require facet.nodes.size >= 2 and facet.stays_within(nodes.size)
+
+  ring = with_crossings(facet.nodes.map(node => nodes[node]), depth)
+  points = ring.map(corner => corner.point)
+  (start, end) = (nodes[facet.nodes[0]].point, nodes[facet.nodes[1]].point)
+  level = depth / gauge.size
+  error = allowed_error(tolerance / gauge.size, level) + 2.0 * gauge.slack
+  var corners = List<Node>(), bent = List<Seam>(), last_kept = 0
+  for at, corner in ring {
+    if corner.depth > depth { continue }
+    if at > last_kept + 1 {
+      // A seam only has to bend as far as its facet is from flat. If the way goes further, it has
+      // snagged on a twist that's as small as rounding.
+      bends = bends_on_way(points[last_kept..] + points[..last_kept], at - last_kept, gauge)
+        .filter(bend => (gauge.sense * gauge.left_of(start, end, bend)).is_near(level, error))
+
+      corners.append(bends.map(point => Node { point, depth }))
+      if not bends.is_empty() {
+        bent.push(Seam { start: points[last_kept], bends, end: corner.point })
+      }
+    }
+
+    corners.push(corner)
+    last_kept = at
+  }
+
+  CutFacet { corners, bent }
+}
+
+// Has an outline that was read off the arcs follow the facets' seams.
+pub fn along_seams(straight: Outline, facets: [CutFacet]) -> Outline {
+  var points = List<Point>(), edges = List<Size>()
+  for at, start in straight.points {
+    (edge, end) = (straight.edges[at], straight.points[(at + 1) % straight.points.size])
+    points.push(start)
+    if facets[edge].bent.first_where(seam => seam.end == start and seam.start == end)
+        is some(seam) {
+      points.append(seam.bends.reversed())
+    }
+
+    edges.grow_to(points.size, edge)
+  }
+
+  Outline { points, edges }
 }
 
 // Adds a corner wherever a side goes through a depth. It's worked out from the side's lower end, so

@@ -1,9 +1,12 @@
 // Roofs that are cut off flat.
 
-import vectors { Vec3, vec3 }
-import ./rules { area }
-import ./shapes { box, dumbbell, outline, turned }
-import ./skeleton { BadCutDepth, BadPitch, Point, Skeleton, TopPiece }
+import random { Rng }
+import vectors { Vec3, vec2, vec3 }
+import ./random_holes { Layout, grille, is_well_formed, random_ground, shaken }
+import ./random_shapes { Kind, random_shape }
+import ./rules { Ground, area, deepest_crossing, size_of, spots_over, winding }
+import ./shapes { box, dumbbell, outline, rounded_star, turned }
+import ./skeleton { BadCutDepth, BadPitch, Point, RoofFacet, Skeleton, TopPiece }
 
 fn corners(triples: [(F64, F64, F64)]) -> List<Vec3<F64>> {
   triples.map(((x, y, z)) => vec3(x, y, z))
@@ -117,4 +120,187 @@ test "a cut moves to an event that's within the tolerance beyond it, and to no o
 test "a huge tolerance moves a cut by only an eighth of its depth" {
   rooms = Skeleton.of(dumbbell(), each(1.0, 1e300))
   expect [0.888, 0.889].map(depth => rooms.cut_roof(:slope(1.0), depth).depth) == [0.888, 1.0]
+}
+
+// Checks a cut roof against the rules in NOTES.md. `slack` is how far from flat a facet may be.
+fn expect_sound_cut(ground: Ground, found: Skeleton, asked: F64, spots: [Point], slack: F64) {
+  (whole, roof) = (found.roof(:slope(0.75)), found.cut_roof(:slope(0.75), asked))
+  expect min(asked, found.max_depth) <= roof.depth <= asked + found.tolerance
+  expect roof.height == 0.75 * roof.depth
+
+  (walls, sense) = (ground.walls(), area(ground.outline).sign())
+  expect roof.facets.size == walls.size
+  for edge, facet in roof.facets {
+    uncut = whole.facets[edge]
+    expect facet.edge == edge and facet.corners[..2] == uncut.corners[..2]
+    expect facet == uncut or uncut.corners.any(corner => corner.z >= roof.height)
+    expect area(plan(facet.corners)) * sense > 0.0
+    for corner in facet.corners {
+      expect corner.z <= roof.height
+      expect walls[edge].depth_of(corner.xy()).is_near(corner.z / 0.75, slack)
+    }
+  }
+
+  tops = roof.top.flat_map(piece => [piece.outline] + piece.holes)
+  expect tops.all(ring => ring.size >= 3 and ring.all(corner => corner.z == roof.height))
+  for piece in roof.top {
+    expect area(plan(piece.outline)) * sense > 0.0
+    expect piece.holes.all(hole => area(plan(hole)) * sense < 0.0)
+  }
+
+  // The facets and the top cover the ground. No side goes through another, and each spot is under
+  // just one of them.
+  slopes = roof.facets.map(facet => plan(facet.corners))
+  rings = slopes + tops.map(ring => plan(ring))
+  size = size_of(ground.outline)
+  expect (sense * rings.sum(ring => area(ring))).is_near(ground.area(), 1e-12 * size * size)
+  expect deepest_crossing(rings) <= 1e-12 * size
+  for spot in spots {
+    layers = slopes.map(ring => winding(ring, spot)) + roof.top.map(piece => {
+      winding(plan(piece.outline), spot) + piece.holes.sum(hole => winding(plan(hole), spot))
+    })
+
+    expect layers.all(layer => F64(layer) * sense >= 0.0)
+    expect F64(layers.sum()) * sense == F64(Int(ground.has(spot)))
+  }
+
+  // With the finest tolerances, a piece of the top that's as thin as rounding may be dropped.
+  if found.tolerance >= 1e-9 { expect_no_crack(roof.facets, tops) }
+}
+
+// Every side but the eaves is walked once each way, between the very same points.
+fn expect_no_crack(facets: [RoofFacet], tops: [List<Vec3<F64>>]) {
+  var sides = Map<Text, Int>()
+  for at, ring in facets.map(facet => facet.corners) + tops {
+    for side in Int(at < facets.size)..ring.size {
+      (from, to) = (ring[side], ring[(side + 1) % ring.size])
+      sides.get_or_insert("{(from.x, from.y, from.z, to.x, to.y, to.z)}", 0) += 1
+      sides.get_or_insert("{(to.x, to.y, to.z, from.x, from.y, from.z)}", 0) -= 1
+    }
+  }
+
+  expect sides.all((_, count) => count == 0)
+}
+
+// Cuts a roof near some of its events, and looks closely at the ground around each.
+fn expect_sound_cuts_near_events(ground: Ground, tolerance: F64, edit rng: Rng) {
+  if not is_well_formed(ground) { return }
+  found = Skeleton.with_holes(ground.outline, ground.holes, tolerance)
+  slack = 8.0 * tolerance + 2e-10 * size_of(ground.outline)
+  for _ in 0..3 {
+    event = found.nodes[rng.between(found.facets.size, found.nodes.size - 1)]
+    reach = min(tolerance, event.depth / 8.0)
+    nearby = spots_over(box(-4.0, -4.0, 4.0, 4.0), 30).map(spot => event.point + spot * reach)
+    asked = event.depth + (1.0 - 4.0 * rng.float()) * reach
+    expect_sound_cut(ground, found, asked, nearby, slack)
+  }
+}
+
+fn any_ground(edit rng: Rng) -> Ground {
+  if rng.chance(0.5) {
+    return random_ground(Layout.all[rng.below(Layout.all.size)], edit rng)
+  }
+
+  points = random_shape(Kind.all[rng.below(Kind.all.size)], edit rng)
+  Ground { outline: if rng.chance(0.5) { points.reversed() } else { points } }
+}
+
+test "a cut roof is the whole roof up to its depth, with the inset there as its top" (seed: u32) {
+  var rng = random.new(seed)
+  ground = shaken(any_ground(edit rng), 0.0, edit rng)
+  found = Skeleton.with_holes(ground.outline, ground.holes)
+  event = found.nodes[rng.between(found.facets.size, found.nodes.size - 1)]
+  asked = each(event.depth, (1.0 - rng.float()) * found.max_depth)
+  expect_sound_cut(ground, found, asked, spots_over(ground.outline, 100), slack: 1e-8)
+
+  roof = found.cut_roof(:slope(1.0), asked)
+  expect roof.top == found.inset_pieces(roof.depth).map(piece => TopPiece {
+    outline: level(piece.outline.points, roof.depth),
+    holes: piece.holes.map(hole => level(hole.points, roof.depth)),
+  })
+}
+
+test "a cut is sound among events that are about a tolerance apart" (seed: u32) {
+  var rng = random.new(seed)
+  tolerance = each(1e-9, 1e-6, 1e-3, 1e-2)
+  amount = tolerance * F64(10).pow(2.0 * rng.float() - 1.0)
+  expect_sound_cuts_near_events(shaken(any_ground(edit rng), amount, edit rng), tolerance, edit rng)
+}
+
+test "a cut is sound in the middle of a rounded star" (seed: u32) {
+  var rng = random.new(seed)
+  digits = [3, 4, 7, 9][rng.below(4)]
+  (tips, turn) = (rng.between(3, 60), if rng.chance(0.5) { 0.0 } else { rng.float() })
+  var points = rounded_star(tips, 5.0, 0.5 + 4.0 * rng.float(), turn, digits)
+  if rng.chance(0.5) { points.reverse() }
+  tolerance = F64(rng.between(1, 5)) * F64(10).pow(-F64(digits))
+  expect_sound_cuts_near_events(Ground { outline: points }, tolerance, edit rng)
+}
+
+// A large one has a straight seam that strays at every depth near its ridges.
+test "a cut is sound along the ridges of a surveyed grille" {
+  var rng = random.new(each(0..10))
+  expect_sound_cuts_near_events(shaken(grille(6, 6), 0.008, edit rng), 0.001, edit rng)
+}
+
+test "a cut is sound under a tolerance that's far too large" (seed: u32) {
+  var rng = random.new(seed)
+  tolerance = F64(10).pow(4.0 * rng.float() - 3.0)
+  expect_sound_cuts_near_events(shaken(any_ground(edit rng), 0.0, edit rng), tolerance, edit rng)
+}
+
+test "a cut is sound on a polygon that's squashed almost flat" (seed: u32) {
+  var rng = random.new(seed)
+  squash = vec2(1.0, F64(10).pow(-5.0 * rng.float()))
+  flat = any_ground(edit rng).map(points => points.map(point => point * squash))
+  expect_sound_cuts_near_events(shaken(flat, 0.0, edit rng), 1e-9, edit rng)
+}
+
+test "a seam doesn't snag on a twist that's as small as rounding, far above the cut" {
+  var rng = random.new(each(0..200))
+  star = Ground { outline: rounded_star(rng.between(3, 40), 1.0, 0.1 + 0.8 * rng.float(), 0.0, 15) }
+  ground = shaken(star, 3e-12, edit rng)
+  found = Skeleton.of(ground.outline, 0.0)
+  expect_sound_cut(ground, found, found.max_depth / 2.0, spots: [], slack: 1e-9)
+}
+
+test "a cut is the same at any scale" {
+  (points, scale) = (rounded_star(24, 5.0, 2.5, 0.38), F64(1).ldexp(each(-900, 900)))
+  depth = 0.63 + 0.001 * F64(each(0..20))
+  roof = Skeleton.of(points, 0.001).cut_roof(:slope(1.0), depth)
+  scaled = Skeleton.of(points.map(point => point * scale), 0.001 * scale)
+    .cut_roof(:slope(1.0), depth * scale)
+  expect scaled.facets.map(facet => facet.corners.map(corner => corner / scale))
+    == roof.facets.map(facet => facet.corners)
+  expect scaled.top.map(piece => piece.outline.map(corner => corner / scale))
+    == roof.top.map(piece => piece.outline)
+}
+
+test "the shallowest cut has the whole polygon as its top" {
+  roof = house().cut_roof(:slope(1.0), 1e-300)
+  expect roof.height == 1e-300 and roof.facets.all(facet => facet.corners.size == 4)
+  expect roof.top.map(piece => area(plan(piece.outline))) == [40.0]
+}
+
+// Rounding to the caller's coordinates is then coarser than the tolerance.
+test "far from the origin, a cut's facets stay flat and its area is the ground's" (seed: u32) {
+  var rng = random.new(seed)
+  shift = vec2(1.0, 1.0) * F64(10).pow(3.0 + 5.0 * rng.float())
+  far = shaken(any_ground(edit rng), 0.0, edit rng)
+    .map(points => points.map(point => point + shift))
+  if not is_well_formed(far) { return }
+  found = Skeleton.with_holes(far.outline, far.holes, 0.0)
+  event = found.nodes[rng.between(found.facets.size, found.nodes.size - 1)]
+  roof = found.cut_roof(:slope(1.0), event.depth * each(0.5, 1.0))
+
+  (walls, rounding) = (far.walls(), 1e-9 + 8.0 * F64.epsilon() * shift.x)
+  for edge, facet in roof.facets {
+    expect facet.corners.all(
+      corner => walls[edge].depth_of(corner.xy()).is_near(corner.z, rounding)
+    )
+  }
+
+  rings = roof.facets.map(facet => facet.corners)
+    + roof.top.flat_map(piece => [piece.outline] + piece.holes)
+  expect rings.sum(ring => area(plan(ring))).abs().is_near(far.area(), 100.0 * rounding)
 }

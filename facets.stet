@@ -192,7 +192,7 @@ pub fn is_sound(facet: Facet, edges: [Edge], nodes: [Node], tolerance: F64) -> B
 // Rounding adds up over many events, even if the tolerance is zero.
 pub const total_rounding = 1e-10
 
-fn allowed_error(tolerance: F64, depth: F64) -> F64 {
+pub fn allowed_error(tolerance: F64, depth: F64) -> F64 {
   8.0 * tolerance_at(tolerance, depth) + total_rounding
 }
 

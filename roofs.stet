@@ -1,6 +1,7 @@
 // Lifts a skeleton's facets into a hipped roof, which may be cut off flat.
 
 import vectors { Vec3 }
+import ./cuts { CutFacet }
 import ./facets { Facet }
 import ./insets { Outline, Piece }
 import ./wavefront { Node }
@@ -61,14 +62,13 @@ pub fn raise(nodes: [Node], facets: [Facet], max_depth: F64, pitch: Pitch) -> Ro
   }
 }
 
-// `kept` has the corners that are left of each facet, and `top` is what takes the place of the
-// rest.
-pub fn raise_cut(kept: [List<Node>], top: [Piece], depth: F64, slope: F64) -> CutRoof {
+// `kept` is what's left of each facet, and `top` takes the place of the rest.
+pub fn raise_cut(kept: [CutFacet], top: [Piece], depth: F64, slope: F64) -> CutRoof {
   height = depth * slope
   CutRoof {
     facets: List.filled_by(kept.size, edge => RoofFacet {
       edge,
-      corners: kept[edge].map(node => Vec3.of(node.point, node.depth * slope)),
+      corners: kept[edge].corners.map(node => Vec3.of(node.point, node.depth * slope)),
     }),
     top: top.map(piece => TopPiece {
       outline: level_at(piece.outline, height),

@@ -6,7 +6,7 @@ must not panic
 must terminate
 
 import ./cover { do_cover, has_backward_patch }
-import ./cuts { cut_facet, depth_to_cut }
+import ./cuts { along_seams, cut_facet, depth_to_cut }
 import ./facets { fit_together, is_border, is_one_per_edge, is_sound, total_rounding, trace_facets }
 import ./insets { crosses, has_side_from }
 import ./merging { are_all_apart, can_merge, merge_close_events }
@@ -347,9 +347,12 @@ pub fn Skeleton.cut_roof(self, pitch: Pitch, depth: F64) -> CutRoof fails BadPit
   used = depth_to_cut(@nodes, min(depth, @max_depth), passed)
 
   gauge = @gauge()
-  kept = @facets.map(facet => cut_facet(facet, @nodes, used))
-  loops = insets.outlines_at(@nodes, @arcs, @facets, used, passed: used)
-  roofs.raise_cut(kept, pieces_of(uncovered(mend(loops, gauge), gauge), gauge), used, slope)
+  kept = @facets.map(facet => cut_facet(facet, @nodes, used, @tolerance, gauge))
+  straight = insets.outlines_at(@nodes, @arcs, @facets, used, passed: used)
+
+  // The seams don't cross, so all that can need mending is what's as thin as rounding.
+  loops = mend(straight.map(outline => along_seams(outline, kept)), gauge)
+  roofs.raise_cut(kept, pieces_of(uncovered(loops, gauge), gauge), used, slope)
 }
 
 fn greatest_depth(nodes: [Node]) -> F64 {

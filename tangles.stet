@@ -41,10 +41,10 @@ pub fn Gauge.allow_for_hole(edit self, points: [Point]) {
 // Cutting a side rounds its new end, so mended pieces need a little more slack.
 pub fn Gauge.after_cutting(self) -> Gauge { Gauge { ..self, slack: 2.0 * @slack } }
 
-fn Gauge.offset(self, from: Point, to: Point) -> Point { (to - from) / @size }
+pub fn Gauge.offset(self, from: Point, to: Point) -> Point { (to - from) / @size }
 
 // How far a spot is to the left of the line from one point to another.
-fn Gauge.left_of(self, from: Point, to: Point, spot: Point) -> F64 {
+pub fn Gauge.left_of(self, from: Point, to: Point, spot: Point) -> F64 {
   along = @offset(from, to)
   along.cross(@offset(from, spot)) / along.length()
 }

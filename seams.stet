@@ -1,0 +1,100 @@
+// A seam is where a cut facet meets the top. It would be straight if the facet were quite flat, but
+// among merged events a straight one can stray into the next facet. So it takes the shortest way
+// that stays inside its own. That divides each facet between itself and the top, and so the cut
+// roof covers just what the whole one does.
+
+import ./polygon { Point }
+import ./tangles { Gauge }
+
+// Where the shortest way inside a ring bends, from its first point to the one at `end`. It follows
+// the ring like a string, which is pulled tight after each step.
+pub fn bends_on_way(ring: [Point], end: Size, gauge: Gauge) -> List<Point> {
+  proved require end < ring.size
+
+  var way: List<Size> = [0]
+  for next in 1..=end {
+    way.push(next)
+    for _ in ring {
+      if not tighten(edit way, ring, next, gauge) { break }
+    }
+  }
+
+  way.filter(at => at != 0 and at != end).map(at => ring[at])
+}
+
+// Pulls out the first bend that the ring doesn't hold in place. It's false if there's none.
+fn tighten(edit way: List<Size>, ring: [Point], end: Size, gauge: Gauge) -> Bool {
+  proved require end < ring.size and every at in way { at < ring.size }
+  claim every at in way { at < ring.size }
+
+  for step in 1..way.size - 1 {
+    // The points before `end` stay on one side of the way, and those after it on the other. So a
+    // bend at one kind can only catch on the other kind.
+    is_before = way[step] < end
+    bend = Bend {
+      start: ring[way[step - 1]],
+      corner: ring[way[step]],
+      end: ring[way[step + 1]],
+      sense: if is_before { gauge.sense } else { -gauge.sense },
+    }
+
+    play = bend.play(gauge)
+    if play < -gauge.slack { continue }
+    var caught = List<Size>()
+    if play > gauge.slack {
+      (first, last) = if is_before { (end + 1, ring.size) } else { (1, end) }
+      for at in first..last {
+        if bend.sweeps_over(ring[at], gauge) { caught.push(at) }
+      }
+    }
+
+    way = way[..step] + bend.wrapped_round(caught, ring, gauge) + way[step + 1..]
+    return true
+  }
+
+  false
+}
+
+// Three points of a way. If the corner is free to be pulled out, it turns left where `sense` is 1,
+// and right where it's -1.
+data Bend { start: Point, corner: Point, end: Point, sense: F64 }
+
+// How far a spot is from a line, toward the outside of the turn.
+fn Bend.outside(self, from: Point, to: Point, spot: Point, gauge: Gauge) -> F64 {
+  -@sense * gauge.left_of(from, to, spot)
+}
+
+// How wide the triangle is that pulling this bend straight would sweep. It's negative if the ring
+// holds the corner in place, and about 0 for a hairpin, which rounding may have turned either way.
+fn Bend.play(self, gauge: Gauge) -> F64 {
+  (back, ahead) = (gauge.offset(@corner, @start), gauge.offset(@corner, @end))
+  @sense * ahead.cross(back) / max(max(back.length(), ahead.length()), (ahead - back).length())
+}
+
+// Whether the way would sweep over a spot by more than rounding, if this bend were pulled straight.
+fn Bend.sweeps_over(self, spot: Point, gauge: Gauge) -> Bool {
+  @outside(@start, @end, spot, gauge) > gauge.slack
+    and @outside(@start, @corner, spot, gauge) <= gauge.slack
+    and @outside(@corner, @end, spot, gauge) <= gauge.slack
+}
+
+// Of the ring's points that this bend sweeps over, those that the way rests on once it's pulled
+// tight.
+fn Bend.wrapped_round(self, take caught: List<Size>, ring: [Point], gauge: Gauge) -> List<Size> {
+  proved require every at in caught { at < ring.size }
+  claim every at in result { at < ring.size }
+
+  var from = @start, wrapped = List<Size>()
+  for _ in 0..caught.size {
+    next = caught.max_by(at => {
+      (ahead, aside) = (gauge.offset(from, @end), gauge.offset(from, ring[at]))
+      (@sense * aside.cross(ahead)).atan2(aside.dot(ahead))
+    }) else break
+
+    wrapped.push(next)
+    from = ring[next]
+    caught.retain(at => @outside(from, @end, ring[at], gauge) > gauge.slack)
+  }
+
+  wrapped
+}
