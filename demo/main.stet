@@ -3,7 +3,7 @@
 
 import markup
 import math { pi }
-import skeleton { Piece, Point, RoofFacet, Skeleton }
+import skeleton { Point, RoofFacet, Skeleton, TopPiece }
 import vectors { Vec3, vec2, vec3 }
 
 fn outline(pairs: [(F64, F64)]) -> List<Point> { pairs.map(((x, y)) => vec2(x, y)) }
@@ -52,7 +52,7 @@ fn bowl(left: F64, bottom: F64, width: F64, height: F64) -> List<Point> {
   })
 }
 
-// A roof seen from above, with an inset laid over it as the flat top.
+// A roof that's cut off flat, seen from above.
 fn beveled_letter() -> List<Html> {
   stem = outline([(-7, 16), (-7, -2)])
   letter = Skeleton.with_holes(
@@ -64,11 +64,12 @@ fn beveled_letter() -> List<Html> {
   )
 
   gold = vec3(235.0, 180.0, 70.0)
-  slopes = letter.roof(:degrees(45.0)).facets.map(facet => {
+  bevel = letter.cut_roof(:degrees(45.0), depth: 0.9)
+  slopes = bevel.facets.map(facet => {
     polygon(facet.corners.map(corner => corner.xy()), color(gold, light_on(facet)))
   })
 
-  slopes + letter.inset_pieces(0.9).map(top => path(top, color(gold, 0.95)))
+  slopes + bevel.top.map(piece => path(piece, color(gold, 0.95)))
 }
 
 // The view is steeper than the roof, so no facet hides another.
@@ -130,8 +131,9 @@ fn polygon(points: [Point], fill: Str) -> Html {
 }
 
 // The holes run the opposite way to the outline, so either fill rule leaves them open.
-fn path(piece: Piece, fill: Str) -> Html {
-  loops = ([piece.outline] + piece.holes).map(ring => "M{pairs_of(ring.points)}Z").join(" ")
+fn path(piece: TopPiece, fill: Str) -> Html {
+  loops =
+    ([piece.outline] + piece.holes).map(ring => "M{pairs_of(ring.map(at => at.xy()))}Z").join(" ")
   "<path d='{loops}' fill='{fill}'/>"
 }
 
