@@ -33,19 +33,19 @@ pub fn cut_facet(
 ) -> CutFacet {
   proved require facet.nodes.size >= 2 and facet.stays_within(nodes.size)
 
-  ring = with_crossings(facet.nodes.map(node => nodes[node]), depth)
+  whole = facet.nodes.map(node => nodes[node])
+  band = Band { start: whole[0].point, end: whole[1].point, depth, tolerance, gauge }
+  may_bend = whole.any(corner => band.has(corner.point))
+
+  ring = with_crossings(whole, depth)
   points = ring.map(corner => corner.point)
-  (start, end) = (nodes[facet.nodes[0]].point, nodes[facet.nodes[1]].point)
-  level = depth / gauge.size
-  error = allowed_error(tolerance / gauge.size, level) + 2.0 * gauge.slack
   var corners = List<Node>(), bent = List<Seam>(), last_kept = 0
   for at, corner in ring {
     if corner.depth > depth { continue }
-    if at > last_kept + 1 {
-      // A seam only has to bend as far as its facet is from flat. If the way goes further, it has
-      // snagged on a twist that's as small as rounding.
+    if may_bend and at > last_kept + 1 {
+      // A way that bends outside the band has snagged on a twist that's as small as rounding.
       bends = bends_on_way(points[last_kept..] + points[..last_kept], at - last_kept, gauge)
-        .filter(bend => (gauge.sense * gauge.left_of(start, end, bend)).is_near(level, error))
+        .filter(bend => band.has(bend))
 
       corners.append(bends.map(point => Node { point, depth }))
       if not bends.is_empty() {
@@ -58,6 +58,16 @@ pub fn cut_facet(
   }
 
   CutFacet { corners, bent }
+}
+
+// The ground that's `depth` in from an edge, give or take how far its facet may be from flat. Only
+// the facet's corners that are there can be in a seam's way.
+data Band { start: Point, end: Point, depth: F64, tolerance: F64, gauge: Gauge }
+
+fn Band.has(self, spot: Point) -> Bool {
+  middle = @depth / @gauge.size
+  error = allowed_error(@tolerance / @gauge.size, middle) + 2.0 * @gauge.slack
+  (@gauge.sense * @gauge.left_of(@start, @end, spot)).is_near(middle, error)
 }
 
 // Has an outline that was read off the arcs follow the facets' seams.
