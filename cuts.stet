@@ -10,6 +10,11 @@ import ./wavefront { Node }
 // The depth that a cut is made at. Events up to `passed` count as having happened, as they do in an
 // inset. Moving the cut to the last of them, and not them to the cut, keeps the facets flat.
 pub fn depth_to_cut(nodes: [Node], asked: F64, passed: F64) -> F64 {
+  proved require asked >= 0.0
+  claim result == asked
+    or any node in nodes { asked < node.depth <= passed and node.depth == result }
+  claim every node in nodes { not (result < node.depth <= passed) }
+
   var depth = asked
   for node in nodes {
     if depth < node.depth <= passed { depth = node.depth }
@@ -32,8 +37,18 @@ pub fn cut_facet(
   gauge: Gauge,
 ) -> CutFacet {
   proved require facet.nodes.size >= 2 and facet.stays_within(nodes.size)
+  proved require depth >= 0.0 and every node in nodes { node.depth >= 0.0 }
+  proved require nodes[facet.nodes[0]].depth == 0.0 and nodes[facet.nodes[1]].depth == 0.0
+  claim every corner in result.corners { 0.0 <= corner.depth <= depth }
+  claim result.corners.size >= 2
+    and identical(result.corners[0], nodes[facet.nodes[0]])
+    and identical(result.corners[1], nodes[facet.nodes[1]])
+
+  claim facet.goes_beyond(nodes, depth)
+    or identical(result.corners, facet.nodes.map(node => nodes[node]))
 
   whole = facet.nodes.map(node => nodes[node])
+  if whole.all(corner => corner.depth <= depth) { return CutFacet { corners: whole, bent: [] } }
   band = Band { start: whole[0].point, end: whole[1].point, depth, tolerance, gauge }
   may_bend = whole.any(corner => band.has(corner.point))
 
@@ -41,6 +56,16 @@ pub fn cut_facet(
   points = ring.map(corner => corner.point)
   var corners = List<Node>(), bent = List<Seam>(), last_kept = 0
   for at, corner in ring {
+    invariant every kept in corners { 0.0 <= kept.depth <= depth }
+    invariant if at <= 2 {
+      corners.size == at and last_kept == max(at - 1, 0)
+    } else {
+      corners.size >= 2
+    }
+
+    invariant (at < 1 or identical(corners[0], ring[0]))
+      and (at < 2 or identical(corners[1], ring[1]))
+
     if corner.depth > depth { continue }
     if may_bend and at > last_kept + 1 {
       // A way that bends outside the band has snagged on a twist that's as small as rounding.
@@ -72,6 +97,9 @@ fn Band.has(self, spot: Point) -> Bool {
 
 // Has an outline that was read off the arcs follow the facets' seams.
 pub fn along_seams(straight: Outline, facets: [CutFacet]) -> Outline {
+  proved require straight.edges.size == straight.points.size
+  proved require every edge in straight.edges { edge < facets.size }
+
   var points = List<Point>(), edges = List<Size>()
   for at, start in straight.points {
     (edge, end) = (straight.edges[at], straight.points[(at + 1) % straight.points.size])
@@ -90,8 +118,22 @@ pub fn along_seams(straight: Outline, facets: [CutFacet]) -> Outline {
 // Adds a corner wherever a side goes through a depth. It's worked out from the side's lower end, so
 // that the facet across the side and an inset both get the very same point.
 fn with_crossings(corners: [Node], depth: F64) -> List<Node> {
+  proved require corners.size >= 2 and corners[0].depth == corners[1].depth
+  proved require every corner in corners { corner.depth >= 0.0 }
+  claim every corner in result { corner.depth >= 0.0 }
+  claim result.size >= 2 and identical(result[0], corners[0]) and identical(result[1], corners[1])
+
   var ring = List<Node>()
   for at, from in corners {
+    invariant every corner in ring { corner.depth >= 0.0 }
+    invariant if at < 2 {
+      ring.size == at
+    } else {
+      ring.size >= 2 and identical(ring[1], corners[1])
+    }
+
+    invariant at == 0 or identical(ring[0], corners[0])
+
     to = corners.get(at + 1) else corners[0]
     (low, high) = if from.depth < to.depth { (from, to) } else { (to, from) }
     ring.push(from)

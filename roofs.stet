@@ -38,11 +38,27 @@ pub BadPitch is Shown {
 // the outline, and the first two are the edge's points, as in a Facet.
 pub data RoofFacet { edge: Size, corners: List<Vec3<F64>> }
 
+// Whether a facet's first corners are directly above these nodes, each at its depth times the
+// slope.
+pub spec fn RoofFacet.begins_above(self, first: [Size], nodes: [Node], slope: F64) -> Bool {
+  first.size <= @corners.size and every at, node in first {
+    node < nodes.size
+      and identical(@corners[at].xy(), nodes[node].point)
+      and identical(@corners[at].z, nodes[node].depth * slope)
+  }
+}
+
 // Facet i is above edge i, and `height` is that of the highest point.
 pub data Roof { facets: List<RoofFacet>, height: F64 }
 
 // One piece of a flat top. Its outline and holes run as those of an inset's Piece do.
 pub data TopPiece { outline: List<Vec3<F64>>, holes: List<List<Vec3<F64>>> }
+
+pub spec fn TopPiece.is_level_at(self, height: F64) -> Bool {
+  (every corner in @outline { corner.z == height }) and every hole in @holes {
+    every corner in hole { corner.z == height }
+  }
+}
 
 // A roof that stops at `depth`, and is flat from there on. Facet i is above edge i. Every corner of
 // the `top` is at `height`, and there's no top if nothing was cut off.
@@ -64,6 +80,30 @@ pub fn raise(nodes: [Node], facets: [Facet], max_depth: F64, pitch: Pitch) -> Ro
 
 // `kept` is what's left of each facet, and `top` takes the place of the rest.
 pub fn raise_cut(kept: [CutFacet], top: [Piece], depth: F64, slope: F64) -> CutRoof {
+  proved require depth >= 0.0 and (depth * slope).is_finite()
+  proved require every facet in kept {
+    every corner in facet.corners { 0.0 <= corner.depth <= depth }
+  }
+
+  claim identical(result.depth, depth) and identical(result.height, depth * slope)
+  claim result.facets.size == kept.size and result.top.size == top.size
+  claim every edge, facet in result.facets {
+    facet.edge == edge
+      and facet.corners.size == kept[edge].corners.size
+      and every at, node in kept[edge].corners {
+        identical(facet.corners[at].xy(), node.point)
+          and identical(facet.corners[at].z, node.depth * slope)
+      }
+  }
+
+  claim if slope >= 0.0 {
+    every facet in result.facets {
+      every corner in facet.corners { 0.0 <= corner.z <= result.height }
+    }
+  }
+
+  claim every piece in result.top { piece.is_level_at(result.height) }
+
   height = depth * slope
   CutRoof {
     facets: List.filled_by(kept.size, edge => RoofFacet {
@@ -84,6 +124,9 @@ fn level_at(outline: Outline, height: F64) -> List<Vec3<F64>> {
 }
 
 pub fn slope_of(pitch: Pitch, max_depth: F64) -> F64 fails BadPitch {
+  claim succeeds == (pitch.is_allowed() and (max_depth * pitch.rise()).is_finite())
+  claim if succeeds { identical(result, pitch.rise()) }
+
   slope = match pitch {
     :degrees(angle) if 0.0 <= angle < 90.0 => angle.to_radians().tan()
     :slope(rise) if rise >= 0.0 => rise

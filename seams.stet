@@ -13,8 +13,12 @@ pub fn bends_on_way(ring: [Point], end: Size, gauge: Gauge) -> List<Point> {
 
   var way: List<Size> = [0]
   for next in 1..=end {
+    invariant every at in way { at < ring.size }
+
     way.push(next)
     for _ in ring {
+      invariant every at in way { at < ring.size }
+
       if not tighten(edit way, ring, next, gauge) { break }
     }
   }

@@ -6,7 +6,7 @@ must not panic
 must terminate
 
 import ./cover { do_cover, has_backward_patch }
-import ./cuts { along_seams, cut_facet, depth_to_cut }
+import ./cuts { CutFacet, along_seams, cut_facet, depth_to_cut }
 import ./facets { fit_together, is_border, is_one_per_edge, is_sound, total_rounding, trace_facets }
 import ./insets { crosses, has_side_from }
 import ./merging { are_all_apart, can_merge, merge_close_events }
@@ -341,6 +341,47 @@ pub fn Skeleton.roof(self, pitch: Pitch) -> Roof fails BadPitch {
 // The same roof, but it stops at `depth` and has a flat top from there on. If there are events
 // within the tolerance beyond that depth, it stops at the last of them.
 pub fn Skeleton.cut_roof(self, pitch: Pitch, depth: F64) -> CutRoof fails BadPitch | BadCutDepth {
+  claim succeeds == (depth > 0.0 and pitch.is_allowed() and (@max_depth * pitch.rise()).is_finite())
+  claim (fails BadCutDepth(_)) == not (depth > 0.0)
+
+  // It stops at the caller's depth, or else at the last event that an inset there would reach.
+  spec reach = depth + min(@tolerance, depth / 8.0)
+  claim if succeeds { min(depth, @max_depth) <= result.depth <= @max_depth }
+  claim if succeeds and result.depth > depth {
+    result.depth <= reach and any node in @nodes { node.depth == result.depth }
+  }
+
+  claim if succeeds {
+    every node in @nodes { not (result.depth < node.depth <= reach) }
+  }
+
+  claim if succeeds { identical(result.height, result.depth * pitch.rise()) }
+  claim if succeeds and depth >= @max_depth { result.top.is_empty() }
+
+  // Each facet begins as the whole roof's does, and one that doesn't go beyond the cut is the same.
+  claim if succeeds { result.facets.size == @facets.size }
+  claim if succeeds {
+    every edge, facet in result.facets {
+      whole = @facets[edge]
+      facet.edge == edge
+        and facet.begins_above(whole.nodes[..2], @nodes, pitch.rise())
+        and (whole.goes_beyond(@nodes, result.depth)
+          or (facet.corners.size == whole.nodes.size
+            and facet.begins_above(whole.nodes, @nodes, pitch.rise())))
+    }
+  }
+
+  // Nothing hangs below the eaves or pokes through the top, which is level.
+  claim if succeeds and pitch.rise() >= 0.0 {
+    every facet in result.facets {
+      every corner in facet.corners { 0.0 <= corner.z <= result.height }
+    }
+  }
+
+  claim if succeeds {
+    every piece in result.top { piece.is_level_at(result.height) }
+  }
+
   if depth.is_nan() or depth <= 0.0 { fail BadCutDepth {} }
   slope = roofs.slope_of(pitch, @max_depth)
   passed = depth + min(@tolerance, wavefront.most_tolerance_at(depth))
@@ -348,11 +389,20 @@ pub fn Skeleton.cut_roof(self, pitch: Pitch, depth: F64) -> CutRoof fails BadPit
 
   gauge = @gauge()
   kept = @facets.map(facet => cut_facet(facet, @nodes, used, @tolerance, gauge))
-  straight = insets.outlines_at(@nodes, @arcs, @facets, used, passed: used)
+  roofs.raise_cut(kept, @top_at(used, kept, gauge), used, slope)
+}
+
+// What was cut off the facets, as the pieces of an inset.
+fn Skeleton.top_at(self, depth: F64, kept: [CutFacet], gauge: Gauge) -> List<Piece> {
+  proved require kept.size == @facets.size
+  claim if depth >= @max_depth { result.is_empty() }
+
+  if depth >= @max_depth { return [] }
+  straight = insets.outlines_at(@nodes, @arcs, @facets, depth, passed: depth)
 
   // The seams don't cross, so all that can need mending is what's as thin as rounding.
   loops = mend(straight.map(outline => along_seams(outline, kept)), gauge)
-  roofs.raise_cut(kept, pieces_of(uncovered(loops, gauge), gauge), used, slope)
+  pieces_of(uncovered(loops, gauge), gauge)
 }
 
 fn greatest_depth(nodes: [Node]) -> F64 {
