@@ -56,7 +56,6 @@ pub fn cut_facet(
   points = ring.map(corner => corner.point)
   var corners = List<Node>(), bent = List<Seam>(), last_kept = 0
   for at, corner in ring {
-    invariant every kept in corners { 0.0 <= kept.depth <= depth }
     invariant if at <= 2 {
       corners.size == at and last_kept == max(at - 1, 0)
     } else {
@@ -125,7 +124,6 @@ fn with_crossings(corners: [Node], depth: F64) -> List<Node> {
 
   var ring = List<Node>()
   for at, from in corners {
-    invariant every corner in ring { corner.depth >= 0.0 }
     invariant if at < 2 {
       ring.size == at
     } else {

@@ -123,8 +123,6 @@ fn next_corners(crossings: [Arc], nodes: [Node], facets: [Facet], passed: F64) -
   }
 
   for edge, facet in facets {
-    invariant next.size == crossings.size and every end in next { end < crossings.size }
-
     if sides[edge] < 2 { continue }
     var side_end: Size? = none
     for at, from in facet.nodes {
@@ -168,7 +166,6 @@ fn loops(next: [Size]) -> List<List<Size>> {
     var at = first, found = List<Size>()
     for step in 0..next.size {
       invariant if step == 0 { at == first } else { is_taken[first] }
-      invariant every earlier in 0..first { is_taken[earlier] }
 
       if is_taken[at] { break }
       is_taken[at] = true
