@@ -11,48 +11,41 @@ import ./tangles { Gauge }
 pub fn bends_on_way(ring: [Point], end: Size, gauge: Gauge) -> List<Point> {
   proved require end < ring.size
 
-  var way: List<Size> = [0]
+  stops = List.filled_by(ring.size, at => Stop { at, point: ring[at] })
+  var way: List<Stop> = [stops[0]]
   for next in 1..=end {
-    invariant every at in way { at < ring.size }
-
-    way.push(next)
-    for _ in ring {
-      invariant every at in way { at < ring.size }
-
-      if not tighten(edit way, ring, next, gauge) { break }
+    way.push(stops[next])
+    for _ in stops {
+      if not tighten(edit way, stops, next, gauge) { break }
     }
   }
 
-  way.filter(at => at != 0 and at != end).map(at => ring[at])
+  way.filter(stop => stop.at != 0 and stop.at != end).map(stop => stop.point)
 }
 
+// A point of the ring, and its position there.
+data Stop { at: Size, point: Point }
+
 // Pulls out the first bend that the ring doesn't hold in place. It's false if there's none.
-fn tighten(edit way: List<Size>, ring: [Point], end: Size, gauge: Gauge) -> Bool {
-  proved require end < ring.size and every at in way { at < ring.size }
-  claim every at in way { at < ring.size }
+fn tighten(edit way: List<Stop>, ring: [Stop], end: Size, gauge: Gauge) -> Bool {
+  proved require 1 <= end < ring.size
 
   for step in 1..way.size - 1 {
     // The points before `end` stay on one side of the way, and those after it on the other. So a
     // bend at one kind can only catch on the other kind.
-    is_before = way[step] < end
+    is_before = way[step].at < end
     bend = Bend {
-      start: ring[way[step - 1]],
-      corner: ring[way[step]],
-      end: ring[way[step + 1]],
+      start: way[step - 1].point,
+      corner: way[step].point,
+      end: way[step + 1].point,
       sense: if is_before { gauge.sense } else { -gauge.sense },
     }
 
     play = bend.play(gauge)
     if play < -gauge.slack { continue }
-    var caught = List<Size>()
-    if play > gauge.slack {
-      (first, last) = if is_before { (end + 1, ring.size) } else { (1, end) }
-      for at in first..last {
-        if bend.sweeps_over(ring[at], gauge) { caught.push(at) }
-      }
-    }
-
-    way = way[..step] + bend.wrapped_round(caught, ring, gauge) + way[step + 1..]
+    others = if is_before { ring[end + 1..] } else { ring[1..end] }
+    caught = if play > gauge.slack { bend.wrapped_round(others, gauge) } else { [] }
+    way = way[..step] + caught + way[step + 1..]
     return true
   }
 
@@ -82,22 +75,19 @@ fn Bend.sweeps_over(self, spot: Point, gauge: Gauge) -> Bool {
     and @outside(@corner, @end, spot, gauge) <= gauge.slack
 }
 
-// Of the ring's points that this bend sweeps over, those that the way rests on once it's pulled
-// tight.
-fn Bend.wrapped_round(self, take caught: List<Size>, ring: [Point], gauge: Gauge) -> List<Size> {
-  proved require every at in caught { at < ring.size }
-  claim every at in result { at < ring.size }
-
-  var from = @start, wrapped = List<Size>()
+// The stops that the way comes to rest on, in order, once this bend is pulled tight.
+fn Bend.wrapped_round(self, stops: [Stop], gauge: Gauge) -> List<Stop> {
+  var caught = stops.filter(stop => @sweeps_over(stop.point, gauge))
+  var from = @start, wrapped = List<Stop>()
   for _ in 0..caught.size {
-    next = caught.max_by(at => {
-      (ahead, aside) = (gauge.offset(from, @end), gauge.offset(from, ring[at]))
+    next = caught.max_by(stop => {
+      (ahead, aside) = (gauge.offset(from, @end), gauge.offset(from, stop.point))
       (@sense * aside.cross(ahead)).atan2(aside.dot(ahead))
     }) else break
 
     wrapped.push(next)
-    from = ring[next]
-    caught.retain(at => @outside(from, @end, ring[at], gauge) > gauge.slack)
+    from = next.point
+    caught.retain(stop => @outside(from, @end, stop.point, gauge) > gauge.slack)
   }
 
   wrapped
