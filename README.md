@@ -1,6 +1,6 @@
 # skeleton
 
-Finds the straight skeleton of a polygon, with or without holes, by moving every edge inward at the same speed. From that one construction you get sharp-cornered insets at any depth, and a hipped roof with one facet for each edge.
+Finds the straight skeleton of a polygon, with or without holes, by moving every edge inward at the same speed. From that one construction you get sharp-cornered insets at any depth, and a hipped roof with one facet for each edge, which may be cut off flat.
 
 Add it to a Stet program with `stet add PATH/TO/THIS/FOLDER local/skeleton`.
 
@@ -40,6 +40,7 @@ demo/main.stet is a longer program to start from. It draws nested borders, a bev
 | `inset(depth)` | An `Outline` for each piece that's left at that depth, with its `points`, and the `edges` that its sides came from. If pieces have holes, each of those is an `Outline` in the list too. A negative depth fails with `BadDepth`. |
 | `inset_pieces(depth)` | The same inset, as a `Piece` for each piece, with its `outline` and its own `holes`. |
 | `roof(pitch)` | A `Roof`, with its `height` and its `facets`, whose `corners` are in 3D. A pitch that's negative or vertical fails with `BadPitch`. |
+| `cut_roof(pitch, depth)` | A `CutRoof`, which stops at that depth and has a flat `top`. A depth that isn't more than 0 fails with `BadCutDepth`, and a pitch that `roof` refuses fails with `BadPitch`. See below. |
 | `nodes`, `arcs`, `facets` | The skeleton itself. A node has a `point` and a `depth`. Arcs and facets refer to nodes by index, which suits a mesh. |
 | `is_clockwise` | Which way round the outline runs, if y is up. |
 | `contours` | The outline and then each hole. Each has the points and edges from `first` up to `end`. A hole `is_reversed` if you gave it the same way round as the outline. |
@@ -53,7 +54,7 @@ Facets and pieces run the same way round as the outline. A facet may be concave.
 - An inset that's taken among them has its twists and inside-out slivers cut off, and pieces that cross are joined. So an edge may lose its side early, and the inset may be empty early. Sound pieces aren't changed, but a sliver that lies on another piece is dropped.
 - If every merging that the package tries makes facets overlap, some events are left apart. `merged_within` is then less than `tolerance`, and is usually half of it.
 
-**Time** grows with the square of the number of points: about 30 ms for 1,000, 3 s for 10,000 and 30 s for 30,000, or up to twice that if they're in thousands of holes. Where events crowd about a tolerance apart, it takes several tries, and may take ten times as long. Insets and roofs cost far less. An inset compares the sides whose boxes overlap, so for a sunburst, or rings within rings, its time grows with the square too.
+**Time** grows with the square of the number of points: about 30 ms for 1,000, 3 s for 10,000 and 30 s for 30,000, or up to twice that if they're in thousands of holes. Where events crowd about a tolerance apart, it takes several tries, and may take ten times as long. Insets and roofs cost far less. An inset compares the sides whose boxes overlap, so for a sunburst, or rings within rings, its time grows with the square too. So does a cut roof's, and a cut right at an event of a facet with 20,000 corners can take a few seconds.
 
 ## Holes
 ```stet
@@ -89,6 +90,31 @@ hole from edges [4, 5, 6, 7]
 | `:outside_outline` | is outside the outline, or goes round it. |
 | `:inside_hole(other)` | is inside another hole. |
 
+## Cutting a roof off flat
+```stet
+import local/skeleton { Skeleton }
+import vectors { vec2 }
+
+fn main() {
+  house = Skeleton.of([vec2(0.0, 0.0), vec2(10.0, 0.0), vec2(10.0, 4.0), vec2(0.0, 4.0)])
+  mansard = house.cut_roof(:slope(0.5), depth: 1.0)
+
+  Console.print("edge 0 {mansard.facets[0].corners.map(at => (at.x, at.y, at.z))}")
+  for piece in mansard.top {
+    Console.print("top {piece.outline.map(at => (at.x, at.y, at.z))}")
+  }
+}
+```
+```text
+edge 0 [(0, 0, 0), (10, 0, 0), (9, 1, 0.5), (1, 1, 0.5)]
+top [(1, 1, 0.5), (9, 1, 0.5), (9, 3, 0.5), (1, 3, 0.5)]
+```
+
+- **`facets`** has one for each edge, which begins as the whole roof's does. One that doesn't reach the cut is unchanged.
+- **`top`** has a `TopPiece` for each piece, with its `outline` and its `holes` as lists of corners in 3D. They're listed and run as an inset's do. It's empty if the depth is at or beyond `max_depth`.
+- **`depth`** is the one that was used, and `height` is that times the slope. It's yours, or the last event that's within the tolerance beyond yours, and it's never more than `max_depth`.
+- **In a mesh,** the facets and the top meet at the very same corners, unless a piece as thin as rounding was dropped. Right at an event, a side may be as short as rounding. Among merged events, the side between a facet and the top may bend, to keep out of the next facet. The top then has corners that an inset doesn't, and a facet may touch itself.
+
 ## What's proved, checked and tested
 ### Proved
 **No call panics or hangs,** whatever numbers you give it. That leaves out running out of memory, and says nothing of how long a call takes.
@@ -109,6 +135,11 @@ hole from edges [4, 5, 6, 7]
 - It has the skeleton's facets. Each corner is directly above its node, at the node's depth times the slope, and `height` is `max_depth` times the slope.
 - The eaves are at height 0, and no corner is below them or above `height`. For a pitch in degrees, the second half supposes that the tangent isn't negative, which is only tested.
 
+**A cut roof** is given exactly when the depth is more than 0 and the pitch gives a whole roof. It fails with `BadCutDepth` exactly when the depth is bad.
+- Its `depth` is yours, or `max_depth` if that's less, or else that of the last event that an inset at your depth reaches. Its `height` is that times the slope. It has no top from `max_depth` on.
+- Every corner of its top is at exactly `height`. No corner of a facet is above that or below the eaves, which supposes the same of the tangent.
+- There's a facet for each edge, in order, with the same first two corners as in the whole roof. One that has no node beyond the cut is the same throughout. Where the other corners are, seen from above, is only tested.
+
 The proofs stop short of the geometry. They don't show that a node is in the right place, or that `Skeleton.of` ever succeeds. They take the claims of Stet's own `std` and `graph` as given.
 
 ### Checked on every call
@@ -127,6 +158,7 @@ An inset is checked too. It's proved that every outline and hole that's returned
 - A simple polygon with well-placed holes is accepted, and any other is refused, for the right reason.
 - The nodes are those of the true straight skeleton, and so the insets and roofs have the right shapes.
 - An inset never fills one of your holes, and the two fill rules give the same picture.
+- A cut roof's facets are flat, and with its top they cover the ground, with no gap, overlap or crack. Its top is mended as an inset is, and is the inset at its depth unless merged events are near.
 - Mending an inset only gains or loses ground whose depth is within 8 tolerances of the inset's.
 - Events that are well beyond the tolerance stay apart, unless their facets would overlap, and a huge tolerance neither erases a facet or a hole nor reaches across a gap.
 

@@ -49,3 +49,9 @@ test "every facet rises from its own edge at the pitch" (seed: u32) {
     }
   }
 }
+
+// A new field would stop a program like this from compiling.
+test "a caller that knows nothing of cuts can still build a roof from its fields" {
+  Roof { facets, height } = Skeleton.of(rectangle(10.0, 4.0)).roof(:slope(0.5))
+  expect Roof { facets, height }.height == 1.0
+}
