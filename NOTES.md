@@ -33,5 +33,5 @@ None.
 - An inset of depth 0 is the polygon. Pieces are listed by the lowest edge that each has a side from, counting its holes' sides, and a piece's holes likewise. `inset` lists outlines and holes together, each by its own lowest edge.
 - Inward corners are never beveled, so a very sharp one moves far and fast.
 - A pitch of 0 gives a flat roof.
-- A roof is cut at my depth, unless there are events within the tolerance beyond it. It's then cut at the last of those, so its top has no sliver along a ridge, and it has no top from a tolerance short of `max_depth`.
+- A cut roof has no sliver of top along a ridge, and no top at all from a tolerance short of `max_depth`. However large the tolerance is, the cut moves by at most an eighth of my depth.
 - A cut is refused for any pitch that the whole roof is, even if only the whole roof's height would overflow. If the depth is bad too, I'm told of the depth.
