@@ -117,6 +117,8 @@ top [(1, 1, 0.5), (9, 1, 0.5), (9, 3, 0.5), (1, 3, 0.5)]
 
 ## What's proved, checked and tested
 ### Proved
+The proofs stop short of the geometry. They don't show that a node is in the right place, or that a polygon is ever accepted. They take the claims of Stet's own `std` and `graph` as given.
+
 **No call panics or hangs,** whatever numbers you give it. That leaves out running out of memory, and says nothing of how long a call takes.
 
 **A skeleton:**
@@ -124,33 +126,40 @@ top [(1, 1, 0.5), (9, 1, 0.5), (9, 3, 0.5), (1, 3, 0.5)]
 - There's exactly one facet for each edge, in order, and it begins with that edge's two points, as you gave them, or swapped if its hole `is_reversed`. That the right holes are reversed is only tested.
 - Every index in an arc or a facet is in range, and n edges with h holes have at most n + 2h - 2 events.
 - `max_depth` is the depth of the deepest node, and `tolerance` is never less than you asked for.
-- No arc joins two events that coincide within `merged_within`, which is the whole tolerance unless the search for a merging without an overlap has failed. That's proved on the scaled copy of the polygon that the package works on, by the package's own measure of coinciding. That measure, and the scaling there and back, are only tested.
+- No arc joins two events that coincide within `merged_within`. That's the whole tolerance, unless no way was found to merge them all without an overlap. Near the outline, events also have to be within an eighth of their depth to coincide. This is proved on a scaled copy of your polygon, and measuring the distance and scaling it are only tested.
 
-**An inset** is refused only if its depth is negative or not a number. Say that it *reaches* to its depth plus the tolerance, or plus an eighth of its depth if that's less. It's empty once it reaches `max_depth`. It's first read off the arcs, and the outlines and holes that pass both checks below are kept as they are, unless they go round a hole that couldn't be mended, as has never been seen. If they all pass, it's unchanged. `inset_pieces` has a piece for each of its outlines, and no outline or hole that it doesn't have. As it's read off:
-- It's empty exactly when it reaches `max_depth`.
-- It has a side from an edge exactly when that edge's facet has a node beyond its reach.
-- Each corner is on an arc at the start of its side, as far along as the depth says, or at the arc's start if the arc begins deeper than the inset. How the corners are grouped into outlines and holes, their order, and giving each hole to its piece are only tested.
+**An inset** is refused exactly when its depth is negative or not a number. Its *reach* is its depth plus the tolerance, or plus an eighth of its depth if that's less. It's empty once its reach is `max_depth` or more.
+
+An inset is drafted from the arcs, and then checked, as described below. These hold of the draft:
+- It isn't empty until its reach is `max_depth`.
+- It has a side from an edge exactly when that edge's facet goes deeper than its reach.
+- Each corner is on an arc, at the inset's depth, or at the arc's start if that's deeper.
+
+Each outline and hole of the draft that passes the checks is returned as it is, unless it goes round a hole that couldn't be mended, which has never been seen. The others are mended or dropped, so the three rules above aren't proved of an inset that needed mending.
+
+`inset_pieces` has a piece for each outline that `inset` gives, and adds no outline or hole of its own. Joining the corners into outlines and holes, their order, and giving each hole to its piece are only tested.
 
 **A roof** is given exactly when the pitch is a slope of 0 or more, or an angle from 0 to under 90 degrees, and the height is finite.
 - It has the skeleton's facets. Each corner is directly above its node, at the node's depth times the slope, and `height` is `max_depth` times the slope.
-- The eaves are at height 0, and no corner is below them or above `height`. For a pitch in degrees, the second half supposes that the tangent isn't negative, which is only tested.
+- The eaves are at height 0, and no corner is below them or above `height`.
 
-**A cut roof** is given exactly when the depth is more than 0 and the pitch gives a whole roof. It fails with `BadCutDepth` exactly when the depth is bad.
-- Its `depth` is yours, or `max_depth` if that's less, or else that of the last event that an inset at your depth reaches. Its `height` is that times the slope. It has no top from `max_depth` on.
-- Every corner of its top is at exactly `height`. No corner of a facet is above that or below the eaves, which supposes the same of the tangent.
-- There's a facet for each edge, in order, with the same first two corners as in the whole roof. One that has no node beyond the cut is the same throughout. Where the other corners are, seen from above, is only tested.
+**A cut roof** is given exactly when the depth is more than 0 and `roof` accepts the pitch. It fails with `BadCutDepth` exactly when the depth is bad.
+- It's cut at your depth, or at the last event beyond that which is within an inset's reach, and never deeper than `max_depth`. Its `height` is that `depth` times the slope.
+- No corner of a facet is below the eaves or above `height`, and every corner of the top is at exactly `height`.
+- There's a facet for each edge, in order, with the same first two corners as in the whole roof. One that goes no deeper than the cut is unchanged. For one that's cut, its other corners and their heights are only tested.
+- There's no top if your depth is `max_depth` or more. That a lower cut has a top at all, and its shape, are only tested.
 
-The proofs stop short of the geometry. They don't show that a node is in the right place, or that `Skeleton.of` ever succeeds. They take the claims of Stet's own `std` and `graph` as given.
+For a pitch in degrees, both roofs are only proved to lie between the eaves and `height` if the angle's tangent isn't negative, which is only tested.
 
 ### Checked on every call
-`Skeleton.of` checks its answer, and it's proved that the arcs and facets that it returns passed these checks. The proofs about insets and roofs rest on them.
+`Skeleton.of` and `Skeleton.with_holes` check their answer, and it's proved that the arcs and facets that they return passed these checks. The proofs about insets and roofs rest on them.
 - **The facets cover the ground between the outline and the holes.** Each arc is a side of the two facets that it separates, once in each direction, and a facet has no other sides but its edge. No facet crosses itself or is inside out by more than rounding, whatever the tolerance. That's about 1e-13 of the polygon's size, or about 1e-10 if no try meets that, as has only been seen in hairline slivers. Together those leave no gap or overlap. That last step is an argument on paper, at the top of cover.stet.
 - **Each facet is flat,** and doesn't double back along its edge, to within 8 tolerances plus rounding.
 - **The arcs climb.** None runs downhill, no depth is negative, and a facet reaches `max_depth`.
 
 The first two are made on the scaled copy. That their arithmetic is right is only tested, on good and bad facets, and so is scaling the tolerance there and the nodes back. If one fails, the skeleton is worked out again more finely. If that never passes, or the third fails, the call fails with `Unstable`. In random trials, that happened only to polygons that were made to have hairline slits or slivers, a hundred-millionth of their size or less, and to at most about 1 in 10,000 of those.
 
-An inset is checked too. It's proved that every outline and hole that's returned passed both of these checks, whose arithmetic is only tested.
+An inset is checked too, but an outline or hole that fails is mended or dropped, with no error. It's proved that each one that's returned passed both of these checks, whose arithmetic is only tested.
 - **Each is sound.** It has three points or more, and crosses neither itself nor another by more than rounding, even at a corner. It runs the same way round as your outline, or is a hole, which runs the opposite way and has over half the area of your smallest hole.
 - **None lies on another piece.** The others wind once round each hole, and not at all round each outline.
 
@@ -158,7 +167,7 @@ An inset is checked too. It's proved that every outline and hole that's returned
 - A simple polygon with well-placed holes is accepted, and any other is refused, for the right reason.
 - The nodes are those of the true straight skeleton, and so the insets and roofs have the right shapes.
 - An inset never fills one of your holes, and the two fill rules give the same picture.
-- A cut roof's facets are flat, and with its top they cover the ground, with no gap, overlap or crack. Its top is mended as an inset is, and is the inset at its depth unless merged events are near.
+- A cut roof's facets are flat, and with its top they cover the ground, with no gap, overlap or crack. Its top is checked and mended as an inset is, and is the inset at its depth unless an event is near.
 - Mending an inset only gains or loses ground whose depth is within 8 tolerances of the inset's.
 - Events that are well beyond the tolerance stay apart, unless their facets would overlap, and a huge tolerance neither erases a facet or a hole nor reaches across a gap.
 
