@@ -122,6 +122,60 @@ test "a huge tolerance moves a cut by only an eighth of its depth" {
   expect [0.888, 0.889].map(depth => rooms.cut_roof(:slope(1.0), depth).depth) == [0.888, 1.0]
 }
 
+test "a ridge that barely slopes is cut below both its ends, or not at all" {
+  found = Skeleton.of(outline([(0, 0), (10, 0), (10, 4.01), (0, 4)]), 0.01)
+  whole = found.cut_roof(:slope(1.0), 1.992)
+  expect whole.height.round_to(3) == 2.004 and whole.top.is_empty()
+  expect whole.facets == found.roof(:slope(1.0)).facets
+
+  lower = found.cut_roof(:slope(1.0), 1.99)
+  expect lower.height == 1.99 and lower.top.map(piece => piece.outline.size) == [4]
+}
+
+test "a narrow wing has no needle of top" {
+  walls = outline([(20.001, 0), (20, 24), (5.999, 24), (6.001, 20)])
+    + outline([(1.999, 20), (2, 24), (-0.001, 24), (0.001, 0)])
+  roof = Skeleton.of(walls, 0.01).cut_roof(:slope(1.0), 0.99)
+  expect 1.0003 <= roof.depth <= 1.07 and roof.top.map(piece => piece.outline.size) == [6]
+}
+
+test "a surveyed plan has no piece of top that's as thin as rounding" {
+  walls = outline([(-0.001, 70), (-0.001, 15.999), (8.001, 15.999), (8, 11.999), (0, 12.001)])
+    + outline([(0, 0.001), (30, 0), (30, 16), (31.999, 16), (32, 0), (64, 0), (64, 36)])
+    + outline([(56.001, 36), (56.001, 48), (64, 48), (63.999, 69.999)])
+  holes = [
+    outline([(35.999, 48), (40, 48), (39.999, 36.001), (36.001, 36)]),
+    outline([(28.001, 52), (16, 52), (16.001, 59.999), (28.001, 60.001)]),
+    outline([(12, 48.001), (8, 48), (7.999, 52), (11.999, 51.999)]),
+    outline([(40, 22), (36, 22), (36, 24.001), (40, 24)]),
+    outline([(12, 20.001), (8, 20.001), (8, 22), (12, 21.999)]),
+  ]
+
+  roof = Skeleton.with_holes(walls, holes, 0.01).cut_roof(:slope(1.0), 11.99)
+  expect 12.0 <= roof.depth <= 12.07 and roof.top.map(piece => piece.outline.size) == [4]
+  for point in box(12.0, 34.0, 24.0, 36.0) {
+    expect roof.top[0].outline.any(corner => (corner.xy() - point).length() <= 0.15)
+  }
+}
+
+// Its 30 teeth are from 2 to 2.29 wide, so it has an event at every 0.005 from 1 to 1.145.
+fn comb() -> List<Point> {
+  var points = outline([(0, 0), (121, 0), (121, 10)])
+  for tooth in reverse 0..30 {
+    left = F64(4 * tooth + 1)
+    right = F64(4 * tooth + 3) + F64(tooth) / 100.0
+    points.append(outline([(right, 10), (right, 20), (left, 20), (left, 10)]))
+  }
+
+  points + outline([(0, 10)])
+}
+
+test "a cut keeps to its limit where events crowd all the way" {
+  found = Skeleton.of(comb(), 0.01)
+  expect 1.0 <= found.cut_roof(:slope(1.0), 1.0).depth <= 1.08
+  expect_sound_cut(Ground { outline: comb() }, found, 1.0, spots_over(comb(), 300), slack: 0.08)
+}
+
 // Checks a cut roof against the rules in NOTES.md. `slack` is how far from flat a facet may be.
 fn expect_sound_cut(ground: Ground, found: Skeleton, asked: F64, spots: [Point], slack: F64) {
   (whole, roof) = (found.roof(:slope(0.75)), found.cut_roof(:slope(0.75), asked))
