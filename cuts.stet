@@ -7,6 +7,14 @@ import ./seams { bends_on_way }
 import ./tangles { Gauge }
 import ./wavefront { Node }
 
+// Whether there's no event within the tolerance beyond a depth. One that's so close may be all that
+// a piece of top has under it, and that piece is then a sliver.
+pub spec fn is_clear(nodes: [Node], depth: F64, tolerance: F64) -> Bool {
+  every node in nodes {
+    not (depth < node.depth <= depth + min(tolerance, depth / 8.0))
+  }
+}
+
 // The depth that a cut is made at. Events up to `passed` count as having happened, as they do in an
 // inset. Moving the cut to the last of them, and not them to the cut, keeps the facets flat.
 pub fn depth_to_cut(nodes: [Node], asked: F64, passed: F64) -> F64 {

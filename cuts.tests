@@ -179,7 +179,7 @@ test "a cut keeps to its limit where events crowd all the way" {
 // Checks a cut roof against the rules in NOTES.md. `slack` is how far from flat a facet may be.
 fn expect_sound_cut(ground: Ground, found: Skeleton, asked: F64, spots: [Point], slack: F64) {
   (whole, roof) = (found.roof(:slope(0.75)), found.cut_roof(:slope(0.75), asked))
-  expect min(asked, found.max_depth) <= roof.depth <= asked + found.tolerance
+  expect_clearest_depth(found, asked, roof.depth)
   expect roof.height == 0.75 * roof.depth
 
   (walls, sense) = (ground.walls(), area(ground.outline).sign())
@@ -220,6 +220,29 @@ fn expect_sound_cut(ground: Ground, found: Skeleton, asked: F64, spots: [Point],
 
   // With the finest tolerances, a piece of the top that's as thin as rounding may be dropped.
   if found.tolerance >= 1e-9 { expect_no_crack(roof.facets, tops) }
+}
+
+// How far it is from a depth to the next event beyond it.
+fn gap_beyond(found: Skeleton, depth: F64) -> F64 {
+  (found.nodes.map(node => node.depth).filter(next => next > depth).min() else F64.infinity())
+    - depth
+}
+
+// The cut is at the first clear depth that it may go to. If there's none, no other is any clearer.
+fn expect_clearest_depth(found: Skeleton, asked: F64, used: F64) {
+  limit = asked + min(8.0 * found.tolerance, asked / 8.0)
+  expect min(asked, found.max_depth) <= used <= limit
+
+  allowed = [asked] + found.nodes.map(node => node.depth).filter(depth => asked < depth <= limit)
+  clear = allowed.filter(depth => {
+    not found.nodes.any(node => depth < node.depth <= depth + min(found.tolerance, depth / 8.0))
+  })
+
+  if clear.min() is some(first) {
+    expect used == min(first, found.max_depth)
+  } else {
+    expect allowed.all(depth => gap_beyond(found, depth) <= gap_beyond(found, used))
+  }
 }
 
 // Every side but the eaves is walked once each way, between the very same points.

@@ -6,7 +6,7 @@ must not panic
 must terminate
 
 import ./cover { do_cover, has_backward_patch }
-import ./cuts { CutFacet, along_seams, cut_facet, depth_to_cut }
+import ./cuts { CutFacet, along_seams, cut_facet, depth_to_cut, is_clear }
 import ./facets { fit_together, is_border, is_one_per_edge, is_sound, total_rounding, trace_facets }
 import ./insets { crosses, has_side_from }
 import ./merging { are_all_apart, can_merge, merge_close_events }
@@ -344,15 +344,20 @@ pub fn Skeleton.cut_roof(self, pitch: Pitch, depth: F64) -> CutRoof fails BadPit
   claim succeeds == (depth > 0.0 and pitch.is_allowed() and (@max_depth * pitch.rise()).is_finite())
   claim (fails BadCutDepth(_)) == not (depth > 0.0)
 
-  // It stops at the caller's depth, or else at the last event that an inset there would reach.
-  spec reach = depth + min(@tolerance, depth / 8.0)
+  // It stops at the caller's depth, or else at an event that's a little deeper.
+  spec limit = depth + min(8.0 * @tolerance, depth / 8.0)
   claim if succeeds { min(depth, @max_depth) <= result.depth <= @max_depth }
   claim if succeeds and result.depth > depth {
-    result.depth <= reach and any node in @nodes { node.depth == result.depth }
+    result.depth <= limit and any node in @nodes { node.depth == result.depth }
   }
 
+  // If any depth that it may stop at is clear of events, it stops at the first such.
   claim if succeeds {
-    every node in @nodes { not (result.depth < node.depth <= reach) }
+    every other: F64 {
+      if depth <= other <= limit and is_clear(@nodes, other, @tolerance) {
+        result.depth <= other and is_clear(@nodes, result.depth, @tolerance)
+      }
+    }
   }
 
   claim if succeeds { identical(result.height, result.depth * pitch.rise()) }
