@@ -5,7 +5,7 @@ import ./insets { Outline, point_at }
 import ./polygon { Point }
 import ./seams { bends_on_way }
 import ./tangles { Gauge }
-import ./wavefront { Node }
+import ./wavefront { Node, most_tolerance_at }
 
 // Whether there's no event within the tolerance beyond a depth. One that's so close may be all that
 // a piece of top has under it, and that piece is then a sliver.
@@ -15,20 +15,52 @@ pub spec fn is_clear(nodes: [Node], depth: F64, tolerance: F64) -> Bool {
   }
 }
 
-// The depth that a cut is made at. Events up to `passed` count as having happened, as they do in an
-// inset. Moving the cut to the last of them, and not them to the cut, keeps the facets flat.
-pub fn depth_to_cut(nodes: [Node], asked: F64, passed: F64) -> F64 {
-  proved require asked >= 0.0
+// The depth that a cut is made at, which is the first that's clear from `asked` to `limit`. If none
+// is, it's the one with the widest gap before the next event. Moving the cut to an event, and not
+// the event to the cut, keeps the facets flat.
+pub fn depth_to_cut(nodes: [Node], asked: F64, limit: F64, tolerance: F64) -> F64 {
+  proved require 0.0 <= asked <= limit and tolerance >= 0.0
   claim result == asked
-    or any node in nodes { asked < node.depth <= passed and node.depth == result }
-  claim every node in nodes { not (result < node.depth <= passed) }
+    or any node in nodes { asked < node.depth <= limit and node.depth == result }
+  claim every other: F64 {
+    if asked <= other <= limit and is_clear(nodes, other, tolerance) {
+      result <= other and is_clear(nodes, result, tolerance)
+    }
+  }
 
-  var depth = asked
-  for node in nodes {
-    if depth < node.depth <= passed { depth = node.depth }
+  beyond = nodes.map(node => node.depth).filter(next => next > asked).sorted_by(next => next)
+  prove every node in nodes { not (node.depth > asked) or beyond.has(node.depth) }
+  var depth = asked, clearest = asked, widest_gap = 0.0
+  for at, next in beyond {
+    invariant depth == if at == 0 { asked } else { beyond[at - 1] }
+    invariant asked <= depth <= limit
+    invariant every other: F64 {
+      if asked <= other < depth { not is_clear(nodes, other, tolerance) }
+    }
+
+    if next > depth + min(tolerance, most_tolerance_at(depth)) { break }
+    prove any node in nodes { node.depth == next }
+    prove every other: F64 {
+      if depth <= other < next { next <= other + min(tolerance, other / 8.0) }
+    } by {
+      reach_grows(depth, other, tolerance)
+    }
+
+    if next - depth > widest_gap { (clearest, widest_gap) = (depth, next - depth) }
+    if next > limit { return clearest }
+    depth = next
   }
 
   depth
+}
+
+proof fn reach_grows(depth: F64, deeper: F64, tolerance: F64) {
+  require 0.0 <= depth <= deeper and tolerance >= 0.0
+  claim depth + min(tolerance, depth / 8.0) <= deeper + min(tolerance, deeper / 8.0)
+
+  prove 0.0 <= depth / 8.0 <= deeper / 8.0
+  prove 0.0 <= min(tolerance, depth / 8.0) <= min(tolerance, deeper / 8.0)
+  prove depth + min(tolerance, depth / 8.0) <= depth + min(tolerance, deeper / 8.0)
 }
 
 // The part of a facet that's no deeper than a cut, and those of its seams that aren't straight.

@@ -339,7 +339,7 @@ pub fn Skeleton.roof(self, pitch: Pitch) -> Roof fails BadPitch {
 }
 
 // The same roof, but it stops at `depth` and has a flat top from there on. If there are events
-// within the tolerance beyond that depth, it stops at the last of them.
+// within the tolerance beyond that depth, it goes a little deeper to get clear of them.
 pub fn Skeleton.cut_roof(self, pitch: Pitch, depth: F64) -> CutRoof fails BadPitch | BadCutDepth {
   claim succeeds == (depth > 0.0 and pitch.is_allowed() and (@max_depth * pitch.rise()).is_finite())
   claim (fails BadCutDepth(_)) == not (depth > 0.0)
@@ -389,8 +389,8 @@ pub fn Skeleton.cut_roof(self, pitch: Pitch, depth: F64) -> CutRoof fails BadPit
 
   if depth.is_nan() or depth <= 0.0 { fail BadCutDepth {} }
   slope = roofs.slope_of(pitch, @max_depth)
-  passed = depth + min(@tolerance, wavefront.most_tolerance_at(depth))
-  used = depth_to_cut(@nodes, min(depth, @max_depth), passed)
+  deepest = depth + min(8.0 * @tolerance, wavefront.most_tolerance_at(depth))
+  used = depth_to_cut(@nodes, min(depth, @max_depth), deepest, @tolerance)
 
   gauge = @gauge()
   kept = @facets.map(facet => cut_facet(facet, @nodes, used, @tolerance, gauge))
