@@ -6,7 +6,7 @@ import ./random_holes { Layout, grille, is_well_formed, random_ground, shaken }
 import ./random_shapes { Kind, random_shape }
 import ./rules { Ground, area, deepest_crossing, size_of, spots_over, winding }
 import ./shapes { box, dumbbell, outline, rounded_star, turned }
-import ./skeleton { BadCutDepth, BadPitch, Point, RoofFacet, Skeleton, TopPiece }
+import ./skeleton { BadCutDepth, BadPitch, CutRoof, Point, RoofFacet, Skeleton, TopPiece }
 
 fn corners(triples: [(F64, F64, F64)]) -> List<Vec3<F64>> {
   triples.map(((x, y, z)) => vec3(x, y, z))
@@ -174,6 +174,53 @@ test "a cut keeps to its limit where events crowd all the way" {
   found = Skeleton.of(comb(), 0.01)
   expect 1.0 <= found.cut_roof(:slope(1.0), 1.0).depth <= 1.08
   expect_sound_cut(Ground { outline: comb() }, found, 1.0, spots_over(comb(), 300), slack: 0.08)
+}
+
+test "a turned house has one corner at each event that it's cut at" {
+  walls = outline([(0, 0), (6, 8), (4.4, 9.2), (2, 6), (-1.2, 8.4), (-4.8, 3.6)])
+  roof = Skeleton.of(walls).cut_roof(:slope(1.0), 1.0)
+  expect roof.facets.map(facet => facet.corners.size) == [5, 3, 4, 4, 4, 4]
+  expect rounded(roof.facets[0].corners)
+    == corners([(0, 0, 0), (6, 8, 0), (4.6, 7.8, 1), (2.2, 4.6, 1), (-0.2, 1.4, 1)])
+  expect roof.facets.all(facet => facet.corners[2..].all(corner => corner.z == roof.height))
+
+  [piece] = roof.top else panic("there's one piece")
+  expect goes_round(
+    piece.outline,
+    level(outline([(-0.2, 1.4), (2.2, 4.6), (-1, 7), (-3.4, 3.8)]), 1.0),
+  )
+}
+
+// Every facet, and every outline and hole of the top.
+fn rings_of(roof: CutRoof) -> List<List<Vec3<F64>>> {
+  roof.facets.map(facet => facet.corners)
+    + roof.top.flat_map(piece => [piece.outline] + piece.holes)
+}
+
+// This is as seen from above.
+fn shortest_side(ring: [Vec3<F64>]) -> F64 {
+  List.filled_by(ring.size, at => (ring[(at + 1) % ring.size] - ring[at]).xy().length()).min()
+    else panic("a ring has corners")
+}
+
+test "a facet between two courtyards doesn't repeat a corner" {
+  holes = [
+    outline([
+      (20.001, 13.999),
+      (17.999, 11.999),
+      (16, 14.001),
+      (16.001, 18),
+      (18.001, 20),
+      (20, 18),
+    ]),
+    outline([(10, 20), (11.999, 18), (10, 16), (8.001, 18.001)]),
+  ]
+
+  // With the finer tolerance, the cut stops at two events that are a rounding apart.
+  (tolerance, depth) = each((0.01, 1.647), (0.001, 1.656))
+  found = Skeleton.with_holes(box(0.0, 0.0, 24.0, 24.0), holes, tolerance)
+  roof = found.cut_roof(:slope(1.0), depth)
+  expect rings_of(roof).all(ring => shortest_side(ring) > 1e-12)
 }
 
 // Checks a cut roof against the rules in NOTES.md. `slack` is how far from flat a facet may be.
