@@ -338,10 +338,51 @@ test "a cut roof is the whole roof up to its depth, with the inset there as its 
   expect_sound_cut(ground, found, asked, spots_over(ground.outline, 100), slack: 1e-8)
 
   roof = found.cut_roof(:slope(1.0), asked)
+  expect_one_corner_at_events(roof, rounding: 1e-13 * size_of(ground.outline))
   expect roof.top == found.inset_pieces(roof.depth).map(piece => TopPiece {
     outline: level(piece.outline.points, roof.depth),
     holes: piece.holes.map(hole => level(hole.points, roof.depth)),
   })
+}
+
+// The events that are at the cut are within `rounding` of it, and all others are much further off.
+fn expect_one_corner_at_events(roof: CutRoof, rounding: F64) {
+  for ring in rings_of(roof) {
+    expect shortest_side(ring) > rounding
+    expect ring.all(corner => corner.z == roof.height or corner.z < roof.height - rounding)
+  }
+}
+
+test "a cut at an event has the same corners, however the ground is turned or moved" (seed: u32) {
+  var rng = random.new(seed)
+  ground = if rng.chance(0.5) {
+    random_ground(each(Layout.squares, :triangles, :grille, :moats), edit rng)
+  } else {
+    Ground { outline: random_shape(each(Kind.squares, :triangles), edit rng) }
+  }
+
+  shift = each(vec2(0.0, 0.0), vec2(512345.67, 5412345.89) / 64.0)
+  moved = shaken(ground, 0.0, edit rng).map(points => points.map(point => point + shift))
+  plain = Skeleton.with_holes(ground.outline, ground.holes, 1e-6)
+  depth = plain.nodes[rng.between(plain.facets.size, plain.nodes.size - 1)].depth
+  roof = Skeleton.with_holes(moved.outline, moved.holes, 1e-6).cut_roof(:slope(1.0), depth)
+  expect_one_corner_at_events(roof, rounding: 1e-8)
+  expect roof.facets.map(facet => facet.corners.size)
+    == plain.cut_roof(:slope(1.0), depth).facets.map(facet => facet.corners.size)
+}
+
+// Among merged events, a seam may leave one along the very side that led to it.
+test "no facet goes out to an event at the cut and straight back" {
+  var rng = random.new(each(0..60))
+  points = rounded_star(2 * rng.between(2, 30), 5.0, 0.5 + 4.0 * rng.float(), 0.0, places: 2)
+  found = Skeleton.of(points, 0.02)
+  for event in found.nodes[points.size..] {
+    roof = found.cut_roof(:slope(1.0), event.depth)
+    expect_no_crack(roof.facets, rings_of(roof)[points.size..])
+    for RoofFacet { corners: ring, .. } in roof.facets {
+      expect every at in 2..ring.size { ring[at] != ring[at - 2] or ring[at].z < roof.height }
+    }
+  }
 }
 
 test "a cut is sound among events that are about a tolerance apart" (seed: u32) {
