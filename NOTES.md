@@ -17,8 +17,9 @@ None.
 11. No two pieces of an inset cover the same ground. Filling all its outlines and holes gives the same picture by the even-odd rule as by the nonzero rule, up to rounding, and never fills a hole of mine.
 12. Every facet runs the same way round as my outline, however I gave my holes.
 13. No corner of a cut roof is above its height, and every corner of its top is at exactly that height. That height is the slope times my depth, or one that's deeper by at most 8 tolerances and an eighth of mine, or the last event's if mine is beyond it.
-14. A cut roof's facets begin as the whole roof's do, and one that doesn't reach the depth is unchanged. Its top is listed and runs as an inset does, and keeps rules 9 and 11.
+14. A cut roof's facets begin as the whole roof's do, and one that doesn't reach the depth, even up to rounding, is unchanged. Its top is listed and runs as an inset does, and keeps rules 9 and 11.
 15. A cut roof has no sliver of top along a ridge: no event is within the tolerance beyond the depth that's used, and that's my own depth if mine is clear. Rule 13 outranks this where events crowd all the way.
+16. An event that's at a cut's depth, up to rounding, gives each facet or piece of top that passes through it one corner there, at exactly the roof's height. The facets and the top still meet at the very same corners.
 
 ## Other rules that a user would notice
 - Events up to about twice the tolerance apart may be merged too, and so may ones that are further apart, if their facets would otherwise overlap. A merged event stays where the first of them was.
@@ -34,5 +35,5 @@ None.
 - An inset of depth 0 is the polygon. Pieces are listed by the lowest edge that each has a side from, counting its holes' sides, and a piece's holes likewise. `inset` lists outlines and holes together, each by its own lowest edge.
 - Inward corners are never beveled, so a very sharp one moves far and fast.
 - A pitch of 0 gives a flat roof.
-- A cut roof has no top at all from a tolerance short of `max_depth`.
+- A cut roof has no top at all from a tolerance short of `max_depth`. From a tolerance beyond it, it's exactly the whole roof, with no corner raised.
 - A cut is refused for any pitch that the whole roof is, even if only the whole roof's height would overflow. If the depth is bad too, I'm told of the depth.

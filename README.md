@@ -110,11 +110,11 @@ edge 0 [(0, 0, 0), (10, 0, 0), (9, 1, 0.5), (1, 1, 0.5)]
 top [(1, 1, 0.5), (9, 1, 0.5), (9, 3, 0.5), (1, 3, 0.5)]
 ```
 
-- **`facets`** has one for each edge, which begins as the whole roof's does. One that doesn't reach the cut is unchanged.
+- **`facets`** has one for each edge, which begins as the whole roof's does. One that doesn't reach the cut is unchanged, except that a corner which reaches it up to rounding is raised to `height`.
 - **`top`** has a `TopPiece` for each piece, with its `outline` and its `holes` as lists of corners in 3D. They're listed and run as an inset's do. It's empty if the depth is at or beyond `max_depth`.
 - **`depth`** is the one that was used, and `height` is that times the slope. It's never more than `max_depth`. An event just beyond it would leave a sliver of top, so it's the first depth, from yours on, that's *clear*: one with no event beyond it that's within the tolerance, or within an eighth of that depth if that's less.
 - **Its limit** is 8 tolerances beyond your depth, or an eighth of your depth if that's less. If events crowd all that way, the cut is at whichever depth within the limit has the widest gap before the next event. The top may then have a sliver.
-- **In a mesh,** the facets and the top meet at the very same corners, unless a piece as thin as rounding was dropped. Right at an event, a side may be as short as rounding. Among merged events, the side between a facet and the top may bend, to keep out of the next facet. The top then has corners that an inset doesn't, and a facet may touch itself.
+- **In a mesh,** the facets and the top meet at the very same corners, unless a piece as thin as rounding was dropped. An event that's at the cut, up to rounding, gives a facet or a piece of top one corner each time that it passes through, at exactly `height`. Rounding here is about 1e-12 of the polygon's size, or more far from the origin, but never more than the tolerance. So on a map, don't pass a tolerance that's below the default. Among merged events, the side between a facet and the top may bend, to keep out of the next facet. The top then has corners that an inset doesn't, and a facet may touch itself.
 
 ## What's proved, checked and tested
 ### Proved
@@ -147,7 +147,7 @@ Each outline and hole of the draft that passes the checks is returned as it is, 
 **A cut roof** is given exactly when the depth is more than 0 and `roof` accepts the pitch. It fails with `BadCutDepth` exactly when the depth is bad.
 - It's cut at your depth or at an event within the limit, and never deeper than `max_depth`. If any depth within the limit is clear, it's cut at the first such. Choosing the widest gap when none is clear is only tested. Its `height` is that `depth` times the slope.
 - No corner of a facet is below the eaves or above `height`, and every corner of the top is at exactly `height`.
-- There's a facet for each edge, in order, with the same first two corners as in the whole roof. One that goes no deeper than the cut is unchanged. For one that's cut, its other corners and their heights are only tested.
+- There's a facet for each edge, in order, with the same first two corners as in the whole roof. One that goes no deeper than the cut is unchanged, except that a corner within the tolerance of the cut may be raised to it. That it's only raised by rounding is only tested. For one that's cut, its other corners and their heights are only tested.
 - There's no top if your depth is `max_depth` or more. That a lower cut has a top at all, and its shape, are only tested.
 
 For a pitch in degrees, both roofs are only proved to lie between the eaves and `height` if the angle's tangent isn't negative, which is only tested.
@@ -168,7 +168,7 @@ An inset is checked too, but an outline or hole that fails is mended or dropped,
 - A simple polygon with well-placed holes is accepted, and any other is refused, for the right reason.
 - The nodes are those of the true straight skeleton, and so the insets and roofs have the right shapes.
 - An inset never fills one of your holes, and the two fill rules give the same picture.
-- A cut roof's facets are flat, and with its top they cover the ground, with no gap, overlap or crack. Its top is checked and mended as an inset is, and is the inset at its depth unless an event is near.
+- A cut roof's facets are flat, and with its top they cover the ground, with no gap, overlap or crack. An event at the cut gives them one corner there. Its top is checked and mended as an inset is, and is the inset at its depth unless an event is near.
 - Mending an inset only gains or loses ground whose depth is within 8 tolerances of the inset's.
 - Events that are well beyond the tolerance stay apart, unless their facets would overlap, and a huge tolerance neither erases a facet or a hole nor reaches across a gap.
 

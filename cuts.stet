@@ -63,6 +63,26 @@ proof fn reach_grows(depth: F64, deeper: F64, tolerance: F64) {
   prove depth + min(tolerance, depth / 8.0) <= depth + min(tolerance, deeper / 8.0)
 }
 
+// The nodes, with each event that's at a cut but for rounding put at exactly its depth. Otherwise
+// the event's arcs would cross the cut right beside it. An event's depth may be off by a few times
+// as much as one point is.
+pub fn leveled(nodes: [Node], depth: F64, tolerance: F64, gauge: Gauge) -> List<Node> {
+  claim result.size == nodes.size
+  claim every at, node in nodes {
+    identical(result[at], node)
+      or (node.depth > 0.0
+        and (node.depth - depth).abs() <= tolerance
+        and identical(result[at], Node { ..node, depth }))
+  }
+
+  slack = min(8.0 * gauge.slack * gauge.size, min(tolerance, most_tolerance_at(depth)))
+  nodes.map(node => if node.depth > 0.0 and (node.depth - depth).abs() <= slack {
+    Node { ..node, depth }
+  } else {
+    node
+  })
+}
+
 // The part of a facet that's no deeper than a cut, and those of its seams that aren't straight.
 pub data CutFacet { corners: List<Node>, bent: List<Seam> }
 
@@ -121,7 +141,31 @@ pub fn cut_facet(
     last_kept = at
   }
 
-  CutFacet { corners, bent }
+  CutFacet { corners: if bent.is_empty() { corners } else { without_spurs(corners, depth) }, bent }
+}
+
+// A seam may go back along a level side that leads to it. That spur has no ground in it, so it's
+// left out, and the top meets whatever is on its other side.
+fn without_spurs(corners: [Node], depth: F64) -> List<Node> {
+  proved require corners.size >= 2
+  claim result.size >= 2 and identical(result[0], corners[0]) and identical(result[1], corners[1])
+  claim every kept in result {
+    any corner in corners { identical(corner, kept) }
+  }
+
+  var kept = copy corners[..2]
+  for corner in corners[2..] {
+    if kept[2..] is [.., foot, tip]
+        and foot == corner
+        and foot.depth == depth
+        and tip.depth == depth {
+      _ = kept.pop()
+    } else {
+      kept.push(corner)
+    }
+  }
+
+  kept
 }
 
 // The ground that's `depth` in from an edge, give or take how far its facet may be from flat. Only

@@ -45,6 +45,11 @@ test "a cut at or beyond the last event leaves the whole roof" {
   expect (roof.height, roof.depth) == (1.0, 2.0) and roof.top.is_empty()
 }
 
+test "a cut that's well above a turned roof doesn't even level its ridge" {
+  found = Skeleton.of(turned(dumbbell(), 0.1 * F64(each(1..20))))
+  expect found.cut_roof(:slope(1.0), 2.1).facets == found.roof(:slope(1.0)).facets
+}
+
 test "a level roof is cut too, and runs clockwise if its outline does" {
   roof = Skeleton.of(outline([(0, 4), (10, 4), (10, 0), (0, 0)])).cut_roof(:slope(0.0), 1.0)
   expect roof.height == 0.0
@@ -229,12 +234,12 @@ fn expect_sound_cut(ground: Ground, found: Skeleton, asked: F64, spots: [Point],
   expect_clearest_depth(found, asked, roof.depth)
   expect roof.height == 0.75 * roof.depth
 
-  (walls, sense) = (ground.walls(), area(ground.outline).sign())
+  (walls, sense, size) = (ground.walls(), area(ground.outline).sign(), size_of(ground.outline))
   expect roof.facets.size == walls.size
   for edge, facet in roof.facets {
     uncut = whole.facets[edge]
     expect facet.edge == edge and facet.corners[..2] == uncut.corners[..2]
-    expect facet == uncut or uncut.corners.any(corner => corner.z >= roof.height)
+    expect facet == uncut or uncut.corners.any(corner => corner.z >= roof.height - 1e-12 * size)
     expect area(plan(facet.corners)) * sense > 0.0
     for corner in facet.corners {
       expect corner.z <= roof.height
@@ -253,7 +258,6 @@ fn expect_sound_cut(ground: Ground, found: Skeleton, asked: F64, spots: [Point],
   // just one of them.
   slopes = roof.facets.map(facet => plan(facet.corners))
   rings = slopes + tops.map(ring => plan(ring))
-  size = size_of(ground.outline)
   expect (sense * rings.sum(ring => area(ring))).is_near(ground.area(), 1e-12 * size * size)
   expect deepest_crossing(rings) <= 1e-12 * size
   for spot in spots {
@@ -339,10 +343,16 @@ test "a cut roof is the whole roof up to its depth, with the inset there as its 
 
   roof = found.cut_roof(:slope(1.0), asked)
   expect_one_corner_at_events(roof, rounding: 1e-13 * size_of(ground.outline))
-  expect roof.top == found.inset_pieces(roof.depth).map(piece => TopPiece {
-    outline: level(piece.outline.points, roof.depth),
-    holes: piece.holes.map(hole => level(hole.points, roof.depth)),
-  })
+
+  // A corner that's at an event may be a rounding away from the inset's.
+  pieces = found.inset_pieces(roof.depth)
+  rounding = if asked == event.depth { 1e-12 } else { 0.0 }
+  expect roof.top.map(piece => piece.holes.size) == pieces.map(piece => piece.holes.size)
+  tops = rings_of(roof)[roof.facets.size..]
+  for ring, wanted in pieces.flat_map(piece => [piece.outline] + piece.holes) {
+    expect tops[ring].size == wanted.points.size
+    for at, point in wanted.points { expect (tops[ring][at].xy() - point).length() <= rounding }
+  }
 }
 
 // The events that are at the cut are within `rounding` of it, and all others are much further off.
@@ -365,8 +375,13 @@ test "a cut at an event has the same corners, however the ground is turned or mo
   moved = shaken(ground, 0.0, edit rng).map(points => points.map(point => point + shift))
   plain = Skeleton.with_holes(ground.outline, ground.holes, 1e-6)
   depth = plain.nodes[rng.between(plain.facets.size, plain.nodes.size - 1)].depth
-  roof = Skeleton.with_holes(moved.outline, moved.holes, 1e-6).cut_roof(:slope(1.0), depth)
+  found = Skeleton.with_holes(moved.outline, moved.holes, 1e-6)
+  roof = found.cut_roof(:slope(1.0), depth)
   expect_one_corner_at_events(roof, rounding: 1e-8)
+
+  // Once in a long while, the skeleton has an event early by part of its tolerance. That's more
+  // than rounding, so the event isn't at the cut.
+  if found.nodes.any(node => 1e-8 < roof.depth - node.depth < 2e-6) { return }
   expect roof.facets.map(facet => facet.corners.size)
     == plain.cut_roof(:slope(1.0), depth).facets.map(facet => facet.corners.size)
 }

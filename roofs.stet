@@ -48,6 +48,25 @@ pub spec fn RoofFacet.begins_above(self, first: [Size], nodes: [Node], slope: F6
   }
 }
 
+// Whether a facet's corners are just those above these nodes, each at its depth times the slope.
+// One that's within the tolerance of a cut may be at the cut's height instead.
+pub spec fn RoofFacet.is_whole(
+  self,
+  all: [Size],
+  nodes: [Node],
+  slope: F64,
+  cut: F64,
+  tolerance: F64,
+) -> Bool {
+  all.size == @corners.size and every at, node in all {
+    node < nodes.size
+      and identical(@corners[at].xy(), nodes[node].point)
+      and (identical(@corners[at].z, nodes[node].depth * slope)
+        or (identical(@corners[at].z, cut * slope)
+          and (nodes[node].depth - cut).abs() <= tolerance))
+  }
+}
+
 // Facet i is above edge i, and `height` is that of the highest point.
 pub data Roof { facets: List<RoofFacet>, height: F64 }
 

@@ -6,7 +6,7 @@ must not panic
 must terminate
 
 import ./cover { do_cover, has_backward_patch }
-import ./cuts { CutFacet, along_seams, cut_facet, depth_to_cut, is_clear }
+import ./cuts { CutFacet, along_seams, cut_facet, depth_to_cut, is_clear, leveled }
 import ./facets { fit_together, is_border, is_one_per_edge, is_sound, total_rounding, trace_facets }
 import ./insets { crosses, has_side_from }
 import ./merging { are_all_apart, can_merge, merge_close_events }
@@ -363,7 +363,8 @@ pub fn Skeleton.cut_roof(self, pitch: Pitch, depth: F64) -> CutRoof fails BadPit
   claim if succeeds { identical(result.height, result.depth * pitch.rise()) }
   claim if succeeds and depth >= @max_depth { result.top.is_empty() }
 
-  // Each facet begins as the whole roof's does, and one that doesn't go beyond the cut is the same.
+  // Each facet begins as the whole roof's does. One that doesn't go beyond the cut is the same, but
+  // for corners that are raised to it.
   claim if succeeds { result.facets.size == @facets.size }
   claim if succeeds {
     every edge, facet in result.facets {
@@ -371,8 +372,7 @@ pub fn Skeleton.cut_roof(self, pitch: Pitch, depth: F64) -> CutRoof fails BadPit
       facet.edge == edge
         and facet.begins_above(whole.nodes[..2], @nodes, pitch.rise())
         and (whole.goes_beyond(@nodes, result.depth)
-          or (facet.corners.size == whole.nodes.size
-            and facet.begins_above(whole.nodes, @nodes, pitch.rise())))
+          or facet.is_whole(whole.nodes, @nodes, pitch.rise(), result.depth, @tolerance))
     }
   }
 
@@ -393,17 +393,19 @@ pub fn Skeleton.cut_roof(self, pitch: Pitch, depth: F64) -> CutRoof fails BadPit
   used = depth_to_cut(@nodes, min(depth, @max_depth), deepest, @tolerance)
 
   gauge = @gauge()
-  kept = @facets.map(facet => cut_facet(facet, @nodes, used, @tolerance, gauge))
-  roofs.raise_cut(kept, @top_at(used, kept, gauge), used, slope)
+  is_above_roof = depth > @max_depth + @tolerance
+  nodes = if is_above_roof { @nodes } else { leveled(@nodes, used, @tolerance, gauge) }
+  kept = @facets.map(facet => cut_facet(facet, nodes, used, @tolerance, gauge))
+  roofs.raise_cut(kept, @top_at(used, nodes, kept, gauge), used, slope)
 }
 
 // What was cut off the facets, as the pieces of an inset.
-fn Skeleton.top_at(self, depth: F64, kept: [CutFacet], gauge: Gauge) -> List<Piece> {
-  proved require kept.size == @facets.size
+fn Skeleton.top_at(self, depth: F64, nodes: [Node], kept: [CutFacet], gauge: Gauge) -> List<Piece> {
+  proved require nodes.size == @nodes.size and kept.size == @facets.size
   claim if depth >= @max_depth { result.is_empty() }
 
   if depth >= @max_depth { return [] }
-  straight = insets.outlines_at(@nodes, @arcs, @facets, depth, passed: depth)
+  straight = insets.outlines_at(nodes, @arcs, @facets, depth, passed: depth)
 
   // The seams don't cross, so all that can need mending is what's as thin as rounding.
   loops = mend(straight.map(outline => along_seams(outline, kept)), gauge)
