@@ -1,0 +1,92 @@
+// Times large inputs, and fails if one is slower than README.md says or gets an unsound answer.
+// test/times.sh runs it.
+
+import skeleton { Outline, Point, Skeleton }
+import vectors { vec2 }
+import ./twister { Twister }
+
+// An outline, and then its holes.
+type Rings = List<List<Point>>
+
+data Broken { promise: Text }
+
+Broken is Shown {
+  fn text(self) -> Text { "it isn't so that {@promise}" }
+}
+
+fn insist(is_kept: Bool, promise: Str) {
+  if not is_kept { fail Broken { promise } }
+}
+
+fn seconds_since(start: MonotonicTime) -> F64 { (Clock.monotonic() - start).float_seconds() }
+
+fn box(left: F64, bottom: F64, right: F64, top: F64) -> List<Point> {
+  [vec2(left, bottom), vec2(right, bottom), vec2(right, top), vec2(left, top)]
+}
+
+fn heading(angle: F64) -> Point { vec2(angle.cos(), angle.sin()) }
+
+fn ladder(holes: Size, width: F64) -> Rings {
+  [box(0.0, 0.0, width, F64(2 * holes + 1))]
+    + List.filled_by(holes, at => box(1.0, F64(2 * at + 1), width - 1.0, F64(2 * at + 2)))
+}
+
+fn shaken(rings: Rings, amount: F64, seed: u32) -> Rings {
+  var twister = Twister.new(seed)
+  rings.map(ring => ring.map(point => {
+    x = point.x + twister.uniform(-amount, amount)
+    vec2(x, point.y + twister.uniform(-amount, amount))
+  }))
+}
+
+fn turned_and_rounded(rings: Rings, angle: F64) -> Rings {
+  rings.map(ring => ring.map(point => point.rotate(heading(angle)).map(x => x.round_to(3))))
+}
+
+fn sides_of(points: [Point]) -> List<(Point, Point)> {
+  List.filled_by(points.size, at => (points[at], points[(at + 1) % points.size]))
+}
+
+// Whether c and d are on opposite sides of the line through a and b, by more than rounding.
+fn separates(a: Point, b: Point, c: Point, d: Point) -> Bool {
+  (first, second) = ((b - a).cross(c - a), (b - a).cross(d - a))
+  first * second < 0.0 and min(first.abs(), second.abs()) > 1e-8 * (b - a).length()
+}
+
+// Whether nothing crosses, and the middle of each of the ground's holes is left bare.
+fn is_sound(inset: [Outline], ground: Rings) -> Bool {
+  sides = inset.flat_map(outline => sides_of(outline.points))
+  for at, (a, b) in sides {
+    if sides[..at].any(((c, d)) => separates(a, b, c, d) and separates(c, d, a, b)) { return false }
+  }
+
+  inset.all(outline => outline.points.size >= 3) and ground[1..].all(hole => {
+    spot = hole[0].mix(hole[2], 0.5)
+    winding = sides.sum(((a, b)) => {
+      turn = (a - spot).cross(b - spot)
+      Int(a.y <= spot.y < b.y and turn > 0.0) - Int(b.y <= spot.y < a.y and turn < 0.0)
+    })
+
+    winding == 0
+  })
+}
+
+fn time_insets(name: Str, ground: Rings, tolerance: F64, depths: [F64]) {
+  var start = Clock.monotonic()
+  found = Skeleton.with_holes(ground[0], ground[1..], tolerance)
+  allowed = seconds_since(start)
+  for depth in depths {
+    // Pieces are made from the plain inset, so this times both.
+    start = Clock.monotonic()
+    pieces = found.inset_pieces(depth)
+    taken = seconds_since(start)
+    Console.print("{name}: skeleton {allowed} s, {pieces.size} pieces at {depth} in {taken} s")
+    insist(taken <= allowed, "an inset takes no longer than its skeleton")
+    insist(is_sound(found.inset(depth), ground), "an inset is sound")
+  }
+}
+
+fn main() {
+  time_insets("surveyed ladder", shaken(ladder(2500, 3.0), 0.003, seed: 1), 0.003, [0.4943])
+  time_insets("wide ladder", turned_and_rounded(ladder(5000, 100.0), 0.3), 0.001, [0.49854])
+}
