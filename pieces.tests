@@ -193,6 +193,15 @@ test "an inset with holes is sound among events that are about a tolerance apart
   }
 }
 
+test "an inset is sound where dozens of webs vanish at once" (seed: u32) {
+  var rng = random.new(seed)
+  ground = shaken(grille(rng.between(1, 2), 20), 0.003, edit rng)
+  found = Skeleton.with_holes(ground.outline, ground.holes, 0.003)
+  events = found.nodes[found.facets.size..]
+  spots = events.map(event => event.point + Point { x: rng.normal(), y: rng.normal() } * 0.01)
+  expect_sound_inset(ground, found, 0.492 + 0.005 * rng.float(), spots, slack: 0.024)
+}
+
 // Rounding to the caller's coordinates is then coarser than the tolerance, and than a thin wall.
 test "far from the origin, an inset never fills a hole, even with no tolerance" {
   var rng = random.new(each(0..300))

@@ -1,4 +1,4 @@
-import ./shapes { box, outline, rectangle }
+import ./shapes { box, outline, rectangle, turned }
 
 fn piece_of(points: [Point]) -> Outline {
   Outline { points, edges: List.filled_by(points.size, at => at) }
@@ -71,6 +71,15 @@ test "a hole that crosses its outline opens into it, and holes that cross are jo
   expect mended_with_holes([rectangle(8.0, 4.0), hole]) == [26.0]
   expect mended_with_holes([rectangle(8.0, 8.0), hole, hole.map(point => point + 2.0)])
     == [64.0, -17.0]
+}
+
+test "any number of holes may cross one side, in any order" {
+  var holes =
+    List.filled_by(4, at => box(F64(2 * at) + 0.25, 2.0, F64(2 * at) + 1.75, 5.0).reversed())
+  if each(false, true) { holes.reverse() }
+  turn = each(0.0, 2.0, 4.0)
+  loops = ([rectangle(8.0, 4.0)] + holes).map(points => turned(points, turn))
+  expect mended_with_holes(loops).map(size => size.round_to(9)) == [20.0]
 }
 
 test "a piece whose arms cross round a hole doesn't fill it" {
