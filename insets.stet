@@ -143,7 +143,7 @@ fn next_corners(crossings: [Arc], nodes: [Node], facets: [Facet], passed: F64) -
 }
 
 // Follows each position to the next, and groups them into loops.
-fn loops(next: [Size]) -> List<List<Size>> {
+pub fn loops(next: [Size]) -> List<List<Size>> {
   proved require every at in next { at < next.size }
   claim every found in result {
     found.size > 0 and every at in found { at < next.size }

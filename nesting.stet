@@ -107,6 +107,7 @@ fn enclosures(outlines: [Outline], gauge: Gauge) -> List<Enclosure> {
     extents.push(Extent { at, low, high, area: area(outline, gauge) })
   }
 
+  var spots: List<Point?> = List.filled(outlines.size, none)
   extents.sort_by(extent => extent.low.x)
   prove every extent in extents { extent.at < outlines.size }
   for at, first in extents {
@@ -114,13 +115,17 @@ fn enclosures(outlines: [Outline], gauge: Gauge) -> List<Enclosure> {
       if second.low.x > first.high.x { break }
       if not first.has_middle_of(second) and not second.has_middle_of(first) { continue }
       (outer, inner) = if is_larger(first.area, second.area) {
-        (first.at, second.at)
+        (first, second)
       } else {
-        (second.at, first.at)
+        (second, first)
       }
 
-      if is_within(outlines[inner], outlines[outer], gauge) {
-        found.push(Enclosure { outer, inner })
+      // The two may share corners and sides, or stray over each other by rounding, so this goes by
+      // a spot that's well inside one. An outline may be too thin to have one, but a hole never is.
+      if has_spot_of(outer.at, inner.at, outlines, edit spots)
+          or (gauge.is_hole_area(outer.area)
+            and has_spot_of(inner.at, outer.at, outlines, edit spots)) {
+        found.push(Enclosure { outer: outer.at, inner: inner.at })
       }
     }
   }
@@ -129,20 +134,18 @@ fn enclosures(outlines: [Outline], gauge: Gauge) -> List<Enclosure> {
 }
 
 pub fn encloses(outer: Outline, inner: Outline, gauge: Gauge) -> Bool {
-  is_larger(area(outer, gauge), area(inner, gauge)) and is_within(inner, outer, gauge)
+  enclosures([inner, outer], gauge).any(found => found.outer == 1)
 }
 
 // Compares two areas. Of an outline and a hole that are the same size, the outline is the larger.
 fn is_larger(first: F64, second: F64) -> Bool { (first.abs(), first) > (second.abs(), second) }
 
-// The two may share corners and sides, or stray over each other by rounding, so this goes by a spot
-// that's well inside one. An outline may be too thin to have such a spot, but a hole never is.
-fn is_within(inner: Outline, outer: Outline, gauge: Gauge) -> Bool {
-  has_spot_of(outer, inner) or (is_hole(outer, gauge) and has_spot_of(inner, outer))
-}
+// Each loop may be compared with thousands, so `spots` keeps the spots that have been found.
+fn has_spot_of(at: Size, other: Size, outlines: [Outline], edit spots: [Point?]) -> Bool {
+  proved require at < outlines.size and other < outlines.size and spots.size == outlines.size
 
-fn has_spot_of(outline: Outline, other: Outline) -> Bool {
-  spot_inside(other.points) is some(spot) and surrounds(outline.points, spot)
+  if spots[other] is none { spots[other] = spot_inside(outlines[other].points) }
+  spots[other] is some(spot) and surrounds(outlines[at].points, spot)
 }
 
 // The middle of the longest stretch inside an outline, on the level that's furthest from a corner.

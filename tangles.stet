@@ -66,15 +66,21 @@ pub fn mend(take pieces: List<Outline>, gauge: Gauge) -> List<Outline> {
   outlines = uncovered(kept + untangled, gauge)
     .filter(piece => not is_hole(piece, gauge) and not kept.has(piece))
 
-  // If rounding were to leave some unsound, the smallest would be given up first. A hole can only
-  // be given up along with all that's around it, or it would be filled.
+  // If rounding were to leave some unsound, the smallest would be given up first, and twice as many
+  // at each try. A hole can only be given up along with all that's around it, or it would be
+  // filled.
   holes = untangled.filter(piece => is_hole(piece, gauge))
   in_turn = holes + outlines.sorted_by(piece => -area(piece, gauge))
-  for count in reverse holes.size..=in_turn.size {
+  var count = in_turn.size
+  loop {
+    decreases count
+
     var mended = copy kept
     for piece in in_turn[..count] { insert_in_order(edit mended, piece) }
 
     if are_sound(mended, gauge.after_cutting()) { return mended }
+    if count == holes.size { break }
+    count = max(count - (in_turn.size - count) - 1, holes.size)
   }
 
   clear_of_holes(kept, untangled, gauge)
@@ -147,7 +153,9 @@ fn has_shape(piece: Outline, gauge: Gauge) -> Bool {
   piece.points.size >= 3 and (area(piece, gauge) > 0.0 or is_hole(piece, gauge))
 }
 
-pub fn is_hole(piece: Outline, gauge: Gauge) -> Bool { area(piece, gauge) < -gauge.least_hole }
+pub fn is_hole(piece: Outline, gauge: Gauge) -> Bool { gauge.is_hole_area(area(piece, gauge)) }
+
+pub fn Gauge.is_hole_area(self, signed: F64) -> Bool { signed < -@least_hole }
 
 // It's negative if the piece runs the opposite way round to the polygon.
 pub fn area(piece: Outline, gauge: Gauge) -> F64 { gauge.area_within(piece.points) }
@@ -178,40 +186,54 @@ fn starting_at(ring: [Side], first: Size) -> List<Side> {
   List.filled_by(ring.size, at => ring[(first + at) % ring.size])
 }
 
-// A side, its position among some rings, and where the side after it ends.
-data Place { ring: Size, at: Size, side: Side, next: Point }
+// A side, and where the side after it ends.
+data Place { side: Side, next: Point }
 
-data Crossing { first: Place, second: Place, point: Point }
+// A side's ring, and its position among the sides of all the rings.
+data Position { ring: Size, at: Size }
+
+data Crossing { first: Position, second: Position }
 
 // The box around a side.
-data Bounds { place: Place, low: Point, high: Point }
+data Bounds { position: Position, low: Point, high: Point }
 
 // Sweeps from left to right, and compares only the sides whose boxes overlap.
 fn crossings(rings: [List<Side>], gauge: Gauge) -> List<Crossing> {
-  var boxes = List<Bounds>(), found = List<Crossing>()
+  var places = List<Place>(), boxes = List<Bounds>(), found = List<Crossing>()
   for ring, sides in rings {
+    places.reserve(sides.size)
     boxes.reserve(sides.size)
     for at, side in sides {
       (low, high) = (side.start.min(side.end), side.start.max(side.end))
-      next = sides[(at + 1) % sides.size].end
-      boxes.push(Bounds { place: Place { ring, at, side, next }, low, high })
+      boxes.push(Bounds { position: Position { ring, at: places.size }, low, high })
+      places.push(Place { side, next: sides[(at + 1) % sides.size].end })
     }
   }
 
+  margin = 4.0 * gauge.slack * gauge.size
   boxes.sort_by(box => box.low.x)
   for at, box in boxes {
+    place = places[box.position.at]
+    along = gauge.offset(place.side.start, place.side.end)
+    direction = along / along.length()
     for other in boxes[at + 1..] {
       if other.low.x > box.high.x { break }
       if other.low.y > box.high.y or box.low.y > other.high.y { continue }
-      point = crossing_point(box.place, other.place, gauge) else continue
-      found.push(Crossing { first: box.place, second: other.place, point })
+
+      // Long, slanting sides have thousands of boxes over theirs, so this rules most out quickly.
+      across = places[other.position.at]
+      before = direction.cross(across.side.start - place.side.start)
+      after = direction.cross(across.side.end - place.side.start)
+      if (before > margin and after > margin) or (before < -margin and after < -margin) { continue }
+      if crossing_point(place, across, gauge) is none { continue }
+      found.push(Crossing { first: box.position, second: other.position })
     }
   }
 
   found
 }
 
-fn crossing_point(first: Place, second: Place, gauge: Gauge) -> Point? {
+inline fn crossing_point(first: Place, second: Place, gauge: Gauge) -> Point? {
   if crosses_at_end(first, second, gauge) { return first.side.end }
   if crosses_at_end(second, first, gauge) { return second.side.end }
 
@@ -258,8 +280,8 @@ fn Bend.left_of(self, spot: Point, gauge: Gauge) -> F64 {
 }
 
 fn is_partway_along(side: Side, spot: Point, gauge: Gauge) -> Bool {
-  gauge.left_of(side.start, side.end, spot).abs() <= gauge.slack
-    and gauge.offset(spot, side.start).dot(gauge.offset(spot, side.end)) < 0.0
+  gauge.offset(spot, side.start).dot(gauge.offset(spot, side.end)) < 0.0
+    and gauge.left_of(side.start, side.end, spot).abs() <= gauge.slack
 }
 
 // A hole's loops are all kept for now, since they only make sense inside its piece.
@@ -271,46 +293,78 @@ fn untangle_alone(piece: Outline, gauge: Gauge) -> List<Outline> {
 // Cuts these pieces into loops that don't cross, and drops the inside-out slivers.
 fn untangle(pieces: [Outline], gauge: Gauge) -> List<Outline> {
   var rings = pieces.map(piece => sides_of(piece))
+  var found = crossings(rings, gauge)
 
-  // Cutting at one crossing makes no new one.
-  for _ in crossings(rings, gauge) {
-    crossing = crossings(rings, gauge).first() else break
-    rings = uncrossed(rings, crossing)
+  // Cutting at one crossing makes no new one, so a single round nearly always does it.
+  for _ in 0..found.size {
+    rings = uncrossed(rings, found, gauge)
+    found = crossings(rings, gauge)
+    if found.is_empty() { break }
   }
 
   rings.map(ring => outline_of(ring)).filter(piece => has_shape(piece, gauge))
 }
 
-// Has each of two sides turn onto the other where they cross. That splits one ring, or joins two.
-fn uncrossed(rings: [List<Side>], crossing: Crossing) -> List<List<Side>> {
-  Crossing { first, second, point } = crossing
-  var left = List<List<Side>>(), joined = List<Side>()
-  for at, ring in rings {
-    if at == first.ring and at == second.ring {
-      left.push(loop_between(ring, first, second, point))
-      left.push(loop_between(ring, second, first, point))
-    } else if at == first.ring {
-      joined.append(loop_between(ring, first, first, point))
-    } else if at == second.ring {
-      joined.append(loop_between(ring, second, second, point))
-    } else {
-      left.push(ring)
+// Has each two sides that cross turn onto each other. That splits one ring, or joins two.
+fn uncrossed(rings: [List<Side>], found: [Crossing], gauge: Gauge) -> List<List<Side>> {
+  var strands = Strands.of(rings)
+  for crossing in found {
+    strands.uncross(crossing.first.at, crossing.second.at, gauge)
+  }
+
+  strands.rings()
+}
+
+// Sides that are linked into rings, so that a cut costs the same however long its rings are.
+type Strands {
+  sides: List<Side>,
+  next: List<Size>,         // The position of the side that follows each.
+  parts: List<List<Size>>,  // The positions of what each of the first sides has been cut into.
+}
+
+fn Strands.of(rings: [List<Side>]) -> Strands {
+  var sides = List<Side>(), next = List<Size>()
+  for ring in rings {
+    next.append(List.filled_by(ring.size, at => sides.size + (at + 1) % ring.size))
+    sides.extend(ring)
+  }
+
+  Strands { parts: List.filled_by(sides.size, at => [at]), sides, next }
+}
+
+// Earlier cuts may have left the crossing in any part of either side, or have undone it.
+fn Strands.uncross(edit self, first: Size, second: Size, gauge: Gauge) {
+  (ours, theirs, point) = @find_crossing(first, second, gauge) else return
+  (our_rest, their_rest) = (@cut(first, ours, point), @cut(second, theirs, point))
+  (@next[ours], @next[theirs]) = (their_rest, our_rest)
+}
+
+fn Strands.find_crossing(self, first: Size, second: Size, gauge: Gauge) -> (Size, Size, Point)? {
+  for ours in @parts[first] {
+    for theirs in @parts[second] {
+      point = crossing_point(@place(ours), @place(theirs), gauge) else continue
+      return (ours, theirs, point)
     }
   }
 
-  if not joined.is_empty() { left.push(joined) }
-  left
+  none
 }
 
-// The walk round a ring that leaves a point along one side, and comes back to it along another.
-fn loop_between(ring: [Side], from: Place, to: Place, point: Point) -> List<Side> {
-  var sides: List<Side> = [Side { ..from.side, start: point }]
-  for step in 1..ring.size {
-    at = (from.at + step) % ring.size
-    if at == to.at { break }
-    sides.push(ring[at])
-  }
+fn Strands.place(self, at: Size) -> Place {
+  Place { side: @sides[at], next: @sides[@next[at]].end }
+}
 
-  sides.push(Side { ..to.side, end: point })
-  sides.filter(side => side.start != side.end)
+// Ends one part of a side at a point, and returns the position of what went on from there.
+fn Strands.cut(edit self, whole: Size, part: Size, point: Point) -> Size {
+  if point == @sides[part].end { return @next[part] }
+  rest = @sides.size
+  @sides.push(Side { ..@sides[part], start: point })
+  @next.push(@next[part])
+  @parts[whole].push(rest)
+  @sides[part].end = point
+  rest
+}
+
+fn Strands.rings(self) -> List<List<Side>> {
+  insets.loops(@next).map(ring => ring.map(at => @sides[at]).filter(side => side.start != side.end))
 }

@@ -33,7 +33,7 @@ test "a twist is cut off where it goes through a side at a corner" {
 test "two pieces that cross at a shared corner are joined" {
   [joined] = mended([outline([(0, 0), (4, 0), (4, 3)]), outline([(0, 0), (8, 4), (0, 4)])])
     else panic("there's one piece")
-  expect joined.points == outline([(4, 2), (8, 4), (0, 4), (0, 0), (4, 0)])
+  expect joined.points == outline([(0, 0), (4, 0), (4, 2), (8, 4), (0, 4)])
 }
 
 test "pieces that only touch are kept" {
