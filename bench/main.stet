@@ -1,7 +1,7 @@
 // Times large inputs, and fails if one is slower than README.md says or gets an unsound answer.
-// test/times.sh runs it.
+// test/times.sh runs it, and slow/sunburst.sh has it run the largest.
 
-import math { pi }
+import math { pi, tau }
 import random
 import skeleton { Outline, Point, Skeleton }
 import vectors { vec2 }
@@ -103,7 +103,56 @@ fn time_drawn_insets(seed: u32) {
   time_insets("ladder {seed}", ground, 0.003, depths)
 }
 
+fn sunburst(count: Size, turn: F64 = 0.3, inner: F64 = 7.0) -> List<Point> {
+  List.filled_by(count, at => {
+    heading(turn + tau * F64(at) / F64(count)) * if at % 2 == 0 { inner } else { 10.0 }
+  })
+}
+
+fn on_a_map(points: [Point]) -> List<Point> {
+  points.map(point => point + vec2(512345.67, 5412345.89))
+}
+
+fn area(points: [Point]) -> F64 {
+  sides_of(points).sum(((a, b)) => (a - points[0]).cross(b - points[0])) / 2.0
+}
+
+// Whether no facet is inside out, and their areas add up to the polygon's.
+fn is_covered(points: [Point], found: Skeleton) -> Bool {
+  areas = found.facets.map(facet => area(facet.nodes.map(node => found.nodes[node].point)))
+  areas.size == points.size
+    and areas.all(size => size > 0.0)
+    and areas.sum().is_near(area(points), 1e-9 * area(points))
+}
+
+fn seconds_for(name: Str, points: [Point], tolerance: F64? = none) -> F64 {
+  start = Clock.monotonic()
+  found = Skeleton.of(points, tolerance)
+  taken = seconds_since(start)
+  Console.print("{name}: skeleton in {taken} s, merged within {found.merged_within}")
+  insist(is_covered(points, found), "the facets cover the polygon")
+  taken
+}
+
+// README.md's times are for its own machine, so this takes them afresh. A crowd may take ten times
+// as long as a jagged outline, whose events are all apart.
+fn seconds_allowed(count: Size) -> F64 {
+  var rng = random.new(1)
+  jagged = sunburst(count, inner: 10.0).map(point => point * (1.0 + 0.3 * rng.float()))
+  10.0 * seconds_for("jagged outline of {count}", jagged)
+}
+
+fn time_crowd(name: Str, points: [Point], allowed: F64, tolerance: F64? = none) {
+  insist(seconds_for(name, points, tolerance) <= allowed, "a crowd takes at most ten times as long")
+}
+
 fn main() {
+  if Env.args() is [_] {
+    rounded = sunburst(30_000).map(point => point.map(x => F64(F32(x))))
+    return time_crowd("sunburst in 32 bits", rounded, seconds_allowed(30_000))
+  }
+
+  time_crowd("sunburst on a map", on_a_map(sunburst(10_000)), seconds_allowed(10_000))
   for seed in 0..8 { time_drawn_insets(u32(seed)) }
   time_insets("surveyed ladder", shaken(ladder(2500, 3.0), 0.003, seed: 1), 0.003, [0.4943])
   time_insets("wide ladder", turned_and_rounded(ladder(5000, 100.0), 0.3), 0.001, [0.49854])
