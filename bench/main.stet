@@ -134,25 +134,36 @@ fn seconds_for(name: Str, points: [Point], tolerance: F64? = none) -> F64 {
   taken
 }
 
-// README.md's times are for its own machine, so this takes them afresh. A crowd may take ten times
-// as long as a jagged outline, whose events are all apart.
-fn seconds_allowed(count: Size) -> F64 {
+// A crowd may take ten times as long as a jagged outline, whose events are all apart. README.md's
+// times are for its own machine, so that's timed afresh, and again if the machine may have been
+// busy.
+fn time_crowd(name: Str, points: [Point], tolerance: F64? = none) {
   var rng = random.new(1)
-  jagged = sunburst(count, inner: 10.0).map(point => point * (1.0 + 0.3 * rng.float()))
-  10.0 * seconds_for("jagged outline of {count}", jagged)
+  jagged = sunburst(points.size, inner: 10.0).map(point => point * (1.0 + 0.3 * rng.float()))
+  for _ in 0..2 {
+    if seconds_for(name, points, tolerance) <= 10.0 * seconds_for("  jagged", jagged) { return }
+  }
+
+  fail Broken { promise: "a crowd takes at most ten times as long" }
 }
 
-fn time_crowd(name: Str, points: [Point], allowed: F64, tolerance: F64? = none) {
-  insist(seconds_for(name, points, tolerance) <= allowed, "a crowd takes at most ten times as long")
+// Its points are rounded to about its tolerance, however fine that is.
+fn time_drawn_crowd(seed: u32) {
+  var rng = random.new(seed)
+  digits = rng.between(4, 9)
+  points = sunburst(5000, rng.float(), 4.0 + 5.0 * rng.float())
+    .map(point => point.map(x => x.round_to(digits)))
+  time_crowd("sunburst {seed}", points, F64(10).pow(1.5 * rng.float() - F64(digits)))
 }
 
 fn main() {
   if Env.args() is [_] {
     rounded = sunburst(30_000).map(point => point.map(x => F64(F32(x))))
-    return time_crowd("sunburst in 32 bits", rounded, seconds_allowed(30_000))
+    return time_crowd("sunburst in 32 bits", rounded)
   }
 
-  time_crowd("sunburst on a map", on_a_map(sunburst(10_000)), seconds_allowed(10_000))
+  for seed in 0..4 { time_drawn_crowd(u32(seed)) }
+  time_crowd("sunburst on a map", on_a_map(sunburst(10_000)))
   for seed in 0..8 { time_drawn_insets(u32(seed)) }
   time_insets("surveyed ladder", shaken(ladder(2500, 3.0), 0.003, seed: 1), 0.003, [0.4943])
   time_insets("wide ladder", turned_and_rounded(ladder(5000, 100.0), 0.3), 0.001, [0.49854])
