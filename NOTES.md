@@ -20,7 +20,7 @@ None.
 14. A cut roof's facets begin as the whole roof's do, and one that doesn't reach the depth, even up to rounding, is unchanged. Its top is listed and runs as an inset does, and keeps rules 9 and 11.
 15. A cut roof has no sliver of top along a ridge: no event is within the tolerance beyond the depth that's used, and that's my own depth if mine is clear. Rule 13 outranks this where events crowd all the way.
 16. An event that's at a cut's depth, up to rounding, gives each facet or piece of top that passes through it one corner there, at exactly the roof's height. The facets and the top still meet at the very same corners.
-17. An inset costs no more than its skeleton where thousands of webs vanish at once, in pieces or not.
+17. A skeleton takes no longer than README.md says, even where events crowd. An inset costs no more than its skeleton where thousands of webs vanish at once, in pieces or not.
 
 ## Other rules that a user would notice
 - Events up to about twice the tolerance apart may be merged too, and so may ones that are further apart, if their facets would otherwise overlap. A merged event stays where the first of them was.

@@ -54,7 +54,7 @@ Facets and pieces run the same way round as the outline. A facet may be concave.
 - An inset that's taken among them has its twists and inside-out slivers cut off, and pieces that cross are joined. So an edge may lose its side early, and the inset may be empty early. Sound pieces aren't changed, but a sliver that lies on another piece is dropped.
 - If every merging that the package tries makes facets overlap, some events are left apart. `merged_within` is then less than `tolerance`, and is usually half of it.
 
-**Time** grows with the square of the number of points: about 30 ms for 1,000, 3 s for 10,000 and 30 s for 30,000, or up to twice that if they're in thousands of holes. Where events crowd about a tolerance apart, it takes several tries, and may take ten times as long. Insets and roofs cost less, and usually far less. Even where thousands of webs vanish at once, an inset took under half as long as its skeleton in every trial. An inset compares the sides whose boxes overlap, so for a sunburst, or rings within rings, its time grows with the square too. So does a cut roof's, and a cut right at an event of a facet with 20,000 corners can take a few seconds.
+**Time** grows with the square of the number of points: about 30 ms for 1,000, 3 s for 10,000 and 30 s for 30,000, or up to twice that if they're in thousands of holes. Where events crowd about a tolerance apart, it takes several tries, and may take ten times as long. A sunburst with rounded points takes about 10 s for 10,000, and 2 to 3 minutes for 30,000. Insets and roofs cost less, and usually far less. Even where thousands of webs vanish at once, an inset took under half as long as its skeleton in every trial. An inset compares the sides whose boxes overlap, so for a sunburst, or rings within rings, its time grows with the square too. So does a cut roof's, and a cut right at an event of a facet with 20,000 corners can take a few seconds.
 
 ## Holes
 ```stet

@@ -14,6 +14,7 @@ import ./nesting { is_made_of, pieces_of, uncovered }
 import ./polygon { Polygon }
 import ./roofs
 import ./tangles { Gauge, is_mended, mend }
+import ./tries { Tries }
 import ./twists { is_twisted, untwist }
 import ./wavefront { Tracks, stay_within }
 
@@ -474,18 +475,30 @@ fn solve(shape: Polygon, tolerance: F64) -> Solution fails Unstable {
 
   // Events are only left apart after a search for a way to merge them all.
   claim if succeeds and not identical(result.merged_within, tolerance) {
-    untwisted_attempt(shape, tolerance, tolerance) is none
+    any untwisted_attempt(searched, whole, merged, _) returned none {
+      identical(searched.shape, shape)
+        and identical(whole, tolerance)
+        and identical(merged, tolerance)
+    }
   }
 
-  first = first_sound_attempt(shape, tolerance)
+  var tries = Tries.new(shape), coarsest = min(tolerance, widest)
+  first = first_sound_attempt(edit tries, tolerance)
   if first is some(solution) and not solution.has_overlap(shape) { return solution }
-  if untwisted_attempt(shape, tolerance, tolerance) is some(solution) { return solution }
+  if untwisted_attempt(edit tries, tolerance, tolerance, coarsest) is some(solution) {
+    return solution
+  }
 
-  var distance = min(tolerance, widest)
+  var distance = coarsest
   for _ in 0..most_halvings {
     distance /= 2.0
     if distance < F64.epsilon() { break }
-    if untwisted_attempt(shape, tolerance, distance) is some(solution) { return solution }
+
+    // The same tries serve again, for as long as two of them are fine enough.
+    if distance < coarsest / 256.0 { coarsest /= 4.0 }
+    if untwisted_attempt(edit tries, tolerance, distance, coarsest) is some(solution) {
+      return solution
+    }
   }
 
   // In a hairline sliver, rounding alone can add up to an overlap, however little is merged.
@@ -503,15 +516,18 @@ const most_halvings = 52
 // Merging can drag an arc over its neighbor, so that their facets overlap by about the distance
 // that's merged. A much finer try usually avoids that, and untwisting one of several tries nearly
 // always does. In a crowd of events that may bend the facets too far every time, and it's none.
-fn untwisted_attempt(shape: Polygon, tolerance: F64, distance: F64) -> Solution? {
+fn untwisted_attempt(edit tries: Tries, tolerance: F64, distance: F64, coarsest: F64) -> Solution? {
+  claim identical(tries.shape, (old tries).shape)
   claim if result is some(solution) {
-    solution.solves(shape, tolerance)
-      and not solution.has_overlap(shape)
+    solution.solves(tries.shape, tolerance)
+      and not solution.has_overlap(tries.shape)
       and identical(solution.merged_within, distance)
   }
 
-  for divisor in [1024.0, 256.0, 64.0, 16.0, 4.0, 1.0] {
-    tracks = wavefront.shrink(shape, min(distance, widest) / divisor) catch Unstable(_) { continue }
+  for divisor in [1024.0, 256.0, 64.0, 16.0, 4.0, if distance < coarsest { 2.0 } else { 1.0 }] {
+    if coarsest / divisor > distance { break }
+    tracks = tries.tracks(coarsest / divisor) else continue
+    shape = tries.shape
     mended = solution_from(untwist(tracks, shape.edges, distance), shape, tolerance, distance)
     if mended is some(solution) and not solution.has_overlap(shape) { return solution }
   }
@@ -525,14 +541,15 @@ const most_attempts = 31
 // Each merged event moves its corners a little. Where hundreds crowd together, as in the middle of
 // a sunburst, that can add up. The polygon is then shrunk again with a finer tolerance, and the
 // events are merged afterward. A finer one can also separate the two sides of a hairline slit.
-fn first_sound_attempt(shape: Polygon, tolerance: F64) -> Solution? {
+fn first_sound_attempt(edit tries: Tries, tolerance: F64) -> Solution? {
+  claim identical(tries.shape, (old tries).shape)
   claim if result is some(solution) {
-    solution.solves(shape, tolerance) and identical(solution.merged_within, tolerance)
+    solution.solves(tries.shape, tolerance) and identical(solution.merged_within, tolerance)
   }
 
   var finer = min(tolerance, widest)
   for _ in 0..most_attempts {
-    if attempt(shape, tolerance, finer) is some(solution) { return solution }
+    if attempt(edit tries, tolerance, finer) is some(solution) { return solution }
     if finer < F64.epsilon() / 64.0 { break }
     finer /= 4.0
   }
@@ -540,13 +557,14 @@ fn first_sound_attempt(shape: Polygon, tolerance: F64) -> Solution? {
   none
 }
 
-fn attempt(shape: Polygon, tolerance: F64, finer: F64) -> Solution? {
+fn attempt(edit tries: Tries, tolerance: F64, finer: F64) -> Solution? {
+  claim identical(tries.shape, (old tries).shape)
   claim if result is some(solution) {
-    solution.solves(shape, tolerance) and identical(solution.merged_within, tolerance)
+    solution.solves(tries.shape, tolerance) and identical(solution.merged_within, tolerance)
   }
 
-  tracks = wavefront.shrink(shape, finer) catch Unstable(_) { return none }
-  solution_from(tracks, shape, tolerance, distance: tolerance)
+  tracks = try tries.tracks(finer)
+  solution_from(tracks, tries.shape, tolerance, distance: tolerance)
 }
 
 // Merges events up to `distance` apart, and traces the facets. It's none if they fail a check.

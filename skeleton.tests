@@ -367,5 +367,7 @@ test "one fine try is enough for holes whose walls are parallel but for rounding
   }
 
   ground = shaken(exact, 1e-12, edit rng)
-  expect attempt(Polygon.with_holes(ground.outline, ground.holes), 1e-13, 1e-13 / 16.0) is not none
+  shape = Polygon.with_holes(ground.outline, ground.holes)
+  var tries = Tries.new(shape)
+  expect attempt(edit tries, 1e-13, 1e-13 / 16.0) is not none
 }
