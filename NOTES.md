@@ -8,7 +8,7 @@ None.
 2. Whatever tolerance I give, the facets cover the ground between my outline and my holes, with no gap and no overlap, up to rounding. In a cut roof, the facets and the top do so together. Nothing covers a hole.
 3. Every facet is flat, and rises from its own edge at the pitch that I chose.
 4. Events that coincide within the tolerance are handled together, so my nearly square tower has one peak. Rule 2 outranks this, and I'm told when it has. README.md gives the one other limit.
-5. An inset is my polygon with every edge moved in by that depth, in as many pieces as it has split into. To keep rules 9 and 11, it may gain or lose ground whose depth is within 8 tolerances of its own.
+5. An inset is my polygon with every edge moved in by that depth, in as many pieces as it has split into. It goes by the skeleton with its events merged, so it may be far from the inset at another tolerance. To keep rules 9 and 11, it may gain or lose ground whose depth in that skeleton is within 8 tolerances of its own.
 6. An inset deeper than the last event is empty.
 7. If my outline or a hole isn't simple, or a hole is misplaced, I'm told so. It's never ignored, and I'm never given a wrong roof.
 8. No call panics or hangs, whatever numbers I give it.
@@ -34,7 +34,6 @@ None.
 - A point in the middle of a straight wall is kept, and the wall has two facets. Likewise, an inset keeps a straight corner where two edges in line have met.
 - An inset within the tolerance of an event is taken just after that event, so it has no sliver along a ridge, and it's empty from a tolerance short of `max_depth`.
 - An inset of depth 0 is the polygon. Pieces are listed by the lowest edge that each has a side from, counting its holes' sides, and a piece's holes likewise. `inset` lists outlines and holes together, each by its own lowest edge.
-- Inward corners are never beveled, so a very sharp one moves far and fast.
 - A pitch of 0 gives a flat roof.
 - A cut roof has no top at all from a tolerance short of `max_depth`. From a tolerance beyond it, it's exactly the whole roof, with no corner raised.
 - A cut is refused for any pitch that the whole roof is, even if only the whole roof's height would overflow. If the depth is bad too, I'm told of the depth.

@@ -49,10 +49,14 @@ demo/main.stet is a longer program to start from. It draws nested borders, a bev
 
 Facets and pieces run the same way round as the outline. A facet may be concave. No two pieces cover the same ground. A polygon with hairline slits, a hundred-millionth of its size or less, may be refused as `Unstable`. A pitch is `:degrees(angle)`, or `:slope(rise)` for each unit of run.
 
-**The tolerance** is a distance. It's about a billionth of the polygon's size by default, which only makes up for rounding. For measured points, pass about ten times their error, so that a nearly square tower gets one peak. Merging moves nodes, so facets are then only flat to within a few tolerances. Where many events crowd about a tolerance apart, as in the middle of a rounded star:
+**The tolerance** is a distance. It's about a billionth of the polygon's size by default, which only makes up for rounding. For measured points, pass about ten times their error, so that a nearly square tower gets one peak. Merging moves nodes, so facets are then only flat to within a few tolerances, and it can reshape the roof, as shown below. Where many events crowd about a tolerance apart, as in the middle of a rounded star:
 - Two events may be left within the tolerance of each other, if they're only joined through one that's further off.
 - An inset that's taken among them has its twists and inside-out slivers cut off, and pieces that cross are joined. So an edge may lose its side early, and the inset may be empty early. Sound pieces aren't changed, but a sliver that lies on another piece is dropped.
 - If every merging that the package tries makes facets overlap, some events are left apart. `merged_within` is then less than `tolerance`, and is usually half of it.
+
+**A small thing can change the whole answer,** and by far more than the tolerance.
+- **A tolerance can make two inward corners collide** that would just miss each other, and that reshapes the roof beyond them. Insets and roofs go by the skeleton with its events merged, and nothing tells you that it differs. Take (0, 0), (7, 0), (9, 3), (8, 0), (12, 0), (11.005, 3), (13, 0), (20, 0), (20, 20), (0, 20). Its inset at 5 has an area of 26.9 at the default tolerance. At 0.001, the tips of its two notches collide, and the area is 52.3.
+- **Inward corners are never beveled,** so a very sharp one moves far and fast. A hairline notch in a traced outline can then cut a shallow inset in two. Take (0, 0), (20, 0), (20, 20), (10.0005, 20), (10, 19), (9.9995, 20), (0, 20). Its notch is 1 deep and 0.001 wide, and its inset at 0.1 is two pieces. Remove such notches first if you don't want that.
 
 **Time** grows with the square of the number of points: about 30 ms for 1,000, 3 s for 10,000 and 30 s for 30,000, or up to twice that if they're in thousands of holes. Where events crowd about a tolerance apart, it takes several tries, and may take ten times as long. A sunburst with rounded points takes about 10 s for 10,000, and 2 to 3 minutes for 30,000. Insets and roofs cost less, and usually far less. Even where thousands of webs vanish at once, an inset took under half as long as its skeleton in every trial. An inset compares the sides whose boxes overlap, so for a sunburst, or rings within rings, its time grows with the square too. So does a cut roof's, and a cut right at an event of a facet with 20,000 corners can take a few seconds.
 
@@ -166,10 +170,10 @@ An inset is checked too, but an outline or hole that fails is mended or dropped,
 
 ### Only tested
 - A simple polygon with well-placed holes is accepted, and any other is refused, for the right reason.
-- The nodes are those of the true straight skeleton, and so the insets and roofs have the right shapes.
+- Apart from what merging changes, the nodes are those of the true straight skeleton, and so the insets and roofs have the right shapes.
 - An inset never fills one of your holes, and the two fill rules give the same picture.
 - A cut roof's facets are flat, and with its top they cover the ground, with no gap, overlap or crack. An event at the cut gives them one corner there. Its top is checked and mended as an inset is, and is the inset at its depth unless an event is near.
-- Mending an inset only gains or loses ground whose depth is within 8 tolerances of the inset's.
+- Mending an inset only gains or loses ground whose depth in the merged skeleton is within 8 tolerances of the inset's.
 - Events that are well beyond the tolerance stay apart, unless their facets would overlap, and a huge tolerance neither erases a facet or a hole nor reaches across a gap.
 
 The tests use random polygons, with and without holes, many of them full of ties, off by about the tolerance, or given one that's far too large. They compare the skeleton with a slow, plain simulation, and with the known answers for convex and right-angled polygons.

@@ -62,6 +62,21 @@ test "the tolerance doesn't move an inset, apart from the corners that an event 
     == outline([(near, near), (far, near), (3, 2), (far, far), (near, far)])
 }
 
+// These two are README.md's warnings.
+test "a tolerance may have two inward corners collide, and reshape all that's beyond" {
+  points = outline([(0, 0), (7, 0), (9, 3), (8, 0), (12, 0), (11.005, 3), (13, 0)])
+    + outline([(20, 0), (20, 20), (0, 20)])
+  sizes = [Skeleton.of(points), Skeleton.of(points, 0.001)].map(
+    found => found.inset(5.0).sum(piece => area(piece.points)).round_to(1)
+  )
+  expect sizes == [26.9, 52.3]
+}
+
+test "a hairline notch cuts a shallow inset in two" {
+  points = outline([(0, 0), (20, 0), (20, 20), (10.0005, 20), (10, 19), (9.9995, 20), (0, 20)])
+  expect Skeleton.of(points).inset(0.1).size == 2
+}
+
 test "an inset can't be outside the polygon" {
   expect Skeleton.of(rectangle(2.0, 2.0)).inset(each(-0.1, F64.nan())) fails BadDepth {}
 }
