@@ -67,13 +67,7 @@ proof fn reach_grows(depth: F64, deeper: F64, tolerance: F64) {
 // the event's arcs would cross the cut right beside it. An event's depth may be off by a few times
 // as much as one point is.
 pub fn leveled(nodes: [Node], depth: F64, tolerance: F64, gauge: Gauge) -> List<Node> {
-  claim result.size == nodes.size
-  claim every at, node in nodes {
-    identical(result[at], node)
-      or (node.depth > 0.0
-        and (node.depth - depth).abs() <= tolerance
-        and identical(result[at], Node { ..node, depth }))
-  }
+  claim are_leveled(result, nodes, depth, tolerance)
 
   slack = min(8.0 * gauge.slack * gauge.size, min(tolerance, most_tolerance_at(depth)))
   nodes.map(node => if node.depth > 0.0 and (node.depth - depth).abs() <= slack {
@@ -81,6 +75,17 @@ pub fn leveled(nodes: [Node], depth: F64, tolerance: F64, gauge: Gauge) -> List<
   } else {
     node
   })
+}
+
+// Whether the nodes are as they were, except that events within the tolerance of a depth may be at
+// it.
+pub spec fn are_leveled(nodes: [Node], before: [Node], depth: F64, tolerance: F64) -> Bool {
+  nodes.size == before.size and every at, node in before {
+    identical(nodes[at], node)
+      or (node.depth > 0.0
+        and (node.depth - depth).abs() <= tolerance
+        and identical(nodes[at], Node { ..node, depth }))
+  }
 }
 
 // The part of a facet that's no deeper than a cut, and those of its seams that aren't straight.

@@ -1,7 +1,7 @@
 // Lifts a skeleton's facets into a hipped roof, which may be cut off flat.
 
 import vectors { Vec3 }
-import ./cuts { CutFacet }
+import ./cuts { CutFacet, are_leveled }
 import ./facets { Facet }
 import ./insets { Outline, Piece }
 import ./wavefront { Node }
@@ -64,6 +64,22 @@ pub spec fn RoofFacet.is_whole(
       and (identical(@corners[at].z, nodes[node].depth * slope)
         or (identical(@corners[at].z, cut * slope)
           and (nodes[node].depth - cut).abs() <= tolerance))
+  }
+}
+
+pub proof fn leveling_keeps_whole(
+  facet: RoofFacet,
+  all: [Size],
+  leveled: [Node],
+  nodes: [Node],
+  slope: F64,
+  cut: F64,
+  tolerance: F64,
+) {
+  claim if are_leveled(leveled, nodes, cut, tolerance)
+      and facet.corners.size == all.size
+      and facet.begins_above(all, leveled, slope) {
+    facet.is_whole(all, nodes, slope, cut, tolerance)
   }
 }
 
@@ -145,6 +161,11 @@ fn level_at(outline: Outline, height: F64) -> List<Vec3<F64>> {
 pub fn slope_of(pitch: Pitch, max_depth: F64) -> F64 fails BadPitch {
   claim succeeds == (pitch.is_allowed() and (max_depth * pitch.rise()).is_finite())
   claim if succeeds { identical(result, pitch.rise()) }
+  claim if succeeds {
+    every depth: F64 {
+      if 0.0 <= depth <= max_depth { (depth * result).is_finite() }
+    }
+  }
 
   slope = match pitch {
     :degrees(angle) if 0.0 <= angle < 90.0 => angle.to_radians().tan()

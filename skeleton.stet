@@ -393,11 +393,35 @@ pub fn Skeleton.cut_roof(self, pitch: Pitch, depth: F64) -> CutRoof fails BadPit
   deepest = depth + min(8.0 * @tolerance, wavefront.most_tolerance_at(depth))
   used = depth_to_cut(@nodes, min(depth, @max_depth), deepest, @tolerance)
 
+  prove 0.0 <= used <= @max_depth
+  prove (used * slope).is_finite()
+
   gauge = @gauge()
   is_above_roof = depth > @max_depth + @tolerance
   nodes = if is_above_roof { @nodes } else { leveled(@nodes, used, @tolerance, gauge) }
+  prove cuts.are_leveled(nodes, @nodes, used, @tolerance)
   kept = @facets.map(facet => cut_facet(facet, nodes, used, @tolerance, gauge))
-  roofs.raise_cut(kept, @top_at(used, nodes, kept, gauge), used, slope)
+  cut = roofs.raise_cut(kept, @top_at(used, nodes, kept, gauge), used, slope)
+  prove every edge, whole in @facets {
+    whole.goes_beyond(@nodes, used)
+      or cut.facets[edge].is_whole(whole.nodes, @nodes, slope, used, @tolerance)
+  } by {
+    prove whole.goes_beyond(@nodes, used) or not whole.goes_beyond(nodes, used)
+    prove whole.goes_beyond(nodes, used)
+      or (cut.facets[edge].corners.size == whole.nodes.size
+        and cut.facets[edge].begins_above(whole.nodes, nodes, slope))
+    roofs.leveling_keeps_whole(
+      cut.facets[edge],
+      whole.nodes,
+      nodes,
+      @nodes,
+      slope,
+      used,
+      @tolerance,
+    )
+  }
+
+  cut
 }
 
 // What was cut off the facets, as the pieces of an inset.

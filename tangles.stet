@@ -194,13 +194,24 @@ data Position { ring: Size, at: Size }
 
 data Crossing { first: Position, second: Position }
 
+// Whether each crossing is between two of these rings' sides.
+spec fn are_among(found: [Crossing], rings: [List<Side>]) -> Bool {
+  count = rings.sum(ring => ring.size)
+  every crossing in found { crossing.first.at < count and crossing.second.at < count }
+}
+
 // The box around a side.
 data Bounds { position: Position, low: Point, high: Point }
 
 // Sweeps from left to right, and compares only the sides whose boxes overlap.
 fn crossings(rings: [List<Side>], gauge: Gauge) -> List<Crossing> {
+  claim are_among(result, rings)
+
   var places = List<Place>(), boxes = List<Bounds>(), found = List<Crossing>()
   for ring, sides in rings {
+    invariant places.size == rings[..ring].sum(done => done.size)
+    invariant every box in boxes { box.position.at < places.size }
+
     places.reserve(sides.size)
     boxes.reserve(sides.size)
     for at, side in sides {
@@ -212,6 +223,7 @@ fn crossings(rings: [List<Side>], gauge: Gauge) -> List<Crossing> {
 
   margin = 4.0 * gauge.slack * gauge.size
   boxes.sort_by(box => box.low.x)
+  prove every box in boxes { box.position.at < places.size }
   for at, box in boxes {
     place = places[box.position.at]
     along = gauge.offset(place.side.start, place.side.end)
@@ -297,6 +309,8 @@ fn untangle(pieces: [Outline], gauge: Gauge) -> List<Outline> {
 
   // Cutting at one crossing makes no new one, so a single round nearly always does it.
   for _ in 0..found.size {
+    invariant are_among(found, rings)
+
     rings = uncrossed(rings, found, gauge)
     found = crossings(rings, gauge)
     if found.is_empty() { break }
@@ -307,6 +321,8 @@ fn untangle(pieces: [Outline], gauge: Gauge) -> List<Outline> {
 
 // Has each two sides that cross turn onto each other. That splits one ring, or joins two.
 fn uncrossed(rings: [List<Side>], found: [Crossing], gauge: Gauge) -> List<List<Side>> {
+  proved require are_among(found, rings)
+
   var strands = Strands.of(rings)
   for crossing in found {
     strands.uncross(crossing.first.at, crossing.second.at, gauge)
@@ -321,10 +337,19 @@ type Strands {
   next: List<Size>,         // The position of the side that follows each.
   parts: List<List<Size>>,  // The positions of what each of the first sides has been cut into.
 }
+  claim @next.size == @sides.size and every at in @next { at < @sides.size }
+  claim every whole in @parts {
+    every at in whole { at < @sides.size }
+  }
 
 fn Strands.of(rings: [List<Side>]) -> Strands {
+  claim result.parts.size == rings.sum(ring => ring.size)
+
   var sides = List<Side>(), next = List<Size>()
-  for ring in rings {
+  for index, ring in rings {
+    invariant sides.size == rings[..index].sum(done => done.size)
+    invariant next.size == sides.size and every at in next { at < sides.size }
+
     next.append(List.filled_by(ring.size, at => sides.size + (at + 1) % ring.size))
     sides.extend(ring)
   }
@@ -334,12 +359,18 @@ fn Strands.of(rings: [List<Side>]) -> Strands {
 
 // Earlier cuts may have left the crossing in any part of either side, or have undone it.
 fn Strands.uncross(edit self, first: Size, second: Size, gauge: Gauge) {
+  proved require first < @parts.size and second < @parts.size
+  claim @parts.size == old @parts.size
+
   (ours, theirs, point) = @find_crossing(first, second, gauge) else return
   (our_rest, their_rest) = (@cut(first, ours, point), @cut(second, theirs, point))
   (@next[ours], @next[theirs]) = (their_rest, our_rest)
 }
 
 fn Strands.find_crossing(self, first: Size, second: Size, gauge: Gauge) -> (Size, Size, Point)? {
+  proved require first < @parts.size and second < @parts.size
+  claim if result is some((ours, theirs, _)) { ours < @sides.size and theirs < @sides.size }
+
   for ours in @parts[first] {
     for theirs in @parts[second] {
       point = crossing_point(@place(ours), @place(theirs), gauge) else continue
@@ -351,11 +382,16 @@ fn Strands.find_crossing(self, first: Size, second: Size, gauge: Gauge) -> (Size
 }
 
 fn Strands.place(self, at: Size) -> Place {
+  proved require at < @sides.size
+
   Place { side: @sides[at], next: @sides[@next[at]].end }
 }
 
 // Ends one part of a side at a point, and returns the position of what went on from there.
 fn Strands.cut(edit self, whole: Size, part: Size, point: Point) -> Size {
+  proved require whole < @parts.size and part < @sides.size
+  claim result < @sides.size and @sides.size >= old @sides.size and @parts.size == old @parts.size
+
   if point == @sides[part].end { return @next[part] }
   rest = @sides.size
   @sides.push(Side { ..@sides[part], start: point })
