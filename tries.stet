@@ -7,28 +7,24 @@ import ./wavefront { Tracks, Unstable, shrink }
 
 // The tracks that a polygon has left, with each tolerance that has been asked for so far.
 pub type Tries { pub readonly shape: read Polygon, made: List<Try> }
-  claim every made in @made { identical(made.tracks, tracks_of(@shape, made.tolerance)) }
+  claim every made in @made { could_be_of(made.tracks, @shape) }
 
 data Try { tolerance: F64, tracks: Tracks? }
 
-pub fn Tries.new(shape: Polygon) -> Tries { Tries { shape, made: [] } }
-
-pub fn Tries.tracks(edit self, tolerance: F64) -> Tracks? {
-  claim identical(@shape, (old self).shape) and identical(result, tracks_of(@shape, tolerance))
-
-  if @made.first_where(made => made.tolerance.bits() == tolerance.bits()) is some(made) {
-    return made.tracks
-  }
-
-  tracks = tracks_of(@shape, tolerance)
-  @made.push(Try { tolerance, tracks })
-  tracks
-}
-
-fn tracks_of(shape: Polygon, tolerance: F64) -> Tracks? {
-  claim if result is some(tracks) {
+spec fn could_be_of(found: Tracks?, shape: Polygon) -> Bool {
+  if found is some(tracks) {
     can_merge(tracks, shape.points.size) and tracks.nodes.size <= shape.most_nodes()
   }
+}
 
-  shrink(shape, tolerance) catch Unstable(_) { return none }
+pub fn Tries.new(shape: Polygon) -> Tries { Tries { shape, made: [] } }
+
+// It's none if the polygon is unstable with this tolerance.
+pub fn Tries.tracks(edit self, tolerance: F64) -> Tracks? {
+  claim identical(@shape, (old self).shape) and could_be_of(result, @shape)
+
+  if @made.first_where(made => made.tolerance == tolerance) is some(made) { return made.tracks }
+  tracks: Tracks? = shrink(@shape, tolerance) catch Unstable(_) { none }
+  @made.push(Try { tolerance, tracks })
+  tracks
 }
