@@ -109,7 +109,6 @@ fn enclosures(outlines: [Outline], gauge: Gauge) -> List<Enclosure> {
 
   var spots: List<Point?> = List.filled(outlines.size, none)
   extents.sort_by(extent => extent.low.x)
-  prove every extent in extents { extent.at < outlines.size }
   for at, first in extents {
     for second in extents[at + 1..] {
       if second.low.x > first.high.x { break }

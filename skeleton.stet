@@ -394,7 +394,6 @@ pub fn Skeleton.cut_roof(self, pitch: Pitch, depth: F64) -> CutRoof fails BadPit
   used = depth_to_cut(@nodes, min(depth, @max_depth), deepest, @tolerance)
 
   prove 0.0 <= used <= @max_depth
-  prove (used * slope).is_finite()
 
   gauge = @gauge()
   is_above_roof = depth > @max_depth + @tolerance

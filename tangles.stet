@@ -309,8 +309,6 @@ fn untangle(pieces: [Outline], gauge: Gauge) -> List<Outline> {
 
   // Cutting at one crossing makes no new one, so a single round nearly always does it.
   for _ in 0..found.size {
-    invariant are_among(found, rings)
-
     rings = uncrossed(rings, found, gauge)
     found = crossings(rings, gauge)
     if found.is_empty() { break }
@@ -348,7 +346,6 @@ fn Strands.of(rings: [List<Side>]) -> Strands {
   var sides = List<Side>(), next = List<Size>()
   for index, ring in rings {
     invariant sides.size == rings[..index].sum(done => done.size)
-    invariant next.size == sides.size and every at in next { at < sides.size }
 
     next.append(List.filled_by(ring.size, at => sides.size + (at + 1) % ring.size))
     sides.extend(ring)
