@@ -58,7 +58,9 @@ Facets and pieces run the same way round as the outline. A facet may be concave.
 - **A tolerance can make two inward corners collide** that would just miss each other, and that reshapes the roof beyond them. Insets and roofs go by the skeleton with its events merged, and nothing tells you that it differs. Take (0, 0), (7, 0), (9, 3), (8, 0), (12, 0), (11.005, 3), (13, 0), (20, 0), (20, 20), (0, 20). Its inset at 5 has an area of 26.9 at the default tolerance. At 0.001, the tips of its two notches collide, and the area is 52.3.
 - **Inward corners are never beveled,** so a very sharp one moves far and fast. A hairline notch in a traced outline can then cut a shallow inset in two. Take (0, 0), (20, 0), (20, 20), (10.0005, 20), (10, 19), (9.9995, 20), (0, 20). Its notch is 1 deep and 0.001 wide, and its inset at 0.1 is two pieces. Remove such notches first if you don't want that.
 
-**Time** grows with the square of the number of points: about 30 ms for 1,000, 3 s for 10,000 and 30 s for 30,000, or up to twice that if they're in thousands of holes. Where events crowd about a tolerance apart, it takes several tries, and may take ten times as long. A sunburst with rounded points takes about 10 s for 10,000, and 2 to 3 minutes for 30,000. Insets and roofs cost less, and usually far less. Even where thousands of webs vanish at once, an inset took under half as long as its skeleton in every trial. An inset compares the sides whose boxes overlap, so for a sunburst, or rings within rings, its time grows with the square too. So does a cut roof's, and a cut right at an event of a facet with 20,000 corners can take a few seconds.
+**Time** grows with the square of the number of points: about 30 ms for 1,000, 3 s for 10,000 and 30 s for 30,000, or up to twice that if they're in thousands of holes. Where events crowd about a tolerance apart, it takes several tries, and may take ten times as long. A sunburst with rounded points takes about 10 s for 10,000, and 2 to 3 minutes for 30,000. The slowest kinds that have been found are a rough circle under a tolerance, at about 20 s and 4½ minutes, and a surveyed grille whose tolerance is no more than its points' error. That takes about 30 s for 2,500 holes, and up to 11 minutes for 7,500.
+
+Insets and roofs cost less, and usually far less. Even where thousands of webs vanish at once, an inset took under half as long as its skeleton in every trial. An inset compares the sides whose boxes overlap, so for a sunburst, or rings within rings, its time grows with the square too. So does a cut roof's, and a cut right at an event of a facet with 20,000 corners can take a few seconds.
 
 ## Holes
 ```stet
@@ -175,5 +177,6 @@ An inset is checked too, but an outline or hole that fails is mended or dropped,
 - A cut roof's facets are flat, and with its top they cover the ground, with no gap, overlap or crack. An event at the cut gives them one corner there. Its top is checked and mended as an inset is, and is the inset at its depth unless an event is near.
 - Mending an inset only gains or loses ground whose depth in the merged skeleton is within 8 tolerances of the inset's.
 - Events that are well beyond the tolerance stay apart, unless their facets would overlap, and a huge tolerance neither erases a facet or a hole nor reaches across a gap.
+- The times of crowded sunbursts and of ladders' insets, by test/times.sh and slow/sunburst.sh. The other times above were measured by hand.
 
 The tests use random polygons, with and without holes, many of them full of ties, off by about the tolerance, or given one that's far too large. They compare the skeleton with a slow, plain simulation, and with the known answers for convex and right-angled polygons.

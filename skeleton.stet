@@ -539,6 +539,7 @@ const most_halvings = 52
 // Merging can drag an arc over its neighbor, so that their facets overlap by about the distance
 // that's merged. A much finer try usually avoids that, and untwisting one of several tries nearly
 // always does. In a crowd of events that may bend the facets too far every time, and it's none.
+// Each try shrinks the polygon with a share of `coarsest` that's no more than `distance`.
 fn untwisted_attempt(edit tries: Tries, tolerance: F64, distance: F64, coarsest: F64) -> Solution? {
   claim identical(tries.shape, (old tries).shape)
   claim if result is some(solution) {
