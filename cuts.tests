@@ -46,8 +46,9 @@ test "a cut at or beyond the last event leaves the whole roof" {
 }
 
 test "a cut that's well above a turned roof doesn't even level its ridge" {
-  found = Skeleton.of(turned(dumbbell(), 0.1 * F64(each(1..20))))
-  expect found.cut_roof(:slope(1.0), 2.1).facets == found.roof(:slope(1.0)).facets
+  found = Skeleton.of(turned(dumbbell(), 0.1 * F64(each(1..20))), each(1e-9, 1e300))
+  expect found.cut_roof(:slope(1.0), each(2.3, F64.infinity())).facets
+    == found.roof(:slope(1.0)).facets
 }
 
 test "a level roof is cut too, and runs clockwise if its outline does" {

@@ -396,7 +396,7 @@ pub fn Skeleton.cut_roof(self, pitch: Pitch, depth: F64) -> CutRoof fails BadPit
   prove 0.0 <= used <= @max_depth
 
   gauge = @gauge()
-  is_above_roof = depth > @max_depth + @tolerance
+  is_above_roof = depth - @max_depth > min(@tolerance, wavefront.most_tolerance_at(depth))
   nodes = if is_above_roof { @nodes } else { leveled(@nodes, used, @tolerance, gauge) }
   prove cuts.are_leveled(nodes, @nodes, used, @tolerance)
   kept = @facets.map(facet => cut_facet(facet, nodes, used, @tolerance, gauge))
