@@ -5,7 +5,7 @@ import vectors { Vec3, vec2, vec3 }
 import ./random_holes { Layout, grille, is_well_formed, random_ground, shaken }
 import ./random_shapes { Kind, random_shape }
 import ./rules { Ground, area, deepest_crossing, size_of, spots_over, winding }
-import ./shapes { box, dumbbell, outline, rounded_star, turned }
+import ./shapes { box, dumbbell, large_moat, outline, rounded_star, turned }
 import ./skeleton { BadCutDepth, BadPitch, CutRoof, Point, RoofFacet, Skeleton, TopPiece }
 
 fn corners(triples: [(F64, F64, F64)]) -> List<Vec3<F64>> {
@@ -18,8 +18,8 @@ fn level(points: [Point], height: F64) -> List<Vec3<F64>> {
 
 fn plan(ring: [Vec3<F64>]) -> List<Point> { ring.map(corner => corner.xy()) }
 
-fn rounded(ring: [Vec3<F64>]) -> List<Vec3<F64>> {
-  ring.map(corner => corner.map(x => x.round_to(9)))
+fn rounded(ring: [Vec3<F64>], places: Int = 9) -> List<Vec3<F64>> {
+  ring.map(corner => corner.map(x => x.round_to(places)))
 }
 
 // Whether a ring has these corners in this order, wherever it starts.
@@ -68,6 +68,28 @@ test "a letter's top has its hole" {
   [hole] = piece.holes else panic("it has one hole")
   expect goes_round(piece.outline, level(box(1.0, 1.0, 19.0, 19.0), 1.0))
   expect goes_round(hole, level(outline([(5, 5), (5, 15), (15, 15), (15, 5)]), 1.0))
+}
+
+test "a hole that runs the opposite way to a clockwise outline isn't reversed" {
+  (walls, hole) = (outline([(0, 20), (20, 20), (20, 0), (0, 0)]), box(6.0, 6.0, 14.0, 14.0))
+  found = Skeleton.with_holes(walls, [hole])
+  expect found.is_clockwise
+  expect found.contours.map(contour => (contour.first, contour.end, contour.is_reversed))
+    == [(0, 4, false), (4, 8, false)]
+  expect found.cut_roof(:slope(1.0), 1.0).facets[4].corners
+    == corners([(6, 6, 0), (14, 6, 0), (15, 5, 1), (5, 5, 1)])
+
+  counterclockwise = Skeleton.with_holes(box(0.0, 0.0, 20.0, 20.0), [hole])
+  expect not counterclockwise.is_clockwise and counterclockwise.contours[1].is_reversed
+}
+
+test "an island in the top is a piece of its own" {
+  roof = Skeleton.with_holes(box(0.0, 0.0, 40.0, 40.0), [large_moat(gap: 2.0)])
+    .cut_roof(:slope(1.0), 2.0)
+  [land, island] = roof.top else panic("there are two pieces")
+  expect area(plan(land.outline)) == 1296.0 and land.holes.map(hole => area(plan(hole))) == [-400.0]
+  expect area(plan(island.outline)) == 64.0 and island.holes.is_empty()
+  expect roof.facets.sum(facet => area(plan(facet.corners))) == 532.0
 }
 
 test "a low link between two wings keeps its ridge, and each wing has a top" {
@@ -180,6 +202,14 @@ test "a cut keeps to its limit where events crowd all the way" {
   found = Skeleton.of(comb(), 0.01)
   expect 1.0 <= found.cut_roof(:slope(1.0), 1.0).depth <= 1.08
   expect_sound_cut(Ground { outline: comb() }, found, 1.0, spots_over(comb(), 300), slack: 0.08)
+}
+
+test "where no depth is clear, a cut takes the widest gap before an event" {
+  // Its teeth close at 1.04, 1.1 and 1.15, and the cut may go as deep as 1.125.
+  teeth = outline([(0, 0), (13, 0), (13, 10), (11.3, 10), (11.3, 20), (9, 20), (9, 10), (7.2, 10)])
+    + outline([(7.2, 20), (5, 20), (5, 10), (3.08, 10), (3.08, 20), (1, 20), (1, 10), (0, 10)])
+  roof = Skeleton.of(teeth, 0.1).cut_roof(:slope(1.0), 1.0)
+  expect roof.depth.is_near(1.04, 1e-12) and roof.top.map(piece => piece.outline.size) == [13]
 }
 
 test "a turned house has one corner at each event that it's cut at" {
@@ -443,6 +473,32 @@ test "a seam doesn't snag on a twist that's as small as rounding, far above the 
   ground = shaken(star, 3e-12, edit rng)
   found = Skeleton.of(ground.outline, 0.0)
   expect_sound_cut(ground, found, found.max_depth / 2.0, spots: [], slack: 1e-9)
+}
+
+test "a seam doesn't snag on a twist that's as small as rounding, right beside the cut" {
+  found = Skeleton.of(rounded_star(31, 1.0, 0.9, 0.0, places: 11), 0.0)
+  roof = found.cut_roof(:slope(1.0), 0.656505699527)
+  expect roof.depth == 0.656505699527 and roof.top.size == 1
+  expect_no_crack(roof.facets, rings_of(roof)[roof.facets.size..])
+}
+
+test "the top follows a seam that bends twice" {
+  walls = outline([(0, 0), (4.997, -0.003), (4.997, 9), (0, 9)])
+  holes = [
+    outline([(3, 1), (3.999, 0.996), (4.003, 2), (3, 2)]),
+    outline([(3, 7), (4.003, 7), (3.997, 8), (3, 8)]),
+  ]
+
+  roof = Skeleton.with_holes(walls, holes, 0.002).cut_roof(:slope(1.0), 0.4933)
+  expect roof.depth == 0.4933 and roof.facets[1].corners.size == 6
+
+  [piece] = roof.top else panic("there's one piece")
+  wanted = outline([(0.4933, 0.493), (4.50045, 0.4906), (4.50099, 2.49601), (4.50149, 6.50449)])
+    + outline([(4.50075, 8.5067), (0.4933, 8.5067)])
+  expect goes_round(rounded(piece.outline, places: 5), level(wanted, 0.4933))
+  expect piece.holes.size == 2
+  expect_no_crack(roof.facets, rings_of(roof)[roof.facets.size..])
+  expect rings_of(roof).sum(ring => area(plan(ring))).is_near(42.9774895, 1e-9)
 }
 
 test "a cut is the same at any scale" {

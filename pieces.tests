@@ -5,7 +5,7 @@ import ./random_holes { Layout, grille, is_well_formed, random_ground, shaken, s
 import ./rules {
   Ground, area, contains, deepest_crossing, facet_outlines, size_of, spots_over, winding,
 }
-import ./shapes { box, outline, rectangle }
+import ./shapes { box, large_moat, outline, rectangle }
 import ./skeleton { BadDepth, Outline, Piece, Point, Skeleton }
 
 // Each corner and the edge of the side after it, starting from this point.
@@ -70,13 +70,8 @@ test "two holes join" {
   expect found.max_depth == 4.0
 }
 
-fn moat() -> List<Point> {
-  outline([(12, 12), (12, 28), (28, 28), (28, 21), (26, 21), (26, 26)])
-    + outline([(14, 26), (14, 14), (26, 14), (26, 19), (28, 19), (28, 12)])
-}
-
 test "a hole that closes leaves an island" {
-  found = Skeleton.with_holes(rectangle(40.0, 40.0), [moat()])
+  found = Skeleton.with_holes(rectangle(40.0, 40.0), [large_moat(gap: 2.0)])
   expect found.inset_pieces(0.5).map(piece => areas_of(piece)) == [[1521.0, -165.0]]
 
   [land, island] = found.inset_pieces(2.0) else panic("there are two pieces")
@@ -88,7 +83,8 @@ test "a hole that closes leaves an island" {
 }
 
 test "an island has its own holes, and is listed by their edges too" {
-  (left, right) = (moat(), moat().map(point => Point { ..point, x: point.x + 30.0 }))
+  left = large_moat(gap: 2.0)
+  right = left.map(point => Point { ..point, x: point.x + 30.0 })
   found = Skeleton.with_holes(rectangle(70.0, 40.0), [box(49.0, 19.0, 51.0, 21.0), left, right])
   expect found.inset_pieces(2.0).map(piece => areas_of(piece))
     == [[2376.0, -400.0, -400.0], [64.0, -36.0], [64.0]]

@@ -37,6 +37,13 @@ pub fn cross() -> List<Point> {
   arm + next + arm.map(point => -point) + next.map(point => -point)
 }
 
+// A square C from (12, 12) to (28, 28), which is 2 thick and has a gap in its right side.
+pub fn large_moat(gap: F64) -> List<Point> {
+  (above, below) = (20.0 + gap / 2.0, 20.0 - gap / 2.0)
+  outline([(12, 12), (12, 28), (28, 28), (28, above), (26, above), (26, 26)])
+    + outline([(14, 26), (14, 14), (26, 14), (26, below), (28, below), (28, 12)])
+}
+
 pub fn star(tips: Size, inner_radius: F64) -> List<Point> {
   points = regular(2 * tips)
   List.filled_by(points.size, at => if at % 2 == 0 {

@@ -1,4 +1,4 @@
-import ./shapes { box, cross, dumbbell, outline, rectangle, regular, star, turned }
+import ./shapes { box, cross, dumbbell, large_moat, outline, rectangle, regular, star, turned }
 
 // The events as (x, y, depth), in the caller's coordinates, rounded and sorted.
 fn events_of(
@@ -85,21 +85,7 @@ test "four holes that meet at a point are one event" {
 }
 
 test "a hole that's in an island stays with it" {
-  moat = outline([
-    (12, 12),
-    (12, 28),
-    (28, 28),
-    (28, 20.5),
-    (26, 20.5),
-    (26, 26),
-    (14, 26),
-    (14, 14),
-    (26, 14),
-    (26, 19.5),
-    (28, 19.5),
-    (28, 12),
-  ])
-
+  moat = large_moat(gap: 1.0)
   events = events_of(rectangle(40.0, 40.0), holes: [box(19.0, 19.0, 21.0, 21.0), moat])
   expect [(16.5, 16.5), (16.5, 23.5), (23.5, 16.5), (23.5, 23.5)].all(
     ((x, y)) => events.has((x, y, 2.5))

@@ -3,7 +3,9 @@ import vectors { vec2, vec3 }
 import ./random_holes { Layout, grille, is_well_formed, random_ground, shaken, surveyed_courtyard }
 import ./rules { Ground, area, expect_sound_with_holes, facet_outlines }
 import ./shapes { box, outline, rectangle }
-import ./skeleton { BadTolerance, HoleError, Node, Outline, PolygonError, Skeleton, Unstable }
+import ./skeleton {
+  BadTolerance, HoleError, Node, Outline, Point, PolygonError, Skeleton, Unstable,
+}
 
 fn events_of(found: Skeleton) -> List<Node> { found.nodes[found.facets.size..] }
 
@@ -108,14 +110,22 @@ test "a surveyed grille has one event at each crossing, given a tolerance" {
   expect events_of(Skeleton.with_holes(ground.outline, ground.holes, 0.03)).size == 49
 }
 
-test "a hole's error says which hole and edges are at fault" {
-  holes = [box(2.0, 2.0, 6.0, 6.0), box(6.0, 6.0, 10.0, 10.0)]
-  _ = Skeleton.with_holes(rectangle(20.0, 20.0), holes) catch HoleError(error) {
-    expect "{error}" == "hole 1 touches or crosses hole 0, at edges 6 and 8"
-    return
-  }
+// What a caller is told of these holes in a square of 20.
+fn refusal_of(holes: [List<Point>]) -> Text {
+  _ = Skeleton.with_holes(rectangle(20.0, 20.0), holes) catch HoleError(error) { return "{error}" }
+  panic("a hole is refused")
+}
 
-  panic("the holes touch")
+test "a hole's error says which hole and edges are at fault" {
+  expect refusal_of([box(2.0, 2.0, 6.0, 6.0), box(6.0, 6.0, 10.0, 10.0)])
+    == "hole 1 touches or crosses hole 0, at edges 6 and 8"
+  expect refusal_of([box(30.0, 5.0, 35.0, 10.0)]) == "hole 0 is outside the outline"
+  expect refusal_of([box(4.0, 4.0, 16.0, 16.0), box(8.0, 8.0, 10.0, 10.0)])
+    == "hole 1 is inside hole 0"
+  expect refusal_of([outline([(10, 0), (12, 4), (8, 4)])])
+    == "hole 0 touches or crosses the outline, at edges 0 and 6"
+  expect refusal_of([outline([(5, 5), (9, 9), (9, 5), (5, 9)])])
+    == "in hole 0, the polygon isn't simple, since edges 4 and 6 cross or touch"
 }
 
 // A new failure, case or field would stop a program like this from compiling.
