@@ -8,7 +8,8 @@
 import vectors { vec2 }
 import ./facets { Facet }
 import ./polygon { Edge, Point }
-import ./wavefront { Node, rounding, tolerance_at }
+import ./tolerances { rounding, tolerance_at }
+import ./tracks { Node }
 
 // Whether every facet is right side out, apart from a fringe that's no wider on average than the
 // tolerance plus rounding. This is all in the polygon's standard form.

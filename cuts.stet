@@ -1,11 +1,12 @@
 // Cuts a skeleton's facets off at a depth.
 
-import ./facets { Facet, allowed_error }
+import ./facets { Facet }
 import ./insets { Outline, point_at }
 import ./polygon { Point }
 import ./seams { bends_on_way }
 import ./tangles { Gauge }
-import ./wavefront { Node, most_tolerance_at }
+import ./tolerances { allowed_error, most_tolerance_at }
+import ./tracks { Node }
 
 // Whether there's no event within the tolerance beyond a depth. One that's so close may be all that
 // a piece of top has under it, and that piece is then a sliver.

@@ -1,7 +1,8 @@
 // Joins a skeleton's arcs into facets, and checks their shape.
 
 import ./polygon { Contour, Edge }
-import ./wavefront { Arc, Node, tolerance_at }
+import ./tolerances { allowed_error, total_rounding }
+import ./tracks { Arc, Node }
 
 // The part of the polygon that one edge sweeps over. `nodes` go round it the same way as the
 // outline does. The first two are the edge's points, which are swapped if its contour is reversed.
@@ -187,13 +188,6 @@ pub fn is_sound(facet: Facet, edges: [Edge], nodes: [Node], tolerance: F64) -> B
   }
 
   goes_out_and_back(along, allowed_error(tolerance, deepest))
-}
-
-// Rounding adds up over many events, even if the tolerance is zero.
-pub const total_rounding = 1e-10
-
-pub fn allowed_error(tolerance: F64, depth: F64) -> F64 {
-  8.0 * tolerance_at(tolerance, depth) + total_rounding
 }
 
 // A true facet is monotone: a walk round it goes out along its edge's direction once, and then

@@ -5,7 +5,7 @@
 
 import ./facets { Facet }
 import ./polygon { Point }
-import ./wavefront { Arc, Node, stay_within }
+import ./tracks { Arc, Node, stay_within }
 
 // The outline of a piece of an inset, which runs the same way round as the polygon's, or of a hole
 // in one, which runs the opposite way. The side from `points[i]` to the next point is what's left

@@ -2,7 +2,8 @@
 // off and still arrive within the tolerance, which leaves two nodes where there should be one.
 
 import graph { UnionFind }
-import ./wavefront { Arc, Node, Tracks, end_at_events, stay_within, tolerance_at }
+import ./tolerances { tolerance_at }
+import ./tracks { Arc, Node, Tracks, end_at_events, stay_within }
 
 // Joins the ends of each arc between two events that coincide. A group stays where its first event
 // was, so a long chain of close events doesn't shrink to a point.

@@ -4,7 +4,7 @@ import vectors { Vec3 }
 import ./cuts { CutFacet, are_leveled }
 import ./facets { Facet }
 import ./insets { Outline, Piece }
-import ./wavefront { Node }
+import ./tracks { Node }
 
 // How steep a roof is: its angle from the horizontal, or its rise for each unit of run. A "6 in 12"
 // roof is `:slope(0.5)`.

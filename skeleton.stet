@@ -7,21 +7,22 @@ must terminate
 
 import ./cover { do_cover, has_backward_patch }
 import ./cuts { CutFacet, along_seams, cut_facet, depth_to_cut, is_clear, leveled }
-import ./facets { fit_together, is_border, is_one_per_edge, is_sound, total_rounding, trace_facets }
+import ./facets { fit_together, is_border, is_one_per_edge, is_sound, trace_facets }
 import ./insets { crosses, has_side_from }
 import ./merging { are_all_apart, can_merge, merge_close_events }
 import ./nesting { is_made_of, pieces_of, uncovered }
 import ./polygon { Polygon }
 import ./roofs
 import ./tangles { Gauge, is_mended, mend }
+import ./tolerances { most_tolerance_at, rounding, total_rounding }
+import ./tracks { Tracks, stay_within }
 import ./tries { Tries }
 import ./twists { is_twisted, untwist }
-import ./wavefront { Tracks, stay_within }
 
 pub type Point = polygon.Point
 pub type Contour = polygon.Contour
-pub type Node = wavefront.Node
-pub type Arc = wavefront.Arc
+pub type Node = tracks.Node
+pub type Arc = tracks.Arc
 pub type Facet = facets.Facet
 pub type Outline = insets.Outline
 pub type Piece = insets.Piece
@@ -34,7 +35,7 @@ pub type BadPitch = roofs.BadPitch
 pub type PolygonError = polygon.PolygonError
 pub type HoleError = polygon.HoleError
 pub type HoleProblem = polygon.HoleProblem
-pub type Unstable = wavefront.Unstable
+pub type Unstable = tolerances.Unstable
 
 // The tolerance was negative or wasn't finite.
 pub data BadTolerance {}
@@ -177,7 +178,7 @@ fn skeleton_of(shape: Polygon, tolerance: F64?) -> Skeleton fails BadTolerance |
   distance = tolerance else default_tolerance(shape)
   if not distance.is_finite() or distance < 0.0 { fail BadTolerance {} }
 
-  standard = max(shape.frame.standard_length(distance), wavefront.rounding)
+  standard = max(shape.frame.standard_length(distance), rounding)
   solution = solve(shape, standard)
   events = solution.nodes[shape.points.size..].map(node => Node {
     point: shape.frame.caller_point(node.point),
@@ -189,7 +190,7 @@ fn skeleton_of(shape: Polygon, tolerance: F64?) -> Skeleton fails BadTolerance |
   if not climbs_to(max_depth, nodes, solution.arcs, solution.facets) { fail Unstable {} }
 
   // A huge tolerance would overflow if it were scaled there and back.
-  used = distance.max_ignoring_nan(shape.frame.caller_length(wavefront.rounding))
+  used = distance.max_ignoring_nan(shape.frame.caller_length(rounding))
   is_cut = solution.merged_within < standard
   Skeleton {
     nodes,
@@ -284,7 +285,7 @@ fn Skeleton.plain_inset(self, depth: F64) -> List<Outline> fails BadDepth {
 
   if depth.is_nan() or depth < 0.0 { fail BadDepth {} }
   if depth >= @max_depth { return [] }
-  passed = depth + min(@tolerance, wavefront.most_tolerance_at(depth))
+  passed = depth + min(@tolerance, most_tolerance_at(depth))
   prove passed >= depth
   prove every edge, facet in @facets {
     facet.goes_beyond(@nodes, passed)
@@ -390,13 +391,13 @@ pub fn Skeleton.cut_roof(self, pitch: Pitch, depth: F64) -> CutRoof fails BadPit
 
   if depth.is_nan() or depth <= 0.0 { fail BadCutDepth {} }
   slope = roofs.slope_of(pitch, @max_depth)
-  deepest = depth + min(8.0 * @tolerance, wavefront.most_tolerance_at(depth))
+  deepest = depth + min(8.0 * @tolerance, most_tolerance_at(depth))
   used = depth_to_cut(@nodes, min(depth, @max_depth), deepest, @tolerance)
 
   prove 0.0 <= used <= @max_depth
 
   gauge = @gauge()
-  is_above_roof = depth - @max_depth > min(@tolerance, wavefront.most_tolerance_at(depth))
+  is_above_roof = depth - @max_depth > min(@tolerance, most_tolerance_at(depth))
   nodes = if is_above_roof { @nodes } else { leveled(@nodes, used, @tolerance, gauge) }
   prove cuts.are_leveled(nodes, @nodes, used, @tolerance)
   kept = @facets.map(facet => cut_facet(facet, nodes, used, @tolerance, gauge))
@@ -480,7 +481,7 @@ spec fn Solution.solves(self, shape: Polygon, tolerance: F64) -> Bool {
 fn Solution.has_overlap(self, shape: Polygon, excused: F64 = 0.0) -> Bool {
   proved require @facets.size == shape.edges.size
 
-  slack = wavefront.rounding + excused
+  slack = rounding + excused
   not do_cover(@facets, shape.edges, @nodes, excused)
     or @facets.any(facet => is_twisted(facet, @nodes, slack))
     or @facets.any(facet => has_backward_patch(facet, shape.edges, @nodes, slack))
@@ -609,8 +610,8 @@ fn solution_from(unmerged: Tracks, shape: Polygon, tolerance: F64, distance: F64
 // About a billionth of the polygon's size. It's more for a small polygon that's far from the
 // origin, such as a house on a map, since its coordinates were rounded more coarsely.
 fn default_tolerance(shape: Polygon) -> F64 {
-  rounding = shape.frame.origin.max_abs_component() * F64.epsilon()
-  max(shape.frame.caller_length(1e-9), 16.0 * rounding)
+  spacing = shape.frame.origin.max_abs_component() * F64.epsilon()
+  max(shape.frame.caller_length(1e-9), 16.0 * spacing)
 }
 
 // A walk round a facet that goes beyond some depth has to come back down to the outline.

@@ -8,7 +8,7 @@
 import ./insets { Outline }
 import ./nesting { encloses, uncovered }
 import ./polygon { Point }
-import ./wavefront { rounding }
+import ./tolerances { rounding }
 
 // Measures pieces in units of their polygon's size, so that no product overflows.
 pub data Gauge {

@@ -3,7 +3,9 @@
 
 import ./merging { can_merge }
 import ./polygon { Polygon }
-import ./wavefront { Tracks, Unstable, shrink }
+import ./tolerances { Unstable }
+import ./tracks { Tracks }
+import ./wavefront { shrink }
 
 // The tracks that a polygon has left, with each tolerance that has been asked for so far.
 pub type Tries { pub readonly shape: read Polygon, made: List<Try> }

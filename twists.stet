@@ -5,7 +5,8 @@
 import ./facets { Facet, trace_facets }
 import ./merging { can_merge, merge_close_events }
 import ./polygon { Edge, Point, join_points }
-import ./wavefront { Node, Tracks, rounding }
+import ./tolerances { rounding }
+import ./tracks { Node, Tracks }
 
 // Merges close events, and then the closest two in each twist, until there are no twists. That may
 // bend a facet too far, so the result has to be checked.

@@ -16,48 +16,8 @@ part joins, necks
 
 import math { pi, tau }
 import ./polygon { Contour, Edge, Point, Polygon, join_points, run_through, surrounds }
-
-// A point of the polygon, or a place where an event happened.
-pub data Node { point: Point, depth: F64 }
-
-// The track of one corner, from the node where it began to the node where it ended, which is at
-// least as deep. The corner joined the end of `edge_before` to the start of `edge_after`.
-pub data Arc { from: Size, to: Size, edge_before: Size, edge_after: Size }
-
-// Node i is the polygon's point i, and the events come after those.
-pub data Tracks { nodes: List<Node>, arcs: List<Arc> }
-
-// Whether no arc ends at one of the polygon's own points, which are the nodes before `first_event`.
-pub spec fn end_at_events(arcs: [Arc], first_event: Int) -> Bool {
-  every arc in arcs { arc.to >= first_event }
-}
-
-// Whether each arc's two ends are among this many nodes.
-pub spec fn stay_within(arcs: [Arc], node_count: Int) -> Bool {
-  every arc in arcs { arc.from < node_count and arc.to < node_count }
-}
-
-// Rounding has kept a sound skeleton from being found.
-pub data Unstable {}
-
-pub Unstable is Shown {
-  fn text(self) -> Text {
-    "the polygon has slits or slivers that are too fine to tell apart from rounding"
-  }
-}
-
-// How far rounding may move a point, in a polygon's standard form. It's the least tolerance that a
-// caller can have.
-pub const rounding = 1e-13
-
-// How close things have to be to coincide, at a given depth.
-pub fn tolerance_at(tolerance: F64, depth: F64) -> F64 {
-  min(tolerance, max(most_tolerance_at(depth), rounding))
-}
-
-// The tolerance is less near the outline, so that an event can't reach across a narrow gap in the
-// polygon, or flatten a facet.
-pub fn most_tolerance_at(depth: F64) -> F64 { depth / 8.0 }
+import ./tolerances { Unstable, tolerance_at }
+import ./tracks { Arc, Node, Tracks, end_at_events, stay_within }
 
 // A corner of a ring. The side that follows it has the same position in the ring.
 //
