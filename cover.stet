@@ -8,7 +8,7 @@
 import vectors { vec2 }
 import ./facets { Facet }
 import ./polygon { Edge, Point }
-import ./tolerances { rounding, tolerance_at }
+import ./tolerances { rounding, standard_tolerance_at }
 import ./tracks { Node }
 
 // Whether every facet is right side out, apart from a fringe that's no wider on average than the
@@ -34,7 +34,7 @@ fn is_right_side_out(facet: Facet, edges: [Edge], nodes: [Node], tolerance: F64)
   }
 
   // However large the tolerance is, it can't excuse a facet that's mostly inside out.
-  excused = min(tolerance_at(tolerance, deepest) * perimeter, max(area, 0.0))
+  excused = min(standard_tolerance_at(tolerance, deepest) * perimeter, max(area, 0.0))
   backward_area(outline) <= excused + rounding * perimeter
 }
 

@@ -5,8 +5,11 @@ import ./insets { Outline, point_at }
 import ./polygon { Point }
 import ./seams { bends_on_way }
 import ./tangles { Gauge }
-import ./tolerances { allowed_error, most_tolerance_at }
+import ./tolerances { allowed_error, tolerance_at }
 import ./tracks { Node }
+
+// A cut may go this many tolerances deeper than it was asked to, to get clear of events.
+pub const tolerances_to_move = 8.0
 
 // Whether there's no event within the tolerance beyond a depth. One that's so close may be all that
 // a piece of top has under it, and that piece is then a sliver.
@@ -39,7 +42,7 @@ pub fn depth_to_cut(nodes: [Node], asked: F64, limit: F64, tolerance: F64) -> F6
       if asked <= other < depth { not is_clear(nodes, other, tolerance) }
     }
 
-    if next > depth + min(tolerance, most_tolerance_at(depth)) { break }
+    if next > depth + tolerance_at(tolerance, depth) { break }
     prove any node in nodes { node.depth == next }
     prove every other: F64 {
       if depth <= other < next { next <= other + min(tolerance, other / 8.0) }
@@ -64,13 +67,15 @@ proof fn reach_grows(depth: F64, deeper: F64, tolerance: F64) {
   prove depth + min(tolerance, depth / 8.0) <= depth + min(tolerance, deeper / 8.0)
 }
 
+// An event's depth may be off by this many times as much as rounding moves one point.
+const roundings_in_depth = 8.0
+
 // The nodes, with each event that's at a cut but for rounding put at exactly its depth. Otherwise
-// the event's arcs would cross the cut right beside it. An event's depth may be off by a few times
-// as much as one point is.
+// the event's arcs would cross the cut right beside it.
 pub fn leveled(nodes: [Node], depth: F64, tolerance: F64, gauge: Gauge) -> List<Node> {
   claim are_leveled(result, nodes, depth, tolerance)
 
-  slack = min(8.0 * gauge.slack * gauge.size, min(tolerance, most_tolerance_at(depth)))
+  slack = min(roundings_in_depth * gauge.slack * gauge.size, tolerance_at(tolerance, depth))
   nodes.map(node => if node.depth > 0.0 and (node.depth - depth).abs() <= slack {
     Node { ..node, depth }
   } else {

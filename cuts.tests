@@ -348,9 +348,9 @@ fn expect_sound_cuts_near_events(ground: Ground, tolerance: F64, edit rng: Rng) 
   slack = 8.0 * tolerance + 2e-10 * size_of(ground.outline)
   for _ in 0..3 {
     event = found.nodes[rng.between(found.facets.size, found.nodes.size - 1)]
-    reach = min(tolerance, event.depth / 8.0)
-    nearby = spots_over(box(-4.0, -4.0, 4.0, 4.0), 30).map(spot => event.point + spot * reach)
-    asked = event.depth + (1.0 - 4.0 * rng.float()) * reach
+    near = min(tolerance, event.depth / 8.0)
+    nearby = spots_over(box(-4.0, -4.0, 4.0, 4.0), 30).map(spot => event.point + spot * near)
+    asked = event.depth + (1.0 - 4.0 * rng.float()) * near
     expect_sound_cut(ground, found, asked, nearby, slack)
   }
 }

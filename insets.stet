@@ -31,11 +31,11 @@ pub spec fn has_side_from(pieces: [Outline], edge: Size) -> Bool {
 }
 
 // Whether an outline has corners, and each is on an arc at the start of the edge that follows it.
-pub spec fn Outline.lies_on(self, nodes: [Node], arcs: [Arc], depth: F64, passed: F64) -> Bool {
+pub spec fn Outline.lies_on(self, nodes: [Node], arcs: [Arc], depth: F64, reach: F64) -> Bool {
   @points.size > 0 and @points.size == @edges.size and every at, point in @points {
     any arc in arcs {
       arc.edge_after == @edges[at]
-        and crosses(nodes, arc, passed)
+        and crosses(nodes, arc, reach)
         and identical(point, place_at(nodes[arc.from], nodes[arc.to], depth))
     }
   }
@@ -47,27 +47,28 @@ spec fn place_at(from: Node, to: Node, depth: F64) -> Point {
   if depth <= from.depth { from.point } else { from.point.mix(to.point, share) }
 }
 
-// Events that are no deeper than `passed` count as having happened. Each outline starts at the
-// lowest edge that it has a side from, and they're listed in that order.
+// An inset's `reach` is a little beyond its depth, and events that are no deeper count as having
+// happened. Each outline starts at the lowest edge that it has a side from, and they're listed in
+// that order.
 pub fn outlines_at(
   nodes: [Node],
   arcs: [Arc],
   facets: [Facet],
   depth: F64,
-  passed: F64,
+  reach: F64,
 ) -> List<Outline> {
   proved require stay_within(arcs, nodes.size) and lie_between(arcs, facets.size)
   proved require every facet in facets { facet.stays_within(nodes.size) }
-  claim every piece in result { piece.lies_on(nodes, arcs, depth, passed) }
+  claim every piece in result { piece.lies_on(nodes, arcs, depth, reach) }
   claim every arc in arcs {
-    if crosses(nodes, arc, passed) { has_side_from(result, arc.edge_after) }
+    if crosses(nodes, arc, reach) { has_side_from(result, arc.edge_after) }
   }
 
-  var crossings = arcs.filter(arc => nodes[arc.from].depth <= passed < nodes[arc.to].depth)
+  var crossings = arcs.filter(arc => nodes[arc.from].depth <= reach < nodes[arc.to].depth)
   crossings.sort_by_int(arc => arc.edge_after)
 
   var outlines = List<Outline>()
-  traced = loops(next_corners(crossings, nodes, facets, passed))
+  traced = loops(next_corners(crossings, nodes, facets, reach))
   for at, corners in traced {
     invariant every done in traced[..at] {
       every corner in done { has_side_from(outlines, crossings[corner].edge_after) }
@@ -98,7 +99,7 @@ fn outline_through(corners: [Size], crossings: [Arc], nodes: [Node], depth: F64)
 
 // For each crossing, the position of the next one round its outline. A walk round a facet climbs
 // past the depth at the end of a side, and comes back down at the start of that side.
-fn next_corners(crossings: [Arc], nodes: [Node], facets: [Facet], passed: F64) -> List<Size> {
+fn next_corners(crossings: [Arc], nodes: [Node], facets: [Facet], reach: F64) -> List<Size> {
   proved require lie_between(crossings, facets.size)
   proved require every facet in facets { facet.stays_within(nodes.size) }
   claim result.size == crossings.size and every next in result { next < crossings.size }
@@ -129,9 +130,9 @@ fn next_corners(crossings: [Arc], nodes: [Node], facets: [Facet], passed: F64) -
       invariant if side_end is some(end) { end < crossings.size }
 
       to = facet.nodes.get(at + 1) else facet.nodes[0]
-      if nodes[from].depth <= passed < nodes[to].depth {
+      if nodes[from].depth <= reach < nodes[to].depth {
         side_end = positions.get((from, to))
-      } else if nodes[to].depth <= passed < nodes[from].depth
+      } else if nodes[to].depth <= reach < nodes[from].depth
           and positions.get((to, from)) is some(start)
           and side_end is some(end) {
         next[start] = end

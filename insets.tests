@@ -120,8 +120,8 @@ test "an inset has a side for each facet that reaches beyond it and the toleranc
   // The inset is within a few tolerances of an event.
   event = found.nodes[points.size + rng.below(found.nodes.size - points.size)]
   depth = max(event.depth + (1.0 - 4.0 * rng.float()) * tolerance, 0.0)
-  passed = depth + min(tolerance, depth / 8.0)
-  deeper = found.facets.filter(facet => facet.nodes.any(node => found.nodes[node].depth > passed))
+  reach = depth + min(tolerance, depth / 8.0)
+  deeper = found.facets.filter(facet => facet.nodes.any(node => found.nodes[node].depth > reach))
   pieces = found.inset(depth)
   expect Set.of(pieces.flat_map(piece => piece.edges)) == Set.of(deeper.map(facet => facet.edge))
   for piece in pieces {

@@ -2,7 +2,7 @@
 // off and still arrive within the tolerance, which leaves two nodes where there should be one.
 
 import graph { UnionFind }
-import ./tolerances { tolerance_at }
+import ./tolerances { standard_tolerance_at }
 import ./tracks { Arc, Node, Tracks, end_at_events, stay_within }
 
 // Joins the ends of each arc between two events that coincide. A group stays where its first event
@@ -142,5 +142,5 @@ spec fn is_joined(groups: UnionFind, arc: Arc) -> Bool {
 
 fn do_coincide(a: Node, b: Node, tolerance: F64) -> Bool {
   distance = max((a.point - b.point).length(), (a.depth - b.depth).abs())
-  distance <= tolerance_at(tolerance, min(a.depth, b.depth))
+  distance <= standard_tolerance_at(tolerance, min(a.depth, b.depth))
 }

@@ -15,7 +15,7 @@ fn Wavefront.is_behind_new_corner(
 ) -> Bool {
   @has_holes
     and not corner.is_inward()
-    and corner.age + delay <= @reach(corner.origin.depth)
+    and corner.age + delay <= @radius_at(corner.origin.depth)
     and (point - corner.origin.point).dot(outward) > 0.0
 }
 
@@ -29,7 +29,7 @@ fn Wavefront.is_across_neck(self, ring: Ring, side: Place, event: Event) -> Bool
   if not @has_holes { return false }
   for end in [side.at, ring.after(side.at)] {
     Corner { node, origin, .. } = ring.corners[end]
-    if (event.point - origin.point).length() > 2.0 * @reach(ring.depth) { continue }
+    if (event.point - origin.point).length() > 2.0 * @radius_at(ring.depth) { continue }
     for known in event.sides {
       if known.ring != side.ring { continue }
       if [known.at, ring.after(known.at)].any(at => at != end and ring.corners[at].node == node) {
@@ -47,7 +47,7 @@ fn Wavefront.is_across_neck(self, ring: Ring, side: Place, event: Event) -> Bool
 fn Wavefront.would_undo_join(self, ring: Ring, at: Size, side: Size, delay: F64) -> Bool {
   proved require at < ring.corners.size and side < ring.corners.size
 
-  if not @has_holes or delay > @reach(ring.depth) { return false }
+  if not @has_holes or delay > @radius_at(ring.depth) { return false }
   cut_out = ring.turning_between(side, at)
   is_island = ring.is_hole and cut_out < ring.corners[at].turn
   turn = cut_out + if is_island { 2.0 * tau } else { 0.0 }

@@ -14,7 +14,7 @@ import ./nesting { is_made_of, pieces_of, uncovered }
 import ./polygon { Polygon }
 import ./roofs
 import ./tangles { Gauge, is_mended, mend }
-import ./tolerances { most_tolerance_at, rounding, total_rounding }
+import ./tolerances { rounding, tolerance_at, total_rounding }
 import ./tracks { Tracks, stay_within }
 import ./tries { Tries }
 import ./twists { is_twisted, untwist }
@@ -210,7 +210,6 @@ fn skeleton_of(shape: Polygon, tolerance: F64?) -> Skeleton fails BadTolerance |
 // are in the list too, and run the opposite way round, so it can be filled as one path.
 pub fn Skeleton.inset(self, depth: F64) -> List<Outline> fails BadDepth {
   claim succeeds == (depth >= 0.0)
-  claim if succeeds and depth >= @max_depth { result.is_empty() }
   claim if succeeds and depth + min(@tolerance, depth / 8.0) >= @max_depth { result.is_empty() }
 
   // Every piece is checked, and only those that lie on another are left out.
@@ -243,7 +242,6 @@ pub fn Skeleton.inset_pieces(self, depth: F64) -> List<Piece> fails BadDepth {
 fn Skeleton.mended_inset(self, depth: F64, gauge: Gauge) -> List<Outline> fails BadDepth {
   claim succeeds == (depth >= 0.0)
   claim if succeeds and depth + min(@tolerance, depth / 8.0) >= @max_depth { result.is_empty() }
-  claim if succeeds and depth >= @max_depth { result.is_empty() }
 
   // Every piece is checked, and only the unsound ones differ from the plain inset's.
   claim if succeeds {
@@ -265,40 +263,39 @@ fn Skeleton.gauge(self) -> Gauge {
 // The inset as it's read off the arcs. Among merged events, its pieces may be unsound.
 fn Skeleton.plain_inset(self, depth: F64) -> List<Outline> fails BadDepth {
   claim succeeds == (depth >= 0.0)
-  claim if succeeds and depth >= @max_depth { result.is_empty() }
 
   // Something is left until the last event has happened, and then nothing is.
-  spec reach = depth + min(@tolerance, depth / 8.0)
-  claim if succeeds { result.is_empty() == (reach >= @max_depth) }
+  spec promised_reach = depth + min(@tolerance, depth / 8.0)
+  claim if succeeds { result.is_empty() == (promised_reach >= @max_depth) }
 
   // An edge has a side for just as long as its facet goes on.
   claim if succeeds {
     every edge, facet in @facets {
-      has_side_from(result, edge) == facet.goes_beyond(@nodes, reach)
+      has_side_from(result, edge) == facet.goes_beyond(@nodes, promised_reach)
     }
   }
 
   // Each corner is on the track of a corner of the polygon, as far along it as the depth says.
   claim if succeeds {
-    every piece in result { piece.lies_on(@nodes, @arcs, depth, reach) }
+    every piece in result { piece.lies_on(@nodes, @arcs, depth, promised_reach) }
   }
 
   if depth.is_nan() or depth < 0.0 { fail BadDepth {} }
   if depth >= @max_depth { return [] }
-  passed = depth + min(@tolerance, most_tolerance_at(depth))
-  prove passed >= depth
+  reach = depth + tolerance_at(@tolerance, depth)
+  prove reach >= depth
   prove every edge, facet in @facets {
-    facet.goes_beyond(@nodes, passed)
-      == any arc in @arcs { arc.edge_after == edge and crosses(@nodes, arc, passed) }
+    facet.goes_beyond(@nodes, reach)
+      == any arc in @arcs { arc.edge_after == edge and crosses(@nodes, arc, reach) }
   } by {
-    facet_meets_inset(self, edge, passed)
+    facet_meets_inset(self, edge, reach)
   }
 
-  pieces = insets.outlines_at(@nodes, @arcs, @facets, depth, passed)
+  pieces = insets.outlines_at(@nodes, @arcs, @facets, depth, reach)
   prove if not pieces.is_empty() {
-    any arc in @arcs { crosses(@nodes, arc, passed) }
+    any arc in @arcs { crosses(@nodes, arc, reach) }
   } by {
-    prove pieces[0].lies_on(@nodes, @arcs, depth, passed)
+    prove pieces[0].lies_on(@nodes, @arcs, depth, reach)
   }
 
   pieces
@@ -391,13 +388,13 @@ pub fn Skeleton.cut_roof(self, pitch: Pitch, depth: F64) -> CutRoof fails BadPit
 
   if depth.is_nan() or depth <= 0.0 { fail BadCutDepth {} }
   slope = roofs.slope_of(pitch, @max_depth)
-  deepest = depth + min(8.0 * @tolerance, most_tolerance_at(depth))
+  deepest = depth + tolerance_at(cuts.tolerances_to_move * @tolerance, depth)
   used = depth_to_cut(@nodes, min(depth, @max_depth), deepest, @tolerance)
 
   prove 0.0 <= used <= @max_depth
 
   gauge = @gauge()
-  is_above_roof = depth - @max_depth > min(@tolerance, most_tolerance_at(depth))
+  is_above_roof = depth - @max_depth > tolerance_at(@tolerance, depth)
   nodes = if is_above_roof { @nodes } else { leveled(@nodes, used, @tolerance, gauge) }
   prove cuts.are_leveled(nodes, @nodes, used, @tolerance)
   kept = @facets.map(facet => cut_facet(facet, nodes, used, @tolerance, gauge))
@@ -430,7 +427,7 @@ fn Skeleton.top_at(self, depth: F64, nodes: [Node], kept: [CutFacet], gauge: Gau
   claim if depth >= @max_depth { result.is_empty() }
 
   if depth >= @max_depth { return [] }
-  straight = insets.outlines_at(nodes, @arcs, @facets, depth, passed: depth)
+  straight = insets.outlines_at(nodes, @arcs, @facets, depth, reach: depth)
 
   // The seams don't cross, so all that can need mending is what's as thin as rounding.
   loops = mend(straight.map(outline => along_seams(outline, kept)), gauge)
@@ -615,13 +612,13 @@ fn default_tolerance(shape: Polygon) -> F64 {
 }
 
 // A walk round a facet that goes beyond some depth has to come back down to the outline.
-proof fn facet_meets_inset(found: Skeleton, edge: Size, passed: F64) {
-  require edge < found.facets.size and passed >= 0.0
-  claim found.facets[edge].goes_beyond(found.nodes, passed)
-    == any arc in found.arcs { arc.edge_after == edge and crosses(found.nodes, arc, passed) }
+proof fn facet_meets_inset(found: Skeleton, edge: Size, reach: F64) {
+  require edge < found.facets.size and reach >= 0.0
+  claim found.facets[edge].goes_beyond(found.nodes, reach)
+    == any arc in found.arcs { arc.edge_after == edge and crosses(found.nodes, arc, reach) }
 
   facet = found.facets[edge]
-  if facet.nodes.find_last_where(node => found.nodes[node].depth > passed) is some(at) {
+  if facet.nodes.find_last_where(node => found.nodes[node].depth > reach) is some(at) {
     prove is_border(found.arcs, edge, facet.nodes[at], facet.node_after(at))
   }
 }

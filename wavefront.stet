@@ -16,7 +16,7 @@ part joins, necks
 
 import math { pi, tau }
 import ./polygon { Contour, Edge, Point, Polygon, join_points, run_through, surrounds }
-import ./tolerances { Unstable, tolerance_at }
+import ./tolerances { Unstable, standard_tolerance_at }
 import ./tracks { Arc, Node, Tracks, end_at_events, stay_within }
 
 // A corner of a ring. The side that follows it has the same position in the ring.
@@ -261,7 +261,7 @@ fn Wavefront.new_corner(
   // Two directions can't tell a needle from a thin inward spike, but the turning between them can.
   angle = before.angle_to(after)
   turn = angle + tau * (((turning else angle) - angle) / tau).round()
-  is_needle = turn >= pi - tolerance_at(@tolerance, origin.depth)
+  is_needle = turn >= pi - standard_tolerance_at(@tolerance, origin.depth)
   velocity = if is_needle { Point.zero() } else { velocity_between(before, after) }
   Corner { node, origin, edge_before, edge_after, turn, velocity, is_needle }
 }
@@ -353,7 +353,9 @@ inline fn Wavefront.split(
 
   // The corner may be a little late, if an event has just moved the end of this side past it.
   arrival = gap / rate - corner.age
-  if arrival >= sooner_than or arrival < -tolerance_at(@tolerance, ring.depth) { return none }
+  if arrival >= sooner_than or arrival < -standard_tolerance_at(@tolerance, ring.depth) {
+    return none
+  }
 
   // A corner can't run into its own sides, or into those of one that set out from the same event.
   if corner.node == ring.corners[side].node or corner.node == ring.corners[ring.after(side)].node {
@@ -363,9 +365,9 @@ inline fn Wavefront.split(
   (point, delay) = (corner.point_after(arrival), max(arrival, 0.0))
 
   // Holes often have edges in line. A corner that grazes one's line crosses it at almost any time,
-  // and mustn't bring on an event by the whole reach, before the other holes have got there.
-  reach = @reach(ring.depth + delay) * if @has_holes { min(rate, 1.0) } else { 1.0 }
-  if not @spans(ring, side, point, delay, reach) { return none }
+  // and mustn't bring on an event by the whole radius, before the other holes have got there.
+  radius = @radius_at(ring.depth + delay) * if @has_holes { min(rate, 1.0) } else { 1.0 }
+  if not @spans(ring, side, point, delay, radius) { return none }
   (point, delay)
 }
 
@@ -406,34 +408,34 @@ fn Wavefront.side_length(self, ring: Ring, side: Size) -> F64 {
   (end.point_after(0.0) - start.point_after(0.0)).dot(@edges[start.edge_after].direction)
 }
 
-// How close a side has to be to take part in an event. Another event may be one tolerance away and
-// one tolerance deeper, so its sides are now within two.
-fn Wavefront.reach(self, depth: F64) -> F64 { 2.0 * tolerance_at(@tolerance, depth) }
+// An event's radius, which is how close a side has to be to take part in it. Another event may be
+// one tolerance away and one tolerance deeper, so its sides are now within two.
+fn Wavefront.radius_at(self, depth: F64) -> F64 { 2.0 * standard_tolerance_at(@tolerance, depth) }
 
 fn Wavefront.is_side_near(self, ring: Ring, side: Size, point: Point) -> Bool {
   proved require @has_side(ring, side)
 
-  reach = @reach(ring.depth)
+  radius = @radius_at(ring.depth)
   (start, end) = (ring.corners[side], ring.corners[ring.after(side)])
   edge = @edges[start.edge_after]
-  (edge.depth_of(point) - ring.depth).abs() <= reach
-    and @overshoot(start, point, 0.0, outward: -edge.direction) <= reach
-    and @overshoot(end, point, 0.0, outward: edge.direction) <= reach
+  (edge.depth_of(point) - ring.depth).abs() <= radius
+    and @overshoot(start, point, 0.0, outward: -edge.direction) <= radius
+    and @overshoot(end, point, 0.0, outward: edge.direction) <= radius
 }
 
 // Whether a point on a side's line will be between the side's ends, or near enough.
 //
 // A corner from a merged event may be a little ahead of its edges' lines. Each side then counts as
 // reaching back to the corner's track, or a thin spike could slip between the two.
-fn Wavefront.spans(self, ring: Ring, side: Size, point: Point, delay: F64, reach: F64) -> Bool {
+fn Wavefront.spans(self, ring: Ring, side: Size, point: Point, delay: F64, radius: F64) -> Bool {
   proved require @has_side(ring, side)
 
   edge = @edges[ring.corners[side].edge_after]
   [(side, -edge.direction), (ring.after(side), edge.direction)].all(((at, outward)) => {
     corner = ring.corners[at]
     lead = max(edge.depth_of(corner.origin.point) - corner.origin.depth, 0.0)
-    @overshoot(corner, point, delay, outward) <= reach
-      or @overshoot(corner, point, delay - lead, outward) <= reach
+    @overshoot(corner, point, delay, outward) <= radius
+      or @overshoot(corner, point, delay - lead, outward) <= radius
   })
 }
 
