@@ -5,19 +5,16 @@ pub module
 must not panic
 must terminate
 
-import ./cover { do_cover, has_backward_patch }
 import ./cuts { CutFacet, along_seams, cut_facet, depth_to_cut, is_clear, leveled }
-import ./facets { fit_together, is_border, is_one_per_edge, is_sound, trace_facets }
+import ./facets { fit_together, is_border, is_one_per_edge }
 import ./insets { crosses, has_side_from }
-import ./merging { are_all_apart, can_merge, merge_close_events }
 import ./nesting { is_made_of, pieces_of, uncovered }
 import ./polygon { Polygon }
 import ./roofs
+import ./search { Solution, solve }
 import ./tangles { Gauge, is_mended, mend }
-import ./tolerances { rounding, tolerance_at, total_rounding }
-import ./tracks { Tracks, stay_within }
-import ./tries { Tries }
-import ./twists { is_twisted, untwist }
+import ./tolerances { rounding, tolerance_at }
+import ./tracks { stay_within }
 
 pub type Point = polygon.Point
 pub type Contour = polygon.Contour
@@ -112,9 +109,9 @@ pub fn Skeleton.of(points: [Point], tolerance: F64? = none) -> Skeleton
 
   // The arcs and facets are the ones that passed the checks, for this polygon.
   claim if succeeds {
-    any solve(checked, whole) returned passed {
+    any solve(checked, whole) returned solved {
       identical(checked.points[..], points[..result.facets.size])
-        and result.is_from(passed, checked, whole)
+        and result.is_from(solved, checked, whole)
     }
   }
 
@@ -138,10 +135,10 @@ pub fn Skeleton.with_holes(
 
   // The arcs and facets are the ones that passed the checks, for this polygon.
   claim if succeeds {
-    any solve(checked, whole) returned passed {
+    any solve(checked, whole) returned solved {
       checked.contours == result.contours
         and polygon.are_given(checked.contours, checked.points, outline, holes)
-        and result.is_from(passed, checked, whole)
+        and result.is_from(solved, checked, whole)
     }
   }
 
@@ -170,8 +167,8 @@ fn skeleton_of(shape: Polygon, tolerance: F64?) -> Skeleton fails BadTolerance |
 
   claim if succeeds and tolerance is some(asked) { 0.0 <= asked <= result.tolerance }
   claim if succeeds {
-    any solve(checked, whole) returned passed {
-      identical(checked, shape) and result.is_from(passed, checked, whole)
+    any solve(checked, whole) returned solved {
+      identical(checked, shape) and result.is_from(solved, checked, whole)
     }
   }
 
@@ -191,14 +188,18 @@ fn skeleton_of(shape: Polygon, tolerance: F64?) -> Skeleton fails BadTolerance |
 
   // A huge tolerance would overflow if it were scaled there and back.
   used = distance.max_ignoring_nan(shape.frame.caller_length(rounding))
-  is_cut = solution.merged_within < standard
+  is_partly_merged = solution.merged_within < standard
   Skeleton {
     nodes,
     arcs: solution.arcs,
     facets: solution.facets,
     max_depth,
     tolerance: used,
-    merged_within: if is_cut { shape.frame.caller_length(solution.merged_within) } else { used },
+    merged_within: if is_partly_merged {
+      shape.frame.caller_length(solution.merged_within)
+    } else {
+      used
+    },
     is_clockwise: shape.frame.is_mirrored,
     contours: shape.contours,
   }
@@ -454,154 +455,6 @@ fn climbs_to(peak: F64, nodes: [Node], arcs: [Arc], traced: [Facet]) -> Bool {
   nodes.all(node => node.depth >= 0.0)
     and arcs.all(arc => nodes[arc.from].depth <= nodes[arc.to].depth)
     and traced.any(facet => facet.nodes.any(node => nodes[node].depth == peak))
-}
-
-// A skeleton in its polygon's standard form.
-type Solution { nodes: List<Node>, arcs: List<Arc>, facets: List<Facet>, merged_within: F64 }
-  claim every edge, facet in @facets { facet.edge == edge }
-  claim fit_together(@facets, @arcs)
-  claim @facets.size <= @nodes.size
-  claim stay_within(@arcs, @nodes.size)
-  claim every facet in @facets { facet.stays_within(@nodes.size) }
-
-// Whether there's a flat facet for each edge, they cover the polygon, and close events are merged.
-spec fn Solution.solves(self, shape: Polygon, tolerance: F64) -> Bool {
-  @facets.size == shape.edges.size
-    and is_one_per_edge(@facets, shape.contours)
-    and @nodes.size <= shape.most_nodes()
-    and @facets.all(facet => is_sound(facet, shape.edges, @nodes, tolerance))
-    and do_cover(@facets, shape.edges, @nodes, tolerance)
-    and are_all_apart(@nodes, @arcs, shape.edges.size, @merged_within)
-}
-
-// Whether facets overlap by more than a point's rounding, plus what's `excused`.
-fn Solution.has_overlap(self, shape: Polygon, excused: F64 = 0.0) -> Bool {
-  proved require @facets.size == shape.edges.size
-
-  slack = rounding + excused
-  not do_cover(@facets, shape.edges, @nodes, excused)
-    or @facets.any(facet => is_twisted(facet, @nodes, slack))
-    or @facets.any(facet => has_backward_patch(facet, shape.edges, @nodes, slack))
-}
-
-// Cover outranks merging. If no way is found to merge events up to the whole tolerance without an
-// overlap, they're merged up to half of it, or a quarter, and so on.
-fn solve(shape: Polygon, tolerance: F64) -> Solution fails Unstable {
-  claim if succeeds { result.solves(shape, tolerance) }
-
-  // Only rounding excuses an overlap, whatever the tolerance is.
-  claim if succeeds {
-    not result.has_overlap(shape) or not result.has_overlap(shape, excused: total_rounding)
-  }
-
-  // Events are only left apart after a search for a way to merge them all.
-  claim if succeeds and not identical(result.merged_within, tolerance) {
-    any untwisted_attempt(searched, whole, merged, _) returned none {
-      identical(searched.shape, shape)
-        and identical(whole, tolerance)
-        and identical(merged, tolerance)
-    }
-  }
-
-  var tries = Tries.new(shape), coarsest = min(tolerance, widest)
-  first = first_sound_attempt(edit tries, tolerance)
-  if first is some(solution) and not solution.has_overlap(shape) { return solution }
-  if untwisted_attempt(edit tries, tolerance, tolerance, coarsest) is some(solution) {
-    return solution
-  }
-
-  var distance = coarsest
-  for _ in 0..most_halvings {
-    distance /= 2.0
-    if distance < F64.epsilon() { break }
-
-    // The same tries serve again, for as long as two of them are fine enough.
-    if distance < coarsest / 256.0 { coarsest /= 4.0 }
-    if untwisted_attempt(edit tries, tolerance, distance, coarsest) is some(solution) {
-      return solution
-    }
-  }
-
-  // In a hairline sliver, rounding alone can add up to an overlap, however little is merged.
-  fallback = first else fail Unstable {}
-  if fallback.has_overlap(shape, excused: total_rounding) { fail Unstable {} }
-  fallback
-}
-
-// A polygon in standard form is less than this far across.
-const widest = 1.0
-
-// That's enough to get from a distance of 1 to an F64's precision.
-const most_halvings = 52
-
-// Merging can drag an arc over its neighbor, so that their facets overlap by about the distance
-// that's merged. A much finer try usually avoids that, and untwisting one of several tries nearly
-// always does. In a crowd of events that may bend the facets too far every time, and it's none.
-// Each try shrinks the polygon with a share of `coarsest` that's no more than `distance`.
-fn untwisted_attempt(edit tries: Tries, tolerance: F64, distance: F64, coarsest: F64) -> Solution? {
-  claim identical(tries.shape, (old tries).shape)
-  claim if result is some(solution) {
-    solution.solves(tries.shape, tolerance)
-      and not solution.has_overlap(tries.shape)
-      and identical(solution.merged_within, distance)
-  }
-
-  for divisor in [1024.0, 256.0, 64.0, 16.0, 4.0, if distance < coarsest { 2.0 } else { 1.0 }] {
-    if coarsest / divisor > distance { break }
-    tracks = tries.tracks(coarsest / divisor) else continue
-    shape = tries.shape
-    mended = solution_from(untwist(tracks, shape.edges, distance), shape, tolerance, distance)
-    if mended is some(solution) and not solution.has_overlap(shape) { return solution }
-  }
-
-  none
-}
-
-// That's enough to get from a tolerance of 1 to the finest.
-const most_attempts = 31
-
-// Each merged event moves its corners a little. Where hundreds crowd together, as in the middle of
-// a sunburst, that can add up. The polygon is then shrunk again with a finer tolerance, and the
-// events are merged afterward. A finer one can also separate the two sides of a hairline slit.
-fn first_sound_attempt(edit tries: Tries, tolerance: F64) -> Solution? {
-  claim identical(tries.shape, (old tries).shape)
-  claim if result is some(solution) {
-    solution.solves(tries.shape, tolerance) and identical(solution.merged_within, tolerance)
-  }
-
-  var finer = min(tolerance, widest)
-  for _ in 0..most_attempts {
-    if attempt(edit tries, tolerance, finer) is some(solution) { return solution }
-    if finer < F64.epsilon() / 64.0 { break }
-    finer /= 4.0
-  }
-
-  none
-}
-
-fn attempt(edit tries: Tries, tolerance: F64, finer: F64) -> Solution? {
-  claim identical(tries.shape, (old tries).shape)
-  claim if result is some(solution) {
-    solution.solves(tries.shape, tolerance) and identical(solution.merged_within, tolerance)
-  }
-
-  tracks = try tries.tracks(finer)
-  solution_from(tracks, tries.shape, tolerance, distance: tolerance)
-}
-
-// Merges events up to `distance` apart, and traces the facets. It's none if they fail a check.
-fn solution_from(unmerged: Tracks, shape: Polygon, tolerance: F64, distance: F64) -> Solution? {
-  proved require can_merge(unmerged, shape.points.size)
-  proved require unmerged.nodes.size <= shape.most_nodes()
-  claim if result is some(solution) {
-    solution.solves(shape, tolerance) and identical(solution.merged_within, distance)
-  }
-
-  Tracks { nodes, arcs } = merge_close_events(unmerged, shape.points.size, distance)
-  traced = try trace_facets(shape.edges, arcs)
-  if not traced.all(facet => is_sound(facet, shape.edges, nodes, tolerance)) { return none }
-  if not do_cover(traced, shape.edges, nodes, tolerance) { return none }
-  Solution { nodes, arcs, facets: traced, merged_within: distance }
 }
 
 // About a billionth of the polygon's size. It's more for a small polygon that's far from the

@@ -1,8 +1,7 @@
 import random
 import vectors { vec2 }
-import ./random_holes { grille, shaken }
 import ./random_shapes { Kind, is_simple, jittered, random_shape }
-import ./rules { area, deepest_crossing, expect_sound, facet_outlines, winding }
+import ./rules { area, deepest_crossing, expect_sound, facet_outlines }
 import ./shapes { cross, outline, rectangle, regular, rounded_star, star, turned }
 
 test "a square's facets are four triangles that meet at one peak" {
@@ -128,7 +127,7 @@ test "the rules hold under a tolerance that's far too large" (seed: u32) {
   expect_sound(points, tolerance, slack: 16.0 * tolerance)
 }
 
-test "a finer try avoids an overlap that merging would make" {
+test "a finer shrinking avoids an overlap that merging would make" {
   points = outline([
     (0.18878, 0.0662),
     (0.12751, 0.21497),
@@ -174,7 +173,7 @@ test "the caller is told when events were left apart, and how far they were stil
   expect (found.tolerance, found.merged_within) == (0.001 * scale, 0.0005 * scale)
 }
 
-test "events aren't left apart if any of the finer tries can merge them" {
+test "events aren't left apart if any of the finer shrinkings can merge them" {
   points = rounded_star(24, 1.0, 0.5, 0.18)
   expect_sound(points, tolerance: 0.001, slack: 0.008)
   expect Skeleton.of(points, 0.001).merged_within == 0.001
@@ -335,39 +334,4 @@ test "the last check refuses a negative depth, a downhill arc, or a peak that no
 
   stray = Node { point: vec2(1.0, 1.0), depth: 2.0 }
   expect not climbs_to(2.0, square.nodes + [stray], square.arcs, square.facets)
-}
-
-// One facet of a square ends in a tiny knot on a grid, so many of its corners are on its sides.
-test "a facet that winds backward round any spot is an overlap, however small" (seed: u32) {
-  var rng = random.new(seed)
-  shape = Polygon.of(rectangle(0.5, 0.5))
-  square = solve(shape, 1e-9)
-  (peak, step) = (square.nodes[4], F64(1).ldexp(-each(8, 16, 26)))
-  for _ in 0..20 {
-    knot = List.filled_by(rng.between(3, 5), _ => {
-      Node { ..peak, point: peak.point + vec2(F64(rng.below(4)), F64(rng.below(4))) * step }
-    })
-
-    var facets = copy square.facets
-    facets[0].nodes = [0, 1] + List.filled_by(knot.size, at => square.nodes.size + at)
-    knotted = Solution { ..square, nodes: square.nodes + knot, facets }
-    points = facets[0].nodes.map(node => knotted.nodes[node].point)
-    for cell in 0..144 {
-      spot = peak.point + vec2(F64(cell % 12) + 0.31, F64(cell / 12) + 0.57) * (step / 4.0)
-      if winding(points, spot) < 0 { expect knotted.has_overlap(shape) }
-    }
-  }
-}
-
-// A polygon with thousands of holes needs this to be all but certain for each of them.
-test "one fine try is enough for holes whose walls are parallel but for rounding" {
-  var rng = random.new(each(0..250)), exact = grille(2, 2)
-  if each(false, true) {
-    exact.holes = exact.holes.map(hole => regular(4).map(point => point * 0.5 + (hole[0] + 0.5)))
-  }
-
-  ground = shaken(exact, 1e-12, edit rng)
-  shape = Polygon.with_holes(ground.outline, ground.holes)
-  var tries = Tries.new(shape)
-  expect attempt(edit tries, 1e-13, 1e-13 / 16.0) is not none
 }

@@ -97,7 +97,7 @@ test "the rules hold with holes under a tolerance that's far too large" (seed: u
   expect_sound_with_holes(ground, tolerance, slack: 16.0 * tolerance)
 }
 
-test "a polygon isn't refused because every try at merging all its events fails a check" {
+test "a polygon isn't refused because every attempt at merging all its events fails a check" {
   var rng = random.new(132)
   tolerance = F64(10).pow(4.0 * rng.float() - 3.0)
   ground = shaken(random_ground(:mixed, edit rng), 0.0, edit rng)
