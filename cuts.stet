@@ -1,10 +1,10 @@
 // Cuts a skeleton's facets off at a depth.
 
 import ./facets { Facet }
+import ./gauges { Gauge }
 import ./insets { Outline, point_at }
 import ./polygon { Point }
 import ./seams { bends_on_way }
-import ./tangles { Gauge }
 import ./tolerances { allowed_error, tolerance_at }
 import ./tracks { Node }
 

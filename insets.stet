@@ -30,6 +30,12 @@ pub spec fn has_side_from(pieces: [Outline], edge: Size) -> Bool {
   any piece in pieces { piece.edges.has(edge) }
 }
 
+pub spec fn includes(pieces: [Outline], wanted: [Outline]) -> Bool {
+  every piece in wanted {
+    any other in pieces { identical(other, piece) }
+  }
+}
+
 // Whether an outline has corners, and each is on an arc at the start of the edge that follows it.
 pub spec fn Outline.lies_on(self, nodes: [Node], arcs: [Arc], depth: F64, reach: F64) -> Bool {
   @points.size > 0 and @points.size == @edges.size and every at, point in @points {

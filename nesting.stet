@@ -1,9 +1,9 @@
 // Works out which of an inset's outlines lie inside others. None of them cross by now, but they may
 // touch.
 
-import ./insets { Outline, Piece }
+import ./gauges { Gauge }
+import ./insets { Outline, Piece, includes }
 import ./polygon { Point, box_around, crossing_at, surrounds }
-import ./tangles { Gauge, area, includes, is_hole }
 
 // Keeps just the loops that have ground on one side and none on the other. So an outline that lies
 // on another piece is dropped, and so is a hole that's in no piece.
@@ -35,7 +35,7 @@ pub fn uncovered(take loops: List<Outline>, gauge: Gauge) -> List<Outline> {
 fn are_boundaries(loops: [Outline], gauge: Gauge) -> List<Bool> {
   claim result.size == loops.size
 
-  is_backward = loops.map(outline => is_hole(outline, gauge))
+  is_backward = loops.map(outline => gauge.is_hole(outline.points))
   var windings = List.filled(loops.size, 0)
   for Enclosure { outer, inner } in enclosures(loops, gauge) {
     windings[inner] += if is_backward[outer] { -1 } else { 1 }
@@ -49,11 +49,11 @@ fn are_boundaries(loops: [Outline], gauge: Gauge) -> List<Bool> {
 pub fn pieces_of(loops: [Outline], gauge: Gauge) -> List<Piece> {
   claim every piece in result { is_made_of(piece, loops) }
   claim every outline in loops {
-    is_hole(outline, gauge) or any piece in result { identical(piece.outline, outline) }
+    gauge.is_hole(outline.points) or any piece in result { identical(piece.outline, outline) }
   }
 
-  areas = loops.map(outline => area(outline, gauge))
-  is_backward = loops.map(outline => is_hole(outline, gauge))
+  areas = loops.map(outline => gauge.area(outline.points))
+  is_backward = loops.map(outline => gauge.is_hole(outline.points))
   var owners = List.filled_by(loops.size, at => at)
   for Enclosure { outer, inner } in enclosures(loops, gauge) {
     invariant every at, owner in owners { owner < loops.size and (is_backward[at] or owner == at) }
@@ -104,7 +104,7 @@ fn enclosures(outlines: [Outline], gauge: Gauge) -> List<Enclosure> {
     invariant every extent in extents { extent.at < outlines.size }
 
     (low, high) = box_around(outline.points) else continue
-    extents.push(Extent { at, low, high, area: area(outline, gauge) })
+    extents.push(Extent { at, low, high, area: gauge.area(outline.points) })
   }
 
   var spots: List<Point?> = List.filled(outlines.size, none)

@@ -3,8 +3,8 @@
 // that stays inside its own. That divides each facet between itself and the top, and so the cut
 // roof covers just what the whole one does.
 
+import ./gauges { Gauge }
 import ./polygon { Point }
-import ./tangles { Gauge }
 
 // Where the shortest way inside a ring bends, from its first point to the one at `end`. It follows
 // the ring like a string, which is pulled tight after each step.

@@ -7,12 +7,13 @@ must terminate
 
 import ./cuts { CutFacet, along_seams, cut_facet, depth_to_cut, is_clear, leveled }
 import ./facets { fit_together, is_border, is_one_per_edge }
+import ./gauges { Gauge }
 import ./insets { crosses, has_side_from }
 import ./nesting { is_made_of, pieces_of, uncovered }
 import ./polygon { Polygon }
 import ./roofs
 import ./search { Solution, solve }
-import ./tangles { Gauge, is_mended, mend }
+import ./tangles { is_mended, mend }
 import ./tolerances { rounding, tolerance_at }
 import ./tracks { stay_within }
 

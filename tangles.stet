@@ -5,54 +5,10 @@
 //
 // A piece's holes are mended along with it, as loops that run the other way.
 
-import ./insets { Outline }
+import ./gauges { Gauge }
+import ./insets { Outline, includes }
 import ./nesting { encloses, uncovered }
 import ./polygon { Point }
-import ./tolerances { rounding }
-
-// Measures pieces in units of their polygon's size, so that no product overflows.
-pub data Gauge {
-  size: F64,
-  sense: F64,  // 1 if the polygon runs counterclockwise, and otherwise -1.
-  slack: F64,  // How far rounding may move a point. It's more when far from the origin.
-  // Holes only grow, so a backward loop with less area than this is just an inside-out sliver.
-  least_hole: F64 = F64.infinity(),
-}
-
-pub fn Gauge.of(points: [Point], is_clockwise: Bool) -> Gauge {
-  var size = 0.0, furthest = 0.0
-  for point in points {
-    size = max(size, (point - points[0]).max_abs_component())
-    furthest = max(furthest, point.max_abs_component())
-  }
-
-  Gauge {
-    size,
-    sense: if is_clockwise { -1.0 } else { 1.0 },
-    slack: max(rounding, furthest / size * F64.epsilon()),
-  }
-}
-
-// Half of the hole's area leaves room for rounding.
-pub fn Gauge.allow_for_hole(edit self, points: [Point]) {
-  @least_hole = min(@least_hole, @area_within(points).abs() / 2.0)
-}
-
-// Cutting a side rounds its new end, so mended pieces need a little more slack.
-pub fn Gauge.after_cutting(self) -> Gauge { Gauge { ..self, slack: 2.0 * @slack } }
-
-pub fn Gauge.offset(self, from: Point, to: Point) -> Point { (to - from) / @size }
-
-// How far a spot is to the left of the line from one point to another.
-pub fn Gauge.left_of(self, from: Point, to: Point, spot: Point) -> F64 {
-  along = @offset(from, to)
-  along.cross(@offset(from, spot)) / along.length()
-}
-
-// Whether one distance is to the left and the other to the right, both by more than rounding.
-fn Gauge.are_opposite(self, first: F64, second: F64) -> Bool {
-  min(first, second) < -@slack and max(first, second) > @slack
-}
 
 // Keeps the sound pieces as they are, and untangles the others.
 pub fn mend(take pieces: List<Outline>, gauge: Gauge) -> List<Outline> {
@@ -64,13 +20,13 @@ pub fn mend(take pieces: List<Outline>, gauge: Gauge) -> List<Outline> {
 
   untangled = untangle_unsound(pieces, kept, gauge)
   outlines = uncovered(kept + untangled, gauge)
-    .filter(piece => not is_hole(piece, gauge) and not kept.has(piece))
+    .filter(piece => not gauge.is_hole(piece.points) and not kept.has(piece))
 
   // If rounding were to leave some unsound, the smallest would be given up first, and twice as many
   // at each try. A hole can only be given up along with all that's around it, or it would be
   // filled.
-  holes = untangled.filter(piece => is_hole(piece, gauge))
-  in_turn = holes + outlines.sorted_by(piece => -area(piece, gauge))
+  holes = untangled.filter(piece => gauge.is_hole(piece.points))
+  in_turn = holes + outlines.sorted_by(piece => -gauge.area(piece.points))
   var count = in_turn.size
   loop {
     decreases count
@@ -95,9 +51,9 @@ fn untangle_unsound(pieces: [Outline], sound: [Outline], gauge: Gauge) -> List<O
 // The pieces that go round none of the holes among these loops.
 fn clear_of_holes(pieces: [Outline], loops: [Outline], gauge: Gauge) -> List<Outline> {
   claim includes(pieces, result)
-  claim if not loops.any(hole => is_hole(hole, gauge)) { identical(result[..], pieces) }
+  claim if not loops.any(hole => gauge.is_hole(hole.points)) { identical(result[..], pieces) }
 
-  holes = loops.filter(hole => is_hole(hole, gauge))
+  holes = loops.filter(hole => gauge.is_hole(hole.points))
   if holes.is_empty() { return pieces }
   pieces.filter(piece => not holes.any(hole => encloses(piece, hole, gauge)))
 }
@@ -111,12 +67,6 @@ pub spec fn is_mended(mended: [Outline], plain: [Outline], gauge: Gauge) -> Bool
   } else {
     identical(mended, clear_of_holes(kept, untangle_unsound(plain, kept, gauge), gauge)[..])
       or (includes(mended, kept) and are_sound(mended, gauge.after_cutting()))
-  }
-}
-
-pub spec fn includes(pieces: [Outline], wanted: [Outline]) -> Bool {
-  every piece in wanted {
-    any other in pieces { identical(other, piece) }
   }
 }
 
@@ -150,23 +100,7 @@ pub fn sound_pieces(pieces: [Outline], gauge: Gauge) -> List<Outline> {
 }
 
 fn has_shape(piece: Outline, gauge: Gauge) -> Bool {
-  piece.points.size >= 3 and (area(piece, gauge) > 0.0 or is_hole(piece, gauge))
-}
-
-pub fn is_hole(piece: Outline, gauge: Gauge) -> Bool { gauge.is_hole_area(area(piece, gauge)) }
-
-pub fn Gauge.is_hole_area(self, signed: F64) -> Bool { signed < -@least_hole }
-
-// It's negative if the piece runs the opposite way round to the polygon.
-pub fn area(piece: Outline, gauge: Gauge) -> F64 { gauge.area_within(piece.points) }
-
-fn Gauge.area_within(self, points: [Point]) -> F64 {
-  var total = 0.0
-  for at in 2..points.size {
-    total += @offset(points[0], points[at - 1]).cross(@offset(points[0], points[at]))
-  }
-
-  @sense * total / 2.0
+  piece.points.size >= 3 and (gauge.area(piece.points) > 0.0 or gauge.is_hole(piece.points))
 }
 
 data Side { start: Point, end: Point, edge: Size }
@@ -299,7 +233,7 @@ fn is_partway_along(side: Side, spot: Point, gauge: Gauge) -> Bool {
 // A hole's loops are all kept for now, since they only make sense inside its piece.
 fn untangle_alone(piece: Outline, gauge: Gauge) -> List<Outline> {
   loops = untangle([piece], gauge)
-  if is_hole(piece, gauge) { loops } else { uncovered(loops, gauge) }
+  if gauge.is_hole(piece.points) { loops } else { uncovered(loops, gauge) }
 }
 
 // Cuts these pieces into loops that don't cross, and drops the inside-out slivers.

@@ -52,7 +52,7 @@ fn mended_with_holes(loops: [List<Point>]) -> List<F64> {
   var gauge = Gauge.of(rectangle(8.0, 8.0), is_clockwise: false)
   gauge.allow_for_hole(box(3.0, 3.0, 4.0, 4.0))
   uncovered(mend(loops.map(points => piece_of(points)), gauge), gauge)
-    .map(piece => area(piece, gauge) * 64.0)
+    .map(piece => gauge.area(piece.points) * 64.0)
     .sorted_by(size => -size)
 }
 
