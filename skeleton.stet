@@ -13,7 +13,7 @@ import ./nesting { is_made_of, pieces_of, uncovered }
 import ./polygon { Polygon }
 import ./roofs
 import ./search { Solution, solve }
-import ./tangles { is_mended, mend }
+import ./mending { is_mended, mend }
 import ./tolerances { rounding, tolerance_at }
 import ./tracks { stay_within }
 

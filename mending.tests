@@ -1,3 +1,4 @@
+import ./polygon { Point }
 import ./shapes { box, outline, rectangle, turned }
 
 fn piece_of(points: [Point]) -> Outline {
