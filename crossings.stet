@@ -8,69 +8,73 @@ import ./polygon { Point }
 // The part of an outline that came from one edge.
 pub data Side { start: Point, end: Point, edge: Size }
 
-pub fn sides_of(piece: Outline) -> List<Side> {
-  count = min(piece.points.size, piece.edges.size)
+pub fn sides_of(outline: Outline) -> List<Side> {
+  count = min(outline.points.size, outline.edges.size)
   List.filled_by(count, at => {
-    Side { start: piece.points[at], end: piece.points[(at + 1) % count], edge: piece.edges[at] }
+    Side {
+      start: outline.points[at],
+      end: outline.points[(at + 1) % count],
+      edge: outline.edges[at],
+    }
   })
 }
 
-pub fn outline_of(ring: [Side]) -> Outline {
-  Outline { points: ring.map(side => side.start), edges: ring.map(side => side.edge) }
+pub fn outline_of(sides: [Side]) -> Outline {
+  Outline { points: sides.map(side => side.start), edges: sides.map(side => side.edge) }
 }
 
 // A side, and where the side after it ends.
-pub data Place { side: Side, next: Point }
+pub data LinkedSide { side: Side, next: Point }
 
-// A side's ring, and its position among the sides of all the rings.
-pub data Position { ring: Size, at: Size }
+// A side's outline, and its position among the sides of all the outlines.
+pub data Position { outline: Size, at: Size }
 
 pub data Crossing { first: Position, second: Position }
 
-// Whether each crossing is between two of these rings' sides.
-pub spec fn are_among(found: [Crossing], rings: [List<Side>]) -> Bool {
-  count = rings.sum(ring => ring.size)
+// Whether each crossing is between two of these outlines' sides.
+pub spec fn are_among(found: [Crossing], outlines: [List<Side>]) -> Bool {
+  count = outlines.sum(sides => sides.size)
   every crossing in found { crossing.first.at < count and crossing.second.at < count }
 }
 
 // The box around a side.
-data Bounds { position: Position, low: Point, high: Point }
+data SideBox { position: Position, low: Point, high: Point }
 
 // Sweeps from left to right, and compares only the sides whose boxes overlap.
-pub fn find_crossings(rings: [List<Side>], gauge: Gauge) -> List<Crossing> {
-  claim are_among(result, rings)
+pub fn find_crossings(outlines: [List<Side>], gauge: Gauge) -> List<Crossing> {
+  claim are_among(result, outlines)
 
-  var places = List<Place>(), boxes = List<Bounds>(), found = List<Crossing>()
-  for ring, sides in rings {
-    invariant places.size == rings[..ring].sum(done => done.size)
-    invariant every box in boxes { box.position.at < places.size }
+  var linked = List<LinkedSide>(), boxes = List<SideBox>(), found = List<Crossing>()
+  for outline, sides in outlines {
+    invariant linked.size == outlines[..outline].sum(done => done.size)
+    invariant every box in boxes { box.position.at < linked.size }
 
-    places.reserve(sides.size)
+    linked.reserve(sides.size)
     boxes.reserve(sides.size)
     for at, side in sides {
       (low, high) = (side.start.min(side.end), side.start.max(side.end))
-      boxes.push(Bounds { position: Position { ring, at: places.size }, low, high })
-      places.push(Place { side, next: sides[(at + 1) % sides.size].end })
+      boxes.push(SideBox { position: Position { outline, at: linked.size }, low, high })
+      linked.push(LinkedSide { side, next: sides[(at + 1) % sides.size].end })
     }
   }
 
   margin = 4.0 * gauge.slack * gauge.size
   boxes.sort_by(box => box.low.x)
-  prove every box in boxes { box.position.at < places.size }
+  prove every box in boxes { box.position.at < linked.size }
   for at, box in boxes {
-    place = places[box.position.at]
-    along = gauge.offset(place.side.start, place.side.end)
+    own = linked[box.position.at]
+    along = gauge.offset(own.side.start, own.side.end)
     direction = along / along.length()
     for other in boxes[at + 1..] {
       if other.low.x > box.high.x { break }
       if other.low.y > box.high.y or box.low.y > other.high.y { continue }
 
       // Long, slanting sides have thousands of boxes over theirs, so this rules most out quickly.
-      across = places[other.position.at]
-      before = direction.cross(across.side.start - place.side.start)
-      after = direction.cross(across.side.end - place.side.start)
+      across = linked[other.position.at]
+      before = direction.cross(across.side.start - own.side.start)
+      after = direction.cross(across.side.end - own.side.start)
       if (before > margin and after > margin) or (before < -margin and after < -margin) { continue }
-      if crossing_point(place, across, gauge) is none { continue }
+      if crossing_point(own, across, gauge) is none { continue }
       found.push(Crossing { first: box.position, second: other.position })
     }
   }
@@ -78,7 +82,7 @@ pub fn find_crossings(rings: [List<Side>], gauge: Gauge) -> List<Crossing> {
   found
 }
 
-pub inline fn crossing_point(first: Place, second: Place, gauge: Gauge) -> Point? {
+pub inline fn crossing_point(first: LinkedSide, second: LinkedSide, gauge: Gauge) -> Point? {
   if crosses_at_end(first, second, gauge) { return first.side.end }
   if crosses_at_end(second, first, gauge) { return second.side.end }
 
@@ -94,32 +98,32 @@ fn share_to_line(side: Side, line: Side, gauge: Gauge) -> F64? {
   if gauge.are_opposite(before, after) { before / (before - after) } else { none }
 }
 
-// Whether a ring goes through another right at the corner where a side ends. Pieces that have just
-// split share a corner, and symmetry can put a corner in the middle of a side.
-fn crosses_at_end(place: Place, other: Place, gauge: Gauge) -> Bool {
-  corner = place.side.end
+// Whether an outline goes through another right at the corner where a side ends. Pieces that have
+// just split share a corner, and symmetry can put a corner in the middle of a side.
+fn crosses_at_end(own: LinkedSide, other: LinkedSide, gauge: Gauge) -> Bool {
+  corner = own.side.end
   is_shared = corner == other.side.end
   if not is_shared and not is_partway_along(other.side, corner, gauge) { return false }
 
-  bend = Bend { start: place.side.start, corner, end: place.next }
-  across = Bend {
+  elbow = Elbow { start: own.side.start, corner, end: own.next }
+  across = Elbow {
     start: other.side.start,
     corner,
     end: if is_shared { other.next } else { other.side.end },
   }
 
-  bend.separates(across, gauge) and across.separates(bend, gauge)
+  elbow.separates(across, gauge) and across.separates(elbow, gauge)
 }
 
 // A path along two sides in a row.
-data Bend { start: Point, corner: Point, end: Point }
+data Elbow { start: Point, corner: Point, end: Point }
 
 // Whether another path starts on one side of this one, and ends on the other.
-fn Bend.separates(self, other: Bend, gauge: Gauge) -> Bool {
+fn Elbow.separates(self, other: Elbow, gauge: Gauge) -> Bool {
   gauge.are_opposite(@left_of(other.start, gauge), @left_of(other.end, gauge))
 }
 
-fn Bend.left_of(self, spot: Point, gauge: Gauge) -> F64 {
+fn Elbow.left_of(self, spot: Point, gauge: Gauge) -> F64 {
   (first, second) = (gauge.left_of(@start, @corner, spot), gauge.left_of(@corner, @end, spot))
   if gauge.left_of(@start, @corner, @end) > 0.0 { min(first, second) } else { max(first, second) }
 }

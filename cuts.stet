@@ -123,18 +123,18 @@ pub fn cut_facet(
   band = Band { start: whole[0].point, end: whole[1].point, depth, tolerance, gauge }
   may_bend = whole.any(corner => band.has(corner.point))
 
-  ring = with_crossings(whole, depth)
-  points = ring.map(corner => corner.point)
+  border = with_crossings(whole, depth)
+  points = border.map(corner => corner.point)
   var corners = List<Node>(), bent = List<Seam>(), last_kept = 0
-  for at, corner in ring {
+  for at, corner in border {
     invariant if at <= 2 {
       corners.size == at and last_kept == max(at - 1, 0)
     } else {
       corners.size >= 2
     }
 
-    invariant (at < 1 or identical(corners[0], ring[0]))
-      and (at < 2 or identical(corners[1], ring[1]))
+    invariant (at < 1 or identical(corners[0], border[0]))
+      and (at < 2 or identical(corners[1], border[1]))
 
     if corner.depth > depth { continue }
     if may_bend and at > last_kept + 1 {
@@ -217,23 +217,23 @@ fn with_crossings(corners: [Node], depth: F64) -> List<Node> {
   claim every corner in result { corner.depth >= 0.0 }
   claim result.size >= 2 and identical(result[0], corners[0]) and identical(result[1], corners[1])
 
-  var ring = List<Node>()
+  var border = List<Node>()
   for at, from in corners {
     invariant if at < 2 {
-      ring.size == at
+      border.size == at
     } else {
-      ring.size >= 2 and identical(ring[1], corners[1])
+      border.size >= 2 and identical(border[1], corners[1])
     }
 
-    invariant at == 0 or identical(ring[0], corners[0])
+    invariant at == 0 or identical(border[0], corners[0])
 
     to = corners.get(at + 1) else corners[0]
     (low, high) = if from.depth < to.depth { (from, to) } else { (to, from) }
-    ring.push(from)
+    border.push(from)
     if low.depth < depth < high.depth {
-      ring.push(Node { point: point_at(low, high, depth), depth })
+      border.push(Node { point: point_at(low, high, depth), depth })
     }
   }
 
-  ring
+  border
 }

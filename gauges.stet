@@ -8,7 +8,7 @@ pub data Gauge {
   size: F64,
   sense: F64,  // 1 if the polygon runs counterclockwise, and otherwise -1.
   slack: F64,  // How far rounding may move a point. It's more when far from the origin.
-  // Holes only grow, so a backward loop with less area than this is just an inside-out sliver.
+  // Holes only grow, so a backward outline with less area is just an inside-out sliver.
   least_hole: F64 = F64.infinity(),
 }
 
@@ -31,7 +31,7 @@ pub fn Gauge.allow_for_hole(edit self, points: [Point]) {
   @least_hole = min(@least_hole, @area(points).abs() / 2.0)
 }
 
-// Cutting a side rounds its new end, so mended pieces need a little more slack.
+// Cutting a side rounds its new end, so mended outlines need a little more slack.
 pub fn Gauge.after_cutting(self) -> Gauge { Gauge { ..self, slack: 2.0 * @slack } }
 
 pub fn Gauge.offset(self, from: Point, to: Point) -> Point { (to - from) / @size }

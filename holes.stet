@@ -122,18 +122,18 @@ fn find_misplaced(shape: Polygon) -> HoleError? {
   }
 
   // Nothing crosses, so one point of each hole says where all of it is.
-  rings = shape.contours.map(contour => {
+  borders = shape.contours.map(contour => {
     List.filled_by(contour.end - contour.first, at => shape.standard_point(contour.first + at))
   })
 
   spots = holes.map(hole => shape.standard_point(hole.first))
-  if spots.find_where(spot => not surrounds(rings[0], spot)) is some(hole) {
+  if spots.find_where(spot => not surrounds(borders[0], spot)) is some(hole) {
     return HoleError { hole, problem: :outside_outline }
   }
 
   for hole, spot in spots {
-    for other, ring in rings[1..] {
-      if other != hole and surrounds(ring, spot) {
+    for other, border in borders[1..] {
+      if other != hole and surrounds(border, spot) {
         return HoleError { hole, problem: :inside_hole(other) }
       }
     }

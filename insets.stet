@@ -1,7 +1,8 @@
 // Reads insets off a finished skeleton.
 //
 // An inset's corners are on the arcs that climb past its depth. Its sides join them across the
-// facets, and close into loops: one round each piece, and one round each hole in a piece.
+// facets, and close into outlines. Each piece has an outer outline, and one more for each of its
+// holes.
 
 import ./facets { Facet }
 import ./polygon { Point }
@@ -26,13 +27,13 @@ spec fn lie_between(arcs: [Arc], edge_count: Int) -> Bool {
   every arc in arcs { arc.edge_before < edge_count and arc.edge_after < edge_count }
 }
 
-pub spec fn has_side_from(pieces: [Outline], edge: Size) -> Bool {
-  any piece in pieces { piece.edges.has(edge) }
+pub spec fn has_side_from(outlines: [Outline], edge: Size) -> Bool {
+  any outline in outlines { outline.edges.has(edge) }
 }
 
-pub spec fn includes(pieces: [Outline], wanted: [Outline]) -> Bool {
-  every piece in wanted {
-    any other in pieces { identical(other, piece) }
+pub spec fn includes(outlines: [Outline], wanted: [Outline]) -> Bool {
+  every outline in wanted {
+    any other in outlines { identical(other, outline) }
   }
 }
 
@@ -65,7 +66,7 @@ pub fn outlines_at(
 ) -> List<Outline> {
   proved require stay_within(arcs, nodes.size) and lie_between(arcs, facets.size)
   proved require every facet in facets { facet.stays_within(nodes.size) }
-  claim every piece in result { piece.lies_on(nodes, arcs, depth, reach) }
+  claim every outline in result { outline.lies_on(nodes, arcs, depth, reach) }
   claim every arc in arcs {
     if crosses(nodes, arc, reach) { has_side_from(result, arc.edge_after) }
   }
@@ -74,7 +75,7 @@ pub fn outlines_at(
   crossings.sort_by_int(arc => arc.edge_after)
 
   var outlines = List<Outline>()
-  traced = loops(next_corners(crossings, nodes, facets, reach))
+  traced = cycles(next_corners(crossings, nodes, facets, reach))
   for at, corners in traced {
     invariant every done in traced[..at] {
       every corner in done { has_side_from(outlines, crossings[corner].edge_after) }
@@ -149,8 +150,8 @@ fn next_corners(crossings: [Arc], nodes: [Node], facets: [Facet], reach: F64) ->
   next
 }
 
-// Follows each position to the next, and groups them into loops.
-pub fn loops(next: [Size]) -> List<List<Size>> {
+// Follows each position to the next, and groups them into cycles.
+pub fn cycles(next: [Size]) -> List<List<Size>> {
   proved require every at in next { at < next.size }
   claim every found in result {
     found.size > 0 and every at in found { at < next.size }
@@ -168,7 +169,7 @@ pub fn loops(next: [Size]) -> List<List<Size>> {
       }
     }
 
-    // Each step takes a new position, so the limit never cuts a loop short. With a `while`,
+    // Each step takes a new position, so the limit never cuts a cycle short. With a `while`,
     // `stet add` would warn that this may not end.
     var at = first, found = List<Size>()
     for step in 0..next.size {

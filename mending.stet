@@ -1,39 +1,37 @@
-// Among merged events the facets aren't quite flat, so a piece of an inset can be inside out, or
-// cross itself or another. Such pieces are cut where they cross and closed into loops that don't,
-// and the outermost loops that run the right way round are kept. What's left of a side stays where
-// it was, so only slivers and twists are lost.
-//
-// A piece's holes are mended along with it, as loops that run the other way.
+// Among merged events the facets aren't quite flat, so an inset's outline can be inside out, or
+// cross itself or another. Such outlines are untangled into ones that don't cross, and those that
+// have the inset on just one side are kept, whether they go round a piece or a hole. What's left of
+// a side stays where it was, so only slivers and twists are lost.
 
 import ./crossings { Side, find_crossings, outline_of, sides_of }
 import ./gauges { Gauge }
 import ./insets { Outline, includes }
-import ./nesting { encloses, uncovered }
+import ./nesting { encloses, only_boundaries }
 import ./strands { untangle }
 
-// Keeps the sound pieces as they are, and untangles the others.
-pub fn mend(take pieces: List<Outline>, gauge: Gauge) -> List<Outline> {
-  claim is_mended(result, old pieces, gauge)
-  claim if (old pieces).is_empty() { result.is_empty() }
+// Keeps the sound outlines as they are, and untangles the others.
+pub fn mend(take outlines: List<Outline>, gauge: Gauge) -> List<Outline> {
+  claim is_mended(result, old outlines, gauge)
+  claim if (old outlines).is_empty() { result.is_empty() }
 
-  kept = sound_pieces(pieces, gauge)
-  if kept.size == pieces.size { return pieces }
+  kept = sound_outlines(outlines, gauge)
+  if kept.size == outlines.size { return outlines }
 
-  untangled = untangle_unsound(pieces, kept, gauge)
-  outlines = uncovered(kept + untangled, gauge)
-    .filter(piece => not gauge.is_hole(piece.points) and not kept.has(piece))
+  untangled = untangle_unsound(outlines, kept, gauge)
+  outer = only_boundaries(kept + untangled, gauge)
+    .filter(outline => not gauge.is_hole(outline.points) and not kept.has(outline))
 
   // If rounding were to leave some unsound, the smallest would be given up first, and twice as many
   // at each try. A hole can only be given up along with all that's around it, or it would be
   // filled.
-  holes = untangled.filter(piece => gauge.is_hole(piece.points))
-  in_turn = holes + outlines.sorted_by(piece => -gauge.area(piece.points))
+  holes = untangled.filter(outline => gauge.is_hole(outline.points))
+  in_turn = holes + outer.sorted_by(outline => -gauge.area(outline.points))
   var count = in_turn.size
   loop {
     decreases count
 
     var mended = copy kept
-    for piece in in_turn[..count] { insert_in_order(edit mended, piece) }
+    for outline in in_turn[..count] { insert_in_order(edit mended, outline) }
 
     if are_sound(mended, gauge.after_cutting()) { return mended }
     if count == holes.size { break }
@@ -44,25 +42,25 @@ pub fn mend(take pieces: List<Outline>, gauge: Gauge) -> List<Outline> {
 }
 
 // Each is untangled alone first, so that a sliver that's dropped leaves no mark on its neighbor.
-fn untangle_unsound(pieces: [Outline], sound: [Outline], gauge: Gauge) -> List<Outline> {
-  tangled = pieces.filter(piece => not sound.has(piece))
-  without_crossings(tangled.flat_map(piece => untangle_alone(piece, gauge)), gauge)
+fn untangle_unsound(outlines: [Outline], sound: [Outline], gauge: Gauge) -> List<Outline> {
+  tangled = outlines.filter(outline => not sound.has(outline))
+  without_crossings(tangled.flat_map(outline => untangle_alone(outline, gauge)), gauge)
 }
 
-// The pieces that go round none of the holes among these loops.
-fn clear_of_holes(pieces: [Outline], loops: [Outline], gauge: Gauge) -> List<Outline> {
-  claim includes(pieces, result)
-  claim if not loops.any(hole => gauge.is_hole(hole.points)) { identical(result[..], pieces) }
+// The outlines that go round none of the holes among the others.
+fn clear_of_holes(outlines: [Outline], others: [Outline], gauge: Gauge) -> List<Outline> {
+  claim includes(outlines, result)
+  claim if not others.any(hole => gauge.is_hole(hole.points)) { identical(result[..], outlines) }
 
-  holes = loops.filter(hole => gauge.is_hole(hole.points))
-  if holes.is_empty() { return pieces }
-  pieces.filter(piece => not holes.any(hole => encloses(piece, hole, gauge)))
+  holes = others.filter(hole => gauge.is_hole(hole.points))
+  if holes.is_empty() { return outlines }
+  outlines.filter(outline => not holes.any(hole => encloses(outline, hole, gauge)))
 }
 
-// Whether every piece has passed the check, and those that were sound are all kept, unless they go
-// round a hole that couldn't be mended.
+// Whether every outline has passed the check, and those that were sound are all kept, unless they
+// go round a hole that couldn't be mended.
 pub spec fn is_mended(mended: [Outline], plain: [Outline], gauge: Gauge) -> Bool {
-  kept = sound_pieces(plain, gauge)
+  kept = sound_outlines(plain, gauge)
   if kept.size == plain.size {
     identical(mended, plain)
   } else {
@@ -71,50 +69,50 @@ pub spec fn is_mended(mended: [Outline], plain: [Outline], gauge: Gauge) -> Bool
   }
 }
 
-// Pieces are listed by the lowest edge that each has a side from.
-fn insert_in_order(edit pieces: List<Outline>, piece: Outline) {
-  claim includes(pieces, old pieces)
+// Outlines are listed by the lowest edge that each has a side from.
+fn insert_in_order(edit outlines: List<Outline>, outline: Outline) {
+  claim includes(outlines, old outlines)
 
-  first = piece.edges.find_min_by(edge => edge) else return
-  lowest = piece.edges[first]
-  at = pieces.find_where(other => other.edges.all(edge => edge > lowest)) else pieces.size
-  pieces.insert(at, outline_of(starting_at(sides_of(piece), first)))
+  first = outline.edges.find_min_by(edge => edge) else return
+  lowest = outline.edges[first]
+  at = outlines.find_where(other => other.edges.all(edge => edge > lowest)) else outlines.size
+  outlines.insert(at, outline_of(starting_at(sides_of(outline), first)))
 }
 
-pub fn are_sound(pieces: [Outline], gauge: Gauge) -> Bool {
-  sound_pieces(pieces, gauge).size == pieces.size
+pub fn are_sound(outlines: [Outline], gauge: Gauge) -> Bool {
+  sound_outlines(outlines, gauge).size == outlines.size
 }
 
-// The pieces that have three points or more, run the right way round or are holes, and cross
+// The outlines that have three points or more, run the right way round or are holes, and cross
 // nothing.
-pub fn sound_pieces(pieces: [Outline], gauge: Gauge) -> List<Outline> {
-  claim result.size <= pieces.size
+pub fn sound_outlines(outlines: [Outline], gauge: Gauge) -> List<Outline> {
+  claim result.size <= outlines.size
 
-  found = find_crossings(pieces.map(piece => sides_of(piece)), gauge)
-  crossed = Set.of(found.flat_map(crossing => [crossing.first.ring, crossing.second.ring]))
+  found = find_crossings(outlines.map(outline => sides_of(outline)), gauge)
+  crossed = Set.of(found.flat_map(crossing => [crossing.first.outline, crossing.second.outline]))
   var sound = List<Outline>()
-  for at, piece in pieces {
-    if has_shape(piece, gauge) and not crossed.has(at) { sound.push(piece) }
+  for at, outline in outlines {
+    if has_shape(outline, gauge) and not crossed.has(at) { sound.push(outline) }
   }
 
   sound
 }
 
-fn has_shape(piece: Outline, gauge: Gauge) -> Bool {
-  piece.points.size >= 3 and (gauge.area(piece.points) > 0.0 or gauge.is_hole(piece.points))
+fn has_shape(outline: Outline, gauge: Gauge) -> Bool {
+  outline.points.size >= 3 and (gauge.area(outline.points) > 0.0 or gauge.is_hole(outline.points))
 }
 
-fn starting_at(ring: [Side], first: Size) -> List<Side> {
-  List.filled_by(ring.size, at => ring[(first + at) % ring.size])
+fn starting_at(sides: [Side], first: Size) -> List<Side> {
+  List.filled_by(sides.size, at => sides[(first + at) % sides.size])
 }
 
-// A hole's loops are all kept for now, since they only make sense inside its piece.
-fn untangle_alone(piece: Outline, gauge: Gauge) -> List<Outline> {
-  loops = without_crossings([piece], gauge)
-  if gauge.is_hole(piece.points) { loops } else { uncovered(loops, gauge) }
+// What a hole is cut into is all kept for now, since it only makes sense inside its piece.
+fn untangle_alone(outline: Outline, gauge: Gauge) -> List<Outline> {
+  parts = without_crossings([outline], gauge)
+  if gauge.is_hole(outline.points) { parts } else { only_boundaries(parts, gauge) }
 }
 
-// Untangles these pieces, and drops the inside-out slivers.
-fn without_crossings(pieces: [Outline], gauge: Gauge) -> List<Outline> {
-  untangle(pieces, gauge).filter(piece => has_shape(piece, gauge))
+// Untangles these outlines, and drops the inside-out slivers.
+fn without_crossings(outlines: [Outline], gauge: Gauge) -> List<Outline> {
+  untangle(outlines, gauge).filter(outline => has_shape(outline, gauge))
 }

@@ -1,13 +1,9 @@
 import ./polygon { Point }
-import ./shapes { box, outline, rectangle, turned }
+import ./shapes { box, numbered, outline, rectangle, turned }
 
-fn piece_of(points: [Point]) -> Outline {
-  Outline { points, edges: List.filled_by(points.size, at => at) }
-}
-
-fn mended(pieces: [List<Point>], scale: F64 = 1.0) -> List<Outline> {
+fn mended(outlines: [List<Point>], scale: F64 = 1.0) -> List<Outline> {
   gauge = Gauge.of(rectangle(8.0 * scale, 8.0 * scale), is_clockwise: false)
-  mend(pieces.map(points => piece_of(points.map(point => point * scale))), gauge)
+  mend(outlines.map(points => numbered(points.map(point => point * scale))), gauge)
 }
 
 test "a twist is cut off at its crossing, at any scale" {
@@ -18,12 +14,12 @@ test "a twist is cut off at its crossing, at any scale" {
 
 test "a sliver that's inside out leaves no mark on the piece that it crosses" {
   sliver = outline([(3, 1), (3, 2), (5, 1)])
-  expect mended([sliver, rectangle(4.0, 4.0)]) == [piece_of(rectangle(4.0, 4.0))]
+  expect mended([sliver, rectangle(4.0, 4.0)]) == [numbered(rectangle(4.0, 4.0))]
 }
 
 test "two pieces that cross are joined" {
   square = rectangle(4.0, 4.0)
-  expect mended([square, square.map(point => point + 2.0)]).map(piece => piece.points.size) == [8]
+  expect mended([square, square.map(point => point + 2.0)]).map(kept => kept.points.size) == [8]
 }
 
 test "a twist is cut off where it goes through a side at a corner" {
@@ -40,20 +36,20 @@ test "two pieces that cross at a shared corner are joined" {
 test "pieces that only touch are kept" {
   first = outline([(0, 0), (4, 0), (4, 4)])
   touching = each(outline([(0, 0), (2, 4), (0, 4)]), outline([(2, 2), (2, 4), (0, 4)]))
-  expect mended([first, touching]) == [piece_of(first), piece_of(touching)]
+  expect mended([first, touching]) == [numbered(first), numbered(touching)]
 }
 
 test "what's left of a twisted piece is dropped if it's inside a sound one" {
   twisted = outline([(1, 1), (5, 1), (5, 6), (6, 5), (1, 5)])
-  expect mended([rectangle(8.0, 8.0), twisted]) == [piece_of(rectangle(8.0, 8.0))]
+  expect mended([rectangle(8.0, 8.0), twisted]) == [numbered(rectangle(8.0, 8.0))]
 }
 
 // The polygon has a hole with an area of 1.
-fn mended_with_holes(loops: [List<Point>]) -> List<F64> {
+fn mended_with_holes(outlines: [List<Point>]) -> List<F64> {
   var gauge = Gauge.of(rectangle(8.0, 8.0), is_clockwise: false)
   gauge.allow_for_hole(box(3.0, 3.0, 4.0, 4.0))
-  uncovered(mend(loops.map(points => piece_of(points)), gauge), gauge)
-    .map(piece => gauge.area(piece.points) * 64.0)
+  only_boundaries(mend(outlines.map(points => numbered(points)), gauge), gauge)
+    .map(kept => gauge.area(kept.points) * 64.0)
     .sorted_by(size => -size)
 }
 
@@ -79,8 +75,8 @@ test "any number of holes may cross one side, in any order" {
     List.filled_by(4, at => box(F64(2 * at) + 0.25, 2.0, F64(2 * at) + 1.75, 5.0).reversed())
   if each(false, true) { holes.reverse() }
   turn = each(0.0, 2.0, 4.0)
-  loops = ([rectangle(8.0, 4.0)] + holes).map(points => turned(points, turn))
-  expect mended_with_holes(loops).map(size => size.round_to(9)) == [20.0]
+  outlines = ([rectangle(8.0, 4.0)] + holes).map(points => turned(points, turn))
+  expect mended_with_holes(outlines).map(size => size.round_to(9)) == [20.0]
 }
 
 test "a piece whose arms cross round a hole doesn't fill it" {

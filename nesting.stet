@@ -5,58 +5,60 @@ import ./gauges { Gauge }
 import ./insets { Outline, Piece, includes }
 import ./polygon { Point, box_around, crossing_at, surrounds }
 
-// Keeps just the loops that have ground on one side and none on the other. So an outline that lies
-// on another piece is dropped, and so is a hole that's in no piece.
-pub fn uncovered(take loops: List<Outline>, gauge: Gauge) -> List<Outline> {
-  spec passes = are_boundaries(old loops, gauge)
+// Keeps just the outlines that have ground on one side and none on the other. So an outer one that
+// lies on another piece is dropped, and so is a hole that's in no piece.
+pub fn only_boundaries(take outlines: List<Outline>, gauge: Gauge) -> List<Outline> {
+  spec passes = are_boundaries(old outlines, gauge)
   claim every kept in result {
-    any at, outline in old loops { passes[at] and identical(outline, kept) }
+    any at, outline in old outlines { passes[at] and identical(outline, kept) }
   }
 
-  claim every at, outline in old loops {
+  claim every at, outline in old outlines {
     if passes[at] {
       any kept in result { identical(kept, outline) }
     }
   }
 
-  claim if (old loops).is_empty() { result.is_empty() }
+  claim if (old outlines).is_empty() { result.is_empty() }
 
-  is_boundary = are_boundaries(loops, gauge)
-  if not is_boundary.has(false) { return loops }
+  is_boundary = are_boundaries(outlines, gauge)
+  if not is_boundary.has(false) { return outlines }
   var kept = List<Outline>()
-  for at, outline in loops {
+  for at, outline in outlines {
     if is_boundary[at] { kept.push(outline) }
   }
 
   kept
 }
 
-// The other loops have to wind once round a hole, and not at all round an outline.
-fn are_boundaries(loops: [Outline], gauge: Gauge) -> List<Bool> {
-  claim result.size == loops.size
+// The others have to wind once round a hole, and not at all round an outer outline.
+fn are_boundaries(outlines: [Outline], gauge: Gauge) -> List<Bool> {
+  claim result.size == outlines.size
 
-  is_backward = loops.map(outline => gauge.is_hole(outline.points))
-  var windings = List.filled(loops.size, 0)
-  for Enclosure { outer, inner } in enclosures(loops, gauge) {
+  is_backward = outlines.map(outline => gauge.is_hole(outline.points))
+  var windings = List.filled(outlines.size, 0)
+  for Enclosure { outer, inner } in enclosures(outlines, gauge) {
     windings[inner] += if is_backward[outer] { -1 } else { 1 }
   }
 
-  List.filled_by(loops.size, at => windings[at] == Int(is_backward[at]))
+  List.filled_by(outlines.size, at => windings[at] == Int(is_backward[at]))
 }
 
-// Gives each hole to the smallest outline that's around it. A piece is listed where the first of
-// its loops was.
-pub fn pieces_of(loops: [Outline], gauge: Gauge) -> List<Piece> {
-  claim every piece in result { is_made_of(piece, loops) }
-  claim every outline in loops {
+// Gives each hole to the smallest outer outline that's around it. A piece is listed where the first
+// of its outlines was.
+pub fn pieces_of(outlines: [Outline], gauge: Gauge) -> List<Piece> {
+  claim every piece in result { is_made_of(piece, outlines) }
+  claim every outline in outlines {
     gauge.is_hole(outline.points) or any piece in result { identical(piece.outline, outline) }
   }
 
-  areas = loops.map(outline => gauge.area(outline.points))
-  is_backward = loops.map(outline => gauge.is_hole(outline.points))
-  var owners = List.filled_by(loops.size, at => at)
-  for Enclosure { outer, inner } in enclosures(loops, gauge) {
-    invariant every at, owner in owners { owner < loops.size and (is_backward[at] or owner == at) }
+  areas = outlines.map(outline => gauge.area(outline.points))
+  is_backward = outlines.map(outline => gauge.is_hole(outline.points))
+  var owners = List.filled_by(outlines.size, at => at)
+  for Enclosure { outer, inner } in enclosures(outlines, gauge) {
+    invariant every at, owner in owners {
+      owner < outlines.size and (is_backward[at] or owner == at)
+    }
 
     if not is_backward[inner] or is_backward[outer] { continue }
     if owners[inner] == inner or areas[outer] < areas[owners[inner]] { owners[inner] = outer }
@@ -65,21 +67,24 @@ pub fn pieces_of(loops: [Outline], gauge: Gauge) -> List<Piece> {
   var pieces = Map<Size, Piece>()
   for at, owner in owners {
     invariant every key, piece in pieces {
-      key < loops.size and identical(piece.outline, loops[key]) and is_made_of(piece, loops)
+      key < outlines.size
+        and identical(piece.outline, outlines[key])
+        and is_made_of(piece, outlines)
     }
 
     invariant every done in 0..at { is_backward[done] or pieces.has(done) }
 
     if is_backward[owner] { continue }
-    edit piece = pieces.get_or_insert_by(owner, () => Piece { outline: loops[owner], holes: [] })
-    if at != owner { piece.holes.push(loops[at]) }
+    edit piece = pieces.get_or_insert_by(owner, () => Piece { outline: outlines[owner], holes: [] })
+    if at != owner { piece.holes.push(outlines[at]) }
   }
 
   pieces.values()
 }
 
-pub spec fn is_made_of(piece: Piece, loops: [Outline]) -> Bool {
-  (any outline in loops { identical(outline, piece.outline) }) and includes(loops, piece.holes)
+pub spec fn is_made_of(piece: Piece, outlines: [Outline]) -> Bool {
+  (any outline in outlines { identical(outline, piece.outline) })
+    and includes(outlines, piece.holes)
 }
 
 // The positions of two outlines, one of which is inside the other.
@@ -93,7 +98,7 @@ fn Extent.has_middle_of(self, other: Extent) -> Bool {
   @low.x <= middle.x <= @high.x and @low.y <= middle.y <= @high.y
 }
 
-// Sweeps from left to right, and compares two loops only if one's box has the middle of the
+// Sweeps from left to right, and compares two outlines only if one's box has the middle of the
 // other's.
 fn enclosures(outlines: [Outline], gauge: Gauge) -> List<Enclosure> {
   claim every found in result { found.outer < outlines.size and found.inner < outlines.size }
@@ -120,7 +125,7 @@ fn enclosures(outlines: [Outline], gauge: Gauge) -> List<Enclosure> {
       }
 
       // The two may share corners and sides, or stray over each other by rounding, so this goes by
-      // a spot that's well inside one. An outline may be too thin to have one, but a hole never is.
+      // a spot that's well inside one. Either may be too thin to have one, unless it's a hole.
       if has_spot_of(outer.at, inner.at, outlines, edit spots)
           or (gauge.is_hole_area(outer.area)
             and has_spot_of(inner.at, outer.at, outlines, edit spots)) {
@@ -136,10 +141,10 @@ pub fn encloses(outer: Outline, inner: Outline, gauge: Gauge) -> Bool {
   enclosures([inner, outer], gauge).any(found => found.outer == 1)
 }
 
-// Compares two areas. Of an outline and a hole that are the same size, the outline is the larger.
+// Compares two areas. Of two that are the same size, a hole's is the smaller.
 fn is_larger(first: F64, second: F64) -> Bool { (first.abs(), first) > (second.abs(), second) }
 
-// Each loop may be compared with thousands, so `spots` keeps the spots that have been found.
+// Each outline may be compared with thousands, so `spots` keeps the spots that have been found.
 fn has_spot_of(at: Size, other: Size, outlines: [Outline], edit spots: [Point?]) -> Bool {
   proved require at < outlines.size and other < outlines.size and spots.size == outlines.size
 

@@ -1,13 +1,9 @@
-import ./shapes { box, outline, rectangle }
+import ./shapes { box, numbered, outline, rectangle }
 
-fn piece_of(points: [Point]) -> Outline {
-  Outline { points, edges: List.filled_by(points.size, at => at) }
-}
-
-fn kept(pieces: [List<Point>]) -> List<List<Point>> {
+fn kept(outlines: [List<Point>]) -> List<List<Point>> {
   var gauge = Gauge.of(rectangle(8.0, 8.0), is_clockwise: false)
   gauge.allow_for_hole(rectangle(1.0, 1.0))
-  uncovered(pieces.map(points => piece_of(points)), gauge).map(piece => piece.points)
+  only_boundaries(outlines.map(points => numbered(points)), gauge).map(boundary => boundary.points)
 }
 
 test "a piece that lies on another is dropped, even if they share a corner or a side" {
@@ -36,14 +32,14 @@ test "an island in a hole is kept, and a hole in no piece or in another hole is 
   expect kept([walls, hole, island.reversed()]) == [walls, hole]
 }
 
-test "a ring that has no width left never fills its hole" {
+test "a piece that has no width left never fills its hole" {
   (walls, island) = (box(1.0, 1.0, 7.0, 7.0), box(3.0, 3.0, 4.0, 4.0))
   (width, is_left) = each((1e-14, true), (0.0, true), (-1e-14, false), (-0.1, false))
   hole = box(1.0 + width, 1.0 + width, 7.0 - width, 7.0 - width).reversed()
   expect kept([walls, hole, island]) == if is_left { [walls, hole, island] } else { [island] }
 }
 
-test "a ring that has no width left doesn't fill its hole, though it has a long spur" {
+test "a piece that has no width left doesn't fill its hole, though it has a long spur" {
   spurred = outline([(1, 1), (2, 1), (2, 1.5), (8, 1.5), (2, 1.5), (2, 2), (1, 2)])
   expect kept([spurred, box(1.0, 1.0, 2.0, 2.0 + 1e-14).reversed()]).is_empty()
 }

@@ -233,13 +233,13 @@ fn edges_of(points: [Point], contour: Contour, frame: Frame) -> List<Edge> fails
 }
 
 // The box around an edge, with room for the clearance.
-data Bounds { edge: Size, low: Point, high: Point }
+data EdgeBox { edge: Size, low: Point, high: Point }
 
 // Sweeps from left to right, and compares only the edges whose boxes overlap.
 fn find_touching(edges: [Edge]) -> (Size, Size)? {
   claim if result is some((a, b)) { a < edges.size and b < edges.size }
 
-  var boxes = List.filled_by(edges.size, edge => Bounds {
+  var boxes = List.filled_by(edges.size, edge => EdgeBox {
     edge,
     low: edges[edge].start.min(edges[edge].end) - clearance,
     high: edges[edge].start.max(edges[edge].end),

@@ -6,12 +6,12 @@
 import ./gauges { Gauge }
 import ./polygon { Point }
 
-// Where the shortest way inside a ring bends, from its first point to the one at `end`. It follows
-// the ring like a string, which is pulled tight after each step.
-pub fn bends_on_way(ring: [Point], end: Size, gauge: Gauge) -> List<Point> {
-  proved require end < ring.size
+// Where the shortest way inside a facet's border bends, from its first point to the one at `end`.
+// It follows the border like a string, which is pulled tight after each step.
+pub fn bends_on_way(border: [Point], end: Size, gauge: Gauge) -> List<Point> {
+  proved require end < border.size
 
-  stops = List.filled_by(ring.size, at => Stop { at, point: ring[at] })
+  stops = List.filled_by(border.size, at => Stop { at, point: border[at] })
   var way: List<Stop> = [stops[0]]
   for next in 1..=end {
     way.push(stops[next])
@@ -23,12 +23,12 @@ pub fn bends_on_way(ring: [Point], end: Size, gauge: Gauge) -> List<Point> {
   way.filter(stop => stop.at != 0 and stop.at != end).map(stop => stop.point)
 }
 
-// A point of the ring, and its position there.
+// A point of the border, and its position there.
 data Stop { at: Size, point: Point }
 
-// Pulls out the first bend that the ring doesn't hold in place. It's false if there's none.
-fn tighten(edit way: List<Stop>, ring: [Stop], end: Size, gauge: Gauge) -> Bool {
-  proved require 1 <= end < ring.size
+// Pulls out the first bend that the border doesn't hold in place. It's false if there's none.
+fn tighten(edit way: List<Stop>, border: [Stop], end: Size, gauge: Gauge) -> Bool {
+  proved require 1 <= end < border.size
 
   for step in 1..way.size - 1 {
     // The points before `end` stay on one side of the way, and those after it on the other. So a
@@ -43,7 +43,7 @@ fn tighten(edit way: List<Stop>, ring: [Stop], end: Size, gauge: Gauge) -> Bool 
 
     play = bend.play(gauge)
     if play < -gauge.slack { continue }
-    others = if is_before { ring[end + 1..] } else { ring[1..end] }
+    others = if is_before { border[end + 1..] } else { border[1..end] }
     caught = if play > gauge.slack { bend.wrapped_round(others, gauge) } else { [] }
     way = way[..step] + caught + way[step + 1..]
     return true
@@ -61,7 +61,7 @@ fn Bend.outside(self, from: Point, to: Point, spot: Point, gauge: Gauge) -> F64 
   -@sense * gauge.left_of(from, to, spot)
 }
 
-// How wide the triangle is that pulling this bend straight would sweep. It's negative if the ring
+// How wide the triangle is that pulling this bend straight would sweep. It's negative if the border
 // holds the corner in place, and about 0 for a hairpin, which rounding may have turned either way.
 fn Bend.play(self, gauge: Gauge) -> F64 {
   (back, ahead) = (gauge.offset(@corner, @start), gauge.offset(@corner, @end))

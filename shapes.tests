@@ -2,9 +2,15 @@
 
 import math { pi, tau }
 import vectors { vec2 }
+import ./insets { Outline }
 import ./polygon { Point }
 
 pub fn outline(pairs: [(F64, F64)]) -> List<Point> { pairs.map(((x, y)) => vec2(x, y)) }
+
+// An inset's outline whose side i came from edge i.
+pub fn numbered(points: [Point]) -> Outline {
+  Outline { points, edges: List.filled_by(points.size, at => at) }
+}
 
 pub fn rectangle(width: F64, height: F64) -> List<Point> {
   outline([(0.0, 0.0), (width, 0.0), (width, height), (0.0, height)])

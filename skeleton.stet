@@ -9,7 +9,7 @@ import ./cuts { CutFacet, along_seams, cut_facet, depth_to_cut, is_clear, levele
 import ./facets { fit_together, is_border, is_one_per_edge }
 import ./gauges { Gauge }
 import ./insets { crosses, has_side_from }
-import ./nesting { is_made_of, pieces_of, uncovered }
+import ./nesting { is_made_of, pieces_of, only_boundaries }
 import ./polygon { Polygon }
 import ./roofs
 import ./search { Solution, solve }
@@ -206,7 +206,7 @@ fn skeleton_of(shape: Polygon, tolerance: F64?) -> Skeleton fails BadTolerance |
   }
 }
 
-// The polygon with every edge moved in by `depth`. There's one outline for each piece that it has
+// The polygon with every edge moved in by `depth`. There's an outline for each piece that it has
 // split into, and none once it has shrunk away. An event that's within the tolerance of `depth` has
 // already happened, so an inset that's taken at a ridge has no sliver along it. The pieces' holes
 // are in the list too, and run the opposite way round, so it can be filled as one path.
@@ -214,15 +214,17 @@ pub fn Skeleton.inset(self, depth: F64) -> List<Outline> fails BadDepth {
   claim succeeds == (depth >= 0.0)
   claim if succeeds and depth + min(@tolerance, depth / 8.0) >= @max_depth { result.is_empty() }
 
-  // Every piece is checked, and only those that lie on another are left out.
+  // Every outline is checked, and only those that lie on another piece are left out.
   claim if succeeds {
     any Skeleton.mended_inset(_, asked, used) returned mended {
-      asked == depth and identical(used, @gauge()) and identical(result, uncovered(mended, used))
+      asked == depth
+        and identical(used, @gauge())
+        and identical(result, only_boundaries(mended, used))
     }
   }
 
   gauge = @gauge()
-  uncovered(@mended_inset(depth, gauge), gauge)
+  only_boundaries(@mended_inset(depth, gauge), gauge)
 }
 
 // The same inset, with each hole given to the piece that it's in.
@@ -231,10 +233,10 @@ pub fn Skeleton.inset_pieces(self, depth: F64) -> List<Piece> fails BadDepth {
 
   // Each outline and hole is one of the inset's, so it has passed the same checks.
   claim if succeeds {
-    any Skeleton.inset(_, asked) returned loops {
+    any Skeleton.inset(_, asked) returned outlines {
       asked == depth
-        and identical(result, pieces_of(loops, @gauge()))
-        and every piece in result { is_made_of(piece, loops) }
+        and identical(result, pieces_of(outlines, @gauge()))
+        and every piece in result { is_made_of(piece, outlines) }
     }
   }
 
@@ -245,7 +247,7 @@ fn Skeleton.mended_inset(self, depth: F64, gauge: Gauge) -> List<Outline> fails 
   claim succeeds == (depth >= 0.0)
   claim if succeeds and depth + min(@tolerance, depth / 8.0) >= @max_depth { result.is_empty() }
 
-  // Every piece is checked, and only the unsound ones differ from the plain inset's.
+  // Every outline is checked, and only the unsound ones differ from the plain inset's.
   claim if succeeds {
     any Skeleton.plain_inset(_, asked) returned plain {
       asked == depth and is_mended(result, plain, gauge)
@@ -262,7 +264,7 @@ fn Skeleton.gauge(self) -> Gauge {
   gauge
 }
 
-// The inset as it's read off the arcs. Among merged events, its pieces may be unsound.
+// The inset as it's read off the arcs. Among merged events, its outlines may be unsound.
 fn Skeleton.plain_inset(self, depth: F64) -> List<Outline> fails BadDepth {
   claim succeeds == (depth >= 0.0)
 
@@ -279,7 +281,7 @@ fn Skeleton.plain_inset(self, depth: F64) -> List<Outline> fails BadDepth {
 
   // Each corner is on the track of a corner of the polygon, as far along it as the depth says.
   claim if succeeds {
-    every piece in result { piece.lies_on(@nodes, @arcs, depth, promised_reach) }
+    every outline in result { outline.lies_on(@nodes, @arcs, depth, promised_reach) }
   }
 
   if depth.is_nan() or depth < 0.0 { fail BadDepth {} }
@@ -293,14 +295,14 @@ fn Skeleton.plain_inset(self, depth: F64) -> List<Outline> fails BadDepth {
     facet_meets_inset(self, edge, reach)
   }
 
-  pieces = insets.outlines_at(@nodes, @arcs, @facets, depth, reach)
-  prove if not pieces.is_empty() {
+  outlines = insets.outlines_at(@nodes, @arcs, @facets, depth, reach)
+  prove if not outlines.is_empty() {
     any arc in @arcs { crosses(@nodes, arc, reach) }
   } by {
-    prove pieces[0].lies_on(@nodes, @arcs, depth, reach)
+    prove outlines[0].lies_on(@nodes, @arcs, depth, reach)
   }
 
-  pieces
+  outlines
 }
 
 // The hipped roof that rises from every edge at the same pitch.
@@ -432,8 +434,8 @@ fn Skeleton.top_at(self, depth: F64, nodes: [Node], kept: [CutFacet], gauge: Gau
   straight = insets.outlines_at(nodes, @arcs, @facets, depth, reach: depth)
 
   // The seams don't cross, so all that can need mending is what's as thin as rounding.
-  loops = mend(straight.map(outline => along_seams(outline, kept)), gauge)
-  pieces_of(uncovered(loops, gauge), gauge)
+  outlines = mend(straight.map(outline => along_seams(outline, kept)), gauge)
+  pieces_of(only_boundaries(outlines, gauge), gauge)
 }
 
 fn greatest_depth(nodes: [Node]) -> F64 {

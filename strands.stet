@@ -1,40 +1,40 @@
 // Cuts outlines where they cross, and closes the parts into outlines that don't.
 
 import ./crossings {
-  Crossing, Place, Side, are_among, crossing_point, find_crossings, outline_of, sides_of,
+  Crossing, LinkedSide, Side, are_among, crossing_point, find_crossings, outline_of, sides_of,
 }
 import ./gauges { Gauge }
 import ./insets { Outline }
 import ./polygon { Point }
 
 // Every part of every side is in the result, so some of it may be inside out.
-pub fn untangle(pieces: [Outline], gauge: Gauge) -> List<Outline> {
-  var rings = pieces.map(piece => sides_of(piece))
-  var found = find_crossings(rings, gauge)
+pub fn untangle(tangled: [Outline], gauge: Gauge) -> List<Outline> {
+  var outlines = tangled.map(outline => sides_of(outline))
+  var found = find_crossings(outlines, gauge)
 
   // Cutting at one crossing makes no new one, so a single round nearly always does it.
   for _ in 0..found.size {
-    rings = uncrossed(rings, found, gauge)
-    found = find_crossings(rings, gauge)
+    outlines = uncrossed(outlines, found, gauge)
+    found = find_crossings(outlines, gauge)
     if found.is_empty() { break }
   }
 
-  rings.map(ring => outline_of(ring))
+  outlines.map(sides => outline_of(sides))
 }
 
-// Has each two sides that cross turn onto each other. That splits one ring, or joins two.
-fn uncrossed(rings: [List<Side>], found: [Crossing], gauge: Gauge) -> List<List<Side>> {
-  proved require are_among(found, rings)
+// Has each two sides that cross turn onto each other. That splits one outline, or joins two.
+fn uncrossed(outlines: [List<Side>], found: [Crossing], gauge: Gauge) -> List<List<Side>> {
+  proved require are_among(found, outlines)
 
-  var strands = Strands.of(rings)
+  var strands = Strands.of(outlines)
   for crossing in found {
     strands.uncross(crossing.first.at, crossing.second.at, gauge)
   }
 
-  strands.rings()
+  strands.outlines()
 }
 
-// Sides that are linked into rings, so that a cut costs the same however long its rings are.
+// Sides that are linked into outlines, so that a cut costs the same however long its outlines are.
 type Strands {
   sides: List<Side>,
   next: List<Size>,         // The position of the side that follows each.
@@ -45,15 +45,15 @@ type Strands {
     every at in whole { at < @sides.size }
   }
 
-fn Strands.of(rings: [List<Side>]) -> Strands {
-  claim result.parts.size == rings.sum(ring => ring.size)
+fn Strands.of(outlines: [List<Side>]) -> Strands {
+  claim result.parts.size == outlines.sum(outline => outline.size)
 
   var sides = List<Side>(), next = List<Size>()
-  for index, ring in rings {
-    invariant sides.size == rings[..index].sum(done => done.size)
+  for index, outline in outlines {
+    invariant sides.size == outlines[..index].sum(done => done.size)
 
-    next.append(List.filled_by(ring.size, at => sides.size + (at + 1) % ring.size))
-    sides.extend(ring)
+    next.append(List.filled_by(outline.size, at => sides.size + (at + 1) % outline.size))
+    sides.extend(outline)
   }
 
   Strands { parts: List.filled_by(sides.size, at => [at]), sides, next }
@@ -75,7 +75,7 @@ fn Strands.find_crossing(self, first: Size, second: Size, gauge: Gauge) -> (Size
 
   for ours in @parts[first] {
     for theirs in @parts[second] {
-      point = crossing_point(@place(ours), @place(theirs), gauge) else continue
+      point = crossing_point(@linked(ours), @linked(theirs), gauge) else continue
       return (ours, theirs, point)
     }
   }
@@ -83,10 +83,10 @@ fn Strands.find_crossing(self, first: Size, second: Size, gauge: Gauge) -> (Size
   none
 }
 
-fn Strands.place(self, at: Size) -> Place {
+fn Strands.linked(self, at: Size) -> LinkedSide {
   proved require at < @sides.size
 
-  Place { side: @sides[at], next: @sides[@next[at]].end }
+  LinkedSide { side: @sides[at], next: @sides[@next[at]].end }
 }
 
 // Ends one part of a side at a point, and returns the position of what went on from there.
@@ -103,6 +103,7 @@ fn Strands.cut(edit self, whole: Size, part: Size, point: Point) -> Size {
   rest
 }
 
-fn Strands.rings(self) -> List<List<Side>> {
-  insets.loops(@next).map(ring => ring.map(at => @sides[at]).filter(side => side.start != side.end))
+fn Strands.outlines(self) -> List<List<Side>> {
+  insets.cycles(@next)
+    .map(cycle => cycle.map(at => @sides[at]).filter(side => side.start != side.end))
 }

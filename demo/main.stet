@@ -31,8 +31,8 @@ fn nested_borders() -> List<Html> {
 
   var shapes = List<Html>()
   for step in 0..8 {
-    for piece in butterfly.inset(0.5 * F64(step)) {
-      shapes.push(polygon(piece.points, color(vec3(30.0, 90.0, 120.0), 1.0 + 0.22 * F64(step))))
+    for border in butterfly.inset(0.5 * F64(step)) {
+      shapes.push(polygon(border.points, color(vec3(30.0, 90.0, 120.0), 1.0 + 0.22 * F64(step))))
     }
   }
 
