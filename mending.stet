@@ -14,31 +14,42 @@ pub fn mend(take outlines: List<Outline>, gauge: Gauge) -> List<Outline> {
   claim is_mended(result, old outlines, gauge)
   claim if (old outlines).is_empty() { result.is_empty() }
 
-  kept = sound_outlines(outlines, gauge)
-  if kept.size == outlines.size { return outlines }
+  sound = sound_outlines(outlines, gauge)
+  if sound.size == outlines.size { return outlines }
 
-  untangled = untangle_unsound(outlines, kept, gauge)
-  outer = only_boundaries(kept + untangled, gauge)
-    .filter(outline => not gauge.is_hole(outline.points) and not kept.has(outline))
-
-  // If rounding were to leave some unsound, the smallest would be given up first, and twice as many
-  // at each try. A hole can only be given up along with all that's around it, or it would be
-  // filled.
+  untangled = untangle_unsound(outlines, sound, gauge)
   holes = untangled.filter(outline => gauge.is_hole(outline.points))
-  in_turn = holes + outer.sorted_by(outline => -gauge.area(outline.points))
-  var count = in_turn.size
-  loop {
-    decreases count
+  largest_first = only_boundaries(sound + untangled, gauge)
+    .filter(outline => not gauge.is_hole(outline.points) and not sound.has(outline))
+    .sorted_by(outline => -gauge.area(outline.points))
 
-    var mended = copy kept
-    for outline in in_turn[..count] { insert_in_order(edit mended, outline) }
-
+  // If rounding has left some unsound, the smallest outer outlines are given up until the rest
+  // pass.
+  for count in counts_to_keep(largest_first.size) {
+    var mended = copy sound
+    for hole in holes { insert_in_order(edit mended, hole) }
+    for outer in largest_first[..count] { insert_in_order(edit mended, outer) }
     if are_sound(mended, gauge.after_cutting()) { return mended }
-    if count == holes.size { break }
-    count = max(count - (in_turn.size - count) - 1, holes.size)
   }
 
-  clear_of_holes(kept, untangled, gauge)
+  // A hole can only be given up along with all that's around it, or it would be filled.
+  clear_of_holes(sound, untangled, gauge)
+}
+
+// All of them at first, and none at last. Each check sweeps the whole inset, so about twice as many
+// are given up each time.
+fn counts_to_keep(total: Size) -> List<Size> {
+  claim every count in result { count <= total }
+
+  var counts = List<Size>(), given_up = 0
+  while given_up < total {
+    decreases total - given_up
+
+    counts.push(total - given_up)
+    given_up = 2 * given_up + 1
+  }
+
+  counts + [0]
 }
 
 // Each is untangled alone first, so that a sliver that's dropped leaves no mark on its neighbor.
@@ -60,12 +71,12 @@ fn clear_of_holes(outlines: [Outline], others: [Outline], gauge: Gauge) -> List<
 // Whether every outline has passed the check, and those that were sound are all kept, unless they
 // go round a hole that couldn't be mended.
 pub spec fn is_mended(mended: [Outline], plain: [Outline], gauge: Gauge) -> Bool {
-  kept = sound_outlines(plain, gauge)
-  if kept.size == plain.size {
+  sound = sound_outlines(plain, gauge)
+  if sound.size == plain.size {
     identical(mended, plain)
   } else {
-    identical(mended, clear_of_holes(kept, untangle_unsound(plain, kept, gauge), gauge)[..])
-      or (includes(mended, kept) and are_sound(mended, gauge.after_cutting()))
+    identical(mended, clear_of_holes(sound, untangle_unsound(plain, sound, gauge), gauge)[..])
+      or (includes(mended, sound) and are_sound(mended, gauge.after_cutting()))
   }
 }
 
@@ -79,13 +90,13 @@ fn insert_in_order(edit outlines: List<Outline>, outline: Outline) {
   outlines.insert(at, outline_of(starting_at(sides_of(outline), first)))
 }
 
-pub fn are_sound(outlines: [Outline], gauge: Gauge) -> Bool {
+fn are_sound(outlines: [Outline], gauge: Gauge) -> Bool {
   sound_outlines(outlines, gauge).size == outlines.size
 }
 
 // The outlines that have three points or more, run the right way round or are holes, and cross
 // nothing.
-pub fn sound_outlines(outlines: [Outline], gauge: Gauge) -> List<Outline> {
+fn sound_outlines(outlines: [Outline], gauge: Gauge) -> List<Outline> {
   claim result.size <= outlines.size
 
   found = find_crossings(outlines.map(outline => sides_of(outline)), gauge)

@@ -97,3 +97,8 @@ test "a piece whose arms cross round a hole doesn't fill it" {
 
   expect mended_with_holes([arms]) == [61.0, -14.0]
 }
+
+test "unsound outlines are given up in a few steps, until none is left" {
+  expect counts_to_keep(0) == [0] and counts_to_keep(1) == [1, 0]
+  expect counts_to_keep(7) == [7, 6, 4, 0] and counts_to_keep(10) == [10, 9, 7, 3, 0]
+}
