@@ -1,15 +1,81 @@
-// Cuts a skeleton's facets off at a depth.
+// Cuts a skeleton off at a depth, as seen from above. It chooses the depth, keeps the part of each
+// facet that's no deeper, and makes a top of the rest. roofs.stet then gives those their heights.
 
 import ./facets { Facet }
 import ./gauges { Gauge }
-import ./insets { Outline, point_at }
+import ./insets { Outline, Piece, lie_between, outlines_at, point_at }
+import ./mending { mend }
+import ./nesting { only_boundaries, pieces_of }
 import ./polygon { Point }
 import ./seams { bends_on_way }
 import ./tolerances { allowed_error, tolerance_at }
-import ./tracks { Node }
+import ./tracks { Arc, Node, stay_within }
+
+// What a cut reads of a skeleton.
+pub data Uncut {
+  nodes: [Node],
+  arcs: [Arc],
+  facets: [Facet],
+  max_depth: F64,
+  tolerance: F64,
+  gauge: Gauge,
+}
+
+// Every skeleton meets this.
+pub spec fn Uncut.is_valid(self) -> Bool {
+  @tolerance >= 0.0
+    and @max_depth >= 0.0
+    and (every node in @nodes { 0.0 <= node.depth <= @max_depth })
+    and stay_within(@arcs, @nodes.size)
+    and lie_between(@arcs, @facets.size)
+    and every facet in @facets {
+      facet.nodes.size >= 2
+        and facet.stays_within(@nodes.size)
+        and @nodes[facet.nodes[0]].depth == 0.0
+        and @nodes[facet.nodes[1]].depth == 0.0
+    }
+}
+
+// The depth that was used, what's left of each facet, and the top that takes the place of the rest.
+pub data Cut { depth: F64, facets: List<CutFacet>, top: List<Piece> }
 
 // A cut may go this many tolerances deeper than it was asked to, to get clear of events.
-pub const tolerances_to_move = 8.0
+const tolerances_to_move = 8.0
+
+pub fn Uncut.cut_at(self, asked: F64) -> Cut {
+  proved require @is_valid() and asked > 0.0
+  claim 0.0 <= result.depth <= @max_depth and result.facets.size == @facets.size
+
+  // A facet that doesn't go beyond the cut keeps its corners, though some may be raised to it.
+  claim every edge, whole in @facets {
+    whole.goes_beyond(@nodes, result.depth)
+      or result.facets[edge].is_whole(whole.nodes, @nodes, result.depth, @tolerance)
+  }
+
+  limit = asked + tolerance_at(tolerances_to_move * @tolerance, asked)
+  depth = depth_to_cut(@nodes, min(asked, @max_depth), limit, @tolerance)
+
+  // A cut that's well above the roof takes nothing off, so it has to give exactly the whole roof.
+  // It's made at the last event, where leveling would raise a ridge's end that's a rounding lower.
+  is_above_roof = asked - @max_depth > tolerance_at(@tolerance, asked)
+  nodes = if is_above_roof { copy @nodes } else { leveled(@nodes, depth, @tolerance, @gauge) }
+  facets = @facets.map(facet => cut_facet(facet, nodes, depth, @tolerance, @gauge))
+  top = @top_at(depth, nodes, facets)
+  Cut { depth, facets, top }
+}
+
+// What was cut off the facets, as the pieces of an inset.
+fn Uncut.top_at(self, depth: F64, nodes: [Node], kept: [CutFacet]) -> List<Piece> {
+  proved require @is_valid() and nodes.size == @nodes.size and kept.size == @facets.size
+  claim if depth >= @max_depth { result.is_empty() }
+
+  if depth >= @max_depth { return [] }
+  straight = outlines_at(nodes, @arcs, @facets, depth, reach: depth)
+
+  // The seams don't cross, so all that can need mending is what's as thin as rounding.
+  outlines = mend(straight.map(outline => along_seams(outline, kept)), @gauge)
+  pieces_of(only_boundaries(outlines, @gauge), @gauge)
+}
 
 // Whether there's no event within the tolerance beyond a depth. One that's so close may be all that
 // a piece of top has under it, and that piece is then a sliver.
@@ -22,7 +88,7 @@ pub spec fn is_clear(nodes: [Node], depth: F64, tolerance: F64) -> Bool {
 // The depth that a cut is made at, which is the first that's clear from `asked` to `limit`. If none
 // is, it's the one with the widest gap before the next event. Moving the cut to an event, and not
 // the event to the cut, keeps the facets flat.
-pub fn depth_to_cut(nodes: [Node], asked: F64, limit: F64, tolerance: F64) -> F64 {
+fn depth_to_cut(nodes: [Node], asked: F64, limit: F64, tolerance: F64) -> F64 {
   proved require 0.0 <= asked <= limit and tolerance >= 0.0
   claim result == asked
     or any node in nodes { asked < node.depth <= limit and node.depth == result }
@@ -72,7 +138,7 @@ const roundings_in_depth = 8.0
 
 // The nodes, with each event that's at a cut but for rounding put at exactly its depth. Otherwise
 // the event's arcs would cross the cut right beside it.
-pub fn leveled(nodes: [Node], depth: F64, tolerance: F64, gauge: Gauge) -> List<Node> {
+fn leveled(nodes: [Node], depth: F64, tolerance: F64, gauge: Gauge) -> List<Node> {
   claim are_leveled(result, nodes, depth, tolerance)
 
   slack = min(roundings_in_depth * gauge.slack * gauge.size, tolerance_at(tolerance, depth))
@@ -83,30 +149,39 @@ pub fn leveled(nodes: [Node], depth: F64, tolerance: F64, gauge: Gauge) -> List<
   })
 }
 
-// Whether the nodes are as they were, except that events within the tolerance of a depth may be at
-// it.
-pub spec fn are_leveled(nodes: [Node], before: [Node], depth: F64, tolerance: F64) -> Bool {
-  nodes.size == before.size and every at, node in before {
-    identical(nodes[at], node)
-      or (node.depth > 0.0
-        and (node.depth - depth).abs() <= tolerance
-        and identical(nodes[at], Node { ..node, depth }))
-  }
+spec fn are_leveled(nodes: [Node], before: [Node], depth: F64, tolerance: F64) -> Bool {
+  nodes.size == before.size
+    and every at, node in before { is_leveled(nodes[at], node, depth, tolerance) }
+}
+
+// Whether a node is as it was, except that an event within the tolerance of a depth may be at it.
+spec fn is_leveled(node: Node, before: Node, depth: F64, tolerance: F64) -> Bool {
+  identical(node, before)
+    or (before.depth > 0.0
+      and (before.depth - depth).abs() <= tolerance
+      and identical(node, Node { ..before, depth }))
 }
 
 // The part of a facet that's no deeper than a cut, and those of its seams that aren't straight.
 pub data CutFacet { corners: List<Node>, bent: List<Seam> }
 
-// It runs the way that its facet does, which is the opposite way to the top.
-pub data Seam { start: Point, bends: List<Point>, end: Point }
-
-pub fn cut_facet(
-  facet: Facet,
+// Whether its corners are just these nodes, though they may have been leveled.
+pub spec fn CutFacet.is_whole(
+  self,
+  all: [Size],
   nodes: [Node],
   depth: F64,
   tolerance: F64,
-  gauge: Gauge,
-) -> CutFacet {
+) -> Bool {
+  all.size == @corners.size and every at, node in all {
+    node < nodes.size and is_leveled(@corners[at], nodes[node], depth, tolerance)
+  }
+}
+
+// It runs the way that its facet does, which is the opposite way to the top.
+pub data Seam { start: Point, bends: List<Point>, end: Point }
+
+fn cut_facet(facet: Facet, nodes: [Node], depth: F64, tolerance: F64, gauge: Gauge) -> CutFacet {
   proved require facet.nodes.size >= 2 and facet.stays_within(nodes.size)
   proved require depth >= 0.0 and every node in nodes { node.depth >= 0.0 }
   proved require nodes[facet.nodes[0]].depth == 0.0 and nodes[facet.nodes[1]].depth == 0.0
@@ -190,7 +265,7 @@ fn Band.has(self, spot: Point) -> Bool {
 }
 
 // Has an outline that was read off the arcs follow the facets' seams.
-pub fn along_seams(straight: Outline, facets: [CutFacet]) -> Outline {
+fn along_seams(straight: Outline, facets: [CutFacet]) -> Outline {
   proved require straight.edges.size == straight.points.size
   proved require every edge in straight.edges { edge < facets.size }
 

@@ -23,7 +23,7 @@ pub spec fn crosses(nodes: [Node], arc: Arc, depth: F64) -> Bool {
     and nodes[arc.from].depth <= depth < nodes[arc.to].depth
 }
 
-spec fn lie_between(arcs: [Arc], edge_count: Int) -> Bool {
+pub spec fn lie_between(arcs: [Arc], edge_count: Int) -> Bool {
   every arc in arcs { arc.edge_before < edge_count and arc.edge_after < edge_count }
 }
 

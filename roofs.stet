@@ -1,9 +1,9 @@
 // Lifts a skeleton's facets into a hipped roof, which may be cut off flat.
 
 import vectors { Vec3 }
-import ./cuts { CutFacet, are_leveled }
+import ./cuts { Cut }
 import ./facets { Facet }
-import ./insets { Outline, Piece }
+import ./insets { Outline }
 import ./tracks { Node }
 
 // How steep a roof is: its angle from the horizontal, or its rise for each unit of run. A "6 in 12"
@@ -67,22 +67,6 @@ pub spec fn RoofFacet.is_whole(
   }
 }
 
-pub proof fn leveling_keeps_whole(
-  facet: RoofFacet,
-  all: [Size],
-  leveled: [Node],
-  nodes: [Node],
-  slope: F64,
-  cut: F64,
-  tolerance: F64,
-) {
-  claim if are_leveled(leveled, nodes, cut, tolerance)
-      and facet.corners.size == all.size
-      and facet.begins_above(all, leveled, slope) {
-    facet.is_whole(all, nodes, slope, cut, tolerance)
-  }
-}
-
 // Facet i is above edge i, and `height` is that of the highest point.
 pub data Roof { facets: List<RoofFacet>, height: F64 }
 
@@ -113,19 +97,18 @@ pub fn raise(nodes: [Node], facets: [Facet], max_depth: F64, pitch: Pitch) -> Ro
   }
 }
 
-// `kept` is what's left of each facet, and `top` takes the place of the rest.
-pub fn raise_cut(kept: [CutFacet], top: [Piece], depth: F64, slope: F64) -> CutRoof {
-  proved require depth >= 0.0 and (depth * slope).is_finite()
-  proved require every facet in kept {
-    every corner in facet.corners { 0.0 <= corner.depth <= depth }
+pub fn raise_cut(cut: Cut, slope: F64) -> CutRoof {
+  proved require cut.depth >= 0.0 and (cut.depth * slope).is_finite()
+  proved require every facet in cut.facets {
+    every corner in facet.corners { 0.0 <= corner.depth <= cut.depth }
   }
 
-  claim identical(result.depth, depth) and identical(result.height, depth * slope)
-  claim result.facets.size == kept.size and result.top.size == top.size
+  claim identical(result.depth, cut.depth) and identical(result.height, cut.depth * slope)
+  claim result.facets.size == cut.facets.size and result.top.size == cut.top.size
   claim every edge, facet in result.facets {
     facet.edge == edge
-      and facet.corners.size == kept[edge].corners.size
-      and every at, node in kept[edge].corners {
+      and facet.corners.size == cut.facets[edge].corners.size
+      and every at, node in cut.facets[edge].corners {
         identical(facet.corners[at].xy(), node.point)
           and identical(facet.corners[at].z, node.depth * slope)
       }
@@ -139,18 +122,18 @@ pub fn raise_cut(kept: [CutFacet], top: [Piece], depth: F64, slope: F64) -> CutR
 
   claim every piece in result.top { piece.is_level_at(result.height) }
 
-  height = depth * slope
+  height = cut.depth * slope
   CutRoof {
-    facets: List.filled_by(kept.size, edge => RoofFacet {
+    facets: List.filled_by(cut.facets.size, edge => RoofFacet {
       edge,
-      corners: kept[edge].corners.map(node => Vec3.of(node.point, node.depth * slope)),
+      corners: cut.facets[edge].corners.map(node => Vec3.of(node.point, node.depth * slope)),
     }),
-    top: top.map(piece => TopPiece {
+    top: cut.top.map(piece => TopPiece {
       outline: level_at(piece.outline, height),
       holes: piece.holes.map(hole => level_at(hole, height)),
     }),
     height,
-    depth,
+    depth: cut.depth,
   }
 }
 

@@ -5,15 +5,15 @@ pub module
 must not panic
 must terminate
 
-import ./cuts { CutFacet, along_seams, cut_facet, depth_to_cut, is_clear, leveled }
+import ./cuts { Uncut, is_clear }
 import ./facets { fit_together, is_border, is_one_per_edge }
 import ./gauges { Gauge }
 import ./insets { crosses, has_side_from }
+import ./mending { is_mended, mend }
 import ./nesting { is_made_of, pieces_of, only_boundaries }
 import ./polygon { Polygon }
 import ./roofs
 import ./search { Solution, solve }
-import ./mending { is_mended, mend }
 import ./tolerances { rounding, tolerance_at }
 import ./tracks { stay_within }
 
@@ -392,50 +392,26 @@ pub fn Skeleton.cut_roof(self, pitch: Pitch, depth: F64) -> CutRoof fails BadPit
 
   if depth.is_nan() or depth <= 0.0 { fail BadCutDepth {} }
   slope = roofs.slope_of(pitch, @max_depth)
-  deepest = depth + tolerance_at(cuts.tolerances_to_move * @tolerance, depth)
-  used = depth_to_cut(@nodes, min(depth, @max_depth), deepest, @tolerance)
-
-  prove 0.0 <= used <= @max_depth
-
-  gauge = @gauge()
-  is_above_roof = depth - @max_depth > tolerance_at(@tolerance, depth)
-  nodes = if is_above_roof { @nodes } else { leveled(@nodes, used, @tolerance, gauge) }
-  prove cuts.are_leveled(nodes, @nodes, used, @tolerance)
-  kept = @facets.map(facet => cut_facet(facet, nodes, used, @tolerance, gauge))
-  cut = roofs.raise_cut(kept, @top_at(used, nodes, kept, gauge), used, slope)
-  prove every edge, whole in @facets {
-    whole.goes_beyond(@nodes, used)
-      or cut.facets[edge].is_whole(whole.nodes, @nodes, slope, used, @tolerance)
-  } by {
-    prove whole.goes_beyond(@nodes, used) or not whole.goes_beyond(nodes, used)
-    prove whole.goes_beyond(nodes, used)
-      or (cut.facets[edge].corners.size == whole.nodes.size
-        and cut.facets[edge].begins_above(whole.nodes, nodes, slope))
-    roofs.leveling_keeps_whole(
-      cut.facets[edge],
-      whole.nodes,
-      nodes,
-      @nodes,
-      slope,
-      used,
-      @tolerance,
-    )
+  uncut = Uncut {
+    nodes: @nodes,
+    arcs: @arcs,
+    facets: @facets,
+    max_depth: @max_depth,
+    tolerance: @tolerance,
+    gauge: @gauge(),
   }
 
-  cut
-}
+  cut = uncut.cut_at(depth)
+  roof = roofs.raise_cut(cut, slope)
+  prove every edge, whole in @facets {
+    whole.goes_beyond(@nodes, cut.depth)
+      or roof.facets[edge].is_whole(whole.nodes, @nodes, slope, cut.depth, @tolerance)
+  } by {
+    prove whole.goes_beyond(@nodes, cut.depth)
+      or cut.facets[edge].is_whole(whole.nodes, @nodes, cut.depth, @tolerance)
+  }
 
-// What was cut off the facets, as the pieces of an inset.
-fn Skeleton.top_at(self, depth: F64, nodes: [Node], kept: [CutFacet], gauge: Gauge) -> List<Piece> {
-  proved require nodes.size == @nodes.size and kept.size == @facets.size
-  claim if depth >= @max_depth { result.is_empty() }
-
-  if depth >= @max_depth { return [] }
-  straight = insets.outlines_at(nodes, @arcs, @facets, depth, reach: depth)
-
-  // The seams don't cross, so all that can need mending is what's as thin as rounding.
-  outlines = mend(straight.map(outline => along_seams(outline, kept)), gauge)
-  pieces_of(only_boundaries(outlines, gauge), gauge)
+  roof
 }
 
 fn greatest_depth(nodes: [Node]) -> F64 {
