@@ -56,7 +56,8 @@ test "a facet that winds backward round any spot is an overlap, however small" (
   }
 }
 
-// A polygon with thousands of holes needs this to be all but certain for each of them.
+// A polygon with thousands of holes needs this to be all but certain for each of them. It fails if
+// any one of the three rules for necks is left out.
 test "one fine shrinking is enough for holes whose walls are parallel but for rounding" {
   var rng = random.new(each(0..250)), exact = grille(2, 2)
   if each(false, true) {

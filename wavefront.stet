@@ -7,12 +7,13 @@
 // track. Those rings never meet again.
 //
 // A hole is a ring too, which grows. An outline and its holes make a region, and are shrunk in
-// step. If an event cuts several rings, they're then joined where they were cut.
+// step. If an event cuts several rings, they're then joined where they were cut. joins.stet does
+// that, and hole_rules.stet keeps nearby events from undoing it.
 //
 // The cuts depend only on the order of the sides in each ring. So whatever rounding does, n edges
 // with h holes have at most n + 2h - 2 events.
 
-part joins, necks
+part joins, hole_rules
 
 import math { pi, tau }
 import ./polygon { Contour, Edge, Point, Polygon, join_points, run_through, surrounds }
@@ -143,7 +144,11 @@ spec fn Event.known_before(self, ring: Int) -> Int {
   Int(@sides[0].ring < ring) + Int(@sides[1].ring < ring) + Int(@sides[2].ring < ring)
 }
 
-type Wavefront { edges: [Edge], tolerance: F64, has_holes: Bool }
+type Wavefront {
+  edges: [Edge],
+  tolerance: F64,
+  has_holes: Bool,  // Only hole_rules.stet reads this, and it says why.
+}
 
 // Whether each side of a ring came from one of these edges.
 spec fn Wavefront.owns(self, ring: Ring) -> Bool {
@@ -363,10 +368,7 @@ inline fn Wavefront.split(
   }
 
   (point, delay) = (corner.point_after(arrival), max(arrival, 0.0))
-
-  // Holes often have edges in line. A corner that grazes one's line crosses it at almost any time,
-  // and mustn't bring on an event by the whole radius, before the other holes have got there.
-  radius = @radius_at(ring.depth + delay) * if @has_holes { min(rate, 1.0) } else { 1.0 }
+  radius = @radius_at(ring.depth + delay) * @share_of_radius(rate)
   if not @spans(ring, side, point, delay, radius) { return none }
   (point, delay)
 }

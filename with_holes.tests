@@ -2,7 +2,7 @@ import random
 import vectors { vec2, vec3 }
 import ./random_holes { Layout, grille, is_well_formed, random_ground, shaken, surveyed_courtyard }
 import ./rules { Ground, area, expect_sound_with_holes, facet_outlines }
-import ./shapes { box, outline, rectangle }
+import ./shapes { box, outline, rectangle, rounded_star }
 import ./skeleton {
   BadTolerance, HoleError, Node, Outline, Point, PolygonError, Skeleton, Unstable,
 }
@@ -45,6 +45,12 @@ test "a grille has an event at each crossing" {
 
 test "a polygon with an empty list of holes is a plain one" {
   expect Skeleton.with_holes(rectangle(5.0, 2.0), []) == Skeleton.of(rectangle(5.0, 2.0))
+}
+
+// With the rule for what's behind a new corner it would have three, and with the one for grazing
+// corners it would have one.
+test "a plain star keeps its two events, since it goes without the rules for holes" {
+  expect events_of(Skeleton.of(rounded_star(5, 5.0, 2.5, 0.1), 0.002)).size == 2
 }
 
 test "a repeated first point has no number" {
