@@ -3,7 +3,7 @@
 import random { Rng }
 import vectors { Vec3, vec2, vec3 }
 import ./random_holes { Layout, grille, is_well_formed, random_ground, shaken }
-import ./random_shapes { Kind, random_shape }
+import ./random_shapes { Kind, any_crowded_star, random_event, random_shape }
 import ./rules { Ground, area, deepest_crossing, size_of, spots_over, winding }
 import ./shapes { box, dumbbell, large_moat, outline, rounded_star, turned }
 import ./skeleton { BadCutDepth, BadPitch, CutRoof, Point, RoofFacet, Skeleton, TopPiece }
@@ -227,10 +227,14 @@ test "a turned house has one corner at each event that it's cut at" {
   )
 }
 
-// Every facet, and every outline and hole of the top.
+// Every outline and hole of the top.
+fn top_rings_of(roof: CutRoof) -> List<List<Vec3<F64>>> {
+  roof.top.flat_map(piece => [piece.outline] + piece.holes)
+}
+
+// Every facet, and then those.
 fn rings_of(roof: CutRoof) -> List<List<Vec3<F64>>> {
-  roof.facets.map(facet => facet.corners)
-    + roof.top.flat_map(piece => [piece.outline] + piece.holes)
+  roof.facets.map(facet => facet.corners) + top_rings_of(roof)
 }
 
 // This is as seen from above.
@@ -278,8 +282,8 @@ fn expect_sound_cut(ground: Ground, found: Skeleton, asked: F64, spots: [Point],
     }
   }
 
-  tops = roof.top.flat_map(piece => [piece.outline] + piece.holes)
-  expect tops.all(ring => ring.size >= 3 and ring.all(corner => corner.z == roof.height))
+  expect top_rings_of(roof)
+    .all(ring => ring.size >= 3 and ring.all(corner => corner.z == roof.height))
   for piece in roof.top {
     expect area(plan(piece.outline)) * sense > 0.0
     expect piece.holes.all(hole => area(plan(hole)) * sense < 0.0)
@@ -288,7 +292,7 @@ fn expect_sound_cut(ground: Ground, found: Skeleton, asked: F64, spots: [Point],
   // The facets and the top cover the ground. No side goes through another, and each spot is under
   // just one of them.
   slopes = roof.facets.map(facet => plan(facet.corners))
-  rings = slopes + tops.map(ring => plan(ring))
+  rings = rings_of(roof).map(ring => plan(ring))
   expect (sense * rings.sum(ring => area(ring))).is_near(ground.area(), 1e-12 * size * size)
   expect deepest_crossing(rings) <= 1e-12 * size
   for spot in spots {
@@ -301,7 +305,7 @@ fn expect_sound_cut(ground: Ground, found: Skeleton, asked: F64, spots: [Point],
   }
 
   // With the finest tolerances, a piece of the top that's as thin as rounding may be dropped.
-  if found.tolerance >= 1e-9 { expect_no_crack(roof.facets, tops) }
+  if found.tolerance >= 1e-9 { expect_no_crack(roof) }
 }
 
 // How far it is from a depth to the next event beyond it.
@@ -328,10 +332,10 @@ fn expect_clearest_depth(found: Skeleton, asked: F64, used: F64) {
 }
 
 // Every side but the eaves is walked once each way, between the very same points.
-fn expect_no_crack(facets: [RoofFacet], tops: [List<Vec3<F64>>]) {
+fn expect_no_crack(roof: CutRoof) {
   var sides = Map<Text, Int>()
-  for at, ring in facets.map(facet => facet.corners) + tops {
-    for side in Int(at < facets.size)..ring.size {
+  for at, ring in rings_of(roof) {
+    for side in Int(at < roof.facets.size)..ring.size {
       (from, to) = (ring[side], ring[(side + 1) % ring.size])
       sides.get_or_insert("{(from.x, from.y, from.z, to.x, to.y, to.z)}", 0) += 1
       sides.get_or_insert("{(to.x, to.y, to.z, from.x, from.y, from.z)}", 0) -= 1
@@ -347,7 +351,7 @@ fn expect_sound_cuts_near_events(ground: Ground, tolerance: F64, edit rng: Rng) 
   found = Skeleton.with_holes(ground.outline, ground.holes, tolerance)
   slack = 8.0 * tolerance + 2e-10 * size_of(ground.outline)
   for _ in 0..3 {
-    event = found.nodes[rng.between(found.facets.size, found.nodes.size - 1)]
+    event = random_event(found, edit rng)
     near = min(tolerance, event.depth / 8.0)
     nearby = spots_over(box(-4.0, -4.0, 4.0, 4.0), 30).map(spot => event.point + spot * near)
     asked = event.depth + (1.0 - 4.0 * rng.float()) * near
@@ -368,7 +372,7 @@ test "a cut roof is the whole roof up to its depth, with the inset there as its 
   var rng = random.new(seed)
   ground = shaken(any_ground(edit rng), 0.0, edit rng)
   found = Skeleton.with_holes(ground.outline, ground.holes)
-  event = found.nodes[rng.between(found.facets.size, found.nodes.size - 1)]
+  event = random_event(found, edit rng)
   asked = each(event.depth, (1.0 - rng.float()) * found.max_depth)
   expect_sound_cut(ground, found, asked, spots_over(ground.outline, 100), slack: 1e-8)
 
@@ -379,7 +383,7 @@ test "a cut roof is the whole roof up to its depth, with the inset there as its 
   pieces = found.inset_pieces(roof.depth)
   rounding = if asked == event.depth { 1e-12 } else { 0.0 }
   expect roof.top.map(piece => piece.holes.size) == pieces.map(piece => piece.holes.size)
-  tops = rings_of(roof)[roof.facets.size..]
+  tops = top_rings_of(roof)
   for ring, wanted in pieces.flat_map(piece => [piece.outline] + piece.holes) {
     expect tops[ring].size == wanted.points.size
     for at, point in wanted.points { expect (tops[ring][at].xy() - point).length() <= rounding }
@@ -405,7 +409,7 @@ test "a cut at an event has the same corners, however the ground is turned or mo
   shift = each(vec2(0.0, 0.0), vec2(512345.67, 5412345.89) / 64.0)
   moved = shaken(ground, 0.0, edit rng).map(points => points.map(point => point + shift))
   plain = Skeleton.with_holes(ground.outline, ground.holes, 1e-6)
-  depth = plain.nodes[rng.between(plain.facets.size, plain.nodes.size - 1)].depth
+  depth = random_event(plain, edit rng).depth
   found = Skeleton.with_holes(moved.outline, moved.holes, 1e-6)
   roof = found.cut_roof(:slope(1.0), depth)
   expect_one_corner_at_events(roof, rounding: 1e-8)
@@ -424,7 +428,7 @@ test "no facet goes out to an event at the cut and straight back" {
   found = Skeleton.of(points, 0.02)
   for event in found.nodes[points.size..] {
     roof = found.cut_roof(:slope(1.0), event.depth)
-    expect_no_crack(roof.facets, rings_of(roof)[points.size..])
+    expect_no_crack(roof)
     for RoofFacet { corners: ring, .. } in roof.facets {
       expect every at in 2..ring.size { ring[at] != ring[at - 2] or ring[at].z < roof.height }
     }
@@ -440,11 +444,7 @@ test "a cut is sound among events that are about a tolerance apart" (seed: u32) 
 
 test "a cut is sound in the middle of a rounded star" (seed: u32) {
   var rng = random.new(seed)
-  digits = [3, 4, 7, 9][rng.below(4)]
-  (tips, turn) = (rng.between(3, 60), if rng.chance(0.5) { 0.0 } else { rng.float() })
-  var points = rounded_star(tips, 5.0, 0.5 + 4.0 * rng.float(), turn, digits)
-  if rng.chance(0.5) { points.reverse() }
-  tolerance = F64(rng.between(1, 5)) * F64(10).pow(-F64(digits))
+  (points, tolerance) = any_crowded_star(60, edit rng)
   expect_sound_cuts_near_events(Ground { outline: points }, tolerance, edit rng)
 }
 
@@ -479,7 +479,7 @@ test "a seam doesn't snag on a twist that's as small as rounding, right beside t
   found = Skeleton.of(rounded_star(31, 1.0, 0.9, 0.0, places: 11), 0.0)
   roof = found.cut_roof(:slope(1.0), 0.656505699527)
   expect roof.depth == 0.656505699527 and roof.top.size == 1
-  expect_no_crack(roof.facets, rings_of(roof)[roof.facets.size..])
+  expect_no_crack(roof)
 }
 
 test "the top follows a seam that bends twice" {
@@ -497,7 +497,7 @@ test "the top follows a seam that bends twice" {
     + outline([(4.50075, 8.5067), (0.4933, 8.5067)])
   expect goes_round(rounded(piece.outline, places: 5), level(wanted, 0.4933))
   expect piece.holes.size == 2
-  expect_no_crack(roof.facets, rings_of(roof)[roof.facets.size..])
+  expect_no_crack(roof)
   expect rings_of(roof).sum(ring => area(plan(ring))).is_near(42.9774895, 1e-9)
 }
 
@@ -527,7 +527,7 @@ test "far from the origin, a cut's facets stay flat and its area is the ground's
     .map(points => points.map(point => point + shift))
   if not is_well_formed(far) { return }
   found = Skeleton.with_holes(far.outline, far.holes, 0.0)
-  event = found.nodes[rng.between(found.facets.size, found.nodes.size - 1)]
+  event = random_event(found, edit rng)
   roof = found.cut_roof(:slope(1.0), event.depth * each(0.5, 1.0))
 
   (walls, rounding) = (far.walls(), 1e-9 + 8.0 * F64.epsilon() * shift.x)
@@ -537,7 +537,5 @@ test "far from the origin, a cut's facets stay flat and its area is the ground's
     )
   }
 
-  rings = roof.facets.map(facet => facet.corners)
-    + roof.top.flat_map(piece => [piece.outline] + piece.holes)
-  expect rings.sum(ring => area(plan(ring))).abs().is_near(far.area(), 100.0 * rounding)
+  expect rings_of(roof).sum(ring => area(plan(ring))).abs().is_near(far.area(), 100.0 * rounding)
 }

@@ -1,7 +1,7 @@
 import random
-import ./random_shapes { Kind, is_simple, jittered, random_shape }
+import ./random_shapes { Kind, any_crowded_star, is_simple, jittered, random_event, random_shape }
 import ./rules {
-  area, contains, deepest_crossing, depth_from, facet_outlines, size_of, spots_over, winding,
+  area, contains, deepest_crossing, facet_outlines, size_of, spots_over, walls_of, winding,
 }
 import ./shapes { cross, dumbbell, outline, rectangle, rounded_star, turned }
 import ./skeleton { BadDepth, Skeleton }
@@ -85,17 +85,17 @@ test "an inset is the part of the facets that's deeper than it" (seed: u32) {
   var rng = random.new(seed)
   var points = turned(random_shape(each(Kind.all), edit rng), rng.float())
   if rng.chance(0.5) { points.reverse() }
-  found = Skeleton.of(points)
+  (found, walls) = (Skeleton.of(points), walls_of(points))
 
   // Half the time, the inset is taken exactly at an event.
-  event = found.nodes[points.size + rng.below(found.nodes.size - points.size)]
+  event = random_event(found, edit rng)
   depth = if rng.chance(0.5) { event.depth } else { rng.float() * found.max_depth }
   pieces = found.inset(depth)
   for piece in pieces {
     expect is_simple(piece.points) and area(piece.points) * area(points) > 0.0
     for at, edge in piece.edges {
       for end in [at, (at + 1) % piece.points.size] {
-        expect depth_from(points, edge, piece.points[end]).is_near(depth, 1e-8)
+        expect walls[edge].depth_of(piece.points[end]).is_near(depth, 1e-8)
       }
     }
   }
@@ -103,7 +103,7 @@ test "an inset is the part of the facets that's deeper than it" (seed: u32) {
   facets = facet_outlines(found)
   for spot in spots_over(points, 100) {
     is_deeper = facets.find_where(facet => contains(facet, spot)) is some(edge)
-      and depth_from(points, edge, spot) > depth
+      and walls[edge].depth_of(spot) > depth
 
     expect pieces.count(piece => contains(piece.points, spot)) == Int(is_deeper)
   }
@@ -115,10 +115,10 @@ test "an inset has a side for each facet that reaches beyond it and the toleranc
   shape = turned(random_shape(each(Kind.all), edit rng), rng.float())
   points = jittered(shape, tolerance * rng.float(), edit rng)
   if not is_simple(points) { return }
-  found = Skeleton.of(points, tolerance)
+  (found, walls) = (Skeleton.of(points, tolerance), walls_of(points))
 
   // The inset is within a few tolerances of an event.
-  event = found.nodes[points.size + rng.below(found.nodes.size - points.size)]
+  event = random_event(found, edit rng)
   depth = max(event.depth + (1.0 - 4.0 * rng.float()) * tolerance, 0.0)
   reach = depth + min(tolerance, depth / 8.0)
   deeper = found.facets.filter(facet => facet.nodes.any(node => found.nodes[node].depth > reach))
@@ -128,7 +128,7 @@ test "an inset has a side for each facet that reaches beyond it and the toleranc
     expect piece.points.size >= 3 and piece.edges.size == piece.points.size
     for at, edge in piece.edges {
       for end in [at, (at + 1) % piece.points.size] {
-        expect depth_from(points, edge, piece.points[end]).is_near(depth, 17.0 * tolerance)
+        expect walls[edge].depth_of(piece.points[end]).is_near(depth, 17.0 * tolerance)
       }
     }
   }
@@ -213,21 +213,17 @@ test "a piece that's thin but sound is kept" {
 
 test "an inset in a crowd is sound, and only gains or loses ground near its depth" (seed: u32) {
   var rng = random.new(seed)
-  digits = [3, 4, 7, 9][rng.below(4)]
-  (tips, turn) = (rng.between(3, each(30, 80)), if rng.chance(0.5) { 0.0 } else { rng.float() })
-  var points = rounded_star(tips, 5.0, 0.5 + 4.0 * rng.float(), turn, digits)
-  if rng.chance(0.5) { points.reverse() }
-  tolerance = F64(rng.between(1, 5)) * F64(10).pow(-F64(digits))
-  found = Skeleton.of(points, tolerance)
+  (points, tolerance) = any_crowded_star(each(30, 80), edit rng)
+  (found, walls) = (Skeleton.of(points, tolerance), walls_of(points))
   facets = facet_outlines(found)
   for _ in 0..4 {
-    event = found.nodes[points.size + rng.below(found.nodes.size - points.size)]
+    event = random_event(found, edit rng)
     depth = event.depth + (1.0 - 3.0 * rng.float()) * tolerance
     pieces = found.inset(depth)
     expect_sound_pieces(points, pieces)
     for spot in spots_over(points, 20).map(spot => spot * (20.0 * tolerance)) {
       edge = facets.find_where(facet => contains(facet, spot)) else continue
-      beyond = depth_from(points, edge, spot) - depth
+      beyond = walls[edge].depth_of(spot) - depth
       count = pieces.count(piece => contains(piece.points, spot))
       expect count == Int(beyond > 0.0) or (count <= 1 and beyond.abs() <= 8.0 * tolerance)
     }

@@ -6,13 +6,13 @@ import random
 import vectors { vec2 }
 import ./random_holes { Layout, random_ground }
 import ./random_shapes { scattered, tiled }
-import ./rules { area, contains, depth_from, facet_outlines, spots_over }
+import ./rules { Wall, area, contains, facet_outlines, spots_over, walls_of }
 import ./shapes { heading, turned }
 import ./skeleton { Point, Skeleton }
 
 // How deep the skeleton says that a spot is, or none if it's outside.
-fn depth_under(points: [Point], facets: [List<Point>], spot: Point) -> F64? {
-  depth_from(points, try facets.find_where(facet => contains(facet, spot)), spot)
+fn depth_under(walls: [Wall], facets: [List<Point>], spot: Point) -> F64? {
+  walls[try facets.find_where(facet => contains(facet, spot))].depth_of(spot)
 }
 
 test "in a convex polygon, a spot belongs to the nearest edge" (seed: u32) {
@@ -20,10 +20,10 @@ test "in a convex polygon, a spot belongs to the nearest edge" (seed: u32) {
   angles = List.filled_by(rng.between(3, 30), _ => tau * rng.float()).sorted_by(angle => angle)
   stretch = vec2(1.0, 0.1 + rng.float())
   points = angles.map(angle => heading(angle) * stretch)
-  facets = facet_outlines(Skeleton.of(points))
+  (facets, walls) = (facet_outlines(Skeleton.of(points)), walls_of(points))
   for spot in spots_over(points, 100) {
-    depth = depth_under(points, facets, spot) else continue
-    for edge in 0..points.size { expect depth <= depth_from(points, edge, spot) + 1e-8 }
+    depth = depth_under(walls, facets, spot) else continue
+    for wall in walls { expect depth <= wall.depth_of(spot) + 1e-8 }
   }
 }
 
@@ -41,12 +41,13 @@ fn square_distance(walls: [Point], spot: Point) -> F64 {
 
 test "between square walls, a spot is as deep as the largest square around it" (seed: u32) {
   var rng = random.new(seed)
-  walls = tiled(4, rng.between(1, 60), edit rng)
+  points = tiled(4, rng.between(1, 60), edit rng)
   angle = if rng.chance(0.5) { rng.float() } else { 0.0 }
-  facets = facet_outlines(Skeleton.of(turned(walls, angle)))
-  for spot in spots_over(walls, 100) {
-    depth = depth_under(turned(walls, angle), facets, spot.rotate(heading(angle))) else continue
-    expect depth.is_near(square_distance(walls, spot), 1e-8)
+  given = turned(points, angle)
+  (facets, walls) = (facet_outlines(Skeleton.of(given)), walls_of(given))
+  for spot in spots_over(points, 100) {
+    depth = depth_under(walls, facets, spot.rotate(heading(angle))) else continue
+    expect depth.is_near(square_distance(points, spot), 1e-8)
   }
 }
 

@@ -2,6 +2,7 @@
 
 import random
 import ./random_holes { Layout, grille, is_well_formed, random_ground, shaken, surveyed_courtyard }
+import ./random_shapes { random_event }
 import ./rules {
   Ground, area, contains, deepest_crossing, facet_outlines, size_of, spots_over, winding,
 }
@@ -162,7 +163,7 @@ test "an inset with holes is the part of the facets that's deeper than it" (seed
   found = Skeleton.with_holes(ground.outline, ground.holes)
 
   // Half the time, the inset is taken exactly at an event.
-  event = found.nodes[rng.between(found.facets.size, found.nodes.size - 1)]
+  event = random_event(found, edit rng)
   depth = if rng.chance(0.5) { event.depth } else { rng.float() * found.max_depth }
   expect_sound_inset(ground, found, depth, spots_over(ground.outline, 100), slack: 1e-8)
 }
@@ -175,7 +176,7 @@ test "an inset with holes is sound among events that are about a tolerance apart
   if not is_well_formed(ground) { return }
   found = Skeleton.with_holes(ground.outline, ground.holes, tolerance)
   for _ in 0..3 {
-    event = found.nodes[rng.between(found.facets.size, found.nodes.size - 1)]
+    event = random_event(found, edit rng)
     depth = max(event.depth + (1.0 - 3.0 * rng.float()) * tolerance, 0.0)
     nearby =
       spots_over(box(-10.0, -10.0, 10.0, 10.0), 20).map(spot => event.point + spot * tolerance)

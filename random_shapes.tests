@@ -4,7 +4,8 @@ import math { tau }
 import random { Rng }
 import vectors { vec2 }
 import ./polygon { Point, Polygon }
-import ./shapes { heading, regular }
+import ./shapes { heading, regular, rounded_star }
+import ./skeleton { Node, Skeleton }
 
 pub type Kind = scattered | on_grid | squares | triangles | symmetric | curved | round
 
@@ -32,6 +33,35 @@ pub fn is_simple(points: [Point]) -> Bool {
 // Moves each coordinate by up to `amount`.
 pub fn jittered(points: [Point], amount: F64, edit rng: Rng) -> List<Point> {
   points.map(point => point + (vec2(rng.float(), rng.float()) - 0.5) * (2.0 * amount))
+}
+
+pub fn random_event(found: Skeleton, edit rng: Rng) -> Node {
+  found.nodes[rng.between(found.facets.size, found.nodes.size - 1)]
+}
+
+// How many decimal places a star may be rounded to.
+pub const star_places = [3, 4, 7, 9]
+
+// A star that's rounded to this many places, and a tolerance that's about as coarse as that. All of
+// its events crowd into its middle, about a tolerance apart.
+pub fn crowded_star(
+  places: Int,
+  tips: Size,
+  edit rng: Rng,
+  radius: F64 = 5.0,
+  is_turned: Bool = true,
+) -> (List<Point>, F64) {
+  inner = radius * (0.1 + 0.8 * rng.float())
+  points = rounded_star(tips, radius, inner, if is_turned { rng.float() } else { 0.0 }, places)
+  (points, F64(rng.between(1, 5)) * F64(10).pow(-F64(places)))
+}
+
+// The same, but it may be symmetric about the axes, and may run either way round.
+pub fn any_crowded_star(most_tips: Size, edit rng: Rng) -> (List<Point>, F64) {
+  (places, tips) = (star_places[rng.below(4)], rng.between(3, most_tips))
+  is_turned = rng.chance(0.5)
+  (points, tolerance) = crowded_star(places, tips, edit rng, is_turned: is_turned)
+  (if rng.chance(0.5) { points.reversed() } else { points }, tolerance)
 }
 
 // Random points, so that no events coincide.

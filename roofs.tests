@@ -1,7 +1,7 @@
 import random
 import vectors { vec3 }
 import ./random_shapes { Kind, random_shape }
-import ./rules { depth_from }
+import ./rules { walls_of }
 import ./shapes { rectangle }
 import ./skeleton { Skeleton }
 
@@ -37,14 +37,14 @@ test "a pitch that makes no roof is refused" {
 test "every facet rises from its own edge at the pitch" (seed: u32) {
   var rng = random.new(seed)
   points = random_shape(each(Kind.all), edit rng)
-  slope = 3.0 * rng.float()
+  (slope, walls) = (3.0 * rng.float(), walls_of(points))
   roof = Skeleton.of(points).roof(:slope(slope))
   expect roof.facets.size == points.size
   expect roof.facets.any(facet => facet.corners.any(corner => corner.z == roof.height))
   for edge, facet in roof.facets {
     expect facet.edge == edge and facet.corners[0] == Vec3.of(points[edge], 0.0)
     for corner in facet.corners {
-      expect corner.z.is_near(slope * depth_from(points, edge, corner.xy()), 1e-7)
+      expect corner.z.is_near(slope * walls[edge].depth_of(corner.xy()), 1e-7)
       expect 0.0 <= corner.z <= roof.height
     }
   }

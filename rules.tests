@@ -35,12 +35,6 @@ pub fn winding(points: [Point], spot: Point) -> Int {
   })
 }
 
-// How far a spot is from the line of one of the polygon's edges, toward the inside.
-pub fn depth_from(points: [Point], edge: Size, spot: Point) -> F64 {
-  (a, b) = (points[edge], points[(edge + 1) % points.size])
-  (b - a).cross(spot - a) / (b - a).length() * area(points).sign()
-}
-
 // Each edge's two points, by number, in the order that its facet should have them.
 pub fn edge_ends(outline: [Point], holes: [List<Point>]) -> List<(Size, Size)> {
   var ends = List<(Size, Size)>()
@@ -74,6 +68,7 @@ pub fn Ground.map(self, change: fn([Point]) -> List<Point>) -> Ground {
 // The line of an edge, and its unit normal toward the ground.
 pub data Wall { point: Point, normal: Point }
 
+// How far a spot is from the line, toward the ground.
 pub fn Wall.depth_of(self, spot: Point) -> F64 { (spot - @point).dot(@normal) }
 
 pub fn Ground.walls(self) -> List<Wall> {
@@ -83,6 +78,8 @@ pub fn Ground.walls(self) -> List<Wall> {
     Wall { point: points[start], normal: along.perpendicular() * (sense / along.length()) }
   })
 }
+
+pub fn walls_of(points: [Point]) -> List<Wall> { Ground { outline: points }.walls() }
 
 fn box_around(points: [Point]) -> (Point, Point) {
   var low = points[0], high = points[0]

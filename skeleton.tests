@@ -1,6 +1,6 @@
 import random
 import vectors { vec2 }
-import ./random_shapes { Kind, is_simple, jittered, random_shape }
+import ./random_shapes { Kind, crowded_star, is_simple, jittered, random_shape, star_places }
 import ./rules { area, deepest_crossing, expect_sound, facet_outlines }
 import ./shapes { cross, outline, rectangle, regular, rounded_star, star, turned }
 
@@ -101,22 +101,17 @@ test "the rules hold when the points are off by about the tolerance" (seed: u32)
   if is_simple(points) { expect_sound(points, tolerance, slack: 16.0 * tolerance) }
 }
 
-// All of a star's events crowd into its middle, about a tolerance apart.
 test "the rules hold for a star whose points are rounded to about the tolerance" (seed: u32) {
   var rng = random.new(seed)
-  digits = each(3, 4, 7, 9)
-  shape = turned(star(rng.between(3, 12), 0.1 + 0.8 * rng.float()), rng.float())
-  points = shape.map(point => point.map(x => x.round_to(digits)))
-  tolerance = F64(rng.between(1, 5)) * F64(10).pow(-F64(digits))
+  (points, tolerance) =
+    crowded_star(star_places[each(0..4)], rng.between(3, 12), edit rng, radius: 1.0)
   expect_sound(points, tolerance, slack: 9.0 * tolerance)
 }
 
 // In about one of ten crowds this large, every way of merging the events makes facets overlap.
 test "the rules hold for a sunburst whose points are rounded to about the tolerance" {
   var rng = random.new(each(0..100))
-  digits = [3, 4, 7, 9][rng.below(4)]
-  points = rounded_star(rng.between(13, 150), 5.0, 0.5 + 4.0 * rng.float(), rng.float(), digits)
-  tolerance = F64(rng.between(1, 5)) * F64(10).pow(-F64(digits))
+  (points, tolerance) = crowded_star(star_places[rng.below(4)], rng.between(13, 150), edit rng)
   expect_sound(points, tolerance, slack: 9.0 * tolerance)
 }
 
