@@ -1,8 +1,7 @@
 import random
+import ./inset_rules { expect_sound_inset }
 import ./random_shapes { Kind, any_crowded_star, is_simple, jittered, random_event, random_shape }
-import ./rules {
-  area, contains, deepest_crossing, facet_outlines, size_of, spots_over, walls_of, winding,
-}
+import ./rules { Ground, area, contains, facet_outlines, spots_over, walls_of }
 import ./shapes { cross, dumbbell, outline, rectangle, rounded_star, turned }
 import ./skeleton { BadDepth, Skeleton }
 
@@ -134,34 +133,16 @@ test "an inset has a side for each facet that reaches beyond it and the toleranc
   }
 }
 
-fn expect_sound_pieces(points: [Point], pieces: [Outline]) {
-  for piece in pieces {
-    expect piece.points.size >= 3 and piece.edges.size == piece.points.size
-    expect area(piece.points) * area(points) > 0.0
-
-    // A piece that crosses itself right at a corner goes twice round some ground, or backward.
-    for at, corner in piece.points {
-      ahead = piece.points[(at + 1) % piece.points.size]
-      behind = piece.points[(at + piece.points.size - 1) % piece.points.size]
-      turns = winding(piece.points, corner.mix(behind.mix(ahead, 0.5), 0.125))
-      expect turns == 0 or F64(turns) == area(points).sign()
-    }
-  }
-
-  // No sliver lies on another piece.
-  for piece in pieces.filter(piece => piece.points.size == 3) {
-    middle = piece.points[0].mix(piece.points[1], 0.5).mix(piece.points[2], 0.25)
-    expect pieces.count(other => contains(other.points, middle)) <= 1
-  }
-
-  expect deepest_crossing(pieces.map(piece => piece.points)) <= 1e-12 * size_of(points)
-  expect pieces.map(piece => piece.edges[0]).is_sorted()
+// Checks an inset that's taken in a star's crowded middle, and returns it.
+fn checked_inset(star: [Point], found: Skeleton, depth: F64) -> List<Outline> {
+  spots = spots_over(star, 20).map(spot => spot * (20.0 * found.tolerance))
+  expect_sound_inset(Ground { outline: star }, found, depth, spots, slack: 8.0 * found.tolerance)
+  found.inset(depth)
 }
 
 test "an inset has no sliver that's inside out" {
   points = rounded_star(7, 1.0, 0.48, 0.19)
-  pieces = Skeleton.of(points, 0.001).inset(0.3425)
-  expect_sound_pieces(points, pieces)
+  pieces = checked_inset(points, Skeleton.of(points, 0.001), 0.3425)
 
   // The sound piece is as it's read off the arcs. These are in millionths.
   expect pieces[0].edges == [0, 6, 7, 8, 9, 10, 11, 12, 13]
@@ -181,26 +162,24 @@ test "an inset has no sliver that's inside out" {
 test "an inset doesn't cross itself" {
   points = rounded_star(24, 5.0, 2.5, 0.38)
   found = Skeleton.of(points, 0.001)
-  expect_sound_pieces(points, found.inset(0.64))
+  _ = checked_inset(points, found, 0.64)
   expect found.inset(0.6).map(piece => piece.edges.size) == [48]
 }
 
 test "pieces of an inset don't cross at a corner that they share" {
   points = rounded_star(20, 5.0, 2.5, 0.09)
-  expect_sound_pieces(points, Skeleton.of(points, 0.002).inset(0.7607))
+  _ = checked_inset(points, Skeleton.of(points, 0.002), 0.7607)
 }
 
 test "a sunburst's inset loses its slivers, and keeps its middle" {
   points = rounded_star(100, 5.0, 3.0, 0.1)
-  pieces = Skeleton.of(points, 0.005).inset(0.228)
-  expect_sound_pieces(points, pieces)
+  pieces = checked_inset(points, Skeleton.of(points, 0.005), 0.228)
   expect pieces.count(piece => contains(piece.points, Point.zero())) == 1
 }
 
 test "slivers that lie on a piece are dropped" {
   points = rounded_star(100, 1.0, 0.69, 0.94)
-  pieces = Skeleton.of(points, 0.005).inset(0.0626)
-  expect_sound_pieces(points, pieces)
+  pieces = checked_inset(points, Skeleton.of(points, 0.005), 0.0626)
   expect pieces.map(piece => piece.points.size) == [56]
 }
 
@@ -214,18 +193,9 @@ test "a piece that's thin but sound is kept" {
 test "an inset in a crowd is sound, and only gains or loses ground near its depth" (seed: u32) {
   var rng = random.new(seed)
   (points, tolerance) = any_crowded_star(each(30, 80), edit rng)
-  (found, walls) = (Skeleton.of(points, tolerance), walls_of(points))
-  facets = facet_outlines(found)
+  found = Skeleton.of(points, tolerance)
   for _ in 0..4 {
     event = random_event(found, edit rng)
-    depth = event.depth + (1.0 - 3.0 * rng.float()) * tolerance
-    pieces = found.inset(depth)
-    expect_sound_pieces(points, pieces)
-    for spot in spots_over(points, 20).map(spot => spot * (20.0 * tolerance)) {
-      edge = facets.find_where(facet => contains(facet, spot)) else continue
-      beyond = walls[edge].depth_of(spot) - depth
-      count = pieces.count(piece => contains(piece.points, spot))
-      expect count == Int(beyond > 0.0) or (count <= 1 and beyond.abs() <= 8.0 * tolerance)
-    }
+    _ = checked_inset(points, found, event.depth + (1.0 - 3.0 * rng.float()) * tolerance)
   }
 }

@@ -1,23 +1,22 @@
 // The insets of polygons that have holes.
 
 import random
+import ./inset_rules { expect_sound_inset }
 import ./random_holes { Layout, grille, is_well_formed, random_ground, shaken, surveyed_courtyard }
 import ./random_shapes { random_event }
-import ./rules {
-  Ground, area, contains, deepest_crossing, facet_outlines, size_of, spots_over, winding,
-}
+import ./rules { area, spots_over, winding }
 import ./shapes { box, large_moat, outline, rectangle }
 import ./skeleton { BadDepth, Outline, Piece, Point, Skeleton }
 
 // Each corner and the edge of the side after it, starting from this point.
-fn from(start: (F64, F64), ring: Outline) -> Outline {
-  points = ring.points.map(point => point.map(x => x.round_to(9)))
+fn from(start: (F64, F64), given: Outline) -> Outline {
+  points = given.points.map(point => point.map(x => x.round_to(9)))
   at = points.find(Point { x: start.0, y: start.1 }) else panic("that point is a corner")
-  Outline { points: points[at..] + points[..at], edges: ring.edges[at..] + ring.edges[..at] }
+  Outline { points: points[at..] + points[..at], edges: given.edges[at..] + given.edges[..at] }
 }
 
 fn areas_of(piece: Piece) -> List<F64> {
-  ([piece.outline] + piece.holes).map(ring => area(ring.points).round_to(5))
+  ([piece.outline] + piece.holes).map((Outline { points, .. }) => area(points).round_to(5))
 }
 
 test "a courtyard's inset has a hole that runs the opposite way, however it was given" {
@@ -111,52 +110,6 @@ test "an inset of no depth is the polygon, with its holes" (seed: u32) {
   }
 }
 
-fn lowest_edge(rings: [Outline]) -> Size? { rings.flat_map(ring => ring.edges).min() }
-
-// Checks an inset against the rules in NOTES.md. `slack` is how far from its depth it may gain or
-// lose ground.
-fn expect_sound_inset(ground: Ground, found: Skeleton, depth: F64, spots: [Point], slack: F64) {
-  (pieces, rings) = (found.inset_pieces(depth), found.inset(depth))
-  sense = area(ground.outline).sign()
-  expect pieces.sum(piece => 1 + piece.holes.size) == rings.size
-  expect rings.all(ring => ring.points.size >= 3 and ring.edges.size == ring.points.size)
-  expect deepest_crossing(rings.map(ring => ring.points)) <= 1e-12 * size_of(ground.outline)
-  expect pieces.filter_map(piece => lowest_edge([piece.outline] + piece.holes)).is_sorted()
-  for piece in pieces {
-    expect area(piece.outline.points) * sense > 0.0
-    expect piece.holes.all(hole => area(hole.points) * sense < 0.0)
-    expect piece.holes.filter_map(hole => lowest_edge([hole])).is_sorted()
-  }
-
-  (facets, walls) = (facet_outlines(found), ground.walls())
-  for ring in rings {
-    for at, edge in ring.edges {
-      for end in [at, (at + 1) % ring.points.size] {
-        expect walls[edge].depth_of(ring.points[end]).is_near(depth, 2.0 * slack + found.tolerance)
-      }
-    }
-  }
-
-  for spot in spots {
-    // Each hole is in its own outline and in none of its other holes, and no two pieces overlap.
-    layers = pieces.map(piece => {
-      Int(contains(piece.outline.points, spot))
-        - piece.holes.count(hole => contains(hole.points, spot))
-    })
-
-    expect layers.all(layer => layer >= 0) and layers.sum() <= 1
-    expect F64(rings.sum(ring => winding(ring.points, spot))) == F64(layers.sum()) * sense
-
-    edge = facets.find_where(facet => contains(facet, spot)) else {
-      expect layers.sum() == 0
-      continue
-    }
-
-    beyond = walls[edge].depth_of(spot) - depth
-    expect layers.sum() == Int(beyond > 0.0) or beyond.abs() <= slack
-  }
-}
-
 test "an inset with holes is the part of the facets that's deeper than it" (seed: u32) {
   var rng = random.new(seed)
   ground = shaken(random_ground(each(Layout.all), edit rng), 0.0, edit rng)
@@ -207,9 +160,9 @@ test "far from the origin, an inset never fills a hole, even with no tolerance" 
   far = near.map(points => points.map(point => point + shift))
   found = Skeleton.with_holes(far.outline, far.holes, 0.0)
   for event in found.nodes[found.facets.size..] {
-    rings = found.inset(event.depth).map(ring => ring.points.map(point => point - shift))
+    outlines = found.inset(event.depth).map(moved => moved.points.map(point => point - shift))
     for hole in near.holes {
-      expect rings.sum(ring => winding(ring, hole[0].mix(hole[2], 0.5))) == 0
+      expect outlines.sum(points => winding(points, hole[0].mix(hole[2], 0.5))) == 0
     }
   }
 }
