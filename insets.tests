@@ -1,7 +1,7 @@
 import random
 import ./inset_rules { expect_sound_inset }
 import ./random_shapes { Kind, any_crowded_star, is_simple, jittered, random_event, random_shape }
-import ./rules { Ground, area, contains, facet_outlines, spots_over, walls_of }
+import ./rules { Ground, area, contains, deepest_crossing, facet_outlines, spots_over, walls_of }
 import ./shapes { cross, dumbbell, outline, rectangle, rounded_star, turned }
 import ./skeleton { BadDepth, Skeleton }
 
@@ -109,9 +109,17 @@ test "an inset is the part of the facets that's deeper than it" (seed: u32) {
 }
 
 test "an inset has a side for each facet that reaches beyond it and the tolerance" (seed: u32) {
+  expect_side_for_each_facet(each(Kind.all), seed)
+}
+
+test "an edge may lose its side early, if that side is in a twist" {
+  expect_side_for_each_facet(:symmetric, seed: 3618394792)
+}
+
+fn expect_side_for_each_facet(kind: Kind, seed: u32) {
   var rng = random.new(seed)
   tolerance = [1e-9, 1e-6, 1e-3][rng.below(3)]
-  shape = turned(random_shape(each(Kind.all), edit rng), rng.float())
+  shape = turned(random_shape(kind, edit rng), rng.float())
   points = jittered(shape, tolerance * rng.float(), edit rng)
   if not is_simple(points) { return }
   (found, walls) = (Skeleton.of(points, tolerance), walls_of(points))
@@ -121,8 +129,11 @@ test "an inset has a side for each facet that reaches beyond it and the toleranc
   depth = max(event.depth + (1.0 - 4.0 * rng.float()) * tolerance, 0.0)
   reach = depth + min(tolerance, depth / 8.0)
   deeper = found.facets.filter(facet => facet.nodes.any(node => found.nodes[node].depth > reach))
-  pieces = found.inset(depth)
-  expect Set.of(pieces.flat_map(piece => piece.edges)) == Set.of(deeper.map(facet => facet.edge))
+  (wanted, pieces) = (Set.of(deeper.map(facet => facet.edge)), found.inset(depth))
+  edges = Set.of(pieces.flat_map(piece => piece.edges))
+  draft = outlines_at(found.nodes, found.arcs, found.facets, depth, reach)
+  has_twist = deepest_crossing(draft.map(drafted => drafted.points)) > 0.0
+  expect edges == wanted or (has_twist and wanted.has_all(edges))
   for piece in pieces {
     expect piece.points.size >= 3 and piece.edges.size == piece.points.size
     for at, edge in piece.edges {
