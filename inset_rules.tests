@@ -30,7 +30,10 @@ pub fn expect_sound_inset(ground: Ground, found: Skeleton, depth: F64, spots: [P
       continue
     }
 
-    beyond = walls[edge].depth_of(spot) - depth
+    // A facet may be a few tolerances from flat, but no spot is deeper than its deepest node.
+    deepest = found.facets[edge].nodes.map(node => found.nodes[node].depth).max()
+      else panic("a facet has nodes")
+    beyond = min(walls[edge].depth_of(spot), deepest) - depth
     expect layers.sum() == Int(beyond > 0.0) or beyond.abs() <= slack
   }
 }

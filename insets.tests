@@ -202,8 +202,16 @@ test "a piece that's thin but sound is kept" {
 }
 
 test "an inset in a crowd is sound, and only gains or loses ground near its depth" (seed: u32) {
+  expect_sound_in_crowd(most_tips: each(30, 80), seed: seed)
+}
+
+test "an inset is empty at a crowd's peak, though a bent facet there is further from its edge" {
+  expect_sound_in_crowd(most_tips: 80, seed: 482032609)
+}
+
+fn expect_sound_in_crowd(most_tips: Size, seed: u32) {
   var rng = random.new(seed)
-  (points, tolerance) = any_crowded_star(each(30, 80), edit rng)
+  (points, tolerance) = any_crowded_star(most_tips, edit rng)
   found = Skeleton.of(points, tolerance)
   for _ in 0..4 {
     event = random_event(found, edit rng)
