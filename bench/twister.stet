@@ -1,5 +1,5 @@
-// Draws the same numbers as Python's `random.Random(seed)`, which the reviews' inputs were made
-// with.
+// Draws the same numbers as Python's `random.Random(seed)`. The surveyed ladder was first shaken
+// with that, and its inset is only hard for certain shakings, so another generator wouldn't do.
 
 const size = 624
 
