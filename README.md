@@ -1,8 +1,11 @@
 # skeleton
 
-Finds the straight skeleton of a polygon, with or without holes, by moving every edge inward at the same speed. From that one construction you get sharp-cornered insets at any depth, and a hipped roof with one facet for each edge, which may be cut off flat.
+This package makes sharp-cornered insets and hipped roofs from a polygon, for uses such as beveled lettering, nested borders and roofs over floor plans. It moves every edge inward at the same speed. The tracks that the corners leave are the polygon's *straight skeleton*, and insets and roofs are both read from that.
 
-Add it to a Stet program with `stet add PATH/TO/THIS/FOLDER local/skeleton`.
+A *depth* is how far the edges have moved. An *event* is a place where an edge vanishes or the shape splits, such as the end of a ridge.
+
+## Insets and roofs
+Add the package to a Stet program with `stet add PATH/TO/THIS/FOLDER local/skeleton`.
 
 ```stet
 import local/skeleton { Skeleton }
@@ -11,8 +14,8 @@ import vectors { vec2 }
 fn main() {
   house = Skeleton.of([vec2(0.0, 0.0), vec2(10.0, 0.0), vec2(10.0, 4.0), vec2(0.0, 4.0)])
 
-  for piece in house.inset(1.0) {
-    Console.print("inset {piece.points.map(point => (point.x, point.y))}")
+  for outline in house.inset(1.0) {
+    Console.print("inset {outline.points.map(point => (point.x, point.y))}")
   }
 
   roof = house.roof(:slope(0.5))  // Or :degrees(30.0).
@@ -29,38 +32,13 @@ edge 2 [(10, 4, 0), (0, 4, 0), (2, 2, 1), (8, 2, 1)]
 edge 3 [(0, 4, 0), (0, 0, 0), (2, 2, 1)]
 ```
 
-demo/main.stet is a longer program to start from. It draws nested borders, a beveled B and a house round a courtyard. Build it with `stet build demo/main.stet -o tmp/demo`, and run `tmp/demo > tmp/demo.svg`.
+- `Skeleton.of(points)` takes points that run either way round, and the first may be repeated at the end. Edge i runs from point i to the next. If the polygon isn't simple, it fails with a `PolygonError` that says where.
+- `inset(depth)` gives an `Outline` for each piece that's left. That has its `points`, and the `edges` that its sides came from. No two pieces overlap. A negative depth fails with `BadDepth`.
+- `roof(pitch)` gives a `Roof`, with its `height` and a facet for each edge. A facet's `corners` are in 3D, and it may be concave. A pitch is an angle, or the rise for each unit of run. A negative or vertical one fails with `BadPitch`.
 
-## Calls
-| Call | What it gives |
-|-|-|
-| `Skeleton.of(points)` | The skeleton. The points may run either way round, and the first may be repeated at the end. Edge i runs from point i to the next. It fails with a `PolygonError`, which says where, if the polygon isn't simple. |
-| `Skeleton.of(points, tolerance: 0.01)` | The same, with events that are within that distance handled as one. |
-| `Skeleton.with_holes(outline, holes)` | The same for an outline with any number of holes, and it takes a tolerance too. A bad hole fails with a `HoleError`. See below. |
-| `inset(depth)` | An `Outline` for each piece that's left at that depth, with its `points`, and the `edges` that its sides came from. If pieces have holes, each of those is an `Outline` in the list too. A negative depth fails with `BadDepth`. |
-| `inset_pieces(depth)` | The same inset, as a `Piece` for each piece, with its `outline` and its own `holes`. |
-| `roof(pitch)` | A `Roof`, with its `height` and its `facets`, whose `corners` are in 3D. A pitch that's negative or vertical fails with `BadPitch`. |
-| `cut_roof(pitch, depth)` | A `CutRoof`, which stops at that depth and has a flat `top`. A depth that isn't more than 0 fails with `BadCutDepth`, and a pitch that `roof` refuses fails with `BadPitch`. See below. |
-| `nodes`, `arcs`, `facets` | The skeleton itself. A node has a `point` and a `depth`. Arcs and facets refer to nodes by index, which suits a mesh. |
-| `is_clockwise` | Which way round the outline runs, if y is up. |
-| `contours` | The outline and then each hole. Each has the points and edges from `first` up to `end`. A hole `is_reversed` if you gave it the same way round as the outline. |
-| `max_depth` | The depth of the last event. |
-| `tolerance`, `merged_within` | The tolerance that was used, and the distance up to which events were merged. They're equal, unless events were left apart to keep facets from overlapping. |
+Facets and pieces run the same way round as your outline, and `is_clockwise` says which way that is, if y is up. `max_depth` is the depth of the last event. For a mesh, read the skeleton's own `nodes`, which each have a `point` and a `depth`, and its `arcs` and `facets`, which refer to them by index.
 
-Facets and pieces run the same way round as the outline. A facet may be concave. No two pieces cover the same ground. A polygon with hairline slits, a hundred-millionth of its size or less, may be refused as `Unstable`. A pitch is `:degrees(angle)`, or `:slope(rise)` for each unit of run.
-
-**The tolerance** is a distance. It's about a billionth of the polygon's size by default, which only makes up for rounding. For measured points, pass about ten times their error, so that a nearly square tower gets one peak. Merging moves nodes, so facets are then only flat to within a few tolerances, and it can reshape the roof, as shown below. Where many events crowd about a tolerance apart, as in the middle of a rounded star:
-- Two events may be left within the tolerance of each other, if they're only joined through one that's further off.
-- An inset that's taken among them has its twists and inside-out slivers cut off, and pieces that cross are joined. So an edge may lose its side early, and the inset may be empty early. Sound pieces aren't changed, but a sliver that lies on another piece is dropped.
-- If every merging that the package tries makes facets overlap, some events are left apart. `merged_within` is then less than `tolerance`, and is usually half of it.
-
-**A small thing can change the whole answer,** and by far more than the tolerance.
-- **A tolerance can make two inward corners collide** that would just miss each other, and that reshapes the roof beyond them. Insets and roofs go by the skeleton with its events merged, and nothing tells you that it differs. Take (0, 0), (7, 0), (9, 3), (8, 0), (12, 0), (11.005, 3), (13, 0), (20, 0), (20, 20), (0, 20). Its inset at 5 has an area of 26.9 at the default tolerance. At 0.001, the tips of its two notches collide, and the area is 52.3.
-- **Inward corners are never beveled,** so a very sharp one moves far and fast. A hairline notch in a traced outline can then cut a shallow inset in two. Take (0, 0), (20, 0), (20, 20), (10.0005, 20), (10, 19), (9.9995, 20), (0, 20). Its notch is 1 deep and 0.001 wide, and its inset at 0.1 is two pieces. Remove such notches first if you don't want that.
-
-**Time** grows with the square of the number of points: about 30 ms for 1,000, 3 s for 10,000 and 30 s for 30,000, or up to twice that if they're in thousands of holes. Where events crowd about a tolerance apart, it takes several tries, and may take ten times as long. A sunburst with rounded points takes about 10 s for 10,000, and 2 to 3 minutes for 30,000. The slowest kinds that have been found are a rough circle under a tolerance, at about 20 s and 4½ minutes, and a surveyed grille whose tolerance is no more than its points' error. That takes about 30 s for 2,500 holes, and up to 11 minutes for 7,500.
-
-Insets and roofs cost less, and usually far less. Even where thousands of webs vanish at once, an inset took under half as long as its skeleton in every trial. An inset compares the sides whose boxes overlap, so for a sunburst, or rings within rings, its time grows with the square too. So does a cut roof's, and a cut right at an event of a facet with 20,000 corners can take a few seconds.
+demo/main.stet draws nested borders, a beveled B and a house round a courtyard. Build it with `stet build demo/main.stet -o tmp/demo`, and run `tmp/demo > tmp/demo.svg`.
 
 ## Holes
 ```stet
@@ -83,18 +61,19 @@ outline from edges [0, 1, 2, 3]
 hole from edges [4, 5, 6, 7]
 ```
 
-- **Giving them.** A hole may run either way round, and may repeat its first point at the end. Points and edges are numbered straight through: the outline's, and then each hole's. A repeated first point has no number.
-- **Facets.** Each edge of a hole owns one. It begins with the edge's two points, which are swapped if the hole runs the same way round as the outline.
-- **Insets.** A piece's holes run the opposite way to its outline, so all that `inset` gives can be filled as one path, by the even-odd rule or the nonzero rule. An island in a hole is a piece of its own. A piece may have several sides from one edge.
-- **Refusals.** A `HoleError` has the `hole` at fault, counted from 0, and its `problem`:
+A hole may run either way round, and may repeat its first point. Points and edges are numbered straight through the outline and then each hole, and a repeated first point has no number. Each of the skeleton's `contours` has the numbers from `first` up to `end`. A hole `is_reversed` if you gave it the same way round as the outline. Its facets then begin with their edge's two points swapped.
 
-| `problem` | The hole |
+`inset_pieces` gives each `Piece` with its `outline` and its own `holes`. An island in a hole is a piece of its own, and a piece may have several sides from one edge. `inset` gives the same outlines and holes in one list. Holes run the opposite way round, so you can fill that list as one path, by the even-odd rule or the nonzero rule.
+
+A bad hole fails with a `HoleError`, which has the `hole` at fault, counted from 0, and its `problem`.
+
+| `problem` | What's wrong |
 |-|-|
-| `:malformed(error)` | would be refused as an outline, with this `PolygonError`. |
-| `:touches_outline(a, b)` | touches or crosses the outline's edge a, with its edge b. |
-| `:touches_hole(other, a, b)` | touches or crosses an earlier hole's edge a, with its edge b. |
-| `:outside_outline` | is outside the outline, or goes round it. |
-| `:inside_hole(other)` | is inside another hole. |
+| `:malformed(error)` | It would be refused as an outline, with this `PolygonError`. |
+| `:touches_outline(a, b)` | Its edge b touches or crosses the outline's edge a. |
+| `:touches_hole(other, a, b)` | Its edge b touches or crosses an earlier hole's edge a. |
+| `:outside_outline` | It's outside the outline, or goes round it. |
+| `:inside_hole(other)` | It's inside another hole. |
 
 ## Cutting a roof off flat
 ```stet
@@ -116,67 +95,72 @@ edge 0 [(0, 0, 0), (10, 0, 0), (9, 1, 0.5), (1, 1, 0.5)]
 top [(1, 1, 0.5), (9, 1, 0.5), (9, 3, 0.5), (1, 3, 0.5)]
 ```
 
-- **`facets`** has one for each edge, which begins as the whole roof's does. One that doesn't reach the cut is unchanged, except that a corner which reaches it up to rounding is raised to `height`.
-- **`top`** has a `TopPiece` for each piece, with its `outline` and its `holes` as lists of corners in 3D. They're listed and run as an inset's do. It's empty if the depth is at or beyond `max_depth`.
-- **`depth`** is the one that was used, and `height` is that times the slope. It's never more than `max_depth`. An event just beyond it would leave a sliver of top, so it's the first depth, from yours on, that's *clear*: one with no event beyond it that's within the tolerance, or within an eighth of that depth if that's less.
-- **Its limit** is 8 tolerances beyond your depth, or an eighth of your depth if that's less. If events crowd all that way, the cut is at whichever depth within the limit has the widest gap before the next event. The top may then have a sliver.
-- **In a mesh,** the facets and the top meet at the very same corners, unless a piece as thin as rounding was dropped. An event that's at the cut, up to rounding, gives a facet or a piece of top one corner each time that it passes through, at exactly `height`. Rounding here is about 1e-12 of the polygon's size, or more far from the origin, but never more than the tolerance. So on a map, don't pass a tolerance that's below the default. Among merged events, the side between a facet and the top may bend, to keep out of the next facet. The top then has corners that an inset doesn't, and a facet may touch itself.
+A `CutRoof` has a facet for each edge, and a flat `top`. Each `TopPiece` has an `outline` and `holes`, which are listed and run as an inset's are. The facets and the top meet at the very same corners, so they make a mesh with no cracks. There's no top from `max_depth` on.
 
-## What's proved, checked and tested
+The cut may go a little deeper than you asked, to avoid a sliver of top. Its `depth` is the one that was used, and its `height` is that times the slope. A depth that isn't more than 0 fails with `BadCutDepth`, and a pitch is refused whenever `roof` would refuse it.
+
+## Choosing a tolerance
+The tolerance is a distance, and events within it of each other are merged into one. The default is about a billionth of the polygon's size, which only makes up for rounding. **For measured points, pass about ten times their error,** as in `Skeleton.of(points, tolerance: 0.01)`, so that a nearly square tower gets one peak. `with_holes` takes one too, and the skeleton's `tolerance` is the one that was used.
+
+Near the outline, the tolerance is cut to an eighth of the depth, so that even a huge one can't erase a facet or reach across a narrow gap. An inset is taken just after any event that's within the tolerance, so it's empty from a tolerance short of `max_depth`.
+
+### Warnings
+- **A tolerance can reshape the whole answer, and nothing tells you so.** It can make two inward corners collide that would just miss each other. Take (0, 0), (7, 0), (9, 3), (8, 0), (12, 0), (11.005, 3), (13, 0), (20, 0), (20, 20), (0, 20). Its inset at 5 has an area of 26.9 by default, and 52.3 at a tolerance of 0.001.
+- **Inward corners are never beveled,** so a very sharp one moves far and fast. Take (0, 0), (20, 0), (20, 20), (10.0005, 20), (10, 19), (9.9995, 20), (0, 20). Its hairline notch is 1 deep, but cuts the inset at 0.1 in two. Remove such notches from a traced outline if you don't want that.
+- **On a map, don't pass a tolerance below the default.** Rounding is coarser far from the origin, and a cut roof may then repeat corners.
+- **A corner may occasionally be repeated.** A cut through a spike with no width can repeat one, even if it's clear of events. So can a whole roof's facet in a rounded, symmetric star, such as one with 12 tips and radii of 5 and 3.15, to three places, at a tolerance of 0.001.
+
+### Limits
+Merging moves nodes, so facets are only flat to within 8 tolerances. A polygon with hairline slits, a hundred-millionth of its size or less, may be refused as `Unstable`. In trials, no other polygon was, and at most about 1 in 10,000 of those.
+
+A roof is cut at the first depth, from yours on, that's *clear*, which means that no event is within the tolerance beyond it. It goes deeper by at most 8 tolerances and at most an eighth of your depth, and never beyond `max_depth`. An event that's at the cut up to rounding is put at exactly `height`, even in a facet that's otherwise unchanged. It gives a facet or a piece of top one corner each time that it passes through. Rounding here is about 1e-12 of the polygon's size, or more far from the origin, but never more than the tolerance. A piece of top that's as thin as rounding may be dropped, and leave a crack.
+
+Events may crowd about a tolerance apart, as in the middle of a rounded star. That has limits of its own:
+- Two events may stay within the tolerance of each other, if they're only joined through one that's further off.
+- If every merging that's tried makes facets overlap, some events are left apart. The skeleton's `merged_within` is then less than its `tolerance`, and is usually half of it.
+- An inset there is *mended*. Twists and inside-out slivers are cut off, pieces that cross are joined, and a sliver that lies on another piece is dropped. So an edge may lose its side early, and the inset may be empty early.
+- If no depth that a cut may go to is clear, it takes the one with the widest gap before the next event. Its top may then have a sliver.
+- The side between a cut facet and the top may bend, to keep out of the next facet. The top then has corners that an inset doesn't, and a facet may touch itself.
+
+### Times
+A skeleton's time grows with the square of the number of points. It may be twice as long with thousands of holes, and ten times as long where events crowd. These times are rough, and the last two rows are the slowest kinds that have been found.
+
+| Polygon | 1,000 points | 10,000 | 30,000 |
+|-|-|-|-|
+| An ordinary one | 30 ms | 3 s | 30 s |
+| A sunburst with rounded points | | 10 s | 2 to 3 minutes |
+| A rough circle under a tolerance | | 20 s | 4½ minutes |
+| A surveyed grille whose tolerance is no more than its points' error | | 30 s (2,500 holes) | up to 11 minutes (7,500 holes) |
+
+Insets and roofs cost less, and usually far less. Even where thousands of webs vanish at once, an inset took under half as long as its skeleton in every trial. For a sunburst, or rings within rings, the time of an inset or a cut grows with the square too. A cut right at an event of a facet with 20,000 corners can take a few seconds.
+
+## What's proved and what's only tested
 ### Proved
-The proofs stop short of the geometry. They don't show that a node is in the right place, or that a polygon is ever accepted. They take the claims of Stet's own `std` and `graph` as given.
+The proofs don't show that a node is in the right place, or that a polygon is ever accepted. They take Stet's own `std` and `graph` as given.
 
-**No call panics or hangs,** whatever numbers you give it. That leaves out running out of memory, and says nothing of how long a call takes.
+- **No call panics or hangs,** whatever numbers you give it, unless it runs out of memory.
+- **No edge or hole is left out.** Your points are the first nodes, and each edge has exactly one facet, which begins with that edge's points. Every index is in range, and n edges with h holes have at most n + 2h - 2 events. `max_depth` is the deepest node's depth, and `tolerance` is never less than you asked for.
+- **Close events are merged.** No arc joins two that are within `merged_within` of each other, and within an eighth of their depth. That's the whole tolerance, unless a search found no way to merge them all. Measuring and scaling the distance are only tested.
+- **An inset** is refused exactly when its depth is negative or not a number, and is empty once `max_depth` is within both the tolerance and an eighth of its depth. Before it's mended, it isn't empty any sooner, its corners are on the arcs, and an edge has a side for just as long as its facet goes on. Mending leaves a sound outline alone, unless it lies on another piece or goes round a hole that couldn't be mended, which has never been seen. `inset_pieces` keeps every piece's outline, and adds nothing.
+- **A roof** is given exactly when the slope is 0 or more, or the angle is from 0 to under 90 degrees, and the height is finite. Each corner is directly above its node, at that node's depth times the slope. The eaves are at 0, and no corner is below them or above `height`.
+- **A cut roof** is given exactly when `roof` accepts the pitch and the depth is more than 0. It keeps to the limits on its depth, and stops at the first clear one if there is any. No corner is below the eaves or above `height`, and the top is at exactly `height`. There's no top from `max_depth` on. Each edge has a facet that begins as the whole roof's does. One that goes no deeper than the cut is unchanged, except that a corner within the tolerance of the cut may be raised to it.
 
-**A skeleton:**
-- No hole is left out. The first nodes are your points, numbered straight through.
-- There's exactly one facet for each edge, in order, and it begins with that edge's two points, as you gave them, or swapped if its hole `is_reversed`. That the right holes are reversed is only tested.
-- Every index in an arc or a facet is in range, and n edges with h holes have at most n + 2h - 2 events.
-- `max_depth` is the depth of the deepest node, and `tolerance` is never less than you asked for.
-- No arc joins two events that coincide within `merged_within`. That's the whole tolerance, unless no way was found to merge them all without an overlap. Near the outline, events also have to be within an eighth of their depth to coincide. This is proved on a scaled copy of your polygon, and measuring the distance and scaling it are only tested.
-
-**An inset** is refused exactly when its depth is negative or not a number. Its *reach* is its depth plus the tolerance, or plus an eighth of its depth if that's less. It's empty once its reach is `max_depth` or more.
-
-An inset is drafted from the arcs, and then checked, as described below. These hold of the draft:
-- It isn't empty until its reach is `max_depth`.
-- It has a side from an edge exactly when that edge's facet goes deeper than its reach.
-- Each corner is on an arc, at the inset's depth, or at the arc's start if that's deeper.
-
-Each outline and hole of the draft that passes the checks is returned as it is, unless it goes round a hole that couldn't be mended, which has never been seen. The others are mended or dropped, so the three rules above aren't proved of an inset that needed mending.
-
-`inset_pieces` has a piece for each outline that `inset` gives, and adds no outline or hole of its own. Joining the corners into outlines and holes, their order, and giving each hole to its piece are only tested.
-
-**A roof** is given exactly when the pitch is a slope of 0 or more, or an angle from 0 to under 90 degrees, and the height is finite.
-- It has the skeleton's facets. Each corner is directly above its node, at the node's depth times the slope, and `height` is `max_depth` times the slope.
-- The eaves are at height 0, and no corner is below them or above `height`.
-
-**A cut roof** is given exactly when the depth is more than 0 and `roof` accepts the pitch. It fails with `BadCutDepth` exactly when the depth is bad.
-- It's cut at your depth or at an event within the limit, and never deeper than `max_depth`. If any depth within the limit is clear, it's cut at the first such. Choosing the widest gap when none is clear is only tested. Its `height` is that `depth` times the slope.
-- No corner of a facet is below the eaves or above `height`, and every corner of the top is at exactly `height`.
-- There's a facet for each edge, in order, with the same first two corners as in the whole roof. One that goes no deeper than the cut is unchanged, except that a corner within the tolerance of the cut may be raised to it. That it's only raised by rounding is only tested. For one that's cut, its other corners and their heights are only tested.
-- There's no top if your depth is `max_depth` or more. That a lower cut has a top at all, and its shape, are only tested.
-
-For a pitch in degrees, both roofs are only proved to lie between the eaves and `height` if the angle's tangent isn't negative, which is only tested.
+For a pitch in degrees, a roof is only proved to lie between the eaves and `height` if the angle's tangent isn't negative, which is only tested.
 
 ### Checked on every call
-`Skeleton.of` and `Skeleton.with_holes` check their answer, and it's proved that the arcs and facets that they return passed these checks. The proofs about insets and roofs rest on them.
-- **The facets cover the ground between the outline and the holes.** Each arc is a side of the two facets that it separates, once in each direction, and a facet has no other sides but its edge. No facet crosses itself or is inside out by more than rounding, whatever the tolerance. That's about 1e-13 of the polygon's size, or about 1e-10 if no try meets that, as has only been seen in hairline slivers. Together those leave no gap or overlap. That last step is an argument on paper, at the top of cover.stet.
-- **Each facet is flat,** and doesn't double back along its edge, to within 8 tolerances plus rounding.
-- **The arcs climb.** None runs downhill, no depth is negative, and a facet reaches `max_depth`.
+It's proved that what you're given has passed these checks. The arithmetic in them, and scaling the polygon for them and back, are only tested.
 
-The first two are made on the scaled copy. That their arithmetic is right is only tested, on good and bad facets, and so is scaling the tolerance there and the nodes back. If one fails, the skeleton is worked out again more finely. If that never passes, or the third fails, the call fails with `Unstable`. In random trials, that happened only to polygons that were made to have hairline slits or slivers, a hundred-millionth of their size or less, and to at most about 1 in 10,000 of those.
-
-An inset is checked too, but an outline or hole that fails is mended or dropped, with no error. It's proved that each one that's returned passed both of these checks, whose arithmetic is only tested.
-- **Each is sound.** It has three points or more, and crosses neither itself nor another by more than rounding, even at a corner. It runs the same way round as your outline, or is a hole, which runs the opposite way and has over half the area of your smallest hole.
-- **None lies on another piece.** The others wind once round each hole, and not at all round each outline.
+- **The facets cover the ground,** with no gap or overlap beyond rounding. That's about 1e-13 of the polygon's size, or 1e-10 in some hairline slivers. The check is that facets share their sides and that none is twisted or inside out, and cover.stet argues on paper that this is enough.
+- **Each facet is flat,** and doesn't double back along its edge, to within 8 tolerances plus rounding. No arc runs downhill. If no skeleton passes, the call fails with `Unstable`.
+- **An inset is sound.** Each outline and hole has three points or more, runs the right way round, crosses nothing by more than rounding, and doesn't lie on another piece. One that fails is mended or dropped, with no error. A hole only counts as one if it has over half the area of your smallest hole.
 
 ### Only tested
-- A simple polygon with well-placed holes is accepted, and any other is refused, for the right reason.
-- Apart from what merging changes, the nodes are those of the true straight skeleton, and so the insets and roofs have the right shapes.
-- An inset never fills one of your holes, and the two fill rules give the same picture.
-- A cut roof's facets are flat, and with its top they cover the ground, with no gap, overlap or crack. An event at the cut gives them one corner there. Its top is checked and mended as an inset is, and is the inset at its depth unless an event is near.
-- Mending an inset only gains or loses ground whose depth in the merged skeleton is within 8 tolerances of the inset's.
-- Events that are well beyond the tolerance stay apart, unless their facets would overlap, and a huge tolerance neither erases a facet or a hole nor reaches across a gap.
-- The times of crowded sunbursts and of ladders' insets, by test/times.sh and slow/sunburst.sh. The other times above were measured by hand.
+- A simple polygon with well-placed holes is accepted, and any other is refused for the right reason. The right holes are reversed.
+- Apart from what merging changes, the nodes are those of the true straight skeleton.
+- Events that are well beyond the tolerance stay apart, unless their facets would overlap. A huge tolerance erases no facet or hole, and reaches across no gap.
+- An inset's corners are joined and listed in the right order, and each hole goes to the right piece. It never fills one of your holes, and the two fill rules agree.
+- Mending only gains or loses ground whose depth in the merged skeleton is within 8 tolerances of the inset's.
+- A cut roof's facets are flat, and with its top they cover the ground with no gap, overlap or crack. It has a top when it should, which is mended as an inset is, and is the inset at its depth unless an event is near. An event at the cut gives one corner, a corner is only raised by rounding, and the widest gap is taken when no depth is clear.
+- Crowded sunbursts and the insets of ladders keep to their times, by test/times.sh and slow/sunburst.sh. The other times were measured by hand.
 
-The tests use random polygons, with and without holes, many of them full of ties, off by about the tolerance, or given one that's far too large. They compare the skeleton with a slow, plain simulation, and with the known answers for convex and right-angled polygons.
+The tests use random polygons, with and without holes, and many are full of ties or off by about the tolerance. They compare the skeleton with a slow, plain simulation, and with the known answers for convex and right-angled polygons.

@@ -2,7 +2,7 @@ import random
 import vectors { vec3 }
 import ./random_shapes { Kind, random_shape }
 import ./rules { walls_of }
-import ./shapes { rectangle }
+import ./shapes { rectangle, rounded_star }
 import ./skeleton { Skeleton }
 
 test "a rectangle's roof has two long slopes and two hipped ends" {
@@ -48,6 +48,13 @@ test "every facet rises from its own edge at the pitch" (seed: u32) {
       expect 0.0 <= corner.z <= roof.height
     }
   }
+}
+
+// This is one of README.md's warnings.
+test "a facet of a rounded, symmetric star may repeat a corner, up to rounding" {
+  roof = Skeleton.of(rounded_star(12, 5.0, 3.15, 0.0), 0.001).roof(:slope(1.0))
+  [_, _, first, _, again] = roof.facets[6].corners else panic("the facet has five corners")
+  expect (again - first).length() < 1e-14
 }
 
 // A new field would stop a program like this from compiling.
