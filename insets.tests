@@ -13,22 +13,22 @@ test "an inset keeps its corners sharp" {
 
 test "an inset of no depth is the polygon" {
   points = turned(if each(false, true) { cross() } else { cross().reversed() }, 0.3)
-  expect Skeleton.of(points).inset(0.0).map(piece => piece.points) == [points]
+  expect Skeleton.of(points).inset(0.0).map(outline => outline.points) == [points]
 }
 
 test "a shape that has split has an outline for each piece" {
   // Each room's wall is still two edges where the corridor was.
   left = outline([(1.5, 1.5), (2.5, 1.5), (2.5, 2), (2.5, 2.5), (1.5, 2.5)])
   right = outline([(9.5, 2), (9.5, 1.5), (10.5, 1.5), (10.5, 2.5), (9.5, 2.5)])
-  pieces = Skeleton.of(dumbbell()).inset(1.5)
-  expect pieces.map(piece => piece.points) == [left, right]
-  expect pieces[1].edges == [3, 4, 5, 6, 7]
+  outlines = Skeleton.of(dumbbell()).inset(1.5)
+  expect outlines.map(outline => outline.points) == [left, right]
+  expect outlines[1].edges == [3, 4, 5, 6, 7]
 }
 
 test "an inset that's taken at a ridge has no sliver along it" {
   rooms = Skeleton.of(turned(dumbbell(), each(0.0, 0.1, 0.7, 2.0)), each(0.0, 1e-9))
-  expect rooms.inset(1.0).map(piece => area(piece.points).round_to(9)) == [4.0, 4.0]
-  expect rooms.inset(1.0).map(piece => piece.points.size) == [5, 5]
+  expect rooms.inset(1.0).map(outline => area(outline.points).round_to(9)) == [4.0, 4.0]
+  expect rooms.inset(1.0).map(outline => outline.points.size) == [5, 5]
 }
 
 test "an inset is empty from the last event on" {
@@ -51,7 +51,7 @@ test "an event has happened if it's within the caller's tolerance of the inset, 
 test "a huge tolerance brings an event forward by only an eighth of the inset's depth" {
   rooms = Skeleton.of(dumbbell(), each(1.0, 1e300))
   expect [0.888, 0.889, 1.777, 1.778].map(depth => rooms.inset(depth).size) == [1, 2, 2, 0]
-  expect rooms.inset(0.0).map(piece => piece.points) == [dumbbell()]
+  expect rooms.inset(0.0).map(outline => outline.points) == [dumbbell()]
 }
 
 test "the tolerance doesn't move an inset, apart from the corners that an event has just made" {
@@ -66,7 +66,7 @@ test "a tolerance may have two inward corners collide, and reshape all that's be
   points = outline([(0, 0), (7, 0), (9, 3), (8, 0), (12, 0), (11.005, 3), (13, 0)])
     + outline([(20, 0), (20, 20), (0, 20)])
   sizes = [Skeleton.of(points), Skeleton.of(points, 0.001)].map(
-    found => found.inset(5.0).sum(piece => area(piece.points)).round_to(1)
+    found => found.inset(5.0).sum(outline => area(outline.points)).round_to(1)
   )
   expect sizes == [26.9, 52.3]
 }
@@ -89,12 +89,12 @@ test "an inset is the part of the facets that's deeper than it" (seed: u32) {
   // Half the time, the inset is taken exactly at an event.
   event = random_event(found, edit rng)
   depth = if rng.chance(0.5) { event.depth } else { rng.float() * found.max_depth }
-  pieces = found.inset(depth)
-  for piece in pieces {
-    expect is_simple(piece.points) and area(piece.points) * area(points) > 0.0
-    for at, edge in piece.edges {
-      for end in [at, (at + 1) % piece.points.size] {
-        expect walls[edge].depth_of(piece.points[end]).is_near(depth, 1e-8)
+  outlines = found.inset(depth)
+  for outline in outlines {
+    expect is_simple(outline.points) and area(outline.points) * area(points) > 0.0
+    for at, edge in outline.edges {
+      for end in [at, (at + 1) % outline.points.size] {
+        expect walls[edge].depth_of(outline.points[end]).is_near(depth, 1e-8)
       }
     }
   }
@@ -104,7 +104,7 @@ test "an inset is the part of the facets that's deeper than it" (seed: u32) {
     is_deeper = facets.find_where(facet => contains(facet, spot)) is some(edge)
       and walls[edge].depth_of(spot) > depth
 
-    expect pieces.count(piece => contains(piece.points, spot)) == Int(is_deeper)
+    expect outlines.count(outline => contains(outline.points, spot)) == Int(is_deeper)
   }
 }
 
@@ -129,16 +129,16 @@ fn expect_side_for_each_facet(kind: Kind, seed: u32) {
   depth = max(event.depth + (1.0 - 4.0 * rng.float()) * tolerance, 0.0)
   reach = depth + min(tolerance, depth / 8.0)
   deeper = found.facets.filter(facet => facet.nodes.any(node => found.nodes[node].depth > reach))
-  (wanted, pieces) = (Set.of(deeper.map(facet => facet.edge)), found.inset(depth))
-  edges = Set.of(pieces.flat_map(piece => piece.edges))
+  (wanted, outlines) = (Set.of(deeper.map(facet => facet.edge)), found.inset(depth))
+  edges = Set.of(outlines.flat_map(outline => outline.edges))
   draft = outlines_at(found.nodes, found.arcs, found.facets, depth, reach)
-  has_twist = deepest_crossing(draft.map(drafted => drafted.points)) > 0.0
+  has_twist = deepest_crossing(draft.map(outline => outline.points)) > 0.0
   expect edges == wanted or (has_twist and wanted.has_all(edges))
-  for piece in pieces {
-    expect piece.points.size >= 3 and piece.edges.size == piece.points.size
-    for at, edge in piece.edges {
-      for end in [at, (at + 1) % piece.points.size] {
-        expect walls[edge].depth_of(piece.points[end]).is_near(depth, 17.0 * tolerance)
+  for outline in outlines {
+    expect outline.points.size >= 3 and outline.edges.size == outline.points.size
+    for at, edge in outline.edges {
+      for end in [at, (at + 1) % outline.points.size] {
+        expect walls[edge].depth_of(outline.points[end]).is_near(depth, 17.0 * tolerance)
       }
     }
   }
@@ -153,11 +153,11 @@ fn checked_inset(star: [Point], found: Skeleton, depth: F64) -> List<Outline> {
 
 test "an inset has no sliver that's inside out" {
   points = rounded_star(7, 1.0, 0.48, 0.19)
-  pieces = checked_inset(points, Skeleton.of(points, 0.001), 0.3425)
+  outlines = checked_inset(points, Skeleton.of(points, 0.001), 0.3425)
 
   // The sound piece is as it's read off the arcs. These are in millionths.
-  expect pieces[0].edges == [0, 6, 7, 8, 9, 10, 11, 12, 13]
-  expect pieces[0].points.map(point => point.map(x => (x * 1e6).round())) == outline([
+  expect outlines[0].edges == [0, 6, 7, 8, 9, 10, 11, 12, 13]
+  expect outlines[0].points.map(point => point.map(x => (x * 1e6).round())) == outline([
     (2427, -622),
     (1075, 2544),
     (-2294, -1531),
@@ -174,7 +174,7 @@ test "an inset doesn't cross itself" {
   points = rounded_star(24, 5.0, 2.5, 0.38)
   found = Skeleton.of(points, 0.001)
   _ = checked_inset(points, found, 0.64)
-  expect found.inset(0.6).map(piece => piece.edges.size) == [48]
+  expect found.inset(0.6).map(outline => outline.edges.size) == [48]
 }
 
 test "pieces of an inset don't cross at a corner that they share" {
@@ -184,19 +184,20 @@ test "pieces of an inset don't cross at a corner that they share" {
 
 test "a sunburst's inset loses its slivers, and keeps its middle" {
   points = rounded_star(100, 5.0, 3.0, 0.1)
-  pieces = checked_inset(points, Skeleton.of(points, 0.005), 0.228)
-  expect pieces.count(piece => contains(piece.points, Point.zero())) == 1
+  outlines = checked_inset(points, Skeleton.of(points, 0.005), 0.228)
+  expect outlines.count(outline => contains(outline.points, Point.zero())) == 1
 }
 
 test "slivers that lie on a piece are dropped" {
   points = rounded_star(100, 1.0, 0.69, 0.94)
-  pieces = checked_inset(points, Skeleton.of(points, 0.005), 0.0626)
-  expect pieces.map(piece => piece.points.size) == [56]
+  outlines = checked_inset(points, Skeleton.of(points, 0.005), 0.0626)
+  expect outlines.map(outline => outline.points.size) == [56]
 }
 
 test "a piece that's thin but sound is kept" {
   house = Skeleton.of(rectangle(10.0, 4.0), 0.01)
-  expect house.inset(1.985).map(piece => piece.points.map(point => point.map(x => x.round_to(9))))
+  expect house.inset(1.985)
+      .map(outline => outline.points.map(point => point.map(x => x.round_to(9))))
     == [outline([(1.985, 1.985), (8.015, 1.985), (8.015, 2.015), (1.985, 2.015)])]
   expect house.inset(1.995).is_empty()
 }

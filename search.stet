@@ -4,7 +4,7 @@
 // need just one. Where events crowd, further attempts vary the second and third of these distances:
 // - `tolerance` is the caller's. The checks always go by it.
 // - `merged_within` is how far apart events may be, and still be merged after shrinking.
-// - `shrunk_within` is the tolerance that the wavefront is given. It's never more than that.
+// - `shrunk_within` is the tolerance that the wavefront is given, which is at most `merged_within`.
 
 import ./cover { do_cover, has_backward_patch }
 import ./facets { Facet, fit_together, is_one_per_edge, is_sound, trace_facets }

@@ -301,9 +301,9 @@ test "any numbers give a skeleton or a reason why not" (pairs: [(F64, F64); 5], 
   points = outline(pairs[..each(3..6)])
   found = Skeleton.of(points) catch PolygonError(_) { return }
   expect found.nodes.all(node => node.point.is_finite() and 0.0 <= node.depth <= found.max_depth)
-  pieces = found.inset(depth) catch BadDepth(_) { return }
-  expect pieces.all(
-    piece => piece.points.size >= 3 and piece.points.all(point => point.is_finite())
+  outlines = found.inset(depth) catch BadDepth(_) { return }
+  expect outlines.all(
+    outline => outline.points.size >= 3 and outline.points.all(point => point.is_finite())
   )
 }
 

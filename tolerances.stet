@@ -1,4 +1,5 @@
-// How much is allowed for rounding, and how far a tolerance goes.
+// How much is allowed for rounding, and how far a tolerance goes. The claims about insets and cuts
+// write these numbers out for themselves, so that a slip here can't change them too.
 
 // How far rounding may move a point, in a polygon's standard form. It's the least tolerance that a
 // caller can have.
